@@ -1,0 +1,89 @@
+// The cloth is a grid of cells, each as wide as one darning thread.
+
+pub const max_side = 160
+
+// This many cells along each edge never wear, so even the largest hole has something to anchor in.
+pub const hem = 3
+
+pub const full_strength = 1000
+
+// A cell that's weaker than this is too thin to hold a thread. At 0 it's a hole.
+pub const sound_strength = 700
+
+pub type Side = Int where 16 <= it <= max_side
+pub type Strength = Int where 0 <= it <= full_strength
+
+// A cell's column and row. It may be off the cloth.
+pub data Spot { x: Int, y: Int }
+
+pub fn Spot.distance_squared(self, other: Spot) -> Int {
+  (@x - other.x).pow(2) + (@y - other.y).pow(2)
+}
+
+// `strength` counts every layer, and `original` is what's left of the old fabric at the bottom.
+pub data Cell { strength: Strength, original: Strength, is_darned: Bool = false }
+
+// Rows are `max_side` apart whatever the width, which keeps the proofs' arithmetic linear.
+pub type Cloth { pub readonly width: Side, pub readonly height: Side, cells: List<Cell> }
+  claim @cells.size == max_side * @height
+
+fn index_of(spot: Spot) -> Int { spot.y * max_side + spot.x }
+
+pub fn Cloth.new(width: Side, height: Side) -> Cloth {
+  whole = Cell { strength: full_strength, original: full_strength }
+  Cloth { width, height, cells: List.filled(max_side * height, whole) }
+}
+
+pub fn Cloth.has(self, spot: Spot) -> Bool { 0 <= spot.x < @width and 0 <= spot.y < @height }
+
+pub fn Cloth.can_wear(self, spot: Spot) -> Bool {
+  hem <= spot.x < @width - hem and hem <= spot.y < @height - hem
+}
+
+// Off the cloth there's nothing, just as in a hole.
+pub fn Cloth.at(self, spot: Spot) -> Cell {
+  if @has(spot) { @cells[index_of(spot)] } else { Cell { strength: 0, original: 0 } }
+}
+
+pub fn Cloth.is_hole(self, spot: Spot) -> Bool { @at(spot).strength == 0 }
+
+pub fn Cloth.is_sound(self, spot: Spot) -> Bool {
+  claim if result { @has(spot) and not @is_hole(spot) }
+
+  @at(spot).strength >= sound_strength
+}
+
+// All of the cloth's spots, row by row.
+pub fn Cloth.spots(self) -> List<Spot> {
+  List.filled_by(@width * @height, k => Spot { x: k % @width, y: k / @width })
+}
+
+pub fn Cloth.wear(edit self, spot: Spot, amount: Strength) {
+  spec before = old @at(spot).strength
+  claim @at(spot).strength == if @can_wear(spot) { max(before - amount, 0) } else { before }
+  claim every other: Spot { other == spot or @at(other) == (old self).at(other) }
+  claim @width == old @width and @height == old @height
+
+  if not @can_wear(spot) { return }
+  edit cell = @cells[index_of(spot)]
+  cell.strength = max(cell.strength - amount, 0)
+  cell.original = min(cell.original, cell.strength)
+}
+
+// Records that a finished darn covers this spot.
+pub fn Cloth.cover(edit self, spot: Spot) {
+  claim if @has(spot) { @at(spot).strength == full_strength }
+  claim every other: Spot { other == spot or @at(other) == (old self).at(other) }
+  claim @width == old @width and @height == old @height
+
+  if not @has(spot) { return }
+  edit cell = @cells[index_of(spot)]
+  cell.strength = full_strength
+  cell.is_darned = true
+}
+
+// How much of the cloth inside the hem still shows the old fabric, rounded down.
+pub fn Cloth.original_percent(self) -> Int {
+  inside = @spots().filter(spot => @can_wear(spot))
+  100 * inside.count(spot => not @at(spot).is_darned and not @is_hole(spot)) / inside.size
+}
