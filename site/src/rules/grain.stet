@@ -1,0 +1,79 @@
+// Where a darn's threads lie on the cloth. Each darn has a square grid of its own, turned to its
+// grain, and the threads run along that grid's lines.
+import ./cloth { Spot }
+
+// Exact places are measured in this many parts of a cell.
+pub const parts = 25
+
+// The ways that a warp can run, as one step along it. Each step is the long side of a Pythagorean
+// triangle, so a thread on the bias has a length in whole numbers, just as a straight one does.
+pub table Grain | right: Int | down: Int {
+  across        | 25         | 0
+  falling_16    | 24         | 7
+  falling_37    | 20         | 15
+  falling_53    | 15         | 20
+  falling_74    | 7          | 24
+  upright       | 0          | 25
+  rising_74     | -7         | 24
+  rising_53     | -15        | 20
+  rising_37     | -20        | 15
+  rising_16     | -24        | 7
+}
+
+pub fn Grain.is_straight(self) -> Bool { self is :across | :upright }
+
+// The warp is laid first, and the weft is woven through it.
+pub type Role = warp | weft
+
+// A point of a darn's grid, named by the numbers of the two lines that meet there.
+pub data Crossing { warp: Int, weft: Int }
+
+// How far a crossing is from the middle of the cloth's first cell, in parts.
+pub fn Grain.place_of(self, crossing: Crossing) -> (Int, Int) {
+  (crossing.weft * @right + crossing.warp * @down, crossing.weft * @down - crossing.warp * @right)
+}
+
+fn nearest_cell(distance: Int) -> Int { (distance + parts / 2).floor_div(parts) }
+
+// The cell that a crossing lies in.
+pub fn Grain.spot_of(self, crossing: Crossing) -> Spot {
+  claim 2 * (result.x * parts - @place_of(crossing).0).abs() < parts
+  claim 2 * (result.y * parts - @place_of(crossing).1).abs() < parts
+
+  (x, y) = @place_of(crossing)
+  Spot { x: nearest_cell(x), y: nearest_cell(y) }
+}
+
+// The crossing that's nearest to the middle of a cell.
+pub fn Grain.crossing_at(self, spot: Spot) -> Crossing {
+  Crossing {
+    warp: nearest_cell(spot.x * @down - spot.y * @right),
+    weft: nearest_cell(spot.x * @right + spot.y * @down),
+  }
+}
+
+// One trip of the needle along a line of the grid. `to` may be less than `from`.
+pub data Pass { role: Role, line: Int, from: Int, to: Int }
+
+pub fn Pass.low(self) -> Int { min(@from, @to) }
+pub fn Pass.high(self) -> Int { max(@from, @to) }
+
+// The length is in cells, as wool is measured.
+pub fn Pass.length(self) -> Int { @high() - @low() }
+
+// Where this pass meets the other role's line of this number.
+pub fn Pass.crossing(self, step: Int) -> Crossing {
+  match @role {
+    :warp => Crossing { warp: @line, weft: step }
+    :weft => Crossing { warp: step, weft: @line }
+  }
+}
+
+// On any grain, a pass's length is the true distance between its ends.
+pub proof fn length_is_distance(grain: Grain, pass: Pass) {
+  spec start = grain.place_of(pass.crossing(pass.from))
+  spec end = grain.place_of(pass.crossing(pass.to))
+  spec right = end.0 - start.0
+  spec down = end.1 - start.1
+  claim right * right + down * down == (pass.length() * parts) * (pass.length() * parts)
+}
