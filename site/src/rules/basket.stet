@@ -1,0 +1,64 @@
+// The scraps of wool that there are to darn with. Lengths are in cells.
+
+pub const slot_count = 7
+
+pub type Slot = Int where 0 <= it < slot_count
+pub type Length = Int where it >= 0
+
+// `lightness` runs from 1 to 9. Two wools show a weave best when theirs are far apart.
+pub table Dye | color: u32 | lightness: Int {
+  poppy       | 0xe8392c   | 4
+  tangerine   | 0xfb7a24   | 6
+  marigold    | 0xffb81f   | 8
+  primrose    | 0xfbe57a   | 9
+  lime        | 0xaed136   | 7
+  fern        | 0x2c9452   | 4
+  mint        | 0x8fe3c0   | 8
+  peacock     | 0x088a96   | 3
+  sky         | 0x62bdf2   | 7
+  cobalt      | 0x2653c9   | 2
+  lilac       | 0xb9a0f0   | 7
+  damson      | 0x73309a   | 1
+  raspberry   | 0xd41f6b   | 3
+  rose        | 0xff9bb0   | 7
+}
+
+pub data Scrap { dye: Dye, length: Length }
+
+// `drawn` has gone into needles, and `offcuts` are the ends that were put aside.
+pub type Basket {
+  pub readonly scraps: List<Scrap>,
+  pub readonly supplied: Length,
+  pub readonly drawn: Length = 0,
+  pub readonly offcuts: Length = 0,
+}
+  claim @scraps.size == slot_count
+  claim @supplied == @scraps.sum(scrap => scrap.length) + @drawn + @offcuts
+
+pub fn Basket.new(scraps: [Scrap]) -> Basket {
+  require scraps.size == slot_count
+
+  Basket { scraps, supplied: scraps.sum(scrap => scrap.length) }
+}
+
+// Takes all of this length from one scrap, or else takes nothing and returns false.
+pub fn Basket.draw(edit self, slot: Slot, length: Length) -> Bool {
+  claim result == (old @scraps[slot].length >= length)
+  claim if result { @scraps[slot].length == old @scraps[slot].length - length }
+  claim if not result { identical(self, old self) }
+
+  if @scraps[slot].length < length { return false }
+  @scraps[slot].length -= length
+  @drawn += length
+  true
+}
+
+// Puts what's left of a scrap with the offcuts, and a fresh one in its place.
+pub fn Basket.restock(edit self, slot: Slot, fresh: Scrap) {
+  claim @scraps[slot] == fresh and @supplied == old @supplied + fresh.length
+  claim @offcuts == old @offcuts + old @scraps[slot].length
+
+  @offcuts += @scraps[slot].length
+  @supplied += fresh.length
+  @scraps[slot] = fresh
+}
