@@ -25,6 +25,10 @@ pub fn Grain.is_straight(self) -> Bool { self is :across | :upright }
 // The warp is laid first, and the weft is woven through it.
 pub type Role = warp | weft
 
+pub fn Role.other(self) -> Role {
+  if self == :warp { :weft } else { :warp }
+}
+
 // A point of a darn's grid, named by the numbers of the two lines that meet there.
 pub data Crossing { warp: Int, weft: Int }
 

@@ -1,0 +1,74 @@
+// One repair: its threads, and how they pass over and under each other.
+import ./basket { Dye }
+import ./cloth { Cloth, Spot }
+import ./grain { Crossing, Grain, Pass, Role }
+import ./weave { Weave }
+
+pub data Thread { pass: Pass, dye: Dye }
+
+// The threads are in the order that they were laid.
+pub data Darn { grain: Grain, weave: Weave, threads: List<Thread> = [] }
+
+// How a thread lies at one of its steps. It's free where no other thread crosses it.
+pub type Lie = over | under | free
+
+pub fn Darn.wool(self) -> Int { @threads.sum(thread => thread.pass.length()) }
+
+// Whether a pass would start and end in sound cloth.
+pub fn is_anchored(cloth: Cloth, grain: Grain, pass: Pass) -> Bool {
+  cloth.is_sound(grain.spot_of(pass.crossing(pass.from)))
+    and cloth.is_sound(grain.spot_of(pass.crossing(pass.to)))
+}
+
+// Whether this is a thread of that role and line, and reaches that step.
+fn Thread.reaches(self, role: Role, line: Int, step: Int) -> Bool {
+  @pass.role == role and @pass.line == line and @pass.low() <= step <= @pass.high()
+}
+
+// Whether both a warp and a weft lie over a cell.
+pub fn Darn.covers(self, spot: Spot) -> Bool {
+  Crossing { warp, weft } = @grain.crossing_at(spot)
+  @threads.any(thread => thread.reaches(:warp, warp, weft))
+    and @threads.any(thread => thread.reaches(:weft, weft, warp))
+}
+
+spec fn Darn.lie_at(self, pass: Pass, step: Int, others: [Thread]) -> Lie {
+  is_crossed = others.any(other => other.reaches(pass.role.other(), step, pass.line))
+  if not is_crossed { return :free }
+  if @weave.top(pass.crossing(step)) == pass.role { :over } else { :under }
+}
+
+// How a pass lies at each step from its low end to its high one. The picture is made from this.
+pub fn Darn.lies(self, pass: Pass) -> List<Lie> {
+  claim result.size == pass.length() + 1
+  claim every k in 0..result.size { result[k] == @lie_at(pass, pass.low() + k, @threads) }
+
+  var lies = List.filled(pass.length() + 1, Lie.free)
+  for done, other in @threads {
+    invariant lies.size == pass.length() + 1
+    invariant every k in 0..lies.size { lies[k] == @lie_at(pass, pass.low() + k, @threads[..done]) }
+
+    step = other.pass.line
+    if pass.low() <= step <= pass.high() and other.reaches(pass.role.other(), step, pass.line) {
+      is_on_top = @weave.top(pass.crossing(step)) == pass.role
+      lies[step - pass.low()] = if is_on_top { :over } else { :under }
+    }
+  }
+
+  lies
+}
+
+// Wherever a warp meets a weft, the one that the weave names is over, and the other is under.
+pub proof fn crossings_follow_the_weave(darn: Darn, first: Size, second: Size) {
+  require first < darn.threads.size and second < darn.threads.size
+
+  spec warp = darn.threads[first].pass
+  spec weft = darn.threads[second].pass
+
+  require warp.role == :warp and warp.low() <= weft.line <= warp.high()
+  require weft.role == :weft and weft.low() <= warp.line <= weft.high()
+
+  spec top = darn.weave.top(Crossing { warp: warp.line, weft: weft.line })
+  claim darn.lies(warp)[weft.line - warp.low()] == if top == :warp { Lie.over } else { Lie.under }
+  claim darn.lies(weft)[warp.line - weft.low()] == if top == :warp { Lie.under } else { Lie.over }
+}
