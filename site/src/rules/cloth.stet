@@ -70,16 +70,19 @@ pub fn Cloth.wear(edit self, spot: Spot, amount: Strength) {
   cell.original = min(cell.original, cell.strength)
 }
 
-// Records that a finished darn covers this spot.
-pub fn Cloth.cover(edit self, spot: Spot) {
-  claim if @has(spot) { @at(spot).strength == full_strength }
-  claim every other: Spot { other == spot or @at(other) == (old self).at(other) }
+// Records which spots a finished darn covers.
+pub fn Cloth.cover(edit self, is_covered: pure fn(Spot) -> Bool) {
+  claim every spot: Spot {
+    @is_sound(spot) == ((old self).is_sound(spot) or (@has(spot) and is_covered(spot)))
+  }
+
   claim @width == old @width and @height == old @height
 
-  if not @has(spot) { return }
-  edit cell = @cells[index_of(spot)]
-  cell.strength = full_strength
-  cell.is_darned = true
+  for index, edit cell in @cells {
+    if is_covered(Spot { x: index % max_side, y: index / max_side }) {
+      cell = Cell { ..cell, strength: full_strength, is_darned: true }
+    }
+  }
 }
 
 // How much of the cloth inside the hem still shows the old fabric, rounded down.

@@ -20,7 +20,7 @@ test "the hem outlasts any wear" {
 test "a darn makes a hole sound, but doesn't bring the old fabric back" {
   var cloth = Cloth(16, 16)
   cloth.wear(middle, 1000)
-  cloth.cover(middle)
+  cloth.cover(spot => spot == middle)
   expect cloth.is_sound(middle) and cloth.at(middle).original == 0
   expect cloth.original_percent() == 99
 }

@@ -56,8 +56,11 @@ pub fn Grain.crossing_at(self, spot: Spot) -> Crossing {
   }
 }
 
+// The number of a line of the grid. On any grain, those that touch the cloth are well within this.
+pub type Line = Int where -2 * cloth.max_side <= it <= 2 * cloth.max_side
+
 // One trip of the needle along a line of the grid. `to` may be less than `from`.
-pub data Pass { role: Role, line: Int, from: Int, to: Int }
+pub data Pass { role: Role, line: Line, from: Line, to: Line }
 
 pub fn Pass.low(self) -> Int { min(@from, @to) }
 pub fn Pass.high(self) -> Int { max(@from, @to) }

@@ -1,0 +1,89 @@
+// The workbench: the cloth, the wool and the darn in hand. Every change to them goes through here,
+// so whatever the planner, the moths or a hand may try, the world's rules hold.
+import ./basket { Basket, Scrap, Slot }
+import ./cloth { Cloth, Spot, Strength }
+import ./darn { Darn, Thread, is_anchored }
+import ./grain { Grain, Pass }
+import ./weave { Weave }
+
+pub data Scuff { spot: Spot, amount: Strength }
+
+// `sewn` is the wool in finished darns, and `unpicked` is the wool that came loose before then.
+pub type Bench {
+  pub readonly cloth: Cloth,
+  pub readonly basket: Basket,
+  pub readonly darn: Darn = Darn { grain: :upright, weave: :plain },
+  pub readonly sewn: Int = 0,
+  pub readonly unpicked: Int = 0,
+}
+  // Every thread of the darn in hand starts and ends in sound cloth.
+  claim every thread in @darn.threads { is_anchored(@cloth, @darn.grain, thread.pass) }
+  // The wool that has been used matches the length that has been laid.
+  claim @basket.drawn == @sewn + @unpicked + @darn.wool()
+
+pub fn Bench.new(take cloth: Cloth, scraps: [Scrap]) -> Bench {
+  Bench { cloth, basket: Basket(scraps) }
+}
+
+pub fn Bench.restock(edit self, slot: Slot, fresh: Scrap) { @basket.restock(slot, fresh) }
+
+pub fn Bench.begin(edit self, grain: Grain, weave: Weave) {
+  require @darn.threads.is_empty()
+
+  @darn = Darn { grain, weave }
+}
+
+pub type Outcome = laid | no_anchor | too_little_wool
+
+// Adds a thread to the darn in hand. All of its wool is measured off before the needle moves.
+pub fn Bench.lay(edit self, pass: Pass, slot: Slot) -> Outcome {
+  spec scrap = old @basket.scraps[slot]
+  spec has_anchors = is_anchored(old @cloth, old @darn.grain, pass)
+  claim (result == :laid) == (has_anchors and scrap.length >= pass.length())
+  claim if result != :laid { identical(self, old self) }
+  claim if result == :laid {
+    @darn.threads == old @darn.threads + [Thread { pass, dye: scrap.dye }]
+      and @basket.scraps[slot].length == scrap.length - pass.length()
+  }
+
+  if not is_anchored(@cloth, @darn.grain, pass) { return :no_anchor }
+  if not @basket.draw(slot, pass.length()) { return :too_little_wool }
+  @darn.threads.push(Thread { pass, dye: @basket.scraps[slot].dye })
+  :laid
+}
+
+// Makes the darn in hand part of the cloth, so that later ones can anchor in it, and returns it.
+pub fn Bench.finish(edit self) -> Darn {
+  // No hole counts as mended unless wool has really been woven over it.
+  claim every spot: Spot {
+    @cloth.is_sound(spot)
+      == ((old @cloth).is_sound(spot) or (@cloth.has(spot) and result.covers(spot)))
+  }
+
+  claim result == old @darn and @darn.threads.is_empty()
+
+  finished = @darn
+  @cloth.cover(spot => finished.covers(spot))
+  @sewn += finished.wool()
+  @darn.threads.clear()
+  finished
+}
+
+// Wears the cloth. Any thread in hand that loses an anchor comes out, and is returned.
+pub fn Bench.wear(edit self, scuffs: [Scuff]) -> List<Thread> {
+  claim every spot: Spot { @cloth.at(spot).strength <= (old @cloth).at(spot).strength }
+  claim @darn.threads
+    == (old @darn.threads).filter(thread => is_anchored(@cloth, @darn.grain, thread.pass))
+
+  for scuff in scuffs {
+    invariant every spot: Spot { @cloth.at(spot).strength <= (old @cloth).at(spot).strength }
+
+    @cloth.wear(scuff.spot, scuff.amount)
+  }
+
+  loose = @darn.threads.filter(thread => not is_anchored(@cloth, @darn.grain, thread.pass))
+  wool_before = @darn.wool()
+  @darn.threads = @darn.threads.filter(thread => is_anchored(@cloth, @darn.grain, thread.pass))
+  @unpicked += wool_before - @darn.wool()
+  loose
+}

@@ -1,0 +1,53 @@
+const hole = Spot { x: 8, y: 8 }
+const warp_over_hole = Pass { role: :warp, line: 8, from: 5, to: 11 }
+const weft_over_hole = Pass { role: :weft, line: 8, from: 10, to: 6 }
+const warp_into_hole = Pass { role: :warp, line: 8, from: 4, to: 8 }
+
+fn holed_bench(wool: Size = 100) -> Bench {
+  scraps = List.filled(basket.slot_count, Scrap { dye: :sky, length: wool })
+  var bench = Bench(Cloth(16, 16), scraps)
+  _ = bench.wear([Scuff { spot: hole, amount: 1000 }])
+  bench
+}
+
+test "a thread can't start or end in a hole, in a thin place or off the cloth" {
+  var bench = holed_bench()
+  expect bench.lay(warp_into_hole, 0) == :no_anchor
+  expect bench.lay(Pass { ..warp_into_hole, from: 8, to: 4 }, 0) == :no_anchor
+  expect bench.lay(Pass { ..warp_into_hole, to: 16 }, 0) == :no_anchor
+  _ = bench.wear([Scuff { spot: Spot { x: 8, y: 11 }, amount: 400 }])
+  expect bench.lay(warp_over_hole, 0) == :no_anchor
+  expect bench.basket.drawn == 0
+}
+
+test "a darn is an anchor only once it's finished" {
+  var bench = holed_bench()
+  expect bench.lay(warp_over_hole, 0) == :laid
+  expect bench.lay(weft_over_hole, 1) == :laid
+  expect bench.lay(warp_into_hole, 0) == :no_anchor
+  expect bench.finish().wool() == 10
+  expect bench.lay(warp_into_hole, 0) == :laid
+}
+
+test "a warp alone mends nothing" {
+  var bench = holed_bench()
+  expect bench.lay(warp_over_hole, 0) == :laid
+  _ = bench.finish()
+  expect bench.cloth.is_hole(hole)
+}
+
+test "a pass needs all of its wool before it begins" {
+  var short = holed_bench(wool: 5), exact = holed_bench(wool: 6)
+  expect short.lay(warp_over_hole, 0) == :too_little_wool
+  expect exact.lay(warp_over_hole, 0) == :laid
+  expect (short.basket.scraps[0].length, exact.basket.scraps[0].length) == (5, 0)
+}
+
+test "rubbing away an anchor pulls out that thread alone" {
+  var bench = holed_bench()
+  expect bench.lay(warp_over_hole, 0) == :laid
+  expect bench.lay(weft_over_hole, 0) == :laid
+  loose = bench.wear([Scuff { spot: Spot { x: 8, y: 5 }, amount: 400 }])
+  expect loose.map(thread => thread.pass) == [warp_over_hole]
+  expect (bench.unpicked, bench.darn.wool(), bench.basket.drawn) == (6, 4, 10)
+}
