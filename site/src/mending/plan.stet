@@ -1,0 +1,141 @@
+// Planning a repair: which way the darn runs, what shape it has, and where each thread goes. A plan
+// only proposes, and the bench decides whether each of its passes may be laid.
+import random { Rng }
+import ../rules/cloth { Cloth }
+import ../rules/grain { Crossing, Grain, Pass, Role }
+import ./survey { Damage }
+
+// The weaving reaches this many threads past the damage.
+const margin = 2
+
+// `patch` is the crossings to be woven. `passes` has the warps and then the wefts, in order.
+pub data Plan { grain: Grain, patch: Set<Crossing>, passes: List<Pass> }
+
+pub fn Plan.new(cloth: Cloth, damage: Damage, last_grain: Grain, edit rng: Rng) -> Plan {
+  chosen = choose_grain(damage, last_grain, edit rng)
+  var plan = Plan { grain: chosen, patch: Set(), passes: [] }
+  for spot in damage.spots { plan.add_margin(cloth, chosen.crossing_at(spot)) }
+  if rng.chance(0.8) { plan.square_off(cloth) }
+  plan.reach_sound_cloth(cloth)
+
+  tail = if rng.chance(0.6) { 4 } else { 1 }
+  plan.passes = plan.threads(cloth, :warp, tail) + plan.threads(cloth, :weft, tail)
+  plan
+}
+
+// The smallest rectangle round some crossings.
+data Bounds { first: Crossing, last: Crossing }
+
+fn Bounds.of(crossings: [Crossing]) -> Bounds {
+  var first = crossings[0], last = crossings[0]
+  for at in crossings {
+    first = Crossing { warp: min(first.warp, at.warp), weft: min(first.weft, at.weft) }
+    last = Crossing { warp: max(last.warp, at.warp), weft: max(last.weft, at.weft) }
+  }
+
+  Bounds { first, last }
+}
+
+fn Bounds.warp_count(self) -> Int { @last.warp - @first.warp + 1 }
+fn Bounds.weft_count(self) -> Int { @last.weft - @first.weft + 1 }
+
+// The best grain needs the least wool, and has warps that bridge the damage the short way. Where
+// that leaves little to choose, as with a round hole, the mender likes a straight darn and a
+// change.
+fn choose_grain(damage: Damage, last_grain: Grain, edit rng: Rng) -> Grain {
+  costs = Grain.all.map(tried => {
+    bounds = Bounds.of(damage.spots.map(spot => tried.crossing_at(spot)))
+    (warps, wefts) = (bounds.warp_count() + 2 * margin, bounds.weft_count() + 2 * margin)
+    var percent = 100 + rng.below(12)
+    if not tried.is_straight() { percent += 9 }
+    if tried == last_grain { percent += 8 }
+    if 2 * wefts > 3 * warps { percent += 50 }
+    (tried, warps * wefts * percent)
+  })
+
+  (costs.min_by(((_, cost)) => cost) else panic("there are grains")).0
+}
+
+// Threads keep off the cloth's outermost cells.
+fn Plan.has_room_at(self, cloth: Cloth, crossing: Crossing) -> Bool {
+  spot = @grain.spot_of(crossing)
+  0 < spot.x < cloth.width - 1 and 0 < spot.y < cloth.height - 1
+}
+
+fn Plan.add(edit self, cloth: Cloth, crossing: Crossing) {
+  if @has_room_at(cloth, crossing) { @patch.add(crossing) }
+}
+
+fn Plan.add_margin(edit self, cloth: Cloth, around: Crossing) {
+  for (warps, wefts) in survey.disc(margin) {
+    @add(cloth, Crossing { warp: around.warp + warps, weft: around.weft + wefts })
+  }
+}
+
+// Makes the patch a rectangle, unless that would waste much wool, as it would on a winding tear.
+fn Plan.square_off(edit self, cloth: Cloth) {
+  bounds = Bounds.of(@patch.keys())
+  if 5 * @patch.size < 3 * bounds.warp_count() * bounds.weft_count() { return }
+  for warp in bounds.first.warp..=bounds.last.warp {
+    for weft in bounds.first.weft..=bounds.last.weft { @add(cloth, Crossing { warp, weft }) }
+  }
+}
+
+// The patch's edge may have run into other damage, so it grows until all of its edge is sound.
+fn Plan.reach_sound_cloth(edit self, cloth: Cloth) {
+  var checked = 0
+  while checked < @patch.size {
+    crossings = @patch.keys()
+    for crossing in crossings[checked..] {
+      if not cloth.is_sound(@grain.spot_of(crossing)) { @add_margin(cloth, crossing) }
+    }
+
+    checked = crossings.size
+  }
+}
+
+// The passes of one role, which go back and forth. Every other one runs on for `tail` cells into
+// the cloth, so that their ends don't all pull on one of its threads.
+fn Plan.threads(self, cloth: Cloth, role: Role, tail: Int) -> List<Pass> {
+  @stretches(role).map(stretch => {
+    is_outward = stretch.line % 2 == 0
+    length = if is_outward { tail } else { 1 }
+    low = @run_on(cloth, stretch, stretch.from, -1, length)
+    high = @run_on(cloth, stretch, stretch.to, 1, length)
+    if is_outward {
+      Pass { ..stretch, from: low, to: high }
+    } else {
+      Pass { ..stretch, from: high, to: low }
+    }
+  })
+}
+
+// Each unbroken stretch of the patch along the lines of one role.
+fn Plan.stretches(self, role: Role) -> List<Pass> {
+  places =
+    @patch.keys().map(at => if role == :warp { (at.warp, at.weft) } else { (at.weft, at.warp) })
+  var found = List<Pass>()
+  for (line, step) in places.sorted() {
+    if found.last() is some(last) and last.line == line and last.to == step - 1 {
+      found[found.size - 1].to = step
+    } else {
+      found.push(Pass { role, line, from: step, to: step })
+    }
+  }
+
+  found
+}
+
+// How far a thread can run on from one end of a stretch, over sound cloth that's outside the patch.
+fn Plan.run_on(self, cloth: Cloth, stretch: Pass, end: Int, way: Int, most: Int) -> Int {
+  for length in 1..=most {
+    next = stretch.crossing(end + way * length)
+    if @patch.has(next)
+        or not @has_room_at(cloth, next)
+        or not cloth.is_sound(@grain.spot_of(next)) {
+      return end + way * (length - 1)
+    }
+  }
+
+  end + way * most
+}
