@@ -5,22 +5,21 @@ pub const slot_count = 7
 pub type Slot = Int where 0 <= it < slot_count
 pub type Length = Int where it >= 0
 
-// `lightness` runs from 1 to 9. Two wools show a weave best when theirs are far apart.
-pub table Dye | color: u32 | lightness: Int {
-  poppy       | 0xe8392c   | 4
-  tangerine   | 0xfb7a24   | 6
-  marigold    | 0xffb81f   | 8
-  primrose    | 0xfbe57a   | 9
-  lime        | 0xaed136   | 7
-  fern        | 0x2c9452   | 4
-  mint        | 0x8fe3c0   | 8
-  peacock     | 0x088a96   | 3
-  sky         | 0x62bdf2   | 7
-  cobalt      | 0x2653c9   | 2
-  lilac       | 0xb9a0f0   | 7
-  damson      | 0x73309a   | 1
-  raspberry   | 0xd41f6b   | 3
-  rose        | 0xff9bb0   | 7
+pub table Dye | color: u32 | is_pale: Bool {
+  poppy       | 0xe8392c   | false
+  tangerine   | 0xfb7a24   | true
+  marigold    | 0xffb81f   | true
+  primrose    | 0xfbe57a   | true
+  lime        | 0xaed136   | true
+  fern        | 0x2c9452   | false
+  mint        | 0x8fe3c0   | true
+  peacock     | 0x088a96   | false
+  sky         | 0x62bdf2   | true
+  cobalt      | 0x2653c9   | false
+  lilac       | 0xb9a0f0   | true
+  damson      | 0x73309a   | false
+  raspberry   | 0xd41f6b   | false
+  rose        | 0xff9bb0   | true
 }
 
 pub data Scrap { dye: Dye, length: Length }

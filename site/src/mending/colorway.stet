@@ -1,0 +1,47 @@
+// Choosing wool. A weave shows best where a pale thread crosses a deep one, so the basket keeps
+// pale scraps in its even slots and deep ones in its odd slots.
+import random { Rng }
+import ../rules/basket { Dye, Scrap, Slot }
+import ../rules/cloth
+import ../rules/grain { Pass }
+
+// A fresh scrap is long enough for any pass, even from corner to corner.
+const shortest_scrap = 2 * cloth.max_side
+const longest_scrap = 1100
+
+fn holds_pale(slot: Slot) -> Bool { slot % 2 == 0 }
+
+// A scrap for this slot, in a color that the basket doesn't have.
+pub fn fresh_scrap(slot: Slot, scraps: [Scrap], edit rng: Rng) -> Scrap {
+  dyes =
+    Dye.all.filter(dye => dye.is_pale == holds_pale(slot) and scraps.all(scrap => scrap.dye != dye))
+  dye = rng.choice(dyes) else panic("there are more dyes than slots")
+  Scrap { dye, length: rng.between(shortest_scrap, longest_scrap) }
+}
+
+pub fn first_scraps(edit rng: Rng) -> List<Scrap> {
+  var scraps = List<Scrap>()
+  for slot in 0..basket.slot_count { scraps.push(fresh_scrap(slot, scraps, edit rng)) }
+  scraps
+}
+
+// The warp and the weft each take turns between two scraps, in stripes of so many threads.
+pub data Colorway { warp: (Slot, Slot), weft: (Slot, Slot), stripe: Int }
+
+pub fn Colorway.new(edit rng: Rng) -> Colorway {
+  slots: List<Slot> = List.filled_by(basket.slot_count, slot => Slot(slot))
+  is_warp_pale = rng.chance(0.5)
+  a = rng.sample(slots.filter(slot => holds_pale(slot) == is_warp_pale), 2)
+  b = rng.sample(slots.filter(slot => holds_pale(slot) != is_warp_pale), 2)
+  match rng.below(8) {
+    0 => Colorway { warp: (a[0], b[0]), weft: (a[0], b[0]), stripe: 4 }      // Checks.
+    1 => Colorway { warp: (a[0], a[1]), weft: (b[0], b[1]), stripe: 6 }      // A plaid.
+    2 | 3 => Colorway { warp: (a[0], a[0]), weft: (b[0], b[1]), stripe: 4 }  // Stripes.
+    else => Colorway { warp: (a[0], a[0]), weft: (b[0], b[0]), stripe: 1 }
+  }
+}
+
+pub fn Colorway.slot_for(self, pass: Pass) -> Slot {
+  (first, second) = if pass.role == :warp { @warp } else { @weft }
+  if pass.line.floor_mod(2 * @stripe) < @stripe { first } else { second }
+}

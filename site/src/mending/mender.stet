@@ -1,0 +1,150 @@
+// The mender picks the next repair, and works through its plan a pass at a time.
+import random { Rng }
+import ../rules/basket { Scrap, Slot }
+import ../rules/bench { Bench }
+import ../rules/cloth { Spot }
+import ../rules/darn { Darn }
+import ../rules/grain { Pass }
+import ../rules/weave { Weave }
+import ./colorway { Colorway }
+import ./plan { Plan }
+import ./survey
+
+pub const chalking_seconds: F32 = 0.9
+const seconds_between_looks: F32 = 0.4
+
+// The needle speeds up on a large darn, so that none takes longer than this.
+const longest_darn_seconds: F32 = 26
+
+// The mender keeps this many cells away from a hand or a moth that's still at work.
+const elbow_room = 7
+
+// What the viewer would like. With no `weave`, the mender picks one for each darn. Damage is mended
+// in order of its distance from `attention`, unless it's near one of the `busy` spots.
+pub data Wishes {
+  weave: Weave? = none,
+  attention: Spot = Spot { x: 0, y: 0 },
+  busy: List<Spot> = [],
+}
+
+pub type Event = restocked(slot: Slot, offcut: Scrap) | finished(darn: Darn, plan: Plan)
+
+// The pass that the needle is on. Its `progress` runs from 0 to 1.
+pub data Stitching { pass: Pass, slot: Slot, progress: F32 = 0 }
+
+// `next` is the position in the plan of the pass that comes after this one.
+pub data Job {
+  plan: Plan,
+  colorway: Colorway,
+  hole_count: Int,
+  haste: F32,
+  age: F32 = 0,
+  next: Size = 0,
+  stitching: Stitching? = none,
+}
+
+// `picked` is a scrap that the viewer has chosen, for the rest of the warp or the weft.
+pub type Mender {
+  pub readonly job: Job? = none,
+  pub readonly picked: Slot? = none,
+  rng: Rng,
+  rest: F32 = 0,
+}
+
+pub fn Mender.new(seed: Int) -> Mender { Mender { rng: random.new(seed) } }
+
+pub fn Mender.pick(edit self, slot: Slot) { @picked = slot }
+
+fn seconds_for(pass: Pass) -> F32 {
+  cells_a_second: F32 = if pass.role == :warp { 130 } else { 60 }
+  0.1 + F32(pass.length()) / cells_a_second
+}
+
+pub fn Mender.step(edit self, edit bench: Bench, seconds: F32, wishes: Wishes) -> List<Event> {
+  var events = List<Event>()
+  if @job.take() is some(job) {
+    @job = @work(job, edit bench, seconds, edit events)
+  } else if @rest > 0 {
+    @rest -= seconds
+  } else {
+    @job = @find_job(edit bench, wishes)
+    @rest = seconds_between_looks
+  }
+
+  events
+}
+
+fn Mender.find_job(edit self, edit bench: Bench, wishes: Wishes) -> Job? {
+  waiting = survey.find_damage(bench.cloth)
+    .filter(found => wishes.busy.all(spot => found.distance_squared(spot) > elbow_room.pow(2)))
+  damage = try waiting.min_by(found => found.distance_squared(wishes.attention))
+  planned = Plan(bench.cloth, damage, bench.darn.grain, edit @rng)
+  any_other = try @rng.choice(Weave.all.filter(other => other != bench.darn.weave))
+  bench.begin(planned.grain, wishes.weave else any_other)
+
+  for_size = max(planned.passes.sum(seconds_for) / longest_darn_seconds, 1)
+  for_backlog = 1 + 0.2 * F32(min(waiting.size - 1, 8))
+  Job {
+    plan: planned,
+    colorway: Colorway(edit @rng),
+    hole_count: damage.hole_count,
+    haste: for_size * for_backlog,
+  }
+}
+
+// Returns the job as it is after these seconds, or none if it's finished.
+fn Mender.work(
+  edit self,
+  take job: Job,
+  edit bench: Bench,
+  seconds: F32,
+  edit events: List<Event>,
+) -> Job? {
+  job.age += seconds
+  if job.age < chalking_seconds { return job }
+
+  var unspent = seconds * job.haste
+  loop {
+    if edit job.stitching is some(stitching) {
+      stitching.progress += unspent / seconds_for(stitching.pass)
+      unspent = (stitching.progress - 1) * seconds_for(stitching.pass)
+    }
+
+    if unspent < 0 { return job }
+    job.stitching = @next_pass(edit job, edit bench, edit events)
+    if job.stitching is none {
+      events.push(:finished(bench.finish(), job.plan))
+      @picked = none
+      return none
+    }
+  }
+}
+
+// Begins the next pass that still has its anchors. What that leaves open gets a darn of its own.
+fn Mender.next_pass(
+  edit self,
+  edit job: Job,
+  edit bench: Bench,
+  edit events: List<Event>,
+) -> Stitching? {
+  loop {
+    pass = try job.plan.passes.get(job.next)
+    if job.stitching is some(last) and last.pass.role != pass.role and @picked == last.slot {
+      @picked = none
+    }
+
+    slot = @picked else job.colorway.slot_for(pass)
+    match bench.lay(pass, slot) {
+      :laid => {
+        job.next += 1
+        return Stitching { pass, slot }
+      }
+      :no_anchor => job.next += 1
+      :too_little_wool => {
+        events.push(:restocked(slot, bench.basket.scraps[slot]))
+        bench.restock(slot, colorway.fresh_scrap(slot, bench.basket.scraps, edit @rng))
+        @picked = none
+      }
+    }
+  }
+}

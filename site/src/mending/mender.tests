@@ -1,0 +1,101 @@
+import ../helpers { wear_block }
+import ../rules/bench { Scuff }
+import ../rules/cloth { Cloth }
+
+fn bench_with(take cloth: Cloth) -> Bench {
+  var rng = random.new(1)
+  Bench(cloth, colorway.first_scraps(edit rng))
+}
+
+fn two_holes() -> Bench {
+  var cloth = Cloth(50, 30)
+  wear_block(edit cloth, 10, 10, 4, 4)
+  wear_block(edit cloth, 36, 10, 4, 4)
+  bench_with(cloth)
+}
+
+fn tear(edit bench: Bench, x: Int, y: Int, radius: Int) {
+  spots = survey.disc(radius).map(((right, down)) => Spot { x: x + right, y: y + down })
+  _ = bench.wear(spots.map(spot => Scuff { spot, amount: 1000 }))
+}
+
+// Returns the darns that were finished in this time.
+fn Mender.run(
+  edit self,
+  edit bench: Bench,
+  seconds: Int,
+  wishes: Wishes = Wishes {},
+) -> List<Darn> {
+  var darns = List<Darn>()
+  for _ in 0..2 * seconds {
+    for event in @step(edit bench, 0.5, wishes) {
+      if event is :finished(finished, _) { darns.push(finished) }
+    }
+  }
+
+  darns
+}
+
+test "distant holes get a darn each, in the weave that's asked for" {
+  var bench = two_holes(), mender = Mender(1)
+  darns = mender.run(edit bench, 30, Wishes { weave: :chevron })
+  expect darns.map(finished => finished.weave) == [:chevron, :chevron]
+  expect survey.find_damage(bench.cloth) == []
+  expect bench.basket.drawn == darns.sum(finished => finished.wool())
+}
+
+test "the hole nearest to the viewer's attention comes first" {
+  var bench = two_holes(), mender = Mender(1)
+  darns = mender.run(edit bench, 30, Wishes { attention: Spot { x: 45, y: 5 } })
+  expect darns[0].covers(Spot { x: 37, y: 11 })
+}
+
+test "a hole is left while a hand is still at it" {
+  var bench = two_holes(), mender = Mender(1)
+  expect mender.run(edit bench, 30, Wishes { busy: [Spot { x: 8, y: 8 }] }).size == 1
+  expect bench.cloth.is_hole(Spot { x: 11, y: 11 })
+}
+
+test "a later darn anchors in an earlier one, where the old fabric is gone" {
+  var bench = bench_with(Cloth(50, 50)), mender = Mender(1)
+  tear(edit bench, 25, 25, 16)
+  expect mender.run(edit bench, 30).size == 1
+  tear(edit bench, 25, 25, 2)
+  [later] = mender.run(edit bench, 30) else panic("there's one hole")
+  for thread in later.threads {
+    for end in [thread.pass.from, thread.pass.to] {
+      expect bench.cloth.at(later.grain.spot_of(thread.pass.crossing(end))).original == 0
+    }
+  }
+}
+
+test "a cloth that's worn away to its hem is mended, from many scraps" {
+  var bench = bench_with(Cloth(160, 160)), mender = Mender(1)
+  tear(edit bench, 80, 80, 115)
+  expect mender.run(edit bench, 28).size == 1
+  expect bench.cloth.spots().all(spot => bench.cloth.is_sound(spot))
+  expect 0 < bench.basket.offcuts < bench.basket.drawn / 4
+}
+
+test "a scrap that's picked is used for the warp, and the mender then chooses again" {
+  var bench = two_holes(), mender = Mender(1)
+  dye = bench.basket.scraps[3].dye
+  mender.pick(3)
+  threads = mender.run(edit bench, 30)[0].threads
+  expect threads.all(thread => thread.pass.role == :weft or thread.dye == dye)
+  expect threads.any(thread => thread.dye != dye)
+}
+
+type Small = Int where 0 <= it < 8
+data Tear { x: Small, y: Small, radius: Small, pause: Small }
+
+test "every hole is mended in the end, however the work is disturbed" (tears: [Tear; 5], seed: u8) {
+  var bench = bench_with(Cloth(28, 24)), mender = Mender(seed)
+  for next in tears {
+    tear(edit bench, next.x * 4, next.y * 3, next.radius)
+    _ = mender.run(edit bench, next.pause)
+  }
+
+  _ = mender.run(edit bench, 90)
+  expect survey.find_damage(bench.cloth) == [] and mender.job is none
+}
