@@ -1,0 +1,61 @@
+// Draws the world, from the table up.
+import browser
+import graphics { Frame, RenderPass, Sampler, Texture }
+import shading { Camera2d, black }
+import ../world { World }
+import ./fabric { Fabric }
+import ./table
+
+// The cloth is costly to draw and seldom changes, so its picture is kept from frame to frame, along
+// with the world's revision and the camera that it shows.
+pub type Scene { backdrop: Texture? = none, shown: (Int, Camera2d)? = none }
+
+pub fn Scene.new() -> Scene { Scene {} }
+
+pub fn Scene.draw(edit self, canvas: HTMLCanvasElement, world: World, camera: Camera2d) {
+  backdrop = @fresh_backdrop(canvas, world, camera)
+  Frame.new(canvas).render_to_screen(black, (edit pass) => {
+    pass.camera = camera
+    pass.fill(pixel => backdrop.load(pixel.column(), pixel.row()).rgb())
+    pass.fill_with_alpha(:multiply, pixel => table.daylight(pixel.uv).opaque())
+  })
+}
+
+fn Scene.fresh_backdrop(
+  edit self,
+  canvas: HTMLCanvasElement,
+  world: World,
+  camera: Camera2d,
+) -> Texture {
+  (width, height) = (Int(canvas.width), Int(canvas.height))
+  if @backdrop?.width != width or @backdrop?.height != height {
+    sampler = Sampler { repeats: false, mipmaps: false }
+    @backdrop = graphics.create_texture_by_drawing(
+      width,
+      height,
+      black.opaque(),
+      (edit _) => {},
+      :rgba8,
+      sampler,
+    )
+    @shown = none
+  }
+
+  backdrop = @backdrop else panic("it was just made")
+  if @shown != (world.revision, camera) {
+    @shown = (world.revision, camera)
+    wear = fabric.wear_map(world.bench.cloth)
+    backdrop.redraw(none, (edit pass) => {
+      pass.camera = camera
+      draw_cloth(edit pass, world, wear, camera.size.y / F32(height))
+    })
+  }
+
+  backdrop
+}
+
+fn draw_cloth(edit pass: RenderPass, world: World, wear: Texture, pixel_size: F32) {
+  pattern = fabric.patterns[world.number % fabric.patterns.size]
+  old_cloth = Fabric { pattern, size: world.stage.size(), pixel: pixel_size }
+  pass.fill(pixel => old_cloth.color_at(wear, pixel.position_2d()))
+}

@@ -1,0 +1,50 @@
+// Where things lie on the table. Places are measured in cells, from the middle of the cloth's
+// first.
+import shading { Camera2d, Vec2, noise, vec2 }
+import ./rules/cloth { Side, Spot }
+
+// The room that's left round the cloth, and along the side where the wool is.
+const margin: F32 = 5
+const shelf: F32 = 15
+
+// The cloth's size. The wool lies to the right of a wide cloth, and below a tall one.
+pub data Stage { width: Side, height: Side }
+
+// Cuts a cloth to suit a window of this many pixels. A small window gets fewer threads.
+pub fn Stage.for_window(window: Vec2) -> Stage {
+  pixels_per_cell = max((window.x * window.y / 12500).sqrt(), 6)
+  var room = window / pixels_per_cell - 2 * margin
+  if room.x > room.y { room.x -= shelf } else { room.y -= shelf }
+  Stage {
+    width: room.x.to_int_clamped(40, cloth.max_side),
+    height: room.y.to_int_clamped(40, cloth.max_side),
+  }
+}
+
+pub fn Stage.size(self) -> Vec2 { vec2(F32(@width), F32(@height)) }
+
+fn Stage.is_wide(self) -> Bool { @width > @height }
+
+// The cloth and the wool, with their margin.
+pub fn Stage.bounds(self) -> Camera2d {
+  beside = if @is_wide() { vec2(shelf, 0) } else { vec2(0, shelf) }
+  Camera2d { top_left: vec2(-margin, -margin) - 0.5, size: @size() + beside + 2 * margin }
+}
+
+// Shows the whole stage in the middle of a window.
+pub fn Stage.camera(self, window: Vec2) -> Camera2d {
+  whole = @bounds()
+  size = window * max(whole.size.x / window.x, whole.size.y / window.y)
+  Camera2d { top_left: whole.top_left + (whole.size - size) / 2, size }
+}
+
+pub fn place_of(spot: Spot) -> Vec2 { vec2(F32(spot.x), F32(spot.y)) }
+
+pub fn spot_at(place: Vec2) -> Spot {
+  Spot { x: place.x.round().to_int_clamped(), y: place.y.round().to_int_clamped() }
+}
+
+// An old cloth doesn't lie square, so each place on it is drawn this far from where it belongs.
+pub fn sag(place: Vec2) -> Vec2 {
+  (vec2(noise(place * 0.06), noise(place * 0.06 + 31)) - 0.5) * 1.1
+}
