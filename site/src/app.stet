@@ -7,6 +7,9 @@ import ./scene/scene { Scene }
 import ./stage { Stage }
 import ./world { World }
 
+// Every visit opens on the same wools.
+const first_seed = 3
+
 var screen: HTMLCanvasElement? = none
 var has_gpu: Bool? = none
 
@@ -30,10 +33,14 @@ fn size_of(canvas: HTMLCanvasElement) -> Vec2 {
 task play {
   run while @has_gpu == true and @screen is some(canvas)
 
-  world = World(Stage.for_window(size_of(canvas)), 0, Random.below(1_000_000))
-  var scene = Scene()
+  var world = World(Stage.for_window(size_of(canvas)), 0, first_seed)
+  var scene = Scene(), last_frame = await Window.next_frame()
   loop {
-    _ = await Window.next_frame()
+    now = await Window.next_frame()
+
+    // A hidden tab gets no frames, so the gap is limited.
+    world.step(F32(min(now - last_frame, 100.0) / 1000.0))
+    last_frame = now
     graphics.resize_to_display(canvas)
     scene.draw(canvas, world, world.stage.camera(size_of(canvas)))
   }

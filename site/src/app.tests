@@ -1,4 +1,6 @@
 import test_tabs { BrowserTab, TestColor, css, open_blank_tab, open_tab, wait }
+import ./rules/darn { Darn }
+import ./scene/stitches
 
 with test_tabs
 
@@ -12,16 +14,21 @@ const plain_linen = vec2(0.5, 0.15)
 fn open_world() -> BrowserTab {
   tab = open_blank_tab()
   tab.add_gpu()
-  tab.resize(720, 480)
+  tab.resize(800, 520)
   tab.set_frame_rate(10)
   tab.visit("/")
-  look(tab)
+  tab.set_gpu_drawing(false)
   tab
 }
 
+// The page keeps its picture of the cloth, and doesn't know that drawing was turned off. A change
+// of size has it draw everything again.
 fn look(tab: BrowserTab) {
+  tab.resize(800, 521)
+  wait(100ms)
   tab.set_gpu_drawing(true)
-  wait(200ms)
+  tab.resize(800, 520)
+  wait(100ms)
   tab.set_gpu_drawing(false)
 }
 
@@ -54,14 +61,66 @@ fn brightest(color: TestColor) -> Int { max(color.r, max(color.g, color.b)) }
 fn chroma(color: TestColor) -> Int { brightest(color) - min(color.r, min(color.g, color.b)) }
 
 fn is_wood(color: TestColor) -> Bool { 90 > color.r > color.g > color.b }
-fn is_linen(color: TestColor) -> Bool { color.r >= color.g > color.b > 120 and chroma(color) < 60 }
+fn is_linen(color: TestColor) -> Bool { color.r >= color.g > color.b > 120 and chroma(color) < 50 }
+fn is_wool(color: TestColor) -> Bool { chroma(color) >= 55 }
 
 test "a cloth lies on the table, which shows through its holes" {
   set_time_limit(120s)
   tab = open_world()
+  look(tab)
   expect shows(tab, plain_linen, is_linen)
   expect shows(tab, old_hole, is_wood)
   expect shows(tab, vec2(-0.04, 0.5), is_wood)
+}
+
+// The first darn that the page will finish, from a world that's just like the page's.
+fn next_darn(tab: BrowserTab) -> Darn {
+  var twin = World(stage_of(tab), 0, first_seed), last = twin.bench.darn
+  while twin.bench.darn.threads.size >= last.threads.size {
+    last = twin.bench.darn
+    twin.step(0.1)
+  }
+
+  last
+}
+
+// How unlike a dye a pixel is, whatever the light on it.
+fn difference(color: TestColor, dye: u32) -> F32 {
+  seen = shading.vec3(F32(color.r), F32(color.g), F32(color.b))
+  wanted = shading.vec3(F32(dye >> 16), F32((dye >> 8) & 255), F32(dye & 255))
+  (seen.normalize_or_zero() - wanted.normalize_or_zero()).length()
+}
+
+test "each crossing of a finished darn has the color of the thread that its weave puts on top" {
+  set_time_limit(120s)
+  tab = open_world()
+  woven = next_darn(tab)
+  wait(20s)
+  look(tab)
+  var checked = 0
+  for warp in woven.threads.filter(thread => thread.pass.role == :warp)[4..12] {
+    for weft in woven.threads.filter(thread => thread.pass.role == :weft)[4..12] {
+      place = stitches.place_along(woven.grain, warp.pass, F32(weft.pass.line))
+      (x, y) = pixel_of(tab, place / stage_of(tab).size())
+      seen = tab.color_at(picture, x, y)
+      is_warp_on_top = woven.weave.top(warp.pass.crossing(weft.pass.line)) == :warp
+      (top, bottom) = if is_warp_on_top { (warp.dye, weft.dye) } else { (weft.dye, warp.dye) }
+      if top != bottom {
+        expect difference(seen, top.color) < difference(seen, bottom.color)
+        checked += 1
+      }
+    }
+  }
+
+  expect checked >= 32
+}
+
+test "in time, wool covers the hole" {
+  set_time_limit(120s)
+  tab = open_world()
+  wait(70s)
+  look(tab)
+  expect shows(tab, old_hole, is_wool)
 }
 
 test "a browser without WebGPU is told so" {

@@ -3,6 +3,8 @@ import random
 import shading { Vec2, vec2 }
 import ./abrasion
 import ./mending/colorway
+import ./mending/mender { Mender, Wishes }
+import ./patchwork { Patchwork }
 import ./rules/bench { Bench, Scuff }
 import ./rules/cloth { Cloth }
 import ./stage { Stage }
@@ -12,6 +14,8 @@ pub type World {
   pub readonly number: Size,
   pub readonly stage: Stage,
   pub readonly bench: Bench,
+  pub readonly mender: Mender,
+  pub readonly patchwork: Patchwork = Patchwork(),
   pub readonly revision: Int = 0,
 }
 
@@ -28,12 +32,21 @@ const old_wear: List<(Vec2, F32, F32)> = [
 pub fn World.new(stage: Stage, number: Size, seed: Int) -> World {
   var rng = random.new(seed)
   bench = Bench(Cloth(stage.width, stage.height), colorway.first_scraps(edit rng))
-  var world = World { number, stage, bench }
+  var world = World { number, stage, bench, mender: Mender(seed + 1) }
   for (share, radius, force) in old_wear {
     world.wear(abrasion.scuffs_around(share * stage.size(), radius, force))
   }
 
   world
+}
+
+pub fn World.step(edit self, seconds: F32) {
+  for event in @mender.step(edit @bench, seconds, Wishes {}) {
+    if event is :finished(darn, plan) {
+      @patchwork.add(@bench.cloth, darn, plan.patch)
+      @revision += 1
+    }
+  }
 }
 
 fn World.wear(edit self, scuffs: [Scuff]) {

@@ -1,5 +1,6 @@
 // The mender picks the next repair, and works through its plan a pass at a time.
 import random { Rng }
+import shading
 import ../rules/basket { Scrap, Slot }
 import ../rules/bench { Bench }
 import ../rules/cloth { Spot }
@@ -32,6 +33,14 @@ pub type Event = restocked(slot: Slot, offcut: Scrap) | finished(darn: Darn, pla
 // The pass that the needle is on. Its `progress` runs from 0 to 1.
 pub data Stitching { pass: Pass, slot: Slot, progress: F32 = 0 }
 
+// The needle spends this share of each pass turning round.
+pub const turning_share: F32 = 0.3
+
+// The step that the thread has reached. It's drawn through slowly at each end.
+pub fn Stitching.step(self) -> F32 {
+  shading.mix(F32(@pass.from), F32(@pass.to), shading.smoothstep(turning_share, 1, @progress))
+}
+
 // `next` is the position in the plan of the pass that comes after this one.
 pub data Job {
   plan: Plan,
@@ -56,8 +65,8 @@ pub fn Mender.new(seed: Int) -> Mender { Mender { rng: random.new(seed) } }
 pub fn Mender.pick(edit self, slot: Slot) { @picked = slot }
 
 fn seconds_for(pass: Pass) -> F32 {
-  cells_a_second: F32 = if pass.role == :warp { 130 } else { 60 }
-  0.1 + F32(pass.length()) / cells_a_second
+  cells_a_second: F32 = if pass.role == :warp { 120 } else { 48 }
+  0.2 + F32(pass.length()) / cells_a_second
 }
 
 pub fn Mender.step(edit self, edit bench: Bench, seconds: F32, wishes: Wishes) -> List<Event> {

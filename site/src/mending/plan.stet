@@ -6,7 +6,7 @@ import ../rules/grain { Crossing, Grain, Pass, Role }
 import ./survey { Damage }
 
 // The weaving reaches this many threads past the damage.
-const margin = 2
+const margin = 3
 
 // `patch` is the crossings to be woven. `passes` has the warps and then the wefts, in order.
 pub data Plan { grain: Grain, patch: Set<Crossing>, passes: List<Pass> }

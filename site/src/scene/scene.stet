@@ -1,9 +1,12 @@
 // Draws the world, from the table up.
 import browser
+import gpu
 import graphics { Frame, RenderPass, Sampler, Texture }
 import shading { Camera2d, black }
 import ../world { World }
 import ./fabric { Fabric }
+import ./stitches { Stitches, Unfinished }
+import ./strand { Strand }
 import ./table
 
 // The cloth is costly to draw and seldom changes, so its picture is kept from frame to frame, along
@@ -17,6 +20,7 @@ pub fn Scene.draw(edit self, canvas: HTMLCanvasElement, world: World, camera: Ca
   Frame.new(canvas).render_to_screen(black, (edit pass) => {
     pass.camera = camera
     pass.fill(pixel => backdrop.load(pixel.column(), pixel.row()).rgb())
+    draw_work(edit pass, world, camera.size.y / F32(backdrop.height))
     pass.fill_with_alpha(:multiply, pixel => table.daylight(pixel.uv).opaque())
   })
 }
@@ -58,4 +62,23 @@ fn draw_cloth(edit pass: RenderPass, world: World, wear: Texture, pixel_size: F3
   pattern = fabric.patterns[world.number % fabric.patterns.size]
   old_cloth = Fabric { pattern, size: world.stage.size(), pixel: pixel_size }
   pass.fill(pixel => old_cloth.color_at(wear, pixel.position_2d()))
+  draw_strands(edit pass, world.patchwork.strands(), pixel_size)
+}
+
+fn draw_work(edit pass: RenderPass, world: World, pixel_size: F32) {
+  job = world.mender.job else return
+  unfinished = job.stitching.map(now => Unfinished { pass: now.pass, step: now.step() })
+  in_hand = Stitches.of(world.bench.darn, job.plan.patch, unfinished)
+  draw_strands(edit pass, in_hand.below, pixel_size)
+  draw_strands(edit pass, in_hand.above, pixel_size)
+}
+
+fn draw_strands(edit pass: RenderPass, strands: [Strand], pixel_size: F32) {
+  if strands.is_empty() { return }
+  pass.draw_quads(
+    gpu.Buffer.of(strands),
+    :premultiplied,
+    piece => piece.quad(),
+    (pixel, piece) => piece.color_at(pixel.position_2d(), pixel_size),
+  )
 }
