@@ -3,6 +3,7 @@ import browser
 import gpu
 import graphics
 import shading { Vec2, vec2 }
+import ./controls
 import ./scene/scene { Scene }
 import ./stage { Stage }
 import ./world { World }
@@ -37,18 +38,28 @@ task play {
   var scene = Scene(), last_frame = await Window.next_frame()
   loop {
     now = await Window.next_frame()
+    camera = world.stage.camera(size_of(canvas))
+    controls.pass_touches(edit world, camera)
 
     // A hidden tab gets no frames, so the gap is limited.
     world.step(F32(min(now - last_frame, 100.0) / 1000.0))
     last_frame = now
     graphics.resize_to_display(canvas)
-    scene.draw(canvas, world, world.stage.camera(size_of(canvas)))
+    scene.draw(canvas, world, camera)
   }
 }
 
 view Page() {
   <main>
-    <canvas role="img" aria-label="An old cloth on a table." on.mount={@screen = element}></canvas>
+    <canvas
+      role="img"
+      aria-label="An old cloth on a table. Drag across it to wear holes, which are darned in bright wool."
+      on.mount={@screen = element}
+      on.pointerdown={controls.press(event)}
+      on.pointermove={controls.move(event)}
+      on.pointerup={controls.lift()}
+      on.pointercancel={controls.lift()}
+    ></canvas>
     if @has_gpu == false { <p>"This page needs WebGPU."</p> }
   </main>
 }

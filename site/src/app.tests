@@ -123,6 +123,33 @@ test "in time, wool covers the hole" {
   expect shows(tab, old_hole, is_wool)
 }
 
+fn point_at(tab: BrowserTab, share: Vec2) {
+  (x, y) = pixel_of(tab, share)
+  tab.point_at(picture, x, y)
+}
+
+// Drags to and fro across a place.
+fn rub(tab: BrowserTab, share: Vec2, strokes: Int) {
+  point_at(tab, share - vec2(0.07, 0))
+  tab.pointer_down()
+  for k in 0..strokes {
+    point_at(tab, share + vec2(if k % 2 == 0 { 0.07 } else { -0.07 }, 0))
+  }
+
+  tab.pointer_up()
+}
+
+test "rubbing wears a hole under the pointer, which is then darned" {
+  set_time_limit(120s)
+  tab = open_world()
+  rub(tab, plain_linen, 5)
+  look(tab)
+  expect shows(tab, plain_linen, is_wood)
+  wait(50s)
+  look(tab)
+  expect shows(tab, plain_linen, is_wool)
+}
+
 test "a browser without WebGPU is told so" {
   tab = open_tab("/")
   expect tab.is_visible("This page needs WebGPU.")

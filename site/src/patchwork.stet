@@ -1,13 +1,15 @@
 // The finished darns, as the strands that are left of them.
-import ./rules/cloth { Cloth, Spot }
+import shading { mix, rgb }
+import ./rules/cloth { Cloth, Spot, Strength, full_strength }
 import ./rules/darn { Darn }
 import ./rules/grain { Crossing }
 import ./scene/stitches { Stitches }
 import ./scene/strand { Strand }
 import ./stage
 
+// A strand stays as worn as its spot has ever been, even once a later darn has made that sound.
 // `depth` counts the darns that lie over it.
-data Piece { strand: Strand, spot: Spot, depth: Int = 0 }
+data Piece { strand: Strand, spot: Spot, strength: Strength = full_strength, depth: Int = 0 }
 
 // The pieces are in the order that they're drawn.
 pub type Patchwork { pieces: List<Piece> = [], pub readonly darn_count: Int = 0 }
@@ -31,4 +33,27 @@ pub fn Patchwork.add(edit self, cloth: Cloth, darn: Darn, patch: Set<Crossing>) 
   if not darn.threads.is_empty() { @darn_count += 1 }
 }
 
-pub fn Patchwork.strands(self) -> List<Strand> { @pieces.map(piece => piece.strand) }
+// Call this whenever the cloth has been worn.
+pub fn Patchwork.wear(edit self, cloth: Cloth) {
+  for edit piece in @pieces {
+    piece.strength = min(piece.strength, cloth.at(piece.spot).strength)
+  }
+
+  @pieces.retain(piece => piece.strength > 0)
+}
+
+pub fn Patchwork.strands(self) -> List<Strand> { @pieces.map(piece => piece.as_worn()) }
+
+// Worn wool is thin and faded, and has been pushed askew.
+fn Piece.as_worn(self) -> Strand {
+  if @strength == full_strength { return @strand }
+  worn = 1 - F32(@strength) / F32(full_strength)
+  skew = shading.direction(@strand.twist * 40) * (worn * worn * 0.3)
+  Strand {
+    ..@strand,
+    from: @strand.from + skew,
+    to: @strand.to - skew,
+    color: @strand.color.mix(rgb(0.6, 0.56, 0.5), 0.3 * worn),
+    radius: @strand.radius * mix(1, 0.35, worn),
+  }
+}

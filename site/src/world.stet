@@ -2,8 +2,10 @@
 import random
 import shading { Vec2, vec2 }
 import ./abrasion
+import ./hand { Hand }
 import ./mending/colorway
 import ./mending/mender { Mender, Wishes }
+import ./mending/survey
 import ./patchwork { Patchwork }
 import ./rules/bench { Bench, Scuff }
 import ./rules/cloth { Cloth }
@@ -15,6 +17,7 @@ pub type World {
   pub readonly stage: Stage,
   pub readonly bench: Bench,
   pub readonly mender: Mender,
+  pub hand: Hand,
   pub readonly patchwork: Patchwork = Patchwork(),
   pub readonly revision: Int = 0,
 }
@@ -32,7 +35,7 @@ const old_wear: List<(Vec2, F32, F32)> = [
 pub fn World.new(stage: Stage, number: Size, seed: Int) -> World {
   var rng = random.new(seed)
   bench = Bench(Cloth(stage.width, stage.height), colorway.first_scraps(edit rng))
-  var world = World { number, stage, bench, mender: Mender(seed + 1) }
+  var world = World { number, stage, bench, mender: Mender(seed + 1), hand: Hand(vec2(0, 0)) }
   for (share, radius, force) in old_wear {
     world.wear(abrasion.scuffs_around(share * stage.size(), radius, force))
   }
@@ -41,7 +44,10 @@ pub fn World.new(stage: Stage, number: Size, seed: Int) -> World {
 }
 
 pub fn World.step(edit self, seconds: F32) {
-  for event in @mender.step(edit @bench, seconds, Wishes {}) {
+  @wear(@hand.step(seconds))
+  attention = stage.spot_at(@hand.at)
+  wishes = Wishes { attention, busy: if @hand.is_busy() { [attention] } else { [] } }
+  for event in @mender.step(edit @bench, seconds, wishes) {
     if event is :finished(darn, plan) {
       @patchwork.add(@bench.cloth, darn, plan.patch)
       @revision += 1
@@ -49,7 +55,18 @@ pub fn World.step(edit self, seconds: F32) {
   }
 }
 
+// Whatever this cuts off from the rest of the cloth falls away, so that nothing anchors in it.
 fn World.wear(edit self, scuffs: [Scuff]) {
+  if scuffs.is_empty() { return }
+  @wear_layers(scuffs)
+  islands = survey.find_islands(@bench.cloth)
+  if not islands.is_empty() {
+    @wear_layers(islands.map(spot => Scuff { spot, amount: cloth.full_strength }))
+  }
+}
+
+fn World.wear_layers(edit self, scuffs: [Scuff]) {
   _ = @bench.wear(scuffs)
+  @patchwork.wear(@bench.cloth)
   @revision += 1
 }

@@ -1,0 +1,57 @@
+// The viewer's hand, which rubs the cloth or tears it.
+import shading { Vec2, noise, vec2 }
+import ./abrasion { scuffs_around }
+import ./rules/bench { Scuff }
+
+pub type Tool = rub | tear
+
+// A hand that has just lifted may come down again, so the mender waits this long for it.
+const lingering_seconds: F32 = 0.8
+
+// `at` is where it last touched, and `scuffs` is the wear that it has done since the last step.
+pub type Hand {
+  pub readonly at: Vec2,
+  held: Tool? = none,
+  lingering: F32 = 0,
+  scuffs: List<Scuff> = [],
+}
+
+pub fn Hand.new(at: Vec2) -> Hand { Hand { at } }
+
+pub fn Hand.is_busy(self) -> Bool { @lingering > 0 }
+
+pub fn Hand.press(edit self, at: Vec2, tool: Tool) {
+  (@at, @held, @lingering) = (at, tool, lingering_seconds)
+  @scuffs += dab(tool, at, 3)
+}
+
+pub fn Hand.drag(edit self, to: Vec2) {
+  tool = @held else return
+  distance = (to - @at).length()
+  dabs = distance.ceil().to_int_clamped(0, 1000)
+  for k in 1..=dabs {
+    @scuffs += dab(tool, @at.mix(to, F32(k) / F32(dabs)), distance / F32(dabs))
+  }
+
+  @at = to
+}
+
+pub fn Hand.lift(edit self) { @held = none }
+
+// Returns the wear that's been done. A thumb that's held still works its way through as well.
+pub fn Hand.step(edit self, seconds: F32) -> List<Scuff> {
+  if @held is none { @lingering -= seconds }
+  if @held == :rub { @scuffs += dab(:rub, @at, seconds * 11) }
+  replace(edit @scuffs, [])
+}
+
+// The wear from moving this many cells at one place. A tear wanders a little from the hand's path.
+fn dab(tool: Tool, at: Vec2, distance: F32) -> List<Scuff> {
+  match tool {
+    :rub => scuffs_around(at, 6, 70 * distance)
+    :tear => {
+      wander = vec2(noise(at * 0.4), noise(at * 0.4 + 17)) - 0.5
+      scuffs_around(at + wander * 1.6, 2.8, 1100 * distance)
+    }
+  }
+}

@@ -1,0 +1,62 @@
+import ./hand { Tool }
+
+// A place that the cloth's old wear leaves alone.
+const clear = vec2(50, 12)
+
+fn new_world() -> World { World(Stage { width: 100, height: 70 }, 0, 1) }
+
+fn World.run(edit self, seconds: Int) {
+  for _ in 0..seconds * 5 { @step(0.2) }
+}
+
+fn World.stroke(edit self, tool: Tool, path: [Vec2]) {
+  @hand.press(path[0], tool)
+  for place in path[1..] { @hand.drag(place) }
+  @hand.lift()
+  @step(0.02)
+}
+
+fn World.strength_at(self, place: Vec2) -> Int { @bench.cloth.at(stage.spot_at(place)).strength }
+
+test "one rub thins the cloth, and a few more make a hole" {
+  var world = new_world()
+  (left, right) = (clear - vec2(8, 0), clear + vec2(8, 0))
+  world.stroke(:rub, [left, right])
+  expect 0 < world.strength_at(clear) < 800
+  world.stroke(:rub, [right, left, right, left])
+  expect world.strength_at(clear) == 0
+  expect world.strength_at(clear + vec2(0, 7)) == 1000
+}
+
+test "a hand that isn't pressed wears nothing" {
+  var world = new_world()
+  before = world.bench.cloth
+  world.hand.drag(clear)
+  world.step(0.02)
+  expect world.bench.cloth == before
+}
+
+test "a piece that's torn all round falls out" {
+  var world = new_world()
+  corners = [vec2(-6, -6), vec2(6, -6), vec2(6, 6), vec2(-6, 6)].map(corner => clear + corner)
+  world.stroke(:tear, corners)
+  expect world.strength_at(clear) == 1000
+  world.stroke(:tear, [corners[3], corners[0]])
+  expect world.strength_at(clear) == 0
+}
+
+fn World.strands_near(self, place: Vec2) -> Int {
+  @patchwork.strands().count(piece => (piece.from.mix(piece.to, 0.5) - place).length() < 1.5)
+}
+
+test "a darn can be worn through, and is darned in its turn" {
+  var world = new_world()
+  for _ in 0..2 {
+    world.hand.press(clear, :rub)
+    world.run(4)
+    expect world.strength_at(clear) == 0 and world.strands_near(clear) == 0
+    world.hand.lift()
+    world.run(60)
+    expect world.strength_at(clear) == 1000 and world.strands_near(clear) > 0
+  }
+}
