@@ -150,6 +150,17 @@ test "rubbing wears a hole under the pointer, which is then darned" {
   expect shows(tab, plain_linen, is_wool)
 }
 
+test "each scrap lies beside the cloth as a ball of its color" {
+  set_time_limit(120s)
+  tab = open_world()
+  twin = World(stage_of(tab), 0, first_seed)
+  look(tab)
+  for slot, scrap in twin.bench.basket.scraps {
+    home = twin.stage.home_of(slot) / twin.stage.size()
+    expect shows(tab, home, color => is_wool(color) and difference(color, scrap.dye.color) < 0.1)
+  }
+}
+
 test "a browser without WebGPU is told so" {
   tab = open_tab("/")
   expect tab.is_visible("This page needs WebGPU.")

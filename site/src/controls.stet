@@ -24,7 +24,7 @@ pub fn lift() { @touches.push(:lift) }
 pub fn pass_touches(edit world: World, camera: Camera2d) {
   for touch in replace(edit @touches, []) {
     match touch {
-      :press(share) => world.hand.press(camera.top_left + share * camera.size, @tool)
+      :press(share) => world.press(camera.top_left + share * camera.size, @tool)
       :drag(share) => world.hand.drag(camera.top_left + share * camera.size)
       :lift => world.hand.lift()
     }

@@ -1,6 +1,7 @@
 // Where things lie on the table. Places are measured in cells, from the middle of the cloth's
 // first.
 import shading { Camera2d, Vec2, noise, vec2 }
+import ./rules/basket { Slot, slot_count }
 import ./rules/cloth { Side, Spot }
 
 // The room that's left round the cloth, and along the side where the wool is.
@@ -29,6 +30,22 @@ fn Stage.is_wide(self) -> Bool { @width > @height }
 pub fn Stage.bounds(self) -> Camera2d {
   beside = if @is_wide() { vec2(shelf, 0) } else { vec2(0, shelf) }
   Camera2d { top_left: vec2(-margin, -margin) - 0.5, size: @size() + beside + 2 * margin }
+}
+
+// The way from the cloth toward the wool.
+pub fn Stage.outward(self) -> Vec2 {
+  if @is_wide() { vec2(1, 0) } else { vec2(0, 1) }
+}
+
+// The balls of wool lie in a staggered row.
+pub fn Stage.home_of(self, slot: Slot) -> Vec2 {
+  out = margin + shelf / 2 - 1.2 + (F32(slot % 2) - 0.5) * 4.6
+  along = (F32(slot) + 0.5) / F32(slot_count)
+  if @is_wide() {
+    vec2(@size().x + out, @size().y * along)
+  } else {
+    vec2(@size().x * along, @size().y + out)
+  }
 }
 
 // Shows the whole stage in the middle of a window.

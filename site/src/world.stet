@@ -2,13 +2,14 @@
 import random
 import shading { Vec2, vec2 }
 import ./abrasion
-import ./hand { Hand }
+import ./hand { Hand, Tool }
 import ./mending/colorway
 import ./mending/mender { Mender, Wishes }
 import ./mending/survey
 import ./patchwork { Patchwork }
 import ./rules/bench { Bench, Scuff }
 import ./rules/cloth { Cloth }
+import ./scene/balls { Ball }
 import ./stage { Stage }
 
 // `number` counts the cloths that came before this one. `revision` goes up when the cloth changes.
@@ -18,6 +19,7 @@ pub type World {
   pub readonly bench: Bench,
   pub readonly mender: Mender,
   pub hand: Hand,
+  pub readonly balls: List<Ball>,
   pub readonly patchwork: Patchwork = Patchwork(),
   pub readonly revision: Int = 0,
 }
@@ -35,7 +37,17 @@ const old_wear: List<(Vec2, F32, F32)> = [
 pub fn World.new(stage: Stage, number: Size, seed: Int) -> World {
   var rng = random.new(seed)
   bench = Bench(Cloth(stage.width, stage.height), colorway.first_scraps(edit rng))
-  var world = World { number, stage, bench, mender: Mender(seed + 1), hand: Hand(vec2(0, 0)) }
+  scraps = bench.basket.scraps
+  balls = List.filled_by(scraps.size, slot => Ball(scraps[slot], stage.home_of(slot)))
+  var world = World {
+    number,
+    stage,
+    bench,
+    balls,
+    mender: Mender(seed + 1),
+    hand: Hand(vec2(0, 0)),
+  }
+
   for (share, radius, force) in old_wear {
     world.wear(abrasion.scuffs_around(share * stage.size(), radius, force))
   }
@@ -43,14 +55,36 @@ pub fn World.new(stage: Stage, number: Size, seed: Int) -> World {
   world
 }
 
+// A press on a ball of wool picks it for the needle. Anywhere else, it sets the tool to work.
+pub fn World.press(edit self, at: Vec2, tool: Tool) {
+  match @balls.find_where(ball => (ball.at - at).length() < max(ball.radius(), 3)) {
+    some(slot) => @mender.pick(slot)
+    none => @hand.press(at, tool)
+  }
+}
+
 pub fn World.step(edit self, seconds: F32) {
   @wear(@hand.step(seconds))
+  @mend(seconds)
+  for slot, edit ball in @balls {
+    ball.step(seconds, @bench.basket.scraps[slot], @stage.home_of(slot), @mender.picked == slot)
+  }
+}
+
+fn World.mend(edit self, seconds: F32) {
   attention = stage.spot_at(@hand.at)
   wishes = Wishes { attention, busy: if @hand.is_busy() { [attention] } else { [] } }
   for event in @mender.step(edit @bench, seconds, wishes) {
-    if event is :finished(darn, plan) {
-      @patchwork.add(@bench.cloth, darn, plan.patch)
-      @revision += 1
+    match event {
+      :restocked(slot, _) => {
+        // The fresh ball rolls in from beyond the table's edge.
+        @balls[slot] =
+          Ball(@bench.basket.scraps[slot], @stage.home_of(slot) + @stage.outward() * 40)
+      }
+      :finished(darn, plan) => {
+        @patchwork.add(@bench.cloth, darn, plan.patch)
+        @revision += 1
+      }
     }
   }
 }

@@ -60,3 +60,12 @@ test "a darn can be worn through, and is darned in its turn" {
     expect world.strength_at(clear) == 1000 and world.strands_near(clear) > 0
   }
 }
+
+test "a press on a ball picks its wool, and a ball shrinks with its scrap" {
+  var world = new_world()
+  before = world.balls[2].radius()
+  world.press(world.stage.home_of(2), :rub)
+  expect world.mender.picked == 2 and not world.hand.is_busy()
+  world.run(4)
+  expect world.balls[2].radius() < before
+}

@@ -28,11 +28,18 @@ pub fn first_scraps(edit rng: Rng) -> List<Scrap> {
 // The warp and the weft each take turns between two scraps, in stripes of so many threads.
 pub data Colorway { warp: (Slot, Slot), weft: (Slot, Slot), stripe: Int }
 
-pub fn Colorway.new(edit rng: Rng) -> Colorway {
+// The slots of the pale scraps or the deep ones, with the longer mostly first. So a darn seldom
+// runs short, and seldom has the colors of the last.
+fn fullest_first(scraps: [Scrap], is_pale: Bool, edit rng: Rng) -> List<Slot> {
+  appeal = scraps.map(scrap => scrap.length + rng.below(700))
   slots: List<Slot> = List.filled_by(basket.slot_count, slot => Slot(slot))
+  slots.filter(slot => holds_pale(slot) == is_pale).sorted_by(slot => -appeal[slot])
+}
+
+pub fn Colorway.new(scraps: [Scrap], edit rng: Rng) -> Colorway {
   is_warp_pale = rng.chance(0.5)
-  a = rng.sample(slots.filter(slot => holds_pale(slot) == is_warp_pale), 2)
-  b = rng.sample(slots.filter(slot => holds_pale(slot) != is_warp_pale), 2)
+  a = fullest_first(scraps, is_warp_pale, edit rng)
+  b = fullest_first(scraps, not is_warp_pale, edit rng)
   match rng.below(8) {
     0 => Colorway { warp: (a[0], b[0]), weft: (a[0], b[0]), stripe: 4 }      // Checks.
     1 => Colorway { warp: (a[0], a[1]), weft: (b[0], b[1]), stripe: 6 }      // A plaid.

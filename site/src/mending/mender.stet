@@ -95,7 +95,7 @@ fn Mender.find_job(edit self, edit bench: Bench, wishes: Wishes) -> Job? {
   for_backlog = 1 + 0.2 * F32(min(waiting.size - 1, 8))
   Job {
     plan: planned,
-    colorway: Colorway(edit @rng),
+    colorway: Colorway(bench.basket.scraps, edit @rng),
     hole_count: damage.hole_count,
     haste: for_size * for_backlog,
   }

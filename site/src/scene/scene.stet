@@ -17,10 +17,17 @@ pub fn Scene.new() -> Scene { Scene {} }
 
 pub fn Scene.draw(edit self, canvas: HTMLCanvasElement, world: World, camera: Camera2d) {
   backdrop = @fresh_backdrop(canvas, world, camera)
+  pixel_size = camera.size.y / F32(backdrop.height)
   Frame.new(canvas).render_to_screen(black, (edit pass) => {
     pass.camera = camera
     pass.fill(pixel => backdrop.load(pixel.column(), pixel.row()).rgb())
-    draw_work(edit pass, world, camera.size.y / F32(backdrop.height))
+    draw_work(edit pass, world, pixel_size)
+    pass.draw_quads(
+      gpu.Buffer.of(world.balls),
+      :premultiplied,
+      ball => ball.quad(),
+      (pixel, ball) => ball.color_at(pixel.position_2d(), pixel_size),
+    )
     pass.fill_with_alpha(:multiply, pixel => table.daylight(pixel.uv).opaque())
   })
 }
