@@ -1,5 +1,6 @@
 import test_tabs { BrowserTab, TestColor, css, open_blank_tab, open_tab, wait }
 import ./rules/darn { Darn }
+import ./scene/chalk
 import ./scene/stitches
 
 with test_tabs
@@ -9,6 +10,9 @@ const picture = css("canvas")
 // Places on the cloth, as shares of its size.
 const old_hole = vec2(0.2, 0.76)
 const plain_linen = vec2(0.5, 0.15)
+
+// How many steps the world takes while the page is opened and looked at.
+const frames_to_look = 2
 
 // The software GPU is slow, so the page draws only when a test looks.
 fn open_world() -> BrowserTab {
@@ -158,6 +162,56 @@ test "each scrap lies beside the cloth as a ball of its color" {
   for slot, scrap in twin.bench.basket.scraps {
     home = twin.stage.home_of(slot) / twin.stage.size()
     expect shows(tab, home, color => is_wool(color) and difference(color, scrap.dye.color) < 0.1)
+  }
+}
+
+// Runs the page and a world just like it until that one is as it's wanted, and looks at the page.
+fn look_when(tab: BrowserTab, is_wanted: fn(World) -> Bool) -> World {
+  var twin = World(stage_of(tab), 0, first_seed), frames = 0
+
+  // A test's tab runs its first frames before any time has passed.
+  twin.step(0)
+  while frames < frames_to_look or not is_wanted(twin) {
+    twin.step(0.1)
+    frames += 1
+  }
+
+  wait(100ms * (frames - frames_to_look))
+  look(tab)
+  twin
+}
+
+// The color at a place that's measured in cells.
+fn color_of(tab: BrowserTab, place: Vec2) -> TestColor {
+  (x, y) = pixel_of(tab, place / stage_of(tab).size())
+  tab.color_at(picture, x, y)
+}
+
+test "a repair is marked out in blue chalk, with the steel needle poised over it" {
+  set_time_limit(120s)
+  tab = open_world()
+  twin = look_when(tab, world => world.mender.job is some(job) and 0.75 < job.age < 0.85)
+  dashes = chalk.dashes(twin.mender.job else panic("it was waited for"))
+  expect dashes.size > 20
+  expect dashes.map(dash => color_of(tab, dash.at)).count(seen => seen.b > seen.r + 40)
+    > dashes.size - 8
+
+  pose = twin.needle.pose
+  shaft =
+    List.filled_by(6, k => color_of(tab, pose.eye + shading.direction(pose.angle) * F32(k + 3)))
+  expect shaft.all(seen => seen.b > seen.r and chroma(seen) < 30)
+}
+
+test "wool runs from the ball that's in use to the needle" {
+  set_time_limit(120s)
+  tab = open_world()
+  twin = look_when(tab, world => world.mender.job?.stitching is not none)
+  slot = twin.mender.job?.stitching?.slot else panic("it was waited for")
+  wool = twin.needle.trailing_wool(twin.balls[slot])
+  expect (wool[0].from - twin.balls[slot].at).length() < 0.1
+  expect (wool[wool.size - 1].to - twin.needle.pose.eye).length() < 0.1
+  for k in [20, 40, 60] {
+    expect difference(color_of(tab, wool[k].from), twin.bench.basket.scraps[slot].dye.color) < 0.06
   }
 }
 

@@ -10,6 +10,7 @@ import ./patchwork { Patchwork }
 import ./rules/bench { Bench, Scuff }
 import ./rules/cloth { Cloth }
 import ./scene/balls { Ball }
+import ./scene/needle { Needle }
 import ./stage { Stage }
 
 // `number` counts the cloths that came before this one. `revision` goes up when the cloth changes.
@@ -20,6 +21,7 @@ pub type World {
   pub readonly mender: Mender,
   pub hand: Hand,
   pub readonly balls: List<Ball>,
+  pub readonly needle: Needle,
   pub readonly patchwork: Patchwork = Patchwork(),
   pub readonly revision: Int = 0,
 }
@@ -44,6 +46,7 @@ pub fn World.new(stage: Stage, number: Size, seed: Int) -> World {
     stage,
     bench,
     balls,
+    needle: Needle(stage.size() - vec2(5, 12)),
     mender: Mender(seed + 1),
     hand: Hand(vec2(0, 0)),
   }
@@ -66,6 +69,7 @@ pub fn World.press(edit self, at: Vec2, tool: Tool) {
 pub fn World.step(edit self, seconds: F32) {
   @wear(@hand.step(seconds))
   @mend(seconds)
+  @needle.step(seconds, @mender.job)
   for slot, edit ball in @balls {
     ball.step(seconds, @bench.basket.scraps[slot], @stage.home_of(slot), @mender.picked == slot)
   }

@@ -8,18 +8,20 @@ import ./survey { Damage }
 // The weaving reaches this many threads past the damage.
 const margin = 3
 
-// `patch` is the crossings to be woven. `passes` has the warps and then the wefts, in order.
-pub data Plan { grain: Grain, patch: Set<Crossing>, passes: List<Pass> }
+// `patch` is the crossings to be woven. `rows` are its unbroken stretches, and `passes` has a
+// thread for each, with the warps before the wefts.
+pub data Plan { grain: Grain, patch: Set<Crossing>, rows: List<Pass> = [], passes: List<Pass> = [] }
 
 pub fn Plan.new(cloth: Cloth, damage: Damage, last_grain: Grain, edit rng: Rng) -> Plan {
   chosen = choose_grain(damage, last_grain, edit rng)
-  var plan = Plan { grain: chosen, patch: Set(), passes: [] }
+  var plan = Plan { grain: chosen, patch: Set() }
   for spot in damage.spots { plan.add_margin(cloth, chosen.crossing_at(spot)) }
   if rng.chance(0.8) { plan.square_off(cloth) }
   plan.reach_sound_cloth(cloth)
 
   tail = if rng.chance(0.6) { 4 } else { 1 }
-  plan.passes = plan.threads(cloth, :warp, tail) + plan.threads(cloth, :weft, tail)
+  plan.rows = plan.rows_of(:warp) + plan.rows_of(:weft)
+  plan.passes = plan.threads(cloth, tail)
   plan
 }
 
@@ -94,24 +96,24 @@ fn Plan.reach_sound_cloth(edit self, cloth: Cloth) {
   }
 }
 
-// The passes of one role, which go back and forth. Every other one runs on for `tail` cells into
+// The passes go back and forth. Every other one runs on for `tail` cells into
 // the cloth, so that their ends don't all pull on one of its threads.
-fn Plan.threads(self, cloth: Cloth, role: Role, tail: Int) -> List<Pass> {
-  @stretches(role).map(stretch => {
-    is_outward = stretch.line % 2 == 0
+fn Plan.threads(self, cloth: Cloth, tail: Int) -> List<Pass> {
+  @rows.map(row => {
+    is_outward = row.line % 2 == 0
     length = if is_outward { tail } else { 1 }
-    low = @run_on(cloth, stretch, stretch.from, -1, length)
-    high = @run_on(cloth, stretch, stretch.to, 1, length)
+    low = @run_on(cloth, row, row.from, -1, length)
+    high = @run_on(cloth, row, row.to, 1, length)
     if is_outward {
-      Pass { ..stretch, from: low, to: high }
+      Pass { ..row, from: low, to: high }
     } else {
-      Pass { ..stretch, from: high, to: low }
+      Pass { ..row, from: high, to: low }
     }
   })
 }
 
 // Each unbroken stretch of the patch along the lines of one role.
-fn Plan.stretches(self, role: Role) -> List<Pass> {
+fn Plan.rows_of(self, role: Role) -> List<Pass> {
   places =
     @patch.keys().map(at => if role == :warp { (at.warp, at.weft) } else { (at.weft, at.warp) })
   var found = List<Pass>()
@@ -126,10 +128,10 @@ fn Plan.stretches(self, role: Role) -> List<Pass> {
   found
 }
 
-// How far a thread can run on from one end of a stretch, over sound cloth that's outside the patch.
-fn Plan.run_on(self, cloth: Cloth, stretch: Pass, end: Int, way: Int, most: Int) -> Int {
+// How far a thread can run on from one end of a row, over sound cloth that's outside the patch.
+fn Plan.run_on(self, cloth: Cloth, row: Pass, end: Int, way: Int, most: Int) -> Int {
   for length in 1..=most {
-    next = stretch.crossing(end + way * length)
+    next = row.crossing(end + way * length)
     if @patch.has(next)
         or not @has_room_at(cloth, next)
         or not cloth.is_sound(@grain.spot_of(next)) {

@@ -4,7 +4,9 @@ import gpu
 import graphics { Frame, RenderPass, Sampler, Texture }
 import shading { Camera2d, black }
 import ../world { World }
+import ./chalk { Dash }
 import ./fabric { Fabric }
+import ./needle { Pose }
 import ./stitches { Stitches, Unfinished }
 import ./strand { Strand }
 import ./table
@@ -72,16 +74,43 @@ fn draw_cloth(edit pass: RenderPass, world: World, wear: Texture, pixel_size: F3
   draw_strands(edit pass, world.patchwork.strands(), pixel_size)
 }
 
+// While the needle is in the weave it's drawn between the darn's layers, and so it goes over and
+// under the same warps as its thread will.
 fn draw_work(edit pass: RenderPass, world: World, pixel_size: F32) {
-  job = world.mender.job else return
+  pose = world.needle.pose
+  job = world.mender.job else return draw_needle(edit pass, pose, pixel_size)
+  draw_chalk(edit pass, chalk.dashes(job))
+
   unfinished = job.stitching.map(now => Unfinished { pass: now.pass, step: now.step() })
   in_hand = Stitches.of(world.bench.darn, job.plan.patch, unfinished)
   draw_strands(edit pass, in_hand.below, pixel_size)
+  if pose.lift == 0 { draw_needle(edit pass, pose, pixel_size) }
   draw_strands(edit pass, in_hand.above, pixel_size)
+  if pose.lift > 0 { draw_needle(edit pass, pose, pixel_size) }
+  if job.stitching is some(now) {
+    draw_strands(edit pass, world.needle.trailing_wool(world.balls[now.slot]), pixel_size)
+  }
+}
+
+fn draw_chalk(edit pass: RenderPass, dashes: [Dash]) {
+  pass.draw_quads(
+    gpu.Buffer.of(dashes),
+    :alpha,
+    dash => dash.quad(),
+    (pixel, _) => chalk.color_at(pixel.position_2d(), pixel.uv),
+  )
+}
+
+fn draw_needle(edit pass: RenderPass, pose: Pose, pixel_size: F32) {
+  pass.draw_quads(
+    gpu.Buffer.of([pose]),
+    :premultiplied,
+    held => held.quad(),
+    (pixel, held) => held.color_at(pixel.position_2d(), pixel_size),
+  )
 }
 
 fn draw_strands(edit pass: RenderPass, strands: [Strand], pixel_size: F32) {
-  if strands.is_empty() { return }
   pass.draw_quads(
     gpu.Buffer.of(strands),
     :premultiplied,

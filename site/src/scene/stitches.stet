@@ -97,7 +97,7 @@ fn Stretch.strand(self, on: Grain, thread: Thread) -> Strand {
   own = shading.random(thread.pass.line * 2 + Int(thread.pass.role))
   (shade, girth): (F32, F32) = match @lie {
     :over => (1, 1.04)
-    :free => (1, 0.8)
+    :free => (1, 0.72)
     :under => (0.5, 0.8)
   }
 

@@ -17,6 +17,23 @@ pub data Strand {
   lift: F32 = 0.2,
 }
 
+// Loose wool through these places. It rises to `lift` in the middle.
+pub fn along_path(
+  path: [Vec2],
+  color: Rgb,
+  radius: F32 = wool_radius,
+  lift: F32 = 0,
+) -> List<Strand> {
+  var strands = List<Strand>(), twist: F32 = 0
+  for k in 1..path.size {
+    (from, to, t) = (path[k - 1], path[k], F32(k) / F32(path.size))
+    strands.push(Strand { from, to, color, radius, twist, lift: 0.2 + 4 * t * (1 - t) * lift })
+    twist += (to - from).length()
+  }
+
+  strands
+}
+
 // There's room round the wool for its fuzz and its shadow.
 pub fn Strand.quad(self) -> Quad { Quad.stroke(@from, @to, @radius * 1.7 + @lift) }
 
@@ -49,17 +66,17 @@ pub fn Strand.color_at(self, at: Vec2, pixel: F32) -> Rgba {
 
   roundness = sqrt(max(1 - out * out * 0.8, 0)) - near.away.dot(shadow_fall) / @radius * 0.35
   light = (0.5 + 0.55 * roundness) * (0.66 + 0.24 * ply + 0.3 * fibers) * (1 - 0.35 * near.depth)
-  wool = @color * (light * cover)
-  wool.with_alpha(mix(@shadow_at(at), 1, cover))
+  shadow = @shadow_at(at, @is_past_a_join(near.along) and abs(across) < 1)
+  (@color * (light * cover)).with_alpha(mix(shadow, 1, cover))
 }
 
-// Where two strands join, each one's shadow stops short, so that it doesn't fall on the other.
-fn Strand.shadow_at(self, at: Vec2) -> F32 {
-  along = @nearest(at).along
-  if (along < 0 and @dives.x == 0) or (along > (@to - @from).length() and @dives.y == 0) {
-    return 0
-  }
+fn Strand.is_past_a_join(self, along: F32) -> Bool {
+  (along < 0 and @dives.x == 0) or (along > (@to - @from).length() and @dives.y == 0)
+}
 
-  distance = @nearest(at - shadow_fall * @lift).away.length()
-  smoothstep(1.6, 0.5, distance / @radius) * 0.55 / (1 + abs(@lift) * 0.4)
+// A shadow mustn't fall on the strand that this one joins, nor double that one's shadow.
+fn Strand.shadow_at(self, at: Vec2, is_on_neighbor: Bool) -> F32 {
+  caster = @nearest(at - shadow_fall * @lift)
+  if is_on_neighbor or @is_past_a_join(caster.along) { return 0 }
+  smoothstep(1.6, 0.5, caster.away.length() / @radius) * 0.58 / (1 + @lift * 0.5)
 }
