@@ -3,9 +3,13 @@ import browser
 import gpu
 import graphics
 import shading { Vec2, vec2 }
+import widgets/dialog { ConfirmDialog }
+import widgets/tooltips { Tooltips }
 import ./controls
+import ./report
 import ./scene/scene { Scene }
 import ./stage { Stage }
+import ./toolbar { Toolbar }
 import ./world { World }
 
 // Every visit opens on the same wools.
@@ -13,6 +17,9 @@ const first_seed = 3
 
 var screen: HTMLCanvasElement? = none
 var has_gpu: Bool? = none
+var is_scene_lost = false
+var activity = ""
+var tally = ""
 
 // A browser may take its GPU away, as after a long sleep, and then have none for a while.
 task find_gpu {
@@ -21,6 +28,7 @@ task find_gpu {
     if @has_gpu == true {
       await gpu.lost()
       @has_gpu = none
+      @is_scene_lost = true
     }
 
     await sleep(2s)
@@ -31,35 +39,55 @@ fn size_of(canvas: HTMLCanvasElement) -> Vec2 {
   vec2(F32(max(canvas.client_width, 1)), F32(max(canvas.client_height, 1)))
 }
 
+// The world keeps nothing on the GPU, so it's still there after that has been lost and found.
 task play {
-  run while @has_gpu == true and @screen is some(canvas)
+  run while @screen is some(canvas)
 
+  var last_frame = await Window.next_frame()
   var world = World(Stage.for_window(size_of(canvas)), 0, first_seed)
-  var scene = Scene(), last_frame = await Window.next_frame()
+  var scene = Scene(), tallied: Int? = none
   loop {
+    // A hidden tab gets no frames, so the gap is limited.
     now = await Window.next_frame()
+    seconds = F32(min(now - replace(edit last_frame, now), 100.0) / 1000.0)
+    if @has_gpu != true { continue }
+    if replace(edit @is_scene_lost, false) { scene = Scene() }
+    if controls.take_wish_for_new_cloth() {
+      world = World(Stage.for_window(size_of(canvas)), world.number + 1, Random.below(1_000_000))
+      (scene, tallied) = (Scene(), none)
+    }
+
     camera = world.stage.camera(size_of(canvas))
     controls.pass_touches(edit world, camera)
-
-    // A hidden tab gets no frames, so the gap is limited.
-    world.step(F32(min(now - last_frame, 100.0) / 1000.0))
-    last_frame = now
+    world.step(seconds, controls.settings)
     graphics.resize_to_display(canvas)
     scene.draw(canvas, world, camera)
+
+    @activity = report.activity(world)
+    if tallied != world.revision { (@tally, tallied) = (report.tally(world), world.revision) }
   }
 }
 
 view Page() {
-  <main>
-    <canvas
-      role="img"
-      aria-label="An old cloth on a table. Drag across it to wear holes, which are darned in bright wool."
-      on.mount={@screen = element}
-      on.pointerdown={controls.press(event)}
-      on.pointermove={controls.move(event)}
-      on.pointerup={controls.lift()}
-      on.pointercancel={controls.lift()}
-    ></canvas>
-    if @has_gpu == false { <p>"This page needs WebGPU."</p> }
+  <main class="dark" on.keydown={controls.press_key(event)}>
+    <div class="worktable">
+      <canvas
+        role="img"
+        aria-label="An old cloth on a table. Drag across it to wear holes, which are darned in bright wool."
+        on.mount={@screen = element}
+        on.pointerdown={controls.press(event)}
+        on.pointermove={controls.move(event)}
+        on.pointerup={controls.lift()}
+        on.pointercancel={controls.lift()}
+      ></canvas>
+      if @has_gpu == false {
+        <p class="notice">"This page needs WebGPU."</p>
+      } else if not controls.has_touched {
+        <p class="notice">"Rub the cloth to wear a hole. Touch a ball to use its wool."</p>
+      }
+    </div>
+    <Toolbar activity={@activity} tally={@tally}/>
+    <Tooltips/>
+    <ConfirmDialog/>
   </main>
 }

@@ -1,4 +1,4 @@
-import test_tabs { BrowserTab, TestColor, css, open_blank_tab, open_tab, wait }
+import test_tabs { BrowserTab, TestColor, becomes_true, css, open_blank_tab, open_tab, wait }
 import ./rules/darn { Darn }
 import ./scene/chalk
 import ./scene/stitches
@@ -213,6 +213,41 @@ test "wool runs from the ball that's in use to the needle" {
   for k in [20, 40, 60] {
     expect difference(color_of(tab, wool[k].from), twin.bench.basket.scraps[slot].dye.color) < 0.06
   }
+}
+
+test "the bar says what the mender is doing" {
+  set_time_limit(120s)
+  tab = open_world()
+  expect tab.texts(css(".tally")) == [report.tally(World(stage_of(tab), 0, first_seed))]
+  tab.type("Weave", "goose eye")
+  tab.click("10×")
+  for words in ["Laying", "across 2 holes", "in goose eye", "Looking for holes"] {
+    expect becomes_true(20s, () => tab.has_text(css(".activity"), words))
+  }
+}
+
+test "a tear goes through in one stroke, and outlasts the loss of the GPU" {
+  set_time_limit(120s)
+  tab = open_world()
+  expect tab.has_text(css(".notice"), "Rub the cloth")
+  tab.press("t")
+  expect tab.attribute("Tear", "aria-pressed") == "true"
+  rub(tab, plain_linen, 1)
+  expect tab.count(css(".notice")) == 0
+  wait(100ms)
+  tab.lose_gpu(1s)
+  wait(3s)
+  look(tab)
+  expect shows(tab, plain_linen, is_wood)
+}
+
+test "a new cloth is of another fabric" {
+  set_time_limit(120s)
+  tab = open_world()
+  tab.click("New cloth")
+  tab.click("Start again")
+  look(tab)
+  expect shows(tab, plain_linen, color => color.b > color.g > color.r)
 }
 
 test "a browser without WebGPU is told so" {

@@ -9,9 +9,13 @@ import ./mending/survey
 import ./patchwork { Patchwork }
 import ./rules/bench { Bench, Scuff }
 import ./rules/cloth { Cloth }
+import ./rules/weave { Weave }
 import ./scene/balls { Ball }
 import ./scene/needle { Needle }
 import ./stage { Stage }
+
+// What the viewer has chosen. `pace` multiplies the speed of all but the hand.
+pub data Settings { weave: Weave? = none, pace: Int = 1 }
 
 // `number` counts the cloths that came before this one. `revision` goes up when the cloth changes.
 pub type World {
@@ -66,18 +70,19 @@ pub fn World.press(edit self, at: Vec2, tool: Tool) {
   }
 }
 
-pub fn World.step(edit self, seconds: F32) {
+pub fn World.step(edit self, seconds: F32, settings: Settings = Settings {}) {
+  paced = seconds * F32(settings.pace)
   @wear(@hand.step(seconds))
-  @mend(seconds)
-  @needle.step(seconds, @mender.job)
+  @mend(paced, settings.weave)
+  @needle.step(paced, @mender.job)
   for slot, edit ball in @balls {
-    ball.step(seconds, @bench.basket.scraps[slot], @stage.home_of(slot), @mender.picked == slot)
+    ball.step(paced, @bench.basket.scraps[slot], @stage.home_of(slot), @mender.picked == slot)
   }
 }
 
-fn World.mend(edit self, seconds: F32) {
+fn World.mend(edit self, seconds: F32, weave: Weave?) {
   attention = stage.spot_at(@hand.at)
-  wishes = Wishes { attention, busy: if @hand.is_busy() { [attention] } else { [] } }
+  wishes = Wishes { weave, attention, busy: if @hand.is_busy() { [attention] } else { [] } }
   for event in @mender.step(edit @bench, seconds, wishes) {
     match event {
       :restocked(slot, _) => {

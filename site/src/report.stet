@@ -1,0 +1,24 @@
+// The words that say what's going on.
+import ./world { World }
+
+const millimeters_per_cell = 4
+
+pub fn activity(world: World) -> Text {
+  job = world.mender.job else {
+    return if world.hand.is_busy() { "Waiting for your hand" } else { "Looking for holes" }
+  }
+
+  holes = job.hole_count.with_noun("hole", "holes")
+  now = job.stitching else return "Chalking round {holes}"
+  wool = world.bench.basket.scraps[now.slot].dye.name
+  match now.pass.role {
+    :warp => "Laying {wool} across {holes}"
+    :weft => "Weaving {wool} in {world.bench.darn.weave.title}"
+  }
+}
+
+pub fn tally(world: World) -> Text {
+  darns = world.patchwork.darn_count.with_noun("darn", "darns")
+  meters = F64(world.bench.sewn * millimeters_per_cell) / 1000.0
+  "{darns} · {meters.to_fixed(1)} m of wool · {world.bench.cloth.original_percent()}% old cloth"
+}

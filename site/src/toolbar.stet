@@ -1,0 +1,71 @@
+// The bar under the cloth, with its report and its buttons.
+import icons { Icon }
+import ./controls
+import ./rules/weave { Weave }
+
+pub view Toolbar(activity: Str, tally: Str) {
+  <footer class="toolbar">
+    <div class="report">
+      <h1>"Darning in Bright Wool"</h1>
+      <p class="activity">{activity}</p>
+      <p class="tally muted">{tally}</p>
+    </div>
+    <div class="row">
+      <Tools/>
+      <WeaveChoice/>
+      <Paces/>
+      <button
+        class="ghost"
+        data-tip="Start again on another fabric"
+        data-tip-keys="N"
+        on.click={controls.run(:new_cloth)}
+      >
+        <Icon name={icons.rotate_ccw}/>"New cloth"
+      </button>
+    </div>
+  </footer>
+}
+
+view Tools() {
+  <div class="segmented" role="group" aria-label="Tool">
+    <button
+      aria-pressed={controls.tool == :rub}
+      data-tip="Wear the cloth thin"
+      data-tip-keys="R"
+      on.click={controls.run(:rub)}
+    >
+      <Icon name={icons.pointer}/>"Rub"
+    </button>
+    <button
+      aria-pressed={controls.tool == :tear}
+      data-tip="Rip a line through it"
+      data-tip-keys="T"
+      on.click={controls.run(:tear)}
+    >
+      <Icon name={icons.scissors}/>"Tear"
+    </button>
+  </div>
+}
+
+view WeaveChoice() {
+  <select
+    aria-label="Weave"
+    value={controls.settings.weave?.name else "any"}
+    on.change={controls.set_weave(Weave.from_name(value))}
+  >
+    <option value="any">"any weave"</option>
+    for choice in Weave.all {
+      <option value={choice.name}>{choice.title}</option>
+    }
+  </select>
+}
+
+view Paces() {
+  <div class="segmented" role="group" aria-label="Pace">
+    for pace in [1, 3, 10] {
+      <button aria-pressed={controls.settings.pace == pace} on.click={controls.set_pace(pace)}>
+        "{pace}×"
+      </button>
+    }
+  </div>
+}
