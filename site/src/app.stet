@@ -78,6 +78,7 @@ view Page() {
         on.pointerdown={controls.press(event)}
         on.pointermove={controls.move(event)}
         on.pointerup={controls.lift()}
+        on.pointerleave={controls.lift()}
         on.pointercancel={controls.lift()}
       ></canvas>
       if @has_gpu == false {

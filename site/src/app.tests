@@ -122,7 +122,9 @@ test "each crossing of a finished darn has the color of the thread that its weav
 test "in time, wool covers the hole" {
   set_time_limit(120s)
   tab = open_world()
-  wait(70s)
+  tab.click("Moths")
+  tab.click("10×")
+  wait(7s)
   look(tab)
   expect shows(tab, old_hole, is_wool)
 }
@@ -149,7 +151,9 @@ test "rubbing wears a hole under the pointer, which is then darned" {
   rub(tab, plain_linen, 5)
   look(tab)
   expect shows(tab, plain_linen, is_wood)
-  wait(50s)
+  tab.press("m")
+  tab.click("10×")
+  wait(5s)
   look(tab)
   expect shows(tab, plain_linen, is_wool)
 }
@@ -248,6 +252,15 @@ test "a new cloth is of another fabric" {
   tab.click("Start again")
   look(tab)
   expect shows(tab, plain_linen, color => color.b > color.g > color.r)
+}
+
+test "a moth is drawn where it lands" {
+  set_time_limit(120s)
+  tab = open_world()
+  twin = look_when(tab, world => world.moths.all.any(moth => moth.errand == :feeding))
+  moth = twin.moths.all[0]
+  expect twin.bench.cloth.at(stage.spot_at(moth.at)).original == 1000
+  expect shows(tab, moth.at / twin.stage.size(), color => 200 > color.r > color.g > color.b + 10)
 }
 
 test "a browser without WebGPU is told so" {

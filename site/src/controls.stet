@@ -16,11 +16,12 @@ pub var tool = Tool.rub
 pub var settings = Settings {}
 pub var has_touched = false
 
-pub type Action = rub | tear | new_cloth
+pub type Action = rub | tear | moths | new_cloth
 
 const commands: List<Command<Action>> = [
   Command { id: :rub, label: "Rub", keys: "r" },
   Command { id: :tear, label: "Tear", keys: "t" },
+  Command { id: :moths, label: "Moths", keys: "m" },
   Command { id: :new_cloth, label: "New cloth", keys: "n" },
 ]
 
@@ -28,6 +29,7 @@ pub fn run(action: Action) {
   match action {
     :rub => @tool = :rub
     :tear => @tool = :tear
+    :moths => @settings.has_moths = not @settings.has_moths
     :new_cloth => ask_for_new_cloth()
   }
 }

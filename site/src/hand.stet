@@ -8,9 +8,11 @@ pub type Tool = rub | tear
 // A hand that has just lifted may come down again, so the mender waits this long for it.
 const lingering_seconds: F32 = 0.8
 
-// `at` is where it last touched, and `scuffs` is the wear that it has done since the last step.
+// `at` is where it last touched, `over` is where it is now, and `scuffs` is the wear that it has
+// done since the last step.
 pub type Hand {
   pub readonly at: Vec2,
+  pub readonly over: Vec2? = none,
   held: Tool? = none,
   lingering: F32 = 0,
   scuffs: List<Scuff> = [],
@@ -21,11 +23,12 @@ pub fn Hand.new(at: Vec2) -> Hand { Hand { at } }
 pub fn Hand.is_busy(self) -> Bool { @lingering > 0 }
 
 pub fn Hand.press(edit self, at: Vec2, tool: Tool) {
-  (@at, @held, @lingering) = (at, tool, lingering_seconds)
+  (@at, @over, @held, @lingering) = (at, at, tool, lingering_seconds)
   @scuffs += dab(tool, at, 3)
 }
 
 pub fn Hand.drag(edit self, to: Vec2) {
+  @over = to
   tool = @held else return
   distance = (to - @at).length()
   dabs = distance.ceil().to_int_clamped(0, 1000)
@@ -36,7 +39,7 @@ pub fn Hand.drag(edit self, to: Vec2) {
   @at = to
 }
 
-pub fn Hand.lift(edit self) { @held = none }
+pub fn Hand.lift(edit self) { (@held, @over) = (none, none) }
 
 // Returns the wear that's been done. A thumb that's held still works its way through as well.
 pub fn Hand.step(edit self, seconds: F32) -> List<Scuff> {

@@ -15,6 +15,14 @@ pub view Toolbar(activity: Str, tally: Str) {
       <WeaveChoice/>
       <Paces/>
       <button
+        aria-pressed={controls.settings.has_moths}
+        data-tip="Let moths eat the cloth"
+        data-tip-keys="M"
+        on.click={controls.run(:moths)}
+      >
+        <Icon name={icons.bug}/>"Moths"
+      </button>
+      <button
         class="ghost"
         data-tip="Start again on another fabric"
         data-tip-keys="N"

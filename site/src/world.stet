@@ -6,6 +6,7 @@ import ./hand { Hand, Tool }
 import ./mending/colorway
 import ./mending/mender { Mender, Wishes }
 import ./mending/survey
+import ./moths { Moths }
 import ./patchwork { Patchwork }
 import ./rules/bench { Bench, Scuff }
 import ./rules/cloth { Cloth }
@@ -15,7 +16,7 @@ import ./scene/needle { Needle }
 import ./stage { Stage }
 
 // What the viewer has chosen. `pace` multiplies the speed of all but the hand.
-pub data Settings { weave: Weave? = none, pace: Int = 1 }
+pub data Settings { weave: Weave? = none, pace: Int = 1, has_moths: Bool = true }
 
 // `number` counts the cloths that came before this one. `revision` goes up when the cloth changes.
 pub type World {
@@ -26,6 +27,7 @@ pub type World {
   pub hand: Hand,
   pub readonly balls: List<Ball>,
   pub readonly needle: Needle,
+  pub readonly moths: Moths,
   pub readonly patchwork: Patchwork = Patchwork(),
   pub readonly revision: Int = 0,
 }
@@ -50,6 +52,7 @@ pub fn World.new(stage: Stage, number: Size, seed: Int) -> World {
     stage,
     bench,
     balls,
+    moths: Moths(seed + 2),
     needle: Needle(stage.size() - vec2(5, 12)),
     mender: Mender(seed + 1),
     hand: Hand(vec2(0, 0)),
@@ -72,7 +75,7 @@ pub fn World.press(edit self, at: Vec2, tool: Tool) {
 
 pub fn World.step(edit self, seconds: F32, settings: Settings = Settings {}) {
   paced = seconds * F32(settings.pace)
-  @wear(@hand.step(seconds))
+  @wear(@hand.step(seconds) + @step_moths(paced, settings.has_moths))
   @mend(paced, settings.weave)
   @needle.step(paced, @mender.job)
   for slot, edit ball in @balls {
@@ -80,10 +83,25 @@ pub fn World.step(edit self, seconds: F32, settings: Settings = Settings {}) {
   }
 }
 
+// No more come while the mender is behind.
+fn World.step_moths(edit self, seconds: F32, are_welcome: Bool) -> List<Scuff> {
+  var threats = List<Vec2>()
+  if @hand.over is some(place) { threats.push(place) }
+  if @mender.job is not none { threats.push(@needle.pose.eye) }
+  if not are_welcome {
+    @moths.shoo()
+  } else if @mender.backlog < 2 {
+    @moths.lure(seconds, @bench.cloth, threats)
+  }
+
+  @moths.step(seconds, threats)
+}
+
 fn World.mend(edit self, seconds: F32, weave: Weave?) {
   attention = stage.spot_at(@hand.at)
-  wishes = Wishes { weave, attention, busy: if @hand.is_busy() { [attention] } else { [] } }
-  for event in @mender.step(edit @bench, seconds, wishes) {
+  var busy = @moths.all.filter(moth => moth.errand == :feeding).map(moth => stage.spot_at(moth.at))
+  if @hand.is_busy() { busy.push(attention) }
+  for event in @mender.step(edit @bench, seconds, Wishes { weave, attention, busy }) {
     match event {
       :restocked(slot, _) => {
         // The fresh ball rolls in from beyond the table's edge.

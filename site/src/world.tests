@@ -6,7 +6,7 @@ const clear = vec2(50, 12)
 fn new_world() -> World { World(Stage { width: 100, height: 70 }, 0, 1) }
 
 fn World.run(edit self, seconds: Int) {
-  for _ in 0..seconds * 5 { @step(0.2) }
+  for _ in 0..seconds * 5 { @step(0.2, Settings { has_moths: false }) }
 }
 
 fn World.stroke(edit self, tool: Tool, path: [Vec2]) {
@@ -68,4 +68,13 @@ test "a press on a ball picks its wool, and a ball shrinks with its scrap" {
   expect world.mender.picked == 2 and not world.hand.is_busy()
   world.run(4)
   expect world.balls[2].radius() < before
+}
+
+test "left to the moths, the old cloth is nearly lost under a patchwork, whose layers don't pile up" {
+  set_time_limit(120s)
+  var world = new_world()
+  for _ in 0..20 * 60 { world.step(1) }
+  expect world.bench.cloth.original_percent() < 10
+  expect world.bench.cloth.spots().count(spot => world.bench.cloth.is_hole(spot)) < 300
+  expect world.patchwork.strands().size < 4 * 100 * 70
 }

@@ -52,10 +52,12 @@ pub data Job {
   stitching: Stitching? = none,
 }
 
-// `picked` is a scrap that the viewer has chosen, for the rest of the warp or the weft.
+// `picked` is a scrap that the viewer has chosen, for the rest of the warp or the weft. `backlog`
+// counts the other repairs that were waiting when this job began.
 pub type Mender {
   pub readonly job: Job? = none,
   pub readonly picked: Slot? = none,
+  pub readonly backlog: Int = 0,
   rng: Rng,
   rest: F32 = 0,
 }
@@ -86,13 +88,14 @@ pub fn Mender.step(edit self, edit bench: Bench, seconds: F32, wishes: Wishes) -
 fn Mender.find_job(edit self, edit bench: Bench, wishes: Wishes) -> Job? {
   waiting = survey.find_damage(bench.cloth)
     .filter(found => wishes.busy.all(spot => found.distance_squared(spot) > elbow_room.pow(2)))
+  @backlog = max(waiting.size - 1, 0)
   damage = try waiting.min_by(found => found.distance_squared(wishes.attention))
   planned = Plan(bench.cloth, damage, bench.darn.grain, edit @rng)
   any_other = try @rng.choice(Weave.all.filter(other => other != bench.darn.weave))
   bench.begin(planned.grain, wishes.weave else any_other)
 
   for_size = max(planned.passes.sum(seconds_for) / longest_darn_seconds, 1)
-  for_backlog = 1 + 0.2 * F32(min(waiting.size - 1, 8))
+  for_backlog = 1 + 0.2 * F32(min(@backlog, 8))
   Job {
     plan: planned,
     colorway: Colorway(bench.basket.scraps, edit @rng),

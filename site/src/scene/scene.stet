@@ -4,12 +4,14 @@ import gpu
 import graphics { Frame, RenderPass, Sampler, Texture }
 import shading { Camera2d, black }
 import ../world { World }
+import ./balls { Ball }
 import ./chalk { Dash }
 import ./fabric { Fabric }
 import ./needle { Pose }
 import ./stitches { Stitches, Unfinished }
 import ./strand { Strand }
 import ./table
+import ./wings { Wings }
 
 // The cloth is costly to draw and seldom changes, so its picture is kept from frame to frame, along
 // with the world's revision and the camera that it shows.
@@ -24,12 +26,8 @@ pub fn Scene.draw(edit self, canvas: HTMLCanvasElement, world: World, camera: Ca
     pass.camera = camera
     pass.fill(pixel => backdrop.load(pixel.column(), pixel.row()).rgb())
     draw_work(edit pass, world, pixel_size)
-    pass.draw_quads(
-      gpu.Buffer.of(world.balls),
-      :premultiplied,
-      ball => ball.quad(),
-      (pixel, ball) => ball.color_at(pixel.position_2d(), pixel_size),
-    )
+    draw_balls(edit pass, world.balls, pixel_size)
+    draw_moths(edit pass, world.moths.all.map(Wings.of), pixel_size)
     pass.fill_with_alpha(:multiply, pixel => table.daylight(pixel.uv).opaque())
   })
 }
@@ -116,5 +114,23 @@ fn draw_strands(edit pass: RenderPass, strands: [Strand], pixel_size: F32) {
     :premultiplied,
     piece => piece.quad(),
     (pixel, piece) => piece.color_at(pixel.position_2d(), pixel_size),
+  )
+}
+
+fn draw_balls(edit pass: RenderPass, all: [Ball], pixel_size: F32) {
+  pass.draw_quads(
+    gpu.Buffer.of(all),
+    :premultiplied,
+    ball => ball.quad(),
+    (pixel, ball) => ball.color_at(pixel.position_2d(), pixel_size),
+  )
+}
+
+fn draw_moths(edit pass: RenderPass, all: [Wings], pixel_size: F32) {
+  pass.draw_quads(
+    gpu.Buffer.of(all),
+    :premultiplied,
+    moth => moth.quad(),
+    (pixel, moth) => moth.color_at(pixel.position_2d(), pixel_size),
   )
 }
