@@ -149,6 +149,7 @@ test "rubbing wears a hole under the pointer, which is then darned" {
   set_time_limit(120s)
   tab = open_world()
   rub(tab, plain_linen, 5)
+  wait(2500ms)  // The lint has to clear.
   look(tab)
   expect shows(tab, plain_linen, is_wood)
   tab.press("m")
@@ -261,6 +262,25 @@ test "a moth is drawn where it lands" {
   moth = twin.moths.all[0]
   expect twin.bench.cloth.at(stage.spot_at(moth.at)).original == 1000
   expect shows(tab, moth.at / twin.stage.size(), color => 200 > color.r > color.g > color.b + 10)
+}
+
+test "a piece that's torn out dissolves into lint, which blows away" {
+  set_time_limit(120s)
+  tab = open_world()
+  tab.press("t")
+  point_at(tab, vec2(0.7, 0.5))
+  tab.pointer_down()
+  for corner in [vec2(0.92, 0.5), vec2(0.92, 0.9), vec2(0.7, 0.9), vec2(0.7, 0.5)] {
+    point_at(tab, corner)
+  }
+
+  // The hand stays down, so that the mender keeps away.
+  inside = List.filled_by(30, k => vec2(0.75 + F32(k) * 0.004, 0.7) * stage_of(tab).size())
+  look(tab)
+  expect 2 < inside.count(place => is_wood(color_of(tab, place))) < 27
+  wait(3s)
+  look(tab)
+  expect inside.all(place => is_wood(color_of(tab, place)))
 }
 
 test "a browser without WebGPU is told so" {

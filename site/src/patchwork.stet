@@ -33,13 +33,15 @@ pub fn Patchwork.add(edit self, cloth: Cloth, darn: Darn, patch: Set<Crossing>) 
   if not darn.threads.is_empty() { @darn_count += 1 }
 }
 
-// Call this whenever the cloth has been worn.
-pub fn Patchwork.wear(edit self, cloth: Cloth) {
+// Call this whenever the cloth has been worn. It returns the strands that have worn through.
+pub fn Patchwork.wear(edit self, cloth: Cloth) -> List<Strand> {
   for edit piece in @pieces {
     piece.strength = min(piece.strength, cloth.at(piece.spot).strength)
   }
 
+  broken = @pieces.filter(piece => piece.strength == 0).map(piece => piece.strand)
   @pieces.retain(piece => piece.strength > 0)
+  broken
 }
 
 pub fn Patchwork.strands(self) -> List<Strand> { @pieces.map(piece => piece.as_worn()) }

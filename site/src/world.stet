@@ -8,11 +8,16 @@ import ./mending/mender { Mender, Wishes }
 import ./mending/survey
 import ./moths { Moths }
 import ./patchwork { Patchwork }
+import ./rules/basket { Slot }
 import ./rules/bench { Bench, Scuff }
 import ./rules/cloth { Cloth }
 import ./rules/weave { Weave }
 import ./scene/balls { Ball }
+import ./scene/fabric { Pattern }
+import ./scene/lint { Lint }
 import ./scene/needle { Needle }
+import ./scene/stitches
+import ./scene/strand { Strand }
 import ./stage { Stage }
 
 // What the viewer has chosen. `pace` multiplies the speed of all but the hand.
@@ -28,6 +33,7 @@ pub type World {
   pub readonly balls: List<Ball>,
   pub readonly needle: Needle,
   pub readonly moths: Moths,
+  pub readonly lint: Lint,
   pub readonly patchwork: Patchwork = Patchwork(),
   pub readonly revision: Int = 0,
 }
@@ -52,6 +58,7 @@ pub fn World.new(stage: Stage, number: Size, seed: Int) -> World {
     stage,
     bench,
     balls,
+    lint: Lint(seed + 3),
     moths: Moths(seed + 2),
     needle: Needle(stage.size() - vec2(5, 12)),
     mender: Mender(seed + 1),
@@ -59,11 +66,13 @@ pub fn World.new(stage: Stage, number: Size, seed: Int) -> World {
   }
 
   for (share, radius, force) in old_wear {
-    world.wear(abrasion.scuffs_around(share * stage.size(), radius, force))
+    _ = world.bench.wear(abrasion.scuffs_around(share * stage.size(), radius, force))
   }
 
   world
 }
+
+pub fn World.pattern(self) -> Pattern { fabric.patterns[@number % fabric.patterns.size] }
 
 // A press on a ball of wool picks it for the needle. Anywhere else, it sets the tool to work.
 pub fn World.press(edit self, at: Vec2, tool: Tool) {
@@ -78,6 +87,7 @@ pub fn World.step(edit self, seconds: F32, settings: Settings = Settings {}) {
   @wear(@hand.step(seconds) + @step_moths(paced, settings.has_moths))
   @mend(paced, settings.weave)
   @needle.step(paced, @mender.job)
+  @lint.step(seconds)
   for slot, edit ball in @balls {
     ball.step(paced, @bench.basket.scraps[slot], @stage.home_of(slot), @mender.picked == slot)
   }
@@ -103,17 +113,20 @@ fn World.mend(edit self, seconds: F32, weave: Weave?) {
   if @hand.is_busy() { busy.push(attention) }
   for event in @mender.step(edit @bench, seconds, Wishes { weave, attention, busy }) {
     match event {
-      :restocked(slot, _) => {
-        // The fresh ball rolls in from beyond the table's edge.
-        @balls[slot] =
-          Ball(@bench.basket.scraps[slot], @stage.home_of(slot) + @stage.outward() * 40)
-      }
+      :restocked(slot) => @replace_ball(slot)
       :finished(darn, plan) => {
         @patchwork.add(@bench.cloth, darn, plan.patch)
         @revision += 1
       }
     }
   }
+}
+
+// The end of the old ball blows away, and the fresh one rolls in from beyond the table's edge.
+fn World.replace_ball(edit self, slot: Slot) {
+  Ball { at, color, .. } = @balls[slot]
+  @lint.add(Strand { from: at - 3, to: at + 3, color, radius: 0.32 })
+  @balls[slot] = Ball(@bench.basket.scraps[slot], @stage.home_of(slot) + @stage.outward() * 40)
 }
 
 // Whatever this cuts off from the rest of the cloth falls away, so that nothing anchors in it.
@@ -127,7 +140,18 @@ fn World.wear(edit self, scuffs: [Scuff]) {
 }
 
 fn World.wear_layers(edit self, scuffs: [Scuff]) {
-  _ = @bench.wear(scuffs)
-  @patchwork.wear(@bench.cloth)
+  for scuff in scuffs {
+    cell = @bench.cloth.at(scuff.spot)
+    if not cell.is_darned {
+      @lint.shed(
+        stage.place_of(scuff.spot),
+        @pattern().ground,
+        F64(min(scuff.amount, cell.original)) / 2500.0,
+      )
+    }
+  }
+
+  for thread in @bench.wear(scuffs) { @lint.add(stitches.whole_thread(@bench.darn.grain, thread)) }
+  for broken in @patchwork.wear(@bench.cloth) { @lint.shed(broken.from, broken.color, 0.6) }
   @revision += 1
 }

@@ -78,3 +78,14 @@ test "left to the moths, the old cloth is nearly lost under a patchwork, whose l
   expect world.bench.cloth.spots().count(spot => world.bench.cloth.is_hole(spot)) < 300
   expect world.patchwork.strands().size < 4 * 100 * 70
 }
+
+test "tearing through a darn's anchors sets its threads adrift, and the air then clears" {
+  var world = new_world()
+  world.run(4)
+  whole = stitches.whole_thread(world.bench.darn.grain, world.bench.darn.threads[0])
+  world.stroke(:tear, [whole.from])
+  expect world.bench.unpicked > 0
+  expect world.lint.strands().any(piece => piece.color == whole.color)
+  world.run(3)
+  expect world.lint.strands().all(piece => piece.color != whole.color)
+}

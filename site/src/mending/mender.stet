@@ -1,7 +1,7 @@
 // The mender picks the next repair, and works through its plan a pass at a time.
 import random { Rng }
 import shading
-import ../rules/basket { Scrap, Slot }
+import ../rules/basket { Slot }
 import ../rules/bench { Bench }
 import ../rules/cloth { Spot }
 import ../rules/darn { Darn }
@@ -28,7 +28,7 @@ pub data Wishes {
   busy: List<Spot> = [],
 }
 
-pub type Event = restocked(slot: Slot, offcut: Scrap) | finished(darn: Darn, plan: Plan)
+pub type Event = restocked(Slot) | finished(darn: Darn, plan: Plan)
 
 // The pass that the needle is on. Its `progress` runs from 0 to 1.
 pub data Stitching { pass: Pass, slot: Slot, progress: F32 = 0 }
@@ -153,7 +153,7 @@ fn Mender.next_pass(
       }
       :no_anchor => job.next += 1
       :too_little_wool => {
-        events.push(:restocked(slot, bench.basket.scraps[slot]))
+        events.push(:restocked(slot))
         bench.restock(slot, colorway.fresh_scrap(slot, bench.basket.scraps, edit @rng))
         @picked = none
       }

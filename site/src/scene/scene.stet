@@ -27,6 +27,7 @@ pub fn Scene.draw(edit self, canvas: HTMLCanvasElement, world: World, camera: Ca
     pass.fill(pixel => backdrop.load(pixel.column(), pixel.row()).rgb())
     draw_work(edit pass, world, pixel_size)
     draw_balls(edit pass, world.balls, pixel_size)
+    draw_strands(edit pass, world.lint.strands(), pixel_size)
     draw_moths(edit pass, world.moths.all.map(Wings.of), pixel_size)
     pass.fill_with_alpha(:multiply, pixel => table.daylight(pixel.uv).opaque())
   })
@@ -66,8 +67,7 @@ fn Scene.fresh_backdrop(
 }
 
 fn draw_cloth(edit pass: RenderPass, world: World, wear: Texture, pixel_size: F32) {
-  pattern = fabric.patterns[world.number % fabric.patterns.size]
-  old_cloth = Fabric { pattern, size: world.stage.size(), pixel: pixel_size }
+  old_cloth = Fabric { pattern: world.pattern(), size: world.stage.size(), pixel: pixel_size }
   pass.fill(pixel => old_cloth.color_at(wear, pixel.position_2d()))
   draw_strands(edit pass, world.patchwork.strands(), pixel_size)
 }

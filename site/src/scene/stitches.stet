@@ -48,6 +48,12 @@ pub fn place_along(on: Grain, pass: Pass, step: F32) -> Vec2 {
   place + stage.sag(place)
 }
 
+// A thread in one piece, as it is when it's pulled out.
+pub fn whole_thread(on: Grain, thread: Thread) -> Strand {
+  ends = (F32(thread.pass.from), F32(thread.pass.to))
+  Stretch { lie: :free, from: ends.0, to: ends.1, dives: vec2(0, 0) }.strand(on, thread)
+}
+
 // A part of a thread that all lies one way. Its ends are in steps.
 data Stretch { lie: Lie, from: F32, to: F32, dives: Vec2 }
 
