@@ -99,8 +99,7 @@ test "each crossing of a finished darn has the color of the thread that its weav
   set_time_limit(120s)
   tab = open_world()
   woven = next_darn(tab)
-  wait(20s)
-  look(tab)
+  _ = look_when(tab, world => world.mender.job is none)
   var checked = 0
   for warp in woven.threads.filter(thread => thread.pass.role == :warp)[4..12] {
     for weft in woven.threads.filter(thread => thread.pass.role == :weft)[4..12] {

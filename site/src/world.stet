@@ -100,7 +100,7 @@ fn World.step_moths(edit self, seconds: F32, are_welcome: Bool) -> List<Scuff> {
   if @mender.job is not none { threats.push(@needle.pose.eye) }
   if not are_welcome {
     @moths.shoo()
-  } else if @mender.backlog < 2 {
+  } else if @mender.backlog.size < 2 {
     @moths.lure(seconds, @bench.cloth, threats)
   }
 

@@ -9,7 +9,7 @@ import ../rules/grain { Pass }
 import ../rules/weave { Weave }
 import ./colorway { Colorway }
 import ./plan { Plan }
-import ./survey
+import ./survey { Damage }
 
 pub const chalking_seconds: F32 = 0.9
 const seconds_between_looks: F32 = 0.4
@@ -20,8 +20,8 @@ const longest_darn_seconds: F32 = 26
 // The mender keeps this many cells away from a hand or a moth that's still at work.
 const elbow_room = 7
 
-// What the viewer would like. With no `weave`, the mender picks one for each darn. Damage is mended
-// in order of its distance from `attention`, unless it's near one of the `busy` spots.
+// What the viewer would like. With no `weave`, the mender picks one for each darn. Damage near
+// `attention` is mended first, and damage near one of the `busy` spots is left for now.
 pub data Wishes {
   weave: Weave? = none,
   attention: Spot = Spot { x: 0, y: 0 },
@@ -53,11 +53,11 @@ pub data Job {
 }
 
 // `picked` is a scrap that the viewer has chosen, for the rest of the warp or the weft. `backlog`
-// counts the other repairs that were waiting when this job began.
+// has a spot of each repair that's waiting, in the order that they were found.
 pub type Mender {
   pub readonly job: Job? = none,
   pub readonly picked: Slot? = none,
-  pub readonly backlog: Int = 0,
+  pub readonly backlog: List<Spot> = [],
   rng: Rng,
   rest: F32 = 0,
 }
@@ -85,17 +85,31 @@ pub fn Mender.step(edit self, edit bench: Bench, seconds: F32, wishes: Wishes) -
   events
 }
 
-fn Mender.find_job(edit self, edit bench: Bench, wishes: Wishes) -> Job? {
+fn is_near(damage: Damage, spot: Spot) -> Bool {
+  damage.distance_squared(spot) <= elbow_room.pow(2)
+}
+
+// After the viewer's own, repairs take their turns, so that none is passed over for ever.
+fn Mender.next_damage(edit self, bench: Bench, wishes: Wishes) -> Damage? {
   waiting = survey.find_damage(bench.cloth)
-    .filter(found => wishes.busy.all(spot => found.distance_squared(spot) > elbow_room.pow(2)))
-  @backlog = max(waiting.size - 1, 0)
-  damage = try waiting.min_by(found => found.distance_squared(wishes.attention))
+    .filter(found => not wishes.busy.any(spot => is_near(found, spot)))
+    .sorted_by(found => {
+      turn = @backlog.find_where(spot => found.spots.has(spot)) else @backlog.size
+      (not is_near(found, wishes.attention), turn, -found.spots.size)
+    })
+
+  @backlog = waiting[min(1, waiting.size)..].map(found => found.spots[0])
+  waiting.first()
+}
+
+fn Mender.find_job(edit self, edit bench: Bench, wishes: Wishes) -> Job? {
+  damage = try @next_damage(bench, wishes)
   planned = Plan(bench.cloth, damage, bench.darn.grain, edit @rng)
   any_other = try @rng.choice(Weave.all.filter(other => other != bench.darn.weave))
   bench.begin(planned.grain, wishes.weave else any_other)
 
   for_size = max(planned.passes.sum(seconds_for) / longest_darn_seconds, 1)
-  for_backlog = 1 + 0.2 * F32(min(@backlog, 8))
+  for_backlog = 1 + 0.2 * F32(min(@backlog.size, 8))
   Job {
     plan: planned,
     colorway: Colorway(bench.basket.scraps, edit @rng),

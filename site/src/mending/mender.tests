@@ -44,10 +44,17 @@ test "distant holes get a darn each, in the weave that's asked for" {
   expect bench.basket.drawn == darns.sum(finished => finished.wool())
 }
 
-test "the hole nearest to the viewer's attention comes first" {
+test "the hole that the viewer last touched comes first" {
   var bench = two_holes(), mender = Mender(1)
-  darns = mender.run(edit bench, 30, Wishes { attention: Spot { x: 45, y: 5 } })
+  darns = mender.run(edit bench, 30, Wishes { attention: Spot { x: 41, y: 8 } })
   expect darns[0].covers(Spot { x: 37, y: 11 })
+}
+
+test "a hole that has waited goes before a newer and larger one" {
+  var bench = two_holes(), mender = Mender(1)
+  _ = mender.run(edit bench, 1)
+  tear(edit bench, 25, 23, 3)
+  expect mender.run(edit bench, 40)[1].covers(Spot { x: 37, y: 11 })
 }
 
 test "a hole is left while a hand is still at it" {
