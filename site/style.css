@@ -6,6 +6,12 @@ main { display: grid; grid-template: minmax(0, 1fr) auto / minmax(0, 1fr); heigh
 
 .worktable { position: relative; }
 canvas { position: absolute; inset: 0; width: 100%; height: 100%; touch-action: none; cursor: pointer; }
+.bare { pointer-events: none; }
+canvas:focus-visible { outline: 1px solid #8a7354; outline-offset: -1px; }
+
+/* The buttons go in this box's corner, away from the balls of wool. */
+.zoom-corner { position: absolute; inset: auto auto 0 0; width: 8.5rem; height: 3rem; pointer-events: none; }
+.zoom-corner button { pointer-events: auto; }
 
 .notice {
   position: absolute; inset: 1rem 1rem auto; width: fit-content; margin: 0 auto; padding: 0.5rem 1.25rem;
@@ -26,5 +32,5 @@ canvas { position: absolute; inset: 0; width: 100%; height: 100%; touch-action: 
   .toolbar { padding-inline: 0.5rem; }
   .report { flex-basis: 15rem; grid-template-columns: minmax(0, 1fr); text-align: center; }
   .report h1 { position: absolute; clip-path: inset(50%); }
-  .toolbar svg { display: none; }
+  .toolbar svg, .zoom-corner { display: none; }
 }

@@ -6,6 +6,7 @@ import shading { Vec2, vec2 }
 import widgets/dialog { ConfirmDialog }
 import widgets/tooltips { Tooltips }
 import ./controls
+import ./lens { ZoomButtons }
 import ./report
 import ./scene/scene { Scene }
 import ./stage { Stage }
@@ -57,7 +58,7 @@ task play {
       (scene, tallied) = (Scene(), none)
     }
 
-    camera = world.stage.camera(size_of(canvas))
+    camera = lens.camera(world.stage.camera(size_of(canvas)))
     controls.pass_touches(edit world, camera)
     world.step(seconds, controls.settings)
     graphics.resize_to_display(canvas)
@@ -70,17 +71,21 @@ task play {
 
 view Page() {
   <main class="dark" on.keydown={controls.press_key(event)}>
-    <div class="worktable">
+    <div class="worktable" class.bare={@has_gpu == false}>
       <canvas
         role="img"
         aria-label="An old cloth on a table. Drag across it to wear holes, which are darned in bright wool."
         on.mount={@screen = element}
         on.pointerdown={controls.press(event)}
         on.pointermove={controls.move(event)}
-        on.pointerup={controls.lift()}
-        on.pointerleave={controls.lift()}
-        on.pointercancel={controls.lift()}
+        on.pointerup={controls.lift(event)}
+        on.pointerleave={controls.lift(event)}
+        on.pointercancel={controls.lift(event)}
+        on.wheel={lens.turn_wheel(event)}
+        tabindex="0"
+        on.keydown={lens.press_key(event)}
       ></canvas>
+      <ZoomButtons/>
       if @has_gpu == false {
         <p class="notice">"This page needs WebGPU."</p>
       } else if not controls.has_touched {

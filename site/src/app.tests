@@ -282,6 +282,33 @@ test "a piece that's torn out dissolves into lint, which blows away" {
   expect inside.all(place => is_wood(color_of(tab, place)))
 }
 
+test "zooming in enlarges the cloth, and a tear still lands under the pointer" {
+  set_time_limit(120s)
+  tab = open_world()
+  tab.click("Zoom in")
+  tab.click("Tear")
+  rub(tab, plain_linen, 1)
+  wait(2500ms)
+  look(tab)
+  expect not shows(tab, vec2(-0.04, 0.5), is_wood)
+  expect shows(tab, plain_linen, is_wood)
+}
+
+test "the wheel and a pinch both zoom, and a pinch makes no hole" {
+  set_time_limit(120s)
+  tab = open_world()
+  before = tab.texts(css(".tally"))
+  tab.scroll_by(picture, 0.0, -200.0)
+  expect not tab.is_disabled("Zoom out")
+  tab.press_in(picture, "0")
+  expect tab.is_disabled("Zoom out")
+  tab.finger_down(picture, 300.0, 100.0)
+  tab.finger_down(picture, 340.0, 100.0, finger: 2)
+  for x in [600.0, 340.0, 600.0, 340.0, 600.0] { tab.finger_move(picture, x, 100.0, finger: 2) }
+  wait(2s)
+  expect not tab.is_disabled("Zoom out") and tab.texts(css(".tally")) == before
+}
+
 test "a browser without WebGPU is told so" {
   tab = open_tab("/")
   expect tab.is_visible("This page needs WebGPU.")

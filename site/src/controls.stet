@@ -1,8 +1,10 @@
 // What the viewer does with the page, kept until the next frame passes it to the world.
 import shading { Camera2d, Vec2, vec2 }
+import extra/gestures { Pointers }
 import widgets/dialog
 import widgets/shortcuts { Command, Listener }
 import ./hand { Tool }
+import ./lens
 import ./rules/weave { Weave }
 import ./world { Settings, World }
 
@@ -10,6 +12,7 @@ import ./world { Settings, World }
 type Touch = press(Vec2) | drag(Vec2) | lift
 
 var touches: List<Touch> = []
+var pointers = Pointers()
 var listener = Listener()
 var wants_new_cloth = false
 pub var tool = Tool.rub
@@ -56,15 +59,26 @@ fn place_of(event: PointerEvent) -> Vec2 {
   vec2(F32(event.x / max(event.width, 1.0)), F32(event.y / max(event.height, 1.0)))
 }
 
+// One pointer works on the cloth, and two move the view.
 pub fn press(event: PointerEvent) {
   if event.button != 0 { return }
-  @touches.push(:press(place_of(event)))
+  @pointers.press(event)
+  @touches.push(if @pointers.count() == 1 { :press(place_of(event)) } else { :lift })
   @has_touched = true
 }
 
-pub fn move(event: PointerEvent) { @touches.push(:drag(place_of(event))) }
+pub fn move(event: PointerEvent) {
+  if @pointers.move(event) is some(motion) and motion.pointer_count > 1 {
+    lens.follow(motion, event.width, event.height)
+  } else {
+    @touches.push(:drag(place_of(event)))
+  }
+}
 
-pub fn lift() { @touches.push(:lift) }
+pub fn lift(event: PointerEvent) {
+  @pointers.lift(event)
+  @touches.push(:lift)
+}
 
 pub fn pass_touches(edit world: World, camera: Camera2d) {
   for touch in replace(edit @touches, []) {
