@@ -6,8 +6,8 @@ import ../rules/cloth
 import ../rules/grain { Pass }
 
 // A fresh scrap is long enough for any pass, even from corner to corner.
-const shortest_scrap = 2 * cloth.max_side
-const longest_scrap = 1100
+const shortest_scrap = 3 * cloth.max_side
+const longest_scrap = 1500
 
 fn holds_pale(slot: Slot) -> Bool { slot % 2 == 0 }
 
@@ -31,7 +31,7 @@ pub data Colorway { warp: (Slot, Slot), weft: (Slot, Slot), stripe: Int }
 // The slots of the pale scraps or the deep ones, with the longer mostly first. So a darn seldom
 // runs short, and seldom has the colors of the last.
 fn fullest_first(scraps: [Scrap], is_pale: Bool, edit rng: Rng) -> List<Slot> {
-  appeal = scraps.map(scrap => scrap.length + rng.below(700))
+  appeal = scraps.map(scrap => scrap.length + rng.below(1300))
   slots: List<Slot> = List.filled_by(basket.slot_count, slot => Slot(slot))
   slots.filter(slot => holds_pale(slot) == is_pale).sorted_by(slot => -appeal[slot])
 }

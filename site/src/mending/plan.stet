@@ -19,7 +19,8 @@ pub fn Plan.new(cloth: Cloth, damage: Damage, last_grain: Grain, edit rng: Rng) 
   if rng.chance(0.8) { plan.square_off(cloth) }
   plan.reach_sound_cloth(cloth)
 
-  tail = if rng.chance(0.6) { 4 } else { 1 }
+  // Long tails would only clutter a cloth that's mostly darns.
+  tail = if rng.chance(0.7) and cloth.original_percent() > 50 { 4 } else { 1 }
   plan.rows = plan.rows_of(:warp) + plan.rows_of(:weft)
   plan.passes = plan.threads(cloth, tail)
   plan

@@ -16,6 +16,7 @@ pub table Dye | color: u32 | is_pale: Bool {
   peacock     | 0x088a96   | false
   sky         | 0x62bdf2   | true
   cobalt      | 0x2653c9   | false
+  indigo      | 0x1f2a6b   | false
   lilac       | 0xb9a0f0   | true
   damson      | 0x73309a   | false
   raspberry   | 0xd41f6b   | false

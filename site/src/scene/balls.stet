@@ -16,7 +16,7 @@ pub fn Ball.new(scrap: Scrap, at: Vec2) -> Ball {
 }
 
 // The wool is wound on a small core.
-pub fn Ball.radius(self) -> F32 { (1 + @length * 0.1).pow(1.0 / 3.0) }
+pub fn Ball.radius(self) -> F32 { (1 + @length * 0.08).pow(1.0 / 3.0) }
 
 pub fn Ball.step(edit self, seconds: F32, scrap: Scrap, home: Vec2, is_picked: Bool) {
   ease = 1 - exp(-5 * seconds)

@@ -119,7 +119,11 @@ fn thread(grid: Vec2, rise: F32, left: F32, dye: Rgb, pixel: F32) -> Rgba {
   shade = (0.84 + 0.14 * rise * health) * (1 - 0.22 * min((across / radius).powi(2), 1))
     * (0.9 + 0.26 * slub)
   faded = dye.mix(rgb(0.8, 0.75, 0.65), 0.55 * (1 - health))
-  (faded * shade).with_alpha(smoothstep(blur, -blur, abs(across) - radius) * is_there)
+  fibers =
+    (noise(vec2(grid.x * 7 + grid.y * 2, grid.y * 1.3)) - 0.5) * smoothstep(0.08, 0.03, pixel)
+  (faded * (shade + 0.25 * fibers)).with_alpha(
+    smoothstep(blur, -blur, abs(across) - radius) * is_there
+  )
 }
 
 // The folds from the drawer, soft rumples, and the stains of age.

@@ -99,11 +99,12 @@ fn dive(lies: [Lie?], k: Int) -> F32 {
   if 0 <= k < lies.size and lies[k] is some(:over | :free) { 0 } else { 1 }
 }
 
+// The lower strands cast wide shadows, which together raise a darn from whatever is beneath it.
 fn Stretch.strand(self, on: Grain, thread: Thread) -> Strand {
   own = shading.random(thread.pass.line * 2 + Int(thread.pass.role))
   (shade, girth): (F32, F32) = match @lie {
-    :over => (1, 1.04)
-    :free => (1, 0.72)
+    :over => (1, 1.08)
+    :free => (1, 0.78)
     :under => (0.5, 0.8)
   }
 
@@ -114,5 +115,6 @@ fn Stretch.strand(self, on: Grain, thread: Thread) -> Strand {
     radius: wool_radius * girth,
     dives: @dives,
     twist: @from + own * 7,
+    gloom: if @lie == :under { 0.85 } else { 0 },
   }
 }

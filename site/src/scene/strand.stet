@@ -6,7 +6,7 @@ pub const wool_radius: F32 = 0.45
 
 // `dives` is 1 for each end that goes down out of sight, and 0 for one that joins another strand.
 // `twist` is how far along its thread it begins, so that the plies of joined strands line up, and
-// `lift` is its height above whatever its shadow falls on.
+// `lift` is its height above whatever its shadow falls on. `gloom` spreads that shadow farther.
 pub data Strand {
   from: Vec2,
   to: Vec2,
@@ -15,6 +15,7 @@ pub data Strand {
   dives: Vec2 = vec2(0, 0),
   twist: F32 = 0,
   lift: F32 = 0.2,
+  gloom: F32 = 0,
 }
 
 // Loose wool through these places. It rises to `lift` in the middle.
@@ -35,7 +36,7 @@ pub fn along_path(
 }
 
 // There's room round the wool for its fuzz and its shadow.
-pub fn Strand.quad(self) -> Quad { Quad.stroke(@from, @to, @radius * 1.7 + @lift) }
+pub fn Strand.quad(self) -> Quad { Quad.stroke(@from, @to, @radius * 1.7 + @lift + @gloom) }
 
 // A place as the strand sees it: how far along it is, how far from its core, and how far below the
 // surface the strand has dived there, from 0 to 1.
@@ -54,19 +55,24 @@ fn Strand.nearest(self, at: Vec2) -> Nearest {
 pub fn Strand.color_at(self, at: Vec2, pixel: F32) -> Rgba {
   near = @nearest(at)
   across = near.away.cross((@to - @from).normalize_or_zero()) / @radius
+  is_on_neighbor = @is_past_a_join(near.along) and abs(across) < 1
+  shadow = @shadow_at(at, is_on_neighbor)
+  if near.away.length() > @radius * 1.7 + pixel { return shading.black.with_alpha(shadow) }
 
   // Two plies wind round each other, and each is made of finer fibers.
   turn = (near.along + @twist) * 1.15 + across * 0.62
   ply = 1 - (2 * fract(turn) - 1).powi(2)
-  fibers = mix(noise(vec2(turn * 9, across * 1.2 + @twist)), 0.5, smoothstep(0.05, 0.2, pixel))
+  fibers = mix(noise(vec2(turn * 9, across * 1.2)), 0.5, smoothstep(0.05, 0.2, pixel))
   out = near.away.length() / (@radius * (0.9 + 0.13 * ply - 0.22 * near.depth))
   blur = pixel * 0.7 / @radius
   fuzz = smoothstep(1.5, 0.9, out) * fibers * fibers * 0.7
   cover = max(smoothstep(1 + blur, 1 - blur, out), fuzz)
 
-  roundness = sqrt(max(1 - out * out * 0.8, 0)) - near.away.dot(shadow_fall) / @radius * 0.35
-  light = (0.5 + 0.55 * roundness) * (0.66 + 0.24 * ply + 0.3 * fibers) * (1 - 0.35 * near.depth)
-  shadow = @shadow_at(at, @is_past_a_join(near.along) and abs(across) < 1)
+  // An end that overlaps its neighbor is lit as a side is, so that the join doesn't show.
+  bulge = if is_on_neighbor { abs(across) } else { out }
+  glare = across * (@to - @from).normalize_or_zero().cross(shadow_fall)
+  roundness = sqrt(max(1 - bulge * bulge * 0.8, 0)) + glare * 0.35
+  light = (0.5 + 0.55 * roundness) * (0.58 + 0.3 * ply + 0.34 * fibers) * (1 - 0.4 * near.depth)
   (@color * (light * cover)).with_alpha(mix(shadow, 1, cover))
 }
 
@@ -78,5 +84,5 @@ fn Strand.is_past_a_join(self, along: F32) -> Bool {
 fn Strand.shadow_at(self, at: Vec2, is_on_neighbor: Bool) -> F32 {
   caster = @nearest(at - shadow_fall * @lift)
   if is_on_neighbor or @is_past_a_join(caster.along) { return 0 }
-  smoothstep(1.6, 0.5, caster.away.length() / @radius) * 0.58 / (1 + @lift * 0.5)
+  smoothstep(@radius * 1.6 + @gloom, @radius * 0.5, caster.away.length()) * 0.58 / (1 + @lift * 0.5)
 }
