@@ -66,6 +66,7 @@ fn chroma(color: TestColor) -> Int { brightest(color) - min(color.r, min(color.g
 
 fn is_wood(color: TestColor) -> Bool { 90 > color.r > color.g > color.b }
 fn is_linen(color: TestColor) -> Bool { color.r >= color.g > color.b > 120 and chroma(color) < 50 }
+fn is_lint(color: TestColor) -> Bool { color.b > 90 and chroma(color) < 40 }
 fn is_wool(color: TestColor) -> Bool { chroma(color) >= 55 }
 
 test "a cloth lies on the table, which shows through its holes" {
@@ -276,10 +277,11 @@ test "a piece that's torn out dissolves into lint, which blows away" {
   // The hand stays down, so that the mender keeps away.
   inside = List.filled_by(30, k => vec2(0.75 + F32(k) * 0.004, 0.7) * stage_of(tab).size())
   look(tab)
-  expect 2 < inside.count(place => is_wood(color_of(tab, place))) < 27
+  expect inside.any(place => is_lint(color_of(tab, place)))
   wait(3s)
   look(tab)
-  expect inside.all(place => is_wood(color_of(tab, place)))
+  expect not inside.any(place => is_lint(color_of(tab, place)))
+  expect shows(tab, vec2(0.8, 0.6), is_wood)
 }
 
 test "zooming in enlarges the cloth, and a tear still lands under the pointer" {

@@ -62,14 +62,22 @@ pub fn World.new(stage: Stage, number: Size, seed: Int) -> World {
     moths: Moths(seed + 2),
     needle: Needle(stage.size() - vec2(5, 12)),
     mender: Mender(seed + 1),
-    hand: Hand(vec2(0, 0)),
+    hand: Hand(old_wear[0].0 * stage.size()),
   }
 
   for (share, radius, force) in old_wear {
     _ = world.bench.wear(abrasion.scuffs_around(share * stage.size(), radius, force))
   }
 
+  world.catch_up()
   world
+}
+
+// The viewer comes in when one darn is done and the next has some of its weft.
+fn World.catch_up(edit self) {
+  while @patchwork.darn_count == 0 { @work(0.2, none) }
+  while @mender.job is none and not @mender.backlog.is_empty() { @work(0.2, none) }
+  while @mender.job is some(job) and 3 * job.next < 2 * job.plan.passes.size { @work(0.2, none) }
 }
 
 pub fn World.pattern(self) -> Pattern { fabric.patterns[@number % fabric.patterns.size] }
@@ -85,11 +93,15 @@ pub fn World.press(edit self, at: Vec2, tool: Tool) {
 pub fn World.step(edit self, seconds: F32, settings: Settings = Settings {}) {
   paced = seconds * F32(settings.pace)
   @wear(@hand.step(seconds) + @step_moths(paced, settings.has_moths))
-  @mend(paced, settings.weave)
-  @needle.step(paced, @mender.job)
+  @work(paced, settings.weave)
   @lint.step(seconds)
+}
+
+fn World.work(edit self, seconds: F32, weave: Weave?) {
+  @mend(seconds, weave)
+  @needle.step(seconds, @mender.job)
   for slot, edit ball in @balls {
-    ball.step(paced, @bench.basket.scraps[slot], @stage.home_of(slot), @mender.picked == slot)
+    ball.step(seconds, @bench.basket.scraps[slot], @stage.home_of(slot), @mender.picked == slot)
   }
 }
 

@@ -89,3 +89,8 @@ test "tearing through a darn's anchors sets its threads adrift, and the air then
   world.run(3)
   expect world.lint.strands().all(piece => piece.color != whole.color)
 }
+
+test "a cloth of any size opens with one darn done" {
+  world = World(Stage { width: each(40, 90, 160), height: each(40, 60, 160) }, 0, each(1, 2))
+  expect world.patchwork.darn_count == 1
+}
