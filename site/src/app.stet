@@ -40,13 +40,19 @@ fn size_of(canvas: HTMLCanvasElement) -> Vec2 {
   vec2(F32(max(canvas.client_width, 1)), F32(max(canvas.client_height, 1)))
 }
 
+fn lay_cloth(canvas: HTMLCanvasElement, number: Size, seed: Int) -> World {
+  world = World(Stage.for_window(size_of(canvas)), number, seed)
+  @tally = report.tally(world)
+  world
+}
+
 // The world keeps nothing on the GPU, so it's still there after that has been lost and found.
 task play {
   run while @screen is some(canvas)
 
   var last_frame = await Window.next_frame()
-  var world = World(Stage.for_window(size_of(canvas)), 0, first_seed)
-  var scene = Scene(), tallied: Int? = none
+  var world = lay_cloth(canvas, 0, first_seed)
+  var scene = Scene()
   loop {
     // A hidden tab gets no frames, so the gap is limited.
     now = await Window.next_frame()
@@ -54,8 +60,8 @@ task play {
     if @has_gpu != true { continue }
     if replace(edit @is_scene_lost, false) { scene = Scene() }
     if controls.take_wish_for_new_cloth() {
-      world = World(Stage.for_window(size_of(canvas)), world.number + 1, Random.below(1_000_000))
-      (scene, tallied) = (Scene(), none)
+      world = lay_cloth(canvas, world.number + 1, Random.below(1_000_000))
+      scene = Scene()
     }
 
     camera = lens.camera(world.stage.camera(size_of(canvas)))
@@ -65,7 +71,7 @@ task play {
     scene.draw(canvas, world, camera)
 
     @activity = report.activity(world)
-    if tallied != world.revision { (@tally, tallied) = (report.tally(world), world.revision) }
+    if world.changed is not none { @tally = report.tally(world) }
   }
 }
 

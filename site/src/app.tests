@@ -311,6 +311,38 @@ test "the wheel and a pinch both zoom, and a pinch makes no hole" {
   expect not tab.is_disabled("Zoom out") and tab.texts(css(".tally")) == before
 }
 
+test "a picture that's drawn again in part is the same as one that's drawn afresh" {
+  set_time_limit(120s)
+  tab = open_world()
+  tab.click("Moths")
+  tab.click("10×")
+  wait(6s)
+  look(tab)
+
+  // Only the frame in which the tear is made gets drawn. The hand stays down, to keep the mender
+  // off.
+  tab.click("Tear")
+  point_at(tab, vec2(0.2, 0.3))
+  tab.set_gpu_drawing(true)
+  tab.pointer_down()
+  point_at(tab, vec2(0.38, 0.3))
+  wait(100ms)
+  tab.set_gpu_drawing(false)
+  wait(3s)
+  tab.set_gpu_drawing(true)
+  wait(100ms)
+  tab.set_gpu_drawing(false)
+
+  line = List.filled_by(
+    60,
+    k => vec2(0.1 + F32(k) * 0.007, 0.2 + F32(k) * 0.0035) * stage_of(tab).size(),
+  )
+  in_part = line.map(place => color_of(tab, place))
+  expect shows(tab, vec2(0.3, 0.3), is_wood)
+  look(tab)
+  expect line.map(place => color_of(tab, place)) == in_part
+}
+
 test "a browser without WebGPU is told so" {
   tab = open_tab("/")
   expect tab.is_visible("This page needs WebGPU.")

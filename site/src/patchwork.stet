@@ -5,7 +5,7 @@ import ./rules/darn { Darn }
 import ./rules/grain { Crossing }
 import ./scene/stitches { Stitches }
 import ./scene/strand { Strand }
-import ./stage
+import ./stage { Region }
 
 // A strand stays as worn as its spot has ever been, even once a later darn has made that sound.
 // `depth` counts the darns that lie over it.
@@ -44,7 +44,13 @@ pub fn Patchwork.wear(edit self, cloth: Cloth) -> List<Strand> {
   broken
 }
 
-pub fn Patchwork.strands(self) -> List<Strand> { @pieces.map(piece => piece.as_worn()) }
+pub fn Patchwork.strands(self, within: Region) -> List<Strand> {
+  @pieces.filter_map(piece => if within.has(stage.place_of(piece.spot)) {
+    piece.as_worn()
+  } else {
+    none
+  })
+}
 
 // Worn wool is thin and faded, and has been pushed askew.
 fn Piece.as_worn(self) -> Strand {

@@ -61,6 +61,15 @@ pub fn spot_at(place: Vec2) -> Spot {
   Spot { x: place.x.round().to_int_clamped(), y: place.y.round().to_int_clamped() }
 }
 
+// A rectangle of the table.
+pub data Region { low: Vec2, high: Vec2 }
+
+pub fn Region.has(self, place: Vec2) -> Bool {
+  @low.x <= place.x <= @high.x and @low.y <= place.y <= @high.y
+}
+
+pub fn Region.grown(self, by: F32) -> Region { Region { low: @low - by, high: @high + by } }
+
 // An old cloth doesn't lie square, so each place on it is drawn this far from where it belongs.
 pub fn sag(place: Vec2) -> Vec2 {
   (vec2(noise(place * 0.06), noise(place * 0.06 + 31)) - 0.5) * 1.1

@@ -5,12 +5,14 @@ import ./abrasion
 import ./hand { Hand, Tool }
 import ./mending/colorway
 import ./mending/mender { Mender, Wishes }
+import ./mending/plan { Plan }
 import ./mending/survey
 import ./moths { Moths }
 import ./patchwork { Patchwork }
 import ./rules/basket { Slot }
 import ./rules/bench { Bench, Scuff }
-import ./rules/cloth { Cloth }
+import ./rules/cloth { Cloth, Spot }
+import ./rules/darn { Darn }
 import ./rules/weave { Weave }
 import ./scene/balls { Ball }
 import ./scene/fabric { Pattern }
@@ -18,12 +20,13 @@ import ./scene/lint { Lint }
 import ./scene/needle { Needle }
 import ./scene/stitches
 import ./scene/strand { Strand }
-import ./stage { Stage }
+import ./stage { Region, Stage }
 
 // What the viewer has chosen. `pace` multiplies the speed of all but the hand.
 pub data Settings { weave: Weave? = none, pace: Int = 1, has_moths: Bool = true }
 
-// `number` counts the cloths that came before this one. `revision` goes up when the cloth changes.
+// `number` counts the cloths that came before this one. `changed` holds each place where the last
+// step wore the cloth or finished a darn.
 pub type World {
   pub readonly number: Size,
   pub readonly stage: Stage,
@@ -35,7 +38,7 @@ pub type World {
   pub readonly moths: Moths,
   pub readonly lint: Lint,
   pub readonly patchwork: Patchwork = Patchwork(),
-  pub readonly revision: Int = 0,
+  pub readonly changed: Region? = none,
 }
 
 // Where a cloth is worn to begin with, as shares of its size, and how widely and deeply.
@@ -91,6 +94,7 @@ pub fn World.press(edit self, at: Vec2, tool: Tool) {
 }
 
 pub fn World.step(edit self, seconds: F32, settings: Settings = Settings {}) {
+  @changed = none
   paced = seconds * F32(settings.pace)
   @wear(@hand.step(seconds) + @step_moths(paced, settings.has_moths))
   @work(paced, settings.weave)
@@ -126,11 +130,15 @@ fn World.mend(edit self, seconds: F32, weave: Weave?) {
   for event in @mender.step(edit @bench, seconds, Wishes { weave, attention, busy }) {
     match event {
       :restocked(slot) => @replace_ball(slot)
-      :finished(darn, plan) => {
-        @patchwork.add(@bench.cloth, darn, plan.patch)
-        @revision += 1
-      }
+      :finished(darn, plan) => @keep_darn(darn, plan)
     }
+  }
+}
+
+fn World.keep_darn(edit self, darn: Darn, plan: Plan) {
+  @patchwork.add(@bench.cloth, darn, plan.patch)
+  for pass in plan.passes {
+    for end in [pass.from, pass.to] { @note_change(plan.grain.spot_of(pass.crossing(end))) }
   }
 }
 
@@ -153,17 +161,24 @@ fn World.wear(edit self, scuffs: [Scuff]) {
 
 fn World.wear_layers(edit self, scuffs: [Scuff]) {
   for scuff in scuffs {
-    cell = @bench.cloth.at(scuff.spot)
-    if not cell.is_darned {
-      @lint.shed(
-        stage.place_of(scuff.spot),
-        @pattern().ground,
-        F64(min(scuff.amount, cell.original)) / 2500.0,
-      )
-    }
+    @note_change(scuff.spot)
+    @raise_lint(scuff)
   }
 
   for thread in @bench.wear(scuffs) { @lint.add(stitches.whole_thread(@bench.darn.grain, thread)) }
   for broken in @patchwork.wear(@bench.cloth) { @lint.shed(broken.from, broken.color, 0.6) }
-  @revision += 1
+}
+
+// The more of the old fabric that a scuff takes, the likelier it is to shed a fiber.
+fn World.raise_lint(edit self, scuff: Scuff) {
+  cell = @bench.cloth.at(scuff.spot)
+  if cell.is_darned { return }
+  chance = F64(min(scuff.amount, cell.original)) / 2500.0
+  @lint.shed(stage.place_of(scuff.spot), @pattern().ground, chance)
+}
+
+fn World.note_change(edit self, spot: Spot) {
+  place = stage.place_of(spot)
+  so_far = @changed else Region { low: place, high: place }
+  @changed = Region { low: so_far.low.min(place), high: so_far.high.max(place) }
 }

@@ -3,6 +3,8 @@ import ./hand { Tool }
 // A place that the cloth's old wear leaves alone.
 const clear = vec2(50, 12)
 
+const everywhere = Region { low: vec2(-9, -9), high: vec2(999, 999) }
+
 fn new_world() -> World { World(Stage { width: 100, height: 70 }, 0, 1) }
 
 fn World.run(edit self, seconds: Int) {
@@ -46,7 +48,8 @@ test "a piece that's torn all round falls out" {
 }
 
 fn World.strands_near(self, place: Vec2) -> Int {
-  @patchwork.strands().count(piece => (piece.from.mix(piece.to, 0.5) - place).length() < 1.5)
+  @patchwork.strands(everywhere)
+    .count(piece => (piece.from.mix(piece.to, 0.5) - place).length() < 1.5)
 }
 
 test "a darn can be worn through, and is darned in its turn" {
@@ -76,7 +79,7 @@ test "left to the moths, the old cloth is nearly lost under a patchwork, whose l
   for _ in 0..20 * 60 { world.step(1) }
   expect world.bench.cloth.original_percent() < 10
   expect world.bench.cloth.spots().count(spot => world.bench.cloth.is_hole(spot)) < 300
-  expect world.patchwork.strands().size < 4 * 100 * 70
+  expect world.patchwork.strands(everywhere).size < 4 * 100 * 70
 }
 
 test "tearing through a darn's anchors sets its threads adrift, and the air then clears" {

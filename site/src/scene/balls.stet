@@ -1,4 +1,6 @@
 // The scraps, each wound into a ball that turns and shrinks as its wool is drawn.
+import gpu
+import graphics { RenderPass }
 import math
 import shading {
   Quad, Rgb, Rgba, Vec2, Vec3, abs, direction, exp, fract, mix, noise, smoothstep, sqrt, srgb, vec2,
@@ -61,4 +63,13 @@ fn winding(point: Vec3, radius: F32) -> F32 {
   }
 
   light
+}
+
+pub fn draw(edit pass: RenderPass, all: [Ball], pixel_size: F32) {
+  pass.draw_quads(
+    gpu.Buffer.of(all),
+    :premultiplied,
+    ball => ball.quad(),
+    (pixel, ball) => ball.color_at(pixel.position_2d(), pixel_size),
+  )
 }

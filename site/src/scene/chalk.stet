@@ -1,4 +1,6 @@
 // The dashes of tailor's chalk that mark out a repair before the needle starts on it.
+import gpu
+import graphics { RenderPass }
 import math { tau }
 import shading { Quad, Rgba, Vec2, noise, rgb, smoothstep }
 import ../mending/mender { Job, chalking_seconds }
@@ -33,4 +35,13 @@ pub fn color_at(at: Vec2, uv: Vec2) -> Rgba {
   from_middle = (uv - 0.5).abs()
   stroke = smoothstep(0.5, 0.35, from_middle.x) * smoothstep(0.5, 0.15, from_middle.y)
   rgb(0.03, 0.25, 0.9).with_alpha(stroke * (0.7 + 0.3 * noise(at * 6)))
+}
+
+pub fn draw(edit pass: RenderPass, dashes: [Dash]) {
+  pass.draw_quads(
+    gpu.Buffer.of(dashes),
+    :alpha,
+    dash => dash.quad(),
+    (pixel, _) => color_at(pixel.position_2d(), pixel.uv),
+  )
 }

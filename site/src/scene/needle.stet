@@ -1,4 +1,6 @@
 // The darning needle, and the wool that trails from it to its ball.
+import gpu
+import graphics { RenderPass }
 import math { pi, tau }
 import shading {
   Quad, Rgba, Vec2, abs, clamp, direction, exp, mix, modulo, rgb, sin, smoothstep, vec2,
@@ -110,4 +112,13 @@ pub fn Pose.color_at(self, at: Vec2, pixel: F32) -> Rgba {
   cover = smoothstep(pixel * 0.7, pixel * -0.7, outside(local))
   shadow = smoothstep(0.25 + @lift * 0.2, -0.2, outside(@local(at - shadow_fall * (0.3 + @lift))))
   (steel * cover).with_alpha(mix(shadow * 0.5, 1, cover))
+}
+
+pub fn draw(edit pass: RenderPass, pose: Pose, pixel_size: F32) {
+  pass.draw_quads(
+    gpu.Buffer.of([pose]),
+    :premultiplied,
+    held => held.quad(),
+    (pixel, held) => held.color_at(pixel.position_2d(), pixel_size),
+  )
 }

@@ -1,5 +1,6 @@
 // Turns a darn's threads into the strands that show them.
-import shading { Vec2, clamp, noise, srgb, vec2 }
+import shading { Rgb, Vec2, clamp, noise, srgb, vec2 }
+import ../rules/basket { Dye }
 import ../rules/darn { Darn, Lie, Thread }
 import ../rules/grain { Crossing, Grain, Pass }
 import ../stage
@@ -7,6 +8,8 @@ import ./strand { Strand, wool_radius }
 
 // Longer stretches are split, so that they can bend with the cloth and wear through in places.
 const longest_strand = 4
+
+const dye_colors: List<Rgb> = Dye.all.map(dye => srgb(dye.color))
 
 // `below` has the parts of threads that pass under others, and is drawn first.
 pub data Stitches { below: List<Strand> = [], above: List<Strand> = [] }
@@ -111,7 +114,7 @@ fn Stretch.strand(self, on: Grain, thread: Thread) -> Strand {
   Strand {
     from: place_along(on, thread.pass, @from),
     to: place_along(on, thread.pass, @to),
-    color: srgb(thread.dye.color) * shade * (0.9 + 0.2 * own),
+    color: dye_colors[Int(thread.dye)] * shade * (0.9 + 0.2 * own),
     radius: wool_radius * girth,
     dives: @dives,
     twist: @from + own * 7,

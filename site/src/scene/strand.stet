@@ -1,4 +1,6 @@
 // A straight piece of wool. Darns, loose yarn and lint are all drawn from these.
+import gpu
+import graphics { RenderPass }
 import shading { Quad, Rgb, Rgba, Vec2, abs, fract, mix, noise, smoothstep, sqrt, vec2 }
 import ./table { shadow_fall }
 
@@ -85,4 +87,13 @@ fn Strand.shadow_at(self, at: Vec2, is_on_neighbor: Bool) -> F32 {
   caster = @nearest(at - shadow_fall * @lift)
   if is_on_neighbor or @is_past_a_join(caster.along) { return 0 }
   smoothstep(@radius * 1.6 + @gloom, @radius * 0.5, caster.away.length()) * 0.58 / (1 + @lift * 0.5)
+}
+
+pub fn draw(edit pass: RenderPass, strands: [Strand], pixel_size: F32) {
+  pass.draw_quads(
+    gpu.Buffer.of(strands),
+    :premultiplied,
+    piece => piece.quad(),
+    (pixel, piece) => piece.color_at(pixel.position_2d(), pixel_size),
+  )
 }

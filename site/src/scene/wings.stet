@@ -1,4 +1,6 @@
 // How a moth looks.
+import gpu
+import graphics { RenderPass }
 import shading {
   Quad, Rgb, Rgba, Vec2, abs, cos, direction, mix, noise, rgb, sin, smoothstep, transparent, vec2,
 }
@@ -59,4 +61,13 @@ fn wing(at: Vec2, blur: F32) -> Rgba {
   spot = smoothstep(0.08, 0.05, (at - vec2(0.63, 0.03)).length())
   dark = bands + veins + spot + smoothstep(0.7, 1, edge) * 0.7 + noise(at * 30) * 0.2
   dust.mix(umber, shading.saturate(dark)).with_alpha(smoothstep(1 + blur * 3, 1 - blur * 3, edge))
+}
+
+pub fn draw(edit pass: RenderPass, all: [Wings], pixel_size: F32) {
+  pass.draw_quads(
+    gpu.Buffer.of(all),
+    :premultiplied,
+    moth => moth.quad(),
+    (pixel, moth) => moth.color_at(pixel.position_2d(), pixel_size),
+  )
 }
