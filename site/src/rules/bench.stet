@@ -18,6 +18,11 @@ pub type Bench {
 }
   // Every thread of the darn in hand starts and ends in sound cloth.
   claim every thread in @darn.threads { is_anchored(@cloth, @darn.grain, thread.pass) }
+  // So no end dangles in a hole or off the cloth.
+  claim every thread in @darn.threads {
+    not @cloth.is_hole(@darn.grain.spot_of(thread.pass.crossing(thread.pass.low())))
+      and not @cloth.is_hole(@darn.grain.spot_of(thread.pass.crossing(thread.pass.high())))
+  }
   // The wool that has been used matches the length that has been laid.
   claim @basket.drawn == @sewn + @unpicked + @darn.wool()
 
@@ -61,6 +66,7 @@ pub fn Bench.finish(edit self) -> Darn {
   }
 
   claim result == old @darn and @darn.threads.is_empty()
+  claim @sewn == old @sewn + result.wool()
 
   finished = @darn
   @cloth.cover(spot => finished.covers(spot))
