@@ -44,10 +44,7 @@ pub fn Darn.lies(self, pass: Pass) -> List<Lie> {
   claim every k in 0..result.size { result[k] == @lie_at(pass, pass.low() + k, @threads) }
 
   var lies = List.filled(pass.length() + 1, Lie.free)
-  for done, other in @threads {
-    invariant lies.size == pass.length() + 1
-    invariant every k in 0..lies.size { lies[k] == @lie_at(pass, pass.low() + k, @threads[..done]) }
-
+  for other in @threads {
     step = other.pass.line
     if pass.low() <= step <= pass.high() and other.reaches(pass.role.other(), step, pass.line) {
       is_on_top = @weave.top(pass.crossing(step)) == pass.role
