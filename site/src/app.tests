@@ -1,11 +1,13 @@
-import test_tabs { BrowserTab, TestColor, becomes_true, css, open_blank_tab, open_tab, wait }
+import test_tabs { BrowserTab, becomes_true, css, open_tab, wait }
 import ./rules/darn { Darn }
 import ./scene/chalk
 import ./scene/stitches
+import ./viewer {
+  chroma, color_of, difference, is_linen, is_lint, is_wood, is_wool, look, open_world, picture,
+  point_at, rub, shows, stage_of,
+}
 
 with test_tabs
-
-const picture = css("canvas")
 
 // Places on the cloth, as shares of its size.
 const old_hole = vec2(0.2, 0.76)
@@ -14,60 +16,21 @@ const plain_linen = vec2(0.5, 0.15)
 // How many steps the world takes while the page is opened and looked at.
 const frames_to_look = 2
 
-// The software GPU is slow, so the page draws only when a test looks.
-fn open_world() -> BrowserTab {
-  tab = open_blank_tab()
-  tab.add_gpu()
-  tab.resize(800, 520)
-  tab.set_frame_rate(10)
-  tab.visit("/")
-  tab.set_gpu_drawing(false)
-  tab
+// Runs the page and a world just like it until that one is as it's wanted, and looks at the page.
+fn look_when(tab: BrowserTab, is_wanted: fn(World) -> Bool) -> World {
+  var twin = World(stage_of(tab), 0, first_seed), frames = 0
+
+  // A test's tab runs its first frames before any time has passed.
+  twin.step(0)
+  while frames < frames_to_look or not is_wanted(twin) {
+    twin.step(0.1)
+    frames += 1
+  }
+
+  wait(100ms * (frames - frames_to_look))
+  look(tab)
+  twin
 }
-
-// The page keeps its picture of the cloth, and doesn't know that drawing was turned off. A change
-// of size has it draw everything again.
-fn look(tab: BrowserTab) {
-  tab.resize(800, 521)
-  wait(100ms)
-  tab.set_gpu_drawing(true)
-  tab.resize(800, 520)
-  wait(100ms)
-  tab.set_gpu_drawing(false)
-}
-
-fn window_of(tab: BrowserTab) -> Vec2 {
-  box = tab.bounding_box(picture)
-  vec2(F32(box.width), F32(box.height))
-}
-
-fn stage_of(tab: BrowserTab) -> Stage { Stage.for_window(window_of(tab)) }
-
-fn pixel_of(tab: BrowserTab, share: Vec2) -> (F64, F64) {
-  window = window_of(tab)
-  laid_out = Stage.for_window(window)
-  camera = laid_out.camera(window)
-  pixel = (share * laid_out.size() - camera.top_left) / camera.size * window
-  (F64(pixel.x), F64(pixel.y))
-}
-
-// The colors of a few pixels round a place, since one might fall between two threads.
-fn colors_near(tab: BrowserTab, share: Vec2) -> List<TestColor> {
-  (x, y) = pixel_of(tab, share)
-  List.filled_by(9, k => tab.color_at(picture, x + F64(k % 3 - 1) * 4.0, y + F64(k / 3 - 1) * 4.0))
-}
-
-fn shows(tab: BrowserTab, share: Vec2, is_it: fn(TestColor) -> Bool) -> Bool {
-  colors_near(tab, share).count(is_it) >= 5
-}
-
-fn brightest(color: TestColor) -> Int { max(color.r, max(color.g, color.b)) }
-fn chroma(color: TestColor) -> Int { brightest(color) - min(color.r, min(color.g, color.b)) }
-
-fn is_wood(color: TestColor) -> Bool { 90 > color.r > color.g > color.b }
-fn is_linen(color: TestColor) -> Bool { color.r >= color.g > color.b > 120 and chroma(color) < 50 }
-fn is_lint(color: TestColor) -> Bool { color.b > 90 and chroma(color) < 40 }
-fn is_wool(color: TestColor) -> Bool { chroma(color) >= 55 }
 
 test "a cloth lies on the table, which shows through its holes" {
   set_time_limit(120s)
@@ -89,13 +52,6 @@ fn next_darn(tab: BrowserTab) -> Darn {
   last
 }
 
-// How unlike a dye a pixel is, whatever the light on it.
-fn difference(color: TestColor, dye: u32) -> F32 {
-  seen = shading.vec3(F32(color.r), F32(color.g), F32(color.b))
-  wanted = shading.vec3(F32(dye >> 16), F32((dye >> 8) & 255), F32(dye & 255))
-  (seen.normalize_or_zero() - wanted.normalize_or_zero()).length()
-}
-
 test "each crossing of a finished darn has the color of the thread that its weave puts on top" {
   set_time_limit(120s)
   tab = open_world()
@@ -105,8 +61,7 @@ test "each crossing of a finished darn has the color of the thread that its weav
   for warp in woven.threads.filter(thread => thread.pass.role == :warp)[4..12] {
     for weft in woven.threads.filter(thread => thread.pass.role == :weft)[4..12] {
       place = stitches.place_along(woven.grain, warp.pass, F32(weft.pass.line))
-      (x, y) = pixel_of(tab, place / stage_of(tab).size())
-      seen = tab.color_at(picture, x, y)
+      seen = color_of(tab, place)
       is_warp_on_top = woven.weave.top(warp.pass.crossing(weft.pass.line)) == :warp
       (top, bottom) = if is_warp_on_top { (warp.dye, weft.dye) } else { (weft.dye, warp.dye) }
       if top != bottom {
@@ -127,22 +82,6 @@ test "in time, wool covers the hole" {
   wait(7s)
   look(tab)
   expect shows(tab, old_hole, is_wool)
-}
-
-fn point_at(tab: BrowserTab, share: Vec2) {
-  (x, y) = pixel_of(tab, share)
-  tab.point_at(picture, x, y)
-}
-
-// Drags to and fro across a place.
-fn rub(tab: BrowserTab, share: Vec2, strokes: Int) {
-  point_at(tab, share - vec2(0.07, 0))
-  tab.pointer_down()
-  for k in 0..strokes {
-    point_at(tab, share + vec2(if k % 2 == 0 { 0.07 } else { -0.07 }, 0))
-  }
-
-  tab.pointer_up()
 }
 
 test "rubbing wears a hole under the pointer, which is then darned" {
@@ -168,28 +107,6 @@ test "each scrap lies beside the cloth as a ball of its color" {
     home = twin.stage.home_of(slot) / twin.stage.size()
     expect shows(tab, home, color => is_wool(color) and difference(color, scrap.dye.color) < 0.1)
   }
-}
-
-// Runs the page and a world just like it until that one is as it's wanted, and looks at the page.
-fn look_when(tab: BrowserTab, is_wanted: fn(World) -> Bool) -> World {
-  var twin = World(stage_of(tab), 0, first_seed), frames = 0
-
-  // A test's tab runs its first frames before any time has passed.
-  twin.step(0)
-  while frames < frames_to_look or not is_wanted(twin) {
-    twin.step(0.1)
-    frames += 1
-  }
-
-  wait(100ms * (frames - frames_to_look))
-  look(tab)
-  twin
-}
-
-// The color at a place that's measured in cells.
-fn color_of(tab: BrowserTab, place: Vec2) -> TestColor {
-  (x, y) = pixel_of(tab, place / stage_of(tab).size())
-  tab.color_at(picture, x, y)
 }
 
 test "a repair is marked out in blue chalk, with the steel needle poised over it" {

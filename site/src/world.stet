@@ -15,9 +15,9 @@ import ./rules/cloth { Cloth, Spot }
 import ./rules/darn { Darn }
 import ./rules/weave { Weave }
 import ./scene/balls { Ball }
-import ./scene/fabric { Pattern }
 import ./scene/lint { Lint }
 import ./scene/needle { Needle }
+import ./scene/pattern { Pattern, patterns }
 import ./scene/stitches
 import ./scene/strand { Strand }
 import ./stage { Region, Stage }
@@ -83,7 +83,7 @@ fn World.catch_up(edit self) {
   while @mender.job is some(job) and 3 * job.next < 2 * job.plan.passes.size { @work(0.2, none) }
 }
 
-pub fn World.pattern(self) -> Pattern { fabric.patterns[@number % fabric.patterns.size] }
+pub fn World.pattern(self) -> Pattern { patterns[@number % patterns.size] }
 
 // A press on a ball of wool picks it for the needle. Anywhere else, it sets the tool to work.
 pub fn World.press(edit self, at: Vec2, tool: Tool) {

@@ -1,57 +1,13 @@
 // The old cloth, which is drawn thread by thread so that it can fray.
 import graphics { Sampler, Texture }
-import shading {
-  Rgb, Rgba, Vec2, abs, cos, floor, fract, mix, modulo, noise, rgb, smoothstep, srgb, step, vec2,
-}
+import math { pi }
+import shading { Rgb, Rgba, Vec2, abs, cos, floor, fract, mix, noise, rgb, smoothstep, step, vec2 }
 import ../rules/cloth { Cloth, full_strength }
 import ../stage
+import ./pattern { Pattern }
 import ./table { shadow_fall }
 
 const threads_per_cell = 2
-const pi: F32 = 3.14159
-
-// The cloth has a broad stripe every `period` cells, with a pinstripe on each side of it. Those
-// run down it, and they also run across as strongly as `checks` says.
-pub data Pattern {
-  ground: Rgb,
-  stripe: Rgb,
-  pinstripe: Rgb,
-  period: F32,
-  breadth: F32,
-  checks: F32,
-}
-
-pub const patterns: List<Pattern> = [
-  pattern(0xdcd0b8, 0x8497a6, 0xbc8d7e, 22, 3, 1),  // A linen tea towel.
-  pattern(0x4c6280, 0x3a4c69, 0x94a2ae, 9, 2, 0),   // Indigo work cloth.
-  pattern(0xe2dccb, 0x9aa88f, 0xe2dccb, 10, 5, 1),  // Gingham.
-  pattern(0xd8cfbd, 0x70747c, 0x8d9096, 8, 1, 0),   // Mattress ticking.
-  pattern(0x8f877c, 0x6b6763, 0xc2b393, 26, 9, 1),  // A blanket.
-]
-
-fn pattern(
-  ground: u32,
-  stripe: u32,
-  pinstripe: u32,
-  period: F32,
-  breadth: F32,
-  checks: F32,
-) -> Pattern {
-  Pattern {
-    ground: srgb(ground),
-    stripe: srgb(stripe),
-    pinstripe: srgb(pinstripe),
-    period,
-    breadth,
-    checks,
-  }
-}
-
-// The color of the thread that's this many cells from the cloth's middle.
-fn Pattern.dye(self, offset: F32) -> Rgb {
-  past_stripe = abs(modulo(offset, @period) - @period / 2) - @breadth / 2
-  if past_stripe < 0 { @stripe } else if 1 < past_stripe < 1.5 { @pinstripe } else { @ground }
-}
 
 // A pixel for each cell, whose red is how much of the old fabric is left there.
 pub fn wear_map(cloth: Cloth) -> Texture {
@@ -69,15 +25,12 @@ pub data Fabric { pattern: Pattern, size: Vec2, pixel: F32 }
 // The cloth, on the table.
 pub fn Fabric.color_at(self, wear: Texture, place: Vec2) -> Rgb {
   at = place - stage.sag(place) + 0.5
-  beyond = (at - @size / 2).abs() - @size / 2
+  beyond = @past_edge(at)
   beneath = table.wood(place) * (1 - 0.7 * @shadow(wear, at))
   if max(beyond.x, beyond.y) > 3 { return beneath }
 
-  // Threads drift together where the cloth is slack, and each one breaks at a place of its own.
-  slack =
-    smoothstep(0.8, 0.1, wear.sample(at / @size).r) + smoothstep(0, 3, max(beyond.x, beyond.y))
-  drift = vec2(noise(at * vec2(0.9, 0.3)), noise(at * vec2(0.3, 0.9) + 9)) - 0.5
-  grid = at * threads_per_cell + drift * (0.3 + 1.3 * slack)
+  // Each thread breaks at a place of its own, and the weft gives way before the warp.
+  grid = @thread_grid(wear, at)
   lane = grid.map(floor)
   reach = (vec2(noise(vec2(lane.y * 7, 3)), noise(vec2(lane.x * 7, 5))) - 0.5) * 3
   warp_left = wear.sample((at + vec2(0, reach.y)) / @size).r * fringe(beyond.y, beyond.x)
@@ -98,6 +51,18 @@ pub fn Fabric.color_at(self, wear: Texture, place: Vec2) -> Rgb {
     .mix(weft_dye * light * 0.5, fluff)
     .mix(low.rgb() * light, low.a)
     .mix(high.rgb() * light, high.a)
+}
+
+// How far a place is beyond the cloth's edge, each way. It's negative on the cloth.
+fn Fabric.past_edge(self, at: Vec2) -> Vec2 { (at - @size / 2).abs() - @size / 2 }
+
+// A place as counted in threads, which drift together where the cloth is slack.
+fn Fabric.thread_grid(self, wear: Texture, at: Vec2) -> Vec2 {
+  beyond = @past_edge(at)
+  slack =
+    smoothstep(0.8, 0.1, wear.sample(at / @size).r) + smoothstep(0, 3, max(beyond.x, beyond.y))
+  drift = vec2(noise(at * vec2(0.9, 0.3)), noise(at * vec2(0.3, 0.9) + 9)) - 0.5
+  at * threads_per_cell + drift * (0.3 + 1.3 * slack)
 }
 
 // Past the cloth's edge a thread goes on a little way as a fringe, and there are none alongside.
@@ -148,7 +113,7 @@ fn hem(at: Vec2, beyond: Vec2) -> F32 {
 
 fn Fabric.shadow(self, wear: Texture, at: Vec2) -> F32 {
   caster = at - shadow_fall * 0.9
-  beyond = (caster - @size / 2).abs() - @size / 2
+  beyond = @past_edge(caster)
   smoothstep(0.05, 0.6, wear.sample(caster / @size).r)
     * smoothstep(1.6, -0.4, max(beyond.x, beyond.y))
 }

@@ -1,0 +1,97 @@
+// How a test opens the page, touches it and looks at it. A `share` is a place that runs from (0, 0)
+// to (1, 1) across the cloth.
+import shading { Vec2, vec2 }
+import test_tabs { BrowserTab, TestColor, css, open_blank_tab, wait }
+import ./stage { Stage }
+
+pub const picture = css("canvas")
+
+// The software GPU is slow, so the page draws only when a test looks.
+pub fn open_world() -> BrowserTab {
+  tab = open_blank_tab()
+  tab.add_gpu()
+  tab.resize(800, 520)
+  tab.set_frame_rate(10)
+  tab.visit("/")
+  tab.set_gpu_drawing(false)
+  tab
+}
+
+// The page keeps its picture of the cloth, and doesn't know that drawing was turned off. A change
+// of size has it draw everything again.
+pub fn look(tab: BrowserTab) {
+  tab.resize(800, 521)
+  wait(100ms)
+  tab.set_gpu_drawing(true)
+  tab.resize(800, 520)
+  wait(100ms)
+  tab.set_gpu_drawing(false)
+}
+
+fn window_of(tab: BrowserTab) -> Vec2 {
+  box = tab.bounding_box(picture)
+  vec2(F32(box.width), F32(box.height))
+}
+
+pub fn stage_of(tab: BrowserTab) -> Stage { Stage.for_window(window_of(tab)) }
+
+fn pixel_of(tab: BrowserTab, share: Vec2) -> (F64, F64) {
+  window = window_of(tab)
+  laid_out = Stage.for_window(window)
+  camera = laid_out.camera(window)
+  pixel = (share * laid_out.size() - camera.top_left) / camera.size * window
+  (F64(pixel.x), F64(pixel.y))
+}
+
+pub fn point_at(tab: BrowserTab, share: Vec2) {
+  (x, y) = pixel_of(tab, share)
+  tab.point_at(picture, x, y)
+}
+
+// Drags to and fro across a place.
+pub fn rub(tab: BrowserTab, share: Vec2, strokes: Int) {
+  point_at(tab, share - vec2(0.07, 0))
+  tab.pointer_down()
+  for k in 0..strokes {
+    point_at(tab, share + vec2(if k % 2 == 0 { 0.07 } else { -0.07 }, 0))
+  }
+
+  tab.pointer_up()
+}
+
+// The color at a place that's measured in cells.
+pub fn color_of(tab: BrowserTab, place: Vec2) -> TestColor {
+  (x, y) = pixel_of(tab, place / stage_of(tab).size())
+  tab.color_at(picture, x, y)
+}
+
+// The colors of a few pixels round a place, since one might fall between two threads.
+fn colors_near(tab: BrowserTab, share: Vec2) -> List<TestColor> {
+  (x, y) = pixel_of(tab, share)
+  List.filled_by(9, k => tab.color_at(picture, x + F64(k % 3 - 1) * 4.0, y + F64(k / 3 - 1) * 4.0))
+}
+
+pub fn shows(tab: BrowserTab, share: Vec2, is_it: fn(TestColor) -> Bool) -> Bool {
+  colors_near(tab, share).count(is_it) >= 5
+}
+
+fn brightest(color: TestColor) -> Int { max(color.r, max(color.g, color.b)) }
+
+pub fn chroma(color: TestColor) -> Int { brightest(color) - min(color.r, min(color.g, color.b)) }
+
+pub fn is_wood(color: TestColor) -> Bool { 90 > color.r > color.g > color.b }
+
+pub fn is_linen(color: TestColor) -> Bool {
+  color.r >= color.g > color.b > 120 and chroma(color) < 50
+}
+
+pub fn is_lint(color: TestColor) -> Bool { color.b > 90 and chroma(color) < 40 }
+
+pub fn is_wool(color: TestColor) -> Bool { chroma(color) >= 55 }
+
+// How unlike a dye a pixel is, whatever the light on it.
+pub fn difference(color: TestColor, dye: u32) -> F32 {
+  seen = shading.vec3(F32(color.r), F32(color.g), F32(color.b))
+  wanted = shading.vec3(F32(dye >> 16), F32((dye >> 8) & 255), F32(dye & 255))
+  (seen.normalize_or_zero() - wanted.normalize_or_zero()).length()
+}
