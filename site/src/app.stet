@@ -94,7 +94,7 @@ view Page() {
       <ZoomButtons/>
       if @has_gpu == false {
         <p class="notice">"This page needs WebGPU."</p>
-      } else if not controls.has_touched {
+      } else if controls.shows_hint {
         <p class="notice">"Rub the cloth to wear a hole. Touch a ball to use its wool."</p>
       }
     </div>

@@ -260,6 +260,16 @@ test "a picture that's drawn again in part is the same as one that's drawn afres
   expect line.map(place => color_of(tab, place)) == in_part
 }
 
+test "the hint goes away by itself" {
+  set_time_limit(120s)
+  tab = open_world()
+  tab.set_frame_rate(1)
+  wait(20s)
+  expect tab.count(css(".notice")) == 1
+  wait(10s)
+  expect tab.count(css(".notice")) == 0
+}
+
 test "a browser without WebGPU is told so" {
   tab = open_tab("/")
   expect tab.is_visible("This page needs WebGPU.")

@@ -17,7 +17,13 @@ var listener = Listener()
 var wants_new_cloth = false
 pub var tool = Tool.rub
 pub var settings = Settings {}
-pub var has_touched = false
+pub var shows_hint = true
+
+// Someone who only watches needn't look at the hint for ever.
+task put_hint_away {
+  await sleep(25s)
+  @shows_hint = false
+}
 
 pub type Action = rub | tear | moths | new_cloth
 
@@ -64,7 +70,7 @@ pub fn press(event: PointerEvent) {
   if event.button != 0 { return }
   @pointers.press(event)
   @touches.push(if @pointers.count() == 1 { :press(place_of(event)) } else { :lift })
-  @has_touched = true
+  @shows_hint = false
 }
 
 pub fn move(event: PointerEvent) {
