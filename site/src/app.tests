@@ -74,6 +74,33 @@ test "each crossing of a finished darn has the color of the thread that its weav
   expect checked >= 32
 }
 
+test "the warps of the darn in hand show in their colors before they're woven" {
+  set_time_limit(120s)
+  tab = open_world()
+  in_hand = look_when(tab, _ => true).bench.darn
+  warps = in_hand.threads.filter(thread => thread.pass.role == :warp)
+  shown = warps.count(warp => {
+    place = stitches.place_along(in_hand.grain, warp.pass, F32(warp.pass.high() - 5))
+    difference(color_of(tab, place), warp.dye.color) < 0.1
+  })
+
+  // The needle and its wool may lie over a few.
+  expect shown > warps.size - 4 > 8
+}
+
+test "the needle is put down when there's nothing left to mend" {
+  set_time_limit(120s)
+  tab = open_world()
+  tab.click("Moths")
+  tab.click("10×")
+  wait(6s)
+  look(tab)
+  expect tab.texts(css(".tally"))[0].starts_with("4 darns")
+  eye = stage_of(tab).size() - vec2(5, 12)
+  shaft = List.filled_by(6, k => color_of(tab, eye + vec2(-0.8, 0.6) * F32(k + 3)))
+  expect shaft.all(seen => seen.b > seen.r and chroma(seen) < 30)
+}
+
 test "in time, wool covers the hole" {
   set_time_limit(120s)
   tab = open_world()
