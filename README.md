@@ -19,13 +19,14 @@ It needs a browser that has WebGPU. Nothing is saved, so a reload starts again.
 The cloth is a grid of cells, each one thread wide. A cell is *sound* while it has 70% of its strength. These are **proved**, in site/src/rules:
 
 - **Every thread starts and ends in sound cloth or a finished darn,** from when it's laid until its darn is finished. If an anchor is worn away meanwhile, that thread comes out, and only such threads do. After that the darn is cloth like any other, and can be torn.
-- **A cell becomes sound only when a darn is finished with both a warp and a weft over it.** Wear never strengthens a cell, and never weakens the hem. Working out which crossing lies over a cell is only tested.
+- **A cell becomes sound only when a darn is finished with both a warp and a weft over it.** Wear never strengthens a cell. Working out which crossing lies over a cell is only tested.
 - **Wherever a warp meets a weft, the one that the weave names is over, and the other is under.** In every weave, a thread changes sides within any four neighboring crossings. That each weave is the pattern it's named for is only tested, against charts.
 - **A pass begins exactly when it has both anchors and its scrap has enough wool to finish it.** The scrap then loses just that length. A pass that's refused changes nothing.
 - **The wool used matches the length laid,** counting finished darns, the darn in hand and threads that came out. A thread's length is the true distance between its ends, on the bias too, with no allowance for knots or for going over and under. All the wool ever supplied is in a scrap, has been used, or is an offcut.
 
 These are **only tested**:
 
+- That the line between sound and thin is at 70%, and that the hem never wears.
 - Finding holes, thin places and loose pieces, and grouping damage that's within six cells. A thin place with no hole nearby is left alone.
 - Choosing a darn's direction and shape, and that every hole is mended in the end, even if the work is disturbed.
 - That the moths bring a cloth below 10% of the original within twenty minutes.

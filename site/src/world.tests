@@ -97,3 +97,21 @@ test "a cloth of any size opens with one darn done" {
   world = World(Stage { width: each(40, 90, 160), height: each(40, 60, 160) }, 0, each(1, 2))
   expect world.patchwork.darn_count == 1
 }
+
+// Its ends may be well off the cloth.
+data Stroke { tool: Tool, from: (i8, i8), to: (i8, i8), pause: Int where 0 <= it < 6 }
+
+test "the cloth is whole again after any strokes" (strokes: [Stroke; 4]) {
+  set_time_limit(120s)
+  var world = World(Stage { width: 40, height: 40 }, 0, 1)
+  for next in strokes {
+    world.stroke(next.tool, [next.from, next.to].map(((x, y)) => vec2(F32(x), F32(y)) / 3 + 20))
+    world.run(next.pause)
+  }
+
+  while survey.find_damage(world.bench.cloth) != [] {
+    before = world.patchwork.darn_count
+    for _ in 0..6 { world.step(10, Settings { has_moths: false }) }
+    expect before < world.patchwork.darn_count < 20
+  }
+}

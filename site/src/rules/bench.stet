@@ -30,10 +30,15 @@ pub fn Bench.new(take cloth: Cloth, scraps: [Scrap]) -> Bench {
   Bench { cloth, basket: Basket(scraps) }
 }
 
-pub fn Bench.restock(edit self, slot: Slot, fresh: Scrap) { @basket.restock(slot, fresh) }
+pub fn Bench.restock(edit self, slot: Slot, fresh: Scrap) {
+  claim identical(self, Bench { ..old self, basket: @basket })
+
+  @basket.restock(slot, fresh)
+}
 
 pub fn Bench.begin(edit self, grain: Grain, weave: Weave) {
   require @darn.threads.is_empty()
+  claim @darn.grain == grain and @darn.weave == weave and identical(@cloth, old @cloth)
 
   @darn = Darn { grain, weave }
 }
@@ -45,6 +50,7 @@ pub fn Bench.lay(edit self, pass: Pass, slot: Slot) -> Outcome {
   spec scrap = old @basket.scraps[slot]
   spec has_anchors = is_anchored(old @cloth, old @darn.grain, pass)
   claim (result == :laid) == (has_anchors and scrap.length >= pass.length())
+  claim identical(@cloth, old @cloth)
   claim if result != :laid { identical(self, old self) }
   claim if result == :laid {
     @darn.threads == old @darn.threads + [Thread { pass, dye: scrap.dye }]
