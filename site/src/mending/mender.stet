@@ -30,6 +30,12 @@ pub data Wishes {
 
 pub type Event = restocked(Slot) | finished(darn: Darn, plan: Plan)
 
+// Whether the darn that an event hands over, if any, has the grain and the weave of this one.
+spec fn Event.keeps_to(self, began: Darn) -> Bool {
+  :finished(darn, _) = self else return true
+  darn.grain == began.grain and darn.weave == began.weave
+}
+
 // The pass that the needle is on. Its `progress` runs from 0 to 1.
 pub data Stitching { pass: Pass, slot: Slot, progress: F32 = 0 }
 
@@ -72,6 +78,20 @@ fn seconds_for(pass: Pass) -> F32 {
 }
 
 pub fn Mender.step(edit self, edit bench: Bench, seconds: F32, wishes: Wishes) -> List<Event> {
+  // A darn begins on the grain that was planned, and in the weave that the viewer asked for.
+  claim if old @job is none and @job is some(job) {
+    bench.darn.grain == job.plan.grain
+      and (wishes.weave is none or wishes.weave == bench.darn.weave)
+  }
+
+  // It keeps them to the end, even if the wishes change or all of its threads come out.
+  spec began = old bench.darn
+  claim if old @job is not none {
+    bench.darn.grain == began.grain and bench.darn.weave == began.weave
+  }
+
+  claim every event in result { event.keeps_to(began) }
+
   var events = List<Event>()
   if @job.take() is some(job) {
     @job = @work(job, edit bench, seconds, edit events)
@@ -126,6 +146,8 @@ fn Mender.work(
   seconds: F32,
   edit events: List<Event>,
 ) -> Job? {
+  claim every event in events { (old events).has(event) or event.keeps_to(old bench.darn) }
+
   job.age += seconds
   if job.age < chalking_seconds { return job }
 
@@ -153,6 +175,8 @@ fn Mender.next_pass(
   edit bench: Bench,
   edit events: List<Event>,
 ) -> Stitching? {
+  claim every event in events { (old events).has(event) or event is :restocked(_) }
+
   loop {
     pass = try job.plan.passes.get(job.next)
     if job.stitching is some(last) and last.pass.role != pass.role and @picked == last.slot {

@@ -44,6 +44,21 @@ test "distant holes get a darn each, in the weave that's asked for" {
   expect bench.basket.drawn == darns.sum(finished => finished.wool())
 }
 
+test "a darn keeps its weave, even if the wish changes and all its threads come out" {
+  var bench = two_holes(), mender = Mender(1)
+  _ = mender.run(edit bench, 2, Wishes { weave: :chevron })
+  expect not bench.darn.threads.is_empty()
+  for thread in copy bench.darn.threads {
+    anchor = bench.darn.grain.spot_of(thread.pass.crossing(thread.pass.from))
+    tear(edit bench, anchor.x, anchor.y, 0)
+  }
+
+  expect bench.darn.threads.is_empty()
+  darns = mender.run(edit bench, 30, Wishes { weave: :twill })
+  expect darns[0].wool() > 0
+  expect (darns[0].weave, darns[1].weave) == (:chevron, :twill)
+}
+
 test "the hole that the viewer last touched comes first" {
   var bench = two_holes(), mender = Mender(1)
   darns = mender.run(edit bench, 30, Wishes { attention: Spot { x: 41, y: 8 } })

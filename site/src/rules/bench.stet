@@ -25,6 +25,10 @@ pub type Bench {
   }
   // The wool that has been used matches the length that has been laid.
   claim @basket.drawn == @sewn + @unpicked + @darn.wool()
+  // A darn keeps the grain and the weave that it began with, whatever method is added later.
+  claim every method except [begin] {
+    @darn.grain == old @darn.grain and @darn.weave == old @darn.weave
+  }
 
 pub fn Bench.new(take cloth: Cloth, scraps: [Scrap]) -> Bench {
   Bench { cloth, basket: Basket(scraps) }
@@ -38,7 +42,7 @@ pub fn Bench.restock(edit self, slot: Slot, fresh: Scrap) {
 
 pub fn Bench.begin(edit self, grain: Grain, weave: Weave) {
   require @darn.threads.is_empty()
-  claim @darn.grain == grain and @darn.weave == weave and identical(@cloth, old @cloth)
+  claim identical(self, Bench { ..old self, darn: Darn { grain, weave } })
 
   @darn = Darn { grain, weave }
 }
