@@ -8,6 +8,11 @@ import ./weave { Weave }
 
 pub data Scuff { spot: Spot, amount: Strength }
 
+// All that these scuffs would take from one cell.
+spec fn wear_at(scuffs: [Scuff], spot: Spot) -> Int {
+  scuffs.sum(scuff => if scuff.spot == spot { scuff.amount } else { 0 })
+}
+
 // `sewn` is the wool in finished darns, and `unpicked` is the wool that came loose before then.
 pub type Bench {
   pub readonly cloth: Cloth,
@@ -29,6 +34,7 @@ pub type Bench {
   claim every method except [begin] {
     @darn.grain == old @darn.grain and @darn.weave == old @darn.weave
   }
+  claim every method except [wear, finish] { identical(@cloth, old @cloth) }
 
 pub fn Bench.new(take cloth: Cloth, scraps: [Scrap]) -> Bench {
   Bench { cloth, basket: Basket(scraps) }
@@ -54,7 +60,6 @@ pub fn Bench.lay(edit self, pass: Pass, slot: Slot) -> Outcome {
   spec scrap = old @basket.scraps[slot]
   spec has_anchors = is_anchored(old @cloth, old @darn.grain, pass)
   claim (result == :laid) == (has_anchors and scrap.length >= pass.length())
-  claim identical(@cloth, old @cloth)
   claim if result != :laid { identical(self, old self) }
   claim if result == :laid {
     @darn.threads == old @darn.threads + [Thread { pass, dye: scrap.dye }]
@@ -75,6 +80,16 @@ pub fn Bench.finish(edit self) -> Darn {
       == ((old @cloth).is_sound(spot) or (@cloth.has(spot) and result.covers(spot)))
   }
 
+  // What it covers is as good as new, and the rest of the cloth is left just as it was.
+  claim every spot: Spot {
+    (before, after) = ((old @cloth).at(spot), @cloth.at(spot))
+    if @cloth.has(spot) and result.covers(spot) {
+      after.is_darned_from(before)
+    } else {
+      after == before
+    }
+  }
+
   claim result == old @darn and @darn.threads.is_empty()
   claim @sewn == old @sewn + result.wool()
 
@@ -88,10 +103,33 @@ pub fn Bench.finish(edit self) -> Darn {
 // Wears the cloth. Any thread in hand that loses an anchor comes out, and is returned.
 pub fn Bench.wear(edit self, scuffs: [Scuff]) -> List<Thread> {
   claim every spot: Spot { @cloth.at(spot).strength <= (old @cloth).at(spot).strength }
+
+  // Only the scuffed cells wear, and inside the hem each loses just what its scuffs add up to.
+  claim every spot: Spot {
+    scuffs.any(scuff => scuff.spot == spot) or @cloth.at(spot) == (old @cloth).at(spot)
+  }
+
+  claim every spot: Spot {
+    @cloth.is_in_hem(spot)
+      or @cloth.at(spot).is_worn_from((old @cloth).at(spot), wear_at(scuffs, spot))
+  }
+
   claim @darn.threads
     == (old @darn.threads).filter(thread => is_anchored(@cloth, @darn.grain, thread.pass))
+  claim result
+    == (old @darn.threads).filter(thread => not is_anchored(@cloth, @darn.grain, thread.pass))
+  claim @unpicked == old @unpicked + result.sum(thread => thread.pass.length())
 
-  for scuff in scuffs {
+  for done, scuff in scuffs {
+    invariant every spot: Spot {
+      scuffs.any(other => other.spot == spot) or @cloth.at(spot) == (old @cloth).at(spot)
+    }
+
+    invariant every spot: Spot {
+      @cloth.is_in_hem(spot)
+        or @cloth.at(spot).is_worn_from((old @cloth).at(spot), wear_at(scuffs[..done], spot))
+    }
+
     invariant every spot: Spot { @cloth.at(spot).strength <= (old @cloth).at(spot).strength }
 
     @cloth.wear(scuff.spot, scuff.amount)

@@ -22,10 +22,31 @@ pub fn Spot.distance_squared(self, other: Spot) -> Int {
 
 // `strength` counts every layer, and `original` is what's left of the old fabric at the bottom.
 pub data Cell { strength: Strength, original: Strength, is_darned: Bool = false }
+  where original <= strength
+
+pub spec fn Cell.is_worn_from(self, before: Cell, amount: Int) -> Bool {
+  @strength == max(before.strength - amount, 0)
+    and @original == min(before.original, @strength)
+    and @is_darned == before.is_darned
+}
+
+pub spec fn Cell.is_darned_from(self, before: Cell) -> Bool {
+  @strength == full_strength and @original == before.original and @is_darned
+}
 
 // Rows are `max_side` apart whatever the width, which keeps the proofs' arithmetic linear.
 pub type Cloth { pub readonly width: Side, pub readonly height: Side, cells: List<Cell> }
   claim @cells.size == max_side * @height
+  // The hem never wears, so there's always something to anchor in.
+  claim every spot: Spot {
+    if @has(spot) and @is_in_hem(spot) { @at(spot).strength == full_strength }
+  }
+  claim every method { @width == old @width and @height == old @height }
+
+// The width is written out, so that the claims don't take it from the code that they judge.
+pub spec fn Cloth.is_in_hem(self, spot: Spot) -> Bool {
+  spot.x < 3 or spot.y < 3 or spot.x >= @width - 3 or spot.y >= @height - 3
+}
 
 fn index_of(spot: Spot) -> Int { spot.y * max_side + spot.x }
 
@@ -49,6 +70,7 @@ pub fn Cloth.is_hole(self, spot: Spot) -> Bool { @at(spot).strength == 0 }
 
 pub fn Cloth.is_sound(self, spot: Spot) -> Bool {
   claim if result { @has(spot) and not @is_hole(spot) }
+  claim result == (100 * @at(spot).strength >= 70 * full_strength)
 
   @at(spot).strength >= sound_strength
 }
@@ -59,15 +81,13 @@ pub fn Cloth.spots(self) -> List<Spot> {
 }
 
 pub fn Cloth.wear(edit self, spot: Spot, amount: Strength) {
-  spec before = old @at(spot).strength
-  claim @at(spot).strength == if @can_wear(spot) { max(before - amount, 0) } else { before }
+  claim @at(spot).is_worn_from(old @at(spot), if @is_in_hem(spot) { 0 } else { amount })
   claim every other: Spot { other == spot or @at(other) == (old self).at(other) }
-  claim @width == old @width and @height == old @height
 
   if not @can_wear(spot) { return }
   edit cell = @cells[index_of(spot)]
-  cell.strength = max(cell.strength - amount, 0)
-  cell.original = min(cell.original, cell.strength)
+  strength = max(cell.strength - amount, 0)
+  cell = Cell { ..cell, strength, original: min(cell.original, strength) }
 }
 
 // Records which spots a finished darn covers.
@@ -76,7 +96,14 @@ pub fn Cloth.cover(edit self, is_covered: pure fn(Spot) -> Bool) {
     @is_sound(spot) == ((old self).is_sound(spot) or (@has(spot) and is_covered(spot)))
   }
 
-  claim @width == old @width and @height == old @height
+  claim every spot: Spot {
+    before = (old self).at(spot)
+    if @has(spot) and is_covered(spot) {
+      @at(spot).is_darned_from(before)
+    } else {
+      @at(spot) == before
+    }
+  }
 
   for index, edit cell in @cells {
     if is_covered(Spot { x: index % max_side, y: index / max_side }) {
