@@ -35,8 +35,22 @@ pub type Basket {
   claim @scraps.size == slot_count
   claim @supplied == @scraps.sum(scrap => scrap.length) + @drawn + @offcuts
 
+// Whether that slot has this much of this dye, and every other slot is as it was.
+pub spec fn Basket.differs_only_by(
+  self,
+  before: Basket,
+  slot: Slot,
+  dye: Dye,
+  length: Int,
+) -> Bool {
+  @scraps[slot].dye == dye
+    and @scraps[slot].length == length
+    and every other in 0..slot_count { other == slot or @scraps[other] == before.scraps[other] }
+}
+
 pub fn Basket.new(scraps: [Scrap]) -> Basket {
   require scraps.size == slot_count
+  claim result.scraps == scraps and result.drawn == 0 and result.offcuts == 0
 
   Basket { scraps, supplied: scraps.sum(scrap => scrap.length) }
 }

@@ -34,14 +34,25 @@ pub type Bench {
   claim every method except [begin] {
     @darn.grain == old @darn.grain and @darn.weave == old @darn.weave
   }
+  // Each of these is changed only by the methods that are named, whose own claims say how.
   claim every method except [wear, finish] { identical(@cloth, old @cloth) }
+  claim every method except [lay, restock] { identical(@basket, old @basket) }
+  claim every method except [finish] { @sewn == old @sewn }
+  claim every method except [wear] { @unpicked == old @unpicked }
 
 pub fn Bench.new(take cloth: Cloth, scraps: [Scrap]) -> Bench {
+  claim identical(result.cloth, cloth) and result.basket.scraps == scraps
+  claim result.darn.threads.is_empty() and result.sewn == 0 and result.unpicked == 0
+
   Bench { cloth, basket: Basket(scraps) }
 }
 
+// Puts a fresh scrap in a slot. What was left there becomes an offcut, and doesn't count as used.
 pub fn Bench.restock(edit self, slot: Slot, fresh: Scrap) {
   claim identical(self, Bench { ..old self, basket: @basket })
+  claim @basket.differs_only_by(old @basket, slot, fresh.dye, fresh.length)
+  claim @basket.supplied == old @basket.supplied + fresh.length
+  claim @basket.offcuts == old @basket.offcuts + old @basket.scraps[slot].length
 
   @basket.restock(slot, fresh)
 }
@@ -60,10 +71,11 @@ pub fn Bench.lay(edit self, pass: Pass, slot: Slot) -> Outcome {
   spec scrap = old @basket.scraps[slot]
   spec has_anchors = is_anchored(old @cloth, old @darn.grain, pass)
   claim (result == :laid) == (has_anchors and scrap.length >= pass.length())
+  claim @basket.supplied == old @basket.supplied and @basket.offcuts == old @basket.offcuts
   claim if result != :laid { identical(self, old self) }
   claim if result == :laid {
     @darn.threads == old @darn.threads + [Thread { pass, dye: scrap.dye }]
-      and @basket.scraps[slot].length == scrap.length - pass.length()
+      and @basket.differs_only_by(old @basket, slot, scrap.dye, scrap.length - pass.length())
   }
 
   if not is_anchored(@cloth, @darn.grain, pass) { return :no_anchor }
