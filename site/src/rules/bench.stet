@@ -23,10 +23,10 @@ pub type Bench {
 }
   // Every thread of the darn in hand starts and ends in sound cloth.
   claim every thread in @darn.threads { is_anchored(@cloth, @darn.grain, thread.pass) }
-  // So no end dangles in a hole or off the cloth.
+  // So no end dangles in a hole or off the cloth, or is held by less than 70% of its strength.
   claim every thread in @darn.threads {
-    not @cloth.is_hole(@darn.grain.spot_of(thread.pass.crossing(thread.pass.low())))
-      and not @cloth.is_hole(@darn.grain.spot_of(thread.pass.crossing(thread.pass.high())))
+    @cloth.at(@darn.grain.spot_of(thread.pass.crossing(thread.pass.low()))).strength >= 700
+      and @cloth.at(@darn.grain.spot_of(thread.pass.crossing(thread.pass.high()))).strength >= 700
   }
   // The wool that has been used matches the length that has been laid.
   claim @basket.drawn == @sewn + @unpicked + @darn.wool()

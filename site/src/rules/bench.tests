@@ -20,6 +20,15 @@ test "a thread can't start or end in a hole, in a thin place or off the cloth" {
   expect bench.basket.drawn == 0
 }
 
+test "cloth that's worn but still sound holds a thread" {
+  var bench = holed_bench()
+  anchor = Spot { x: 8, y: each(5, 11) }
+  _ = bench.wear([Scuff { spot: anchor, amount: 299 }])
+  expect bench.lay(warp_over_hole, 0) == :laid
+  expect bench.wear([Scuff { spot: anchor, amount: 1 }]) == []
+  expect bench.wear([Scuff { spot: anchor, amount: 1 }]).size == 1
+}
+
 test "a darn is an anchor only once it's finished" {
   var bench = holed_bench()
   expect bench.lay(warp_over_hole, 0) == :laid

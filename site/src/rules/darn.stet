@@ -25,15 +25,37 @@ fn Thread.reaches(self, role: Role, line: Int, step: Int) -> Bool {
   @pass.role == role and @pass.line == line and @pass.low() <= step <= @pass.high()
 }
 
+// The claims use this and not `reaches`, so that one slip can't change both them and the code.
+spec fn runs_past(pass: Pass, step: Int) -> Bool {
+  pass.from <= step <= pass.to or pass.to <= step <= pass.from
+}
+
+spec fn do_cross(warp: Pass, weft: Pass) -> Bool {
+  warp.role == :warp
+    and weft.role == :weft
+    and runs_past(warp, weft.line)
+    and runs_past(weft, warp.line)
+}
+
 // Whether both a warp and a weft lie over a cell.
 pub fn Darn.covers(self, spot: Spot) -> Bool {
+  claim result == any warp in @threads {
+    any weft in @threads {
+      do_cross(warp.pass, weft.pass)
+        and @grain.is_over(Crossing { warp: warp.pass.line, weft: weft.pass.line }, spot)
+    }
+  }
+
   Crossing { warp, weft } = @grain.crossing_at(spot)
   @threads.any(thread => thread.reaches(:warp, warp, weft))
     and @threads.any(thread => thread.reaches(:weft, weft, warp))
 }
 
 spec fn Darn.lie_at(self, pass: Pass, step: Int, others: [Thread]) -> Lie {
-  is_crossed = others.any(other => other.reaches(pass.role.other(), step, pass.line))
+  is_crossed = others.any(other => {
+    other.pass.role != pass.role and other.pass.line == step and runs_past(other.pass, pass.line)
+  })
+
   if not is_crossed { return :free }
   if @weave.top(pass.crossing(step)) == pass.role { :over } else { :under }
 }

@@ -48,8 +48,18 @@ pub fn Grain.spot_of(self, crossing: Crossing) -> Spot {
   Spot { x: nearest_cell(x), y: nearest_cell(y) }
 }
 
+// Whether the middle of a cell is under both threads of a crossing, each of which is a cell wide.
+pub spec fn Grain.is_over(self, crossing: Crossing, spot: Spot) -> Bool {
+  right = spot.x * parts - @place_of(crossing).0
+  down = spot.y * parts - @place_of(crossing).1
+  2 * (right * @down - down * @right).abs() < parts * parts
+    and 2 * (right * @right + down * @down).abs() < parts * parts
+}
+
 // The crossing that's nearest to the middle of a cell.
 pub fn Grain.crossing_at(self, spot: Spot) -> Crossing {
+  claim @is_over(result, spot)
+
   Crossing {
     warp: nearest_cell(spot.x * @down - spot.y * @right),
     weft: nearest_cell(spot.x * @right + spot.y * @down),
@@ -83,4 +93,24 @@ pub proof fn length_is_distance(grain: Grain, pass: Pass) {
   spec right = end.0 - start.0
   spec down = end.1 - start.1
   claim right * right + down * down == (pass.length() * parts) * (pass.length() * parts)
+}
+
+// On any grain, just one crossing lies over a cell. So no cell is too awkwardly placed to be
+// mended, and none is mended from afar: half of a cell's diagonal is 17.7 parts.
+pub proof fn one_crossing_is_over(grain: Grain, x: i32, y: i32, warp: i32, weft: i32) {
+  spec spot = Spot { x, y }
+  spec crossing = Crossing { warp, weft }
+  claim grain.is_over(crossing, spot) == (crossing == grain.crossing_at(spot))
+  claim if grain.is_over(crossing, spot) {
+    (grain.place_of(crossing).0 - spot.x * parts).abs() <= 17
+      and (grain.place_of(crossing).1 - spot.y * parts).abs() <= 17
+  }
+}
+
+// A warp and a weft agree on where they meet, so each is anchored on the line that it covers.
+pub proof fn passes_meet(warp: Pass, weft: Pass) {
+  require warp.role == :warp and weft.role == :weft
+
+  spec meeting = Crossing { warp: warp.line, weft: weft.line }
+  claim warp.crossing(weft.line) == meeting and weft.crossing(warp.line) == meeting
 }
