@@ -9,7 +9,7 @@ import ./survey { Damage }
 const margin = 3
 
 // `patch` is the crossings to be woven. `rows` are its unbroken stretches, and `passes` has a
-// thread for each, with the warps before the wefts.
+// thread for each that has room for one, with the warps before the wefts.
 pub data Plan { grain: Grain, patch: Set<Crossing>, rows: List<Pass> = [], passes: List<Pass> = [] }
 
 pub fn Plan.new(cloth: Cloth, damage: Damage, last_grain: Grain, edit rng: Rng) -> Plan {
@@ -100,11 +100,12 @@ fn Plan.reach_sound_cloth(edit self, cloth: Cloth) {
 // The passes go back and forth. Every other one runs on for `tail` cells into
 // the cloth, so that their ends don't all pull on one of its threads.
 fn Plan.threads(self, cloth: Cloth, tail: Int) -> List<Pass> {
-  @rows.map(row => {
+  @rows.filter_map(row => {
     is_outward = row.line % 2 == 0
     length = if is_outward { tail } else { 1 }
     low = @run_on(cloth, row, row.from, -1, length)
     high = @run_on(cloth, row, row.to, 1, length)
+    if low == high { return none }
     if is_outward {
       Pass { ..row, from: low, to: high }
     } else {
@@ -130,10 +131,12 @@ fn Plan.rows_of(self, role: Role) -> List<Pass> {
 }
 
 // How far a thread can run on from one end of a row, over sound cloth that's outside the patch.
+// It takes no more than half of the gap before the next row, whose own thread may want the rest.
 fn Plan.run_on(self, cloth: Cloth, row: Pass, end: Int, way: Int, most: Int) -> Int {
   for length in 1..=most {
     next = row.crossing(end + way * length)
-    if @patch.has(next)
+    if @patch.has(row.crossing(end + way * (2 * length - 1)))
+        or @patch.has(row.crossing(end + way * 2 * length))
         or not @has_room_at(cloth, next)
         or not cloth.is_sound(@grain.spot_of(next)) {
       return end + way * (length - 1)
