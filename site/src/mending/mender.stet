@@ -189,7 +189,7 @@ fn Mender.next_pass(
         job.next += 1
         return Stitching { pass, slot }
       }
-      :no_anchor => job.next += 1
+      :no_anchor | :no_length | :overlapping => job.next += 1
       :too_little_wool => {
         events.push(:restocked(slot))
         bench.restock(slot, colorway.fresh_scrap(slot, bench.basket.scraps, edit @rng))

@@ -28,6 +28,13 @@ pub type Bench {
     @cloth.at(@darn.grain.spot_of(thread.pass.crossing(thread.pass.low()))).strength >= 700
       and @cloth.at(@darn.grain.spot_of(thread.pass.crossing(thread.pass.high()))).strength >= 700
   }
+  // Every thread has some length, and none is laid along another.
+  claim every thread in @darn.threads { thread.pass.from != thread.pass.to }
+  claim every later in 0..@darn.threads.size {
+    every earlier in 0..later {
+      not @darn.threads[earlier].pass.overlaps(@darn.threads[later].pass)
+    }
+  }
   // The wool that has been used matches the length that has been laid.
   claim @basket.drawn == @sewn + @unpicked + @darn.wool()
   // A darn keeps the grain and the weave that it began with, whatever method is added later.
@@ -64,13 +71,17 @@ pub fn Bench.begin(edit self, grain: Grain, weave: Weave) {
   @darn = Darn { grain, weave }
 }
 
-pub type Outcome = laid | no_anchor | too_little_wool
+pub type Outcome = laid | no_anchor | no_length | overlapping | too_little_wool
 
 // Adds a thread to the darn in hand. All of its wool is measured off before the needle moves.
 pub fn Bench.lay(edit self, pass: Pass, slot: Slot) -> Outcome {
   spec scrap = old @basket.scraps[slot]
   spec has_anchors = is_anchored(old @cloth, old @darn.grain, pass)
-  claim (result == :laid) == (has_anchors and scrap.length >= pass.length())
+  spec has_room = every thread in old @darn.threads { not thread.pass.overlaps(pass) }
+  claim (result == :laid) == (has_anchors and has_room and 0 < pass.length() <= scrap.length)
+
+  // The mender throws a scrap away on this answer, so it's given only if more wool would help.
+  claim (result == :too_little_wool) == (has_anchors and has_room and scrap.length < pass.length())
   claim @basket.supplied == old @basket.supplied and @basket.offcuts == old @basket.offcuts
   claim if result != :laid { identical(self, old self) }
   claim if result == :laid {
@@ -79,6 +90,8 @@ pub fn Bench.lay(edit self, pass: Pass, slot: Slot) -> Outcome {
   }
 
   if not is_anchored(@cloth, @darn.grain, pass) { return :no_anchor }
+  if pass.length() == 0 { return :no_length }
+  if @darn.threads.any(thread => thread.pass.overlaps(pass)) { return :overlapping }
   if not @basket.draw(slot, pass.length()) { return :too_little_wool }
   @darn.threads.push(Thread { pass, dye: @basket.scraps[slot].dye })
   :laid

@@ -29,6 +29,19 @@ test "cloth that's worn but still sound holds a thread" {
   expect bench.wear([Scuff { spot: anchor, amount: 1 }]).size == 1
 }
 
+test "a thread needs some length, and a stretch of its line to itself" {
+  var bench = holed_bench()
+  expect bench.lay(Pass { ..warp_over_hole, to: 5 }, 0) == :no_length
+  expect bench.lay(warp_over_hole, 0) == :laid
+  for (from, to) in [(5, 11), (11, 14), (5, 2), (6, 7), (1, 15)] {
+    expect bench.lay(Pass { ..warp_over_hole, from, to }, 0) == :overlapping
+  }
+
+  expect bench.lay(Pass { ..warp_over_hole, from: 12, to: 13 }, 0) == :laid
+  expect bench.lay(Pass { ..warp_over_hole, line: 9 }, 0) == :laid
+  expect bench.lay(Pass { ..warp_over_hole, role: :weft }, 0) == :laid
+}
+
 test "a darn is an anchor only once it's finished" {
   var bench = holed_bench()
   expect bench.lay(warp_over_hole, 0) == :laid

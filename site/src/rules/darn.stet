@@ -25,16 +25,11 @@ fn Thread.reaches(self, role: Role, line: Int, step: Int) -> Bool {
   @pass.role == role and @pass.line == line and @pass.low() <= step <= @pass.high()
 }
 
-// The claims use this and not `reaches`, so that one slip can't change both them and the code.
-spec fn runs_past(pass: Pass, step: Int) -> Bool {
-  pass.from <= step <= pass.to or pass.to <= step <= pass.from
-}
-
 spec fn do_cross(warp: Pass, weft: Pass) -> Bool {
   warp.role == :warp
     and weft.role == :weft
-    and runs_past(warp, weft.line)
-    and runs_past(weft, warp.line)
+    and warp.runs_past(weft.line)
+    and weft.runs_past(warp.line)
 }
 
 // Whether both a warp and a weft lie over a cell.
@@ -53,7 +48,7 @@ pub fn Darn.covers(self, spot: Spot) -> Bool {
 
 spec fn Darn.lie_at(self, pass: Pass, step: Int, others: [Thread]) -> Lie {
   is_crossed = others.any(other => {
-    other.pass.role != pass.role and other.pass.line == step and runs_past(other.pass, pass.line)
+    other.pass.role != pass.role and other.pass.line == step and other.pass.runs_past(pass.line)
   })
 
   if not is_crossed { return :free }

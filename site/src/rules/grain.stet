@@ -75,8 +75,21 @@ pub data Pass { role: Role, line: Line, from: Line, to: Line }
 pub fn Pass.low(self) -> Int { min(@from, @to) }
 pub fn Pass.high(self) -> Int { max(@from, @to) }
 
+// This is for claims alone, so that one slip can't change both them and the code.
+pub spec fn Pass.runs_past(self, step: Int) -> Bool { @from <= step <= @to or @to <= step <= @from }
+
 // The length is in cells, as wool is measured.
 pub fn Pass.length(self) -> Int { @high() - @low() }
+
+// Whether the two run along the same line, and share a step of it.
+pub fn Pass.overlaps(self, other: Pass) -> Bool {
+  claim result
+    == (@role == other.role
+      and @line == other.line
+      and any step: Line { @runs_past(step) and other.runs_past(step) })
+
+  @role == other.role and @line == other.line and @low() <= other.high() and other.low() <= @high()
+}
 
 // Where this pass meets the other role's line of this number.
 pub fn Pass.crossing(self, step: Int) -> Crossing {
