@@ -17,7 +17,8 @@ pub type Patchwork { pieces: List<Piece> = [], pub readonly darn_count: Int = 0 
 pub fn Patchwork.new() -> Patchwork { Patchwork {} }
 
 // What's under two later darns can't be seen, and is forgotten so that the layers don't pile up.
-pub fn Patchwork.add(edit self, cloth: Cloth, darn: Darn, patch: Set<Crossing>) {
+// It returns the darn's strands that have only a hole under them, which aren't kept.
+pub fn Patchwork.add(edit self, cloth: Cloth, darn: Darn, patch: Set<Crossing>) -> List<Strand> {
   covered = Set.of(cloth.spots().filter(spot => darn.covers(spot)))
   for edit piece in @pieces {
     if covered.has(piece.spot) { piece.depth += 1 }
@@ -31,6 +32,7 @@ pub fn Patchwork.add(edit self, cloth: Cloth, darn: Darn, patch: Set<Crossing>) 
   }
 
   if not darn.threads.is_empty() { @darn_count += 1 }
+  @wear(cloth)
 }
 
 // Call this whenever the cloth has been worn. It returns the strands that have worn through.

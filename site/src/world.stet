@@ -135,8 +135,11 @@ fn World.mend(edit self, seconds: F32, weave: Weave?) {
   }
 }
 
+// A darn that lost some threads may have bare wool over a hole, or woven scraps that touch nothing.
+// Those fall away now, and not at the next touch.
 fn World.keep_darn(edit self, darn: Darn, plan: Plan) {
-  @patchwork.add(@bench.cloth, darn, plan.patch)
+  @shed(@patchwork.add(@bench.cloth, darn, plan.patch))
+  @drop_islands()
   for pass in plan.passes {
     for end in [pass.from, pass.to] { @note_change(plan.grain.spot_of(pass.crossing(end))) }
   }
@@ -149,10 +152,14 @@ fn World.replace_ball(edit self, slot: Slot) {
   @balls[slot] = Ball(@bench.basket.scraps[slot], @stage.home_of(slot) + @stage.outward() * 40)
 }
 
-// Whatever this cuts off from the rest of the cloth falls away, so that nothing anchors in it.
 fn World.wear(edit self, scuffs: [Scuff]) {
   if scuffs.is_empty() { return }
   @wear_layers(scuffs)
+  @drop_islands()
+}
+
+// Whatever is cut off from the rest of the cloth falls away, so that nothing anchors in it.
+fn World.drop_islands(edit self) {
   islands = survey.find_islands(@bench.cloth)
   if not islands.is_empty() {
     @wear_layers(islands.map(spot => Scuff { spot, amount: cloth.full_strength }))
@@ -166,7 +173,11 @@ fn World.wear_layers(edit self, scuffs: [Scuff]) {
   }
 
   for thread in @bench.wear(scuffs) { @lint.add(stitches.whole_thread(@bench.darn.grain, thread)) }
-  for broken in @patchwork.wear(@bench.cloth) { @lint.shed(broken.from, broken.color, 0.6) }
+  @shed(@patchwork.wear(@bench.cloth))
+}
+
+fn World.shed(edit self, broken: [Strand]) {
+  for strand in broken { @lint.shed(strand.from, strand.color, 0.6) }
 }
 
 // The more of the old fabric that a scuff takes, the likelier it is to shed a fiber.

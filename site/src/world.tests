@@ -1,4 +1,5 @@
 import ./hand { Tool }
+import ./rules/grain { Pass }
 
 // A place that the cloth's old wear leaves alone.
 const clear = vec2(50, 12)
@@ -113,5 +114,83 @@ test "the cloth is whole again after any strokes" (strokes: [Stroke; 4]) {
     before = world.patchwork.darn_count
     for _ in 0..6 { world.step(10, Settings { has_moths: false }) }
     expect before < world.patchwork.darn_count < 20
+  }
+}
+
+// Nothing is left hanging, so a touch on the hem's corner has nothing to bring down.
+fn World.expect_settled(self) {
+  expect survey.find_islands(@bench.cloth) == []
+  var touched = copy self
+  touched.wear([Scuff { spot: Spot { x: 0, y: 0 }, amount: 1000 }])
+  expect touched.patchwork.strands(everywhere) == @patchwork.strands(everywhere)
+}
+
+// A world with one square hole, whose darn has all of its threads but isn't yet finished.
+fn nearly_darned() -> World {
+  var world = World(Stage { width: 40, height: 40 }, 0, 1)
+  world.run(60)
+  square = world.bench.cloth.spots().filter(spot => 14 <= spot.x <= 26 and 14 <= spot.y <= 26)
+  world.wear(square.map(spot => Scuff { spot, amount: 1000 }))
+  while not (world.mender.job is some(job) and job.next == job.plan.passes.size) {
+    world.work(0.05, none)
+  }
+
+  world
+}
+
+// Wears the first anchor of each of these threads too thin to hold it.
+fn World.pull_out(edit self, is_doomed: fn(Pass) -> Bool) {
+  passes = @bench.darn.threads.map(thread => thread.pass).filter(is_doomed)
+  anchors = passes.map(pass => @bench.darn.grain.spot_of(pass.crossing(pass.from)))
+  @wear(anchors.map(spot => Scuff { spot, amount: 400 }))
+}
+
+fn World.finish_job(edit self) {
+  while @mender.job is not none { @step(0.05, Settings { has_moths: false }) }
+}
+
+test "what a broken darn leaves hanging falls out as it's finished, and is darned again" {
+  var world = nearly_darned()
+  middle = world.bench.darn.grain.crossing_at(Spot { x: 20, y: 20 })
+
+  // Two warps and two wefts come out, one on each side of the hole's middle.
+  world.pull_out(pass => {
+    (pass.line - (if pass.role == :warp { middle.warp } else { middle.weft })).abs() == 3
+  })
+
+  world.finish_job()
+  expect world.strength_at(vec2(20, 20)) == 0 and world.strands_near(vec2(20, 20)) == 0
+  expect world.strength_at(vec2(25, 20)) == 1000 and world.strands_near(vec2(25, 20)) > 0
+  world.expect_settled()
+  world.run(60)
+  expect survey.find_damage(world.bench.cloth) == []
+}
+
+test "warps that have lost their weft mend nothing, and don't stay in the picture of the hole" {
+  var world = nearly_darned()
+  world.pull_out(pass => pass.role == :weft)
+  expect world.bench.darn.threads.size > 13
+  world.finish_job()
+  expect world.strength_at(vec2(20, 20)) == 0 and world.strands_near(vec2(20, 20)) == 0
+  world.expect_settled()
+}
+
+// A short stroke on the cloth, which is likely to catch a darn while it's in hand.
+type Place = Int where 4 <= it < 36
+type Nudge = Int where -9 <= it <= 9
+data Jab { tool: Tool, x: Place, y: Place, right: Nudge, down: Nudge }
+
+test "no darn leaves anything hanging, however it's disturbed" (jabs: [Jab; 6], seed: u8) {
+  set_time_limit(120s)
+  var world = World(Stage { width: 40, height: 40 }, 0, seed)
+  world.expect_settled()
+  for jab in jabs {
+    from = vec2(F32(jab.x), F32(jab.y))
+    world.stroke(jab.tool, [from, from + vec2(F32(jab.right), F32(jab.down))])
+    world.expect_settled()
+    for _ in 0..12 {
+      world.step(0.7)
+      if world.changed is not none { world.expect_settled() }
+    }
   }
 }
