@@ -125,6 +125,11 @@ fn World.expect_settled(self) {
   expect touched.patchwork.strands(everywhere) == @patchwork.strands(everywhere)
 }
 
+test "a cloth whose old wear cuts off a cell opens without it" {
+  (width, height) = each((44, 92), (57, 90), (72, 45), (83, 152), (118, 99))
+  World(Stage { width, height }, 0, 1).expect_settled()
+}
+
 // A world with one square hole, whose darn has all of its threads but isn't yet finished.
 fn nearly_darned() -> World {
   var world = World(Stage { width: 40, height: 40 }, 0, 1)
