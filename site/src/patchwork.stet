@@ -14,6 +14,13 @@ data Piece { strand: Strand, spot: Spot, strength: Strength = full_strength, dep
 // The pieces are in the order that they're drawn.
 pub type Patchwork { pieces: List<Piece> = [], pub readonly darn_count: Int = 0 }
 
+// Whether a piece has cloth under it, and looks at least as worn as that cloth is.
+spec fn Piece.rests_on(self, cloth: Cloth) -> Bool { 0 < @strength <= cloth.at(@spot).strength }
+
+pub spec fn Patchwork.rests_on(self, cloth: Cloth) -> Bool {
+  every piece in @pieces { piece.rests_on(cloth) }
+}
+
 pub fn Patchwork.new() -> Patchwork { Patchwork {} }
 
 // What's under two later darns can't be seen, and is forgotten so that the layers don't pile up.
@@ -37,6 +44,15 @@ pub fn Patchwork.add(edit self, cloth: Cloth, darn: Darn, patch: Set<Crossing>) 
 
 // Call this whenever the cloth has been worn. It returns the strands that have worn through.
 pub fn Patchwork.wear(edit self, cloth: Cloth) -> List<Strand> {
+  claim @rests_on(cloth)
+
+  // A strand is left alone unless the cloth under it has worn.
+  claim every piece in old @pieces {
+    if piece.rests_on(cloth) {
+      any kept in @pieces { identical(kept, piece) }
+    }
+  }
+
   for edit piece in @pieces {
     piece.strength = min(piece.strength, cloth.at(piece.spot).strength)
   }

@@ -40,6 +40,10 @@ pub type World {
   pub readonly patchwork: Patchwork = Patchwork(),
   pub readonly changed: Region? = none,
 }
+  // No finished darn shows wool over a hole, or looks sounder than it is.
+  claim @patchwork.rests_on(@bench.cloth)
+  // The darn in hand is on the grain that its passes were planned for.
+  claim @mender.is_at(@bench)
 
 // Where a cloth is worn to begin with, as shares of its size, and how widely and deeply.
 const old_wear: List<(Vec2, F32, F32)> = [
@@ -94,6 +98,12 @@ pub fn World.press(edit self, at: Vec2, tool: Tool) {
 }
 
 pub fn World.step(edit self, seconds: F32, settings: Settings = Settings {}) {
+  // The viewer's weave is taken up by the next darn, and never by the one in hand.
+  claim if old @mender.job is not none { @bench.darn.weave == old @bench.darn.weave }
+  claim if old @mender.job is none and @mender.job is not none and settings.weave is some(wanted) {
+    @bench.darn.weave == wanted
+  }
+
   @changed = none
   paced = seconds * F32(settings.pace)
   @wear(@hand.step(seconds) + @step_moths(paced, settings.has_moths))

@@ -68,6 +68,11 @@ pub type Mender {
   rest: F32 = 0,
 }
 
+// Whether the darn in hand is the one that's planned. With no job, no thread is left in hand.
+pub spec fn Mender.is_at(self, bench: Bench) -> Bool {
+  if @job is some(job) { job.plan.grain == bench.darn.grain } else { bench.darn.threads.is_empty() }
+}
+
 pub fn Mender.new(seed: Int) -> Mender { Mender { rng: random.new(seed) } }
 
 pub fn Mender.pick(edit self, slot: Slot) { @picked = slot }
@@ -78,13 +83,20 @@ fn seconds_for(pass: Pass) -> F32 {
 }
 
 pub fn Mender.step(edit self, edit bench: Bench, seconds: F32, wishes: Wishes) -> List<Event> {
-  // A darn begins on the grain that was planned, and in the weave that the viewer asked for.
-  claim if old @job is none and @job is some(job) {
-    bench.darn.grain == job.plan.grain
-      and (wishes.weave is none or wishes.weave == bench.darn.weave)
+  proved require @is_at(bench)
+  claim @is_at(bench)
+
+  // Mending never harms the cloth.
+  claim every spot: Spot {
+    bench.cloth.at(spot).strength >= (old bench.cloth).at(spot).strength
   }
 
-  // It keeps them to the end, even if the wishes change or all of its threads come out.
+  // A darn begins in the weave that the viewer asked for.
+  claim if old @job is none and @job is not none and wishes.weave is some(wanted) {
+    bench.darn.weave == wanted
+  }
+
+  // It keeps its grain and weave to the end, even if the wishes change or all its threads come out.
   spec began = old bench.darn
   claim if old @job is not none {
     bench.darn.grain == began.grain and bench.darn.weave == began.weave
@@ -123,6 +135,8 @@ fn Mender.next_damage(edit self, bench: Bench, wishes: Wishes) -> Damage? {
 }
 
 fn Mender.find_job(edit self, edit bench: Bench, wishes: Wishes) -> Job? {
+  proved require bench.darn.threads.is_empty()
+
   damage = try @next_damage(bench, wishes)
   planned = Plan(bench.cloth, damage, bench.darn.grain, edit @rng)
   any_other = try @rng.choice(Weave.all.filter(other => other != bench.darn.weave))

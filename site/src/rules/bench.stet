@@ -65,7 +65,7 @@ pub fn Bench.restock(edit self, slot: Slot, fresh: Scrap) {
 }
 
 pub fn Bench.begin(edit self, grain: Grain, weave: Weave) {
-  require @darn.threads.is_empty()
+  proved require @darn.threads.is_empty()
   claim identical(self, Bench { ..old self, darn: Darn { grain, weave } })
 
   @darn = Darn { grain, weave }
