@@ -2,17 +2,26 @@
 // pale scraps in its even slots and deep ones in its odd slots.
 import random { Rng }
 import ../rules/basket { Dye, Scrap, Slot }
-import ../rules/cloth
-import ../rules/grain { Pass }
+import ../rules/cloth { Cloth }
+import ../rules/darn { is_anchored }
+import ../rules/grain { Grain, Pass }
 
 // A fresh scrap is long enough for any pass, even from corner to corner.
 const shortest_scrap = 3 * cloth.max_side
 const longest_scrap = 1500
 
+// Otherwise the mender could throw away scrap after scrap, and never begin the pass.
+pub proof fn fresh_scraps_suffice(cloth: Cloth, grain: Grain, pass: Pass) {
+  require is_anchored(cloth, grain, pass)
+  claim pass.length() <= shortest_scrap
+}
+
 fn holds_pale(slot: Slot) -> Bool { slot % 2 == 0 }
 
 // A scrap for this slot, in a color that the basket doesn't have.
 pub fn fresh_scrap(slot: Slot, scraps: [Scrap], edit rng: Rng) -> Scrap {
+  claim result.length >= shortest_scrap
+
   dyes =
     Dye.all.filter(dye => dye.is_pale == holds_pale(slot) and scraps.all(scrap => scrap.dye != dye))
   dye = rng.choice(dyes) else panic("there are more dyes than slots")

@@ -4,7 +4,7 @@ import shading
 import ../rules/basket { Slot }
 import ../rules/bench { Bench }
 import ../rules/cloth { Spot }
-import ../rules/darn { Darn }
+import ../rules/darn { Darn, Thread }
 import ../rules/grain { Pass }
 import ../rules/weave { Weave }
 import ./colorway { Colorway }
@@ -190,6 +190,15 @@ fn Mender.next_pass(
   edit events: List<Event>,
 ) -> Stitching? {
   claim every event in events { (old events).has(event) or event is :restocked(_) }
+
+  // The needle sets out only on a pass that the bench has just laid, from the ball that it trails.
+  claim if result is some(begun) {
+    bench.darn.threads
+      == old bench.darn.threads
+        + [Thread { pass: begun.pass, dye: bench.basket.scraps[begun.slot].dye }]
+  } else {
+    bench.darn.threads == old bench.darn.threads
+  }
 
   loop {
     pass = try job.plan.passes.get(job.next)

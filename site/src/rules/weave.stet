@@ -37,6 +37,12 @@ pub fn Weave.top(self, crossing: Crossing) -> Role {
   if is_lifted(shaft, treadle) { :warp } else { :weft }
 }
 
+// The tests compare 24 threads each way with a chart, and by this they speak for the whole cloth.
+pub proof fn weaves_repeat(weave: Weave, warp: i32, weft: i32) {
+  claim weave.top(Crossing { warp, weft })
+    == weave.top(Crossing { warp: Int(warp).floor_mod(24), weft: Int(weft).floor_mod(24) })
+}
+
 // A long float would snag, and a thread that never changed sides would fall out. In every weave,
 // each thread changes sides within any four crossings.
 pub proof fn floats_are_short(weave: Weave, warp: i32, weft: i32) {
