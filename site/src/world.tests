@@ -185,17 +185,51 @@ type Place = Int where 4 <= it < 36
 type Nudge = Int where -9 <= it <= 9
 data Jab { tool: Tool, x: Place, y: Place, right: Nudge, down: Nudge }
 
+fn World.jab(edit self, jab: Jab) {
+  from = vec2(F32(jab.x), F32(jab.y))
+  @stroke(jab.tool, [from, from + vec2(F32(jab.right), F32(jab.down))])
+}
+
 test "no darn leaves anything hanging, however it's disturbed" (jabs: [Jab; 6], seed: u8) {
   set_time_limit(120s)
   var world = World(Stage { width: 40, height: 40 }, 0, seed)
   world.expect_settled()
   for jab in jabs {
-    from = vec2(F32(jab.x), F32(jab.y))
-    world.stroke(jab.tool, [from, from + vec2(F32(jab.right), F32(jab.down))])
+    world.jab(jab)
     world.expect_settled()
     for _ in 0..12 {
       world.step(0.7)
       if world.changed is not none { world.expect_settled() }
+    }
+  }
+}
+
+// The page draws again only round `changed`, so a change anywhere else would leave a stale picture.
+// On the bias, a darn can cover a cell that's one past those of its threads' ends.
+fn World.expect_changes_noted(self, before: World) {
+  nowhere = Region { low: everywhere.low, high: everywhere.low }
+  noted = (@changed else nowhere).grown(1)
+  for spot in @bench.cloth.spots().filter(spot => not noted.has(stage.place_of(spot))) {
+    expect @bench.cloth.at(spot) == before.bench.cloth.at(spot)
+  }
+
+  left = Region { ..everywhere, high: vec2(noted.low.x - 1, 999) }
+  right = Region { ..everywhere, low: vec2(noted.high.x + 1, -9) }
+  above = Region { ..everywhere, high: vec2(999, noted.low.y - 1) }
+  below = Region { ..everywhere, low: vec2(-9, noted.high.y + 1) }
+  for side in [left, right, above, below] {
+    expect @patchwork.strands(side) == before.patchwork.strands(side)
+  }
+}
+
+test "the cloth and its darns change only where a step says so" (jabs: [Jab; 4], seed: u8) {
+  set_time_limit(120s)
+  var world = World(Stage { width: 40, height: 40 }, 0, seed)
+  for jab in jabs {
+    for turn in 0..12 {
+      before = world
+      if turn == 0 { world.jab(jab) } else { world.step(0.7) }
+      world.expect_changes_noted(before)
     }
   }
 }

@@ -39,3 +39,13 @@ test "a thread shows only as far as the needle has taken it" {
   above = Stitches.of(single, Set(), Unfinished { pass, step: 22 }).above
   expect 21 < above[0].from.y < 23 and 29 < above[above.size - 1].to.y < 31
 }
+
+test "a thread is drawn to within half a cell of each anchor" (on: Grain, pass: Pass) {
+  single = Darn { grain: on, weave: :plain, threads: [Thread { pass, dye: :sky }] }
+  above = Stitches.of(single, Set()).above
+  for (end, step) in [(above[0].from, pass.low()), (above[above.size - 1].to, pass.high())] {
+    (x, y) = on.place_of(pass.crossing(step))
+    anchor = vec2(F32(x), F32(y)) / 25
+    expect (end - anchor - stage.sag(anchor)).length() < 0.5
+  }
+}
