@@ -1,4 +1,6 @@
 import ./hand { Tool }
+import ./helpers { lies_over }
+import ./rules/cloth { Side }
 import ./rules/grain { Pass }
 
 // A place that the cloth's old wear leaves alone.
@@ -131,13 +133,14 @@ test "a cloth whose old wear cuts off a cell opens without it" {
 }
 
 // A world with one square hole, whose darn has all of its threads but isn't yet finished.
-fn nearly_darned() -> World {
-  var world = World(Stage { width: 40, height: 40 }, 0, 1)
-  world.run(60)
-  square = world.bench.cloth.spots().filter(spot => 14 <= spot.x <= 26 and 14 <= spot.y <= 26)
+fn nearly_darned(side: Side = 40, radius: Int = 6, weave: Weave? = none) -> World {
+  var world = World(Stage { width: side, height: side }, 0, 1)
+  world.run(90)
+  square = world.bench.cloth.spots()
+    .filter(spot => max((spot.x - side / 2).abs(), (spot.y - side / 2).abs()) <= radius)
   world.wear(square.map(spot => Scuff { spot, amount: 1000 }))
   while not (world.mender.job is some(job) and job.next == job.plan.passes.size) {
-    world.work(0.05, none)
+    world.work(0.01, weave)
   }
 
   world
@@ -178,6 +181,49 @@ test "warps that have lost their weft mend nothing, and don't stay in the pictur
   world.finish_job()
   expect world.strength_at(vec2(20, 20)) == 0 and world.strands_near(vec2(20, 20)) == 0
   world.expect_settled()
+}
+
+test "a darn that has lost every thread isn't counted" {
+  var world = nearly_darned()
+  before = world.patchwork.darn_count
+  world.pull_out(_ => true)
+  world.finish_job()
+  expect world.patchwork.darn_count == before
+}
+
+test "the largest darn is kept in its weave, with the right strand drawn last at its crossings" {
+  set_time_limit(120s)
+  weave = each(Weave.all)
+  var world = nearly_darned(side: 160, radius: 80, weave: weave)
+  (on, passes) = (world.bench.darn.grain, world.bench.darn.threads.map(thread => thread.pass))
+  world.finish_job()
+  warps = passes.filter(pass => pass.role == :warp)
+  wefts = passes.filter(pass => pass.role == :weft)
+  expect warps.size == 158 and wefts.size == 158
+
+  // Each thread is looked at in two places, which are spread over the whole darn.
+  for k, weft in wefts {
+    for warp in [warps[k * 7 % 158], warps[157 - k]] {
+      place = stitches.place_along(on, warp, F32(weft.line))
+      top = world.patchwork.strands(Region { low: place, high: place }.grown(4))
+          .last_where(piece => lies_over(piece, place))
+        else panic("a crossing is bare")
+      heading = (top.to - top.from).normalize_or_zero()
+      is_warp = heading.dot(vec2(F32(on.right), F32(on.down)) / 25).abs() > 0.7
+      expect is_warp == (weave.top(warp.crossing(weft.line)) == :warp)
+    }
+  }
+}
+
+test "a darn that's rubbed looks thin before it breaks" {
+  var world = nearly_darned()
+  world.finish_job()
+  middle = Region { low: vec2(19, 19), high: vec2(21, 21) }
+  fresh = world.patchwork.strands(middle)
+  world.stroke(:rub, [vec2(12, 20), vec2(28, 20)])
+  worn = world.patchwork.strands(middle)
+  expect worn.size == fresh.size and not worn.is_empty()
+  for k, piece in worn { expect piece.radius < 0.9 * fresh[k].radius }
 }
 
 // A short stroke on the cloth, which is likely to catch a darn while it's in hand.

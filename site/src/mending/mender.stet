@@ -30,10 +30,10 @@ pub data Wishes {
 
 pub type Event = restocked(Slot) | finished(darn: Darn, plan: Plan)
 
-// Whether the darn that an event hands over, if any, has the grain and the weave of this one.
-spec fn Event.keeps_to(self, began: Darn) -> Bool {
+// Whether the darn that an event hands over, if any, is the one that began, with this much wool.
+spec fn Event.keeps_to(self, began: Darn, wool: Int) -> Bool {
   :finished(darn, _) = self else return true
-  darn.grain == began.grain and darn.weave == began.weave
+  darn.grain == began.grain and darn.weave == began.weave and darn.wool() == wool
 }
 
 // The pass that the needle is on. Its `progress` runs from 0 to 1.
@@ -102,7 +102,7 @@ pub fn Mender.step(edit self, edit bench: Bench, seconds: F32, wishes: Wishes) -
     bench.darn.grain == began.grain and bench.darn.weave == began.weave
   }
 
-  claim every event in result { event.keeps_to(began) }
+  claim every event in result { event.keeps_to(began, bench.sewn - old bench.sewn) }
 
   var events = List<Event>()
   if @job.take() is some(job) {
@@ -160,7 +160,7 @@ fn Mender.work(
   seconds: F32,
   edit events: List<Event>,
 ) -> Job? {
-  claim every event in events { (old events).has(event) or event.keeps_to(old bench.darn) }
+  claim every event in events { (old events).has(event) or event.keeps_to(old bench.darn, bench.sewn - old bench.sewn) }
 
   job.age += seconds
   if job.age < chalking_seconds { return job }

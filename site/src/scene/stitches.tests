@@ -1,3 +1,4 @@
+import ../helpers { lies_over }
 import ../rules/weave { Weave }
 
 // Red warps and blue wefts, which cross from 0 to 11.
@@ -13,12 +14,6 @@ fn swatch(on: Grain, weave: Weave) -> Darn {
   })
 
   Darn { grain: on, weave, threads: warps + wefts }
-}
-
-fn lies_over(piece: Strand, place: Vec2) -> Bool {
-  heading = (piece.to - piece.from).normalize_or_zero()
-  0 < (place - piece.from).dot(heading) < (piece.to - piece.from).length()
-    and (place - piece.from).cross(heading).abs() < piece.radius
 }
 
 test "the one strand on top at each crossing is the one that the weave names" {
