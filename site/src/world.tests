@@ -215,6 +215,25 @@ test "the largest darn is kept in its weave, with the right strand drawn last at
   }
 }
 
+test "each ball has the color of its scrap, after many have run out" {
+  world = nearly_darned(side: 100, radius: 50)
+  expect world.bench.basket.offcuts > 0
+  expect world.balls.map(ball => ball.color)
+    == world.bench.basket.scraps.map(scrap => shading.srgb(scrap.dye.color))
+}
+
+test "a hole is left while a moth is still eating it" {
+  var world = new_world(), waited = 0
+  world.run(90)
+  while not world.moths.all.any(moth => moth.errand == :leaving) {
+    expect world.mender.job is none
+    if survey.find_damage(world.bench.cloth) != [] { waited += 1 }
+    world.step(0.2)
+  }
+
+  expect waited > 5
+}
+
 test "a darn that's rubbed looks thin before it breaks" {
   var world = nearly_darned()
   world.finish_job()

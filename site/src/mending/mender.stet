@@ -160,7 +160,9 @@ fn Mender.work(
   seconds: F32,
   edit events: List<Event>,
 ) -> Job? {
-  claim every event in events { (old events).has(event) or event.keeps_to(old bench.darn, bench.sewn - old bench.sewn) }
+  claim every event in events {
+    (old events).has(event) or event.keeps_to(old bench.darn, bench.sewn - old bench.sewn)
+  }
 
   job.age += seconds
   if job.age < chalking_seconds { return job }

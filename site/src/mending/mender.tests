@@ -108,6 +108,14 @@ test "a scrap that's picked is used for the warp, and the mender then chooses ag
   expect threads.any(thread => thread.dye != dye)
 }
 
+test "a pick ends when its scrap runs out" {
+  var bench = bench_with(Cloth(80, 80)), mender = Mender(1)
+  tear(edit bench, 40, 40, 60)
+  mender.pick(3)
+  while mender.step(edit bench, 0.01, Wishes {}).is_empty() { expect mender.picked == 3 }
+  expect mender.picked is none and bench.darn.threads.all(thread => thread.pass.role == :warp)
+}
+
 type Small = Int where 0 <= it < 8
 data Tear { x: Small, y: Small, radius: Small, pause: Small }
 
