@@ -44,6 +44,7 @@ pub type Bench {
   // Each of these is changed only by the methods that are named, whose own claims say how.
   claim every method except [wear, finish] { identical(@cloth, old @cloth) }
   claim every method except [lay, restock] { identical(@basket, old @basket) }
+  claim every method except [lay, wear, finish] { @darn.threads == old @darn.threads }
   claim every method except [finish] { @sewn == old @sewn }
   claim every method except [wear] { @unpicked == old @unpicked }
 
