@@ -16,20 +16,35 @@ It needs a browser that has WebGPU. Nothing is saved, so a reload starts again.
 
 ## The rules
 
-The cloth is a grid of cells, each one thread wide. A cell is *sound* while it has 70% of its strength. These are **proved**, in site/src/rules:
+The cloth is a grid of cells, each one thread wide.
 
-- **Every thread starts and ends in sound cloth or a finished darn,** from when it's laid until its darn is finished. If an anchor is worn away meanwhile, that thread comes out, and only such threads do. After that the darn is cloth like any other, and can be torn.
-- **A cell becomes sound only when a darn is finished with both a warp and a weft over it.** Wear never strengthens a cell. Working out which crossing lies over a cell is only tested.
-- **Wherever a warp meets a weft, the one that the weave names is over, and the other is under.** In every weave, a thread changes sides within any four neighboring crossings. That each weave is the pattern it's named for is only tested, against charts.
-- **A pass begins exactly when it has both anchors and its scrap has enough wool to finish it.** The scrap then loses just that length. A pass that's refused changes nothing.
-- **The wool used matches the length laid,** counting finished darns, the darn in hand and threads that came out. A thread's length is the true distance between its ends, on the bias too, with no allowance for knots or for going over and under. All the wool ever supplied is in a scrap, has been used, or is an offcut.
+### Proved
 
-These are **only tested**:
+The claims are in site/src/rules, except where another file is named.
 
-- That the line between sound and thin is at 70%, and that the hem never wears.
-- Finding holes, thin places and loose pieces, and grouping damage that's within six cells. A thin place with no hole nearby is left alone.
-- Choosing a darn's direction and shape, and that every hole is mended in the end, even if the work is disturbed.
+- **Every thread starts and ends in sound cloth or a finished darn,** from when it's laid until its darn is finished. A cell is *sound* while it has 70% of its strength. If an anchor is worn away meanwhile, that thread comes out, and only such threads do. After that the darn is cloth like any other, and can be torn.
+- **Only the cells that are scuffed wear,** each by just what its scuffs add up to. A hem three cells wide never wears. Which cells a hand or a moth scuffs is only tested.
+- **A cell becomes sound only when a darn is finished with both a warp and a weft over it.** On any grain, that means two threads that cross each other, with the cell's middle under both. Finishing a darn mends every such cell, and strengthens no other.
+- **A darn keeps the weave and the grain that it began with,** even if all its threads come out. The grain is the one that was planned, and if the viewer had chosen a weave, it's that one (mending/mender.stet and world.stet).
+- **Wherever a warp meets a weft, the one that the weave names is over, and the other is under.** Every weave repeats after 24 threads, and in each a thread changes sides within any four neighboring crossings. That each weave is the pattern it's named for is only tested, against charts of a whole repeat.
+- **Every thread has some length, and no two of one darn overlap along a line,** even at their ends.
+- **A pass begins exactly when it has both anchors, it keeps that last rule, and its scrap has enough wool to finish it.** That scrap then loses just that length, and the others nothing. A pass that's refused changes nothing. The needle sets out only on a pass that was laid (mending/mender.stet), and a fresh scrap is long enough for any anchored pass (mending/colorway.stet).
+- **The wool used matches the length laid,** counting finished darns, the darn in hand and threads that came out. A thread's length is the true distance between its ends, on the bias too, with no allowance for knots or for going over and under. All the wool ever supplied is in a scrap, has been used, or is an offcut. A fresh scrap replaces just one other, whose end becomes an offcut.
+- **No strand of a finished darn is kept on a cell that's a hole,** and wear leaves a strand alone unless its cell has worn (patchwork.stet and world.stet). A strand is a stretch of a thread in the picture, up to four cells long, and its cell is the one under its middle. Working that out is only tested.
+
+The proofs stop short of the picture: turning threads into strands and drawing them is only tested. They don't say that a call ends or never panics.
+
+### Checked at run time
+
+A basket is given seven scraps, a pass is on a line of the grid, and a cell has no more old fabric than it has strength. Wherever the compiler can't prove one of those, or that an index or a sum is in range, it checks it and panics if it fails.
+
+### Only tested
+
+- Finding holes, thin places and loose pieces, and grouping damage that's within six cells, against a slow flood fill. A thin place with no hole nearby is left alone.
+- That nothing is left hanging. A piece that no longer joins the hem falls out at once. A darn that has lost threads is finished with the rest, and at that moment its bare wool over a hole falls away, as does any woven part that such gaps cut off. That wool still counts as used, and what's left open is darned again.
+- Choosing a darn's direction and shape, that a plan covers its damage with passes that the bench will take, and that every hole is mended in the end, even if the work is disturbed.
 - That the moths bring a cloth below 10% of the original within twenty minutes.
+- That strands reach their thread's anchors, that the right one is on top at a crossing, in the largest darn too, and that the cloth changes only where it's drawn again.
 - The controls, and the picture. Tests look on a software GPU for the cloth, its holes, the colors of a darn's crossings, bare warps, chalk, the needle, the balls, moths and lint. It hasn't been timed on a real GPU.
 
 ## The code
