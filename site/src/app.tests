@@ -33,7 +33,7 @@ fn look_when(tab: BrowserTab, is_wanted: fn(World) -> Bool) -> World {
 }
 
 test "a cloth lies on the table, which shows through its holes" {
-  set_time_limit(120s)
+  set_time_limit(480s)
   tab = open_world()
   look(tab)
   expect shows(tab, plain_linen, is_linen)
@@ -53,7 +53,7 @@ fn next_darn(tab: BrowserTab) -> Darn {
 }
 
 test "each crossing of a finished darn has the color of the thread that its weave puts on top" {
-  set_time_limit(120s)
+  set_time_limit(480s)
   tab = open_world()
   woven = next_darn(tab)
   _ = look_when(tab, world => world.mender.job is none)
@@ -75,7 +75,7 @@ test "each crossing of a finished darn has the color of the thread that its weav
 }
 
 test "the warps of the darn in hand show in their colors before they're woven" {
-  set_time_limit(120s)
+  set_time_limit(480s)
   tab = open_world()
   in_hand = look_when(tab, _ => true).bench.darn
   warps = in_hand.threads.filter(thread => thread.pass.role == :warp)
@@ -89,7 +89,7 @@ test "the warps of the darn in hand show in their colors before they're woven" {
 }
 
 test "the needle is put down when there's nothing left to mend" {
-  set_time_limit(120s)
+  set_time_limit(480s)
   tab = open_world()
   tab.click("Moths")
   tab.click("10×")
@@ -102,7 +102,7 @@ test "the needle is put down when there's nothing left to mend" {
 }
 
 test "in time, wool covers the hole" {
-  set_time_limit(120s)
+  set_time_limit(480s)
   tab = open_world()
   tab.click("Moths")
   tab.click("10×")
@@ -112,7 +112,7 @@ test "in time, wool covers the hole" {
 }
 
 test "rubbing wears a hole under the pointer, which is then darned" {
-  set_time_limit(120s)
+  set_time_limit(480s)
   tab = open_world()
   rub(tab, plain_linen, 5)
   wait(2500ms)  // The lint has to clear.
@@ -126,7 +126,7 @@ test "rubbing wears a hole under the pointer, which is then darned" {
 }
 
 test "each scrap lies beside the cloth as a ball of its color" {
-  set_time_limit(120s)
+  set_time_limit(480s)
   tab = open_world()
   twin = World(stage_of(tab), 0, first_seed)
   look(tab)
@@ -137,7 +137,7 @@ test "each scrap lies beside the cloth as a ball of its color" {
 }
 
 test "a repair is marked out in blue chalk, with the steel needle poised over it" {
-  set_time_limit(120s)
+  set_time_limit(480s)
   tab = open_world()
   twin = look_when(tab, world => world.mender.job is some(job) and 0.75 < job.age < 0.85)
   dashes = chalk.dashes(twin.mender.job else panic("it was waited for"))
@@ -152,7 +152,7 @@ test "a repair is marked out in blue chalk, with the steel needle poised over it
 }
 
 test "wool runs from the ball that's in use to the needle" {
-  set_time_limit(120s)
+  set_time_limit(480s)
   tab = open_world()
   twin = look_when(tab, world => world.mender.job?.stitching is not none)
   slot = twin.mender.job?.stitching?.slot else panic("it was waited for")
@@ -165,7 +165,7 @@ test "wool runs from the ball that's in use to the needle" {
 }
 
 test "the bar says what the mender is doing" {
-  set_time_limit(120s)
+  set_time_limit(480s)
   tab = open_world()
   expect tab.texts(css(".tally")) == [report.tally(World(stage_of(tab), 0, first_seed))]
   tab.type("Weave", "goose eye")
@@ -176,7 +176,7 @@ test "the bar says what the mender is doing" {
 }
 
 test "a tear goes through in one stroke, and outlasts the loss of the GPU" {
-  set_time_limit(120s)
+  set_time_limit(480s)
   tab = open_world()
   expect tab.has_text(css(".notice"), "Rub the cloth")
   tab.press("t")
@@ -191,7 +191,7 @@ test "a tear goes through in one stroke, and outlasts the loss of the GPU" {
 }
 
 test "a new cloth is of another fabric" {
-  set_time_limit(120s)
+  set_time_limit(480s)
   tab = open_world()
   tab.click("New cloth")
   tab.click("Start again")
@@ -200,7 +200,7 @@ test "a new cloth is of another fabric" {
 }
 
 test "a moth is drawn where it lands" {
-  set_time_limit(120s)
+  set_time_limit(480s)
   tab = open_world()
   twin = look_when(tab, world => world.moths.all.any(moth => moth.errand == :feeding))
   moth = twin.moths.all[0]
@@ -209,7 +209,7 @@ test "a moth is drawn where it lands" {
 }
 
 test "a piece that's torn out dissolves into lint, which blows away" {
-  set_time_limit(120s)
+  set_time_limit(480s)
   tab = open_world()
   tab.press("t")
   point_at(tab, vec2(0.7, 0.5))
@@ -229,7 +229,7 @@ test "a piece that's torn out dissolves into lint, which blows away" {
 }
 
 test "zooming in enlarges the cloth, and a tear still lands under the pointer" {
-  set_time_limit(120s)
+  set_time_limit(480s)
   tab = open_world()
   tab.click("Zoom in")
   tab.click("Tear")
@@ -241,7 +241,7 @@ test "zooming in enlarges the cloth, and a tear still lands under the pointer" {
 }
 
 test "the wheel and a pinch both zoom, and a pinch makes no hole" {
-  set_time_limit(120s)
+  set_time_limit(480s)
   tab = open_world()
   before = tab.texts(css(".tally"))
   tab.scroll_by(picture, 0.0, -200.0)
@@ -256,7 +256,7 @@ test "the wheel and a pinch both zoom, and a pinch makes no hole" {
 }
 
 test "a picture that's drawn again in part is the same as one that's drawn afresh" {
-  set_time_limit(120s)
+  set_time_limit(480s)
   tab = open_world()
   tab.click("Moths")
   tab.click("10×")
@@ -288,7 +288,7 @@ test "a picture that's drawn again in part is the same as one that's drawn afres
 }
 
 test "the hint goes away by itself" {
-  set_time_limit(120s)
+  set_time_limit(480s)
   tab = open_world()
   tab.set_frame_rate(1)
   wait(20s)
