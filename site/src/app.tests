@@ -199,6 +199,16 @@ test "a new cloth is of another fabric" {
   expect shows(tab, plain_linen, color => color.b > color.g > color.r)
 }
 
+test "a new cloth is darned in the weave that's been chosen" {
+  set_time_limit(480s)
+  tab = open_world()
+  tab.type("Weave", "goose eye")
+  tab.click("New cloth")
+  tab.click("Start again")
+  wait(200ms)
+  expect tab.texts(css(".activity"))[0].ends_with("in goose eye")
+}
+
 test "a moth is drawn where it lands" {
   set_time_limit(480s)
   tab = open_world()
