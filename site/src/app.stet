@@ -43,7 +43,7 @@ fn size_of(canvas: HTMLCanvasElement) -> Vec2 {
 fn lay_cloth(canvas: HTMLCanvasElement, number: Size, seed: Int) -> World {
   claim if controls.settings.weave is some(wanted) { result.bench.darn.weave == wanted }
 
-  world = World(Stage.for_window(size_of(canvas)), number, seed)
+  world = World(Stage.for_window(size_of(canvas)), number, seed, weave: controls.settings.weave)
   @tally = report.tally(world)
   world
 }

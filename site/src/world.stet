@@ -55,7 +55,11 @@ const old_wear: List<(Vec2, F32, F32)> = [
   (vec2(0.84, 0.78), 8, 520),
 ]
 
-pub fn World.new(stage: Stage, number: Size, seed: Int) -> World {
+pub fn World.new(stage: Stage, number: Size, seed: Int, weave: Weave? = none) -> World {
+  // The darns that a cloth opens with are in the viewer's weave too.
+  claim before World.work(_, _, asked) { asked == weave }
+  claim if weave is some(wanted) { result.bench.darn.weave == wanted }
+
   var rng = random.new(seed)
   bench = Bench(Cloth(stage.width, stage.height), colorway.first_scraps(edit rng))
   scraps = bench.basket.scraps
@@ -76,15 +80,25 @@ pub fn World.new(stage: Stage, number: Size, seed: Int) -> World {
     _ = world.bench.wear(abrasion.scuffs_around(share * stage.size(), radius, force))
   }
 
-  world.catch_up()
+  world.catch_up(weave)
   world
 }
 
 // The viewer comes in when one darn is done and the next has some of its weft.
-fn World.catch_up(edit self) {
-  while @patchwork.darn_count == 0 { @work(0.2, none) }
-  while @mender.job is none and not @mender.backlog.is_empty() { @work(0.2, none) }
-  while @mender.job is some(job) and 3 * job.next < 2 * job.plan.passes.size { @work(0.2, none) }
+fn World.catch_up(edit self, weave: Weave?) {
+  proved require @mender.job is none and @patchwork.darn_count == 0
+  claim if weave is some(wanted) { @bench.darn.weave == wanted }
+
+  while @patchwork.darn_count == 0 {
+    invariant if weave is some(wanted) and (@mender.job is not none or @patchwork.darn_count != 0) {
+      @bench.darn.weave == wanted
+    }
+
+    @work(0.2, weave)
+  }
+
+  while @mender.job is none and not @mender.backlog.is_empty() { @work(0.2, weave) }
+  while @mender.job is some(job) and 3 * job.next < 2 * job.plan.passes.size { @work(0.2, weave) }
 }
 
 pub fn World.pattern(self) -> Pattern { patterns[@number % patterns.size] }

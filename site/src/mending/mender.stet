@@ -102,6 +102,10 @@ pub fn Mender.step(edit self, edit bench: Bench, seconds: F32, wishes: Wishes) -
     bench.darn.grain == began.grain and bench.darn.weave == began.weave
   }
 
+  // While there's no darn in hand, none is finished, and the bench changes only if one begins.
+  claim if old @job is none { result.is_empty() }
+  claim if old @job is none and @job is none { identical(bench, old bench) }
+
   claim every event in result { event.keeps_to(began, bench.sewn - old bench.sewn) }
 
   var events = List<Event>()
