@@ -76,6 +76,14 @@ test "a press on a ball picks its wool, and a ball shrinks with its scrap" {
   expect world.balls[2].radius() < before
 }
 
+test "where two balls overlap, a press picks the one on top" {
+  var world = World(Stage { width: 100, height: 40 }, 0, 3)
+  between = world.balls[0].at.mix(world.balls[1].at, 0.5)
+  expect world.balls[..2].all(ball => (ball.at - between).length() < ball.radius())
+  world.press(between, :rub)
+  expect world.mender.picked == 1
+}
+
 test "left to the moths, the old cloth is nearly lost under a patchwork, whose layers don't pile up" {
   set_time_limit(120s)
   var world = new_world()
