@@ -84,6 +84,19 @@ test "where two balls overlap, a press picks the one on top" {
   expect world.mender.picked == 1
 }
 
+test "a press picks whichever ball is drawn at that place" (width: u8, height: u8, seed: u8) {
+  set_time_limit(120s)
+  var world = World(Stage.for_window(vec2(F32(width), F32(height)) * 4 + 200), 0, seed)
+  balls = world.balls
+  for (right, down) in survey.disc(10) {
+    for place in balls.map(ball => ball.at + vec2(F32(right), F32(down)) / 2) {
+      seen = balls.find_last_where(ball => ball.color_at(place, 0.01).a > 0.99) else continue
+      world.press(place, :tear)
+      expect world.mender.picked == seen and not world.hand.is_busy()
+    }
+  }
+}
+
 test "left to the moths, the old cloth is nearly lost under a patchwork, whose layers don't pile up" {
   set_time_limit(120s)
   var world = new_world()
