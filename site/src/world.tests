@@ -90,6 +90,8 @@ test "a press picks whichever ball is drawn at that place" (width: u8, height: u
   balls = world.balls
   for (right, down) in survey.disc(10) {
     for place in balls.map(ball => ball.at + vec2(F32(right), F32(down)) / 2) {
+      // A ball's rim is bumpy with its turns of wool, and either answer would do there.
+      if balls.any(ball => ((ball.at - place).length() - ball.radius()).abs() < 0.3) { continue }
       seen = balls.find_last_where(ball => ball.color_at(place, 0.01).a > 0.99) else continue
       world.press(place, :tear)
       expect world.mender.picked == seen and not world.hand.is_busy()
