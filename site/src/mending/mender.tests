@@ -108,6 +108,19 @@ test "a scrap that's picked is used for the warp, and the mender then chooses ag
   expect threads.any(thread => thread.dye != dye)
 }
 
+test "a scrap that's picked during a darn's last pass is used for the next darn" {
+  var bench = two_holes(), mender = Mender(1)
+  while not (mender.job is some(job) and job.next == job.plan.passes.size) {
+    _ = mender.step(edit bench, 0.01, Wishes {})
+  }
+
+  dye = bench.basket.scraps[3].dye
+  expect bench.darn.threads.last()?.dye != dye
+  mender.pick(3)
+  threads = mender.run(edit bench, 30)[1].threads
+  expect threads.all(thread => thread.pass.role == :weft or thread.dye == dye)
+}
+
 test "a pick ends when its scrap runs out" {
   var bench = bench_with(Cloth(80, 80)), mender = Mender(1)
   tear(edit bench, 40, 40, 60)
