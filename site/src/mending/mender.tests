@@ -129,6 +129,29 @@ test "a pick ends when its scrap runs out" {
   expect mender.picked is none and bench.darn.threads.all(thread => thread.pass.role == :warp)
 }
 
+test "whenever a scrap is picked, its wool is in this pass or the next, unless it has run out" (
+  slot: Slot,
+  seed: u8,
+) {
+  set_time_limit(120s)
+  var bench = two_holes(), mender = Mender(seed)
+  while bench.sewn == 0 {
+    expect uses_pick(mender, bench, slot)
+    _ = mender.step(edit bench, 0.2, Wishes {})
+  }
+}
+
+fn uses_pick(take mender: Mender, take bench: Bench, slot: Slot) -> Bool {
+  if mender.job?.stitching?.slot == slot { return true }
+  drawn = bench.basket.drawn
+  mender.pick(slot)
+  while bench.basket.drawn == drawn {
+    if mender.step(edit bench, 0.1, Wishes {}).has(:restocked(slot)) { return true }
+  }
+
+  mender.job?.stitching?.slot == slot
+}
+
 type Small = Int where 0 <= it < 8
 data Tear { x: Small, y: Small, radius: Small, pause: Small }
 
