@@ -182,7 +182,6 @@ fn Mender.work(
     job.stitching = @next_pass(edit job, edit bench, edit events)
     if job.stitching is none {
       events.push(:finished(bench.finish(), job.plan))
-      @picked = none
       return none
     }
   }
@@ -207,11 +206,13 @@ fn Mender.next_pass(
   }
 
   loop {
-    pass = try job.plan.passes.get(job.next)
-    if job.stitching is some(last) and last.pass.role != pass.role and @picked == last.slot {
+    // A pick ends with the warp or the weft that it was used for.
+    coming = job.plan.passes.get(job.next)
+    if job.stitching is some(last) and coming?.role != last.pass.role and @picked == last.slot {
       @picked = none
     }
 
+    pass = try coming
     slot = @picked else job.colorway.slot_for(pass)
     match bench.lay(pass, slot) {
       :laid => {
