@@ -1,18 +1,14 @@
 // What the viewer does with the page, kept until the next frame passes it to the world.
-import shading { Camera2d, Vec2, vec2 }
-import extra/gestures { Pointers }
+import shading { Camera2d }
 import widgets/dialog
 import widgets/shortcuts { Command, Listener }
 import ./hand { Tool }
 import ./lens
 import ./rules/weave { Weave }
+import ./touches { Touches }
 import ./world { Settings, World }
 
-// Its places run from (0, 0) to (1, 1) across the canvas.
-type Touch = press(Vec2) | drag(Vec2) | lift
-
-var touches: List<Touch> = []
-var pointers = Pointers()
+var touching = Touches()
 var listener = Listener()
 var wants_new_cloth = false
 pub var tool = Tool.rub
@@ -61,33 +57,20 @@ action ask_for_new_cloth() {
 // This is true once for each time that the viewer asks.
 pub fn take_wish_for_new_cloth() -> Bool { replace(edit @wants_new_cloth, false) }
 
-fn place_of(event: PointerEvent) -> Vec2 {
-  vec2(F32(event.x / max(event.width, 1.0)), F32(event.y / max(event.height, 1.0)))
-}
-
-// One pointer works on the cloth, and two move the view.
 pub fn press(event: PointerEvent) {
   if event.button != 0 { return }
-  @pointers.press(event)
-  @touches.push(if @pointers.count() == 1 { :press(place_of(event)) } else { :lift })
+  @touching.press(event)
   @shows_hint = false
 }
 
 pub fn move(event: PointerEvent) {
-  if @pointers.move(event) is some(motion) and motion.pointer_count > 1 {
-    lens.follow(motion, event.width, event.height)
-  } else {
-    @touches.push(:drag(place_of(event)))
-  }
+  if @touching.move(event) is some(pinch) { lens.follow(pinch, event.width, event.height) }
 }
 
-pub fn lift(event: PointerEvent) {
-  @pointers.lift(event)
-  @touches.push(:lift)
-}
+pub fn lift(event: PointerEvent) { @touching.lift(event) }
 
 pub fn pass_touches(edit world: World, camera: Camera2d) {
-  for touch in replace(edit @touches, []) {
+  for touch in @touching.step() {
     match touch {
       :press(share) => world.press(camera.top_left + share * camera.size, @tool)
       :drag(share) => world.hand.drag(camera.top_left + share * camera.size)
