@@ -265,6 +265,18 @@ test "the wheel and a pinch both zoom, and a pinch makes no hole" {
   expect not tab.is_disabled("Zoom out") and tab.texts(css(".tally")) == before
 }
 
+test "a mouse that hovers doesn't drag a finger's tool across the cloth" {
+  set_time_limit(480s)
+  tab = open_world()
+  before = tab.texts(css(".tally"))
+  tab.click("Tear")
+  tab.finger_down(picture, 5.0, 60.0)  // It's on the table.
+  tab.finger_move(picture, 5.0, 120.0)
+  tab.point_at(picture, 600.0, 350.0)
+  wait(1s)
+  expect tab.texts(css(".tally")) == before
+}
+
 test "a picture that's drawn again in part is the same as one that's drawn afresh" {
   set_time_limit(480s)
   tab = open_world()
