@@ -6,8 +6,15 @@ import extra/gestures { Motion, Pointers }
 // Its places run from (0, 0) to (1, 1) across the canvas.
 pub type Touch = press(Vec2) | drag(Vec2) | lift
 
+// The press that's working on the cloth, and the id of its pointer.
+data Stroke { pointer: Int }
+
 // `pending` is what the hand has done since the last frame.
-pub type Touches { pointers: Pointers = Pointers(), pending: List<Touch> = [] }
+pub type Touches {
+  pointers: Pointers = Pointers(),
+  stroke: Stroke? = none,
+  pending: List<Touch> = [],
+}
 
 pub fn Touches.new() -> Touches { Touches {} }
 
@@ -17,18 +24,26 @@ fn place_of(event: PointerEvent) -> Vec2 {
 
 pub fn Touches.press(edit self, event: PointerEvent) {
   @pointers.press(event)
-  @pending.push(if @pointers.count() == 1 { :press(place_of(event)) } else { :lift })
+  if @stroke.take() is not none { @pending.push(:lift) }
+  if @pointers.count() > 1 { return }
+  @stroke = Stroke { pointer: event.id }
+  @pending.push(:press(place_of(event)))
 }
+
+// During a stroke, the hand takes no notice of another pointer that passes over the canvas.
+fn Touches.follows(self, pointer: Int) -> Bool { @stroke is none or @stroke?.pointer == pointer }
 
 // Returns how the view should move, if this is part of a pinch.
 pub fn Touches.move(edit self, event: PointerEvent) -> Motion? {
   if @pointers.move(event) is some(motion) and motion.pointer_count > 1 { return motion }
-  @pending.push(:drag(place_of(event)))
+  if @follows(event.id) { @pending.push(:drag(place_of(event))) }
   none
 }
 
 pub fn Touches.lift(edit self, event: PointerEvent) {
   @pointers.lift(event)
+  if not @follows(event.id) { return }
+  @stroke = none
   @pending.push(:lift)
 }
 
