@@ -265,6 +265,23 @@ test "the wheel and a pinch both zoom, and a pinch makes no hole" {
   expect not tab.is_disabled("Zoom out") and tab.texts(css(".tally")) == before
 }
 
+test "a pinch makes no hole when the tool is Tear" {
+  set_time_limit(480s)
+  tab = open_world()
+  before = tab.texts(css(".tally"))
+  tab.click("Tear")
+  for x in [280.0, 320.0, 360.0, 400.0, 440.0, 480.0] {
+    tab.finger_down(picture, x, 70.0)
+    wait(100ms)
+    tab.finger_down(picture, x, 200.0, finger: 2)
+    tab.finger_up()
+    tab.finger_up(finger: 2)
+  }
+
+  wait(500ms)
+  expect tab.texts(css(".tally")) == before
+}
+
 test "a mouse that hovers doesn't drag a finger's tool across the cloth" {
   set_time_limit(480s)
   tab = open_world()
