@@ -24,9 +24,11 @@ fn Pointer.at(self, eighths: Int) -> PointerEvent {
 
 fn Pointer.row(self) -> F32 { F32(Int(self)) / 4 }
 
+type Eighths = Int where 0 <= it <= 8
+
 // A pointer that lifts when it isn't down has left the canvas. A wait is a second long.
 type Act = press | move | lift | wait
-data Deed { pointer: Pointer, act: Act, eighths: Int where 0 <= it <= 8 }
+data Deed { pointer: Pointer, act: Act, eighths: Eighths }
 
 test "a stroke follows the pointer that began it, until that lifts or another is pressed" (
   deeds: List<Deed>,
@@ -56,4 +58,52 @@ test "a stroke follows the pointer that began it, until that lifts or another is
 
     if stroke is some(row) { expect down.keys().map(held => held.row()) == [row] }
   }
+}
+
+// Moves a pointer to each of these places, a frame apart, and returns what the hand did.
+fn Touches.slide(edit self, pointer: Pointer, path: [Eighths]) -> List<Touch> {
+  var done = List<Touch>()
+  for eighths in path {
+    _ = @move(pointer.at(eighths))
+    done += @step()
+  }
+
+  done
+}
+
+// A pinch's first finger may be down, and moving, for 150 ms before the second.
+type HeadStart = List<Eighths> where it.size <= 9
+
+test "no part of a pinch presses on the cloth" (
+  head_start: HeadStart,
+  paths: [List<Eighths>; 3],
+  thumb_lifts_first: Bool,
+) {
+  var touches = Touches()
+  touches.press(Pointer.thumb.at(4))
+  var done = touches.slide(:thumb, head_start)
+  touches.press(Pointer.finger.at(4))
+  done += touches.slide(:thumb, paths[0]) + touches.slide(:finger, paths[1])
+  (first, last): (Pointer, Pointer) = if thumb_lifts_first {
+    (:thumb, :finger)
+  } else {
+    (:finger, :thumb)
+  }
+
+  touches.lift(first.at(4))
+  done += touches.slide(last, paths[2])
+  touches.lift(last.at(4))
+  done += touches.step()
+  expect not done.any(touch => touch is :press(_))
+}
+
+test "all of a lone finger's stroke arrives, however short or long" (path: List<Eighths>) {
+  var touches = Touches()
+  touches.press(Pointer.thumb.at(4))
+  var done = touches.slide(:thumb, path)
+  if path.size >= 15 { expect done.size == path.size + 1 }
+  touches.lift(Pointer.thumb.at(4))
+  done += touches.step()
+  drags = path.map(eighths => Touch.drag(vec2(F32(eighths) / 8, 0.25)))
+  expect done == [Touch.press(vec2(0.5, 0.25))] + drags + [Touch.lift]
 }
