@@ -67,7 +67,7 @@ task play {
     }
 
     camera = lens.camera(world.stage.camera(size_of(canvas)))
-    controls.pass_touches(edit world, camera)
+    controls.pass_touches(edit world, camera, seconds)
     world.step(seconds, controls.settings)
     graphics.resize_to_display(canvas)
     scene.draw(canvas, world, camera)

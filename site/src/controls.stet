@@ -69,8 +69,8 @@ pub fn move(event: PointerEvent) {
 
 pub fn lift(event: PointerEvent) { @touching.lift(event) }
 
-pub fn pass_touches(edit world: World, camera: Camera2d) {
-  for touch in @touching.step() {
+pub fn pass_touches(edit world: World, camera: Camera2d, seconds: F32) {
+  for touch in @touching.step(seconds) {
     match touch {
       :press(share) => world.press(camera.top_left + share * camera.size, @tool)
       :drag(share) => world.hand.drag(camera.top_left + share * camera.size)

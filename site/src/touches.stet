@@ -3,13 +3,17 @@
 import shading { Vec2, vec2 }
 import extra/gestures { Motion, Pointers }
 
+// The two fingers of a pinch may land this far apart.
+const pinch_seconds: F32 = 0.2
+
 // Its places run from (0, 0) to (1, 1) across the canvas.
 pub type Touch = press(Vec2) | drag(Vec2) | lift
 
-// The press that's working on the cloth, and the id of its pointer.
-data Stroke { pointer: Int }
+// The press that's working on the cloth. A finger may be the first of a pinch, so what it does is
+// withheld for the seconds of `doubt`, or until it lifts.
+data Stroke { pointer: Int, doubt: F32, withheld: List<Touch> }
 
-// `pending` is what the hand has done since the last frame.
+// `pending` is what the hand has done since the last frame, before the stroke.
 pub type Touches {
   pointers: Pointers = Pointers(),
   stroke: Stroke? = none,
@@ -26,26 +30,40 @@ pub fn Touches.press(edit self, event: PointerEvent) {
   @pointers.press(event)
   if @stroke.take() is not none { @pending.push(:lift) }
   if @pointers.count() > 1 { return }
-  @stroke = Stroke { pointer: event.id }
-  @pending.push(:press(place_of(event)))
+  doubt: F32 = if event.touch { pinch_seconds } else { 0 }
+  @stroke = Stroke { pointer: event.id, doubt, withheld: [:press(place_of(event))] }
 }
 
-// During a stroke, the hand takes no notice of another pointer that passes over the canvas.
-fn Touches.follows(self, pointer: Int) -> Bool { @stroke is none or @stroke?.pointer == pointer }
-
-// Returns how the view should move, if this is part of a pinch.
+// Returns how the view should move, if this is part of a pinch. During a stroke, the hand takes no
+// notice of another pointer that passes over the canvas.
 pub fn Touches.move(edit self, event: PointerEvent) -> Motion? {
   if @pointers.move(event) is some(motion) and motion.pointer_count > 1 { return motion }
-  if @follows(event.id) { @pending.push(:drag(place_of(event))) }
+  if edit @stroke is some(stroke) {
+    if stroke.pointer == event.id { stroke.withheld.push(:drag(place_of(event))) }
+  } else {
+    @pending.push(:drag(place_of(event)))
+  }
+
   none
 }
 
 pub fn Touches.lift(edit self, event: PointerEvent) {
   @pointers.lift(event)
-  if not @follows(event.id) { return }
+  if @stroke is some(stroke) {
+    if stroke.pointer != event.id { return }
+    @pending += stroke.withheld
+  }
+
   @stroke = none
   @pending.push(:lift)
 }
 
 // Call this once a frame.
-pub fn Touches.step(edit self) -> List<Touch> { replace(edit @pending, []) }
+pub fn Touches.step(edit self, seconds: F32) -> List<Touch> {
+  if edit @stroke is some(stroke) {
+    if stroke.doubt <= 0 { @pending += replace(edit stroke.withheld, []) }
+    stroke.doubt -= seconds
+  }
+
+  replace(edit @pending, [])
+}

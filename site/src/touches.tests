@@ -1,3 +1,5 @@
+const frame: F32 = 1.0 / 60.0
+
 // A pointer that's this many eighths of the way along the canvas's top.
 fn mouse(eighths: Int) -> PointerEvent {
   PointerEvent { x: F64(eighths) * 100.0, width: 800.0, height: 400.0 }
@@ -9,10 +11,10 @@ test "the hand follows a mouse, and each touch is passed on once" {
   var touches = Touches()
   expect touches.move(mouse(1)) is none
   touches.press(mouse(1))
-  expect touches.step() == [:drag(along(1)), :press(along(1))]
+  expect touches.step(frame) == [:drag(along(1)), :press(along(1))]
   expect touches.move(mouse(3)) is none
   touches.lift(mouse(3))
-  expect touches.step() == [:drag(along(3)), :lift]
+  expect touches.step(frame) == [:drag(along(3)), :lift]
 }
 
 // Each pointer keeps to a row of its own, so a touch's place says whose it is.
@@ -45,7 +47,7 @@ test "a stroke follows the pointer that began it, until that lifts or another is
 
     if act == :press { down.add(pointer) }
     if act == :lift { _ = down.swap_remove(pointer) }
-    for touch in touches.step() {
+    for touch in touches.step(frame) {
       match touch {
         :press(place) => stroke = place.y
         :drag(place) => expect stroke is none or stroke == place.y
@@ -65,7 +67,7 @@ fn Touches.slide(edit self, pointer: Pointer, path: [Eighths]) -> List<Touch> {
   var done = List<Touch>()
   for eighths in path {
     _ = @move(pointer.at(eighths))
-    done += @step()
+    done += @step(frame)
   }
 
   done
@@ -93,7 +95,7 @@ test "no part of a pinch presses on the cloth" (
   touches.lift(first.at(4))
   done += touches.slide(last, paths[2])
   touches.lift(last.at(4))
-  done += touches.step()
+  done += touches.step(frame)
   expect not done.any(touch => touch is :press(_))
 }
 
@@ -103,7 +105,7 @@ test "all of a lone finger's stroke arrives, however short or long" (path: List<
   var done = touches.slide(:thumb, path)
   if path.size >= 15 { expect done.size == path.size + 1 }
   touches.lift(Pointer.thumb.at(4))
-  done += touches.step()
+  done += touches.step(frame)
   drags = path.map(eighths => Touch.drag(vec2(F32(eighths) / 8, 0.25)))
   expect done == [Touch.press(vec2(0.5, 0.25))] + drags + [Touch.lift]
 }
