@@ -326,6 +326,15 @@ test "a picture that's drawn again in part is the same as one that's drawn afres
   expect line.map(place => color_of(tab, place)) == in_part
 }
 
+test "holding M down sends the moths away, and doesn't call them back" {
+  tab = open_tab("/")
+  tab.key_down("m")
+  for _ in 0..3 {
+    tab.key_repeat("m")
+    expect tab.attribute("Moths", "aria-pressed") == "false"
+  }
+}
+
 test "the hint goes away by itself" {
   set_time_limit(480s)
   tab = open_world()
