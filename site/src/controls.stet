@@ -40,7 +40,7 @@ pub fn run(action: Action) {
 }
 
 pub fn press_key(event: KeyEvent) {
-  if @listener.press(event, commands) is some(id) { run(id) }
+  if @listener.press(event, commands) is some(id) and not event.repeat { run(id) }
 }
 
 pub fn set_weave(weave: Weave?) { @settings.weave = weave }
