@@ -326,6 +326,19 @@ test "a picture that's drawn again in part is the same as one that's drawn afres
   expect line.map(place => color_of(tab, place)) == in_part
 }
 
+test "the arrows and Space tear the cloth" {
+  set_time_limit(480s)
+  tab = open_world()
+  before = tab.texts(css(".tally"))
+  tab.press("t")
+  tab.press("tab")
+  tab.key_down("space")
+  for _ in 0..20 { tab.press("right") }
+  tab.key_up("space")
+  wait(200ms)
+  expect tab.texts(css(".tally")) != before
+}
+
 test "holding M down sends the moths away, and doesn't call them back" {
   tab = open_tab("/")
   tab.key_down("m")
