@@ -1,10 +1,11 @@
 import test_tabs { BrowserTab, becomes_true, css, open_tab, wait }
+import ./rules/basket
 import ./rules/darn { Darn }
 import ./scene/chalk
 import ./scene/stitches
 import ./viewer {
   chroma, color_of, difference, is_linen, is_lint, is_wood, is_wool, look, open_world, picture,
-  point_at, rub, shows, stage_of,
+  point_at, point_at_steps, press_arrows, rub, shows, stage_of, steps_to,
 }
 
 with test_tabs
@@ -337,6 +338,37 @@ test "the arrows and Space tear the cloth" {
   tab.key_up("space")
   wait(200ms)
   expect tab.texts(css(".tally")) != before
+}
+
+test "the keys do what a mouse does, with each ball and each tool" {
+  set_time_limit(480s)
+  (mouse, keys) = (open_world(), open_world())
+  laid_out = stage_of(mouse)
+  var strokes = List<(Text, Vec2, Vec2)>(), last = (0, 0)
+  for slot in 0..basket.slot_count {
+    home = laid_out.home_of(slot) / laid_out.size()
+    strokes.push(("r", home, home))
+  }
+
+  strokes.push(("t", vec2(0.4, 0.1), vec2(0.9, 0.1)))
+  for _ in 0..4 { strokes.push(("r", vec2(0.3, 0.88), vec2(0.7, 0.88))) }
+  for (tool, start, end) in strokes {
+    (from, to) = (steps_to(mouse, start), steps_to(mouse, end))
+    mouse.press(tool)
+    point_at_steps(mouse, from)
+    mouse.pointer_down()
+    point_at_steps(mouse, to)
+    mouse.pointer_up()
+
+    keys.press_in(picture, tool)
+    press_arrows(keys, replace(edit last, to), from)
+    keys.key_down("space")
+    press_arrows(keys, from, to)
+    keys.key_up("space")
+
+    wait(600ms)
+    expect keys.texts(css(".report p")) == mouse.texts(css(".report p"))
+  }
 }
 
 test "holding M down sends the moths away, and doesn't call them back" {

@@ -48,6 +48,28 @@ pub fn point_at(tab: BrowserTab, share: Vec2) {
   tab.point_at(picture, x, y)
 }
 
+// The arrows' steps from the middle of the canvas to a place. Each is a fiftieth of the canvas.
+pub fn steps_to(tab: BrowserTab, share: Vec2) -> (Int, Int) {
+  (x, y) = pixel_of(tab, share)
+  steps = vec2(F32(x), F32(y)) / window_of(tab) * 50 - 25
+  (steps.x.round().to_int_clamped(), steps.y.round().to_int_clamped())
+}
+
+pub fn press_arrows(tab: BrowserTab, from: (Int, Int), to: (Int, Int)) {
+  for _ in 0..(to.0 - from.0).abs() {
+    tab.press(if to.0 < from.0 { "left" } else { "right" })
+  }
+
+  for _ in 0..(to.1 - from.1).abs() {
+    tab.press(if to.1 < from.1 { "up" } else { "down" })
+  }
+}
+
+pub fn point_at_steps(tab: BrowserTab, steps: (Int, Int)) {
+  box = tab.bounding_box(picture)
+  tab.point_at(picture, box.width * F64(25 + steps.0) / 50.0, box.height * F64(25 + steps.1) / 50.0)
+}
+
 // Drags to and fro across a place.
 pub fn rub(tab: BrowserTab, share: Vec2, strokes: Int) {
   point_at(tab, share - vec2(0.07, 0))
