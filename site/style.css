@@ -4,10 +4,15 @@
 html, body { margin: 0; height: 100%; overflow: hidden; background: #1b120c; }
 main { display: grid; grid-template: minmax(0, 1fr) auto / minmax(0, 1fr); height: 100dvh; }
 
-.worktable { position: relative; }
+.worktable { position: relative; overflow: clip; }
 canvas { position: absolute; inset: 0; width: 100%; height: 100%; touch-action: none; cursor: pointer; }
 .bare { pointer-events: none; }
 canvas:focus-visible { outline: 1px solid #8a7354; outline-offset: -1px; }
+
+.ring {
+  position: absolute; width: 1.5rem; height: 1.5rem; translate: -50% -50%; pointer-events: none;
+  border: 2px solid #f6ead4; border-radius: 50%; box-shadow: 0 0 0 2px #1b120c, inset 0 0 0 2px #1b120c;
+}
 
 /* The buttons go in this box's corner, away from the balls of wool. */
 .zoom-corner { position: absolute; inset: auto auto 0 0; width: 8.5rem; height: 3rem; pointer-events: none; }

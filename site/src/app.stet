@@ -8,6 +8,7 @@ import widgets/tooltips { Tooltips }
 import ./controls
 import ./lens { ZoomButtons }
 import ./report
+import ./ring { Ring }
 import ./scene/scene { Scene }
 import ./stage { Stage }
 import ./toolbar { Toolbar }
@@ -91,11 +92,18 @@ view Page() {
         on.pointercancel={controls.lift(event)}
         on.wheel={lens.turn_wheel(event)}
         tabindex="0"
-        on.keydown={lens.press_key(event)}
+        on.keydown={controls.press_canvas_key(event)}
+        on.keyup={controls.lift_canvas_key(event)}
+        on.blur={controls.put_ring_away()}
       ></canvas>
+      <Ring/>
       <ZoomButtons/>
       if @has_gpu == false {
         <p class="notice">"This page needs WebGPU."</p>
+      } else if controls.explains_ring {
+        <p class="notice">
+          "The arrows move the ring. Hold Space to press on the cloth or a ball."
+        </p>
       } else if controls.shows_hint {
         <p class="notice">"Rub the cloth to wear a hole. Touch a ball to use its wool."</p>
       }

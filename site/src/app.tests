@@ -351,13 +351,17 @@ test "the keys do what a mouse does, with each ball and each tool" {
   }
 
   strokes.push(("t", vec2(0.4, 0.1), vec2(0.9, 0.1)))
-  for _ in 0..4 { strokes.push(("r", vec2(0.3, 0.88), vec2(0.7, 0.88))) }
+  (left, right) = (vec2(0.3, 0.88), vec2(0.7, 0.88))
+  for _ in 0..2 { strokes += [("r", right, left), ("r", left, right)] }
   for (tool, start, end) in strokes {
     (from, to) = (steps_to(mouse, start), steps_to(mouse, end))
     mouse.press(tool)
     point_at_steps(mouse, from)
     mouse.pointer_down()
-    point_at_steps(mouse, to)
+    for k in 1..=(to.0 - from.0).abs() {
+      point_at_steps(mouse, (if to.0 < from.0 { from.0 - k } else { from.0 + k }, to.1))
+    }
+
     mouse.pointer_up()
 
     keys.press_in(picture, tool)
@@ -369,6 +373,35 @@ test "the keys do what a mouse does, with each ball and each tool" {
     wait(600ms)
     expect keys.texts(css(".report p")) == mouse.texts(css(".report p"))
   }
+}
+
+test "the ring shows where Space will press, and lets go when the focus leaves" {
+  set_time_limit(480s)
+  tab = open_world()
+  before = tab.texts(css(".tally"))
+  tab.press("tab")
+  expect tab.has_text(css(".notice"), "The arrows move the ring")
+  press_arrows(tab, (0, 0), (5, -15))
+  (drawn, canvas) = (tab.bounding_box(css(".ring")), tab.bounding_box(picture))
+  expect (drawn.x + drawn.width / 2.0 - 0.6 * canvas.width).abs() < 1.0
+  expect (drawn.y + drawn.height / 2.0 - 0.2 * canvas.height).abs() < 1.0
+
+  tab.key_down("space")
+  tab.press("tab")
+  tab.key_up("space")
+  wait(3s)
+  expect tab.count(css(".ring")) == 0 and tab.texts(css(".tally")) == before
+}
+
+test "with Shift, the arrows move the view" {
+  set_time_limit(480s)
+  tab = open_world()
+  tab.press_in(picture, "+")
+  look(tab)
+  expect not shows(tab, vec2(-0.04, 0.5), is_wood)
+  for _ in 0..10 { tab.press("shift+left") }
+  look(tab)
+  expect shows(tab, vec2(-0.04, 0.5), is_wood) and tab.count(css(".ring")) == 0
 }
 
 test "holding M down sends the moths away, and doesn't call them back" {

@@ -4,6 +4,7 @@ import widgets/dialog
 import widgets/shortcuts { Command, Listener }
 import ./hand { Tool }
 import ./lens
+import ./ring
 import ./rules/weave { Weave }
 import ./touches { Touches }
 import ./world { Settings, World }
@@ -14,6 +15,8 @@ var wants_new_cloth = false
 pub var tool = Tool.rub
 pub var settings = Settings {}
 pub var shows_hint = true
+var has_used_ring = false
+pub live explains_ring = ring.is_shown and not @has_used_ring
 
 // Someone who only watches needn't look at the hint for ever.
 task put_hint_away {
@@ -59,6 +62,7 @@ pub fn take_wish_for_new_cloth() -> Bool { replace(edit @wants_new_cloth, false)
 
 pub fn press(event: PointerEvent) {
   if event.button != 0 { return }
+  put_ring_away()
   @touching.press(event)
   @shows_hint = false
 }
@@ -68,6 +72,31 @@ pub fn move(event: PointerEvent) {
 }
 
 pub fn lift(event: PointerEvent) { @touching.lift(event) }
+
+// The arrows move the ring, and Space presses it. With Shift, the arrows move the view.
+pub fn press_canvas_key(event: KeyEvent) {
+  if event.shift or event.ctrl or event.alt or event.meta { return lens.press_key(event) }
+  if ring.follow(event.key) {
+    _ = @touching.move(ring.pointer())
+  } else if event.key == " " and ring.is_shown and not event.repeat {
+    @touching.press(ring.pointer())
+    (@has_used_ring, @shows_hint) = (true, false)
+  } else {
+    lens.press_key(event)
+  }
+}
+
+// A Tab that's let go on the canvas has just brought the focus there.
+pub fn lift_canvas_key(event: KeyEvent) {
+  if event.key == "Tab" { ring.show() }
+  if event.key == " " { lift(ring.pointer()) }
+}
+
+// Space may be let go after the focus has left, and the canvas wouldn't hear of it.
+pub fn put_ring_away() {
+  if ring.is_shown { lift(ring.pointer()) }
+  ring.hide()
+}
 
 pub fn pass_touches(edit world: World, camera: Camera2d, seconds: F32) {
   for touch in @touching.step(seconds) {
