@@ -7,3 +7,10 @@ test "the whole cloth is in view, unstretched, in any window" (width: u16, heigh
   expect far.x > stage.size().x and far.y > stage.size().y
   expect (view.size.x / window.x / (view.size.y / window.y) - 1).abs() < 0.001
 }
+
+test "a window that's nearly square is filled" {
+  window = vec2(800, 787)
+  stage = Stage.for_window(window)
+  spare = stage.camera(window).size - stage.bounds().size
+  expect spare.x < 2 and spare.y < 2
+}
