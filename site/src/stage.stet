@@ -8,40 +8,40 @@ import ./rules/cloth { Side, Spot }
 const margin: F32 = 5
 const shelf: F32 = 15
 
-// The cloth's size. The wool lies to the right of a wide cloth, and below a tall one.
-pub data Stage { width: Side, height: Side }
+// The cloth's size. The wool lies to the right of it in a wide window, and otherwise below it.
+pub data Stage { width: Side, height: Side, is_wide: Bool = true }
 
 // Cuts a cloth to suit a window of this many pixels. A small window gets fewer threads.
 pub fn Stage.for_window(window: Vec2) -> Stage {
   pixels_per_cell = max((window.x * window.y / 12500).sqrt(), 6)
   var room = window / pixels_per_cell - 2 * margin
-  if room.x > room.y { room.x -= shelf } else { room.y -= shelf }
+  is_wide = room.x > room.y
+  if is_wide { room.x -= shelf } else { room.y -= shelf }
   Stage {
     width: room.x.to_int_clamped(40, cloth.max_side),
     height: room.y.to_int_clamped(40, cloth.max_side),
+    is_wide,
   }
 }
 
 pub fn Stage.size(self) -> Vec2 { vec2(F32(@width), F32(@height)) }
 
-fn Stage.is_wide(self) -> Bool { @width > @height }
-
 // The cloth and the wool, with their margin.
 pub fn Stage.bounds(self) -> Camera2d {
-  beside = if @is_wide() { vec2(shelf, 0) } else { vec2(0, shelf) }
+  beside = if @is_wide { vec2(shelf, 0) } else { vec2(0, shelf) }
   Camera2d { top_left: vec2(-margin, -margin) - 0.5, size: @size() + beside + 2 * margin }
 }
 
 // The way from the cloth toward the wool.
 pub fn Stage.outward(self) -> Vec2 {
-  if @is_wide() { vec2(1, 0) } else { vec2(0, 1) }
+  if @is_wide { vec2(1, 0) } else { vec2(0, 1) }
 }
 
 // The balls of wool lie in a staggered row.
 pub fn Stage.home_of(self, slot: Slot) -> Vec2 {
   out = margin + shelf / 2 - 1.2 + (F32(slot % 2) - 0.5) * 4.6
   along = (F32(slot) + 0.5) / F32(slot_count)
-  if @is_wide() {
+  if @is_wide {
     vec2(@size().x + out, @size().y * along)
   } else {
     vec2(@size().x * along, @size().y + out)
