@@ -91,6 +91,9 @@ pub fn Mender.step(edit self, edit bench: Bench, seconds: F32, wishes: Wishes) -
     bench.cloth.at(spot).strength >= (old bench.cloth).at(spot).strength
   }
 
+  // A scrap is thrown away only when it has just been found too short for a pass.
+  claim before Bench.restock(_, slot, _) { last Bench.lay(_, _, slot) returned :too_little_wool }
+
   // A darn begins in the weave that the viewer asked for.
   claim if old @job is none and @job is not none and wishes.weave is some(wanted) {
     bench.darn.weave == wanted
