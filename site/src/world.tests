@@ -292,6 +292,29 @@ test "no darn leaves anything hanging, however it's disturbed" (jabs: [Jab; 6], 
   }
 }
 
+fn distance_to(piece: Strand, place: Vec2) -> F32 {
+  heading = (piece.to - piece.from).normalize_or_zero()
+  along = shading.clamp((place - piece.from).dot(heading), 0, (piece.to - piece.from).length())
+  (piece.from + heading * along - place).length()
+}
+
+test "wherever a thread could anchor, there's cloth or wool to see" (jabs: [Jab; 6], seed: u8) {
+  set_time_limit(120s)
+  var world = World(Stage { width: 40, height: 40 }, 0, seed)
+  for jab in jabs {
+    world.jab(jab)
+    world.run(15)
+  }
+
+  mended = world.bench.cloth
+  for spot in mended.spots()
+      .filter(spot => mended.is_sound(spot) and mended.at(spot).original == 0) {
+    place = stage.place_of(spot) + stage.sag(stage.place_of(spot))
+    near = world.patchwork.strands(Region { low: place, high: place }.grown(4))
+    expect near.any(piece => distance_to(piece, place) < 0.8)
+  }
+}
+
 // The page draws again only round `changed`, so a change anywhere else would leave a stale picture.
 // On the bias, a darn can cover a cell that's one past those of its threads' ends.
 fn World.expect_changes_noted(self, before: World) {

@@ -59,6 +59,25 @@ test "a darn keeps its weave, even if the wish changes and all its threads come 
   expect (darns[0].weave, darns[1].weave) == (:chevron, :twill)
 }
 
+test "a pass that has lost its anchor is skipped, and the rest are laid in order" {
+  var bench = two_holes(), mender = Mender(1)
+  _ = mender.step(edit bench, 0.1, Wishes {})
+  planned = mender.job?.plan else panic("there's a hole")
+  doomed = planned.passes[each(0..planned.passes.size)]
+  anchor = planned.grain.spot_of(doomed.crossing(doomed.from))
+  tear(edit bench, anchor.x, anchor.y, 0)
+  spared = planned.passes.filter(pass => {
+    [pass.from, pass.to].all(end => planned.grain.spot_of(pass.crossing(end)) != anchor)
+  })
+
+  expect mender.run(edit bench, 30)[0].threads.map(thread => thread.pass) == spared
+}
+
+test "the needle goes from the start of its pass to the end, either way" (pass: Pass) {
+  expect Stitching { pass, slot: 0, progress: 0 }.step() == F32(pass.from)
+  expect Stitching { pass, slot: 0, progress: 1 }.step() == F32(pass.to)
+}
+
 test "the hole that the viewer last touched comes first" {
   var bench = two_holes(), mender = Mender(1)
   darns = mender.run(edit bench, 30, Wishes { attention: Spot { x: 41, y: 8 } })
