@@ -350,8 +350,8 @@ test "the keys do what a mouse does, with each ball and each tool" {
     strokes.push(("r", home, home))
   }
 
-  strokes.push(("t", vec2(0.4, 0.1), vec2(0.9, 0.1)))
-  (left, right) = (vec2(0.3, 0.88), vec2(0.7, 0.88))
+  strokes.push(("t", vec2(0.9, 0.88), vec2(0.7, 0.88)))
+  (left, right) = (vec2(0.4, 0.88), vec2(0.55, 0.88))
   for _ in 0..2 { strokes += [("r", right, left), ("r", left, right)] }
   for (tool, start, end) in strokes {
     (from, to) = (steps_to(mouse, start), steps_to(mouse, end))
