@@ -1,6 +1,7 @@
 import ./hand { Tool }
 import ./helpers { lies_over }
-import ./rules/cloth { Side }
+import ./report
+import ./rules/cloth { Side, Strength }
 import ./rules/grain { Pass }
 
 // A place that the cloth's old wear leaves alone.
@@ -155,18 +156,39 @@ test "a cloth whose old wear cuts off a cell opens without it" {
   World(Stage { width, height }, 0, 1).expect_settled()
 }
 
-// A world with one square hole, whose darn has all of its threads but isn't yet finished.
-fn nearly_darned(side: Side = 40, radius: Int = 6, weave: Weave? = none) -> World {
+// A world with one square hole, whose darn has just been planned.
+fn chalked(side: Side = 40, radius: Int = 6, weave: Weave? = none) -> World {
   var world = World(Stage { width: side, height: side }, 0, 1)
   world.run(90)
   square = world.bench.cloth.spots()
     .filter(spot => max((spot.x - side / 2).abs(), (spot.y - side / 2).abs()) <= radius)
   world.wear(square.map(spot => Scuff { spot, amount: 1000 }))
-  while not (world.mender.job is some(job) and job.next == job.plan.passes.size) {
-    world.work(0.01, weave)
-  }
-
+  while world.mender.job is none { world.work(0.01, weave) }
   world
+}
+
+fn World.plan(self) -> Plan { @mender.job?.plan else panic("there's no darn in hand") }
+
+fn World.work_until_laid(edit self, count: Int) {
+  while @bench.darn.threads.size < count {
+    @work(0.01, none)
+    expect @mender.job is not none
+  }
+}
+
+// The same, once the darn has all of its threads but isn't yet finished.
+fn nearly_darned(side: Side = 40, radius: Int = 6, weave: Weave? = none) -> World {
+  var world = chalked(side: side, radius: radius, weave: weave)
+  world.work_until_laid(world.plan().passes.size)
+  world
+}
+
+fn World.spot_on(self, pass: Pass, step: Int) -> Spot {
+  @bench.darn.grain.spot_of(pass.crossing(step))
+}
+
+fn World.wear_to(edit self, spot: Spot, strength: Strength) {
+  @wear([Scuff { spot, amount: @bench.cloth.at(spot).strength - strength }])
 }
 
 // Wears the first anchor of each of these threads too thin to hold it.
@@ -178,6 +200,64 @@ fn World.pull_out(edit self, is_doomed: fn(Pass) -> Bool) {
 
 fn World.finish_job(edit self) {
   while @mender.job is not none { @step(0.05, Settings { has_moths: false }) }
+}
+
+const unpicking = "Unpicking a spoiled darn"
+
+// Takes one short step, by the end of which the darn has to be gone, with nothing to show for it.
+fn World.expect_spoiled(edit self) {
+  (cloth_before, tally) = (@bench.cloth, report.tally(self))
+  @step(0.01, Settings { has_moths: false })
+  expect @bench.darn.threads.size == 0 and @mender.job is none
+  expect report.activity(self) == unpicking
+  expect @bench.cloth == cloth_before and report.tally(self) == tally
+}
+
+// Lets the work go on, which has to end in one more darn, with all the wool that was planned.
+fn World.expect_finished_whole(edit self) {
+  (darns, sewn, unpicked) = (@patchwork.darn_count, @bench.sewn, @bench.unpicked)
+  wool = @plan().passes.sum(pass => pass.length())
+  @finish_job()
+  expect (@patchwork.darn_count, @bench.sewn, @bench.unpicked) == (darns + 1, sewn + wool, unpicked)
+  expect survey.find_damage(@bench.cloth) == []
+}
+
+test "a darn that loses every other warp is unpicked, and its hole is darned afresh" {
+  var world = nearly_darned(weave: :plain)
+  (darns, sewn, laid) = (world.patchwork.darn_count, world.bench.sewn, world.bench.darn.wool())
+  world.pull_out(pass => pass.role == :warp and pass.line % 2 == 0)
+  world.expect_spoiled()
+  expect world.bench.cloth.spots().count(spot => world.bench.cloth.is_hole(spot)) == 13 * 13
+  expect (world.patchwork.darn_count, world.bench.sewn) == (darns, sewn)
+  expect world.bench.basket.drawn == sewn + laid
+
+  while world.mender.job is none { world.work(0.1, none) }
+  world.expect_finished_whole()
+  world.run(30)
+  expect world.patchwork.darn_count == darns + 1
+}
+
+test "an anchor that's worn to 70% holds a darn, and one that's worn to 69.9% spoils it" {
+  var held = nearly_darned()
+  weft = held.plan().passes.filter(pass => pass.role == :weft)[5]
+  anchor = held.spot_on(weft, each(weft.from, weft.to))
+  var lost = copy held
+  held.wear_to(anchor, 700)
+  held.expect_finished_whole()
+  lost.wear_to(anchor, 699)
+  lost.expect_spoiled()
+}
+
+test "a weft that has lost its anchor spoils the darn when its turn comes, and draws no wool" {
+  var world = chalked()
+  passes = world.plan().passes
+  (sewn, last) = (world.bench.sewn, passes[passes.size - 1])
+  world.work_until_laid(3)
+  world.wear_to(world.spot_on(last, last.from), each(600, 0))
+  world.work_until_laid(passes.size - 1)
+  world.finish_job()
+  expect report.activity(world) == unpicking and world.bench.sewn == sewn
+  expect world.bench.basket.drawn == sewn + passes[..passes.size - 1].sum(pass => pass.length())
 }
 
 test "what a broken darn leaves hanging falls out as it's finished, and is darned again" {
