@@ -36,6 +36,12 @@ spec fn Event.keeps_to(self, began: Darn, wool: Int) -> Bool {
   darn.grain == began.grain and darn.weave == began.weave and darn.wool() == wool
 }
 
+// Whether the darn that an event hands over, if any, has just the threads that were planned.
+spec fn Event.is_whole(self) -> Bool {
+  :finished(darn, plan) = self else return true
+  darn.threads.map(thread => thread.pass) == plan.passes
+}
+
 // The pass that the needle is on. Its `progress` runs from 0 to 1.
 pub data Stitching { pass: Pass, slot: Slot, progress: F32 = 0 }
 
@@ -110,6 +116,9 @@ pub fn Mender.step(edit self, edit bench: Bench, seconds: F32, wishes: Wishes) -
   claim if old @job is none and @job is none { identical(bench, old bench) }
 
   claim every event in result { event.keeps_to(began, bench.sewn - old bench.sewn) }
+
+  // A darn is finished only whole.
+  claim every event in result { event.is_whole() }
 
   var events = List<Event>()
   if @job.take() is some(job) {

@@ -1,6 +1,6 @@
 import ../helpers { wear_block }
 import ../rules/bench { Scuff }
-import ../rules/cloth { Cloth }
+import ../rules/cloth { Cloth, Strength }
 
 fn bench_with(take cloth: Cloth) -> Bench {
   var rng = random.new(1)
@@ -71,6 +71,66 @@ test "a pass that has lost its anchor is skipped, and the rest are laid in order
   })
 
   expect mender.run(edit bench, 30)[0].threads.map(thread => thread.pass) == spared
+}
+
+// How much is left of one cell under a planned thread, once some threads have been laid.
+table Left | strength: Strength {
+  nothing  | 0
+  shred    | 1
+  too_thin | 699
+  enough   | 700
+}
+
+data Harm { pass: u8, step: u8, left: Left, laid: u8 }
+
+// The rule for spoiling, on a straight grain. It gives how many threads the darn has when it's
+// spoiled, or none if it's to be finished.
+fn spoiled_at(plan: Plan, laid: Int, spot: Spot, strength: Strength) -> Int? {
+  over = plan.passes.filter(pass => steps_of(pass).any(step => cell_of(plan, pass, step) == spot))
+  unanchored = plan.passes.find_where(pass => {
+    strength < 700 and [pass.from, pass.to].any(end => cell_of(plan, pass, end) == spot)
+  })
+
+  if unanchored is some(turn) { return max(turn, laid) }
+  if strength == 0 and over.size == 1 { laid } else { none }
+}
+
+fn steps_of(pass: Pass) -> List<Int> { List.filled_by(pass.length() + 1, k => pass.low() + k) }
+
+fn cell_of(plan: Plan, pass: Pass, step: Int) -> Spot { plan.grain.spot_of(pass.crossing(step)) }
+
+test "a darn is finished whole or spoiled, as the rule says of any cell at any moment" (
+  harms: [Harm; 8],
+  seed: u8,
+) {
+  set_time_limit(120s)
+  for harm in harms {
+    // A slit is darned on a straight grain.
+    var cloth = Cloth(30, 24), mender = Mender(seed)
+    wear_block(edit cloth, 10, 11, 10, 1)
+    var bench = bench_with(cloth)
+    _ = mender.step(edit bench, 0, Wishes {})
+    plan = copy mender.job?.plan else panic("there's a hole")
+    expect plan.grain.is_straight()
+
+    laid = harm.laid % (plan.passes.size + 1)
+    while bench.darn.threads.size < laid { _ = mender.step(edit bench, 0.1, Wishes {}) }
+    pass = plan.passes[harm.pass % plan.passes.size]
+    spot = cell_of(plan, pass, pass.low() + harm.step % (pass.length() + 1))
+    _ = bench.wear([Scuff { spot, amount: 1000 - harm.left.strength }])
+
+    worn = bench.cloth
+    while mender.job is not none { _ = mender.step(edit bench, 0.1, Wishes {}) }
+    if spoiled_at(plan, laid, spot, worn.at(spot).strength) is some(count) {
+      expect (bench.sewn, bench.unpicked) == (0, plan.passes[..count].sum(lost => lost.length()))
+      expect bench.cloth == worn
+    } else {
+      expect (bench.sewn, bench.unpicked) == (plan.passes.sum(kept => kept.length()), 0)
+      expect survey.find_damage(bench.cloth) == []
+    }
+
+    expect bench.basket.drawn == bench.sewn + bench.unpicked
+  }
 }
 
 test "the needle goes from the start of its pass to the end, either way" (pass: Pass) {
