@@ -17,29 +17,34 @@ It needs a browser that has WebGPU. Nothing is saved, so a reload starts again.
 
 ## Questions for the owner
 
-SPEC.md doesn't settle these, and the claims permit each of them. The first three bear on its rules, so they should be answered before a release.
+SPEC.md doesn't settle these, and the claims permit each of them.
 
-1. **Should wool that isn't interlaced count as mended?** A cell is sound once a warp and a weft cross on it. If every other warp of a plain weave comes out, each weft lies wholly over or wholly under the rest, and yet their crossings can hold a later darn. The gaps are darned again. The alternative is to unpick a darn that has lost threads, and start afresh.
-2. **Must a thread keep both ends in sound cloth after its darn is finished?** It's promised only until then. A warp that has lost its wefts is cut where it spans a hole, leaving frayed ends, and the tally still counts its darn and all of its wool. A thread that's torn later stays too. The alternative is to take out the whole thread.
 3. **Should a tear cut the darn in hand?** Only its anchors can be harmed. A tear through its middle rips the cloth beneath, leaves the wool whole, and is covered when the darn is finished. The alternative is that each thread which it crosses comes out.
 4. **Should the cloth be kept?** A reload or a closed tab loses it with no warning, though New cloth asks first. While a browser has taken its GPU away, the page says that it needs WebGPU, which invites a reload. The alternatives are to save the cloth on the device, or to ask before leaving.
 
 ## The rules
 
-The cloth is a grid of cells, each one thread wide.
+The cloth is a grid of cells, each one thread wide. A darn is finished only whole, with every pass that was planned. It's *spoiled* when:
+
+- a thread in hand loses an anchor;
+- a pass has no anchor when its turn comes; or
+- a new hole opens under a tail, which is the part of a thread between the weaving and an anchor. That holds for a thread that's still to be laid, too.
+
+A spoiled darn is unpicked at once. Its threads come away, its chalk goes, and the bar says so for a second at 1×. It mends nothing and adds nothing to the tally, and its wool stays used. A touched ball is treated as when a darn is finished. The damage is then planned afresh. Once finished, a darn is cloth like any other: when it's torn, what's left of its threads stays.
 
 ### Proved
 
 The claims are in site/src/rules, except where another file is named.
 
-- **Every thread starts and ends in sound cloth or a finished darn,** from when it's laid until its darn is finished. A cell is *sound* while it has 70% of its strength. If an anchor is worn away meanwhile, that thread comes out, and only such threads do. After that the darn is cloth like any other, and can be torn.
+- **Every thread starts and ends in sound cloth or a finished darn,** from when it's laid until its darn is finished. A cell is *sound* while it has 70% of its strength.
+- **A darn is finished only with just the passes that were planned,** in their order (mending/mender.stet too). Wear unpicks it exactly when a thread loses an anchor or a new hole opens under a tail. Then all of its threads come out, and nothing changes in the cloth or the basket on that account. Which cells count as under a tail is only tested.
 - **Only the cells that are scuffed wear,** each by just what its scuffs add up to. A hem three cells wide never wears. Which cells are scuffed, by a hand, a moth or a loose piece's falling out, is only tested.
 - **A cell becomes sound only when a darn is finished with both a warp and a weft over it.** On any grain, that means two threads that cross each other, with the cell's middle under both. Finishing a darn mends every such cell, and strengthens no other.
-- **A darn keeps the weave and the grain that it began with,** even if all its threads come out. The grain is the one that was planned, and if the viewer had chosen a weave, it's that one, in the darns that a new cloth opens with too (mending/mender.stet, world.stet and app.stet). That the choice gets from the bar to each frame is only tested.
+- **A darn keeps the weave and the grain that it began with.** The grain is the one that was planned, and if the viewer had chosen a weave, it's that one, in the darns that a new cloth opens with too (mending/mender.stet, world.stet and app.stet). That the choice gets from the bar to each frame is only tested.
 - **Wherever a warp meets a weft, the one that the weave names is over, and the other is under.** Every weave repeats after 24 threads, and in each a thread changes sides within any four neighboring crossings, so long as none of the threads that cross it there is missing. That each weave is the pattern it's named for is only tested, against charts of a whole repeat.
 - **Every thread has some length, and no two of one darn overlap along a line,** even at their ends.
 - **A pass begins exactly when it has both anchors, it keeps that last rule, and its scrap has enough wool to finish it.** That scrap then loses just that length, and the others nothing. A pass that's refused changes nothing. The needle sets out only on a pass that was laid (mending/mender.stet), and a fresh scrap is long enough for any anchored pass (mending/colorway.stet).
-- **The wool used matches the length laid,** counting finished darns, the darn in hand and threads that came out. A thread's length is the true distance between its ends, on the bias too, with no allowance for knots or for going over and under. All the wool ever supplied is in a scrap, has been used, or is an offcut. A fresh scrap replaces just one other, whose end becomes an offcut, and the mender does that only when it's too short for a pass (mending/mender.stet).
+- **The wool used matches the length laid,** counting finished darns, the darn in hand and spoiled darns. A thread's length is the true distance between its ends, on the bias too, with no allowance for knots or for going over and under. All the wool ever supplied is in a scrap, has been used, or is an offcut. A fresh scrap replaces just one other, whose end becomes an offcut, and the mender does that only when it's too short for a pass (mending/mender.stet).
 - **No strand of a finished darn is kept on a cell that's a hole,** and wear leaves a strand alone unless its cell has worn (patchwork.stet and world.stet). A strand is a stretch of a thread in the picture, up to four cells long, and its cell is the one under its middle. Working that out is only tested.
 
 The proofs stop short of the picture: turning threads into strands and drawing them is only tested. They don't say that a call ends or never panics.
@@ -51,8 +56,9 @@ A basket is given seven scraps, a pass is on a line of the grid, and a cell has 
 ### Only tested
 
 - Finding holes, thin places and loose pieces, and grouping damage that's within six cells, against a slow flood fill. A thin place with no hole nearby is left alone.
-- That nothing is left hanging. A piece that no longer joins the hem falls out at once. A darn that has lost threads is finished with the rest, and at that moment its bare wool over a hole falls away, but for ends of up to two cells, as does any woven part that such gaps cut off. That wool still counts as used, and what's left open is darned again.
-- Choosing a darn's direction and shape, that a plan covers its damage with passes that the bench will take, that its warps are laid before its wefts, that a lost anchor costs only its own pass, and that every hole is mended in the end, even if the work is disturbed.
+- That nothing is left hanging. A piece that no longer joins the hem falls out at once.
+- That a pass with no anchor spoils its darn at its turn and no sooner, that a darn which nothing disturbs is never spoiled, and what the bar, the tally and a touched ball do when one is.
+- Choosing a darn's direction and shape, that a plan covers its damage with passes that the bench will take, that its warps are laid before its wefts, and that every hole is mended in the end, even if the work is disturbed.
 - That the moths bring a cloth below 10% of the original within twenty minutes.
 - That strands reach their thread's anchors, that the right one is on top at a crossing, in the largest darn too, that a sound cell has cloth or wool to see, and that the cloth changes only where it's drawn again.
 - That a stroke follows just the pointer that began it, that a pinch wears nothing, that the keys do what a mouse does, and that the ball that's touched is the one that's used.

@@ -24,8 +24,7 @@ pub spec fn Patchwork.rests_on(self, cloth: Cloth) -> Bool {
 pub fn Patchwork.new() -> Patchwork { Patchwork {} }
 
 // What's under two later darns can't be seen, and is forgotten so that the layers don't pile up.
-// It returns the darn's strands that have only a hole under them, which aren't kept.
-pub fn Patchwork.add(edit self, cloth: Cloth, darn: Darn, patch: Set<Crossing>) -> List<Strand> {
+pub fn Patchwork.add(edit self, cloth: Cloth, darn: Darn, patch: Set<Crossing>) {
   covered = Set.of(cloth.spots().filter(spot => darn.covers(spot)))
   for edit piece in @pieces {
     if covered.has(piece.spot) { piece.depth += 1 }
@@ -38,8 +37,10 @@ pub fn Patchwork.add(edit self, cloth: Cloth, darn: Darn, patch: Set<Crossing>) 
     @pieces.push(Piece { strand, spot: stage.spot_at(middle - stage.sag(middle)) })
   }
 
-  if not darn.threads.is_empty() { @darn_count += 1 }
-  @wear(cloth)
+  @darn_count += 1
+
+  // A tail looks as worn as the cloth that it's sewn to.
+  _ = @wear(cloth)
 }
 
 // Call this whenever the cloth has been worn. It returns the strands that have worn through.

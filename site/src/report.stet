@@ -4,6 +4,7 @@ import ./world { World }
 const millimeters_per_cell = 4
 
 pub fn activity(world: World) -> Text {
+  if world.mender.is_unpicking() { return "Unpicking a spoiled darn" }
   job = world.mender.job else {
     return if world.hand.is_busy() { "Waiting for your hand" } else { "Looking for holes" }
   }

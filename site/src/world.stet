@@ -12,7 +12,7 @@ import ./patchwork { Patchwork }
 import ./rules/basket { Slot }
 import ./rules/bench { Bench, Scuff }
 import ./rules/cloth { Cloth, Spot }
-import ./rules/darn { Darn }
+import ./rules/darn { Darn, Thread }
 import ./rules/weave { Weave }
 import ./scene/balls { Ball }
 import ./scene/lint { Lint }
@@ -164,14 +164,13 @@ fn World.mend(edit self, seconds: F32, weave: Weave?) {
     match event {
       :restocked(slot) => @replace_ball(slot)
       :finished(darn, plan) => @keep_darn(darn, plan)
+      :unpicked(threads) => @set_adrift(threads)
     }
   }
 }
 
-// A darn that lost some threads may have bare wool over a hole, or woven scraps that touch nothing.
-// Those fall away now, and not at the next touch.
 fn World.keep_darn(edit self, darn: Darn, plan: Plan) {
-  @shed(@patchwork.add(@bench.cloth, darn, plan.patch))
+  @patchwork.add(@bench.cloth, darn, plan.patch)
   @drop_islands()
   for pass in plan.passes {
     for end in [pass.from, pass.to] { @note_change(plan.grain.spot_of(pass.crossing(end))) }
@@ -205,12 +204,12 @@ fn World.wear_layers(edit self, scuffs: [Scuff]) {
     @raise_lint(scuff)
   }
 
-  for thread in @bench.wear(scuffs) { @lint.add(stitches.whole_thread(@bench.darn.grain, thread)) }
-  @shed(@patchwork.wear(@bench.cloth))
+  @set_adrift(@bench.wear(scuffs))
+  for strand in @patchwork.wear(@bench.cloth) { @lint.shed(strand.from, strand.color, 0.6) }
 }
 
-fn World.shed(edit self, broken: [Strand]) {
-  for strand in broken { @lint.shed(strand.from, strand.color, 0.6) }
+fn World.set_adrift(edit self, threads: [Thread]) {
+  for thread in threads { @lint.add(stitches.whole_thread(@bench.darn.grain, thread)) }
 }
 
 // The more of the old fabric that a scuff takes, the likelier it is to shed a fiber.

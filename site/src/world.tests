@@ -2,7 +2,7 @@ import ./hand { Tool }
 import ./helpers { lies_over }
 import ./report
 import ./rules/cloth { Side, Strength }
-import ./rules/grain { Pass }
+import ./rules/grain { Crossing, Pass }
 
 // A place that the cloth's old wear leaves alone.
 const clear = vec2(50, 12)
@@ -138,7 +138,7 @@ test "the cloth is whole again after any strokes" (strokes: [Stroke; 4]) {
 
   while survey.find_damage(world.bench.cloth) != [] {
     before = world.patchwork.darn_count
-    for _ in 0..6 { world.step(10, Settings { has_moths: false }) }
+    world.run(60)
     expect before < world.patchwork.darn_count < 20
   }
 }
@@ -260,38 +260,36 @@ test "a weft that has lost its anchor spoils the darn when its turn comes, and d
   expect world.bench.basket.drawn == sewn + passes[..passes.size - 1].sum(pass => pass.length())
 }
 
-test "what a broken darn leaves hanging falls out as it's finished, and is darned again" {
+test "a darn leaves nothing behind, whichever of its threads lose their anchors" {
   var world = nearly_darned()
-  middle = world.bench.darn.grain.crossing_at(Spot { x: 20, y: 20 })
+  (strands, middle) = (world.patchwork.strands(everywhere).size, Spot { x: 20, y: 20 })
+  Crossing { warp, weft } = world.bench.darn.grain.crossing_at(middle)
+  each(
+    world.pull_out(pass => (pass.line - (if pass.role == :warp { warp } else { weft })).abs() == 3),
+    world.pull_out(pass => pass.role == :weft),
+    world.pull_out(_ => true),
+  )
 
-  // Two warps and two wefts come out, one on each side of the hole's middle.
-  world.pull_out(pass => {
-    (pass.line - (if pass.role == :warp { middle.warp } else { middle.weft })).abs() == 3
-  })
-
-  world.finish_job()
-  expect world.strength_at(vec2(20, 20)) == 0 and world.strands_near(vec2(20, 20)) == 0
-  expect world.strength_at(vec2(25, 20)) == 1000 and world.strands_near(vec2(25, 20)) > 0
+  world.expect_spoiled()
+  expect world.strength_at(vec2(25, 20)) == 0 and world.strands_near(vec2(20, 20)) == 0
+  expect world.patchwork.strands(everywhere).size == strands
   world.expect_settled()
   world.run(60)
   expect survey.find_damage(world.bench.cloth) == []
 }
 
-test "warps that have lost their weft mend nothing, and don't stay in the picture of the hole" {
-  var world = nearly_darned()
-  world.pull_out(pass => pass.role == :weft)
-  expect world.bench.darn.threads.size > 13
-  world.finish_job()
-  expect world.strength_at(vec2(20, 20)) == 0 and world.strands_near(vec2(20, 20)) == 0
-  world.expect_settled()
-}
-
-test "a darn that has lost every thread isn't counted" {
-  var world = nearly_darned()
-  before = world.patchwork.darn_count
+test "the bar tells of a spoiled darn for a second at 1×, and no other is begun meanwhile" {
+  var world = nearly_darned(), hundredths = 0
+  pace = each(1, 10)
   world.pull_out(_ => true)
-  world.finish_job()
-  expect world.patchwork.darn_count == before
+  world.step(0.01, Settings { pace, has_moths: false })
+  while report.activity(world) == unpicking {
+    expect world.mender.job is none
+    world.step(0.01, Settings { pace, has_moths: false })
+    hundredths += 1
+  }
+
+  expect 100 / pace <= hundredths <= 100 / pace + 1
 }
 
 test "the largest darn is kept in its weave, with the right strand drawn last at its crossings" {
@@ -370,6 +368,57 @@ test "no darn leaves anything hanging, however it's disturbed" (jabs: [Jab; 6], 
       if world.changed is not none { world.expect_settled() }
     }
   }
+}
+
+// A step that makes any cell sound has to finish the darn that was planned, with none of it over a
+// hole. One that ends a darn in any other way has to say so, and to count its wool as unpicked.
+fn World.expect_whole_or_nothing(self, before: World) {
+  (was, now) = (before.bench, @bench)
+  if @patchwork.darn_count == before.patchwork.darn_count {
+    expect now.cloth.spots().all(spot => was.cloth.is_sound(spot) or not now.cloth.is_sound(spot))
+    expect now.sewn == was.sewn
+    if before.mender.job is not none and @mender.job is none {
+      expect report.activity(self) == unpicking and now.basket.drawn == now.sewn + now.unpicked
+    }
+
+    return
+  }
+
+  passes = before.plan().passes
+  expect now.sewn - was.sewn == passes.sum(pass => pass.length())
+  for pass in passes {
+    expect [pass.from, pass.to].all(end => was.cloth.is_sound(before.spot_on(pass, end)))
+    for step in pass.low()..=pass.high() {
+      expect not now.cloth.is_hole(before.spot_on(pass, step))
+    }
+  }
+}
+
+test "only a whole darn mends anything, however it's disturbed" (jabs: [Jab; 6], seed: u8) {
+  set_time_limit(120s)
+  var world = World(Stage { width: 40, height: 40 }, 0, seed)
+  for k, jab in jabs {
+    for turn in 0..4 + 4 * k {
+      before = world
+      if turn == 0 { world.jab(jab) } else { world.step(0.7) }
+      world.expect_whole_or_nothing(before)
+    }
+  }
+}
+
+test "a new hole under a tail spoils the darn at once, even before that thread is laid" {
+  // Only a cloth that's mostly old fabric gets long tails.
+  var world = chalked(side: 80)
+  passes = world.plan().passes
+  world.work_until_laid(each(0, 3, passes.size))
+  long = passes.max_by(pass => pass.length()) else panic("there are passes")
+  tail = world.spot_on(long, long.low() + 1)
+  expect not world.plan().patch.has(long.crossing(long.low() + 1))
+  var thin = copy world
+  thin.wear_to(tail, 1)
+  thin.expect_finished_whole()
+  world.wear_to(tail, 0)
+  world.expect_spoiled()
 }
 
 fn distance_to(piece: Strand, place: Vec2) -> F32 {

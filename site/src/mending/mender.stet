@@ -12,6 +12,7 @@ import ./plan { Plan }
 import ./survey { Damage }
 
 pub const chalking_seconds: F32 = 0.9
+const unpicking_seconds: F32 = 1
 const seconds_between_looks: F32 = 0.4
 
 // The needle speeds up on a large darn, so that none takes longer than this.
@@ -28,7 +29,7 @@ pub data Wishes {
   busy: List<Spot> = [],
 }
 
-pub type Event = restocked(Slot) | finished(darn: Darn, plan: Plan)
+pub type Event = restocked(Slot) | finished(darn: Darn, plan: Plan) | unpicked(List<Thread>)
 
 // Whether the darn that an event hands over, if any, is the one that began, with this much wool.
 spec fn Event.keeps_to(self, began: Darn, wool: Int) -> Bool {
@@ -39,7 +40,7 @@ spec fn Event.keeps_to(self, began: Darn, wool: Int) -> Bool {
 // Whether the darn that an event hands over, if any, has just the threads that were planned.
 spec fn Event.is_whole(self) -> Bool {
   :finished(darn, plan) = self else return true
-  darn.threads.map(thread => thread.pass) == plan.passes
+  darn.passes() == plan.passes
 }
 
 // The pass that the needle is on. Its `progress` runs from 0 to 1.
@@ -64,24 +65,39 @@ pub data Job {
   stitching: Stitching? = none,
 }
 
+// Whether the bench has this job's plan, and a thread for each of the passes before its next.
+spec fn Job.is_on(self, bench: Bench) -> Bool {
+  bench.planned == @plan.passes
+    and not bench.planned.is_empty()
+    and @next <= @plan.passes.size
+    and bench.darn.passes() == @plan.passes[..@next]
+}
+
 // `picked` is a scrap that the viewer has chosen, for the rest of the warp or the weft. `backlog`
-// has a spot of each repair that's waiting, in the order that they were found.
+// has a spot of each repair that's waiting, in the order that they were found. `unpicking` is the
+// seconds that are left of clearing away a spoiled darn.
 pub type Mender {
   pub readonly job: Job? = none,
   pub readonly picked: Slot? = none,
   pub readonly backlog: List<Spot> = [],
   rng: Rng,
   rest: F32 = 0,
+  unpicking: F32 = 0,
 }
 
-// Whether the darn in hand is the one that's planned. With no job, no thread is left in hand.
+// Whether the darn in hand is the one that's planned. With no job, or one that has been spoiled
+// since the last step, the bench has no darn.
 pub spec fn Mender.is_at(self, bench: Bench) -> Bool {
-  if @job is some(job) { job.plan.grain == bench.darn.grain } else { bench.darn.threads.is_empty() }
+  is_bare = bench.darn.threads.is_empty() and bench.planned.is_empty()
+  job = @job else return is_bare
+  job.plan.grain == bench.darn.grain and (is_bare or job.is_on(bench))
 }
 
 pub fn Mender.new(seed: Int) -> Mender { Mender { rng: random.new(seed) } }
 
 pub fn Mender.pick(edit self, slot: Slot) { @picked = slot }
+
+pub fn Mender.is_unpicking(self) -> Bool { @unpicking > 0 }
 
 fn seconds_for(pass: Pass) -> F32 {
   cells_a_second: F32 = if pass.role == :warp { 120 } else { 48 }
@@ -105,7 +121,7 @@ pub fn Mender.step(edit self, edit bench: Bench, seconds: F32, wishes: Wishes) -
     bench.darn.weave == wanted
   }
 
-  // It keeps its grain and weave to the end, even if the wishes change or all its threads come out.
+  // It keeps its grain and weave to the end, even if the wishes change.
   spec began = old bench.darn
   claim if old @job is not none {
     bench.darn.grain == began.grain and bench.darn.weave == began.weave
@@ -123,6 +139,8 @@ pub fn Mender.step(edit self, edit bench: Bench, seconds: F32, wishes: Wishes) -
   var events = List<Event>()
   if @job.take() is some(job) {
     @job = @work(job, edit bench, seconds, edit events)
+  } else if @is_unpicking() {
+    @unpicking -= seconds
   } else if @rest > 0 {
     @rest -= seconds
   } else {
@@ -156,7 +174,7 @@ fn Mender.find_job(edit self, edit bench: Bench, wishes: Wishes) -> Job? {
   damage = try @next_damage(bench, wishes)
   planned = Plan(bench.cloth, damage, bench.darn.grain, edit @rng)
   any_other = try @rng.choice(Weave.all.filter(other => other != bench.darn.weave))
-  bench.begin(planned.grain, wishes.weave else any_other)
+  bench.begin(planned.grain, wishes.weave else any_other, planned.passes)
 
   for_size = max(planned.passes.sum(seconds_for) / longest_darn_seconds, 1)
   for_backlog = 1 + 0.2 * F32(min(@backlog.size, 8))
@@ -168,7 +186,7 @@ fn Mender.find_job(edit self, edit bench: Bench, wishes: Wishes) -> Job? {
   }
 }
 
-// Returns the job as it is after these seconds, or none if it's finished.
+// Returns the job as it is after these seconds, or none if it's finished or spoiled.
 fn Mender.work(
   edit self,
   take job: Job,
@@ -178,6 +196,11 @@ fn Mender.work(
 ) -> Job? {
   claim every event in events {
     (old events).has(event) or event.keeps_to(old bench.darn, bench.sewn - old bench.sewn)
+  }
+
+  if bench.planned.is_empty() {
+    @give_up(job)
+    return none
   }
 
   job.age += seconds
@@ -191,15 +214,31 @@ fn Mender.work(
     }
 
     if unspent < 0 { return job }
-    job.stitching = @next_pass(edit job, edit bench, edit events)
-    if job.stitching is none {
+    if job.next == job.plan.passes.size {
+      @end_pick(job)
       events.push(:finished(bench.finish(), job.plan))
+      return none
+    }
+
+    job.stitching = @next_pass(edit job, edit bench, edit events) else {
+      @give_up(job)
+      events.push(:unpicked(bench.unpick()))
       return none
     }
   }
 }
 
-// Begins the next pass that still has its anchors. What that leaves open gets a darn of its own.
+fn Mender.give_up(edit self, job: Job) {
+  @end_pick(job)
+  @unpicking = unpicking_seconds
+}
+
+// A pick ends with the warp or the weft that it was used for. One that hasn't been used is kept.
+fn Mender.end_pick(edit self, job: Job) {
+  if @picked == job.stitching?.slot { @picked = none }
+}
+
+// Begins the next pass, or returns none if the bench won't take it.
 fn Mender.next_pass(
   edit self,
   edit job: Job,
@@ -217,21 +256,16 @@ fn Mender.next_pass(
     bench.darn.threads == old bench.darn.threads
   }
 
+  pass = job.plan.passes[job.next]
+  if job.stitching?.pass.role != pass.role { @end_pick(job) }
   loop {
-    // A pick ends with the warp or the weft that it was used for.
-    coming = job.plan.passes.get(job.next)
-    if job.stitching is some(last) and coming?.role != last.pass.role and @picked == last.slot {
-      @picked = none
-    }
-
-    pass = try coming
     slot = @picked else job.colorway.slot_for(pass)
     match bench.lay(pass, slot) {
       :laid => {
         job.next += 1
         return Stitching { pass, slot }
       }
-      :no_anchor | :no_length | :overlapping => job.next += 1
+      :no_anchor | :no_length | :overlapping => return none
       :too_little_wool => {
         events.push(:restocked(slot))
         bench.restock(slot, colorway.fresh_scrap(slot, bench.basket.scraps, edit @rng))

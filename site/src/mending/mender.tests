@@ -44,33 +44,28 @@ test "distant holes get a darn each, in the weave that's asked for" {
   expect bench.basket.drawn == darns.sum(finished => finished.wool())
 }
 
-test "a darn keeps its weave, even if the wish changes and all its threads come out" {
+test "a darn keeps its weave, even if the wish changes" {
   var bench = two_holes(), mender = Mender(1)
   _ = mender.run(edit bench, 2, Wishes { weave: :chevron })
   expect not bench.darn.threads.is_empty()
-  for thread in copy bench.darn.threads {
-    anchor = bench.darn.grain.spot_of(thread.pass.crossing(thread.pass.from))
-    tear(edit bench, anchor.x, anchor.y, 0)
-  }
-
-  expect bench.darn.threads.is_empty()
   darns = mender.run(edit bench, 30, Wishes { weave: :twill })
-  expect darns[0].wool() > 0
   expect (darns[0].weave, darns[1].weave) == (:chevron, :twill)
 }
 
-test "a pass that has lost its anchor is skipped, and the rest are laid in order" {
-  var bench = two_holes(), mender = Mender(1)
+test "whichever pass has lost its anchor, those before it are laid in order and then unpicked" {
+  var bench = two_holes(), mender = Mender(1), events = List<Event>()
   _ = mender.step(edit bench, 0.1, Wishes {})
   planned = mender.job?.plan else panic("there's a hole")
   doomed = planned.passes[each(0..planned.passes.size)]
-  anchor = planned.grain.spot_of(doomed.crossing(doomed.from))
-  tear(edit bench, anchor.x, anchor.y, 0)
-  spared = planned.passes.filter(pass => {
-    [pass.from, pass.to].all(end => planned.grain.spot_of(pass.crossing(end)) != anchor)
-  })
+  anchor = cell_of(planned, doomed, doomed.from)
+  _ = bench.wear([Scuff { spot: anchor, amount: 400 }])
+  turn = planned.passes.find_where(pass => {
+    [pass.from, pass.to].any(end => cell_of(planned, pass, end) == anchor)
+  }) else panic("it's an anchor")
 
-  expect mender.run(edit bench, 30)[0].threads.map(thread => thread.pass) == spared
+  while mender.job is not none { events += mender.step(edit bench, 0.5, Wishes {}) }
+  [:unpicked(threads)] = events else panic("the darn wasn't unpicked")
+  expect threads.map(thread => thread.pass) == planned.passes[..turn]
 }
 
 // How much is left of one cell under a planned thread, once some threads have been laid.
@@ -200,6 +195,24 @@ test "a scrap that's picked during a darn's last pass is used for the next darn"
   expect threads.all(thread => thread.pass.role == :weft or thread.dye == dye)
 }
 
+test "a spoiled darn ends a pick that it used, and keeps one that it didn't" {
+  (is_used, is_laid) = (each(true, false), each(true, false))
+  var bench = two_holes(), mender = Mender(1)
+  while mender.job?.stitching is none { _ = mender.step(edit bench, 0.01, Wishes {}) }
+  job = copy mender.job else panic("it was waited for")
+  slot: Slot = if job.stitching?.slot == 3 { 4 } else { 3 }
+  mender.pick(slot)
+  while is_used and mender.job?.stitching?.slot != slot {
+    _ = mender.step(edit bench, 0.01, Wishes {})
+  }
+
+  doomed = job.plan.passes[if is_laid { 0 } else { bench.darn.threads.size }]
+  _ = bench.wear([Scuff { spot: cell_of(job.plan, doomed, doomed.from), amount: 400 }])
+  while mender.job is not none { _ = mender.step(edit bench, 0.01, Wishes {}) }
+  expect mender.is_unpicking()
+  expect mender.picked == if is_used { none } else { some(slot) }
+}
+
 test "a pick ends when its scrap runs out" {
   var bench = bench_with(Cloth(80, 80)), mender = Mender(1)
   tear(edit bench, 40, 40, 60)
@@ -241,6 +254,10 @@ test "every hole is mended in the end, however the work is disturbed" (tears: [T
     _ = mender.run(edit bench, next.pause)
   }
 
+  // Once the darn in hand is out of the way, nothing is left to spoil another.
+  while mender.job is not none { _ = mender.step(edit bench, 0.5, Wishes {}) }
+  unpicked = bench.unpicked
   _ = mender.run(edit bench, 90)
+  expect bench.unpicked == unpicked
   expect survey.find_damage(bench.cloth) == [] and mender.job is none
 }

@@ -2,7 +2,7 @@
 // so whatever the planner, the moths or a hand may try, the world's rules hold.
 import ./basket { Basket, Scrap, Slot }
 import ./cloth { Cloth, Spot, Strength }
-import ./darn { Darn, Thread, is_anchored }
+import ./darn { Darn, Thread, is_anchored, is_under_tail }
 import ./grain { Grain, Pass }
 import ./weave { Weave }
 
@@ -13,11 +13,14 @@ spec fn wear_at(scuffs: [Scuff], spot: Spot) -> Int {
   scuffs.sum(scuff => if scuff.spot == spot { scuff.amount } else { 0 })
 }
 
-// `sewn` is the wool in finished darns, and `unpicked` is the wool that came loose before then.
+// `planned` has the passes that the darn in hand needs, and is empty once that's finished or
+// spoiled. `sewn` is the wool in finished darns, and `unpicked` is the wool that was in spoiled
+// ones.
 pub type Bench {
   pub readonly cloth: Cloth,
   pub readonly basket: Basket,
   pub readonly darn: Darn = Darn { grain: :upright, weave: :plain },
+  pub readonly planned: List<Pass> = [],
   pub readonly sewn: Int = 0,
   pub readonly unpicked: Int = 0,
 }
@@ -44,9 +47,17 @@ pub type Bench {
   // Each of these is changed only by the methods that are named, whose own claims say how.
   claim every method except [wear, finish] { identical(@cloth, old @cloth) }
   claim every method except [lay, restock] { identical(@basket, old @basket) }
-  claim every method except [lay, wear, finish] { @darn.threads == old @darn.threads }
+  claim every method except [lay, wear, unpick, finish] { @darn.threads == old @darn.threads }
+  claim every method except [begin, wear, unpick, finish] { @planned == old @planned }
   claim every method except [finish] { @sewn == old @sewn }
-  claim every method except [wear] { @unpicked == old @unpicked }
+  claim every method except [wear, unpick] { @unpicked == old @unpicked }
+
+// Whether the darn that was in hand is gone, and all of its wool has been counted as unpicked.
+pub spec fn Bench.has_unpicked(self, before: Bench) -> Bool {
+  @darn.threads.is_empty()
+    and @planned.is_empty()
+    and @unpicked == before.unpicked + before.darn.wool()
+}
 
 pub fn Bench.new(take cloth: Cloth, scraps: [Scrap]) -> Bench {
   claim identical(result.cloth, cloth) and result.basket.scraps == scraps
@@ -65,11 +76,11 @@ pub fn Bench.restock(edit self, slot: Slot, fresh: Scrap) {
   @basket.restock(slot, fresh)
 }
 
-pub fn Bench.begin(edit self, grain: Grain, weave: Weave) {
+pub fn Bench.begin(edit self, grain: Grain, weave: Weave, take planned: List<Pass>) {
   proved require @darn.threads.is_empty()
-  claim identical(self, Bench { ..old self, darn: Darn { grain, weave } })
+  claim identical(self, Bench { ..old self, darn: Darn { grain, weave }, planned })
 
-  @darn = Darn { grain, weave }
+  (@darn, @planned) = (Darn { grain, weave }, planned)
 }
 
 pub type Outcome = laid | no_anchor | no_length | overlapping | too_little_wool
@@ -100,6 +111,9 @@ pub fn Bench.lay(edit self, pass: Pass, slot: Slot) -> Outcome {
 
 // Makes the darn in hand part of the cloth, so that later ones can anchor in it, and returns it.
 pub fn Bench.finish(edit self) -> Darn {
+  // Only a whole darn is finished, and so never one that's been spoiled.
+  proved require not @planned.is_empty() and @darn.passes() == @planned
+
   // No hole counts as mended unless wool has really been woven over it.
   claim every spot: Spot {
     @cloth.is_sound(spot)
@@ -116,17 +130,35 @@ pub fn Bench.finish(edit self) -> Darn {
     }
   }
 
-  claim result == old @darn and @darn.threads.is_empty()
+  claim result == old @darn and @darn.threads.is_empty() and @planned.is_empty()
   claim @sewn == old @sewn + result.wool()
 
   finished = @darn
   @cloth.cover(spot => finished.covers(spot))
   @sewn += finished.wool()
   @darn.threads.clear()
+  @planned.clear()
   finished
 }
 
-// Wears the cloth. Any thread in hand that loses an anchor comes out, and is returned.
+// Gives up the darn in hand, and returns its threads. Their wool stays used.
+pub fn Bench.unpick(edit self) -> List<Thread> {
+  claim @has_unpicked(old self) and result == old @darn.threads
+
+  @unpicked += @darn.wool()
+  @planned.clear()
+  replace(edit @darn.threads, [])
+}
+
+// Whether wearing the cloth to this would take a thread's anchor, or open a new hole under a tail.
+spec fn Bench.is_spoiled_by(self, worn: Cloth) -> Bool {
+  loses_anchor = any thread in @darn.threads { not is_anchored(worn, @darn.grain, thread.pass) }
+  loses_anchor or any spot: Spot {
+    worn.is_hole(spot) and not @cloth.is_hole(spot) and is_under_tail(@darn.grain, @planned, spot)
+  }
+}
+
+// Wears the cloth. If that spoils the darn in hand, it's unpicked, and its threads are returned.
 pub fn Bench.wear(edit self, scuffs: [Scuff]) -> List<Thread> {
   claim every spot: Spot { @cloth.at(spot).strength <= (old @cloth).at(spot).strength }
 
@@ -140,12 +172,13 @@ pub fn Bench.wear(edit self, scuffs: [Scuff]) -> List<Thread> {
       or @cloth.at(spot).is_worn_from((old @cloth).at(spot), wear_at(scuffs, spot))
   }
 
-  claim @darn.threads
-    == (old @darn.threads).filter(thread => is_anchored(@cloth, @darn.grain, thread.pass))
-  claim result
-    == (old @darn.threads).filter(thread => not is_anchored(@cloth, @darn.grain, thread.pass))
-  claim @unpicked == old @unpicked + result.sum(thread => thread.pass.length())
+  claim if (old self).is_spoiled_by(@cloth) {
+    @has_unpicked(old self) and result == old @darn.threads
+  } else {
+    identical(self, Bench { ..old self, cloth: @cloth }) and result.is_empty()
+  }
 
+  intact = scuffs.filter(scuff => not @cloth.is_hole(scuff.spot))
   for done, scuff in scuffs {
     invariant every spot: Spot {
       scuffs.any(other => other.spot == spot) or @cloth.at(spot) == (old @cloth).at(spot)
@@ -161,9 +194,15 @@ pub fn Bench.wear(edit self, scuffs: [Scuff]) -> List<Thread> {
     @cloth.wear(scuff.spot, scuff.amount)
   }
 
-  loose = @darn.threads.filter(thread => not is_anchored(@cloth, @darn.grain, thread.pass))
-  wool_before = @darn.wool()
-  @darn.threads = @darn.threads.filter(thread => is_anchored(@cloth, @darn.grain, thread.pass))
-  @unpicked += wool_before - @darn.wool()
-  loose
+  is_spoiled = @darn.threads.any(thread => not is_anchored(@cloth, @darn.grain, thread.pass))
+    or intact.any(scuff => {
+      @cloth.is_hole(scuff.spot) and is_under_tail(@darn.grain, @planned, scuff.spot)
+    })
+
+  if not is_spoiled { return [] }
+
+  // The bench's claims don't hold until the threads are out, so `unpick` can't be called here.
+  @unpicked += @darn.wool()
+  @planned.clear()
+  replace(edit @darn.threads, [])
 }

@@ -3,10 +3,11 @@ const warp_over_hole = Pass { role: :warp, line: 8, from: 5, to: 11 }
 const weft_over_hole = Pass { role: :weft, line: 8, from: 10, to: 6 }
 const warp_into_hole = Pass { role: :warp, line: 8, from: 4, to: 8 }
 
-fn holed_bench(wool: Size = 100) -> Bench {
+fn holed_bench(wool: Size = 100, planned: [Pass] = [warp_over_hole, weft_over_hole]) -> Bench {
   scraps = List.filled(basket.slot_count, Scrap { dye: :sky, length: wool })
   var bench = Bench(Cloth(16, 16), scraps)
   _ = bench.wear([Scuff { spot: hole, amount: 1000 }])
+  bench.begin(:upright, :plain, planned)
   bench
 }
 
@@ -52,7 +53,7 @@ test "a darn is an anchor only once it's finished" {
 }
 
 test "a warp alone mends nothing" {
-  var bench = holed_bench()
+  var bench = holed_bench(planned: [warp_over_hole])
   expect bench.lay(warp_over_hole, 0) == :laid
   _ = bench.finish()
   expect bench.cloth.is_hole(hole)
@@ -65,11 +66,21 @@ test "a pass needs all of its wool before it begins" {
   expect (short.basket.scraps[0].length, exact.basket.scraps[0].length) == (5, 0)
 }
 
-test "rubbing away an anchor pulls out that thread alone" {
+test "rubbing away an anchor pulls out every thread, and their wool stays used" {
   var bench = holed_bench()
   expect bench.lay(warp_over_hole, 0) == :laid
   expect bench.lay(weft_over_hole, 0) == :laid
   loose = bench.wear([Scuff { spot: Spot { x: 8, y: 5 }, amount: 400 }])
-  expect loose.map(thread => thread.pass) == [warp_over_hole]
-  expect (bench.unpicked, bench.darn.wool(), bench.basket.drawn) == (6, 4, 10)
+  expect loose.map(thread => thread.pass) == [warp_over_hole, weft_over_hole]
+  expect (bench.unpicked, bench.darn.wool(), bench.basket.drawn) == (10, 0, 10)
+  expect bench.basket.scraps[0].length == 90 and bench.planned == []
+}
+
+test "a hole under a tail spoils a darn only if it's new" {
+  var bench = holed_bench(planned: [warp_over_hole])
+  expect bench.lay(warp_over_hole, 0) == :laid
+  expect bench.wear([Scuff { spot: hole, amount: 1000 }]) == []
+  expect bench.wear([Scuff { spot: Spot { x: 8, y: 6 }, amount: 999 }]) == []
+  expect bench.wear([Scuff { spot: Spot { x: 9, y: 6 }, amount: 1000 }]) == []
+  expect bench.wear([Scuff { spot: Spot { x: 8, y: 6 }, amount: 1 }]).size == 1
 }

@@ -14,15 +14,30 @@ pub type Lie = over | under | free
 
 pub fn Darn.wool(self) -> Int { @threads.sum(thread => thread.pass.length()) }
 
+pub spec fn Darn.passes(self) -> [Pass] { @threads.map(thread => thread.pass) }
+
 // Whether a pass would start and end in sound cloth.
 pub fn is_anchored(cloth: Cloth, grain: Grain, pass: Pass) -> Bool {
   cloth.is_sound(grain.spot_of(pass.crossing(pass.from)))
     and cloth.is_sound(grain.spot_of(pass.crossing(pass.to)))
 }
 
-// Whether this is a thread of that role and line, and reaches that step.
-fn Thread.reaches(self, role: Role, line: Int, step: Int) -> Bool {
-  @pass.role == role and @pass.line == line and @pass.low() <= step <= @pass.high()
+// Whether this is a pass of that role and line, and reaches that step.
+fn reaches(pass: Pass, role: Role, line: Int, step: Int) -> Bool {
+  pass.role == role and pass.line == line and pass.low() <= step <= pass.high()
+}
+
+// Whether any of a cell would be under a tail of a darn of these passes. A tail is the part of a
+// thread between the weaving and an anchor.
+pub fn is_under_tail(grain: Grain, passes: [Pass], spot: Spot) -> Bool {
+  Crossing { warp, weft } = grain.crossing_at(spot)
+  is_woven = passes.any(pass => reaches(pass, :warp, warp, weft))
+    and passes.any(pass => reaches(pass, :weft, weft, warp))
+  not is_woven and passes.any(pass => {
+    grain.is_near(pass, spot, 1)
+      and spot != grain.spot_of(pass.crossing(pass.from))
+      and spot != grain.spot_of(pass.crossing(pass.to))
+  })
 }
 
 spec fn do_cross(warp: Pass, weft: Pass) -> Bool {
@@ -42,8 +57,8 @@ pub fn Darn.covers(self, spot: Spot) -> Bool {
   }
 
   Crossing { warp, weft } = @grain.crossing_at(spot)
-  @threads.any(thread => thread.reaches(:warp, warp, weft))
-    and @threads.any(thread => thread.reaches(:weft, weft, warp))
+  @threads.any(thread => reaches(thread.pass, :warp, warp, weft))
+    and @threads.any(thread => reaches(thread.pass, :weft, weft, warp))
 }
 
 spec fn Darn.lie_at(self, pass: Pass, step: Int, others: [Thread]) -> Lie {
@@ -63,7 +78,8 @@ pub fn Darn.lies(self, pass: Pass) -> List<Lie> {
   var lies = List.filled(pass.length() + 1, Lie.free)
   for other in @threads {
     step = other.pass.line
-    if pass.low() <= step <= pass.high() and other.reaches(pass.role.other(), step, pass.line) {
+    if pass.low() <= step <= pass.high()
+        and reaches(other.pass, pass.role.other(), step, pass.line) {
       is_on_top = @weave.top(pass.crossing(step)) == pass.role
       lies[step - pass.low()] = if is_on_top { :over } else { :under }
     }

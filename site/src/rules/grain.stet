@@ -99,6 +99,15 @@ pub fn Pass.crossing(self, step: Int) -> Crossing {
   }
 }
 
+// Whether the middle of a cell is less than this many cells from a pass.
+pub fn Grain.is_near(self, pass: Pass, spot: Spot, cells: Int) -> Bool {
+  (warp, weft) = (spot.x * @down - spot.y * @right, spot.x * @right + spot.y * @down)
+  (line, step) = if pass.role == :warp { (warp, weft) } else { (weft, warp) }
+  aside = line - pass.line * parts
+  beyond = max(max(pass.low() * parts - step, step - pass.high() * parts), 0)
+  aside * aside + beyond * beyond < (cells * parts) * (cells * parts)
+}
+
 // On any grain, a pass's length is the true distance between its ends.
 pub proof fn length_is_distance(grain: Grain, pass: Pass) {
   spec start = grain.place_of(pass.crossing(pass.from))
