@@ -120,6 +120,23 @@ test "tearing through a darn's anchors sets its threads adrift, and the air then
   expect world.lint.strands().all(piece => piece.color != whole.color)
 }
 
+test "every thread of the largest darn is seen to come away, however much lint is flying" {
+  set_time_limit(120s)
+  var world = nearly_darned(side: 160, radius: 70)
+  threads = world.bench.darn.threads
+  wool = threads.map(thread => stitches.whole_thread(world.bench.darn.grain, thread))
+  world.lint.step(10)
+  world.pull_out(pass => pass == threads[0].pass)
+  world.wear(world.bench.cloth.spots().map(spot => Scuff { spot, amount: 1000 }))
+
+  // Fibers are far thinner than a thread.
+  adrift = world.lint.strands().filter(piece => piece.radius > 0.3)
+  expect threads.size > 290 and adrift.size == 24 * threads.size
+  expect wool.all(whole => adrift.any(piece => piece.color == whole.color))
+  world.lint.step(2.5)
+  expect world.lint.strands() == []
+}
+
 test "a cloth of any size opens with one darn done" {
   world = World(Stage { width: each(40, 90, 160), height: each(40, 60, 160) }, 0, each(1, 2))
   expect world.patchwork.darn_count == 1
