@@ -277,6 +277,64 @@ test "a weft that has lost its anchor spoils the darn when its turn comes, and d
   expect world.bench.basket.drawn == sewn + passes[..passes.size - 1].sum(pass => pass.length())
 }
 
+// A large darn over a hole whose middle is at (30, 30), with half of its weft woven.
+fn half_woven() -> World {
+  var world = chalked(side: 60, radius: 15)
+  passes = world.plan().passes
+  world.work_until_laid(passes.size - passes.count(pass => pass.role == :weft) / 2)
+  world
+}
+
+test "a tear across the middle of a darn spoils it at once, and a rub there doesn't" {
+  var torn = half_woven()
+  var rubbed = copy torn
+  threads = torn.bench.darn.threads
+  weft = threads[threads.size - 1].pass
+  path = [-3, 3].map(by => {
+    stitches.place_along(torn.bench.darn.grain, weft, F32((weft.from + weft.to) / 2 + by))
+  })
+
+  rubbed.stroke(:rub, path)
+  expect rubbed.bench.darn.threads.size >= threads.size
+  expect rubbed.bench.darn.threads[..threads.size] == threads
+  rubbed.expect_finished_whole()
+
+  cloth_before = torn.bench.cloth
+  torn.stroke(:tear, path)
+  torn.expect_spoiled()
+  expect torn.bench.cloth == cloth_before
+}
+
+test "a short tear doesn't spoil a darn that's only chalked, whether inside it or well clear" {
+  var world = chalked(side: 60, radius: 2)
+  darns = world.patchwork.darn_count
+  world.stroke(:tear, [vec2(8, 8), vec2(11, 8)])
+  world.stroke(:tear, [vec2(30, 30), vec2(32, 30)])
+  expect world.strength_at(vec2(33, 30)) < 700 and world.bench.darn.threads == []
+  world.work_until_laid(5)
+  world.stroke(:tear, [vec2(50, 50), vec2(53, 50)])
+  world.finish_job()
+  expect world.patchwork.darn_count == darns + 1 and world.bench.unpicked == 0
+  expect survey.find_damage(world.bench.cloth)
+    .all(left => { left.distance_squared(Spot { x: 30, y: 30 }) > 15 * 15 })
+}
+
+test "cutting a darn leaves the earlier one that it's anchored in as it was" {
+  var world = nearly_darned(side: 70, radius: 25)
+  world.finish_job()
+  middle = Spot { x: 35, y: 35 }
+  inside = world.bench.cloth.spots().filter(spot => spot.distance_squared(middle) < 12 * 12)
+  world.wear(inside.map(spot => Scuff { spot, amount: 1000 }))
+  (cloth_before, strands) = (world.bench.cloth, world.patchwork.strands(everywhere))
+  while world.mender.job is none { world.work(0.01, none) }
+  world.work_until_laid(world.plan().passes.size - 3)
+  expect world.plan().passes.all(pass => cloth_before.at(world.spot_on(pass, pass.from)).is_darned)
+
+  world.stroke(:tear, [vec2(33, 35), vec2(37, 35)])
+  world.expect_spoiled()
+  expect world.bench.cloth == cloth_before and world.patchwork.strands(everywhere) == strands
+}
+
 test "a darn leaves nothing behind, whichever of its threads lose their anchors" {
   var world = nearly_darned()
   (strands, middle) = (world.patchwork.strands(everywhere).size, Spot { x: 20, y: 20 })
