@@ -2,7 +2,7 @@ import ./hand { Tool }
 import ./helpers { lies_over }
 import ./report
 import ./rules/cloth { Side, Strength }
-import ./rules/grain { Crossing, Pass }
+import ./rules/grain { Crossing, Grain, Pass }
 
 // A place that the cloth's old wear leaves alone.
 const clear = vec2(50, 12)
@@ -500,6 +500,64 @@ fn distance_to(piece: Strand, place: Vec2) -> F32 {
   heading = (piece.to - piece.from).normalize_or_zero()
   along = shading.clamp((place - piece.from).dot(heading), 0, (piece.to - piece.from).length())
   (piece.from + heading * along - place).length()
+}
+
+// A place in a hole, in tenths of a cell from the middle of the thread that the needle is on.
+type Tenths = Int where -70 <= it <= 70
+data Slash { from: (Tenths, Tenths), to: (Tenths, Tenths)?, is_slow: Bool }
+
+// A darn on this grain or at right angles to it, with about half of its warps laid.
+fn half_warped(on: Grain) -> World {
+  var world = World(Stage { width: 70, height: 70 }, 0, 1)
+  world.run(90)
+  middle = on.crossing_at(Spot { x: 35, y: 35 })
+  hole = world.bench.cloth.spots().filter(spot => {
+    at = on.crossing_at(spot)
+    max((at.warp - middle.warp).abs(), (at.weft - middle.weft).abs()) <= 18
+  })
+
+  world.wear(hole.map(spot => Scuff { spot, amount: 1000 }))
+  while world.mender.job is none { world.work(0.01, none) }
+  world.work_until_laid(world.plan().passes.count(pass => pass.role == :warp) / 2)
+  world
+}
+
+test "a tear cuts any wool that it touches, and none that's six cells away, and a rub cuts none" (
+  on: Grain,
+  slashes: [Slash; 12],
+) {
+  set_time_limit(120s)
+  begun = half_warped(on)
+  darn = begun.bench.darn
+  wool = stitches.Stitches.of(darn, begun.plan().patch).above
+  last = darn.threads[darn.threads.size - 1].pass
+  middle = stitches.place_along(darn.grain, last, F32(last.from + last.to) / 2)
+  for slash in slashes {
+    ends =
+      [slash.from, slash.to else slash.from].map(((x, y)) => middle + vec2(F32(x), F32(y)) / 10)
+    points = List.filled_by(201, k => ends[0].mix(ends[1], F32(k) / 200))
+    gaps = wool.flat_map(piece => points.map(place => distance_to(piece, place) - piece.radius))
+    for tool in Tool.all {
+      var world = copy begun
+      world.stroke(tool, if slash.is_slow { points } else { ends })
+      if tool == :tear and gaps.any(gap => gap <= 0) {
+        world.expect_spoiled()
+      } else if tool == :rub or gaps.all(gap => gap >= 5.5) {
+        expect world.bench.unpicked == 0 and world.mender.job is not none
+      }
+    }
+  }
+}
+
+test "a tear that's held still cuts a thread that's laid under it" {
+  var world = half_warped(:upright)
+  later = world.plan().passes[world.bench.darn.threads.size + 8]
+  place = stitches.place_along(world.bench.darn.grain, later, F32(later.from + later.to) / 2)
+  world.press(place, :tear)
+  world.step(0.02, Settings { has_moths: false })
+  expect world.bench.unpicked == 0
+  world.finish_job()
+  expect report.activity(world) == unpicking
 }
 
 test "wherever a thread could anchor, there's cloth or wool to see" (jabs: [Jab; 6], seed: u8) {
