@@ -3,7 +3,7 @@
 An old cloth lies on a table, beside seven scraps of wool. Wear holes in it, and a needle comes to darn them. It groups the close ones, chalks round them, picks a direction, lays a warp across and weaves a weft through it, thread by thread. Later darns anchor in earlier ones. If you only watch, moths keep the needle busy, and in a quarter of an hour or so the old cloth is nearly lost under a patchwork.
 
 - **Rub** (R) by dragging to and fro, or by holding still. The cloth goes thin before it breaks, and darns wear out too.
-- **Tear** (T) rips a line, and the darn follows a winding one. Tear a ring, and the middle falls out.
+- **Tear** (T) rips a line, and the darn follows a winding one. Tear a ring, and the middle falls out. Tear through the darn in hand, and it's unpicked and begun again.
 - **Touch a ball** to use its wool for the rest of the warp or the weft. Touch several in turn for stripes of your own. One that's too short for the next pass is replaced, and the mender chooses again.
 - Choose one of seven **weaves**, change the **pace**, send the **moths** away (M), or start a **new cloth** (N) of another fabric.
 - **Zoom** with the wheel, a pinch or the buttons. A finger's stroke shows a fifth of a second late, in case it's the start of a pinch.
@@ -19,16 +19,17 @@ It needs a browser that has WebGPU. Nothing is saved, so a reload starts again.
 
 SPEC.md doesn't settle these, and the claims permit each of them.
 
-3. **Should a tear cut the darn in hand?** Only its anchors can be harmed. A tear through its middle rips the cloth beneath, leaves the wool whole, and is covered when the darn is finished. The alternative is that each thread which it crosses comes out.
 4. **Should the cloth be kept?** A reload or a closed tab loses it with no warning, though New cloth asks first. While a browser has taken its GPU away, the page says that it needs WebGPU, which invites a reload. The alternatives are to save the cloth on the device, or to ask before leaving.
 
 ## The rules
 
 The cloth is a grid of cells, each one thread wide. A darn is finished only whole, with every pass that was planned. It's *spoiled* when:
 
-- a thread in hand loses an anchor;
+- a thread in hand loses an anchor, or is cut;
 - a pass has no anchor when its turn comes; or
 - a new hole opens under a tail, which is the part of a thread between the weaving and an anchor. That holds for a thread that's still to be laid, too.
+
+Only Tear cuts. It cuts any laid thread within about three cells of the pointer, even over a hole. A thread counts as laid from end to end as soon as the needle sets out on it.
 
 A spoiled darn is unpicked at once. Its threads come away, its chalk goes, and the bar says so for a second at 1×. It mends nothing and adds nothing to the tally, and its wool stays used. A touched ball is treated as when a darn is finished. The damage is then planned afresh. Once finished, a darn is cloth like any other: when it's torn, what's left of its threads stays.
 

@@ -2,20 +2,25 @@
 import shading { Vec2, noise, vec2 }
 import ./abrasion { scuffs_around }
 import ./rules/bench { Scuff }
+import ./rules/cloth { Spot }
+import ./stage
 
 pub type Tool = rub | tear
 
 // A hand that has just lifted may come down again, so the mender waits this long for it.
 const lingering_seconds: F32 = 0.8
 
-// `at` is where it last touched, `over` is where it is now, and `scuffs` is the wear that it has
-// done since the last step.
+// `cuts` are the cells that a tear has pressed on, whether or not they have any cloth left.
+pub data Harm { scuffs: List<Scuff> = [], cuts: List<Spot> = [] }
+
+// `at` is where it last touched, `over` is where it is now, and `harm` is what it has done since the
+// last step.
 pub type Hand {
   pub readonly at: Vec2,
   pub readonly over: Vec2? = none,
   held: Tool? = none,
   lingering: F32 = 0,
-  scuffs: List<Scuff> = [],
+  harm: Harm = Harm {},
 }
 
 pub fn Hand.new(at: Vec2) -> Hand { Hand { at } }
@@ -24,7 +29,7 @@ pub fn Hand.is_busy(self) -> Bool { @lingering > 0 }
 
 pub fn Hand.press(edit self, at: Vec2, tool: Tool) {
   (@at, @over, @held, @lingering) = (at, at, tool, lingering_seconds)
-  @scuffs += dab(tool, at, 3)
+  @harm.dab(tool, at, 3)
 }
 
 pub fn Hand.drag(edit self, to: Vec2) {
@@ -33,7 +38,7 @@ pub fn Hand.drag(edit self, to: Vec2) {
   distance = (to - @at).length()
   dabs = distance.ceil().to_int_clamped(0, 1000)
   for k in 1..=dabs {
-    @scuffs += dab(tool, @at.mix(to, F32(k) / F32(dabs)), distance / F32(dabs))
+    @harm.dab(tool, @at.mix(to, F32(k) / F32(dabs)), distance / F32(dabs))
   }
 
   @at = to
@@ -41,20 +46,27 @@ pub fn Hand.drag(edit self, to: Vec2) {
 
 pub fn Hand.lift(edit self) { (@held, @over) = (none, none) }
 
-// Returns the wear that's been done. A thumb that's held still works its way through as well.
-pub fn Hand.step(edit self, seconds: F32) -> List<Scuff> {
-  if @held is none { @lingering -= seconds }
-  if @held == :rub { @scuffs += dab(:rub, @at, seconds * 11) }
-  replace(edit @scuffs, [])
+// Returns the harm that's been done. A thumb that's held still works its way through as well, and a
+// tear that's held still cuts whatever is laid under it.
+pub fn Hand.step(edit self, seconds: F32) -> Harm {
+  match @held {
+    none => @lingering -= seconds
+    some(:rub) => @harm.dab(:rub, @at, seconds * 11)
+    some(:tear) => @harm.dab(:tear, @at, 0)
+  }
+
+  replace(edit @harm, Harm {})
 }
 
-// The wear from moving this many cells at one place. A tear wanders a little from the hand's path.
-fn dab(tool: Tool, at: Vec2, distance: F32) -> List<Scuff> {
+// Adds the harm of moving this many cells at one place. A tear wanders a little from the hand's path
+// in the cloth, but not in the wool that it cuts.
+fn Harm.dab(edit self, tool: Tool, at: Vec2, distance: F32) {
   match tool {
-    :rub => scuffs_around(at, 6, 70 * distance)
+    :rub => @scuffs += scuffs_around(at, 6, 70 * distance)
     :tear => {
       wander = vec2(noise(at * 0.4), noise(at * 0.4 + 17)) - 0.5
-      scuffs_around(at + wander * 1.6, 2.8, 1100 * distance)
+      @scuffs += scuffs_around(at + wander * 1.6, 2.8, 1100 * distance)
+      @cuts.push(stage.spot_at(at))
     }
   }
 }

@@ -129,7 +129,9 @@ pub fn World.step(edit self, seconds: F32, settings: Settings = Settings {}) {
 
   @changed = none
   paced = seconds * F32(settings.pace)
-  @wear(@hand.step(seconds) + @step_moths(paced, settings.has_moths))
+  harm = @hand.step(seconds)
+  @set_adrift(@bench.cut(harm.cuts))
+  @wear(harm.scuffs + @step_moths(paced, settings.has_moths))
   @work(paced, settings.weave)
   @lint.step(seconds)
 }

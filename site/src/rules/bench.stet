@@ -6,6 +6,9 @@ import ./darn { Darn, Thread, is_anchored, is_under_tail }
 import ./grain { Grain, Pass }
 import ./weave { Weave }
 
+// A tear cuts threads that are closer than this, which is about as far as it rips the cloth.
+const cutting_reach = 3
+
 pub data Scuff { spot: Spot, amount: Strength }
 
 // All that these scuffs would take from one cell.
@@ -47,10 +50,10 @@ pub type Bench {
   // Each of these is changed only by the methods that are named, whose own claims say how.
   claim every method except [wear, finish] { identical(@cloth, old @cloth) }
   claim every method except [lay, restock] { identical(@basket, old @basket) }
-  claim every method except [lay, wear, unpick, finish] { @darn.threads == old @darn.threads }
-  claim every method except [begin, wear, unpick, finish] { @planned == old @planned }
+  claim every method except [lay, wear, cut, unpick, finish] { @darn.threads == old @darn.threads }
+  claim every method except [begin, wear, cut, unpick, finish] { @planned == old @planned }
   claim every method except [finish] { @sewn == old @sewn }
-  claim every method except [wear, unpick] { @unpicked == old @unpicked }
+  claim every method except [wear, cut, unpick] { @unpicked == old @unpicked }
 
 // Whether the darn that was in hand is gone, and all of its wool has been counted as unpicked.
 pub spec fn Bench.has_unpicked(self, before: Bench) -> Bool {
@@ -148,6 +151,25 @@ pub fn Bench.unpick(edit self) -> List<Thread> {
   @unpicked += @darn.wool()
   @planned.clear()
   replace(edit @darn.threads, [])
+}
+
+// Tears at these spots. If that cuts a thread, the darn is unpicked, and its threads are returned.
+pub fn Bench.cut(edit self, spots: [Spot]) -> List<Thread> {
+  spec is_cut = any thread in old @darn.threads {
+    any spot in spots { (old @darn.grain).is_near(thread.pass, spot, 3) }
+  }
+
+  claim if is_cut {
+    @has_unpicked(old self) and result == old @darn.threads
+  } else {
+    identical(self, old self) and result.is_empty()
+  }
+
+  is_hit = @darn.threads.any(thread => {
+    spots.any(spot => @darn.grain.is_near(thread.pass, spot, cutting_reach))
+  })
+
+  if is_hit { @unpick() } else { [] }
 }
 
 // Whether wearing the cloth to this would take a thread's anchor, or open a new hole under a tail.
