@@ -427,3 +427,20 @@ test "a browser without WebGPU is told so" {
   tab = open_tab("/")
   expect tab.is_visible("This page needs WebGPU.")
 }
+
+const waiting = "Waiting for the graphics to come back. Your cloth is still here."
+
+test "while the GPU is away the page says that the cloth is safe, and the same darn then goes on" {
+  set_time_limit(480s)
+  tab = open_world()
+  tab.click("Moths")
+  wait(200ms)
+  before = tab.texts(css(".report p"))
+  expect before[0].starts_with("Weaving")
+  tab.lose_gpu(10s)
+  wait(5s)
+  expect tab.is_visible(waiting) and not tab.is_visible("This page needs WebGPU.")
+  expect becomes_true(8s, () => not tab.is_visible(waiting))
+  expect tab.texts(css(".report p")) == before
+  expect becomes_true(10s, () => tab.has_text(css(".tally"), "2 darns"))
+}
