@@ -444,3 +444,28 @@ test "while the GPU is away the page says that the cloth is safe, and the same d
   expect tab.texts(css(".report p")) == before
   expect becomes_true(10s, () => tab.has_text(css(".tally"), "2 darns"))
 }
+
+test "all through each loss of the GPU the page is waiting, and strokes made blind do nothing" {
+  set_time_limit(480s)
+  tab = open_world()
+  tab.click("Moths")
+  tab.click("Tear")
+  wait(200ms)
+  for away in [1s, 7s, 3s] {
+    before = tab.texts(css(".tally"))
+    tab.lose_gpu(away)
+    for _ in 0..away.ms() / 500 {
+      wait(500ms)
+      expect tab.texts(css(".notice")) == [waiting]
+    }
+
+    tab.press_in(picture, "up")
+    tab.key_down("space")
+    press_arrows(tab, (0, 0), (10, 0))
+    tab.key_up("space")
+    expect tab.texts(css(".notice")) == [waiting]
+    expect becomes_true(3s, () => not tab.is_visible(waiting))
+    wait(200ms)
+    expect tab.texts(css(".tally")) == before and tab.has_text(css(".activity"), "Weaving")
+  }
+}
