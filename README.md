@@ -9,7 +9,9 @@ An old cloth lies on a table, beside seven scraps of wool. Wear holes in it, and
 - **Zoom** with the wheel, a pinch or the buttons. A finger's stroke shows a fifth of a second late, in case it's the start of a pinch.
 - **With a keyboard,** Tab to the cloth. The arrows move a ring, and holding Space presses there, on the cloth or on a ball. +, - and 0 zoom, and Shift with an arrow moves the view.
 
-It needs a browser that has WebGPU. Nothing is saved, so a reload starts again.
+It needs a browser that has WebGPU. If the browser takes the GPU away for a while, the page says that it's waiting, and takes no strokes. The work then resumes where it stopped.
+
+Nothing is saved, so a reload starts again.
 
     stet run      # serves it at http://127.0.0.1:8080
     stet prove    # proves the rules
@@ -19,7 +21,7 @@ It needs a browser that has WebGPU. Nothing is saved, so a reload starts again.
 
 SPEC.md doesn't settle these, and the claims permit each of them.
 
-4. **Should the cloth be kept?** A reload or a closed tab loses it with no warning, though New cloth asks first. While a browser has taken its GPU away, the page says that it needs WebGPU, which invites a reload. The alternatives are to save the cloth on the device, or to ask before leaving.
+4. **Should the cloth be kept?** A reload or a closed tab loses it with no warning, though New cloth asks first. The alternatives are to save the cloth on the device, or to ask before leaving.
 
 ## The rules
 

@@ -60,7 +60,11 @@ task play {
     // A hidden tab gets no frames, so the gap is limited.
     now = await Window.next_frame()
     seconds = F32(min(now - replace(edit last_frame, now), 100.0) / 1000.0)
-    if @has_gpu != true { continue }
+    if @has_gpu != true {
+      controls.drop_touches(edit world, seconds)
+      continue
+    }
+
     if replace(edit @is_scene_lost, false) { scene = Scene() }
     if controls.take_wish_for_new_cloth() {
       world = lay_cloth(canvas, world.number + 1, Random.below(1_000_000))
@@ -98,7 +102,9 @@ view Page() {
       ></canvas>
       <Ring/>
       <ZoomButtons/>
-      if @has_gpu == false {
+      if @is_scene_lost {
+        <p class="notice">"Waiting for the graphics to come back. Your cloth is still here."</p>
+      } else if @has_gpu == false {
         <p class="notice">"This page needs WebGPU."</p>
       } else if controls.explains_ring {
         <p class="notice">

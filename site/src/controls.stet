@@ -107,3 +107,9 @@ pub fn pass_touches(edit world: World, camera: Camera2d, seconds: F32) {
     }
   }
 }
+
+// While the cloth can't be seen, nothing touches it.
+pub fn drop_touches(edit world: World, seconds: F32) {
+  _ = @touching.step(seconds)
+  world.hand.lift()
+}
