@@ -469,3 +469,44 @@ test "all through each loss of the GPU the page is waiting, and strokes made bli
     expect tab.texts(css(".tally")) == before and tab.has_text(css(".activity"), "Weaving")
   }
 }
+
+// Reloads the page, and says whether the browser asked first.
+fn asks_to_reload(tab: BrowserTab) -> Bool {
+  wait(200ms)
+  earlier = tab.browser_messages().size
+  tab.reload()
+  tab.set_gpu_drawing(false)
+  tab.browser_messages()[earlier..] == ["Leave site?"]
+}
+
+fn start_again(tab: BrowserTab) {
+  tab.click("New cloth")
+  tab.click("Start again")
+  wait(200ms)
+}
+
+test "leaving asks only once this cloth has been touched" {
+  set_time_limit(480s)
+  tab = open_world()
+  tab.click("Zoom in")
+  tab.click("3×")
+  wait(3s)
+  expect not asks_to_reload(tab)
+
+  rub(tab, plain_linen, 1)
+  expect asks_to_reload(tab)
+
+  laid_out = stage_of(tab)
+  tab.press("tab")
+  press_arrows(tab, (0, 0), steps_to(tab, laid_out.home_of(3) / laid_out.size()))
+  tab.press("space")
+  expect asks_to_reload(tab)
+
+  rub(tab, plain_linen, 1)
+  start_again(tab)
+  expect not asks_to_reload(tab)
+
+  start_again(tab)
+  rub(tab, plain_linen, 1)
+  expect asks_to_reload(tab)
+}
