@@ -1,11 +1,11 @@
-import test_tabs { BrowserTab, becomes_true, css, open_tab, wait }
+import test_tabs { BrowserTab, becomes_true, css, open_blank_tab, open_tab, wait }
 import ./rules/basket
 import ./rules/darn { Darn }
 import ./scene/chalk
 import ./scene/stitches
 import ./viewer {
   chroma, color_of, difference, is_linen, is_lint, is_wood, is_wool, look, open_world, picture,
-  point_at, point_at_steps, press_arrows, rub, shows, stage_of, steps_to,
+  pixel_of, point_at, point_at_steps, press_arrows, rub, shows, stage_of, steps_to,
 }
 
 with test_tabs
@@ -509,4 +509,76 @@ test "leaving asks only once this cloth has been touched" {
   start_again(tab)
   rub(tab, plain_linen, 1)
   expect asks_to_reload(tab)
+}
+
+type Way = mouse | finger | keys
+type Target = cloth | ball | table
+
+test "a press on the cloth or a ball makes leaving ask, by any means and with either tool" {
+  set_time_limit(480s)
+  way = each(Way.all)
+  tab = open_world()
+  laid_out = stage_of(tab)
+  for target in Target.all {
+    share = match target {
+      :cloth => plain_linen
+      :ball => laid_out.home_of(3) / laid_out.size()
+      :table => vec2(-0.04, 0.5)
+    }
+
+    for tool in ["Rub", "Tear"] {
+      tab.click(tool)
+      match way {
+        :mouse => {
+          point_at(tab, share)
+          tab.pointer_down()
+          tab.pointer_up()
+        }
+        :finger => {
+          (x, y) = pixel_of(tab, share)
+          tab.finger_down(picture, x, y)
+          tab.finger_up()
+        }
+        :keys => {
+          tab.focus(picture)
+          press_arrows(tab, (0, 0), steps_to(tab, share))
+          tab.press("space")
+        }
+      }
+
+      expect asks_to_reload(tab) == (target != :table)
+    }
+  }
+}
+
+test "hovering, zooming, the bar and the moths don't make leaving ask" {
+  set_time_limit(480s)
+  tab = open_world()
+  point_at(tab, plain_linen)
+  point_at(tab, old_hole)
+  tab.scroll_by(picture, 0.0, -200.0)
+  tab.finger_down(picture, 300.0, 100.0)
+  tab.finger_down(picture, 340.0, 100.0, finger: 2)
+  tab.finger_move(picture, 400.0, 100.0, finger: 2)
+  tab.finger_up()
+  tab.finger_up(finger: 2)
+  for key in ["+", "shift+left", "left", "t"] { tab.press_in(picture, key) }
+  tab.type("Weave", "twill")
+  tab.click("10×")
+  wait(3s)
+  tab.click("Moths")
+  expect not asks_to_reload(tab)
+}
+
+test "closing a touched cloth asks, even after New cloth is called off and the GPU is lost" {
+  set_time_limit(480s)
+  tab = open_world()
+  rub(tab, plain_linen, 1)
+  tab.click("New cloth")
+  tab.press("escape")
+  wait(200ms)
+  tab.lose_gpu(10s)
+  wait(3s)
+  tab.close()
+  expect open_blank_tab().browser_messages() == ["Leave site?"]
 }

@@ -35,7 +35,7 @@ fn window_of(tab: BrowserTab) -> Vec2 {
 
 pub fn stage_of(tab: BrowserTab) -> Stage { Stage.for_window(window_of(tab)) }
 
-fn pixel_of(tab: BrowserTab, share: Vec2) -> (F64, F64) {
+pub fn pixel_of(tab: BrowserTab, share: Vec2) -> (F64, F64) {
   window = window_of(tab)
   laid_out = Stage.for_window(window)
   camera = laid_out.camera(window)
