@@ -11,17 +11,11 @@ An old cloth lies on a table, beside seven scraps of wool. Wear holes in it, and
 
 It needs a browser that has WebGPU. If the browser takes the GPU away for a while, the page says that it's waiting, and takes no strokes. The work then resumes where it stopped.
 
-Nothing is saved, so a reload starts again.
+Nothing is saved, so a reload starts again. Once you've rubbed or torn this cloth, or touched a ball, the browser asks before you leave. Zooming, the bar and a press on the bare table don't count, and a new cloth starts untouched.
 
     stet run      # serves it at http://127.0.0.1:8080
     stet prove    # proves the rules
     stet test     # runs the tests, some of them in Chromium
-
-## Questions for the owner
-
-SPEC.md doesn't settle these, and the claims permit each of them.
-
-4. **Should the cloth be kept?** A reload or a closed tab loses it with no warning, though New cloth asks first. The alternatives are to save the cloth on the device, or to ask before leaving.
 
 ## The rules
 

@@ -2,6 +2,7 @@
 import browser
 import gpu
 import graphics
+import router
 import shading { Vec2, vec2 }
 import widgets/dialog { ConfirmDialog }
 import widgets/tooltips { Tooltips }
@@ -20,6 +21,7 @@ const first_seed = 3
 var screen: HTMLCanvasElement? = none
 var has_gpu: Bool? = none
 var is_scene_lost = false
+var is_cloth_touched = false
 var activity = ""
 var tally = ""
 
@@ -35,6 +37,13 @@ task find_gpu {
 
     await sleep(2s)
   }
+}
+
+// Nothing is saved, so the browser asks before a cloth that the viewer has worked on is lost.
+task guard_cloth {
+  run while @is_cloth_touched and not controls.wants_new_cloth
+
+  await router.ask_before_leaving("Leave this cloth? It won't be kept.")
 }
 
 fn size_of(canvas: HTMLCanvasElement) -> Vec2 {
@@ -77,6 +86,7 @@ task play {
     graphics.resize_to_display(canvas)
     scene.draw(canvas, world, camera)
 
+    @is_cloth_touched = world.is_touched
     @activity = report.activity(world)
     if world.changed is not none { @tally = report.tally(world) }
   }

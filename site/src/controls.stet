@@ -11,7 +11,7 @@ import ./world { Settings, World }
 
 var touching = Touches()
 var listener = Listener()
-var wants_new_cloth = false
+pub var wants_new_cloth = false
 pub var tool = Tool.rub
 pub var settings = Settings {}
 pub var shows_hint = true

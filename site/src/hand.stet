@@ -2,7 +2,7 @@
 import shading { Vec2, noise, vec2 }
 import ./abrasion { scuffs_around }
 import ./rules/bench { Scuff }
-import ./rules/cloth { Spot }
+import ./rules/cloth { Cloth, Spot }
 import ./stage
 
 pub type Tool = rub | tear
@@ -12,6 +12,11 @@ const lingering_seconds: F32 = 0.8
 
 // `cuts` are the cells that a tear has pressed on, whether or not they have any cloth left.
 pub data Harm { scuffs: List<Scuff> = [], cuts: List<Spot> = [] }
+
+// A press on the bare table doesn't, unless it's close enough to wear the cloth.
+pub fn Harm.reaches(self, cloth: Cloth) -> Bool {
+  @scuffs.any(scuff => cloth.can_wear(scuff.spot)) or @cuts.any(spot => cloth.has(spot))
+}
 
 // `at` is where it last touched, `over` is where it is now, and `harm` is what it has done since the
 // last step.

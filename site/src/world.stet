@@ -26,7 +26,8 @@ import ./stage { Region, Stage }
 pub data Settings { weave: Weave? = none, pace: Int = 1, has_moths: Bool = true }
 
 // `number` counts the cloths that came before this one. `changed` holds each place where the last
-// step wore the cloth or finished a darn.
+// step wore the cloth or finished a darn. `is_touched` is true once the viewer has rubbed it, torn
+// it or touched a ball.
 pub type World {
   pub readonly number: Size,
   pub readonly stage: Stage,
@@ -39,6 +40,7 @@ pub type World {
   pub readonly lint: Lint,
   pub readonly patchwork: Patchwork = Patchwork(),
   pub readonly changed: Region? = none,
+  pub readonly is_touched: Bool = false,
 }
   // No finished darn shows wool over a hole, or looks sounder than it is.
   claim @patchwork.rests_on(@bench.cloth)
@@ -106,7 +108,10 @@ pub fn World.pattern(self) -> Pattern { patterns[@number % patterns.size] }
 // A press on a ball of wool picks it for the needle. Anywhere else, it sets the tool to work.
 pub fn World.press(edit self, at: Vec2, tool: Tool) {
   match @ball_at(at) {
-    some(slot) => @mender.pick(slot)
+    some(slot) => {
+      @mender.pick(slot)
+      @is_touched = true
+    }
     none => @hand.press(at, tool)
   }
 }
@@ -130,7 +135,9 @@ pub fn World.step(edit self, seconds: F32, settings: Settings = Settings {}) {
   @changed = none
   paced = seconds * F32(settings.pace)
   harm = @hand.step(seconds)
-  @set_adrift(@bench.cut(harm.cuts))
+  cut = @bench.cut(harm.cuts)
+  if harm.reaches(@bench.cloth) or not cut.is_empty() { @is_touched = true }
+  @set_adrift(cut)
   @wear(harm.scuffs + @step_moths(paced, settings.has_moths))
   @work(paced, settings.weave)
   @lint.step(seconds)

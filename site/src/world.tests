@@ -42,6 +42,15 @@ test "a hand that isn't pressed wears nothing" {
   expect world.bench.cloth == before
 }
 
+test "a press counts as a touch anywhere on the cloth, even on its hem or in a hole" {
+  var world = new_world()
+  expect not world.is_touched
+  world.stroke(each(Tool.all), [each(vec2(0, 0), vec2(99, 69), vec2(0, 30), vec2(20, 53))])
+  expect world.is_touched
+  world.run(30)
+  expect world.is_touched
+}
+
 test "a piece that's torn all round falls out" {
   var world = new_world()
   corners = [vec2(-6, -6), vec2(6, -6), vec2(6, 6), vec2(-6, 6)].map(corner => clear + corner)
