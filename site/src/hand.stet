@@ -18,8 +18,8 @@ pub fn Harm.reaches(self, cloth: Cloth) -> Bool {
   @scuffs.any(scuff => cloth.can_wear(scuff.spot)) or @cuts.any(spot => cloth.has(spot))
 }
 
-// `at` is where it last touched, `over` is where it is now, and `harm` is what it has done since the
-// last step.
+// `at` is where it last touched, `over` is where it is now, and `harm` is what it has done since
+// the last step.
 pub type Hand {
   pub readonly at: Vec2,
   pub readonly over: Vec2? = none,
@@ -63,8 +63,8 @@ pub fn Hand.step(edit self, seconds: F32) -> Harm {
   replace(edit @harm, Harm {})
 }
 
-// Adds the harm of moving this many cells at one place. A tear wanders a little from the hand's path
-// in the cloth, but not in the wool that it cuts.
+// Adds the harm of moving this many cells at one place. A tear wanders a little from the hand's
+// path in the cloth, but not in the wool that it cuts.
 fn Harm.dab(edit self, tool: Tool, at: Vec2, distance: F32) {
   match tool {
     :rub => @scuffs += scuffs_around(at, 6, 70 * distance)

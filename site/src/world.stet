@@ -213,8 +213,9 @@ fn World.wear_layers(edit self, scuffs: [Scuff]) {
     @raise_lint(scuff)
   }
 
-  @set_adrift(@bench.wear(scuffs))
+  loose = @bench.wear(scuffs)
   for strand in @patchwork.wear(@bench.cloth) { @lint.shed(strand.from, strand.color, 0.6) }
+  @set_adrift(loose)
 }
 
 fn World.set_adrift(edit self, threads: [Thread]) {

@@ -88,9 +88,8 @@ pub type Mender {
 // Whether the darn in hand is the one that's planned. With no job, or one that has been spoiled
 // since the last step, the bench has no darn.
 pub spec fn Mender.is_at(self, bench: Bench) -> Bool {
-  is_bare = bench.darn.threads.is_empty() and bench.planned.is_empty()
-  job = @job else return is_bare
-  job.plan.grain == bench.darn.grain and (is_bare or job.is_on(bench))
+  job = @job else return bench.is_bare()
+  job.plan.grain == bench.darn.grain and (bench.is_bare() or job.is_on(bench))
 }
 
 pub fn Mender.new(seed: Int) -> Mender { Mender { rng: random.new(seed) } }
@@ -194,9 +193,16 @@ fn Mender.work(
   seconds: F32,
   edit events: List<Event>,
 ) -> Job? {
-  claim every event in events {
-    (old events).has(event) or event.keeps_to(old bench.darn, bench.sewn - old bench.sewn)
+  proved require events.is_empty()
+  proved require bench.is_bare() or job.is_on(bench)
+  claim if result is some(kept) {
+    kept.is_on(bench) and kept.plan.grain == job.plan.grain
+  } else {
+    bench.is_bare()
   }
+
+  claim every event in events { event.keeps_to(old bench.darn, bench.sewn - old bench.sewn) }
+  claim every event in events { event.is_whole() }
 
   if bench.planned.is_empty() {
     @give_up(job)
@@ -208,6 +214,9 @@ fn Mender.work(
 
   var unspent = seconds * job.haste
   loop {
+    invariant job.is_on(bench) and bench.sewn == old bench.sewn
+    invariant every event in events { event is :restocked(_) }
+
     if edit job.stitching is some(stitching) {
       stitching.progress += unspent / seconds_for(stitching.pass)
       unspent = (stitching.progress - 1) * seconds_for(stitching.pass)
@@ -245,6 +254,8 @@ fn Mender.next_pass(
   edit bench: Bench,
   edit events: List<Event>,
 ) -> Stitching? {
+  proved require job.is_on(bench) and job.next < job.plan.passes.size
+  claim job.is_on(bench) and identical(job, Job { ..old job, next: job.next })
   claim every event in events { (old events).has(event) or event is :restocked(_) }
 
   // The needle sets out only on a pass that the bench has just laid, from the ball that it trails.

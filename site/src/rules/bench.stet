@@ -55,11 +55,11 @@ pub type Bench {
   claim every method except [finish] { @sewn == old @sewn }
   claim every method except [wear, cut, unpick] { @unpicked == old @unpicked }
 
+pub spec fn Bench.is_bare(self) -> Bool { @darn.threads.is_empty() and @planned.is_empty() }
+
 // Whether the darn that was in hand is gone, and all of its wool has been counted as unpicked.
-pub spec fn Bench.has_unpicked(self, before: Bench) -> Bool {
-  @darn.threads.is_empty()
-    and @planned.is_empty()
-    and @unpicked == before.unpicked + before.darn.wool()
+spec fn Bench.has_unpicked(self, before: Bench) -> Bool {
+  @is_bare() and @unpicked == before.unpicked + before.darn.wool()
 }
 
 pub fn Bench.new(take cloth: Cloth, scraps: [Scrap]) -> Bench {
@@ -133,7 +133,7 @@ pub fn Bench.finish(edit self) -> Darn {
     }
   }
 
-  claim result == old @darn and @darn.threads.is_empty() and @planned.is_empty()
+  claim result == old @darn and @is_bare()
   claim @sewn == old @sewn + result.wool()
 
   finished = @darn

@@ -36,7 +36,8 @@ pub fn Lint.shed(edit self, at: Vec2, color: Rgb, chance: F64) {
   if not @rng.chance(chance) { return }
   (angle, size) = @rng.float32_pair()
   half = direction(angle * tau) * (0.7 + size)
-  fiber = Wisp(Strand { from: at - half, to: at + half, color, radius: 0.08 + 0.07 * size }, edit @rng)
+  fiber =
+    Wisp(Strand { from: at - half, to: at + half, color, radius: 0.08 + 0.07 * size }, edit @rng)
   if @fibers.size >= most_fibers { _ = @fibers.swap_remove(@rng.below(most_fibers)) }
   @fibers.push(fiber)
 }
