@@ -135,6 +135,10 @@ pub fn Mender.step(edit self, edit bench: Bench, seconds: F32, wishes: Wishes) -
   // A darn is finished only whole.
   claim every event in result { event.is_whole() }
 
+  // Nothing else mends the cloth or adds to the wool that's sewn, so a spoiled darn doesn't.
+  claim result.any(event => event is :finished(_, _))
+    or (identical(bench.cloth, old bench.cloth) and bench.sewn == old bench.sewn)
+
   var events = List<Event>()
   if @job.take() is some(job) {
     @job = @work(job, edit bench, seconds, edit events)
@@ -203,6 +207,8 @@ fn Mender.work(
 
   claim every event in events { event.keeps_to(old bench.darn, bench.sewn - old bench.sewn) }
   claim every event in events { event.is_whole() }
+  claim events.any(event => event is :finished(_, _))
+    or (identical(bench.cloth, old bench.cloth) and bench.sewn == old bench.sewn)
 
   if bench.planned.is_empty() {
     @give_up(job)
@@ -214,7 +220,8 @@ fn Mender.work(
 
   var unspent = seconds * job.haste
   loop {
-    invariant job.is_on(bench) and bench.sewn == old bench.sewn
+    invariant job.is_on(bench)
+    invariant identical(bench.cloth, old bench.cloth) and bench.sewn == old bench.sewn
     invariant every event in events { event is :restocked(_) }
 
     if edit job.stitching is some(stitching) {

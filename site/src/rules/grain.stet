@@ -103,9 +103,15 @@ pub fn Pass.crossing(self, step: Int) -> Crossing {
 pub fn Grain.is_near(self, pass: Pass, spot: Spot, cells: Int) -> Bool {
   (warp, weft) = (spot.x * @down - spot.y * @right, spot.x * @right + spot.y * @down)
   (line, step) = if pass.role == :warp { (warp, weft) } else { (weft, warp) }
-  aside = line - pass.line * parts
   beyond = max(max(pass.low() * parts - step, step - pass.high() * parts), 0)
-  aside * aside + beyond * beyond < (cells * parts) * (cells * parts)
+  is_shorter(line - pass.line * parts, beyond, cells)
+}
+
+// Whether a distance of so many parts each way is less than this many cells.
+fn is_shorter(across: Int, along: Int, cells: Int) -> Bool {
+  claim if cells >= 1 and across.abs() <= 17 and along.abs() <= 17 { result }
+
+  across * across + along * along < (cells * parts) * (cells * parts)
 }
 
 // On any grain, a pass's length is the true distance between its ends.
@@ -127,6 +133,15 @@ pub proof fn one_crossing_is_over(grain: Grain, x: i32, y: i32, warp: i32, weft:
     (grain.place_of(crossing).0 - spot.x * parts).abs() <= 17
       and (grain.place_of(crossing).1 - spot.y * parts).abs() <= 17
   }
+}
+
+// On any grain, a pass is near each cell that it runs through. So a tear there cuts it, and a hole
+// there is under it.
+pub proof fn own_cells_are_near(grain: Grain, pass: Pass, step: Line) {
+  require pass.runs_past(step)
+
+  spec spot = grain.spot_of(pass.crossing(step))
+  claim grain.is_near(pass, spot, 1) and grain.is_near(pass, spot, 3)
 }
 
 // A warp and a weft agree on where they meet, so each is anchored on the line that it covers.
