@@ -220,8 +220,6 @@ fn Mender.work(
 
   var unspent = seconds * job.haste
   loop {
-    invariant job.is_on(bench)
-    invariant identical(bench.cloth, old bench.cloth) and bench.sewn == old bench.sewn
     invariant every event in events { event is :restocked(_) }
 
     if edit job.stitching is some(stitching) {

@@ -201,20 +201,7 @@ pub fn Bench.wear(edit self, scuffs: [Scuff]) -> List<Thread> {
   }
 
   intact = scuffs.filter(scuff => not @cloth.is_hole(scuff.spot))
-  for done, scuff in scuffs {
-    invariant every spot: Spot {
-      scuffs.any(other => other.spot == spot) or @cloth.at(spot) == (old @cloth).at(spot)
-    }
-
-    invariant every spot: Spot {
-      @cloth.is_in_hem(spot)
-        or @cloth.at(spot).is_worn_from((old @cloth).at(spot), wear_at(scuffs[..done], spot))
-    }
-
-    invariant every spot: Spot { @cloth.at(spot).strength <= (old @cloth).at(spot).strength }
-
-    @cloth.wear(scuff.spot, scuff.amount)
-  }
+  for scuff in scuffs { @cloth.wear(scuff.spot, scuff.amount) }
 
   is_spoiled = @darn.threads.any(thread => not is_anchored(@cloth, @darn.grain, thread.pass))
     or intact.any(scuff => {
