@@ -34,7 +34,8 @@ A spoiled darn is unpicked at once. Its threads come away, its chalk goes, and t
 The claims are in site/src/rules, except where another file is named.
 
 - **Every thread starts and ends in sound cloth or a finished darn,** from when it's laid until its darn is finished. A cell is *sound* while it has 70% of its strength.
-- **A darn is finished only with just the passes that were planned,** in their order (mending/mender.stet too). Wear unpicks it exactly when a thread loses an anchor or a new hole opens under a tail. Then all of its threads come out, and nothing changes in the cloth or the basket on that account. Which cells count as under a tail is only tested.
+- **A darn is finished only with just the passes that were planned,** in their order. Nothing else mends the cloth or adds to the wool in finished darns (mending/mender.stet too).
+- **Wear unpicks the darn in hand exactly when a thread loses an anchor or a new hole opens under a tail, and a tear does exactly when it's within three cells of a laid thread.** Unpicking takes out every thread, and changes neither the cloth nor the basket. On any grain, a cell that a thread runs through counts as near it. Beyond that, measuring from a thread and telling a tail from the weaving are only tested, as is which cells a stroke tears.
 - **Only the cells that are scuffed wear,** each by just what its scuffs add up to. A hem three cells wide never wears. Which cells are scuffed, by a hand, a moth or a loose piece's falling out, is only tested.
 - **A cell becomes sound only when a darn is finished with both a warp and a weft over it.** On any grain, that means two threads that cross each other, with the cell's middle under both. Finishing a darn mends every such cell, and strengthens no other.
 - **A darn keeps the weave and the grain that it began with.** The grain is the one that was planned, and if the viewer had chosen a weave, it's that one, in the darns that a new cloth opens with too (mending/mender.stet, world.stet and app.stet). That the choice gets from the bar to each frame is only tested.
@@ -54,11 +55,13 @@ A basket is given seven scraps, a pass is on a line of the grid, and a cell has 
 
 - Finding holes, thin places and loose pieces, and grouping damage that's within six cells, against a slow flood fill. A thin place with no hole nearby is left alone.
 - That nothing is left hanging. A piece that no longer joins the hem falls out at once.
-- That a pass with no anchor spoils its darn at its turn and no sooner, that a darn which nothing disturbs is never spoiled, and what the bar, the tally and a touched ball do when one is.
+- That a pass with no anchor spoils its darn at its turn and no sooner, that a darn which nothing disturbs is never spoiled, and what the bar, the tally and a touched ball do when one is. That every thread of a spoiled darn is seen to come away, and that earlier darns look as they did.
+- That a tear cuts any wool that's drawn under it and none that's six cells away, and that a rub cuts none.
 - Choosing a darn's direction and shape, that a plan covers its damage with passes that the bench will take, that its warps are laid before its wefts, and that every hole is mended in the end, even if the work is disturbed.
 - That the moths bring a cloth below 10% of the original within twenty minutes.
 - That strands reach their thread's anchors, that the right one is on top at a crossing, in the largest darn too, that a sound cell has cloth or wool to see, and that the cloth changes only where it's drawn again.
 - That a stroke follows just the pointer that began it, that a pinch wears nothing, that the keys do what a mouse does, and that the ball that's touched is the one that's used.
+- What the page says while the GPU is away, and when leaving asks.
 - The other controls, and the picture. Tests look on a software GPU for the cloth, its holes, the colors of a darn's crossings, bare warps, chalk, the needle, the balls, moths and lint. It hasn't been timed on a real GPU.
 
 ## The code
@@ -70,4 +73,4 @@ It's all in site/src.
 - world.stet joins those to the hand and the moths, and app.stet is the page. touches.stet turns its pointers into strokes, and ring.stet is the keyboard's pointer.
 - scene/ draws it. There are no images: each thread is cut out by a shader.
 
-The page uses Stet's look, icons, dialog, tooltips, shortcuts and gestures, and extra/zoomable's rules and buttons. It leaves the `Zoomable` view, in which a drag pans, since here a drag has to rub. The weave is chosen in a plain `<select>` and not widgets/menus, since its options are only words.
+The page uses Stet's look, icons, dialog, tooltips, shortcuts and gestures, the router's question before leaving, and extra/zoomable's rules and buttons. It leaves the `Zoomable` view, in which a drag pans, since here a drag has to rub. The weave is chosen in a plain `<select>` and not widgets/menus, since its options are only words.

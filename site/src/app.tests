@@ -191,6 +191,30 @@ test "a tear goes through in one stroke, and outlasts the loss of the GPU" {
   expect shows(tab, plain_linen, is_wood)
 }
 
+test "a tear through the darn in hand takes its wool off the cloth, and the bar says so" {
+  set_time_limit(480s)
+  tab = open_world()
+  before = tab.texts(css(".tally"))[0]
+  in_hand = World(stage_of(tab), 0, first_seed).bench.darn
+  warps = in_hand.threads.filter(thread => thread.pass.role == :warp).map(thread => thread.pass)
+  middles = warps.map(warp => {
+    stitches.place_along(in_hand.grain, warp, F32(warp.from + warp.to) / 2)
+  })
+
+  // The hand stays down, so that the mender keeps away.
+  tab.press("t")
+  point_at(tab, middles[middles.size / 2] / stage_of(tab).size())
+  tab.pointer_down()
+  wait(900ms)
+  expect tab.texts(css(".activity")) == ["Unpicking a spoiled darn"]
+  wait(400ms)
+  expect tab.texts(css(".activity")) == ["Waiting for your hand"]
+  wait(1500ms)
+  look(tab)
+  expect not middles.any(place => shows(tab, place / stage_of(tab).size(), is_wool))
+  expect tab.texts(css(".tally"))[0].cut_text("of wool").0 == before.cut_text("of wool").0
+}
+
 test "a new cloth is of another fabric" {
   set_time_limit(480s)
   tab = open_world()
