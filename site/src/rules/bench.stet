@@ -200,13 +200,30 @@ pub fn Bench.wear(edit self, scuffs: [Scuff]) -> List<Thread> {
     identical(self, Bench { ..old self, cloth: @cloth }) and result.is_empty()
   }
 
-  intact = scuffs.filter(scuff => not @cloth.is_hole(scuff.spot))
-  for scuff in scuffs { @cloth.wear(scuff.spot, scuff.amount) }
+  // A stroke scuffs each cell many times, and it's costly to look for the tails over one.
+  intact = Set.of(scuffs.map(scuff => scuff.spot).filter(spot => not @cloth.is_hole(spot)))
+  for done, scuff in scuffs {
+    invariant every spot: Spot {
+      scuffs.any(other => other.spot == spot) or @cloth.at(spot) == (old @cloth).at(spot)
+    }
+
+    invariant every spot: Spot {
+      @cloth.is_in_hem(spot)
+        or @cloth.at(spot).is_worn_from((old @cloth).at(spot), wear_at(scuffs[..done], spot))
+    }
+
+    invariant every spot: Spot { @cloth.at(spot).strength <= (old @cloth).at(spot).strength }
+
+    @cloth.wear(scuff.spot, scuff.amount)
+  }
+
+  // Each new hole is at a cell that was scuffed, so no other has to be looked at.
+  prove every spot: Spot {
+    if @cloth.is_hole(spot) and not (old @cloth).is_hole(spot) { intact.has(spot) }
+  }
 
   is_spoiled = @darn.threads.any(thread => not is_anchored(@cloth, @darn.grain, thread.pass))
-    or intact.any(scuff => {
-      @cloth.is_hole(scuff.spot) and is_under_tail(@darn.grain, @planned, scuff.spot)
-    })
+    or intact.any(spot => @cloth.is_hole(spot) and is_under_tail(@darn.grain, @planned, spot))
 
   if not is_spoiled { return [] }
 
