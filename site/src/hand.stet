@@ -13,7 +13,8 @@ const lingering_seconds: F32 = 0.8
 // `cuts` are the cells that a tear has pressed on, whether or not they have any cloth left.
 pub data Harm { scuffs: List<Scuff> = [], cuts: List<Spot> = [] }
 
-// A press on the bare table doesn't, unless it's close enough to wear the cloth.
+// Whether the hand has been at the cloth. The bare table counts only where that wears the cloth
+// too.
 pub fn Harm.reaches(self, cloth: Cloth) -> Bool {
   @scuffs.any(scuff => cloth.can_wear(scuff.spot)) or @cuts.any(spot => cloth.has(spot))
 }

@@ -178,6 +178,7 @@ fn World.mend(edit self, seconds: F32, weave: Weave?) {
   }
 }
 
+// A new cloth's old wear may have cut off a cell. If the first darn misses it, it falls away now.
 fn World.keep_darn(edit self, darn: Darn, plan: Plan) {
   @patchwork.add(@bench.cloth, darn, plan.patch)
   @drop_islands()
