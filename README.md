@@ -4,6 +4,7 @@ An old cloth lies on a table, beside seven scraps of wool. Wear holes in it, and
 
 - **Rub** (R) by dragging to and fro, or by holding still. The cloth goes thin before it breaks, and darns wear out too.
 - **Tear** (T) rips a line, and the darn follows a winding one. Tear a ring, and the middle falls out. Tear through the darn in hand, and it's unpicked and begun again.
+- **Chalk** (C) a loop, and the needle darns that shape, over a hole, a thin place, an earlier darn or sound cloth. Choose the warp's direction and the two wools first, or leave them to the mender. Tap a mark to rub it out.
 - **Touch a ball** to use its wool for the rest of the warp or the weft. Touch several in turn for stripes of your own. One that's too short for the next pass is replaced, and the mender chooses again.
 - Choose one of seven **weaves**, change the **pace**, send the **moths** away (M), or start a **new cloth** (N) of another fabric.
 - **Zoom** with the wheel, a pinch or the buttons. A finger's stroke shows a fifth of a second late, in case it's the start of a pinch.
@@ -11,7 +12,7 @@ An old cloth lies on a table, beside seven scraps of wool. Wear holes in it, and
 
 It needs a browser that has WebGPU. If the browser takes the GPU away for a while, the page says that it's waiting, and takes no strokes. The work then resumes where it stopped.
 
-Nothing is saved, so a reload starts again. Once you've rubbed or torn this cloth, or touched a ball, the browser asks before you leave. Zooming, the bar and a press on the bare table don't count, and a new cloth starts untouched.
+Nothing is saved, so a reload starts again. Once you've rubbed, torn or marked this cloth, or touched a ball, the browser asks before you leave. Zooming, the bar and a press on the bare table don't count, and a new cloth starts untouched.
 
     stet run      # serves it at http://127.0.0.1:8080
     stet prove    # proves the rules
@@ -28,6 +29,19 @@ The cloth is a grid of cells, each one thread wide. A darn is finished only whol
 Only Tear cuts. It cuts any laid thread within about three cells of the pointer, even over a hole. A thread counts as laid from end to end as soon as the needle sets out on it.
 
 A spoiled darn is unpicked at once. Its threads come away, its chalk goes, and the bar says so for a second at 1×. It mends nothing and adds nothing to the tally, and its wool stays used. A touched ball is treated as when a darn is finished. The damage is then planned afresh. Once finished, a darn is cloth like any other: when it's torn, what's left of its threads stays.
+
+### Marks
+
+Chalk wears nothing and cuts nothing. Lifting closes its line with a straight one, and the *mark* is every cell inside the hem whose middle can't be reached from outside without crossing that loop. So it has every lobe, whichever way and however often the chalk went round. A gap of about a quarter of a cell or less counts as closed.
+
+- A mark needs 16 cells, and there are five at most, counting one in hand. A loop that fails both is "Too small to darn". A pinch, an interrupted touch, the ring's losing the focus or the loss of the GPU drops the line.
+- A mark keeps the weave, the direction and the wools that were chosen when it was closed. The mender's own repairs take only the weave.
+- Each mark gets one darn, whose threads end one step past it. Where that edge meets holes or thin cloth, the darn takes in all of that weak place. The dashes that show this are chalked when the darn is planned.
+- Marks are darned in the order drawn, before the mender's own repairs. The darn in hand is finished first, unless it's the mender's own and a new mark shares a cell with its planned weaving, which spoils it. Like a hole, a mark waits while a hand or a moth is at work within seven cells, and nothing else is begun meanwhile.
+- While Chalk is the tool, the mender begins nothing of its own and no moth lands, though one that's feeding may finish. A new cloth still opens with its first darns.
+- A spoiled darn's mark stays first in turn, and what it left to the mender is chosen afresh. A tap, which never strays over two cells, rubs out the newest mark under it, and spoils that mark's darn if it's in hand.
+- If no ball has a mark's color when a pass needs it, a fresh one replaces a ball of the same shade, pale or deep. That's never the darn's other wool or the touched ball. It's the shortest that this darn hasn't used, if there is one. A ball of either of the mark's colors that's too short is replaced in the same color, even if it was touched.
+- A touched ball takes over the rest of the warp or the weft, and if it runs out, the mark's wool resumes. Where a mark names just one wool, the mender crosses it with one of the other shade.
 
 ### Proved
 
