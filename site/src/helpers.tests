@@ -1,4 +1,4 @@
-import shading { Vec2 }
+import shading { Vec2, vec2 }
 import ./rules/cloth { Cloth, Spot, Strength }
 import ./scene/strand { Strand }
 
@@ -20,4 +20,15 @@ pub fn lies_over(piece: Strand, place: Vec2) -> Bool {
   heading = (piece.to - piece.from).normalize_or_zero()
   0 < (place - piece.from).dot(heading) < (piece.to - piece.from).length()
     and (place - piece.from).cross(heading).abs() < piece.radius
+}
+
+// A line round a rectangle of cells, whose top left is at x and y. Its left side is still open.
+pub fn loop_round(x: Int, y: Int, width: Int, height: Int) -> List<Vec2> {
+  corners = [(x, y), (x + width, y), (x + width, y + height), (x, y + height)]
+  corners.map(((right, down)) => vec2(F32(right), F32(down)) - 0.5)
+}
+
+// The cells of that rectangle, row by row.
+pub fn block(x: Int, y: Int, width: Int, height: Int) -> List<Spot> {
+  List.filled_by(width * height, k => Spot { x: x + k % width, y: y + k / width })
 }
