@@ -1,9 +1,9 @@
 // Planning a repair: which way the darn runs, what shape it has, and where each thread goes. A plan
 // only proposes, and the bench decides whether each of its passes may be laid.
 import random { Rng }
-import ../rules/cloth { Cloth }
+import ../rules/cloth { Cloth, Spot }
 import ../rules/grain { Crossing, Grain, Pass, Role }
-import ./survey { Damage }
+import ./survey { Damage, WeakPlaces }
 
 // The weaving reaches this many threads past the damage.
 const margin = 3
@@ -13,7 +13,7 @@ const margin = 3
 pub data Plan { grain: Grain, patch: Set<Crossing>, rows: List<Pass> = [], passes: List<Pass> = [] }
 
 pub fn Plan.new(cloth: Cloth, damage: Damage, last_grain: Grain, edit rng: Rng) -> Plan {
-  chosen = choose_grain(damage, last_grain, edit rng)
+  chosen = choose_grain(damage.spots, last_grain, edit rng)
   var plan = Plan { grain: chosen, patch: Set() }
   for spot in damage.spots { plan.add_margin(cloth, chosen.crossing_at(spot)) }
   if rng.chance(0.8) { plan.square_off(cloth) }
@@ -24,6 +24,45 @@ pub fn Plan.new(cloth: Cloth, damage: Damage, last_grain: Grain, edit rng: Rng) 
   plan.rows = plan.rows_of(:warp) + plan.rows_of(:weft)
   plan.passes = plan.threads(cloth, tail)
   plan
+}
+
+// A darn in the shape of these cells, which are inside the hem. Its patch is one crossing wider all
+// round, and its threads end there, since longer tails would cross each other and blur the shape.
+pub fn Plan.over(cloth: Cloth, cells: [Spot], on: Grain) -> Plan {
+  claim result.grain == on
+
+  var plan = Plan { grain: on, patch: Set() }
+  woven = plan.spread_over(cloth, cells)
+  plan.rows = (plan.rows_of(:warp) + plan.rows_of(:weft)).filter_map(row => {
+    steps = List
+      .filled_by(row.length() + 1, k => row.from + k)
+      .filter(step => woven.has(row.crossing(step)))
+    Pass { ..row, from: (try steps.first()) - 1, to: (try steps.last()) + 1 }
+  })
+
+  plan.passes = plan.threads(cloth, 0)
+  plan
+}
+
+// Returns the crossings that have to be woven, and adds them to the patch with their neighbors. A
+// neighbor that's too weak to be an anchor is woven too, with the whole of its hole or thin place.
+fn Plan.spread_over(edit self, cloth: Cloth, cells: [Spot]) -> Set<Crossing> {
+  var woven = Set<Crossing>(), weak = WeakPlaces(cloth), spots: List<Spot> = cells
+  for spot in cells { spots += weak.take_at(cloth, spot) }
+  var waiting = spots.map(spot => @grain.crossing_at(spot))
+  steps = survey.disc(1)
+  while waiting.pop() is some(next) {
+    if not woven.add(next) { continue }
+    for (warps, wefts) in steps {
+      near = Crossing { warp: next.warp + warps, weft: next.weft + wefts }
+      if @patch.add(near) and not cloth.is_sound(@grain.spot_of(near)) {
+        waiting.push(near)
+        waiting += weak.take_at(cloth, @grain.spot_of(near)).map(spot => @grain.crossing_at(spot))
+      }
+    }
+  }
+
+  woven
 }
 
 // The smallest rectangle round some crossings.
@@ -45,9 +84,9 @@ fn Bounds.weft_count(self) -> Int { @last.weft - @first.weft + 1 }
 // The best grain needs the least wool, and has warps that bridge the damage the short way. Where
 // that leaves little to choose, as with a round hole, the mender likes a straight darn and a
 // change.
-fn choose_grain(damage: Damage, last_grain: Grain, edit rng: Rng) -> Grain {
+pub fn choose_grain(spots: [Spot], last_grain: Grain, edit rng: Rng) -> Grain {
   costs = Grain.all.map(tried => {
-    bounds = Bounds.of(damage.spots.map(spot => tried.crossing_at(spot)))
+    bounds = Bounds.of(spots.map(spot => tried.crossing_at(spot)))
     (warps, wefts) = (bounds.warp_count() + 2 * margin, bounds.weft_count() + 2 * margin)
     var percent = 100 + rng.below(12)
     if not tried.is_straight() { percent += 9 }
@@ -102,7 +141,7 @@ fn Plan.reach_sound_cloth(edit self, cloth: Cloth) {
 fn Plan.threads(self, cloth: Cloth, tail: Int) -> List<Pass> {
   @rows.filter_map(row => {
     is_outward = row.line % 2 == 0
-    length = if is_outward { tail } else { 1 }
+    length = if is_outward { tail } else { min(tail, 1) }
     low = @run_on(cloth, row, row.from, -1, length)
     high = @run_on(cloth, row, row.to, 1, length)
     if low == high { return none }

@@ -1,5 +1,4 @@
-import ../helpers { wear_block }
-import ../rules/cloth { Spot }
+import ../helpers { block, wear_block }
 import ../rules/darn { Darn, Thread, is_anchored }
 
 fn plan_first_repair(cloth: Cloth, seed: Int) -> Plan {
@@ -51,9 +50,9 @@ data Block { x: Place, y: Place, width: Extent, height: Extent, is_hole: Bool }
 
 test "a plan covers its damage with anchored threads, warps first" (blocks: [Block; 4], seed: u8) {
   var cloth = Cloth(30, 24), rng = random.new(seed)
-  for block in blocks {
-    amount = if block.is_hole { 1000 } else { 400 }
-    wear_block(edit cloth, block.x, block.y, block.width, block.height, amount)
+  for worn in blocks {
+    amount = if worn.is_hole { 1000 } else { 400 }
+    wear_block(edit cloth, worn.x, worn.y, worn.width, worn.height, amount)
   }
 
   for damage in survey.find_damage(cloth) {
@@ -77,4 +76,89 @@ test "a row of one crossing, with no room for a tail, gets no thread" {
   plan = plan_first_repair(cloth, 0)
   expect_good_plan(cloth, survey.find_damage(cloth)[0], plan)
   expect plan.passes.size == plan.rows.size - 1
+}
+
+fn woven_cells(cloth: Cloth, plan: Plan) -> List<Spot> {
+  threads = plan.passes.map(pass => Thread { pass, dye: :sky })
+  woven = Darn { grain: plan.grain, weave: :plain, threads }
+  cloth.spots().filter(spot => woven.covers(spot))
+}
+
+fn is_within_two(spot: Spot, others: [Spot]) -> Bool {
+  others.any(other => other.distance_squared(spot) <= 4)
+}
+
+test "on sound cloth, a straight darn has its mark's shape, but for two ends that meet in a corner" {
+  cloth = Cloth(30, 24)
+  cells = block(5, 5, 20, 4) + block(5, 9, 6, 10)
+  woven = woven_cells(cloth, Plan.over(cloth, cells, each(Grain.upright, :across)))
+  expect woven == block(5, 5, 20, 4) + block(5, 9, 7, 1) + block(5, 10, 6, 9)
+}
+
+test "a hole that's inside a mark doesn't widen its darn, however near the edge" {
+  var cloth = Cloth(30, 24)
+  cells = block(6, 6, 16, 12)
+  wear_block(edit cloth, 6, 6, 16, 12, each(400, 1000))
+  plan = Plan.over(cloth, cells, :upright)
+  expect woven_cells(cloth, plan) == cells
+}
+
+test "a darn grows over all of a ragged hole at its mark's edge, and not to the next one" {
+  var cloth = Cloth(40, 30)
+  hole = block(8, 12, 6, 4) + block(7, 11, 1, 1) + block(5, 11, 1, 1)
+  for spot in hole + block(5, 19, 2, 2) { cloth.wear(spot, 1000) }
+  cells = block(12, 6, 18, 18)
+  woven = woven_cells(cloth, Plan.over(cloth, cells, each(Grain.all)))
+  expect hole.all(spot => woven.has(spot))
+  expect woven.all(spot => is_within_two(spot, cells + hole))
+}
+
+type Little = Int where 1 <= it <= 9
+data Blot { x: Place, y: Place, width: Little, height: Little }
+
+fn Blot.cells(self, cloth: Cloth) -> List<Spot> {
+  block(@x, @y, @width, @height).filter(spot => cloth.can_wear(spot))
+}
+
+// The weak cells that chain to a mark, in steps that a thread's end can't be sure to fit between.
+fn damage_met(cloth: Cloth, cells: [Spot]) -> List<Spot> {
+  var met = List<Spot>()
+  weak = cloth.spots().filter(spot => cloth.at(spot).strength < 700)
+  loop {
+    so_far = met + cells
+    more = weak.filter(spot => so_far.any(other => other.distance_squared(spot) <= 8))
+    if more.size == met.size { return met }
+    met = more
+  }
+}
+
+test "a darn covers any mark, and goes over two cells past it only to get beyond damage" (
+  marked: [Blot; 4],
+  worn: [(Blot, Bool); 4],
+  wear_count: u8,
+) {
+  set_time_limit(120s)
+  var cloth = Cloth(36, 34)
+  for (blot, is_hole) in worn[..wear_count % 5] {
+    for spot in blot.cells(cloth) {
+      cloth.wear(spot, if is_hole { 1000 } else { 400 })
+    }
+  }
+
+  cells = marked.flat_map(blot => blot.cells(cloth))
+  allowed = cells + damage_met(cloth, cells)
+  for on in Grain.all {
+    plan = Plan.over(cloth, cells, on)
+    expect_good_plan(cloth, Damage { spots: cells, hole_count: 0 }, plan)
+    woven = Set.of(woven_cells(cloth, plan))
+    expect woven.all(spot => is_within_two(spot, allowed))
+
+    // No thread is left lying over a hole.
+    for pass in plan.passes {
+      for step in pass.low()..=pass.high() {
+        spot = on.spot_of(pass.crossing(step))
+        expect cloth.is_sound(spot) or woven.has(spot)
+      }
+    }
+  }
 }

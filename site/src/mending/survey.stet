@@ -4,6 +4,9 @@ import ../rules/cloth { Cloth, Spot }
 // Weak cells that are no farther apart than this share a repair.
 const grouping_reach = 6
 
+// A hole's edge is ragged, so a gap of one cell doesn't make it two holes.
+const ragged_reach = 2
+
 // The holes and thin places that one darn should cover.
 pub data Damage { spots: List<Spot>, hole_count: Int }
 
@@ -26,8 +29,7 @@ pub fn find_damage(cloth: Cloth) -> List<Damage> {
 }
 
 fn count_holes(cloth: Cloth, spots: [Spot]) -> Int {
-  // A hole's edge is ragged, so a gap of one cell doesn't make it two holes.
-  var count = 0, holes = Search(cloth, 2)
+  var count = 0, holes = Search(cloth, ragged_reach)
   for spot in spots {
     if cloth.is_hole(spot) and not holes.has_seen(spot) {
       _ = holes.spread(spot, near => cloth.is_hole(near))
@@ -43,6 +45,19 @@ pub fn find_islands(cloth: Cloth) -> List<Spot> {
   var attached = Search(cloth, 1)
   _ = attached.spread(Spot { x: 0, y: 0 }, near => not cloth.is_hole(near))
   cloth.spots().filter(spot => not cloth.is_hole(spot) and not attached.has_seen(spot))
+}
+
+// Hands out each of a cloth's holes and thin places once, whole.
+pub type WeakPlaces { search: Search }
+
+pub fn WeakPlaces.new(cloth: Cloth) -> WeakPlaces {
+  WeakPlaces { search: Search(cloth, ragged_reach) }
+}
+
+// The cells of the one that this spot is in, unless the spot is sound or they've been handed out.
+pub fn WeakPlaces.take_at(edit self, cloth: Cloth, spot: Spot) -> List<Spot> {
+  if cloth.is_sound(spot) or @search.has_seen(spot) { return [] }
+  @search.spread(spot, near => not cloth.is_sound(near))
 }
 
 // A flood fill that can jump as far as its `reach`, and never visits a cell twice.
