@@ -9,11 +9,15 @@ pub fn activity(world: World) -> Text {
     return if world.hand.is_busy() { "Waiting for your hand" } else { "Looking for holes" }
   }
 
-  holes = job.hole_count.with_noun("hole", "holes")
-  now = job.stitching else return "Chalking round {holes}"
+  place = match job.purpose {
+    :holes(count) => count.with_noun("hole", "holes")
+    :mark(_) => "your mark"
+  }
+
+  now = job.stitching else return "Chalking round {place}"
   wool = world.bench.basket.scraps[now.slot].dye.name
   match now.pass.role {
-    :warp => "Laying {wool} across {holes}"
+    :warp => "Laying {wool} across {place}"
     :weft => "Weaving {wool} in {world.bench.darn.weave.title}"
   }
 }

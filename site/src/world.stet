@@ -126,9 +126,10 @@ fn World.ball_at(self, at: Vec2) -> Int? {
 }
 
 pub fn World.step(edit self, seconds: F32, settings: Settings = Settings {}) {
-  // The viewer's weave is taken up by the next darn, and never by the one in hand.
+  // The viewer's weave is taken up by the next darn, and never by the one in hand. A mark has its own.
   claim if old @mender.job is not none { @bench.darn.weave == old @bench.darn.weave }
-  claim if old @mender.job is none and @mender.job is not none and settings.weave is some(wanted) {
+  spec asked = (old @mender).next_weave(settings.weave)
+  claim if old @mender.job is none and @mender.job is not none and asked is some(wanted) {
     @bench.darn.weave == wanted
   }
 

@@ -4,10 +4,11 @@ import shading
 import ../rules/basket { Slot }
 import ../rules/bench { Bench }
 import ../rules/cloth { Spot }
-import ../rules/darn { Darn, Thread }
+import ../rules/darn { Darn, Thread, is_woven }
 import ../rules/grain { Pass }
 import ../rules/weave { Weave }
 import ./colorway { Colorway }
+import ./mark { Choices, Mark, Refusal, fewest_cells, most_marks }
 import ./plan { Plan }
 import ./survey { Damage }
 
@@ -21,12 +22,14 @@ const longest_darn_seconds: F32 = 26
 // The mender keeps this many cells away from a hand or a moth that's still at work.
 const elbow_room = 7
 
-// What the viewer would like. With no `weave`, the mender picks one for each darn. Damage near
-// `attention` is mended first, and damage near one of the `busy` spots is left for now.
+// What the viewer would like. With no `weave`, the mender picks one for each darn of its own, and
+// while `is_chalking` it begins none of those. Damage near `attention` is mended first, and damage
+// or a mark near one of the `busy` spots is left for now.
 pub data Wishes {
   weave: Weave? = none,
   attention: Spot = Spot { x: 0, y: 0 },
   busy: List<Spot> = [],
+  is_chalking: Bool = false,
 }
 
 pub type Event = restocked(Slot) | finished(darn: Darn, plan: Plan) | unpicked(List<Thread>)
@@ -54,16 +57,21 @@ pub fn Stitching.step(self) -> F32 {
   shading.mix(F32(@pass.from), F32(@pass.to), shading.smoothstep(turning_share, 1, @progress))
 }
 
+// What a darn is for: so many holes that the mender has found, or the first of the viewer's marks.
+pub type Purpose = holes(Int) | mark(Choices)
+
 // `next` is the position in the plan of the pass that comes after this one.
 pub data Job {
   plan: Plan,
   colorway: Colorway,
-  hole_count: Int,
+  purpose: Purpose,
   haste: F32,
   age: F32 = 0,
   next: Size = 0,
   stitching: Stitching? = none,
 }
+
+pub fn Job.is_marked(self) -> Bool { @purpose is :mark(_) }
 
 // Whether the bench has this job's plan, and a thread for each of the passes before its next.
 spec fn Job.is_on(self, bench: Bench) -> Bool {
@@ -75,11 +83,13 @@ spec fn Job.is_on(self, bench: Bench) -> Bool {
 
 // `picked` is a scrap that the viewer has chosen, for the rest of the warp or the weft. `backlog`
 // has a spot of each repair that's waiting, in the order that they were found. `unpicking` is the
-// seconds that are left of clearing away a spoiled darn.
+// seconds that are left of clearing away a spoiled darn. `marks` are in the order that they were
+// drawn, and each stays until its darn is finished.
 pub type Mender {
   pub readonly job: Job? = none,
   pub readonly picked: Slot? = none,
   pub readonly backlog: List<Spot> = [],
+  pub readonly marks: List<Mark> = [],
   rng: Rng,
   rest: F32 = 0,
   unpicking: F32 = 0,
@@ -92,11 +102,41 @@ pub spec fn Mender.is_at(self, bench: Bench) -> Bool {
   job.plan.grain == bench.darn.grain and (bench.is_bare() or job.is_on(bench))
 }
 
+// The weave that the next darn has to have, if this one is chosen now.
+pub spec fn Mender.next_weave(self, chosen: Weave?) -> Weave? {
+  if @marks.is_empty() { chosen } else { @marks[0].choices.weave }
+}
+
 pub fn Mender.new(seed: Int) -> Mender { Mender { rng: random.new(seed) } }
 
 pub fn Mender.pick(edit self, slot: Slot) { @picked = slot }
 
 pub fn Mender.is_unpicking(self) -> Bool { @unpicking > 0 }
+
+pub fn Mender.has_mark_in_hand(self) -> Bool { @job is some(job) and job.is_marked() }
+
+// Puts a mark last in turn. If that spoils the darn in hand, its threads are returned.
+pub fn Mender.add_mark(edit self, edit bench: Bench, take mark: Mark) -> List<Thread> {
+  if mark.cells.size < fewest_cells { fail Refusal.too_small }
+  if @marks.size >= most_marks { fail Refusal.too_many }
+  is_in_the_way = not @has_mark_in_hand()
+    and mark.cells.any(spot => is_woven(bench.darn.grain, bench.planned, spot))
+  @marks.push(mark)
+  if is_in_the_way { @spoil(edit bench) } else { [] }
+}
+
+// Rubs out the newest mark that has this cell. If it's in hand, its darn's threads are returned.
+pub fn Mender.rub_out(edit self, edit bench: Bench, spot: Spot) -> List<Thread> {
+  newest = @marks.find_last_where(mark => mark.cells.has(spot)) else return []
+  loose = if newest == 0 and @has_mark_in_hand() { @spoil(edit bench) } else { [] }
+  _ = @marks.remove(newest)
+  loose
+}
+
+fn Mender.spoil(edit self, edit bench: Bench) -> List<Thread> {
+  if @job.take() is some(job) { @give_up(job) }
+  bench.unpick()
+}
 
 fn seconds_for(pass: Pass) -> F32 {
   cells_a_second: F32 = if pass.role == :warp { 120 } else { 48 }
@@ -115,8 +155,10 @@ pub fn Mender.step(edit self, edit bench: Bench, seconds: F32, wishes: Wishes) -
   // A scrap is thrown away only when it has just been found too short for a pass.
   claim before Bench.restock(_, slot, _) { last Bench.lay(_, _, slot) returned :too_little_wool }
 
-  // A darn begins in the weave that the viewer asked for.
-  claim if old @job is none and @job is not none and wishes.weave is some(wanted) {
+  // A darn begins in the weave that the viewer asked for, which for a mark is the one that it kept.
+  claim if old @job is none
+      and @job is not none
+      and (old self).next_weave(wishes.weave) is some(wanted) {
     bench.darn.weave == wanted
   }
 
@@ -174,17 +216,37 @@ fn Mender.next_damage(edit self, bench: Bench, wishes: Wishes) -> Damage? {
 fn Mender.find_job(edit self, edit bench: Bench, wishes: Wishes) -> Job? {
   proved require bench.darn.threads.is_empty()
 
+  if @marks.first() is some(mark) {
+    if wishes.busy.any(spot => mark.is_within(elbow_room, spot)) { return none }
+    (cells, choices) = (mark.cells.keys(), mark.choices)
+    on = choices.grain else plan.choose_grain(cells, bench.darn.grain, edit @rng)
+    return @begin(edit bench, Plan.over(bench.cloth, cells, on), choices.weave, :mark(choices))
+  }
+
+  if wishes.is_chalking { return none }
   damage = try @next_damage(bench, wishes)
   planned = Plan(bench.cloth, damage, bench.darn.grain, edit @rng)
+  @begin(edit bench, planned, wishes.weave, :holes(damage.hole_count))
+}
+
+fn Mender.begin(
+  edit self,
+  edit bench: Bench,
+  take planned: Plan,
+  wanted: Weave?,
+  purpose: Purpose,
+) -> Job? {
+  proved require bench.darn.threads.is_empty()
+
   any_other = try @rng.choice(Weave.all.filter(other => other != bench.darn.weave))
-  bench.begin(planned.grain, wishes.weave else any_other, planned.passes)
+  bench.begin(planned.grain, wanted else any_other, planned.passes)
 
   for_size = max(planned.passes.sum(seconds_for) / longest_darn_seconds, 1)
   for_backlog = 1 + 0.2 * F32(min(@backlog.size, 8))
   Job {
     plan: planned,
     colorway: Colorway(bench.basket.scraps, edit @rng),
-    hole_count: damage.hole_count,
+    purpose,
     haste: for_size * for_backlog,
   }
 }
@@ -230,6 +292,7 @@ fn Mender.work(
     if unspent < 0 { return job }
     if job.next == job.plan.passes.size {
       @end_pick(job)
+      if job.is_marked() { _ = @marks.remove(0) }
       events.push(:finished(bench.finish(), job.plan))
       return none
     }

@@ -1,4 +1,4 @@
-import ../helpers { wear_block }
+import ../helpers { block, wear_block }
 import ../rules/bench { Scuff }
 import ../rules/cloth { Cloth, Strength }
 
@@ -260,4 +260,92 @@ test "every hole is mended in the end, however the work is disturbed" (tears: [T
   _ = mender.run(edit bench, 90)
   expect bench.unpicked == unpicked
   expect survey.find_damage(bench.cloth) == [] and mender.job is none
+}
+
+fn Mender.chalk(edit self, edit bench: Bench, cells: [Spot], choices: Choices = Choices {}) {
+  _ = @add_mark(edit bench, Mark { cells: Set.of(cells), choices }) catch _ {
+    panic("the mark was refused")
+  }
+}
+
+fn Mender.run_until_laid(edit self, edit bench: Bench, count: Int) {
+  while @job is none or bench.darn.threads.size < count { _ = @step(edit bench, 0.05, Wishes {}) }
+}
+
+test "marks go before the mender's own repairs, in order, each in its own weave and grain" {
+  var bench = two_holes(), mender = Mender(1)
+  mender.chalk(edit bench, block(20, 20, 5, 5), Choices { weave: :twill, grain: :rising_37 })
+  mender.chalk(edit bench, block(20, 4, 5, 5), Choices { weave: :basket, grain: :across })
+  darns = mender.run(edit bench, 60, Wishes { weave: :chevron })
+  expect darns.map(finished => finished.weave) == [:twill, :basket, :chevron, :chevron]
+  expect darns[..2].map(finished => finished.grain) == [:rising_37, :across]
+  expect darns[0].covers(Spot { x: 22, y: 22 }) and darns[1].covers(Spot { x: 22, y: 6 })
+  expect mender.marks == []
+}
+
+test "a mark of any weave takes no notice of one that's chosen later" {
+  var weaves = Set<Weave>()
+  for seed in 0..8 {
+    var bench = two_holes(), mender = Mender(seed)
+    mender.chalk(edit bench, block(20, 20, 5, 5))
+    weaves.add(mender.run(edit bench, 20, Wishes { weave: :chevron })[0].weave)
+  }
+
+  expect weaves.size > 2
+}
+
+test "while the viewer is chalking, only marks are begun" {
+  var bench = two_holes(), mender = Mender(1)
+  expect mender.run(edit bench, 10, Wishes { is_chalking: true }) == []
+  mender.chalk(edit bench, block(20, 20, 5, 5))
+  expect mender.run(edit bench, 30, Wishes { is_chalking: true }).size == 1
+  expect survey.find_damage(bench.cloth).size == 2
+}
+
+test "a mark is left while a hand is within seven cells, and nothing goes ahead of it" {
+  var bench = two_holes(), mender = Mender(1)
+  mender.chalk(edit bench, block(20, 20, 5, 5))
+  expect mender.run(edit bench, 30, Wishes { busy: [Spot { x: 31, y: 24 }] }) == []
+  expect mender.run(edit bench, 30, Wishes { busy: [Spot { x: 32, y: 24 }] }).size == 3
+}
+
+test "a mark spoils the mender's own darn if it shares one woven cell, and not if only a tail" {
+  var bench = two_holes(), mender = Mender(each(0..4))
+  mender.run_until_laid(edit bench, 2)
+  plan = copy mender.job?.plan else panic("it was waited for")
+  threads = plan.passes.map(pass => Thread { pass, dye: :sky })
+  (whole, laid) = (Darn { grain: plan.grain, weave: :plain, threads }, bench.darn.wool())
+  for spot in block(3, 3, 20, 20) {
+    var marked_bench = copy bench, marker = copy mender
+    marker.chalk(edit marked_bench, block(40, 20, 4, 4) + [spot])
+    expect marker.is_unpicking() == whole.covers(spot)
+    expect marked_bench.unpicked == if whole.covers(spot) { laid } else { 0 }
+  }
+}
+
+test "a mark over a marked darn that's in hand waits its turn" {
+  var bench = bench_with(Cloth(30, 30)), mender = Mender(1)
+  mender.chalk(edit bench, block(5, 5, 10, 10))
+  mender.run_until_laid(edit bench, 3)
+  mender.chalk(edit bench, block(8, 8, 10, 10))
+  expect mender.run(edit bench, 40).size == 2 and bench.unpicked == 0
+}
+
+test "rubbing out the first mark leaves the mender's own darn alone" {
+  var bench = two_holes(), mender = Mender(1)
+  mender.run_until_laid(edit bench, 3)
+  mender.chalk(edit bench, block(20, 22, 5, 5))
+  expect mender.rub_out(edit bench, Spot { x: 22, y: 24 }) == [] and mender.marks == []
+  expect mender.run(edit bench, 40).size == 2 and bench.unpicked == 0
+}
+
+test "a spoiled mark stays first, and its new darn reaches past the damage" {
+  var bench = bench_with(Cloth(50, 30)), mender = Mender(1)
+  mender.chalk(edit bench, block(10, 10, 10, 10), Choices { weave: :twill, grain: :upright })
+  mender.chalk(edit bench, block(35, 10, 5, 5))
+  mender.run_until_laid(edit bench, each(0, 6, 20))
+  tear(edit bench, 14, 8, 3)
+  [first, second] = mender.run(edit bench, 40) else panic("there are two marks")
+  expect (first.weave, first.grain) == (:twill, :upright) and first.covers(Spot { x: 14, y: 5 })
+  expect second.covers(Spot { x: 37, y: 12 })
 }

@@ -27,13 +27,17 @@ fn reaches(pass: Pass, role: Role, line: Int, step: Int) -> Bool {
   pass.role == role and pass.line == line and pass.low() <= step <= pass.high()
 }
 
+// Whether a darn of these passes would have both a warp and a weft over a cell.
+pub fn is_woven(grain: Grain, passes: [Pass], spot: Spot) -> Bool {
+  Crossing { warp, weft } = grain.crossing_at(spot)
+  passes.any(pass => reaches(pass, :warp, warp, weft))
+    and passes.any(pass => reaches(pass, :weft, weft, warp))
+}
+
 // Whether any of a cell would be under a tail of a darn of these passes. A tail is the part of a
 // thread between the weaving and an anchor.
 pub fn is_under_tail(grain: Grain, passes: [Pass], spot: Spot) -> Bool {
-  Crossing { warp, weft } = grain.crossing_at(spot)
-  is_woven = passes.any(pass => reaches(pass, :warp, warp, weft))
-    and passes.any(pass => reaches(pass, :weft, weft, warp))
-  not is_woven and passes.any(pass => {
+  not is_woven(grain, passes, spot) and passes.any(pass => {
     grain.is_near(pass, spot, 1)
       and spot != grain.spot_of(pass.crossing(pass.from))
       and spot != grain.spot_of(pass.crossing(pass.to))
