@@ -3,8 +3,9 @@
 import random { Rng }
 import ../rules/basket { Dye, Scrap, Slot }
 import ../rules/cloth { Cloth }
-import ../rules/darn { is_anchored }
+import ../rules/darn { Thread, is_anchored }
 import ../rules/grain { Grain, Pass }
+import ./mark { Choices }
 
 // A fresh scrap is long enough for any pass, even from corner to corner.
 const shortest_scrap = 3 * cloth.max_side
@@ -16,6 +17,8 @@ pub proof fn fresh_scraps_suffice(cloth: Cloth, grain: Grain, pass: Pass) {
   claim pass.length() <= shortest_scrap
 }
 
+fn all_slots() -> List<Slot> { List.filled_by(basket.slot_count, slot => Slot(slot)) }
+
 fn holds_pale(slot: Slot) -> Bool { slot % 2 == 0 }
 
 // A scrap for this slot, in a color that the basket doesn't have.
@@ -25,7 +28,21 @@ pub fn fresh_scrap(slot: Slot, scraps: [Scrap], edit rng: Rng) -> Scrap {
   dyes =
     Dye.all.filter(dye => dye.is_pale == holds_pale(slot) and scraps.all(scrap => scrap.dye != dye))
   dye = rng.choice(dyes) else panic("there are more dyes than slots")
+  scrap_of(dye, edit rng)
+}
+
+pub fn scrap_of(dye: Dye, edit rng: Rng) -> Scrap {
+  claim result.dye == dye and result.length >= shortest_scrap
+
   Scrap { dye, length: rng.between(shortest_scrap, longest_scrap) }
+}
+
+// The slot to clear for one of a mark's wools. It's of the same shade, and doesn't hold the mark's
+// other wool. It's the shortest, but for any that these threads have come from.
+pub fn spare_slot(dye: Dye, scraps: [Scrap], choices: Choices, threads: [Thread]) -> Slot {
+  spare = all_slots().filter(slot => holds_pale(slot) == dye.is_pale and not choices.has_wool(scraps[slot].dye))
+  spare.min_by(slot => (threads.any(thread => thread.dye == scraps[slot].dye), scraps[slot].length))
+    else panic("each shade has three slots, and no two have one color")
 }
 
 pub fn first_scraps(edit rng: Rng) -> List<Scrap> {
@@ -41,11 +58,16 @@ pub data Colorway { warp: (Slot, Slot), weft: (Slot, Slot), stripe: Int }
 // runs short, and seldom has the colors of the last.
 fn fullest_first(scraps: [Scrap], is_pale: Bool, edit rng: Rng) -> List<Slot> {
   appeal = scraps.map(scrap => scrap.length + rng.below(1300))
-  slots: List<Slot> = List.filled_by(basket.slot_count, slot => Slot(slot))
-  slots.filter(slot => holds_pale(slot) == is_pale).sorted_by(slot => -appeal[slot])
+  all_slots().filter(slot => holds_pale(slot) == is_pale).sorted_by(slot => -appeal[slot])
 }
 
-pub fn Colorway.new(scraps: [Scrap], edit rng: Rng) -> Colorway {
+// It's used for whichever wools these choices leave open.
+pub fn Colorway.new(scraps: [Scrap], choices: Choices, edit rng: Rng) -> Colorway {
+  if (choices.warp else choices.weft) is some(chosen) {
+    slot = fullest_first(scraps, not chosen.is_pale, edit rng)[0]
+    return Colorway { warp: (slot, slot), weft: (slot, slot), stripe: 1 }
+  }
+
   is_warp_pale = rng.chance(0.5)
   a = fullest_first(scraps, is_warp_pale, edit rng)
   b = fullest_first(scraps, not is_warp_pale, edit rng)

@@ -1,6 +1,7 @@
 // A place that the viewer has chalked, and how they'd like it darned.
+import ../rules/basket { Dye }
 import ../rules/cloth { Spot }
-import ../rules/grain { Grain }
+import ../rules/grain { Grain, Role }
 import ../rules/weave { Weave }
 import ./survey
 
@@ -8,7 +9,11 @@ pub const fewest_cells = 16
 pub const most_marks = 5
 
 // Whatever is none is left to the mender.
-pub data Choices { weave: Weave? = none, grain: Grain? = none }
+pub data Choices { weave: Weave? = none, grain: Grain? = none, warp: Dye? = none, weft: Dye? = none }
+
+pub fn Choices.wool_for(self, role: Role) -> Dye? { if role == :warp { @warp } else { @weft } }
+
+pub fn Choices.has_wool(self, dye: Dye) -> Bool { @warp == dye or @weft == dye }
 
 pub data Mark { cells: Set<Spot>, choices: Choices }
 

@@ -60,6 +60,10 @@ pub fn Stitching.step(self) -> F32 {
 // What a darn is for: so many holes that the mender has found, or the first of the viewer's marks.
 pub type Purpose = holes(Int) | mark(Choices)
 
+fn Purpose.choices(self) -> Choices {
+  if self is :mark(kept) { kept } else { Choices {} }
+}
+
 // `next` is the position in the plan of the pass that comes after this one.
 pub data Job {
   plan: Plan,
@@ -152,8 +156,14 @@ pub fn Mender.step(edit self, edit bench: Bench, seconds: F32, wishes: Wishes) -
     bench.cloth.at(spot).strength >= (old bench.cloth).at(spot).strength
   }
 
-  // A scrap is thrown away only when it has just been found too short for a pass.
-  claim before Bench.restock(_, slot, _) { last Bench.lay(_, _, slot) returned :too_little_wool }
+  // A scrap is thrown away only when it has just been found too short for a pass, or to make room
+  // for a wool of the mark in hand that no ball has.
+  claim before Bench.restock(now, slot, fresh) {
+    last Bench.lay(_, _, slot) returned :too_little_wool
+      or (old @job is some(job)
+        and job.purpose.choices().has_wool(fresh.dye)
+        and every scrap in now.basket.scraps { scrap.dye != fresh.dye })
+  }
 
   // A darn begins in the weave that the viewer asked for, which for a mark is the one that it kept.
   claim if old @job is none
@@ -245,7 +255,7 @@ fn Mender.begin(
   for_backlog = 1 + 0.2 * F32(min(@backlog.size, 8))
   Job {
     plan: planned,
-    colorway: Colorway(bench.basket.scraps, edit @rng),
+    colorway: Colorway(bench.basket.scraps, purpose.choices(), edit @rng),
     purpose,
     haste: for_size * for_backlog,
   }
@@ -338,7 +348,7 @@ fn Mender.next_pass(
   pass = job.plan.passes[job.next]
   if job.stitching?.pass.role != pass.role { @end_pick(job) }
   loop {
-    slot = @picked else job.colorway.slot_for(pass)
+    slot = @picked else @find_wool(job, pass, edit bench, edit events)
     match bench.lay(pass, slot) {
       :laid => {
         job.next += 1
@@ -346,10 +356,36 @@ fn Mender.next_pass(
       }
       :no_anchor | :no_length | :overlapping => return none
       :too_little_wool => {
+        dye = bench.basket.scraps[slot].dye
+        fresh = if job.purpose.choices().has_wool(dye) {
+          colorway.scrap_of(dye, edit @rng)
+        } else {
+          colorway.fresh_scrap(slot, bench.basket.scraps, edit @rng)
+        }
+
         events.push(:restocked(slot))
-        bench.restock(slot, colorway.fresh_scrap(slot, bench.basket.scraps, edit @rng))
+        bench.restock(slot, fresh)
         @picked = none
       }
     }
   }
+}
+
+// The slot for a pass, when no ball has been picked. If the basket lacks a mark's wool, it's
+// fetched.
+fn Mender.find_wool(
+  edit self,
+  job: Job,
+  pass: Pass,
+  edit bench: Bench,
+  edit events: List<Event>,
+) -> Slot {
+  choices = job.purpose.choices()
+  dye = choices.wool_for(pass.role) else return job.colorway.slot_for(pass)
+  if bench.basket.scraps.find_where(scrap => scrap.dye == dye) is some(slot) { return slot }
+
+  spare = colorway.spare_slot(dye, bench.basket.scraps, choices, bench.darn.threads)
+  events.push(:restocked(spare))
+  bench.restock(spare, colorway.scrap_of(dye, edit @rng))
+  spare
 }

@@ -1,6 +1,8 @@
 import ../helpers { block, wear_block }
+import ../rules/basket { Dye }
 import ../rules/bench { Scuff }
 import ../rules/cloth { Cloth, Strength }
+import ../rules/grain { Role }
 
 fn bench_with(take cloth: Cloth) -> Bench {
   var rng = random.new(1)
@@ -348,4 +350,95 @@ test "a spoiled mark stays first, and its new darn reaches past the damage" {
   [first, second] = mender.run(edit bench, 40) else panic("there are two marks")
   expect (first.weave, first.grain) == (:twill, :upright) and first.covers(Spot { x: 14, y: 5 })
   expect second.covers(Spot { x: 37, y: 12 })
+}
+
+fn dyes_of(darn: Darn, role: Role) -> List<Dye> {
+  darn.threads.filter(thread => thread.pass.role == role).map(thread => thread.dye)
+}
+
+// The colors in the order that they're used, with each run of one color given once.
+fn runs_of(dyes: [Dye]) -> List<Dye> {
+  var runs = List<Dye>()
+  for dye in dyes {
+    if runs.last() != dye { runs.push(dye) }
+  }
+
+  runs
+}
+
+test "a mark has any two wools, and the mender's next darn still crosses pale with deep" {
+  set_time_limit(120s)
+  (warp, weft) = (each(Dye.all), each(Dye.all))
+  var bench = two_holes(), mender = Mender(Int(warp) * 15 + Int(weft))
+  mender.chalk(edit bench, block(20, 20, 5, 5), Choices { warp, weft })
+  [marked, own, _] = mender.run(edit bench, 30) else panic("there's a mark and two holes")
+  expect runs_of(dyes_of(marked, :warp)) == [warp] and runs_of(dyes_of(marked, :weft)) == [weft]
+  expect dyes_of(own, :warp).any(a => dyes_of(own, :weft).any(b => a.is_pale != b.is_pale))
+  for slot, scrap in bench.basket.scraps { expect scrap.dye.is_pale == (slot % 2 == 0) }
+}
+
+test "one chosen wool is crossed with the other shade" {
+  (dye, role) = (each(Dye.all), each(Role.all))
+  var bench = bench_with(Cloth(30, 30)), mender = Mender(Int(dye))
+  choices = if role == :warp { Choices { warp: dye } } else { Choices { weft: dye } }
+  mender.chalk(edit bench, block(5, 5, 14, 14), choices)
+  marked = mender.run(edit bench, 30)[0]
+  expect runs_of(dyes_of(marked, role)) == [dye]
+  expect dyes_of(marked, role.other()).all(other => other.is_pale != dye.is_pale)
+}
+
+test "a fresh wool replaces neither the darn's other wool nor the ball that took over its warp" {
+  (kept, touched): (Slot, Slot) = each((1, 3), (1, 5), (3, 1), (3, 5), (5, 1), (5, 3))
+  var bench = bench_with(Cloth(30, 30)), mender = Mender(1)
+  before = bench.basket.scraps.map(scrap => scrap.dye)
+  weft = Dye.all.first_where(dye => not dye.is_pale and not before.has(dye))
+  mender.chalk(edit bench, block(5, 5, 20, 20), Choices {
+    grain: :upright,
+    warp: before[kept],
+    weft,
+  })
+
+  mender.run_until_laid(edit bench, 10)
+  mender.pick(touched)
+  mender.run_until_laid(edit bench, 21)
+  after = bench.basket.scraps.map(scrap => scrap.dye)
+  expect (after[kept], after[touched]) == (before[kept], before[touched])
+  expect after[9 - kept - touched] == weft and bench.basket.offcuts > 0
+}
+
+// A ball that's touched after so many steps.
+data Reach { wait: Small, slot: Slot }
+
+test "every thread is of the mark's wool or the touched ball's, whichever balls are touched" (
+  choices: Choices,
+  reaches: [Reach; 12],
+  seed: u8,
+) {
+  set_time_limit(120s)
+  var bench = bench_with(Cloth(90, 46)), mender = Mender(seed)
+  mender.chalk(edit bench, block(3, 3, 84, 40), choices)
+  for reach in reaches {
+    for _ in 0..reach.wait * 20 { mender.expect_right_wool(edit bench, choices) }
+    mender.pick(reach.slot)
+  }
+
+  while mender.marks != [] { mender.expect_right_wool(edit bench, choices) }
+}
+
+// Takes a step that's too short for more than one pass to begin.
+fn Mender.expect_right_wool(edit self, edit bench: Bench, choices: Choices) {
+  (before, laid) = (bench.basket.scraps, bench.darn.threads.size)
+  _ = @step(edit bench, 0.03, Wishes {})
+  after = bench.basket.scraps
+  expect Set.of(after.map(scrap => scrap.dye)).size == 7
+  for slot, scrap in before {
+    if [choices.warp, choices.weft].has(scrap.dye) or @picked == slot {
+      expect after[slot].dye == scrap.dye
+    }
+  }
+
+  if bench.darn.threads.size <= laid { return }
+  Thread { pass, dye } = bench.darn.threads[laid]
+  chosen = if pass.role == :warp { choices.warp } else { choices.weft }
+  expect dye == if @picked is some(slot) { before[slot].dye } else { chosen else dye }
 }
