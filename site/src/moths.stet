@@ -68,6 +68,13 @@ pub fn Moths.shoo(edit self) {
   for edit moth in @all { moth.take_off() }
 }
 
+// Only those that haven't landed yet are sent away.
+pub fn Moths.turn_back(edit self) {
+  for edit moth in @all {
+    if moth.errand == :arriving { moth.take_off() }
+  }
+}
+
 // Returns what they've eaten.
 pub fn Moths.step(edit self, seconds: F32, threats: [Vec2]) -> List<Scuff> {
   var eaten = List<Scuff>()

@@ -1,14 +1,13 @@
 // The words that say what's going on.
+import ./hand { Tool }
+import ./mending/mark { Refusal }
 import ./world { World }
 
 const millimeters_per_cell = 4
 
-pub fn activity(world: World) -> Text {
+pub fn activity(world: World, tool: Tool = :rub) -> Text {
   if world.mender.is_unpicking() { return "Unpicking a spoiled darn" }
-  job = world.mender.job else {
-    return if world.hand.is_busy() { "Waiting for your hand" } else { "Looking for holes" }
-  }
-
+  job = world.mender.job else return between_darns(world, tool)
   place = match job.purpose {
     :holes(count) => count.with_noun("hole", "holes")
     :mark(_) => "your mark"
@@ -20,6 +19,18 @@ pub fn activity(world: World) -> Text {
     :warp => "Laying {wool} across {place}"
     :weft => "Weaving {wool} in {world.bench.darn.weave.title}"
   }
+}
+
+fn between_darns(world: World, tool: Tool) -> Str {
+  has_marks = not world.mender.marks.is_empty()
+  if tool == :chalk and not has_marks { return "Waiting for your chalk" }
+  if world.hand.is_busy() { return "Waiting for your hand" }
+  if has_marks { "Looking at your mark" } else { "Looking for holes" }
+}
+
+pub table refusal(why: Refusal) -> Str {
+  :too_small => "Too small to darn"
+  :too_many  => "Five marks are waiting"
 }
 
 pub fn tally(world: World) -> Text {

@@ -4,15 +4,18 @@ import shading { Vec2, vec2 }
 import ./abrasion
 import ./hand { Hand, Tool }
 import ./mending/colorway
+import ./mending/lasso
+import ./mending/mark { Choices, Mark }
 import ./mending/mender { Mender, Wishes }
 import ./mending/plan { Plan }
 import ./mending/survey
 import ./moths { Moths }
 import ./patchwork { Patchwork }
-import ./rules/basket { Slot }
+import ./rules/basket { Dye, Slot }
 import ./rules/bench { Bench, Scuff }
 import ./rules/cloth { Cloth, Spot }
 import ./rules/darn { Darn, Thread }
+import ./rules/grain { Grain }
 import ./rules/weave { Weave }
 import ./scene/balls { Ball }
 import ./scene/lint { Lint }
@@ -22,12 +25,21 @@ import ./scene/stitches
 import ./scene/strand { Strand }
 import ./stage { Region, Stage }
 
-// What the viewer has chosen. `pace` multiplies the speed of all but the hand.
-pub data Settings { weave: Weave? = none, pace: Int = 1, has_moths: Bool = true }
+// What the viewer has chosen. `pace` multiplies the speed of all but the hand. `grain`, `warp` and
+// `weft` are only for marks.
+pub data Settings {
+  tool: Tool = :rub,
+  weave: Weave? = none,
+  grain: Grain? = none,
+  warp: Dye? = none,
+  weft: Dye? = none,
+  pace: Int = 1,
+  has_moths: Bool = true,
+}
 
 // `number` counts the cloths that came before this one. `changed` holds each place where the last
 // step wore the cloth or finished a darn. `is_touched` is true once the viewer has rubbed it, torn
-// it or touched a ball.
+// it, marked it or touched a ball.
 pub type World {
   pub readonly number: Size,
   pub readonly stage: Stage,
@@ -59,7 +71,7 @@ const old_wear: List<(Vec2, F32, F32)> = [
 
 pub fn World.new(stage: Stage, number: Size, seed: Int, weave: Weave? = none) -> World {
   // The darns that a cloth opens with are in the viewer's weave too.
-  claim before World.work(_, _, asked) { asked == weave }
+  claim before World.work(_, _, asked, _) { asked == weave }
   claim if weave is some(wanted) { result.bench.darn.weave == wanted }
 
   var rng = random.new(seed)
@@ -116,6 +128,25 @@ pub fn World.press(edit self, at: Vec2, tool: Tool) {
   }
 }
 
+// Ends a stroke. A tap of the chalk rubs out a mark, and a longer line makes one or is refused.
+pub fn World.lift(edit self, settings: Settings) {
+  (line, is_tap) = (@hand.line, @hand.is_tapping())
+  @hand.lift()
+  start = line.first() else return
+  if is_tap {
+    return @set_adrift(@mender.rub_out(edit @bench, stage.spot_at(start)))
+  }
+
+  Settings { weave, grain, warp, weft, .. } = settings
+  cells = Set.of(lasso.enclosed(@bench.cloth, line))
+  @set_adrift(@mender.add_mark(edit @bench, Mark {
+    cells,
+    choices: Choices { weave, grain, warp, weft },
+  }))
+
+  @is_touched = true
+}
+
 // Later balls lie on top. A small one can be missed by a little, unless that hits another.
 fn World.ball_at(self, at: Vec2) -> Int? {
   if @balls.find_last_where(ball => (ball.at - at).length() < ball.radius()) is some(slot) {
@@ -126,7 +157,8 @@ fn World.ball_at(self, at: Vec2) -> Int? {
 }
 
 pub fn World.step(edit self, seconds: F32, settings: Settings = Settings {}) {
-  // The viewer's weave is taken up by the next darn, and never by the one in hand. A mark has its own.
+  // The viewer's weave is taken up by the next darn, and never by the one in hand. A mark has its
+  // own.
   claim if old @mender.job is not none { @bench.darn.weave == old @bench.darn.weave }
   spec asked = (old @mender).next_weave(settings.weave)
   claim if old @mender.job is none and @mender.job is not none and asked is some(wanted) {
@@ -139,26 +171,28 @@ pub fn World.step(edit self, seconds: F32, settings: Settings = Settings {}) {
   cut = @bench.cut(harm.cuts)
   if harm.reaches(@bench.cloth) or not cut.is_empty() { @is_touched = true }
   @set_adrift(cut)
-  @wear(harm.scuffs + @step_moths(paced, settings.has_moths))
-  @work(paced, settings.weave)
+  @wear(harm.scuffs + @step_moths(paced, settings))
+  @work(paced, settings.weave, is_chalking: settings.tool == :chalk)
   @lint.step(seconds)
 }
 
-fn World.work(edit self, seconds: F32, weave: Weave?) {
-  @mend(seconds, weave)
+fn World.work(edit self, seconds: F32, weave: Weave?, is_chalking: Bool = false) {
+  @mend(seconds, weave, is_chalking)
   @needle.step(seconds, @mender.job)
   for slot, edit ball in @balls {
     ball.step(seconds, @bench.basket.scraps[slot], @stage.home_of(slot), @mender.picked == slot)
   }
 }
 
-// No more come while the mender is behind.
-fn World.step_moths(edit self, seconds: F32, are_welcome: Bool) -> List<Scuff> {
+// No more come while the mender is behind, or while the viewer has the chalk.
+fn World.step_moths(edit self, seconds: F32, settings: Settings) -> List<Scuff> {
   var threats = List<Vec2>()
   if @hand.over is some(place) { threats.push(place) }
   if @mender.job is not none { threats.push(@needle.pose.eye) }
-  if not are_welcome {
+  if not settings.has_moths {
     @moths.shoo()
+  } else if settings.tool == :chalk {
+    @moths.turn_back()
   } else if @mender.backlog.size < 2 {
     @moths.lure(seconds, @bench.cloth, threats)
   }
@@ -166,11 +200,11 @@ fn World.step_moths(edit self, seconds: F32, are_welcome: Bool) -> List<Scuff> {
   @moths.step(seconds, threats)
 }
 
-fn World.mend(edit self, seconds: F32, weave: Weave?) {
+fn World.mend(edit self, seconds: F32, weave: Weave?, is_chalking: Bool) {
   attention = stage.spot_at(@hand.at)
   var busy = @moths.all.filter(moth => moth.errand == :feeding).map(moth => stage.spot_at(moth.at))
   if @hand.is_busy() { busy.push(attention) }
-  for event in @mender.step(edit @bench, seconds, Wishes { weave, attention, busy }) {
+  for event in @mender.step(edit @bench, seconds, Wishes { weave, attention, busy, is_chalking }) {
     match event {
       :restocked(slot) => @replace_ball(slot)
       :finished(darn, plan) => @keep_darn(darn, plan)

@@ -1,13 +1,18 @@
 import ./hand { Tool }
-import ./helpers { lies_over }
+import ./helpers { block, lies_over, loop_round }
+import ./mending/mark { Refusal }
 import ./report
 import ./rules/cloth { Side, Strength }
-import ./rules/grain { Crossing, Grain, Pass }
+import ./rules/darn { is_anchored }
+import ./rules/grain { Crossing, Pass, Role }
 
 // A place that the cloth's old wear leaves alone.
 const clear = vec2(50, 12)
 
 const everywhere = Region { low: vec2(-9, -9), high: vec2(999, 999) }
+
+// The tools that wear the cloth.
+type Harsh = Tool where it != :chalk
 
 fn new_world() -> World { World(Stage { width: 100, height: 70 }, 0, 1) }
 
@@ -45,7 +50,7 @@ test "a hand that isn't pressed wears nothing" {
 test "a press counts as a touch anywhere on the cloth, even on its hem or in a hole" {
   var world = new_world()
   expect not world.is_touched
-  world.stroke(each(Tool.all), [each(vec2(0, 0), vec2(99, 69), vec2(0, 30), vec2(20, 53))])
+  world.stroke(each(Tool.rub, :tear), [each(vec2(0, 0), vec2(99, 69), vec2(0, 30), vec2(20, 53))])
   expect world.is_touched
   world.run(30)
   expect world.is_touched
@@ -152,7 +157,7 @@ test "a cloth of any size opens with one darn done" {
 }
 
 // Its ends may be well off the cloth.
-data Stroke { tool: Tool, from: (i8, i8), to: (i8, i8), pause: Int where 0 <= it < 6 }
+data Stroke { tool: Harsh, from: (i8, i8), to: (i8, i8), pause: Int where 0 <= it < 6 }
 
 test "the cloth is whole again after any strokes" (strokes: [Stroke; 4]) {
   set_time_limit(120s)
@@ -433,7 +438,7 @@ test "a darn that's rubbed looks thin before it breaks" {
 // A short stroke on the cloth, which is likely to catch a darn while it's in hand.
 type Place = Int where 4 <= it < 36
 type Nudge = Int where -9 <= it <= 9
-data Jab { tool: Tool, x: Place, y: Place, right: Nudge, down: Nudge }
+data Jab { tool: Harsh, x: Place, y: Place, right: Nudge, down: Nudge }
 
 fn World.jab(edit self, jab: Jab) {
   from = vec2(F32(jab.x), F32(jab.y))
@@ -546,7 +551,7 @@ test "a tear cuts any wool that it touches, and none that's six cells away, and 
       [slash.from, slash.to else slash.from].map(((x, y)) => middle + vec2(F32(x), F32(y)) / 10)
     points = List.filled_by(201, k => ends[0].mix(ends[1], F32(k) / 200))
     gaps = wool.flat_map(piece => points.map(place => distance_to(piece, place) - piece.radius))
-    for tool in Tool.all {
+    for tool in [Tool.rub, :tear] {
       var world = copy begun
       world.stroke(tool, if slash.is_slow { points } else { ends })
       if tool == :tear and gaps.any(gap => gap <= 0) {
@@ -613,5 +618,154 @@ test "the cloth and its darns change only where a step says so" (jabs: [Jab; 4],
       if turn == 0 { world.jab(jab) } else { world.step(0.7) }
       world.expect_changes_noted(before)
     }
+  }
+}
+
+const chalk = Settings { tool: :chalk, has_moths: false }
+
+// Its old holes have been darned.
+fn sound_world(width: Side = 100, height: Side = 70) -> World {
+  var world = World(Stage { width, height }, 0, 1)
+  world.run(90)
+  expect survey.find_damage(world.bench.cloth) == []
+  world
+}
+
+// Returns why no mark was made, if the page would say so.
+fn World.draw(edit self, line: [Vec2], settings: Settings = chalk) -> Refusal? {
+  @hand.press(line[0], :chalk)
+  for place in line[1..] { @hand.drag(place) }
+  @lift(settings) catch why { return why }
+  none
+}
+
+fn World.mark(edit self, line: [Vec2], settings: Settings = chalk) {
+  count = @mender.marks.size
+  expect @draw(line, settings) is none and @mender.marks.size == count + 1
+}
+
+fn World.tap(edit self, x: F32, y: F32) { expect @draw([vec2(x, y)]) is none }
+
+// Lets time pass, and returns the darns that were finished. No step lays two threads of a small
+// darn.
+fn World.watch(edit self, seconds: Int, settings: Settings = chalk) -> List<Darn> {
+  var darns = List<Darn>()
+  for _ in 0..seconds * 50 {
+    (darn, count) = (@bench.darn, @patchwork.darn_count)
+    expect darn.threads.all(thread => is_anchored(@bench.cloth, darn.grain, thread.pass))
+    @step(0.02, settings)
+    if @patchwork.darn_count > count { darns.push(darn) }
+  }
+
+  darns
+}
+
+fn dyes_of(darn: Darn, role: Role) -> Set<Dye> {
+  Set.of(darn.threads.filter(thread => thread.pass.role == role).map(thread => thread.dye))
+}
+
+fn expect_as_chosen(darn: Darn, chosen: Settings) {
+  expect darn.weave == chosen.weave and darn.grain == chosen.grain
+  expect dyes_of(darn, :warp).map(dye => some(dye)) == [chosen.warp]
+  expect dyes_of(darn, :weft).map(dye => some(dye)) == [chosen.weft]
+}
+
+// The darn covers these cells, and none that's more than two from them.
+fn World.expect_shaped(self, darn: Darn, cells: [Spot]) {
+  expect cells.all(spot => darn.covers(spot) and @bench.cloth.at(spot).strength == 1000)
+  near = Set.of(cells.flat_map(spot => survey.disc(2)
+    .map(((x, y)) => Spot { x: spot.x + x, y: spot.y + y })))
+  expect @bench.cloth.spots().all(spot => near.has(spot) or not darn.covers(spot))
+}
+
+const poppy_twill = Settings {
+  ..chalk,
+  weave: :twill,
+  grain: :upright,
+  warp: :poppy,
+  weft: :primrose,
+}
+
+test "a square round a thin place gets one darn, as it was chosen" {
+  var world = sound_world()
+  for spot in block(47, 12, 6, 6) { world.wear_to(spot, 600) }
+  (cloth, count) = (world.bench.cloth, world.patchwork.darn_count)
+  world.mark(loop_round(40, 5, 20, 20), poppy_twill)
+  expect world.watch(1) == [] and world.bench.cloth == cloth
+  [darn] = world.watch(40) else panic("there's one mark")
+  expect_as_chosen(darn, poppy_twill)
+  world.expect_shaped(darn, block(40, 5, 20, 20))
+  expect report.tally(world).starts_with("{count + 1} darns")
+}
+
+// It's 40 cells wide, with a notch that's 14 wide and 12 deep.
+const heart: List<Vec2> = [
+  (0, 12), (7, 0), (14, 0), (20, 8), (20, 18), (0, 40), (-20, 18), (-20, 8), (-14, 0), (-7, 0),
+].map(((x, y)) => vec2(F32(x) + 50.4, F32(y) + 10.3))
+
+test "a heart's darn is a heart, on any bias" {
+  set_time_limit(120s)
+  var world = sound_world()
+  grain = each(Grain.all.filter(on => not on.is_straight()))
+  world.mark(heart, Settings { ..chalk, grain })
+  cells = world.mender.marks[0].cells
+  expect cells.has(Spot { x: 40, y: 12 }) and cells.has(Spot { x: 60, y: 12 })
+  expect not cells.has(Spot { x: 50, y: 21 }) and cells.has(Spot { x: 50, y: 23 })
+  [darn] = world.watch(30) else panic("there's one mark")
+  expect darn.grain == grain and not darn.covers(Spot { x: 50, y: 16 })
+  world.expect_shaped(darn, cells.keys())
+}
+
+test "a figure of eight gets one darn, over both lobes" {
+  var world = sound_world()
+  world.mark([vec2(20.3, 10), vec2(60.3, 30), vec2(60.3, 10), vec2(20.3, 30)])
+  cells = world.mender.marks[0].cells.keys()
+  expect cells.count(spot => spot.x < 40) > 180 and cells.count(spot => spot.x > 40) > 180
+  [darn] = world.watch(30) else panic("there's one mark")
+  world.expect_shaped(darn, cells)
+}
+
+test "a loop on the table, right round the cloth, gets one darn over all but the hem" {
+  set_time_limit(120s)
+  var world = sound_world(width: 50, height: 40)
+  world.mark(loop_round(-3, -3, 56, 46), Settings { ..chalk, grain: each(Grain.all) })
+  [darn] = world.watch(30) else panic("there's one mark")
+  world.expect_shaped(darn, block(3, 3, 44, 34))
+}
+
+test "a darn takes in the whole of a hole that its mark's side runs through" {
+  set_time_limit(120s)
+  var world = sound_world()
+  hole = block(26, 20, 8, 8)
+  for spot in hole { world.wear_to(spot, 0) }
+  world.mark(loop_round(30, 10, 30, 30), Settings { ..chalk, grain: each(Grain.all) })
+  [darn] = world.watch(30) else panic("there's one mark")
+  world.expect_shaped(darn, block(30, 10, 30, 30) + hole)
+}
+
+test "the chalk wears nothing and cuts nothing, however long it's held on the darn in hand" {
+  var world = World(Stage { width: 100, height: 70 }, 0, 1)
+  var twin = copy world
+  world.press(vec2(52, 38), :chalk)
+  for k in 0..100 {
+    world.hand.drag(vec2(45 + F32(k % 15), 38))
+    world.step(0.1, chalk)
+    twin.step(0.1, chalk)
+    expect world.bench == twin.bench and not world.hand.is_busy()
+  }
+
+  expect not world.is_touched
+}
+
+test "a moth that's on its way turns back from the chalk, and one that has landed finishes" {
+  var early = sound_world()
+  while early.moths.all == [] { early.step(0.1) }
+  var late = copy early
+  while late.moths.all[0].errand != :feeding { late.step(0.1) }
+  cloth = early.bench.cloth
+  for world in [early, late] {
+    var watched = copy world
+    expect watched.watch(30, Settings { tool: :chalk }) == [] and watched.moths.all == []
+    expect (watched.bench.cloth == cloth) == (world.moths.all[0].errand == :arriving)
   }
 }
