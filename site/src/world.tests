@@ -624,8 +624,8 @@ test "the cloth and its darns change only where a step says so" (jabs: [Jab; 4],
 const chalk = Settings { tool: :chalk, has_moths: false }
 
 // Its old holes have been darned.
-fn sound_world(width: Side = 100, height: Side = 70) -> World {
-  var world = World(Stage { width, height }, 0, 1)
+fn sound_world(width: Side = 100, height: Side = 70, seed: Int = 1) -> World {
+  var world = World(Stage { width, height }, 0, seed)
   world.run(90)
   expect survey.find_damage(world.bench.cloth) == []
   world
@@ -768,4 +768,222 @@ test "a moth that's on its way turns back from the chalk, and one that has lande
     expect watched.watch(30, Settings { tool: :chalk }) == [] and watched.moths.all == []
     expect (watched.bench.cloth == cloth) == (world.moths.all[0].errand == :arriving)
   }
+}
+
+// A sound cloth with a tear at the top left, which the mender has begun on.
+fn begun_on_tear() -> World {
+  var world = sound_world()
+  world.stroke(:tear, [vec2(12, 12), vec2(20, 12)])
+  while world.bench.darn.threads.size < 4 { world.step(0.1, Settings { has_moths: false }) }
+  world
+}
+
+test "marks follow the darn in hand with their own choices, and holes wait until Rub is chosen" {
+  var world = begun_on_tear()
+  world.stroke(:tear, [vec2(12, 55), vec2(20, 55)])
+  chosen = [
+    poppy_twill,
+    Settings { ..chalk, weave: :basket, grain: :rising_37, warp: :mint, weft: :sky },
+    Settings { ..chalk, weave: :goose_eye, grain: :across, warp: :indigo, weft: :indigo },
+  ]
+
+  for k, settings in chosen { world.mark(loop_round(80 - 15 * k, 30, 8, 8), settings) }
+  later = Settings { ..chalk, weave: :chevron, grain: :falling_16, warp: :fern, weft: :lilac }
+  darns = world.watch(70, later)
+  expect darns.size == 4 and darns[0].covers(Spot { x: 16, y: 12 }) and world.bench.unpicked == 0
+  for k, settings in chosen {
+    expect_as_chosen(darns[k + 1], settings)
+    world.expect_shaped(darns[k + 1], block(80 - 15 * k, 30, 8, 8))
+  }
+
+  for _ in 0..200 {
+    world.step(0.2, Settings { ..later, has_moths: true })
+    expect report.activity(world, tool: :chalk) == "Waiting for your chalk"
+      and world.moths.all == []
+  }
+
+  expect survey.find_damage(world.bench.cloth).size == 1
+  [own] = world.watch(30, Settings { ..later, tool: :rub }) else panic("there's one hole")
+  expect survey.find_damage(world.bench.cloth) == []
+
+  // The mender's own repair takes the weave, and none of the other choices.
+  expect own.weave == :chevron and own.grain == :upright
+  expect not dyes_of(own, :warp).has(:fern) and not dyes_of(own, :weft).has(:lilac)
+}
+
+fn World.has_ball_of(self, dye: Dye) -> Bool { @bench.basket.scraps.any(scrap => scrap.dye == dye) }
+
+test "a large mark takes several balls of its wool, which resumes when a touched ball runs out" {
+  set_time_limit(120s)
+  var world = sound_world(width: 110), seed = 1
+  while world.has_ball_of(:cobalt) {
+    seed += 1
+    world = sound_world(width: 110, seed: seed)
+  }
+
+  supplied = world.bench.basket.supplied
+  world.mark(loop_round(5, 5, 100, 60), Settings { ..poppy_twill, warp: :cobalt, weft: :rose })
+  while world.bench.darn.threads.size < 100 + 30 { world.step(0.02, chalk) }
+  expect world.bench.basket.supplied - supplied > 3 * 1500
+
+  scraps = world.bench.basket.scraps
+  slot = scraps.find_where(scrap => scrap.dye is not :cobalt | :rose and scrap.length > 202)
+    else panic("the other balls have some wool")
+  world.press(world.stage.home_of(slot), :chalk)
+  [darn] = world.watch(20) else panic("there's one mark")
+
+  // Each weft is 101 cells long.
+  touched = scraps[slot].length / 101
+  expect darn.threads.map(thread => thread.dye)
+    == List.filled(100, Dye.cobalt)
+      + List.filled(30, Dye.rose)
+      + List.filled(touched, scraps[slot].dye)
+      + List.filled(30 - touched, Dye.rose)
+
+  basket = world.bench.basket
+  expect basket.supplied
+    == basket.scraps.sum(scrap => scrap.length) + world.bench.sewn + basket.offcuts
+  expect world.balls.map(ball => ball.color)
+    == basket.scraps.map(scrap => shading.srgb(scrap.dye.color))
+}
+
+fn World.weave_half(edit self) {
+  while @mender.job is none or 4 * @bench.darn.threads.size < 3 * @bench.planned.size {
+    @step(0.05, chalk)
+  }
+}
+
+// The threads of this darn have just come away.
+fn World.expect_unpicked(self, darn: Darn) {
+  expect @bench.darn.threads == [] and report.activity(self, tool: :chalk) == unpicking
+  color = stitches.whole_thread(darn.grain, darn.threads[0]).color
+  expect @lint.strands().any(piece => piece.color == color)
+}
+
+test "a mark takes over from the mender's darn, outlasts a cut, and is rubbed out by a tap" {
+  var world = begun_on_tear()
+  (count, own) = (world.patchwork.darn_count, world.bench.darn)
+  world.mark(loop_round(5, 5, 24, 16), poppy_twill)
+  world.expect_unpicked(own)
+  world.mark(loop_round(60, 40, 8, 8))
+  world.weave_half()
+  first = world.bench.darn
+  expect_as_chosen(first, poppy_twill)
+  expect report.activity(world, tool: :chalk) == "Weaving primrose in twill"
+
+  world.stroke(:tear, [vec2(16, 10), vec2(16, 14)])
+  world.expect_unpicked(first)
+  world.weave_half()
+  second = world.bench.darn
+  expect_as_chosen(second, poppy_twill)
+
+  world.tap(16, 12)
+  world.expect_unpicked(second)
+  [darn] = world.watch(30) else panic("there's one mark left")
+  world.expect_shaped(darn, block(60, 40, 8, 8))
+  expect world.patchwork.darn_count == count + 1 and world.strength_at(vec2(16, 12)) == 0
+  expect world.bench.unpicked == own.wool() + first.wool() + second.wool()
+}
+
+test "a loop round 15 cells or round bare table is too small, and one round 16 is darned" {
+  var world = sound_world()
+  for line in [loop_round(10, 10, 3, 5), loop_round(-30, 5, 25, 40), loop_round(-5, -5, 11, 13)] {
+    expect world.draw(line) == Refusal.too_small
+  }
+
+  expect world.mender.marks == [] and not world.is_touched
+  world.mark(loop_round(10, 10, 4, 4))
+  expect world.is_touched
+  [darn] = world.watch(20) else panic("there's one mark")
+  world.expect_shaped(darn, block(10, 10, 4, 4))
+}
+
+test "a sixth mark changes nothing, until a tap has rubbed out the newest mark under it" {
+  var world = sound_world()
+  for x in [10, 30, 35, 60, 80] { world.mark(loop_round(x, 10, 8, 8)) }
+  world.weave_half()
+  before = world
+  expect world.draw(loop_round(10, 40, 8, 8)) == Refusal.too_many
+  world.tap(50, 50)
+  expect world.mender.marks == before.mender.marks and world.bench == before.bench
+
+  world.tap(36, 12)
+  expect world.mender.marks.map(kept => kept.cells.key_at(0).x) == [10, 30, 60, 80]
+  expect world.bench == before.bench
+  world.mark(loop_round(10, 40, 8, 8))
+  expect world.watch(60).size == 5
+}
+
+test "a sixth mark doesn't spoil the mender's own darn" {
+  var world = begun_on_tear()
+  for x in [10, 25, 40, 55, 70] { world.mark(loop_round(x, 40, 8, 8)) }
+  expect world.draw(loop_round(5, 5, 24, 16)) == Refusal.too_many
+  expect world.bench.unpicked == 0 and world.bench.darn.threads != []
+}
+
+test "a press is a tap until it strays over two cells, even if it comes back" {
+  var world = sound_world()
+  world.mark(loop_round(10, 10, 12, 12))
+  expect world.draw([vec2(15, 15), vec2(17.1, 15), vec2(15, 15)]) == Refusal.too_small
+  expect world.mender.marks.size == 1
+  expect world.draw([vec2(15, 15), vec2(17, 15), vec2(13, 15), vec2(15, 17)]) is none
+  expect world.mender.marks == []
+}
+
+type Deed = jab(Jab) | draw(corners: [(Place, Place); 4], choices: Choices) | tap(Place, Place)
+
+fn World.perform(edit self, deed: Deed) {
+  match deed {
+    :jab(jab) => @jab(jab)
+    :tap(x, y) => @tap(F32(x), F32(y))
+    :draw(corners, Choices { weave, grain, warp, weft }) => {
+      line = corners.map(((x, y)) => vec2(F32(x), F32(y)) * 1.3 - 6)
+      _ = @draw(line, Settings { ..chalk, weave, grain, warp, weft })
+    }
+  }
+}
+
+// Takes a step. A mark may go only if it was the first, and its darn has just been finished.
+fn World.step_through_marks(edit self, settings: Settings) {
+  before = copy self
+  @step(0.7, settings)
+  @expect_whole_or_nothing(before)
+  @expect_changes_noted(before)
+  if @changed is not none { @expect_settled() }
+  if @patchwork.darn_count == before.patchwork.darn_count or not before.mender.has_mark_in_hand() {
+    expect @mender.marks == before.mender.marks
+    return
+  }
+
+  Mark { cells, choices, .. } = before.mender.marks[0]
+  expect @mender.marks == before.mender.marks[1..]
+  expect cells.all(
+    spot => @bench.cloth.at(spot).strength == 1000 and @bench.cloth.at(spot).is_darned
+  )
+  expect choices.weave is none or choices.weave == before.bench.darn.weave
+  expect choices.grain is none or choices.grain == before.bench.darn.grain
+}
+
+test "once the viewer stops, every mark is darned, and then every hole when Chalk is put down" (
+  deeds: [(Deed, u8); 7],
+  seed: u8,
+) {
+  set_time_limit(240s)
+  var world = World(Stage { width: 40, height: 40 }, 0, seed)
+  for (deed, pause) in deeds {
+    world.perform(deed)
+    for _ in 0..pause % 8 { world.step_through_marks(Settings { has_moths: false }) }
+  }
+
+  // Six darns take under 30 seconds each, and one may yet be spoiled by a lost anchor.
+  for _ in 0..300 {
+    if world.mender.marks != [] { world.step_through_marks(chalk) }
+  }
+
+  expect world.mender.marks == []
+  for _ in 0..10 {
+    if survey.find_damage(world.bench.cloth) != [] { world.run(30) }
+  }
+
+  expect survey.find_damage(world.bench.cloth) == []
 }
