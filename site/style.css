@@ -14,28 +14,42 @@ canvas:focus-visible { outline: 1px solid #8a7354; outline-offset: -1px; }
   border: 2px solid #f6ead4; border-radius: 50%; box-shadow: 0 0 0 2px #1b120c, inset 0 0 0 2px #1b120c;
 }
 
-/* The buttons go in this box's corner, away from the balls of wool. */
-.zoom-corner { position: absolute; inset: auto auto 0 0; width: 8.5rem; height: 3rem; pointer-events: none; }
-.zoom-corner button { pointer-events: auto; }
+.notice { margin: 0; color: #f6ead4; text-align: center; font-family: Georgia, serif; font-style: italic; }
 
-.notice {
+/* This one is only shown while there's no picture for it to hide. */
+.worktable .notice {
   position: absolute; inset: 1rem 1rem auto; width: fit-content; margin: 0 auto; padding: 0.5rem 1.25rem;
-  border-radius: 2rem; background: #1b120ce6; color: #f6ead4; text-align: center;
-  font: italic 1.05rem Georgia, serif; pointer-events: none;
+  border-radius: 2rem; background: #1b120ce6; font-size: 1.05rem; pointer-events: none;
 }
 
-/* The report's size doesn't depend on its words, so the canvas stays still as they change. */
-.toolbar { display: flex; flex-wrap: wrap; align-items: center; justify-content: center; gap: 0.5rem 1rem; padding: 0.5rem 1.25rem; background: #1b120c; }
-.report { display: grid; flex: 1 1 30rem; grid-template-columns: auto minmax(0, 1fr); align-items: center; column-gap: 1.5rem; min-width: 0; }
+/* The bar's size doesn't depend on its words or on the tool, so the canvas stays still as they change. */
+.toolbar {
+  display: grid; grid-template: "report hints zooming" "row row row" / minmax(0, 1fr) minmax(0, 1fr) auto;
+  align-items: center; gap: 0.5rem 1rem; padding: 0.5rem 1.25rem; background: #1b120c;
+}
+.report { grid-area: report; display: grid; grid-template-columns: auto minmax(0, 1fr); align-items: center; column-gap: 1.5rem; }
 .report > * { margin: 0; min-height: 1lh; overflow: hidden; text-overflow: ellipsis; white-space: nowrap; }
 .report h1 { grid-row: span 2; font: italic 1.4rem/1.4 Georgia, serif; color: #f6ead4; }
 .tally { font-size: 0.85em; }
-.toolbar .row { justify-content: center; }
+.hints { grid-area: hints; display: grid; place-content: center; height: 2lh; font-size: 0.95rem; line-height: 1.2; }
+.zooming { grid-area: zooming; }
+.zooming > * { position: static; }
+.toolbar .row { grid-area: row; justify-content: center; }
 .toolbar select { width: auto; }
+
+@media (max-width: 66rem) and (min-height: 30.01rem), (max-width: 36rem) {
+  .toolbar { grid-template: "hints hints" "report zooming" "row row" / minmax(0, 1fr) auto; row-gap: 0.25rem; }
+  .hints { height: 1lh; }
+}
+
+@media (max-width: 44rem) {
+  .hints { height: 2lh; }
+}
 
 @media (max-width: 36rem), (max-height: 30rem) {
   .toolbar { padding-inline: 0.5rem; }
-  .report { flex-basis: 15rem; grid-template-columns: minmax(0, 1fr); text-align: center; }
+  .report { grid-template-columns: minmax(0, 1fr); }
   .report h1 { position: absolute; clip-path: inset(50%); }
-  .toolbar svg, .zoom-corner { display: none; }
+  .hints { font-size: 0.85rem; }
+  .toolbar .row svg { display: none; }
 }

@@ -7,7 +7,7 @@ import shading { Vec2, vec2 }
 import widgets/dialog { ConfirmDialog }
 import widgets/tooltips { Tooltips }
 import ./controls
-import ./lens { ZoomButtons }
+import ./lens
 import ./report
 import ./ring { Ring }
 import ./scene/scene { Scene }
@@ -111,20 +111,17 @@ view Page() {
         on.blur={controls.put_ring_away()}
       ></canvas>
       <Ring/>
-      <ZoomButtons/>
       if @is_scene_lost {
         <p class="notice">"Waiting for the graphics to come back. Your cloth is still here."</p>
       } else if @has_gpu == false {
         <p class="notice">"This page needs WebGPU."</p>
-      } else if controls.explains_ring {
-        <p class="notice">
-          "The arrows move the ring. Hold Space to press on the cloth or a ball."
-        </p>
-      } else if controls.shows_hint {
-        <p class="notice">"Rub the cloth to wear a hole. Touch a ball to use its wool."</p>
       }
     </div>
-    <Toolbar activity={@activity} tally={@tally}/>
+    <Toolbar
+      activity={@activity}
+      tally={@tally}
+      has_picture={not @is_scene_lost and @has_gpu != false}
+    />
     <Tooltips/>
     <ConfirmDialog/>
   </main>

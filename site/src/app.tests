@@ -606,3 +606,39 @@ test "closing a touched cloth asks, even after New cloth is called off and the G
   tab.close()
   expect open_blank_tab().browser_messages() == ["Leave site?"]
 }
+
+// Each control and hint is on the screen, and clear of the canvas and of the others.
+fn expect_laid_out(tab: BrowserTab, width: Int, height: Int) {
+  boxes = tab.bounding_boxes(css("button, select, .notice, .report p"))
+  expect boxes.size == tab.count(css("button, select, .notice, .report p"))
+  for k, box in boxes {
+    expect 0.0 <= box.x and box.x + box.width <= F64(width) and box.y + box.height <= F64(height)
+    expect not box.overlaps(tab.bounding_box(picture))
+    expect not boxes[..k].any(other => other.overlaps(box))
+  }
+
+  expect not tab.overflows_horizontally(css("button, .notice, .report p"))
+}
+
+test "every control fits, nothing lies on the cloth, and it stays put as the tool or the hint changes" {
+  set_time_limit(480s)
+  (width, height, is_touched) =
+    each((390, 780, true), (390, 780, false), (1100, 700, false), (780, 390, true))
+  tab = open_blank_tab()
+  tab.add_gpu()
+  if is_touched { tab.add_touch_screen() }
+  tab.resize(width, height)
+  tab.set_frame_rate(10)
+  tab.visit("/")
+  tab.set_gpu_drawing(false)
+  canvas = tab.bounding_box(picture)
+  expect tab.is_visible("Zoom in") and tab.count(css(".notice")) == 1
+  for key in ["t", "r", "up", "space"] {
+    tab.press_in(picture, key)
+    wait(100ms)
+    expect tab.bounding_box(picture) == canvas
+    expect_laid_out(tab, width, height)
+  }
+
+  expect tab.count(css(".notice")) == 0
+}

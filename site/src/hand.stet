@@ -37,7 +37,9 @@ pub fn Hand.new(at: Vec2) -> Hand { Hand { at } }
 
 pub fn Hand.is_busy(self) -> Bool { @lingering > 0 }
 
-pub fn Hand.is_tapping(self) -> Bool { @line.all(place => (place - @line[0]).length() <= tap_reach) }
+pub fn Hand.is_tapping(self) -> Bool {
+  @line.all(place => (place - @line[0]).length() <= tap_reach)
+}
 
 pub fn Hand.press(edit self, at: Vec2, tool: Tool) {
   (@over, @held) = (at, tool)

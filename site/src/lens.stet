@@ -32,7 +32,7 @@ pub fn camera(whole: Camera2d) -> Camera2d {
 }
 
 pub view ZoomButtons() {
-  <div class="zoom-corner">
+  <div class="zooming">
     <Buttons
       can_zoom_in={@part.scale < closest}
       can_zoom_out={@part.scale > 1.0}

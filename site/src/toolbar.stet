@@ -1,15 +1,20 @@
-// The bar under the cloth, with its report and its buttons.
+// The bar under the cloth, with its report, its hints and its buttons.
 import icons { Icon }
 import ./controls
+import ./lens { ZoomButtons }
 import ./rules/weave { Weave }
 
-pub view Toolbar(activity: Str, tally: Str) {
+pub view Toolbar(activity: Str, tally: Str, has_picture: Bool) {
   <footer class="toolbar">
     <div class="report">
       <h1>"Darning in Bright Wool"</h1>
       <p class="activity">{activity}</p>
       <p class="tally muted">{tally}</p>
     </div>
+    <div class="hints" role="status">
+      if has_picture { <Hint/> }
+    </div>
+    <ZoomButtons/>
     <div class="row">
       <Tools/>
       <WeaveChoice/>
@@ -32,6 +37,14 @@ pub view Toolbar(activity: Str, tally: Str) {
       </button>
     </div>
   </footer>
+}
+
+view Hint() {
+  if controls.explains_ring {
+    <p class="notice">"The arrows move the ring. Hold Space to press on the cloth or a ball."</p>
+  } else if controls.shows_hint {
+    <p class="notice">"Rub the cloth to wear a hole. Touch a ball to use its wool."</p>
+  }
 }
 
 view Tools() {

@@ -6,11 +6,14 @@ import ./stage { Stage }
 
 pub const picture = css("canvas")
 
+// This leaves 427 pixels above the bar. The canvas's size decides which cloth the page opens with.
+const window_height = 538
+
 // The software GPU is slow, so the page draws only when a test looks.
 pub fn open_world() -> BrowserTab {
   tab = open_blank_tab()
   tab.add_gpu()
-  tab.resize(800, 520)
+  tab.resize(800, window_height)
   tab.set_frame_rate(10)
   tab.visit("/")
   tab.set_gpu_drawing(false)
@@ -20,10 +23,10 @@ pub fn open_world() -> BrowserTab {
 // The page keeps its picture of the cloth, and doesn't know that drawing was turned off. A change
 // of size has it draw everything again.
 pub fn look(tab: BrowserTab) {
-  tab.resize(800, 521)
+  tab.resize(800, window_height + 1)
   wait(100ms)
   tab.set_gpu_drawing(true)
-  tab.resize(800, 520)
+  tab.resize(800, window_height)
   wait(100ms)
   tab.set_gpu_drawing(false)
 }

@@ -9,9 +9,16 @@ pub const fewest_cells = 16
 pub const most_marks = 5
 
 // Whatever is none is left to the mender.
-pub data Choices { weave: Weave? = none, grain: Grain? = none, warp: Dye? = none, weft: Dye? = none }
+pub data Choices {
+  weave: Weave? = none,
+  grain: Grain? = none,
+  warp: Dye? = none,
+  weft: Dye? = none,
+}
 
-pub fn Choices.wool_for(self, role: Role) -> Dye? { if role == :warp { @warp } else { @weft } }
+pub fn Choices.wool_for(self, role: Role) -> Dye? {
+  if role == :warp { @warp } else { @weft }
+}
 
 pub fn Choices.has_wool(self, dye: Dye) -> Bool { @warp == dye or @weft == dye }
 
@@ -21,5 +28,6 @@ pub data Mark { cells: Set<Spot>, choices: Choices }
 pub type Refusal = too_small | too_many
 
 pub fn Mark.is_within(self, reach: Int, spot: Spot) -> Bool {
-  survey.disc(reach).any(((right, down)) => @cells.has(Spot { x: spot.x + right, y: spot.y + down }))
+  survey.disc(reach)
+    .any(((right, down)) => @cells.has(Spot { x: spot.x + right, y: spot.y + down }))
 }
