@@ -15,6 +15,7 @@ canvas:focus-visible { outline: 1px solid #8a7354; outline-offset: -1px; }
 }
 
 .notice { margin: 0; color: #f6ead4; text-align: center; font-family: Georgia, serif; font-style: italic; }
+.notice.refusal { color: #ffb81f; font-weight: bold; }
 
 /* This one is only shown while there's no picture for it to hide. */
 .worktable .notice {

@@ -74,7 +74,12 @@ task play {
       continue
     }
 
-    if replace(edit @is_scene_lost, false) { scene = Scene() }
+    if replace(edit @is_scene_lost, false) {
+      // A hidden tab may have had no frame while the GPU was away.
+      controls.drop_touches(edit world, 0)
+      scene = Scene()
+    }
+
     if controls.take_wish_for_new_cloth() {
       world = lay_cloth(canvas, world.number + 1, Random.below(1_000_000))
       scene = Scene()
@@ -87,7 +92,7 @@ task play {
     scene.draw(canvas, world, camera)
 
     @is_cloth_touched = world.is_touched
-    @activity = report.activity(world)
+    @activity = report.activity(world, tool: controls.settings.tool)
     if world.changed is not none { @tally = report.tally(world) }
   }
 }
@@ -97,13 +102,13 @@ view Page() {
     <div class="worktable" class.bare={@has_gpu == false}>
       <canvas
         role="img"
-        aria-label="An old cloth on a table. Drag across it to wear holes, which are darned in bright wool."
+        aria-label="An old cloth on a table. Drag across it to wear holes or to chalk shapes, which are darned in bright wool."
         on.mount={@screen = element}
         on.pointerdown={controls.press(event)}
         on.pointermove={controls.move(event)}
         on.pointerup={controls.lift(event)}
         on.pointerleave={controls.lift(event)}
-        on.pointercancel={controls.lift(event)}
+        on.pointercancel={controls.lift(event, is_cut_short: true)}
         on.wheel={lens.turn_wheel(event)}
         tabindex="0"
         on.keydown={controls.press_canvas_key(event)}

@@ -1,11 +1,13 @@
 import test_tabs { BrowserTab, becomes_true, css, open_blank_tab, open_tab, wait }
+import ./helpers { loop_round }
 import ./rules/basket
 import ./rules/darn { Darn }
 import ./scene/chalk
 import ./scene/stitches
 import ./viewer {
-  chroma, color_of, difference, is_linen, is_lint, is_wood, is_wool, look, open_world, picture,
-  pixel_of, point_at, point_at_steps, press_arrows, rub, shows, stage_of, steps_to,
+  chroma, color_of, difference, drag_through, draw_line, is_linen, is_lint, is_wood, is_wool, look,
+  open_world, picture, pixel_of, point_at, point_at_steps, press_arrows, rub, shows, stage_of,
+  steps_to,
 }
 
 with test_tabs
@@ -633,7 +635,7 @@ test "every control fits, nothing lies on the cloth, and it stays put as the too
   tab.set_gpu_drawing(false)
   canvas = tab.bounding_box(picture)
   expect tab.is_visible("Zoom in") and tab.count(css(".notice")) == 1
-  for key in ["t", "r", "up", "space"] {
+  for key in ["t", "c", "r", "up", "space"] {
     tab.press_in(picture, key)
     wait(100ms)
     expect tab.bounding_box(picture) == canvas
@@ -641,4 +643,118 @@ test "every control fits, nothing lies on the cloth, and it stays put as the too
   }
 
   expect tab.count(css(".notice")) == 0
+}
+
+// Opens the page with Chalk as the tool, and lets the darn in hand be finished.
+fn open_with_chalk() -> BrowserTab {
+  tab = open_world()
+  expect tab.has_text(css(".notice"), "Chalk")
+  tab.press("c")
+  tab.click("10×")
+  expect becomes_true(5s, () => is_idle(tab))
+  tab
+}
+
+fn is_idle(tab: BrowserTab) -> Bool { tab.texts(css(".activity")) == ["Waiting for your chalk"] }
+
+fn expect_no_mark(tab: BrowserTab) {
+  wait(300ms)
+  expect is_idle(tab) and tab.count(css(".refusal")) == 0
+}
+
+fn finger_through(tab: BrowserTab, places: [Vec2]) {
+  for k, place in places {
+    (x, y) = pixel_of(tab, place / stage_of(tab).size())
+    if k == 0 { tab.finger_down(picture, x, y) } else { tab.finger_move(picture, x, y) }
+  }
+}
+
+// Holds Space while the ring goes round three sides of a box.
+fn ring_round(tab: BrowserTab) {
+  tab.press_in(picture, "up")
+  tab.key_down("space")
+  for step in [(5, 0), (0, -8), (-5, 0)] { press_arrows(tab, (0, 0), step) }
+}
+
+const square = loop_round(45, 5, 12, 12)
+
+test "a mouse, a finger and the ring each make a mark, which is darned, and then leaving asks" {
+  set_time_limit(480s)
+  tab = open_with_chalk()
+  for k, way in Way.all {
+    match way {
+      :mouse => draw_line(tab, square)
+      :finger => {
+        finger_through(tab, square)
+        tab.finger_up()
+      }
+      :keys => {
+        ring_round(tab)
+        tab.key_up("space")
+      }
+    }
+
+    expect becomes_true(1s, () => tab.has_text(css(".activity"), "across your mark"))
+    expect becomes_true(5s, () => is_idle(tab))
+    expect tab.texts(css(".tally"))[0].starts_with("{3 + k} darns")
+  }
+
+  expect asks_to_reload(tab)
+}
+
+test "a line that's cut short by a pinch, a call, the focus or the GPU makes no mark" {
+  set_time_limit(480s)
+  tab = open_with_chalk()
+  finger_through(tab, square)
+  wait(500ms)
+  tab.finger_down(picture, 100.0, 100.0, finger: 2)
+  tab.finger_up()
+  tab.finger_up(finger: 2)
+  expect_no_mark(tab)
+
+  finger_through(tab, square)
+  tab.cancel_touch()
+  expect_no_mark(tab)
+
+  ring_round(tab)
+  tab.press("tab")
+  tab.key_up("space")
+  expect_no_mark(tab)
+
+  drag_through(tab, square)
+  wait(200ms)
+  tab.lose_gpu(1s)
+  wait(3s)
+  point_at(tab, vec2(0.2, 0.1))
+  tab.pointer_up()
+  expect_no_mark(tab)
+  expect not tab.is_visible(waiting) and not asks_to_reload(tab)
+}
+
+test "the page says why a loop was dropped, and a new cloth has no marks" {
+  set_time_limit(480s)
+  tab = open_with_chalk()
+  tab.click("1×")
+  draw_line(tab, loop_round(45, 5, 3, 5))
+  wait(3s)
+  expect tab.texts(css(".notice")) == ["Too small to darn"]
+  wait(2s)
+  expect_no_mark(tab)
+
+  for k in 0..6 {
+    expect tab.count(css(".refusal")) == 0
+    draw_line(tab, loop_round(5 + 15 * k, 5, 10, 10))
+    wait(100ms)
+  }
+
+  expect tab.texts(css(".notice")) == ["Five marks are waiting"]
+  draw_line(tab, [vec2(70, 10)])
+  draw_line(tab, square)
+  wait(100ms)
+  expect tab.count(css(".refusal")) == 0
+
+  start_again(tab)
+  tab.click("10×")
+  expect becomes_true(5s, () => is_idle(tab))
+  expect tab.texts(css(".tally"))[0].starts_with("2 darns") and not asks_to_reload(tab)
 }

@@ -2,19 +2,20 @@
 import shading { Camera2d }
 import widgets/dialog
 import widgets/shortcuts { Command, Listener }
-import ./hand { Tool }
 import ./lens
+import ./mending/mark { Refusal }
 import ./ring
 import ./rules/weave { Weave }
-import ./touches { Touches }
+import ./touches { Touch, Touches }
 import ./world { Settings, World }
 
 var touching = Touches()
+var touches_due: List<(Touch, Settings)> = []
 var listener = Listener()
 pub var wants_new_cloth = false
-pub var tool = Tool.rub
 pub var settings = Settings {}
 pub var shows_hint = true
+pub var refusal: Refusal? = none
 var has_used_ring = false
 pub live explains_ring = ring.is_shown and not @has_used_ring
 
@@ -24,19 +25,29 @@ task put_hint_away {
   @shows_hint = false
 }
 
-pub type Action = rub | tear | moths | new_cloth
+action explain(why: Refusal) {
+  restart if running
+
+  @refusal = why
+  await sleep(4s)
+  @refusal = none
+}
+
+pub type Action = rub | tear | chalk | moths | new_cloth
 
 const commands: List<Command<Action>> = [
   Command { id: :rub, label: "Rub", keys: "r" },
   Command { id: :tear, label: "Tear", keys: "t" },
+  Command { id: :chalk, label: "Chalk", keys: "c" },
   Command { id: :moths, label: "Moths", keys: "m" },
   Command { id: :new_cloth, label: "New cloth", keys: "n" },
 ]
 
 pub fn run(action: Action) {
   match action {
-    :rub => @tool = :rub
-    :tear => @tool = :tear
+    :rub => @settings.tool = :rub
+    :tear => @settings.tool = :tear
+    :chalk => @settings.tool = :chalk
     :moths => @settings.has_moths = not @settings.has_moths
     :new_cloth => ask_for_new_cloth()
   }
@@ -71,7 +82,15 @@ pub fn move(event: PointerEvent) {
   if @touching.move(event) is some(pinch) { lens.follow(pinch, event.width, event.height) }
 }
 
-pub fn lift(event: PointerEvent) { @touching.lift(event) }
+// A mark keeps the choices as they are now, even if one is changed before the next frame.
+pub fn lift(event: PointerEvent, is_cut_short: Bool = false) {
+  @touching.lift(event, is_cut_short: is_cut_short)
+  gather_touches(0)
+}
+
+fn gather_touches(seconds: F32) {
+  for touch in @touching.step(seconds) { @touches_due.push((touch, @settings)) }
+}
 
 // The arrows move the ring, and Space presses it. With Shift, the arrows move the view.
 pub fn press_canvas_key(event: KeyEvent) {
@@ -94,16 +113,21 @@ pub fn lift_canvas_key(event: KeyEvent) {
 
 // Space may be let go after the focus has left, and the canvas wouldn't hear of it.
 pub fn put_ring_away() {
-  if ring.is_shown { lift(ring.pointer()) }
+  if ring.is_shown { lift(ring.pointer(), is_cut_short: true) }
   ring.hide()
 }
 
 pub fn pass_touches(edit world: World, camera: Camera2d, seconds: F32) {
-  for touch in @touching.step(seconds) {
+  gather_touches(seconds)
+  for (touch, chosen) in replace(edit @touches_due, []) {
     match touch {
-      :press(share) => world.press(camera.top_left + share * camera.size, @tool)
+      :press(share) => {
+        @refusal = none
+        world.press(camera.top_left + share * camera.size, chosen.tool)
+      }
       :drag(share) => world.hand.drag(camera.top_left + share * camera.size)
-      :lift => world.hand.lift()
+      :lift => world.lift(chosen) catch why { explain(why) }
+      :cancel => world.hand.lift()
     }
   }
 }
@@ -111,5 +135,6 @@ pub fn pass_touches(edit world: World, camera: Camera2d, seconds: F32) {
 // While the cloth can't be seen, nothing touches it.
 pub fn drop_touches(edit world: World, seconds: F32) {
   _ = @touching.step(seconds)
+  @touches_due.clear()
   world.hand.lift()
 }

@@ -2,6 +2,7 @@
 import icons { Icon }
 import ./controls
 import ./lens { ZoomButtons }
+import ./report
 import ./rules/weave { Weave }
 
 pub view Toolbar(activity: Str, tally: Str, has_picture: Bool) {
@@ -40,17 +41,23 @@ pub view Toolbar(activity: Str, tally: Str, has_picture: Bool) {
 }
 
 view Hint() {
-  if controls.explains_ring {
+  if controls.refusal is some(why) {
+    <p class="notice refusal">{report.refusal(why)}</p>
+  } else if controls.explains_ring {
     <p class="notice">"The arrows move the ring. Hold Space to press on the cloth or a ball."</p>
+  } else if controls.settings.tool == :chalk {
+    <p class="notice">"Chalk round a shape to have it darned. Tap a mark to rub it out."</p>
   } else if controls.shows_hint {
-    <p class="notice">"Rub the cloth to wear a hole. Touch a ball to use its wool."</p>
+    <p class="notice">
+      "Rub the cloth to wear a hole, or Chalk a darn of your own. Touch a ball to use its wool."
+    </p>
   }
 }
 
 view Tools() {
   <div class="segmented" role="group" aria-label="Tool">
     <button
-      aria-pressed={controls.tool == :rub}
+      aria-pressed={controls.settings.tool == :rub}
       data-tip="Wear the cloth thin"
       data-tip-keys="R"
       on.click={controls.run(:rub)}
@@ -58,12 +65,20 @@ view Tools() {
       <Icon name={icons.pointer}/>"Rub"
     </button>
     <button
-      aria-pressed={controls.tool == :tear}
+      aria-pressed={controls.settings.tool == :tear}
       data-tip="Rip a line through it"
       data-tip-keys="T"
       on.click={controls.run(:tear)}
     >
       <Icon name={icons.scissors}/>"Tear"
+    </button>
+    <button
+      aria-pressed={controls.settings.tool == :chalk}
+      data-tip="Draw round a shape to darn"
+      data-tip-keys="C"
+      on.click={controls.run(:chalk)}
+    >
+      <Icon name={icons.lasso}/>"Chalk"
     </button>
   </div>
 }

@@ -6,8 +6,9 @@ import extra/gestures { Motion, Pointers }
 // The two fingers of a pinch may land this far apart.
 const pinch_seconds: F32 = 0.2
 
-// Its places run from (0, 0) to (1, 1) across the canvas.
-pub type Touch = press(Vec2) | drag(Vec2) | lift
+// Its places run from (0, 0) to (1, 1) across the canvas. A stroke that's cut short, as by a pinch,
+// ends with `cancel` in place of `lift`.
+pub type Touch = press(Vec2) | drag(Vec2) | lift | cancel
 
 // The press that's working on the cloth. A finger may be the first of a pinch, so what it does is
 // withheld for the seconds of `doubt`, or until it lifts.
@@ -28,7 +29,7 @@ fn place_of(event: PointerEvent) -> Vec2 {
 
 pub fn Touches.press(edit self, event: PointerEvent) {
   @pointers.press(event)
-  if @stroke.take() is not none { @pending.push(:lift) }
+  if @stroke.take() is not none { @pending.push(:cancel) }
   if @pointers.count() > 1 { return }
   doubt: F32 = if event.touch { pinch_seconds } else { 0 }
   @stroke = Stroke { pointer: event.id, doubt, withheld: [:press(place_of(event))] }
@@ -47,7 +48,7 @@ pub fn Touches.move(edit self, event: PointerEvent) -> Motion? {
   none
 }
 
-pub fn Touches.lift(edit self, event: PointerEvent) {
+pub fn Touches.lift(edit self, event: PointerEvent, is_cut_short: Bool = false) {
   @pointers.lift(event)
   if @stroke is some(stroke) {
     if stroke.pointer != event.id { return }
@@ -55,10 +56,10 @@ pub fn Touches.lift(edit self, event: PointerEvent) {
   }
 
   @stroke = none
-  @pending.push(:lift)
+  @pending.push(if is_cut_short { :cancel } else { :lift })
 }
 
-// Call this once a frame.
+// Returns what the hand has done since the last call, which was this many seconds ago.
 pub fn Touches.step(edit self, seconds: F32) -> List<Touch> {
   if edit @stroke is some(stroke) {
     if stroke.doubt <= 0 { @pending += replace(edit stroke.withheld, []) }

@@ -52,7 +52,11 @@ test "a stroke follows the pointer that began it, until that lifts or another is
         :press(place) => stroke = place.y
         :drag(place) => expect stroke is none or stroke == place.y
         :lift => {
-          expect stroke is none or act == :press or (act == :lift and stroke == pointer.row())
+          expect stroke is none or (act == :lift and stroke == pointer.row())
+          stroke = none
+        }
+        :cancel => {
+          expect act == :press
           stroke = none
         }
       }

@@ -84,6 +84,19 @@ pub fn rub(tab: BrowserTab, share: Vec2, strokes: Int) {
   tab.pointer_up()
 }
 
+// Presses at the first of these places, which are measured in cells, and drags through the rest.
+pub fn drag_through(tab: BrowserTab, places: [Vec2]) {
+  for k, place in places {
+    point_at(tab, place / stage_of(tab).size())
+    if k == 0 { tab.pointer_down() }
+  }
+}
+
+pub fn draw_line(tab: BrowserTab, places: [Vec2]) {
+  drag_through(tab, places)
+  tab.pointer_up()
+}
+
 // The color at a place that's measured in cells.
 pub fn color_of(tab: BrowserTab, place: Vec2) -> TestColor {
   (x, y) = pixel_of(tab, place / stage_of(tab).size())
