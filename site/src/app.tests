@@ -6,8 +6,8 @@ import ./scene/chalk
 import ./scene/stitches
 import ./viewer {
   chroma, color_of, difference, drag_through, draw_line, is_linen, is_lint, is_wood, is_wool, look,
-  open_world, picture, pixel_of, point_at, point_at_steps, press_arrows, rub, shows, stage_of,
-  steps_to,
+  open_world, picture, pixel_of, point_at, point_at_steps, press_arrows, rub, shows, shows_chalk,
+  stage_of, steps_to,
 }
 
 with test_tabs
@@ -757,4 +757,42 @@ test "the page says why a loop was dropped, and a new cloth has no marks" {
   tab.click("10×")
   expect becomes_true(5s, () => is_idle(tab))
   expect tab.texts(css(".tally"))[0].starts_with("2 darns") and not asks_to_reload(tab)
+}
+
+test "chalk shows as it's drawn, while its mark waits and while it's in hand, and then is gone" {
+  set_time_limit(480s)
+  tab = open_world()
+  (left, right, inside) = (vec2(44.5, 10), vec2(56.5, 10), vec2(50, 10))
+  tab.click("Chalk")
+  drag_through(tab, square)
+  look(tab)
+  expect shows_chalk(tab, right) and not shows_chalk(tab, left)
+
+  tab.pointer_up()
+  look(tab)
+  expect tab.has_text(css(".activity"), "Weaving")
+  expect shows_chalk(tab, right) and shows_chalk(tab, left) and not shows_chalk(tab, inside)
+
+  expect becomes_true(20s, () => tab.has_text(css(".activity"), "Chalking round your mark"))
+  look(tab)
+  expect shows_chalk(tab, right) and shows_chalk(tab, left)
+
+  draw_line(tab, [inside])
+  look(tab)
+  expect not shows_chalk(tab, right) and not shows_chalk(tab, left)
+}
+
+test "a mark's chalk goes round the hole that its darn has grown over" {
+  set_time_limit(480s)
+  tab = open_with_chalk()
+  tab.click("1×")
+  hole = old_hole * stage_of(tab).size()
+  middle = stage.spot_at(hole)
+  beyond = List.filled_by(20, k => hole + vec2(F32(-3 - k % 4), F32(k / 4 - 2)))
+  draw_line(tab, loop_round(middle.x, middle.y - 9, 20, 18))
+  look(tab)
+  expect not beyond.any(place => shows_chalk(tab, place))
+  expect becomes_true(2s, () => tab.has_text(css(".activity"), "across your mark"))
+  look(tab)
+  expect beyond.any(place => shows_chalk(tab, place))
 }

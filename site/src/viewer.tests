@@ -109,6 +109,11 @@ fn colors_near(tab: BrowserTab, share: Vec2) -> List<TestColor> {
   List.filled_by(9, k => tab.color_at(picture, x + F64(k % 3 - 1) * 4.0, y + F64(k / 3 - 1) * 4.0))
 }
 
+// Whether a line of chalk passes within a cell of a place, to its left or its right.
+pub fn shows_chalk(tab: BrowserTab, place: Vec2) -> Bool {
+  List.filled_by(13, k => color_of(tab, place + vec2(F32(k - 6) / 6, 0))).any(is_chalk)
+}
+
 pub fn shows(tab: BrowserTab, share: Vec2, is_it: fn(TestColor) -> Bool) -> Bool {
   colors_near(tab, share).count(is_it) >= 5
 }
@@ -124,6 +129,8 @@ pub fn is_linen(color: TestColor) -> Bool {
 }
 
 pub fn is_lint(color: TestColor) -> Bool { color.b > 90 and chroma(color) < 40 }
+
+pub fn is_chalk(color: TestColor) -> Bool { color.b > color.r + 60 and color.b > 180 }
 
 pub fn is_wool(color: TestColor) -> Bool { chroma(color) >= 55 }
 

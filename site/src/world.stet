@@ -138,12 +138,8 @@ pub fn World.lift(edit self, settings: Settings) {
   }
 
   Settings { weave, grain, warp, weft, .. } = settings
-  cells = Set.of(lasso.enclosed(@bench.cloth, line))
-  @set_adrift(@mender.add_mark(edit @bench, Mark {
-    cells,
-    choices: Choices { weave, grain, warp, weft },
-  }))
-
+  drawn = Mark(lasso.enclosed(@bench.cloth, line), Choices { weave, grain, warp, weft })
+  @set_adrift(@mender.add_mark(edit @bench, drawn))
   @is_touched = true
 }
 

@@ -265,9 +265,7 @@ test "every hole is mended in the end, however the work is disturbed" (tears: [T
 }
 
 fn Mender.chalk(edit self, edit bench: Bench, cells: [Spot], choices: Choices = Choices {}) {
-  _ = @add_mark(edit bench, Mark { cells: Set.of(cells), choices }) catch _ {
-    panic("the mark was refused")
-  }
+  _ = @add_mark(edit bench, Mark(cells, choices)) catch _ { panic("the mark was refused") }
 }
 
 fn Mender.run_until_laid(edit self, edit bench: Bench, count: Int) {

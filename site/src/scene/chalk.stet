@@ -1,10 +1,15 @@
-// The dashes of tailor's chalk that mark out a repair before the needle starts on it.
+// Tailor's chalk: the dashes that mark out a repair before the needle starts on it, and the viewer's
+// own lines.
 import gpu
 import graphics { RenderPass }
 import math { tau }
-import shading { Quad, Rgba, Vec2, noise, rgb, smoothstep }
+import shading { Quad, Rgb, Rgba, Vec2, noise, rgb, saturate, smoothstep }
+import ../mending/mark { Mark }
 import ../mending/mender { Job, chalking_seconds }
+import ../stage
 import ./stitches { place_along }
+
+const blue = rgb(0.03, 0.25, 0.9)
 
 // `half` reaches from a dash's middle to one end.
 pub data Dash { at: Vec2, half: Vec2 }
@@ -34,7 +39,7 @@ pub fn Dash.quad(self) -> Quad {
 pub fn color_at(at: Vec2, uv: Vec2) -> Rgba {
   from_middle = (uv - 0.5).abs()
   stroke = smoothstep(0.5, 0.35, from_middle.x) * smoothstep(0.5, 0.15, from_middle.y)
-  rgb(0.03, 0.25, 0.9).with_alpha(stroke * (0.7 + 0.3 * noise(at * 6)))
+  blue.with_alpha(stroke * (0.7 + 0.3 * noise(at * 6)))
 }
 
 pub fn draw(edit pass: RenderPass, dashes: [Dash]) {
@@ -44,4 +49,37 @@ pub fn draw(edit pass: RenderPass, dashes: [Dash]) {
     dash => dash.quad(),
     (pixel, _) => color_at(pixel.position_2d(), pixel.uv),
   )
+}
+
+// A straight piece of one of the viewer's lines.
+data Stroke { from: Vec2, to: Vec2, radius: F32, color: Rgb }
+
+fn Stroke.color_at(self, at: Vec2) -> Rgba {
+  span = @to - @from
+  along = saturate((at - @from).dot(span) / max(span.length_squared(), 0.0001))
+  away = (@from + span * along - at).length() / @radius
+  @color.with_alpha(smoothstep(1, 0.6, away + 0.3 * noise(at * 4)))
+}
+
+// A line is white with blue edges, so that it shows on any cloth, on any wool and over a hole.
+fn draw_strokes(edit pass: RenderPass, ends: [(Vec2, Vec2)]) {
+  edges = ends.map(((from, to)) => Stroke { from, to, radius: 0.6, color: blue })
+  middles = edges.map(edge => Stroke { ..edge, radius: 0.26, color: rgb(0.9, 0.95, 1) })
+  pass.draw_quads(
+    gpu.Buffer.of(edges + middles),
+    :alpha,
+    stroke => Quad.stroke(stroke.from, stroke.to, stroke.radius),
+    (pixel, stroke) => stroke.color_at(pixel.position_2d()),
+  )
+}
+
+pub fn draw_marks(edit pass: RenderPass, marks: [Mark]) {
+  for mark in marks {
+    draw_strokes(edit pass, mark.outline.map(((from, to)) => (from + stage.sag(from), to + stage.sag(to))))
+  }
+}
+
+pub fn draw_line(edit pass: RenderPass, line: [Vec2]) {
+  if line.size < 2 { return }
+  draw_strokes(edit pass, List.filled_by(line.size - 1, k => (line[k], line[k + 1])))
 }

@@ -28,7 +28,13 @@ pub fn Scene.draw(edit self, canvas: HTMLCanvasElement, world: World, camera: Ca
   Frame.new(canvas).render_to_screen(black, (edit pass) => {
     pass.camera = camera
     pass.fill(pixel => picture.load(pixel.column(), pixel.row()).rgb())
+
+    // The mark in hand is covered as it's darned, but no wool hides one that's waiting.
+    in_hand = if world.mender.has_mark_in_hand() { 1 } else { 0 }
+    chalk.draw_marks(edit pass, world.mender.marks[..in_hand])
     draw_work(edit pass, world, pixel_size)
+    chalk.draw_marks(edit pass, world.mender.marks[in_hand..])
+    chalk.draw_line(edit pass, world.hand.line)
     balls.draw(edit pass, world.balls, pixel_size)
     strand.draw(edit pass, world.lint.strands(), pixel_size)
     wings.draw(edit pass, world.moths.all.map(Wings.of), pixel_size)
