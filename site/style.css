@@ -37,6 +37,13 @@ canvas:focus-visible { outline: 1px solid #8a7354; outline-offset: -1px; }
 .zooming > * { position: static; }
 .toolbar .row { grid-area: row; justify-content: center; }
 .toolbar select { width: auto; }
+.choices { display: flex; gap: 0.5rem; min-width: 0; }
+.choices > button { min-width: 0; white-space: nowrap; }
+.choices .direction { width: 8.75em; }
+.choices .wool { width: 6.8em; }
+.slant, .swatch { display: inline-block; flex: none; width: 1.1em; height: 1.1em; vertical-align: -0.2em; }
+.slant { stroke: currentColor; stroke-width: 8; stroke-linecap: round; }
+.swatch { border-radius: 50%; box-shadow: 0 0 0 1px #f6ead466; }
 
 @media (max-width: 66rem) and (min-height: 30.01rem), (max-width: 36rem) {
   .toolbar { grid-template: "hints hints" "report zooming" "row row" / minmax(0, 1fr) auto; row-gap: 0.25rem; }
@@ -49,8 +56,8 @@ canvas:focus-visible { outline: 1px solid #8a7354; outline-offset: -1px; }
 
 @media (max-width: 36rem), (max-height: 30rem) {
   .toolbar { padding-inline: 0.5rem; }
-  .report { grid-template-columns: minmax(0, 1fr); }
+  .report { grid-template-columns: minmax(0, 1fr); font-size: 0.875rem; }
   .report h1 { position: absolute; clip-path: inset(50%); }
   .hints { font-size: 0.85rem; }
-  .toolbar .row svg { display: none; }
+  .toolbar .row svg:not(.slant) { display: none; }
 }

@@ -1,7 +1,9 @@
-import test_tabs { BrowserTab, becomes_true, css, open_blank_tab, open_tab, wait }
+import test_tabs { BrowserTab, becomes_true, css, open_blank_tab, open_tab, role, wait }
 import ./helpers { loop_round }
-import ./rules/basket
+import ./rules/basket { Dye }
 import ./rules/darn { Darn }
+import ./rules/grain { Pass }
+import ./rules/weave { Weave }
 import ./scene/chalk
 import ./scene/stitches
 import ./viewer {
@@ -643,6 +645,18 @@ test "every control fits, nothing lies on the cloth, and it stays put as the too
   }
 
   expect tab.count(css(".notice")) == 0
+
+  tab.click("Chalk")
+  choose(tab, "falling 74°", "tangerine", "raspberry")
+  expect tab.bounding_box(picture) == canvas
+  expect_laid_out(tab, width, height)
+}
+
+fn choose(tab: BrowserTab, direction: Str, warp: Str, weft: Str) {
+  for (list, option) in [("Warp direction", direction), ("Warp wool", warp), ("Weft wool", weft)] {
+    tab.click(list)
+    tab.click(role(:option, option))
+  }
 }
 
 // Opens the page with Chalk as the tool, and lets the darn in hand be finished.
@@ -705,6 +719,7 @@ test "a mouse, a finger and the ring each make a mark, which is darned, and then
 test "a line that's cut short by a pinch, a call, the focus or the GPU makes no mark" {
   set_time_limit(480s)
   tab = open_with_chalk()
+  choose(tab, "upright", "poppy", "primrose")
   finger_through(tab, square)
   wait(500ms)
   tab.finger_down(picture, 100.0, 100.0, finger: 2)
@@ -795,4 +810,55 @@ test "a mark's chalk goes round the hole that its darn has grown over" {
   expect becomes_true(2s, () => tab.has_text(css(".activity"), "across your mark"))
   look(tab)
   expect beyond.any(place => shows_chalk(tab, place))
+}
+
+test "Chalk offers ten directions and fifteen colors, each of which starts at any" {
+  tab = open_tab("/")
+  buttons = css(".choices > button")
+  expect tab.is_disabled("Warp wool")
+  tab.press("c")
+  expect tab.texts(buttons) == ["any direction", "Warp any", "Weft any"]
+
+  tab.click("Warp direction")
+  expect tab.texts(css("[role=option]")).join(", ")
+    == "any direction, across, falling 16°, falling 37°, falling 53°, falling 74°, upright, "
+      + "rising 74°, rising 53°, rising 37°, rising 16°"
+  tab.press("escape")
+
+  // Typing in a list finds a color, and isn't taken for Rub.
+  tab.click("Weft wool")
+  expect tab.count(css("[role=option] .swatch")) == 15
+  for key in ["r", "o", "enter"] { tab.press(key) }
+  expect tab.attribute("Chalk", "aria-pressed") == "true"
+  expect tab.texts(buttons) == ["any direction", "Warp any", "Weft rose"]
+  expect tab.attribute(css(".wool .swatch"), "style") == "background-color: rgb(255, 155, 176);"
+
+  choose(tab, "across", "mint", "any")
+  expect tab.texts(buttons) == ["across", "Warp mint", "Weft any"]
+}
+
+test "a mark is darned as the bar stood when it was closed, though that's changed at once" {
+  set_time_limit(480s)
+  tab = open_with_chalk()
+  tab.type("Weave", "twill")
+  choose(tab, "upright", "poppy", "primrose")
+  draw_line(tab, square)
+  tab.type("Weave", "basket weave")
+  choose(tab, "across", "cobalt", "mint")
+  for words in ["Laying poppy across your mark", "Weaving primrose in twill"] {
+    expect becomes_true(2s, () => tab.texts(css(".activity")) == [words])
+  }
+
+  expect becomes_true(2s, () => is_idle(tab))
+  look(tab)
+  for line in 45..57 {
+    warp = Pass { role: :warp, line, from: 4, to: 17 }
+    for step in 5..17 {
+      seen = color_of(tab, stitches.place_along(:upright, warp, F32(step)))
+      is_poppy = difference(seen, Dye.poppy.color) < difference(seen, Dye.primrose.color)
+      expect is_wool(seen) and is_poppy == (Weave.twill.top(warp.crossing(step)) == :warp)
+    }
+  }
+
+  expect not shows_chalk(tab, vec2(44.5, 10))
 }

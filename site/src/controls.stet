@@ -5,6 +5,8 @@ import widgets/shortcuts { Command, Listener }
 import ./lens
 import ./mending/mark { Refusal }
 import ./ring
+import ./rules/basket { Dye }
+import ./rules/grain { Grain, Role }
 import ./rules/weave { Weave }
 import ./touches { Touch, Touches }
 import ./world { Settings, World }
@@ -58,6 +60,12 @@ pub fn press_key(event: KeyEvent) {
 }
 
 pub fn set_weave(weave: Weave?) { @settings.weave = weave }
+
+pub fn set_grain(grain: Grain?) { @settings.grain = grain }
+
+pub fn set_wool(role: Role, dye: Dye?) {
+  if role == :warp { @settings.warp = dye } else { @settings.weft = dye }
+}
 
 pub fn set_pace(pace: Int) { @settings.pace = pace }
 

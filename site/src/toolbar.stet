@@ -1,5 +1,6 @@
 // The bar under the cloth, with its report, its hints and its buttons.
 import icons { Icon }
+import ./chalk_choices { ChalkChoices }
 import ./controls
 import ./lens { ZoomButtons }
 import ./report
@@ -19,6 +20,7 @@ pub view Toolbar(activity: Str, tally: Str, has_picture: Bool) {
     <div class="row">
       <Tools/>
       <WeaveChoice/>
+      <ChalkChoices/>
       <Paces/>
       <button
         aria-pressed={controls.settings.has_moths}

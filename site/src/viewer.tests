@@ -7,7 +7,7 @@ import ./stage { Stage }
 pub const picture = css("canvas")
 
 // This leaves 427 pixels above the bar. The canvas's size decides which cloth the page opens with.
-const window_height = 538
+const window_height = 578
 
 // The software GPU is slow, so the page draws only when a test looks.
 pub fn open_world() -> BrowserTab {

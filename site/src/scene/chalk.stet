@@ -1,5 +1,5 @@
-// Tailor's chalk: the dashes that mark out a repair before the needle starts on it, and the viewer's
-// own lines.
+// Tailor's chalk: the dashes that mark out a repair before the needle starts on it, and the
+// viewer's own lines.
 import gpu
 import graphics { RenderPass }
 import math { tau }
@@ -75,7 +75,10 @@ fn draw_strokes(edit pass: RenderPass, ends: [(Vec2, Vec2)]) {
 
 pub fn draw_marks(edit pass: RenderPass, marks: [Mark]) {
   for mark in marks {
-    draw_strokes(edit pass, mark.outline.map(((from, to)) => (from + stage.sag(from), to + stage.sag(to))))
+    draw_strokes(
+      edit pass,
+      mark.outline.map(((from, to)) => (from + stage.sag(from), to + stage.sag(to))),
+    )
   }
 }
 
