@@ -73,6 +73,7 @@ pub fn World.new(stage: Stage, number: Size, seed: Int, weave: Weave? = none) ->
   // The darns that a cloth opens with are in the viewer's weave too.
   claim before World.work(_, _, asked, _) { asked == weave }
   claim if weave is some(wanted) { result.bench.darn.weave == wanted }
+  claim result.mender.marks.is_empty()
 
   var rng = random.new(seed)
   bench = Bench(Cloth(stage.width, stage.height), colorway.first_scraps(edit rng))
@@ -100,10 +101,12 @@ pub fn World.new(stage: Stage, number: Size, seed: Int, weave: Weave? = none) ->
 
 // The viewer comes in when one darn is done and the next has some of its weft.
 fn World.catch_up(edit self, weave: Weave?) {
-  proved require @mender.job is none and @patchwork.darn_count == 0
+  proved require @mender.job is none and @mender.marks.is_empty() and @patchwork.darn_count == 0
   claim if weave is some(wanted) { @bench.darn.weave == wanted }
+  claim @mender.marks.is_empty()
 
   while @patchwork.darn_count == 0 {
+    invariant @mender.marks.is_empty()
     invariant if weave is some(wanted) and (@mender.job is not none or @patchwork.darn_count != 0) {
       @bench.darn.weave == wanted
     }
@@ -130,6 +133,21 @@ pub fn World.press(edit self, at: Vec2, tool: Tool) {
 
 // Ends a stroke. A tap of the chalk rubs out a mark, and a longer line makes one or is refused.
 pub fn World.lift(edit self, settings: Settings) {
+  claim identical(@bench.cloth, old @bench.cloth)
+
+  // A new mark keeps the choices as they stand, lies inside the hem, and counts as a touch.
+  claim if @mender.marks.size > old @mender.marks.size {
+    made = @mender.marks[@mender.marks.size - 1]
+    made.choices.weave == settings.weave
+      and made.choices.grain == settings.grain
+      and made.choices.warp == settings.warp
+      and made.choices.weft == settings.weft
+      and @is_touched
+      and every spot in made.cells { not @bench.cloth.is_in_hem(spot) }
+  } else {
+    @is_touched == old @is_touched
+  }
+
   (line, is_tap) = (@hand.line, @hand.is_tapping())
   @hand.lift()
   start = line.first() else return

@@ -40,6 +40,9 @@ pub fn scrap_of(dye: Dye, edit rng: Rng) -> Scrap {
 // The slot to clear for one of a mark's wools. It's of the same shade, and doesn't hold the mark's
 // other wool. It's the shortest, but for any that these threads have come from.
 pub fn spare_slot(dye: Dye, scraps: [Scrap], choices: Choices, threads: [Thread]) -> Slot {
+  claim holds_pale(result) == dye.is_pale
+  claim choices.warp != scraps[result].dye and choices.weft != scraps[result].dye
+
   spare = all_slots()
     .filter(slot => holds_pale(slot) == dye.is_pale and not choices.has_wool(scraps[slot].dye))
   spare.min_by(slot => (threads.any(thread => thread.dye == scraps[slot].dye), scraps[slot].length))

@@ -98,12 +98,25 @@ pub type Mender {
   rest: F32 = 0,
   unpicking: F32 = 0,
 }
+  claim @marks.size <= 5 and every mark in @marks { mark.cells.size >= 16 }
+  claim every method except [add_mark, rub_out, step, work] { identical(@marks, old @marks) }
 
 // Whether the darn in hand is the one that's planned. With no job, or one that has been spoiled
 // since the last step, the bench has no darn.
 pub spec fn Mender.is_at(self, bench: Bench) -> Bool {
   job = @job else return bench.is_bare()
-  job.plan.grain == bench.darn.grain and (bench.is_bare() or job.is_on(bench))
+  job.plan.grain == bench.darn.grain
+    and (bench.is_bare() or job.is_on(bench))
+    and job.keeps_to_mark(@marks, bench.darn.weave)
+}
+
+// Whether a job that's for a mark is for the first, and has what was chosen for that one.
+spec fn Job.keeps_to_mark(self, marks: [Mark], weave: Weave) -> Bool {
+  :mark(choices) = @purpose else return true
+  not marks.is_empty()
+    and choices == marks[0].choices
+    and (choices.weave is none or choices.weave == weave)
+    and (choices.grain is none or choices.grain == @plan.grain)
 }
 
 // The weave that the next darn has to have, if this one is chosen now.
@@ -121,6 +134,23 @@ pub fn Mender.has_mark_in_hand(self) -> Bool { @job is some(job) and job.is_mark
 
 // Puts a mark last in turn. If that spoils the darn in hand, its threads are returned.
 pub fn Mender.add_mark(edit self, edit bench: Bench, take mark: Mark) -> List<Thread> {
+  proved require @is_at(bench)
+  claim @is_at(bench) and identical(bench.cloth, old bench.cloth)
+  claim succeeds == (mark.cells.size >= 16 and old @marks.size < 5)
+  claim if fails { identical(self, old self) and identical(bench, old bench) }
+  claim if succeeds { identical(@marks, old @marks + [mark]) }
+
+  // Only a darn of the mender's own is spoiled, and only by a mark that shares a cell with it.
+  spec is_shared = any spot in (old mark).cells {
+    is_woven(old bench.darn.grain, old bench.planned, spot)
+  }
+
+  claim if succeeds and is_shared and not (old self).has_mark_in_hand() {
+    @job is none and bench.has_unpicked(old bench) and result == old bench.darn.threads
+  } else {
+    identical(@job, old @job) and identical(bench, old bench)
+  }
+
   if mark.cells.size < fewest_cells { fail Refusal.too_small }
   if @marks.size >= most_marks { fail Refusal.too_many }
   is_in_the_way = not @has_mark_in_hand()
@@ -131,6 +161,26 @@ pub fn Mender.add_mark(edit self, edit bench: Bench, take mark: Mark) -> List<Th
 
 // Rubs out the newest mark that has this cell. If it's in hand, its darn's threads are returned.
 pub fn Mender.rub_out(edit self, edit bench: Bench, spot: Spot) -> List<Thread> {
+  proved require @is_at(bench)
+  claim @is_at(bench) and identical(bench.cloth, old bench.cloth)
+
+  spec drawn = old @marks
+  claim if every mark in drawn { not mark.cells.has(spot) } {
+    identical(self, old self) and identical(bench, old bench)
+  }
+
+  claim every k in 0..drawn.size {
+    if drawn[k].cells.has(spot)
+        and every later in k + 1..drawn.size { not drawn[later].cells.has(spot) } {
+      identical(@marks, drawn[..k] + drawn[k + 1..])
+        and if k == 0 and (old self).has_mark_in_hand() {
+          @job is none and bench.has_unpicked(old bench)
+        } else {
+          identical(@job, old @job) and identical(bench, old bench)
+        }
+    }
+  }
+
   newest = @marks.find_last_where(mark => mark.cells.has(spot)) else return []
   loose = if newest == 0 and @has_mark_in_hand() { @spoil(edit bench) } else { [] }
   _ = @marks.remove(newest)
@@ -170,6 +220,20 @@ pub fn Mender.step(edit self, edit bench: Bench, seconds: F32, wishes: Wishes) -
       and @job is not none
       and (old self).next_weave(wishes.weave) is some(wanted) {
     bench.darn.weave == wanted
+  }
+
+  // Marks go first, and the mender begins nothing of its own while the viewer is chalking.
+  claim if old @job is none and @job is some(begun) {
+    begun.is_marked() == not @marks.is_empty() and (begun.is_marked() or not wishes.is_chalking)
+  }
+
+  claim if old @job is some(was) and @job is some(now) { now.purpose == was.purpose }
+
+  // A mark goes when its darn is finished, and never otherwise.
+  claim if (old self).has_mark_in_hand() and result.any(event => event is :finished(_, _)) {
+    identical(@marks, (old @marks)[1..])
+  } else {
+    identical(@marks, old @marks)
   }
 
   // It keeps its grain and weave to the end, even if the wishes change.
@@ -271,8 +335,9 @@ fn Mender.work(
 ) -> Job? {
   proved require events.is_empty()
   proved require bench.is_bare() or job.is_on(bench)
+  proved require not (job.is_marked() and @marks.is_empty())
   claim if result is some(kept) {
-    kept.is_on(bench) and kept.plan.grain == job.plan.grain
+    kept.is_on(bench) and kept.plan.grain == job.plan.grain and kept.purpose == job.purpose
   } else {
     bench.is_bare()
   }
@@ -281,6 +346,12 @@ fn Mender.work(
   claim every event in events { event.is_whole() }
   claim events.any(event => event is :finished(_, _))
     or (identical(bench.cloth, old bench.cloth) and bench.sewn == old bench.sewn)
+
+  claim if job.is_marked() and events.any(event => event is :finished(_, _)) {
+    result is none and identical(@marks, (old @marks)[1..])
+  } else {
+    identical(@marks, old @marks)
+  }
 
   if bench.planned.is_empty() {
     @give_up(job)
@@ -345,6 +416,22 @@ fn Mender.next_pass(
     bench.darn.threads == old bench.darn.threads
   }
 
+  // That's the touched ball while there is one, and otherwise one of the mark's color.
+  claim @picked is none or @picked == old @picked
+  claim if result is some(begun) {
+    if @picked is some(touched) {
+      begun.slot == touched
+    } else if job.purpose.choices().wool_for(begun.pass.role) is some(chosen) {
+      bench.basket.scraps[begun.slot].dye == chosen
+    }
+  }
+
+  // A ball of either of the mark's colors keeps that color.
+  claim every slot in 0..basket.slot_count {
+    was = (old bench).basket.scraps[slot].dye
+    if job.purpose.choices().has_wool(was) { bench.basket.scraps[slot].dye == was }
+  }
+
   pass = job.plan.passes[job.next]
   if job.stitching?.pass.role != pass.role { @end_pick(job) }
   loop {
@@ -380,6 +467,9 @@ fn Mender.find_wool(
   edit bench: Bench,
   edit events: List<Event>,
 ) -> Slot {
+  // A ball that the viewer has touched is never the one that's replaced.
+  proved require @picked is none
+
   choices = job.purpose.choices()
   dye = choices.wool_for(pass.role) else return job.colorway.slot_for(pass)
   if bench.basket.scraps.find_where(scrap => scrap.dye == dye) is some(slot) { return slot }

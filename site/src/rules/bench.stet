@@ -58,7 +58,7 @@ pub type Bench {
 pub spec fn Bench.is_bare(self) -> Bool { @darn.threads.is_empty() and @planned.is_empty() }
 
 // Whether the darn that was in hand is gone, and all of its wool has been counted as unpicked.
-spec fn Bench.has_unpicked(self, before: Bench) -> Bool {
+pub spec fn Bench.has_unpicked(self, before: Bench) -> Bool {
   @is_bare() and @unpicked == before.unpicked + before.darn.wool()
 }
 
