@@ -1,7 +1,7 @@
 // A place that the viewer has chalked, and how they'd like it darned.
 import shading { Vec2 }
 import ../rules/basket { Dye }
-import ../rules/cloth { Spot }
+import ../rules/cloth { Cloth, Spot }
 import ../rules/grain { Grain, Role }
 import ../rules/weave { Weave }
 import ../stage
@@ -63,4 +63,10 @@ pub type Refusal = too_small | too_many
 pub fn Mark.is_within(self, reach: Int, spot: Spot) -> Bool {
   survey.disc(reach)
     .any(((right, down)) => @cells.has(Spot { x: spot.x + right, y: spot.y + down }))
+}
+
+pub spec fn Mark.is_darned_on(self, cloth: Cloth) -> Bool {
+  every spot in @cells {
+    if cloth.has(spot) { cloth.at(spot).is_darned and cloth.at(spot).strength == 1000 }
+  }
 }

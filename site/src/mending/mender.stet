@@ -107,16 +107,19 @@ pub spec fn Mender.is_at(self, bench: Bench) -> Bool {
   job = @job else return bench.is_bare()
   job.plan.grain == bench.darn.grain
     and (bench.is_bare() or job.is_on(bench))
-    and job.keeps_to_mark(@marks, bench.darn.weave)
+    and job.keeps_to_mark(@marks, bench)
 }
 
-// Whether a job that's for a mark is for the first, and has what was chosen for that one.
-spec fn Job.keeps_to_mark(self, marks: [Mark], weave: Weave) -> Bool {
+// Whether a job that's for a mark is for the first, with its choices and all of its cells.
+spec fn Job.keeps_to_mark(self, marks: [Mark], bench: Bench) -> Bool {
   :mark(choices) = @purpose else return true
   not marks.is_empty()
     and choices == marks[0].choices
-    and (choices.weave is none or choices.weave == weave)
+    and (choices.weave is none or choices.weave == bench.darn.weave)
     and (choices.grain is none or choices.grain == @plan.grain)
+    and every spot in marks[0].cells {
+      if bench.cloth.has(spot) { is_woven(@plan.grain, @plan.passes, spot) }
+    }
 }
 
 // The weave that the next darn has to have, if this one is chosen now.
@@ -236,6 +239,9 @@ pub fn Mender.step(edit self, edit bench: Bench, seconds: F32, wishes: Wishes) -
     identical(@marks, old @marks)
   }
 
+  // So no mark is lost with any of its cells left undarned.
+  claim if @marks.size != old @marks.size { (old @marks)[0].is_darned_on(bench.cloth) }
+
   // It keeps its grain and weave to the end, even if the wishes change.
   spec began = old bench.darn
   claim if old @job is not none {
@@ -294,7 +300,12 @@ fn Mender.find_job(edit self, edit bench: Bench, wishes: Wishes) -> Job? {
     if wishes.busy.any(spot => mark.is_within(elbow_room, spot)) { return none }
     (cells, choices) = (mark.cells.keys(), mark.choices)
     on = choices.grain else plan.choose_grain(cells, bench.darn.grain, edit @rng)
-    return @begin(edit bench, Plan.over(bench.cloth, cells, on), choices.weave, :mark(choices))
+    shaped = Plan.over(bench.cloth, cells, on)
+    if not mark.cells.all(spot => is_woven(on, shaped.passes, spot)) {
+      panic("a plan misses its mark")
+    }
+
+    return @begin(edit bench, shaped, choices.weave, :mark(choices))
   }
 
   if wishes.is_chalking { return none }
@@ -335,9 +346,9 @@ fn Mender.work(
 ) -> Job? {
   proved require events.is_empty()
   proved require bench.is_bare() or job.is_on(bench)
-  proved require not (job.is_marked() and @marks.is_empty())
+  proved require job.plan.grain == bench.darn.grain and job.keeps_to_mark(@marks, bench)
   claim if result is some(kept) {
-    kept.is_on(bench) and kept.plan.grain == job.plan.grain and kept.purpose == job.purpose
+    kept.is_on(bench) and identical(kept.plan, job.plan) and kept.purpose == job.purpose
   } else {
     bench.is_bare()
   }
@@ -348,7 +359,9 @@ fn Mender.work(
     or (identical(bench.cloth, old bench.cloth) and bench.sewn == old bench.sewn)
 
   claim if job.is_marked() and events.any(event => event is :finished(_, _)) {
-    result is none and identical(@marks, (old @marks)[1..])
+    result is none
+      and identical(@marks, (old @marks)[1..])
+      and (old @marks)[0].is_darned_on(bench.cloth)
   } else {
     identical(@marks, old @marks)
   }
