@@ -68,10 +68,11 @@ pub fn Moths.shoo(edit self) {
   for edit moth in @all { moth.take_off() }
 }
 
-// Only those that haven't landed yet are sent away.
+// Those that haven't landed yet go back the way that they came.
 pub fn Moths.turn_back(edit self) {
   for edit moth in @all {
-    if moth.errand == :arriving { moth.take_off() }
+    if moth.errand != :arriving { continue }
+    (moth.errand, moth.goal) = (:leaving, moth.at + (moth.at - moth.goal).normalize_or_zero() * 220)
   }
 }
 

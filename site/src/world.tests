@@ -1,6 +1,7 @@
 import ./hand { Tool }
 import ./helpers { block, lies_over, loop_round }
 import ./mending/mark { Refusal }
+import ./moths { Moth }
 import ./report
 import ./rules/cloth { Side, Strength }
 import ./rules/darn { is_anchored }
@@ -762,6 +763,13 @@ test "a moth that's on its way turns back from the chalk, and one that has lande
   while early.moths.all == [] { early.step(0.1) }
   var late = copy early
   while late.moths.all[0].errand != :feeding { late.step(0.1) }
+  var turning = copy early
+  Moth { at, goal, .. } = early.moths.all[0]
+  for _ in 0..50 {
+    turning.step(0.1, Settings { tool: :chalk })
+    expect turning.moths.all.all(moth => (moth.at - goal).length() > (at - goal).length() - 5)
+  }
+
   cloth = early.bench.cloth
   for world in [early, late] {
     var watched = copy world
