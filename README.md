@@ -8,11 +8,11 @@ An old cloth lies on a table, beside seven scraps of wool. Wear holes in it, and
 - **Touch a ball** to use its wool for the rest of the warp or the weft. Touch several in turn for stripes of your own. One that's too short for the next pass is replaced, and the mender chooses again.
 - Choose one of seven **weaves**, change the **pace**, send the **moths** away (M), or start a **new cloth** (N) of another fabric.
 - **Zoom** with the wheel, a pinch or the buttons. A finger's stroke shows a fifth of a second late, in case it's the start of a pinch.
-- **With a keyboard,** Tab to the cloth. The arrows move a ring, and holding Space presses there, on the cloth or on a ball. +, - and 0 zoom, and Shift with an arrow moves the view.
+- **With a keyboard,** Tab to the cloth. The arrows move a ring, and holding Space presses there, on the cloth or on a ball, with any tool. +, - and 0 zoom, and Shift with an arrow moves the view.
 
 It needs a browser that has WebGPU. If the browser takes the GPU away for a while, the page says that it's waiting, and takes no strokes. The work then resumes where it stopped.
 
-Nothing is saved, so a reload starts again. Once you've rubbed, torn or marked this cloth, or touched a ball, the browser asks before you leave. Zooming, the bar and a press on the bare table don't count, and a new cloth starts untouched.
+Nothing is saved, so a reload starts again. Once you've rubbed, torn or marked this cloth, or touched a ball, the browser asks before you leave. Zooming, the bar, a loop that's dropped and a press on the bare table don't count, and a new cloth starts untouched.
 
     stet run      # serves it at http://127.0.0.1:8080
     stet prove    # proves the rules
@@ -23,22 +23,23 @@ Nothing is saved, so a reload starts again. Once you've rubbed, torn or marked t
 The cloth is a grid of cells, each one thread wide. A darn is finished only whole, with every pass that was planned. It's *spoiled* when:
 
 - a thread in hand loses an anchor, or is cut;
-- a pass has no anchor when its turn comes; or
+- a pass has no anchor when its turn comes;
+- the viewer's chalk takes it over or rubs it out (see Marks); or
 - a new hole opens under a tail, which is the part of a thread between the weaving and an anchor. That holds for a thread that's still to be laid, too.
 
 Only Tear cuts. It cuts any laid thread within about three cells of the pointer, even over a hole. A thread counts as laid from end to end as soon as the needle sets out on it.
 
-A spoiled darn is unpicked at once. Its threads come away, its chalk goes, and the bar says so for a second at 1×. It mends nothing and adds nothing to the tally, and its wool stays used. A touched ball is treated as when a darn is finished. The damage is then planned afresh. Once finished, a darn is cloth like any other: when it's torn, what's left of its threads stays.
+A spoiled darn is unpicked at once. Its threads come away, its dashes of chalk go, and the bar says so for a second at 1×. It mends nothing and adds nothing to the tally, and its wool stays used. A touched ball is treated as when a darn is finished. The damage is then planned afresh. Once finished, a darn is cloth like any other: when it's torn, what's left of its threads stays.
 
 ### Marks
 
 Chalk wears nothing and cuts nothing. Lifting closes its line with a straight one, and the *mark* is every cell inside the hem whose middle can't be reached from outside without crossing that loop. So it has every lobe, whichever way and however often the chalk went round. A gap of about a quarter of a cell or less counts as closed.
 
 - A mark needs 16 cells, and there are five at most, counting one in hand. A loop that fails both is "Too small to darn". A pinch, an interrupted touch, the ring's losing the focus or the loss of the GPU drops the line.
-- A mark keeps the weave, the direction and the wools that were chosen when it was closed. The mender's own repairs take only the weave.
+- A mark keeps the weave, the direction and the wools that were chosen when it was closed. The mender's own repairs take only the weave. The three that are Chalk's own are grayed out with the other tools, and are kept for a new cloth.
 - Each mark gets one darn, whose threads end one step past it. Where that edge meets holes or thin cloth, the darn takes in all of that weak place. The dashes that show this are chalked when the darn is planned.
-- Marks are darned in the order drawn, before the mender's own repairs. The darn in hand is finished first, unless it's the mender's own and a new mark shares a cell with its planned weaving, which spoils it. Like a hole, a mark waits while a hand or a moth is at work within seven cells, and nothing else is begun meanwhile.
-- While Chalk is the tool, the mender begins nothing of its own and no moth lands, though one that's feeding may finish. A new cloth still opens with its first darns.
+- Marks are darned in the order drawn, before the mender's own repairs. The darn in hand is finished first, unless it's the mender's own and a new mark shares a cell with its planned weaving, which spoils it. Like a hole, a mark waits while a hand or a moth is at work within seven cells, and nothing else is begun meanwhile. Until it's begun, the bar says "Looking at your mark" or "Waiting for your hand".
+- While Chalk is the tool, the mender begins nothing of its own and no moth comes. One that's on its way turns back, and one that's feeding may finish. A new cloth still opens with its first darns.
 - A spoiled darn's mark stays first in turn, and what it left to the mender is chosen afresh. A tap, which never strays over two cells, rubs out the newest mark under it, and spoils that mark's darn if it's in hand.
 - If no ball has a mark's color when a pass needs it, a fresh one replaces a ball of the same shade, pale or deep. That's never the darn's other wool or the touched ball. It's the shortest that this darn hasn't used, if there is one. A ball of either of the mark's colors that's too short is replaced in the same color, even if it was touched.
 - A touched ball takes over the rest of the warp or the weft, and if it runs out, the mark's wool resumes. Where a mark names just one wool, the mender crosses it with one of the other shade.
@@ -52,18 +53,26 @@ The claims are in site/src/rules, except where another file is named.
 - **Wear unpicks the darn in hand exactly when a thread loses an anchor or a new hole opens under a tail, and a tear does exactly when it's within three cells of a laid thread.** Unpicking takes out every thread, and changes neither the cloth nor the basket. On any grain, a cell that a thread runs through counts as near it. Beyond that, measuring from a thread and telling a tail from the weaving are only tested, as is which cells a stroke tears.
 - **Only the cells that are scuffed wear,** each by just what its scuffs add up to. A hem three cells wide never wears. Which cells are scuffed, by a hand, a moth or a loose piece's falling out, is only tested.
 - **A cell becomes sound only when a darn is finished with both a warp and a weft over it.** On any grain, that means two threads that cross each other, with the cell's middle under both. Finishing a darn mends every such cell, and strengthens no other.
-- **A darn keeps the weave and the grain that it began with.** The grain is the one that was planned, and if the viewer had chosen a weave, it's that one, in the darns that a new cloth opens with too (mending/mender.stet, world.stet and app.stet). That the choice gets from the bar to each frame is only tested.
+- **A darn keeps the weave and the grain that it began with.** The grain is the one that was planned. If the viewer had chosen a weave, a darn of the mender's own has that one, in the darns that a new cloth opens with too (mending/mender.stet, world.stet and app.stet). That the choice gets from the bar to each frame is only tested.
 - **Wherever a warp meets a weft, the one that the weave names is over, and the other is under.** Every weave repeats after 24 threads, and in each a thread changes sides within any four neighboring crossings, so long as none of the threads that cross it there is missing. That each weave is the pattern it's named for is only tested, against charts of a whole repeat.
 - **Every thread has some length, and no two of one darn overlap along a line,** even at their ends.
 - **A pass begins exactly when it has both anchors, it keeps that last rule, and its scrap has enough wool to finish it.** That scrap then loses just that length, and the others nothing. A pass that's refused changes nothing. The needle sets out only on a pass that was laid (mending/mender.stet), and a fresh scrap is long enough for any anchored pass (mending/colorway.stet).
-- **The wool used matches the length laid,** counting finished darns, the darn in hand and spoiled darns. A thread's length is the true distance between its ends, on the bias too, with no allowance for knots or for going over and under. All the wool ever supplied is in a scrap, has been used, or is an offcut. A fresh scrap replaces just one other, whose end becomes an offcut, and the mender does that only when it's too short for a pass (mending/mender.stet).
+- **The wool used matches the length laid,** counting finished darns, the darn in hand and spoiled darns. A thread's length is the true distance between its ends, on the bias too, with no allowance for knots or for going over and under. All the wool ever supplied is in a scrap, has been used, or is an offcut. A fresh scrap replaces just one other, whose end becomes an offcut, and the mender does that only when it's too short for a pass, or to bring in a mark's wool that no ball has (mending/mender.stet).
 - **No strand of a finished darn is kept on a cell that's a hole,** and wear leaves a strand alone unless its cell has worn (patchwork.stet and world.stet). A strand is a stretch of a thread in the picture, up to four cells long, and its cell is the one under its middle. Working that out is only tested.
+
+These are about marks, and are in mending/mender.stet and world.stet.
+
+- **A mark is taken exactly when it has 16 cells and there are fewer than five.** One that's refused changes neither the marks, the darn in hand nor the wool. One that's taken lies inside the hem, keeps the four choices that it was closed with, and counts as a touch. Closing a loop or tapping changes no cell. Which cells a loop encloses, and that the bar's choices get that far, are only tested.
+- **Marks are begun in the order drawn, before any repair of the mender's own,** and none of those is begun while the mender is told that Chalk is the tool. A new mark spoils the darn in hand exactly when that's the mender's own and they share a woven cell.
+- **A mark goes only when it's rubbed out, or when its darn is finished** with every one of its cells darned and at full strength. So a spoiled darn's mark stays first. That a plan covers its mark isn't proved, but is checked each time.
+- **A marked darn has the mark's weave and direction,** if those were chosen. Each thread is from the touched ball while that's in use, and otherwise is of the mark's color. A ball of either of the mark's colors keeps that color, and the ball that's in use by a touch is never cleared for a missing one. When a touch ends is only tested.
+- **Rubbing out takes just the newest mark that has the cell,** and unpicks the darn in hand exactly when it's that mark's. On no mark, it changes nothing. Telling a tap from a line is only tested.
 
 The proofs stop short of the picture: turning threads into strands and drawing them is only tested. They don't say that a call ends or never panics.
 
 ### Checked at run time
 
-A basket is given seven scraps, a pass is on a line of the grid, and a cell has no more old fabric than it has strength. Wherever the compiler can't prove one of those, or that an index or a sum is in range, it checks it and panics if it fails.
+A plan weaves over every cell of its mark, a basket is given seven scraps, a pass is on a line of the grid, and a cell has no more old fabric than it has strength. Wherever the compiler can't prove one of those, or that an index or a sum is in range, it checks it and panics if it fails.
 
 ### Only tested
 
@@ -72,19 +81,22 @@ A basket is given seven scraps, a pass is on a line of the grid, and a cell has 
 - That a pass with no anchor spoils its darn at its turn and no sooner, that a darn which nothing disturbs is never spoiled, and what the bar, the tally and a touched ball do when one is. That every thread of a spoiled darn is seen to come away, and that earlier darns look as they did.
 - That a tear cuts any wool that's drawn under it and none that's six cells away, and that a rub cuts none.
 - Choosing a darn's direction and shape, that a plan covers its damage with passes that the bench will take, that its warps are laid before its wefts, and that every hole is mended in the end, even if the work is disturbed.
+- That a marked darn's weaving goes over two cells past its mark only to get beyond damage, on every grain, and takes in the whole of a hole at its edge. That once the viewer stops, every mark is darned, and then every hole when Chalk is put down.
+- That drawing with the chalk wears and cuts nothing, that no moth comes meanwhile, which ball a fresh color replaces, and that the mender's own darns still cross pale with deep.
 - That the moths bring a cloth below 10% of the original within twenty minutes.
 - That strands reach their thread's anchors, that the right one is on top at a crossing, in the largest darn too, that a sound cell has cloth or wool to see, and that the cloth changes only where it's drawn again.
-- That a stroke follows just the pointer that began it, that a pinch wears nothing, that the keys do what a mouse does, and that the ball that's touched is the one that's used.
-- What the page says while the GPU is away, and when leaving asks.
-- The other controls, and the picture. Tests look on a software GPU for the cloth, its holes, the colors of a darn's crossings, bare warps, chalk, the needle, the balls, moths and lint. It hasn't been timed on a real GPU.
+- That a stroke follows just the pointer that began it, that a pinch wears nothing, that a line which is cut short makes no mark, that the keys do what a mouse does, and that the ball that's touched is the one that's used.
+- What the page says while the GPU is away or when a loop is dropped, and when leaving asks.
+- That every control fits at 390 by 780, 780 by 390 and 1100 by 700, that no button or hint lies on the cloth, and that it stays put as the tool changes.
+- The other controls, and the picture. Tests look on a software GPU for the cloth, its holes, the colors of a darn's crossings, bare warps, the mender's chalk and the viewer's, the needle, the balls, moths and lint. It hasn't been timed on a real GPU.
 
 ## The code
 
 It's all in site/src.
 
 - rules/ has the cloth, the wool and the darns, in whole numbers. Start with bench.stet, through which every change to them goes.
-- mending/ finds damage, plans a darn and paces the work. It only proposes, and the bench decides.
+- mending/ finds damage and the cells inside a loop, keeps the marks, plans a darn and paces the work. It only proposes, and the bench decides.
 - world.stet joins those to the hand and the moths, and app.stet is the page. touches.stet turns its pointers into strokes, and ring.stet is the keyboard's pointer.
 - scene/ draws it. There are no images: each thread is cut out by a shader.
 
-The page uses Stet's look, icons, dialog, tooltips, shortcuts and gestures, the router's question before leaving, and extra/zoomable's rules and buttons. It leaves the `Zoomable` view, in which a drag pans, since here a drag has to rub. The weave is chosen in a plain `<select>` and not widgets/menus, since its options are only words.
+The page uses Stet's look, icons, dialog, menus, tooltips, shortcuts and gestures, the router's question before leaving, and extra/zoomable's rules and buttons. It leaves the `Zoomable` view, in which a drag pans, since here a drag has to rub. The weave is chosen in a plain `<select>` and not widgets/menus, since its options are only words. It leaves widgets/toasts, which would pile up over the bar and the cloth, and says why a loop was dropped in the bar's line for hints.
