@@ -62,7 +62,7 @@ The claims are in site/src/rules, except where another file is named.
 
 These are about marks, and are in mending/mender.stet and world.stet.
 
-- **A mark is taken exactly when it has 16 cells and there are fewer than five.** One that's refused changes neither the marks, the darn in hand nor the wool. One that's taken lies inside the hem, keeps the four choices that it was closed with, and counts as a touch. Closing a loop or tapping changes no cell. Which cells a loop encloses, and that the bar's choices get that far, are only tested.
+- **A mark is taken exactly when it has at least 16 cells and there are fewer than five marks.** One that's refused changes neither the marks, the darn in hand nor the wool. One that's taken lies inside the hem, keeps the four choices that it was closed with, and counts as a touch. Closing a loop or tapping changes no cell. Which cells a loop encloses, and that the bar's choices get that far, are only tested.
 - **Marks are begun in the order drawn, before any repair of the mender's own,** and none of those is begun while the mender is told that Chalk is the tool. A new mark spoils the darn in hand exactly when that's the mender's own and they share a woven cell.
 - **A mark goes only when it's rubbed out, or when its darn is finished** with every one of its cells darned and at full strength. So a spoiled darn's mark stays first. That a plan covers its mark isn't proved, but is checked each time.
 - **A marked darn has the mark's weave and direction,** if those were chosen. Each thread is from the touched ball while that's in use, and otherwise is of the mark's color. A ball of either of the mark's colors keeps that color, and the ball that's in use by a touch is never cleared for a missing one. When a touch ends is only tested.

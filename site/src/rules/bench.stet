@@ -207,11 +207,13 @@ pub fn Bench.wear(edit self, scuffs: [Scuff]) -> List<Thread> {
       scuffs.any(other => other.spot == spot) or @cloth.at(spot) == (old @cloth).at(spot)
     }
 
+    // Each cell has lost what the scuffs so far add up to. The proof is far slower without this.
     invariant every spot: Spot {
       @cloth.is_in_hem(spot)
         or @cloth.at(spot).is_worn_from((old @cloth).at(spot), wear_at(scuffs[..done], spot))
     }
 
+    // And none has gained.
     invariant every spot: Spot { @cloth.at(spot).strength <= (old @cloth).at(spot).strength }
 
     @cloth.wear(scuff.spot, scuff.amount)

@@ -29,6 +29,12 @@ fn reaches(pass: Pass, role: Role, line: Int, step: Int) -> Bool {
 
 // Whether a darn of these passes would have both a warp and a weft over a cell.
 pub fn is_woven(grain: Grain, passes: [Pass], spot: Spot) -> Bool {
+  claim result == any warp in passes {
+    any weft in passes {
+      do_cross(warp, weft) and grain.is_over(Crossing { warp: warp.line, weft: weft.line }, spot)
+    }
+  }
+
   Crossing { warp, weft } = grain.crossing_at(spot)
   passes.any(pass => reaches(pass, :warp, warp, weft))
     and passes.any(pass => reaches(pass, :weft, weft, warp))
