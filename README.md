@@ -5,14 +5,15 @@ An old cloth lies on a table, beside seven scraps of wool. Wear holes in it, and
 - **Rub** (R) by dragging to and fro, or by holding still. The cloth goes thin before it breaks, and darns wear out too.
 - **Tear** (T) rips a line, and the darn follows a winding one. Tear a ring, and the middle falls out. Tear through the darn in hand, and it's unpicked and begun again.
 - **Chalk** (C) a loop, and the needle darns that shape, over a hole, a thin place, an earlier darn or sound cloth. Choose the warp's direction and the two wools first, or leave them to the mender. Tap a mark to rub it out.
+- **Take out** (U) the darn that was finished last, and what it covered shows again.
 - **Touch a ball** to use its wool for the rest of the warp or the weft. Touch several in turn for stripes of your own. One that's too short for the next pass is replaced, and the mender chooses again.
 - Choose one of seven **weaves**, change the **pace**, send the **moths** away (M), or start a **new cloth** (N) of another fabric.
 - **Zoom** with the wheel, a pinch or the buttons. A finger's stroke shows a fifth of a second late, in case it's the start of a pinch.
 - **With a keyboard,** Tab to the cloth. The arrows move a ring, and holding Space presses there, on the cloth or on a ball, with any tool. +, - and 0 zoom, and Shift with an arrow moves the view.
 
-It needs a browser that has WebGPU. If the browser takes the GPU away for a while, the page says that it's waiting, and takes no strokes. The work then resumes where it stopped.
+It needs a browser that has WebGPU. If the browser takes the GPU away for a while, the page says that it's waiting, takes no strokes and takes out no darn. The work then resumes where it stopped.
 
-Nothing is saved, so a reload starts again. Once you've rubbed, torn or marked this cloth, or touched a ball, the browser asks before you leave. Zooming, the bar, a loop that's dropped and a press on the bare table don't count, and a new cloth starts untouched.
+Nothing is saved, so a reload starts again. Once you've rubbed, torn or marked this cloth, taken out a darn or touched a ball, the browser asks before you leave. Zooming, the rest of the bar, a loop that's dropped and a press on the bare table don't count, and a new cloth starts untouched.
 
     stet run      # serves it at http://127.0.0.1:8080
     stet prove    # proves the rules
@@ -43,6 +44,15 @@ Chalk wears nothing and cuts nothing. Lifting closes its line with a straight on
 - A spoiled darn's mark stays first in turn, and what it left to the mender is chosen afresh. A tap, which never strays over two cells, rubs out the newest mark under it, and spoils that mark's darn if it's in hand.
 - If no ball has a mark's color when a pass needs it, a fresh one replaces a ball of the same shade, pale or deep. That's never the darn's other wool or the touched ball. It's the shortest that this darn hasn't used, if there is one. A ball of either of the mark's colors that's too short is replaced in the same color, even if it was touched.
 - A touched ball takes over the rest of the warp or the weft, and if it runs out, the mark's wool resumes. Where a mark names just one wool, the mender crosses it with one of the other shade.
+
+### Taking out
+
+"Take out" works at once, with any tool, on the darn that was finished last. That may be a mark's, the mender's own or the one that the cloth opened with. The button is then disabled until another darn is finished. It's disabled while the GPU is away too, and a press that does nothing isn't kept for later.
+
+- Each cell under the darn goes back to the strength that it had just before the darn was finished, or keeps its present strength if that's less. Earlier darns show again, with any wear that they've had since.
+- Its threads come away whole, as a spoiled darn's do, even if it has been torn. The tally loses the darn and all of its wool, which stays used. Its mark doesn't come back.
+- What reopens is damage like any other. So a piece that hung only by the darn falls out, and the darn in hand is spoiled if it loses an anchor or a hole reopens under a tail. Otherwise the work goes on, and marks keep their turns. Unless Chalk is the tool, the mender will darn the hole again.
+- The bar says "Taking out the last darn" for a second at 1×. If a darn is spoiled meanwhile, the bar's second for that one follows.
 
 ### Proved
 
