@@ -16,14 +16,28 @@ spec fn wear_at(scuffs: [Scuff], spot: Spot) -> Int {
   scuffs.sum(scuff => if scuff.spot == spot { scuff.amount } else { 0 })
 }
 
+// A finished darn, and the whole cloth as it was just before.
+pub data Finished { darn: Darn, beneath: Cloth }
+
+// Whether a cloth differs from the one beneath this darn only by the darn and by wear.
+spec fn Finished.lies_on(self, cloth: Cloth) -> Bool {
+  cloth.width == @beneath.width and cloth.height == @beneath.height and every spot: Spot {
+    (under, now) = (@beneath.at(spot), cloth.at(spot))
+    now.original <= under.original
+      and (@darn.covers(spot)
+        or (now.strength <= under.strength and now.is_darned == under.is_darned))
+  }
+}
+
 // `planned` has the passes that the darn in hand needs, and is empty once that's finished or
-// spoiled. `sewn` is the wool in finished darns, and `unpicked` is the wool that was in spoiled
-// ones.
+// spoiled. `last` is the darn that was finished last, until it's taken out. `sewn` is the wool in
+// finished darns, and `unpicked` is the wool that was in those that were spoiled or taken out.
 pub type Bench {
   pub readonly cloth: Cloth,
   pub readonly basket: Basket,
   pub readonly darn: Darn = Darn { grain: :upright, weave: :plain },
   pub readonly planned: List<Pass> = [],
+  pub readonly last: Finished? = none,
   pub readonly sewn: Int = 0,
   pub readonly unpicked: Int = 0,
 }
@@ -43,17 +57,25 @@ pub type Bench {
   }
   // The wool that has been used matches the length that has been laid.
   claim @basket.drawn == @sewn + @unpicked + @darn.wool()
+  // Since the last darn was finished, the cloth has only worn.
+  claim if @last is some(last) { last.lies_on(@cloth) }
   // A darn keeps the grain and the weave that it began with, whatever method is added later.
   claim every method except [begin] {
     @darn.grain == old @darn.grain and @darn.weave == old @darn.weave
   }
   // Each of these is changed only by the methods that are named, whose own claims say how.
-  claim every method except [wear, finish] { identical(@cloth, old @cloth) }
+  claim every method except [wear, finish, take_out] { identical(@cloth, old @cloth) }
   claim every method except [lay, restock] { identical(@basket, old @basket) }
-  claim every method except [lay, wear, cut, unpick, finish] { @darn.threads == old @darn.threads }
-  claim every method except [begin, wear, cut, unpick, finish] { @planned == old @planned }
-  claim every method except [finish] { @sewn == old @sewn }
-  claim every method except [wear, cut, unpick] { @unpicked == old @unpicked }
+  claim every method except [lay, wear, cut, unpick, finish, take_out] {
+    @darn.threads == old @darn.threads
+  }
+  claim every method except [begin, wear, cut, unpick, finish, take_out] {
+    @planned == old @planned
+  }
+  claim every method except [finish, take_out] {
+    @sewn == old @sewn and identical(@last, old @last)
+  }
+  claim every method except [wear, cut, unpick, take_out] { @unpicked == old @unpicked }
 
 pub spec fn Bench.is_bare(self) -> Bool { @darn.threads.is_empty() and @planned.is_empty() }
 
@@ -135,8 +157,10 @@ pub fn Bench.finish(edit self) -> Darn {
 
   claim result == old @darn and @is_bare()
   claim @sewn == old @sewn + result.wool()
+  claim @last is some(last) and last.darn == result and identical(last.beneath, old @cloth)
 
   finished = @darn
+  @last = Finished { darn: finished, beneath: @cloth }
   @cloth.cover(spot => finished.covers(spot))
   @sewn += finished.wool()
   @darn.threads.clear()
@@ -233,4 +257,22 @@ pub fn Bench.wear(edit self, scuffs: [Scuff]) -> List<Thread> {
   @unpicked += @darn.wool()
   @planned.clear()
   replace(edit @darn.threads, [])
+}
+
+// Takes out the darn that was finished last, and returns it. Its wool stays used. If that spoils
+// the darn in hand, as wear would, that one is unpicked and its threads are returned too.
+pub fn Bench.take_out(edit self) -> (Darn, List<Thread>) {
+  proved require @last is not none
+
+  Finished { darn: gone, beneath } = @last.take() else panic("there's a last darn")
+  reopened = @cloth.uncover(beneath)
+  @sewn -= gone.wool()
+  @unpicked += gone.wool()
+  is_spoiled = @darn.threads.any(thread => not is_anchored(@cloth, @darn.grain, thread.pass))
+    or reopened.any(spot => is_under_tail(@darn.grain, @planned, spot))
+
+  if not is_spoiled { return (gone, []) }
+  @unpicked += @darn.wool()
+  @planned.clear()
+  (gone, replace(edit @darn.threads, []))
 }

@@ -84,3 +84,51 @@ test "a hole under a tail spoils a darn only if it's new" {
   expect bench.wear([Scuff { spot: Spot { x: 9, y: 6 }, amount: 1000 }]) == []
   expect bench.wear([Scuff { spot: Spot { x: 8, y: 6 }, amount: 1 }]).size == 1
 }
+
+// The hole is darned, and no darn is in hand.
+fn darned_bench() -> Bench {
+  var bench = holed_bench()
+  expect bench.lay(warp_over_hole, 0) == :laid and bench.lay(weft_over_hole, 1) == :laid
+  _ = bench.finish()
+  bench
+}
+
+test "taking a darn out reopens its hole, and its wool stays used" {
+  var bench = darned_bench()
+  basket_before = bench.basket
+  (gone, loose) = bench.take_out()
+  expect gone.threads.map(thread => thread.pass) == [warp_over_hole, weft_over_hole] and loose == []
+  expect bench.cloth == holed_bench().cloth and bench.last is none
+  expect (bench.sewn, bench.unpicked) == (0, 10) and bench.basket == basket_before
+}
+
+test "a cell is left with the lesser of its strengths, before the darn and now" {
+  (before, now) = (each(0, 600, 1000), each(0, 400, 800, 1000))
+  var bench = Bench(Cloth(16, 16), holed_bench().basket.scraps)
+  _ = bench.wear([Scuff { spot: hole, amount: 1000 - before }])
+  bench.begin(:upright, :plain, [warp_over_hole, weft_over_hole])
+  expect bench.lay(warp_over_hole, 0) == :laid and bench.lay(weft_over_hole, 1) == :laid
+  _ = bench.finish()
+  beside = Spot { x: 9, y: 9 }
+  _ = bench.wear([hole, beside].map(spot => Scuff { spot, amount: 1000 - now }))
+  _ = bench.take_out()
+  expect bench.cloth.at(hole).strength == min(before, now) and not bench.cloth.at(hole).is_darned
+  expect bench.cloth.at(beside).strength == now
+}
+
+test "a hole that reopens spoils the darn in hand at an anchor or under a tail, and not elsewhere" {
+  (planned, is_spoiled): (List<Pass>, Bool) = each(
+    ([warp_into_hole], true),
+    ([warp_over_hole], true),
+    ([warp_over_hole, weft_over_hole], false),
+    ([Pass { ..warp_over_hole, line: 9 }], false),
+  )
+
+  var bench = darned_bench()
+  bench.begin(:upright, :plain, planned)
+  expect bench.lay(planned[0], 0) == :laid
+  (_, loose) = bench.take_out()
+  expect (loose.size, bench.darn.threads.size) == if is_spoiled { (1, 0) } else { (0, 1) }
+  expect bench.planned.is_empty() == is_spoiled
+  expect bench.unpicked == 10 + loose.sum(thread => thread.pass.length())
+}

@@ -34,6 +34,13 @@ pub spec fn Cell.is_darned_from(self, before: Cell) -> Bool {
   @strength == full_strength and @original == before.original and @is_darned
 }
 
+// Whether this is what's left of a `darned` cell once the darn is out, given what lay `beneath` it.
+pub spec fn Cell.is_bared_from(self, darned: Cell, beneath: Cell) -> Bool {
+  @strength == min(beneath.strength, darned.strength)
+    and @original == min(darned.original, @strength)
+    and @is_darned == beneath.is_darned
+}
+
 // Rows are `max_side` apart whatever the width, which keeps the proofs' arithmetic linear.
 pub type Cloth { pub readonly width: Side, pub readonly height: Side, cells: List<Cell> }
   claim @cells.size == max_side * @height
@@ -110,6 +117,24 @@ pub fn Cloth.cover(edit self, is_covered: pure fn(Spot) -> Bool) {
       cell = Cell { ..cell, strength: full_strength, is_darned: true }
     }
   }
+}
+
+// Goes back to the cloth that lay beneath the last darn, but keeps any wear that's deeper. Returns
+// the holes that have reopened.
+pub fn Cloth.uncover(edit self, beneath: Cloth) -> List<Spot> {
+  proved require beneath.width == @width and beneath.height == @height
+  claim every spot: Spot { @at(spot).is_bared_from((old self).at(spot), beneath.at(spot)) }
+  claim every spot: Spot { result.has(spot) == (@is_hole(spot) and not (old self).is_hole(spot)) }
+
+  var reopened = List<Spot>()
+  for index, edit cell in @cells {
+    (spot, under) = (Spot { x: index % max_side, y: index / max_side }, beneath.cells[index])
+    if beneath.has(spot) and under.strength == 0 and cell.strength > 0 { reopened.push(spot) }
+    strength = min(cell.strength, under.strength)
+    cell = Cell { strength, original: min(cell.original, strength), is_darned: under.is_darned }
+  }
+
+  reopened
 }
 
 // How much of the cloth inside the hem still shows the old fabric, rounded down.
