@@ -11,8 +11,13 @@ import ./stage { Region }
 // `depth` counts the darns that lie over it.
 data Piece { strand: Strand, spot: Spot, strength: Strength = full_strength, depth: Int = 0 }
 
-// The pieces are in the order that they're drawn.
-pub type Patchwork { pieces: List<Piece> = [], pub readonly darn_count: Int = 0 }
+// The pieces are in the order that they're drawn. `earlier` has them as they were just before the
+// last darn was added, until that's taken out.
+pub type Patchwork {
+  pieces: List<Piece> = [],
+  earlier: List<Piece>? = none,
+  pub readonly darn_count: Int = 0,
+}
 
 // Whether a piece has cloth under it, and looks at least as worn as that cloth is.
 spec fn Piece.rests_on(self, cloth: Cloth) -> Bool { 0 < @strength <= cloth.at(@spot).strength }
@@ -26,6 +31,7 @@ pub fn Patchwork.new() -> Patchwork { Patchwork {} }
 // What's under two later darns can't be seen, and is forgotten so that the layers don't pile up.
 pub fn Patchwork.add(edit self, cloth: Cloth, darn: Darn, patch: Set<Crossing>) {
   covered = Set.of(cloth.spots().filter(spot => darn.covers(spot)))
+  @earlier = @pieces
   for edit piece in @pieces {
     if covered.has(piece.spot) { piece.depth += 1 }
   }
@@ -40,6 +46,18 @@ pub fn Patchwork.add(edit self, cloth: Cloth, darn: Darn, patch: Set<Crossing>) 
   @darn_count += 1
 
   // A tail looks as worn as the cloth that it's sewn to.
+  _ = @wear(cloth)
+}
+
+pub fn Patchwork.can_take_out(self) -> Bool { @earlier is not none }
+
+// Call this when the last darn has been taken out of the cloth. The earlier ones catch up on the
+// wear that they've had since.
+pub fn Patchwork.take_out(edit self, cloth: Cloth) {
+  proved require @can_take_out()
+
+  @pieces = @earlier.take() else panic("there's a last darn")
+  @darn_count -= 1
   _ = @wear(cloth)
 }
 

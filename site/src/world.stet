@@ -38,8 +38,8 @@ pub data Settings {
 }
 
 // `number` counts the cloths that came before this one. `changed` holds each place where the last
-// step wore the cloth or finished a darn. `is_touched` is true once the viewer has rubbed it, torn
-// it, marked it or touched a ball.
+// step wore the cloth, finished a darn or took one out. `is_touched` is true once the viewer has
+// rubbed it, torn it, marked it, taken out a darn or touched a ball.
 pub type World {
   pub readonly number: Size,
   pub readonly stage: Stage,
@@ -95,6 +95,7 @@ pub fn World.new(stage: Stage, number: Size, seed: Int, weave: Weave? = none) ->
     _ = world.bench.wear(abrasion.scuffs_around(share * stage.size(), radius, force))
   }
 
+  world.drop_islands()
   world.catch_up(weave)
   world
 }
@@ -170,7 +171,13 @@ fn World.ball_at(self, at: Vec2) -> Int? {
   @balls.find_where(ball => (ball.at - at).length() < 3)
 }
 
-pub fn World.step(edit self, seconds: F32, settings: Settings = Settings {}) {
+// With `takes_out`, the step begins by taking out the last darn, if there's one to take.
+pub fn World.step(
+  edit self,
+  seconds: F32,
+  settings: Settings = Settings {},
+  takes_out: Bool = false,
+) {
   // The viewer's weave is taken up by the next darn, and never by the one in hand. A mark has its
   // own.
   claim if old @mender.job is not none { @bench.darn.weave == old @bench.darn.weave }
@@ -181,6 +188,7 @@ pub fn World.step(edit self, seconds: F32, settings: Settings = Settings {}) {
 
   @changed = none
   paced = seconds * F32(settings.pace)
+  if takes_out { @take_out() }
   harm = @hand.step(seconds)
   cut = @bench.cut(harm.cuts)
   if harm.reaches(@bench.cloth) or not cut.is_empty() { @is_touched = true }
@@ -188,6 +196,19 @@ pub fn World.step(edit self, seconds: F32, settings: Settings = Settings {}) {
   @wear(harm.scuffs + @step_moths(paced, settings))
   @work(paced, settings.weave, is_chalking: settings.tool == :chalk)
   @lint.step(seconds)
+}
+
+fn World.take_out(edit self) {
+  if not @patchwork.can_take_out() { return }
+  (gone, loose) = @bench.take_out()
+  @patchwork.take_out(@bench.cloth)
+  @is_touched = true
+  @note_darn(gone)
+
+  // It may be on another grain than the darn in hand.
+  for thread in gone.threads { @lint.add(stitches.whole_thread(gone.grain, thread)) }
+  @set_adrift(loose)
+  @drop_islands()
 }
 
 fn World.work(edit self, seconds: F32, weave: Weave?, is_chalking: Bool = false) {
@@ -227,13 +248,11 @@ fn World.mend(edit self, seconds: F32, weave: Weave?, is_chalking: Bool) {
   }
 }
 
-// A new cloth's old wear may have cut off a cell. If the first darn misses it, it falls away now.
+// Nothing proves that each cell which a darn mends joins the rest, so any that doesn't falls away.
 fn World.keep_darn(edit self, darn: Darn, plan: Plan) {
   @patchwork.add(@bench.cloth, darn, plan.patch)
   @drop_islands()
-  for pass in plan.passes {
-    for end in [pass.from, pass.to] { @note_change(plan.grain.spot_of(pass.crossing(end))) }
-  }
+  @note_darn(darn)
 }
 
 // The end of the old ball blows away, and the fresh one rolls in from beyond the table's edge.
@@ -278,6 +297,14 @@ fn World.raise_lint(edit self, scuff: Scuff) {
   if cell.is_darned { return }
   chance = F64(min(scuff.amount, cell.original)) / 2500.0
   @lint.shed(stage.place_of(scuff.spot), @pattern().ground, chance)
+}
+
+fn World.note_darn(edit self, darn: Darn) {
+  for thread in darn.threads {
+    for end in [thread.pass.from, thread.pass.to] {
+      @note_change(darn.grain.spot_of(thread.pass.crossing(end)))
+    }
+  }
 }
 
 fn World.note_change(edit self, spot: Spot) {
