@@ -25,6 +25,8 @@ import ./scene/stitches
 import ./scene/strand { Strand }
 import ./stage { Region, Stage }
 
+const taking_out_seconds: F32 = 1
+
 // What the viewer has chosen. `pace` multiplies the speed of all but the hand. `grain`, `warp` and
 // `weft` are only for marks.
 pub data Settings {
@@ -39,7 +41,8 @@ pub data Settings {
 
 // `number` counts the cloths that came before this one. `changed` holds each place where the last
 // step wore the cloth, finished a darn or took one out. `is_touched` is true once the viewer has
-// rubbed it, torn it, marked it, taken out a darn or touched a ball.
+// rubbed it, torn it, marked it, taken out a darn or touched a ball. `taking_out` is the seconds
+// that are left of telling of a darn that was taken out.
 pub type World {
   pub readonly number: Size,
   pub readonly stage: Stage,
@@ -53,6 +56,7 @@ pub type World {
   pub readonly patchwork: Patchwork = Patchwork(),
   pub readonly changed: Region? = none,
   pub readonly is_touched: Bool = false,
+  taking_out: F32 = 0,
 }
   // No finished darn shows wool over a hole, or looks sounder than it is.
   claim @patchwork.rests_on(@bench.cloth)
@@ -121,6 +125,8 @@ fn World.catch_up(edit self, weave: Weave?) {
 
 pub fn World.pattern(self) -> Pattern { patterns[@number % patterns.size] }
 
+pub fn World.is_taking_out(self) -> Bool { @taking_out > 0 }
+
 // A press on a ball of wool picks it for the needle. Anywhere else, it sets the tool to work.
 pub fn World.press(edit self, at: Vec2, tool: Tool) {
   match @ball_at(at) {
@@ -188,6 +194,7 @@ pub fn World.step(
 
   @changed = none
   paced = seconds * F32(settings.pace)
+  @taking_out -= paced
   if takes_out { @take_out() }
   harm = @hand.step(seconds)
   cut = @bench.cut(harm.cuts)
@@ -202,7 +209,7 @@ fn World.take_out(edit self) {
   if not @patchwork.can_take_out() { return }
   (gone, loose) = @bench.take_out()
   @patchwork.take_out(@bench.cloth)
-  @is_touched = true
+  (@is_touched, @taking_out) = (true, taking_out_seconds)
   @note_darn(gone)
 
   // It may be on another grain than the darn in hand.
@@ -239,7 +246,8 @@ fn World.mend(edit self, seconds: F32, weave: Weave?, is_chalking: Bool) {
   attention = stage.spot_at(@hand.at)
   var busy = @moths.all.filter(moth => moth.errand == :feeding).map(moth => stage.spot_at(moth.at))
   if @hand.is_busy() { busy.push(attention) }
-  for event in @mender.step(edit @bench, seconds, Wishes { weave, attention, busy, is_chalking }) {
+  wishes = Wishes { weave, attention, busy, is_chalking, is_taking_out: @is_taking_out() }
+  for event in @mender.step(edit @bench, seconds, wishes) {
     match event {
       :restocked(slot) => @replace_ball(slot)
       :finished(darn, plan) => @keep_darn(darn, plan)

@@ -3,7 +3,7 @@ import ./helpers { block, lies_over, loop_round }
 import ./mending/mark { Refusal }
 import ./moths { Moth }
 import ./report
-import ./rules/cloth { Side, Strength }
+import ./rules/cloth { Cell, Side, Strength }
 import ./rules/darn { is_anchored }
 import ./rules/grain { Crossing, Pass, Role }
 
@@ -1137,6 +1137,41 @@ test "taking out a darn leaves the one in hand its threads, and waiting marks th
   expect world.patchwork.darn_count == before.patchwork.darn_count + 3
 }
 
+const taking_out = "Taking out the last darn"
+
+// Lets time pass for as long as the bar says this, and returns the hundredths of a second.
+fn World.hundredths_of(edit self, words: Str, pace: Int = 1) -> Int {
+  var hundredths = 0
+  while report.activity(self, tool: :chalk) == words {
+    @step(0.01, Settings { ..chalk, pace })
+    hundredths += 1
+  }
+
+  hundredths
+}
+
+test "the bar tells of taking out for a second at 1×, and not at all if there's nothing to take" {
+  var world = sound_world()
+  pace = each(1, 10)
+  world.step(0.1, Settings { ..chalk, pace }, takes_out: true)
+  expect 100 / pace <= world.hundredths_of(taking_out, pace: pace) <= 100 / pace + 1
+  world.press_take_out()
+  expect report.activity(world, tool: :chalk) == "Waiting for your chalk"
+}
+
+test "the needle goes on while the bar tells of taking out" {
+  var world = sound_world()
+  world.mark(square_loop)
+  world.weave_half()
+  var unpressed = copy world
+  world.press_take_out()
+  for _ in 0..4 {
+    world.step(0.2, chalk)
+    unpressed.step(0.2, chalk)
+    expect report.activity(world) == taking_out and world.mender.job == unpressed.mender.job
+  }
+}
+
 // A square has been darned over a hole, and the darn in hand has its left side anchored there.
 fn anchored_in_last() -> World {
   var world = sound_world()
@@ -1152,7 +1187,9 @@ test "a darn in hand that was anchored in the one taken out is spoiled, and begu
   in_hand = world.bench.darn
   world.lint.step(3)
   world.press_take_out()
+  expect world.hundredths_of(taking_out) is 100 | 101
   world.expect_unpicked(in_hand)
+  expect world.hundredths_of(unpicking) is 99 | 100
   [darn] = world.watch(40) else panic("there's one mark")
   world.expect_shaped(darn, block(52, 12, 16, 6) + block(44, 9, 12, 12))
 }
@@ -1178,4 +1215,77 @@ test "a new cloth's darn can be taken out, which leaves the cloth as it was and 
   world.press_take_out()
   expect world.bench.cloth == beneath and world.patchwork.strands(everywhere) == []
   expect report.tally(world).starts_with("0 darns · 0.0 m of wool") and world.is_touched
+}
+
+// The finished darns as the ticket tells of them. `wools` has the length of each that counts, and
+// `last` is the one that can be taken out, with the world as it was just before.
+type Ledger { wools: List<Int>, last: (Darn, World)? = none }
+
+// Only a darn's passes say what it covers, so any dye will do.
+fn Ledger.step(edit self, edit world: World) {
+  before = world
+  world.step(0.7, Settings { has_moths: false })
+  if world.bench.sewn > before.bench.sewn {
+    threads = before.plan().passes.map(pass => Thread { pass, dye: :sky })
+    @wools.push(threads.sum(thread => thread.pass.length()))
+    @last = (Darn { ..before.bench.darn, threads }, before)
+  }
+}
+
+fn Ledger.take_out(edit self, edit world: World) {
+  darned = world
+  world.changed = none
+  world.take_out()
+  expect world.mender.marks == darned.mender.marks and world.bench.basket == darned.bench.basket
+  (darn, earlier) = @last.take() else return world.expect_same_cloth(darned)
+  _ = @wools.pop()
+
+  var wanted = copy darned.bench.cloth
+  for spot in wanted.spots().filter(spot => darn.covers(spot)) {
+    wanted.wear(spot, max(wanted.at(spot).strength - earlier.bench.cloth.at(spot).strength, 0))
+  }
+
+  for spot in survey.find_islands(wanted) { wanted.wear(spot, 1000) }
+  for spot in wanted.spots() {
+    is_darned = earlier.bench.cloth.at(spot).is_darned
+    expect world.bench.cloth.at(spot) == Cell { ..wanted.at(spot), is_darned }
+  }
+
+  var left = copy earlier.patchwork
+  _ = left.wear(wanted)
+  expect world.patchwork.strands(everywhere) == left.strands(everywhere)
+  world.expect_changes_noted(darned)
+  world.expect_settled()
+}
+
+// No time passes, so no darn is finished behind the ledger's back.
+fn World.perform_at_once(edit self, deed: Deed) {
+  :jab(Jab { tool, x, y, right, down }) = deed else return @perform(deed)
+  @hand.press(vec2(F32(x), F32(y)), tool)
+  @hand.drag(vec2(F32(x + right), F32(y + down)))
+  @hand.lift()
+  @step(0, chalk)
+}
+
+test "taking out follows the ticket's rules, among any strokes, marks and taps" (
+  deeds: [(Deed, u8, Bool); 8],
+  seed: u8,
+) {
+  set_time_limit(240s)
+  var world = World(Stage { width: 40, height: 40 }, 0, seed)
+  world.press_take_out()
+  var ledger = Ledger { wools: [] }
+  for (deed, pause, takes_out) in deeds {
+    for _ in 0..pause % 32 + 8 { ledger.step(edit world) }
+    world.perform_at_once(deed)
+    if takes_out { ledger.take_out(edit world) }
+    expect (world.patchwork.darn_count, world.bench.sewn) == (ledger.wools.size, ledger.wools.sum())
+    expect world.patchwork.can_take_out() == (ledger.last is not none)
+  }
+
+  for _ in 0..20 {
+    if world.mender.marks != [] or survey.find_damage(world.bench.cloth) != [] { world.run(30) }
+  }
+
+  expect world.mender.marks == [] and survey.find_damage(world.bench.cloth) == []
 }

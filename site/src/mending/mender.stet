@@ -24,12 +24,14 @@ const elbow_room = 7
 
 // What the viewer would like. With no `weave`, the mender picks one for each darn of its own, and
 // while `is_chalking` it begins none of those. Damage near `attention` is mended first, and damage
-// or a mark near one of the `busy` spots is left for now.
+// or a mark near one of the `busy` spots is left for now. While `is_taking_out`, the bar is telling
+// of that, so a spoiled darn's second has to wait.
 pub data Wishes {
   weave: Weave? = none,
   attention: Spot = Spot { x: 0, y: 0 },
   busy: List<Spot> = [],
   is_chalking: Bool = false,
+  is_taking_out: Bool = false,
 }
 
 pub type Event = restocked(Slot) | finished(darn: Darn, plan: Plan) | unpicked(List<Thread>)
@@ -265,7 +267,7 @@ pub fn Mender.step(edit self, edit bench: Bench, seconds: F32, wishes: Wishes) -
   if @job.take() is some(job) {
     @job = @work(job, edit bench, seconds, edit events)
   } else if @is_unpicking() {
-    @unpicking -= seconds
+    if not wishes.is_taking_out { @unpicking -= seconds }
   } else if @rest > 0 {
     @rest -= seconds
   } else {
