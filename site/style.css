@@ -50,6 +50,11 @@ canvas:focus-visible { outline: 1px solid #8a7354; outline-offset: -1px; }
   .hints { height: 1lh; }
 }
 
+/* Here the buttons keep to one row only without their icons. */
+@media (min-width: 66.01rem) and (max-width: 74rem) {
+  .toolbar .row svg:not(.slant) { display: none; }
+}
+
 @media (max-width: 44rem) {
   .hints { height: 2lh; }
 }
@@ -60,4 +65,9 @@ canvas:focus-visible { outline: 1px solid #8a7354; outline-offset: -1px; }
   .report h1 { position: absolute; clip-path: inset(50%); }
   .hints { font-size: 0.85rem; }
   .toolbar .row svg:not(.slant) { display: none; }
+}
+
+/* A phone's last row has the pace and three buttons, and another row would shrink the cloth. */
+@media (max-width: 28rem) {
+  .toolbar .row > button, .toolbar [aria-label="Pace"] > button { padding-inline: calc(5vw - 0.78rem); }
 }

@@ -22,6 +22,7 @@ var screen: HTMLCanvasElement? = none
 var has_gpu: Bool? = none
 var is_scene_lost = false
 var is_cloth_touched = false
+var can_take_out = false
 var activity = ""
 var tally = ""
 
@@ -87,11 +88,12 @@ task play {
 
     camera = lens.camera(world.stage.camera(size_of(canvas)))
     controls.pass_touches(edit world, camera, seconds)
-    world.step(seconds, controls.settings)
+    world.step(seconds, controls.settings, takes_out: controls.take_wish_for_darn_out())
     graphics.resize_to_display(canvas)
     scene.draw(canvas, world, camera)
 
     @is_cloth_touched = world.is_touched
+    @can_take_out = world.patchwork.can_take_out()
     @activity = report.activity(world, tool: controls.settings.tool)
     if world.changed is not none { @tally = report.tally(world) }
   }
@@ -125,6 +127,7 @@ view Page() {
     <Toolbar
       activity={@activity}
       tally={@tally}
+      can_take_out={@can_take_out}
       has_picture={not @is_scene_lost and @has_gpu != false}
     />
     <Tooltips/>

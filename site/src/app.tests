@@ -624,10 +624,7 @@ fn expect_laid_out(tab: BrowserTab, width: Int, height: Int) {
   expect not tab.overflows_horizontally(css("button, .notice, .report p"))
 }
 
-test "every control fits, nothing lies on the cloth, and it stays put as the tool or the hint changes" {
-  set_time_limit(480s)
-  (width, height, is_touched) =
-    each((390, 780, true), (390, 780, false), (1100, 700, false), (780, 390, true))
+fn open_sized(width: Int, height: Int, is_touched: Bool) -> BrowserTab {
   tab = open_blank_tab()
   tab.add_gpu()
   if is_touched { tab.add_touch_screen() }
@@ -635,16 +632,24 @@ test "every control fits, nothing lies on the cloth, and it stays put as the too
   tab.set_frame_rate(10)
   tab.visit("/")
   tab.set_gpu_drawing(false)
+  tab
+}
+
+test "every control fits, nothing lies on the cloth, and it stays put as the tool or the hint changes" {
+  set_time_limit(480s)
+  (width, height, is_touched) =
+    each((390, 780, true), (390, 780, false), (1100, 700, false), (780, 390, true))
+  tab = open_sized(width, height, is_touched)
   canvas = tab.bounding_box(picture)
   expect tab.is_visible("Zoom in") and tab.count(css(".notice")) == 1
-  for key in ["t", "c", "r", "up", "space"] {
+  for key in ["t", "c", "r", "u", "up", "space"] {
     tab.press_in(picture, key)
     wait(100ms)
     expect tab.bounding_box(picture) == canvas
     expect_laid_out(tab, width, height)
   }
 
-  expect tab.count(css(".notice")) == 0
+  expect tab.count(css(".notice")) == 0 and tab.is_disabled("Take out")
 
   tab.click("Chalk")
   choose(tab, "falling 74°", "tangerine", "raspberry")
@@ -861,4 +866,101 @@ test "a mark is darned as the bar stood when it was closed, though that's change
   }
 
   expect not shows_chalk(tab, vec2(44.5, 10))
+}
+
+fn tally_of(tab: BrowserTab) -> Text { tab.texts(css(".tally"))[0] }
+
+fn darn_square(tab: BrowserTab) {
+  draw_line(tab, square)
+  expect becomes_true(1s, () => not is_idle(tab))
+  expect becomes_true(5s, () => is_idle(tab))
+}
+
+// Draws one frame, in which only what has changed is drawn again.
+fn draw_frame(tab: BrowserTab) {
+  tab.set_gpu_drawing(true)
+  wait(100ms)
+  tab.set_gpu_drawing(false)
+}
+
+test "Take out brings back the old cloth or an earlier darn, pixel for pixel, and the tally too" {
+  set_time_limit(480s)
+  tab = open_with_chalk()
+  across = List.filled_by(40, k => vec2(42 + F32(k) * 0.45, 2 + F32(k) * 0.45))
+  for _ in 0..each(0, 2) { darn_square(tab) }
+  wait(3s)  // The needle has to be put down.
+  look(tab)
+  (seen, before) = (across.map(place => color_of(tab, place)), tally_of(tab))
+  darn_square(tab)
+  tab.click("1×")
+  look(tab)
+  expect tally_of(tab) != before and across.map(place => color_of(tab, place)) != seen
+
+  // A click runs a frame too, and that's the one in which the darn goes.
+  tab.set_gpu_drawing(true)
+  tab.click("Take out")
+  draw_frame(tab)
+  expect tally_of(tab) == before and tab.is_disabled("Take out")
+  expect shows(tab, vec2(50, 10) / stage_of(tab).size(), is_wool)
+  wait(800ms)
+  expect tab.texts(css(".activity")) == ["Taking out the last darn"]
+  wait(400ms)
+  expect is_idle(tab)
+  wait(3s)
+  draw_frame(tab)
+  expect across.map(place => color_of(tab, place)) == seen
+}
+
+test "U takes out one darn with any tool, and a press that's too soon isn't kept for the next" {
+  set_time_limit(480s)
+  tab = open_world()
+  tab.click("Moths")
+  tab.click("10×")
+  for tool in ["r", "t", "c"] {
+    expect tally_of(tab).starts_with("1 darn") and tab.is_enabled("Take out")
+    tab.press(tool)
+    for _ in 0..2 {
+      tab.press("u")
+      wait(100ms)
+      expect tally_of(tab).starts_with("0 darns · 0.0 m") and tab.is_disabled("Take out")
+    }
+
+    if tool == "c" { draw_line(tab, square) }
+    expect becomes_true(5s, () => tab.is_enabled("Take out"))
+    wait(100ms)
+  }
+}
+
+test "while the GPU is away U does nothing, then or later, and once it's back U makes leaving ask" {
+  set_time_limit(480s)
+  tab = open_sized(1100, 700, false)
+  wait(200ms)
+  tab.lose_gpu(1s)
+  for _ in 0..3 {
+    tab.press("u")
+    wait(500ms)
+    expect tab.is_visible(waiting) and tab.is_disabled("Take out")
+  }
+
+  expect becomes_true(3s, () => not tab.is_visible(waiting))
+  wait(300ms)
+  expect tally_of(tab).starts_with("1 darn ·") and tab.is_enabled("Take out")
+  tab.press("u")
+  wait(100ms)
+  expect tally_of(tab).starts_with("0 darns · 0.0 m of wool") and asks_to_reload(tab)
+}
+
+test "a U that's typed in a list takes nothing out, and a new cloth has a darn to take again" {
+  set_time_limit(480s)
+  tab = open_world()
+  tab.press("c")
+  tab.click("Warp direction")
+  for key in ["u", "enter"] { tab.press(key) }
+  wait(100ms)
+  expect tab.texts(css(".direction")) == ["upright"] and tally_of(tab).starts_with("1 darn ·")
+
+  tab.click("Take out")
+  start_again(tab)
+  expect tally_of(tab).starts_with("1 darn ·") and tab.is_enabled("Take out")
+  expect not asks_to_reload(tab)
 }

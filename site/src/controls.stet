@@ -14,6 +14,7 @@ import ./world { Settings, World }
 var touching = Touches()
 var touches_due: List<(Touch, Settings)> = []
 var listener = Listener()
+var wants_darn_out = false
 pub var wants_new_cloth = false
 pub var settings = Settings {}
 pub var shows_hint = true
@@ -35,12 +36,13 @@ action explain(why: Refusal) {
   @refusal = none
 }
 
-pub type Action = rub | tear | chalk | moths | new_cloth
+pub type Action = rub | tear | chalk | take_out | moths | new_cloth
 
 const commands: List<Command<Action>> = [
   Command { id: :rub, label: "Rub", keys: "r" },
   Command { id: :tear, label: "Tear", keys: "t" },
   Command { id: :chalk, label: "Chalk", keys: "c" },
+  Command { id: :take_out, label: "Take out", keys: "u" },
   Command { id: :moths, label: "Moths", keys: "m" },
   Command { id: :new_cloth, label: "New cloth", keys: "n" },
 ]
@@ -50,6 +52,7 @@ pub fn run(action: Action) {
     :rub => @settings.tool = :rub
     :tear => @settings.tool = :tear
     :chalk => @settings.tool = :chalk
+    :take_out => @wants_darn_out = true
     :moths => @settings.has_moths = not @settings.has_moths
     :new_cloth => ask_for_new_cloth()
   }
@@ -78,6 +81,8 @@ action ask_for_new_cloth() {
 
 // This is true once for each time that the viewer asks.
 pub fn take_wish_for_new_cloth() -> Bool { replace(edit @wants_new_cloth, false) }
+
+pub fn take_wish_for_darn_out() -> Bool { replace(edit @wants_darn_out, false) }
 
 pub fn press(event: PointerEvent) {
   if event.button != 0 { return }
@@ -144,5 +149,6 @@ pub fn pass_touches(edit world: World, camera: Camera2d, seconds: F32) {
 pub fn drop_touches(edit world: World, seconds: F32) {
   _ = @touching.step(seconds)
   @touches_due.clear()
+  @wants_darn_out = false
   world.hand.lift()
 }

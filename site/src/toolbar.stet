@@ -6,7 +6,7 @@ import ./lens { ZoomButtons }
 import ./report
 import ./rules/weave { Weave }
 
-pub view Toolbar(activity: Str, tally: Str, has_picture: Bool) {
+pub view Toolbar(activity: Str, tally: Str, can_take_out: Bool, has_picture: Bool) {
   <footer class="toolbar">
     <div class="report">
       <h1>"Darning in Bright Wool"</h1>
@@ -29,6 +29,14 @@ pub view Toolbar(activity: Str, tally: Str, has_picture: Bool) {
         on.click={controls.run(:moths)}
       >
         <Icon name={icons.bug}/>"Moths"
+      </button>
+      <button
+        disabled={not (can_take_out and has_picture)}
+        data-tip="Take out the last darn"
+        data-tip-keys="U"
+        on.click={controls.run(:take_out)}
+      >
+        <Icon name={icons.undo_2}/>"Take out"
       </button>
       <button
         class="ghost"

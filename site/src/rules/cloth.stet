@@ -123,8 +123,13 @@ pub fn Cloth.cover(edit self, is_covered: pure fn(Spot) -> Bool) {
 // the holes that have reopened.
 pub fn Cloth.uncover(edit self, beneath: Cloth) -> List<Spot> {
   proved require beneath.width == @width and beneath.height == @height
-  claim every spot: Spot { @at(spot).is_bared_from((old self).at(spot), beneath.at(spot)) }
-  claim every spot: Spot { result.has(spot) == (@is_hole(spot) and not (old self).is_hole(spot)) }
+  claim every spot: Spot {
+    @at(spot).is_bared_from((old self).at(spot), beneath.at(spot))
+  }
+
+  claim every spot: Spot {
+    result.has(spot) == (@is_hole(spot) and not (old self).is_hole(spot))
+  }
 
   var reopened = List<Spot>()
   for index, edit cell in @cells {
