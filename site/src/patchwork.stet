@@ -18,6 +18,9 @@ pub type Patchwork {
   earlier: List<Piece>? = none,
   pub readonly darn_count: Int = 0,
 }
+  claim every method except [add, take_out] {
+    @darn_count == old @darn_count and identical(@earlier, old @earlier)
+  }
 
 // Whether a piece has cloth under it, and looks at least as worn as that cloth is.
 spec fn Piece.rests_on(self, cloth: Cloth) -> Bool { 0 < @strength <= cloth.at(@spot).strength }
@@ -30,6 +33,9 @@ pub fn Patchwork.new() -> Patchwork { Patchwork {} }
 
 // What's under two later darns can't be seen, and is forgotten so that the layers don't pile up.
 pub fn Patchwork.add(edit self, cloth: Cloth, darn: Darn, patch: Set<Crossing>) {
+  claim @darn_count == old @darn_count + 1 and identical(@earlier, some(old @pieces))
+  claim @rests_on(cloth)
+
   covered = Set.of(cloth.spots().filter(spot => darn.covers(spot)))
   @earlier = @pieces
   for edit piece in @pieces {
@@ -55,6 +61,12 @@ pub fn Patchwork.can_take_out(self) -> Bool { @earlier is not none }
 // wear that they've had since.
 pub fn Patchwork.take_out(edit self, cloth: Cloth) {
   proved require @can_take_out()
+  claim @darn_count == old @darn_count - 1 and not @can_take_out() and @rests_on(cloth)
+
+  // Unless the cloth under them has worn, the earlier darns' strands are all back, in their order.
+  claim if old @earlier is some(kept) and every piece in kept { piece.rests_on(cloth) } {
+    identical(@pieces, kept)
+  }
 
   @pieces = @earlier.take() else panic("there's a last darn")
   @darn_count -= 1

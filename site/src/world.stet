@@ -62,6 +62,8 @@ pub type World {
   claim @patchwork.rests_on(@bench.cloth)
   // The darn in hand is on the grain that its passes were planned for.
   claim @mender.is_at(@bench)
+  // The button is never offered without a darn to take out.
+  claim if @patchwork.can_take_out() { @bench.last is not none }
 
 // Where a cloth is worn to begin with, as shares of its size, and how widely and deeply.
 const old_wear: List<(Vec2, F32, F32)> = [
@@ -206,6 +208,23 @@ pub fn World.step(
 }
 
 fn World.take_out(edit self) {
+  claim every spot: Spot {
+    @bench.cloth.at(spot).strength <= (old @bench.cloth).at(spot).strength
+  }
+
+  claim identical(@bench.basket, old @bench.basket) and identical(@mender, old @mender)
+  claim @bench.darn.weave == old @bench.darn.weave
+
+  // The tally loses one darn and its wool, and a second try does nothing.
+  claim not @patchwork.can_take_out()
+  claim if (old @patchwork).can_take_out() and old @bench.last is some(last) {
+    @patchwork.darn_count == old @patchwork.darn_count - 1
+      and @bench.sewn == old @bench.sewn - last.darn.wool()
+      and @is_touched
+  } else {
+    identical(self, old self)
+  }
+
   if not @patchwork.can_take_out() { return }
   (gone, loose) = @bench.take_out()
   @patchwork.take_out(@bench.cloth)
@@ -243,11 +262,38 @@ fn World.step_moths(edit self, seconds: F32, settings: Settings) -> List<Scuff> 
 }
 
 fn World.mend(edit self, seconds: F32, weave: Weave?, is_chalking: Bool) {
+  // The tally gains a darn only with its wool, and that's then the one that can be taken out.
+  claim if @patchwork.darn_count == old @patchwork.darn_count {
+    @bench.sewn == old @bench.sewn and identical(@bench.last, old @bench.last)
+  } else {
+    @patchwork.darn_count == old @patchwork.darn_count + 1
+      and @patchwork.can_take_out()
+      and @bench.last is some(last)
+      and @bench.sewn == old @bench.sewn + last.darn.wool()
+  }
+
+  // These pass on what the mender's step claims.
+  claim if old @mender.marks.is_empty() { @mender.marks.is_empty() }
+  claim if old @mender.job is none { @patchwork.darn_count == old @patchwork.darn_count }
+  claim if old @mender.job is not none or @mender.job is none {
+    @bench.darn.weave == old @bench.darn.weave
+  } else if (old @mender).next_weave(weave) is some(wanted) {
+    @bench.darn.weave == wanted
+  }
+
   attention = stage.spot_at(@hand.at)
   var busy = @moths.all.filter(moth => moth.errand == :feeding).map(moth => stage.spot_at(moth.at))
   if @hand.is_busy() { busy.push(attention) }
   wishes = Wishes { weave, attention, busy, is_chalking, is_taking_out: @is_taking_out() }
-  for event in @mender.step(edit @bench, seconds, wishes) {
+  events = @mender.step(edit @bench, seconds, wishes)
+  spec stepped = self
+  for done, event in events {
+    invariant identical(@mender, stepped.mender) and @bench.darn.weave == stepped.bench.darn.weave
+    invariant @bench.sewn == stepped.bench.sewn and identical(@bench.last, stepped.bench.last)
+    invariant @patchwork.darn_count
+      == old @patchwork.darn_count + events[..done].count(past => past is :finished(_, _))
+    invariant @patchwork.darn_count == old @patchwork.darn_count or @patchwork.can_take_out()
+
     match event {
       :restocked(slot) => @replace_ball(slot)
       :finished(darn, plan) => @keep_darn(darn, plan)
@@ -258,6 +304,11 @@ fn World.mend(edit self, seconds: F32, weave: Weave?, is_chalking: Bool) {
 
 // Nothing proves that each cell which a darn mends joins the rest, so any that doesn't falls away.
 fn World.keep_darn(edit self, darn: Darn, plan: Plan) {
+  proved require @bench.last is not none
+  claim @patchwork.darn_count == old @patchwork.darn_count + 1 and @patchwork.can_take_out()
+  claim @bench.sewn == old @bench.sewn and identical(@bench.last, old @bench.last)
+  claim identical(@mender, old @mender) and @bench.darn.weave == old @bench.darn.weave
+
   @patchwork.add(@bench.cloth, darn, plan.patch)
   @drop_islands()
   @note_darn(darn)

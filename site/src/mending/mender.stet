@@ -48,6 +48,17 @@ spec fn Event.is_whole(self) -> Bool {
   darn.passes() == plan.passes
 }
 
+// Whether at most one darn was finished, and the bench's last darn has changed just if one was.
+pub spec fn keeps_last(events: [Event], before: Bench, after: Bench) -> Bool {
+  if events.count(event => event is :finished(_, _)) == 0 {
+    return identical(after.last, before.last) and after.sewn == before.sewn
+  }
+
+  events.count(event => event is :finished(_, _)) == 1
+    and after.last is some(last)
+    and after.sewn == before.sewn + last.darn.wool()
+}
+
 // The pass that the needle is on. Its `progress` runs from 0 to 1.
 pub data Stitching { pass: Pass, slot: Slot, progress: F32 = 0 }
 
@@ -259,6 +270,9 @@ pub fn Mender.step(edit self, edit bench: Bench, seconds: F32, wishes: Wishes) -
   // A darn is finished only whole.
   claim every event in result { event.is_whole() }
 
+  // It's then the one that can be taken out.
+  claim keeps_last(result, old bench, bench)
+
   // Nothing else mends the cloth or adds to the wool that's sewn, so a spoiled darn doesn't.
   claim result.any(event => event is :finished(_, _))
     or (identical(bench.cloth, old bench.cloth) and bench.sewn == old bench.sewn)
@@ -357,6 +371,7 @@ fn Mender.work(
 
   claim every event in events { event.keeps_to(old bench.darn, bench.sewn - old bench.sewn) }
   claim every event in events { event.is_whole() }
+  claim keeps_last(events, old bench, bench)
   claim events.any(event => event is :finished(_, _))
     or (identical(bench.cloth, old bench.cloth) and bench.sewn == old bench.sewn)
 

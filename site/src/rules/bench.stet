@@ -23,9 +23,9 @@ pub data Finished { darn: Darn, beneath: Cloth }
 spec fn Finished.lies_on(self, cloth: Cloth) -> Bool {
   cloth.width == @beneath.width and cloth.height == @beneath.height and every spot: Spot {
     (under, now) = (@beneath.at(spot), cloth.at(spot))
+    is_under = cloth.has(spot) and @darn.covers(spot)
     now.original <= under.original
-      and (@darn.covers(spot)
-        or (now.strength <= under.strength and now.is_darned == under.is_darned))
+      and (is_under or (now.strength <= under.strength and now.is_darned == under.is_darned))
   }
 }
 
@@ -263,6 +263,37 @@ pub fn Bench.wear(edit self, scuffs: [Scuff]) -> List<Thread> {
 // the darn in hand, as wear would, that one is unpicked and its threads are returned too.
 pub fn Bench.take_out(edit self) -> (Darn, List<Thread>) {
   proved require @last is not none
+  claim @last is none
+  claim old @last is some(taken) and result.0 == taken.darn and @sewn == old @sewn - result.0.wool()
+
+  // Each cell under it is as it was just before, or as it is now if that's weaker. No other
+  // changes.
+  claim old @last is some(taken) and every spot: Spot {
+    (darned, now) = ((old @cloth).at(spot), @cloth.at(spot))
+    if @cloth.has(spot) and taken.darn.covers(spot) {
+      now.is_bared_from(darned, taken.beneath.at(spot))
+    } else {
+      now == darned
+    }
+  }
+
+  // It never strengthens a cell, and it neither harms the old fabric nor brings any back.
+  claim every spot: Spot {
+    @cloth.at(spot).strength <= (old @cloth).at(spot).strength
+      and @cloth.at(spot).original == (old @cloth).at(spot).original
+  }
+
+  // A cell that's just as the darn left it is just as it was before.
+  claim old @last is some(taken) and every spot: Spot {
+    (under, darned) = (taken.beneath.at(spot), (old @cloth).at(spot))
+    if darned == under or darned.is_darned_from(under) { @cloth.at(spot) == under }
+  }
+
+  claim if (old self).is_spoiled_by(@cloth) {
+    @is_bare() and result.1 == old @darn.threads
+  } else {
+    @darn == old @darn and @planned == old @planned and result.1.is_empty()
+  }
 
   Finished { darn: gone, beneath } = @last.take() else panic("there's a last darn")
   reopened = @cloth.uncover(beneath)
