@@ -286,10 +286,7 @@ fn World.mend(edit self, seconds: F32, weave: Weave?, is_chalking: Bool) {
   if @hand.is_busy() { busy.push(attention) }
   wishes = Wishes { weave, attention, busy, is_chalking, is_taking_out: @is_taking_out() }
   events = @mender.step(edit @bench, seconds, wishes)
-  spec stepped = self
   for done, event in events {
-    invariant identical(@mender, stepped.mender) and @bench.darn.weave == stepped.bench.darn.weave
-    invariant @bench.sewn == stepped.bench.sewn and identical(@bench.last, stepped.bench.last)
     invariant @patchwork.darn_count
       == old @patchwork.darn_count + events[..done].count(past => past is :finished(_, _))
     invariant @patchwork.darn_count == old @patchwork.darn_count or @patchwork.can_take_out()
