@@ -47,7 +47,7 @@ Chalk wears nothing and cuts nothing. Lifting closes its line with a straight on
 
 ### Taking out
 
-"Take out" works at once, with any tool, on the darn that was finished last. That may be a mark's, the mender's own or the one that the cloth opened with. The button is then disabled until another darn is finished. It's disabled while the GPU is away too, and a press that does nothing isn't kept for later.
+"Take out" works at once, with any tool, on the darn that was finished last. That may be a mark's, the mender's own or the one that the cloth opened with. The button is then disabled until another darn is finished. It's disabled while the GPU is away too, and a press that does nothing isn't kept for later. Like the other letters, U goes to a list of weaves, directions or wools while that has the focus.
 
 - Each cell under the darn goes back to the strength that it had just before the darn was finished, or keeps its present strength if that's less. Earlier darns show again, with any wear that they've had since.
 - Its threads come away whole, as a spoiled darn's do, even if it has been torn. The tally loses the darn and all of its wool, which stays used. Its mark doesn't come back.
@@ -61,13 +61,13 @@ The claims are in site/src/rules, except where another file is named.
 - **Every thread starts and ends in sound cloth or a finished darn,** from when it's laid until its darn is finished. A cell is *sound* while it has 70% of its strength.
 - **A darn is finished only with just the passes that were planned,** in their order. Nothing else mends the cloth or adds to the wool in finished darns (mending/mender.stet too).
 - **Wear unpicks the darn in hand exactly when a thread loses an anchor or a new hole opens under a tail, and a tear does exactly when it's within three cells of a laid thread.** Unpicking takes out every thread, and changes neither the cloth nor the basket. On any grain, a cell that a thread runs through counts as near it. Beyond that, measuring from a thread and telling a tail from the weaving are only tested, as is which cells a stroke tears.
-- **Only the cells that are scuffed wear,** each by just what its scuffs add up to. A hem three cells wide never wears. Which cells are scuffed, by a hand, a moth or a loose piece's falling out, is only tested.
+- **Only the cells that are scuffed wear,** each by just what its scuffs add up to. Nothing else weakens a cell but taking out a darn. A hem three cells wide never wears. Which cells are scuffed, by a hand, a moth or a loose piece's falling out, is only tested.
 - **A cell becomes sound only when a darn is finished with both a warp and a weft over it.** On any grain, that means two threads that cross each other, with the cell's middle under both. Finishing a darn mends every such cell, and strengthens no other.
 - **A darn keeps the weave and the grain that it began with.** The grain is the one that was planned. If the viewer had chosen a weave, a darn of the mender's own has that one, in the darns that a new cloth opens with too (mending/mender.stet, world.stet and app.stet). That the choice gets from the bar to each frame is only tested.
 - **Wherever a warp meets a weft, the one that the weave names is over, and the other is under.** Every weave repeats after 24 threads, and in each a thread changes sides within any four neighboring crossings, so long as none of the threads that cross it there is missing. That each weave is the pattern it's named for is only tested, against charts of a whole repeat.
 - **Every thread has some length, and no two of one darn overlap along a line,** even at their ends.
 - **A pass begins exactly when it has both anchors, it keeps that last rule, and its scrap has enough wool to finish it.** That scrap then loses just that length, and the others nothing. A pass that's refused changes nothing. The needle sets out only on a pass that was laid (mending/mender.stet), and a fresh scrap is long enough for any anchored pass (mending/colorway.stet).
-- **The wool used matches the length laid,** counting finished darns, the darn in hand and spoiled darns. A thread's length is the true distance between its ends, on the bias too, with no allowance for knots or for going over and under. All the wool ever supplied is in a scrap, has been used, or is an offcut. A fresh scrap replaces just one other, whose end becomes an offcut, and the mender does that only when it's too short for a pass, or to bring in a mark's wool that no ball has (mending/mender.stet).
+- **The wool used matches the length laid,** counting finished darns, the darn in hand, and darns that were spoiled or taken out. A thread's length is the true distance between its ends, on the bias too, with no allowance for knots or for going over and under. All the wool ever supplied is in a scrap, has been used, or is an offcut. A fresh scrap replaces just one other, whose end becomes an offcut, and the mender does that only when it's too short for a pass, or to bring in a mark's wool that no ball has (mending/mender.stet).
 - **No strand of a finished darn is kept on a cell that's a hole,** and wear leaves a strand alone unless its cell has worn (patchwork.stet and world.stet). A strand is a stretch of a thread in the picture, up to four cells long, and its cell is the one under its middle. Working that out is only tested.
 
 These are about marks, and are in mending/mender.stet and world.stet.
@@ -77,6 +77,14 @@ These are about marks, and are in mending/mender.stet and world.stet.
 - **A mark goes only when it's rubbed out, or when its darn is finished** with every one of its cells darned and at full strength. So a spoiled darn's mark stays first. That a plan covers its mark isn't proved, but is checked each time.
 - **A marked darn has the mark's weave and direction,** if those were chosen. Each thread is from the touched ball while that's in use, and otherwise is of the mark's color. A ball of either of the mark's colors keeps that color, and the ball that's in use by a touch is never cleared for a missing one. When a touch ends is only tested.
 - **Rubbing out takes just the newest mark that has the cell,** and unpicks the darn in hand exactly when it's that mark's. On no mark, it changes nothing. Telling a tap from a line is only tested.
+
+These are about taking out, and are in rules/bench.stet, patchwork.stet and world.stet.
+
+- **Taking out never strengthens a cell,** and changes neither the balls' wool nor the marks.
+- **Each cell under the last darn gets the lesser of its strength just before that was finished and its strength now,** and no other cell changes. So a cell that's as the darn left it goes back to just what it was. That only loose pieces then fall out is only tested.
+- **The earlier darns' strands all come back, in their order,** so long as none of their cells is weaker than its strand looks. How they look after wear, and that the picture is then as it was, are only tested.
+- **Taking out unpicks the darn in hand exactly when a thread loses an anchor or a hole reopens under a tail,** or else when a piece that falls out spoils it, as any wear would.
+- **The tally gains a darn only together with its wool, and taking out removes just that darn and that wool.** It counts as a touch, and a second try changes nothing. That the button and the key get that far, and the tally's wording, are only tested.
 
 The proofs stop short of the picture: turning threads into strands and drawing them is only tested. They don't say that a call ends or never panics.
 
@@ -96,8 +104,9 @@ A plan weaves over every cell of its mark, a basket is given seven scraps, a pas
 - That the moths bring a cloth below 10% of the original within twenty minutes.
 - That strands reach their thread's anchors, that the right one is on top at a crossing, in the largest darn too, that a sound cell has cloth or wool to see, and that the cloth changes only where it's drawn again.
 - That a stroke follows just the pointer that began it, that a pinch wears nothing, that a line which is cut short makes no mark, that the keys do what a mouse does, and that the ball that's touched is the one that's used.
+- Taking out, among any strokes and marks, against a slow ledger of the finished darns. That the darn's threads are seen to come away, what the bar says, and that nothing is taken out while the GPU is away.
 - What the page says while the GPU is away or when a loop is dropped, and when leaving asks.
-- That every control fits at 390 by 780, 780 by 390 and 1100 by 700, that no button or hint lies on the cloth, and that it stays put as the tool changes.
+- That every control fits at 390 by 780, 780 by 390 and 1100 by 700, that no button or hint lies on the cloth, and that it stays put as the tool changes or "Take out" is disabled.
 - The other controls, and the picture. Tests look on a software GPU for the cloth, its holes, the colors of a darn's crossings, bare warps, the mender's chalk and the viewer's, the needle, the balls, moths and lint. It hasn't been timed on a real GPU.
 
 ## The code
