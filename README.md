@@ -56,37 +56,48 @@ Chalk wears nothing and cuts nothing. Lifting closes its line with a straight on
 
 ### Proved
 
-The claims are in site/src/rules, except where another file is named.
+The claims are in site/src: in rules/, mending/mender.stet, mending/colorway.stet, patchwork.stet, world.stet and app.stet. The rules below share three gaps:
+
+- Each is proved of one act, such as laying a thread, wearing some cells or adding a mark. That a stroke, a key or a button leads to the right acts and no others is only tested. So is which cells a hand, a moth or a falling piece wears or cuts, and which cells a loop encloses.
+- The proofs stop short of the picture and the bar's words and figures.
+- They don't say that a hole or a mark is ever darned, or that the page never hangs or panics.
+
+Of darning:
 
 - **Every thread starts and ends in sound cloth or a finished darn,** from when it's laid until its darn is finished. A cell is *sound* while it has 70% of its strength.
-- **A darn is finished only with just the passes that were planned,** in their order. Nothing else mends the cloth or adds to the wool in finished darns (mending/mender.stet too).
-- **Wear unpicks the darn in hand exactly when a thread loses an anchor or a new hole opens under a tail, and a tear does exactly when it's within three cells of a laid thread.** Unpicking takes out every thread, and changes neither the cloth nor the basket. On any grain, a cell that a thread runs through counts as near it. Beyond that, measuring from a thread and telling a tail from the weaving are only tested, as is which cells a stroke tears.
-- **Only the cells that are scuffed wear,** each by just what its scuffs add up to. Nothing else weakens a cell but taking out a darn. A hem three cells wide never wears. Which cells are scuffed, by a hand, a moth or a loose piece's falling out, is only tested.
-- **A cell becomes sound only when a darn is finished with both a warp and a weft over it.** On any grain, that means two threads that cross each other, with the cell's middle under both. Finishing a darn mends every such cell, and strengthens no other.
-- **A darn keeps the weave and the grain that it began with.** The grain is the one that was planned. If the viewer had chosen a weave, a darn of the mender's own has that one, in the darns that a new cloth opens with too (mending/mender.stet, world.stet and app.stet). That the choice gets from the bar to each frame is only tested.
-- **Wherever a warp meets a weft, the one that the weave names is over, and the other is under.** Every weave repeats after 24 threads, and in each a thread changes sides within any four neighboring crossings, so long as none of the threads that cross it there is missing. That each weave is the pattern it's named for is only tested, against charts of a whole repeat.
+- **A darn is finished only with just the passes that were planned,** in their order. Nothing else mends the cloth.
+- **A cell becomes sound only when a darn is finished with a warp and a weft crossing over it,** in any direction. Finishing a darn mends every such cell, and strengthens no other.
+- **A darn keeps the weave that it began with, and the direction that was planned.** If the viewer has chosen a weave, the mender's own darns begin in it, even those that a new cloth opens with.
+- **Wherever a warp meets a weft, the one that the weave names is over, and the other is under.** Every weave repeats after 24 threads, and no thread stays on one side for four crossings in a row, unless a thread that should cross it there is missing. That each weave is the pattern it's named for is only tested, against charts.
 - **Every thread has some length, and no two of one darn overlap along a line,** even at their ends.
-- **A pass begins exactly when it has both anchors, it keeps that last rule, and its scrap has enough wool to finish it.** That scrap then loses just that length, and the others nothing. A pass that's refused changes nothing. The needle sets out only on a pass that was laid (mending/mender.stet), and a fresh scrap is long enough for any anchored pass (mending/colorway.stet).
-- **The wool used matches the length laid,** counting finished darns, the darn in hand, and darns that were spoiled or taken out. A thread's length is the true distance between its ends, on the bias too, with no allowance for knots or for going over and under. All the wool ever supplied is in a scrap, has been used, or is an offcut. A fresh scrap replaces just one other, whose end becomes an offcut, and the mender does that only when it's too short for a pass, or to bring in a mark's wool that no ball has (mending/mender.stet).
-- **No strand of a finished darn is kept on a cell that's a hole,** and wear leaves a strand alone unless its cell has worn (patchwork.stet and world.stet). A strand is a stretch of a thread in the picture, up to four cells long, and its cell is the one under its middle. Working that out is only tested.
+- **A pass begins exactly when it has both anchors, some length, no overlap and enough wool on its ball to finish.** That ball then loses just that length, and the others nothing. A pass that's refused changes nothing, and the needle doesn't set out on it. A fresh ball is long enough for any pass.
+- **The wool used matches the length laid,** counting finished darns, the darn in hand, and darns that were spoiled or taken out. A thread's length is the straight distance between its ends, with no allowance for knots or for going over and under.
+- **All the wool ever supplied is on a ball, has been used, or is an offcut.** A ball becomes an offcut only when it's too short for a pass, or to make room for a mark's color that no ball has.
 
-These are about marks, and are in mending/mender.stet and world.stet.
+Of wear:
 
-- **A mark is taken exactly when it has at least 16 cells and there are fewer than five marks.** One that's refused changes neither the marks, the darn in hand nor the wool. One that's taken lies inside the hem, keeps the four choices that it was closed with, and counts as a touch. Closing a loop or tapping changes no cell. Which cells a loop encloses, and that the bar's choices get that far, are only tested.
-- **Marks are begun in the order drawn, before any repair of the mender's own,** and none of those is begun while the mender is told that Chalk is the tool. A new mark spoils the darn in hand exactly when that's the mender's own and they share a woven cell.
+- **A cell loses just the wear that it's given.** Nothing else weakens it but taking out a darn. A hem three cells wide never wears.
+- **Wear unpicks the darn in hand exactly when a laid thread loses an anchor or a new hole opens under a tail.** Telling a tail from the weaving is only tested.
+- **A tear cuts the darn in hand exactly when it's within three cells of a laid thread.** A tear also wears the cloth, so one that's farther off can still unpick it by the rule above. A cell that a thread runs through always counts as within reach, and the rest of that measuring is only tested.
+- **Unpicking removes every thread of the darn in hand,** and changes neither the cloth nor the balls.
+- **A finished darn keeps no strand on a hole, and wear leaves a strand alone unless its cell has worn.** A *strand* is up to four cells of a thread in the picture, and its cell is the one under its middle. Finding that cell is only tested.
+
+Of marks:
+
+- **A mark is taken exactly when it has at least 16 cells and there are fewer than five marks.** One that's refused changes neither the marks, the darn in hand nor the wool. One that's taken lies inside the hem, keeps the weave, direction and wools that it was closed with, and counts as touching the cloth. Closing a loop or tapping changes no cell.
+- **Marks are begun in the order drawn, before any repair of the mender's own.** Once a cloth has opened, it begins no repair of its own while Chalk is the tool.
+- **A new mark spoils the darn in hand exactly when that's the mender's own and its planned weaving shares a cell with the mark.**
 - **A mark goes only when it's rubbed out, or when its darn is finished** with every one of its cells darned and at full strength. So a spoiled darn's mark stays first. That a plan covers its mark isn't proved, but is checked each time.
-- **A marked darn has the mark's weave and direction,** if those were chosen. Each thread is from the touched ball while that's in use, and otherwise is of the mark's color. A ball of either of the mark's colors keeps that color, and the ball that's in use by a touch is never cleared for a missing one. When a touch ends is only tested.
-- **Rubbing out takes just the newest mark that has the cell,** and unpicks the darn in hand exactly when it's that mark's. On no mark, it changes nothing. Telling a tap from a line is only tested.
+- **A marked darn has the weave, the direction and the wools that were chosen for it,** except that a touched ball supplies its threads until the touch ends. When a touch ends is only tested. While that darn is in hand, a ball of either of its colors keeps that color, and the touched ball is never cleared to make room for one.
+- **Rubbing out takes just the newest mark that has the tapped cell,** and unpicks the darn in hand exactly when it's that mark's. On no mark, it changes nothing.
 
-These are about taking out, and are in rules/bench.stet, patchwork.stet and world.stet.
+Of taking out:
 
 - **Taking out never strengthens a cell,** and changes neither the balls' wool nor the marks.
-- **Each cell under the last darn gets the lesser of its strength just before that was finished and its strength now,** and no other cell changes. So a cell that's as the darn left it goes back to just what it was. That only loose pieces then fall out is only tested.
-- **The earlier darns' strands all come back, in their order,** so long as none of their cells is weaker than its strand looks. How they look after wear, and that the picture is then as it was, are only tested.
-- **Taking out unpicks the darn in hand exactly when a thread loses an anchor or a hole reopens under a tail,** or else when a piece that falls out spoils it, as any wear would.
-- **The tally gains a darn only together with its wool, and taking out removes just that darn and that wool.** It counts as a touch, and a second try changes nothing. That the button and the key get that far, and the tally's wording, are only tested.
-
-The proofs stop short of the picture: turning threads into strands and drawing them is only tested. They don't say that a call ends or never panics.
+- **Each cell under the last darn goes back to its strength from just before that darn was finished, or keeps its present strength if that's less.** The other cells are left as they are. Any piece that's then loose falls out, which is only tested.
+- **If no earlier darn has been worn since, anywhere on the cloth, their strands are all as they were before the last darn.** Once any has been worn, how they come back is only tested.
+- **Taking out unpicks the darn in hand exactly when a laid thread loses an anchor or a hole reopens under a tail.** A piece that then falls out can spoil it too, as any wear can.
+- **The tally gains a darn only together with its wool, and taking out removes just that darn and that wool.** Taking out counts as touching the cloth, and a second try changes nothing. The tally's share of old cloth is only tested.
 
 ### Checked at run time
 
