@@ -964,3 +964,59 @@ test "a U that's typed in a list takes nothing out, and a new cloth has a darn t
   expect tally_of(tab).starts_with("1 darn ·") and tab.is_enabled("Take out")
   expect not asks_to_reload(tab)
 }
+
+// A window of 1100 by 700, with the moths away and the old holes darned.
+fn open_darned(tool: Str) -> BrowserTab {
+  tab = open_sized(1100, 700, false)
+  tab.click("Moths")
+  tab.click("10×")
+  expect becomes_true(10s, () => tally_of(tab).starts_with("4 darns"))
+  tab.click("1×")
+  tab.click(tool)
+  expect tally_of(tab).ends_with("86% old cloth")
+  tab
+}
+
+fn move_through(tab: BrowserTab, pixels: [(F64, F64)]) {
+  for (x, y) in pixels { tab.point_at(picture, x, y) }
+}
+
+fn hold_through(tab: BrowserTab, pixels: [(F64, F64)]) {
+  move_through(tab, pixels[..1])
+  tab.pointer_down()
+  move_through(tab, pixels[1..])
+}
+
+const large_square: List<(F64, F64)> = [(400, 60), (700, 60), (700, 360), (400, 360), (400, 60)]
+
+// A test's mouse can't lose its release, but an event that's fired has no button held.
+fn hover_unreleased(tab: BrowserTab) { tab.fire_event(picture, "pointermove") }
+
+test "a mouse whose release was lost tears no further, and its next drag tears as usual" {
+  set_time_limit(480s)
+  tab = open_darned("Tear")
+  hold_through(tab, [(100, 60), (130, 60)])
+  wait(200ms)
+  torn = tally_of(tab)
+  hover_unreleased(tab)
+  move_through(tab, [(400, 60), (400, 500), (100, 500), (100, 60)])
+  wait(200ms)
+  expect tally_of(tab) == torn and torn.ends_with("86% old cloth")
+  tab.press_in("10×", "enter")
+  expect becomes_true(3s, () => tally_of(tab).starts_with("5 darns"))
+
+  tab.pointer_up()
+  hold_through(tab, large_square)
+  wait(200ms)
+  expect tally_of(tab).ends_with("64% old cloth")
+}
+
+test "a line of chalk whose release was lost is dropped, and makes no mark" {
+  set_time_limit(480s)
+  tab = open_darned("Chalk")
+  hold_through(tab, large_square[..4])
+  hover_unreleased(tab)
+  move_through(tab, [(400, 60), (400, 690)])
+  tab.fire_event(picture, "pointerleave")
+  expect_no_mark(tab)
+}
