@@ -1020,3 +1020,27 @@ test "a line of chalk whose release was lost is dropped, and makes no mark" {
   tab.fire_event(picture, "pointerleave")
   expect_no_mark(tab)
 }
+
+// What the page may hear in place of a release: the mouse hovers or leaves, the window loses the
+// focus, or the browser opens its menu or asks about leaving.
+const signs_of_release = ["pointermove", "pointerleave", "blur", "contextmenu", "beforeunload"]
+
+test "a stroke ends at the first sign that its release may be lost, with any tool" {
+  set_time_limit(480s)
+  tool = each("Rub", "Tear", "Chalk")
+  tab = open_darned(tool)
+  for k, sign in signs_of_release {
+    x = 150.0 + 150.0 * F64(k)
+    hold_through(tab, [(x, 60), (x + 60.0, 60), (x + 60.0, 120)])
+    wait(200ms)
+    before = tally_of(tab)
+    tab.fire_event(picture, sign)
+    wait(1s)
+    expect not tab.has_text(css(".activity"), "your hand")
+    move_through(tab, [(x + 60.0, 500), (50, 500), (x, 60)])
+    tab.pointer_up()
+    wait(200ms)
+    expect tally_of(tab) == before
+    if tool == "Chalk" { expect_no_mark(tab) }
+  }
+}

@@ -1,4 +1,5 @@
 // What the viewer does with the page, kept until the next frame passes it to the world.
+import browser
 import shading { Camera2d }
 import widgets/dialog
 import widgets/shortcuts { Command, Listener }
@@ -92,7 +93,14 @@ pub fn press(event: PointerEvent) {
 }
 
 pub fn move(event: PointerEvent) {
-  if @touching.move(event) is some(pinch) { lens.follow(pinch, event.width, event.height) }
+  pinch = @touching.move(event, is_pressed(event)) else return
+  lens.follow(pinch, event.width, event.height)
+}
+
+// Whether the main button is held. A pointer's `pressure` can be 0 even then.
+fn is_pressed(event: PointerEvent) -> Bool {
+  buttons = browser.event_of(event.handle)?.as<MouseEvent>()?.buttons else 0
+  event.touch or buttons & 1 == 1
 }
 
 // A mark keeps the choices as they are now, even if one is changed before the next frame.
@@ -109,7 +117,8 @@ fn gather_touches(seconds: F32) {
 pub fn press_canvas_key(event: KeyEvent) {
   if event.shift or event.ctrl or event.alt or event.meta { return lens.press_key(event) }
   if ring.follow(event.key) {
-    _ = @touching.move(ring.pointer())
+    // The ring has a stroke only while Space is held.
+    _ = @touching.move(ring.pointer(), true)
   } else if event.key == " " and ring.is_shown and not event.repeat {
     @touching.press(ring.pointer())
     (@has_used_ring, @shows_hint) = (true, false)

@@ -37,7 +37,14 @@ pub fn Touches.press(edit self, event: PointerEvent) {
 
 // Returns how the view should move, if this is part of a pinch. During a stroke, the hand takes no
 // notice of another pointer that passes over the canvas.
-pub fn Touches.move(edit self, event: PointerEvent) -> Motion? {
+pub fn Touches.move(edit self, event: PointerEvent, is_pressed: Bool) -> Motion? {
+  // A pointer that isn't pressed has no stroke. If it had one, that's cut short where it last was.
+  claim if not is_pressed and @stroke is some(kept) { kept.pointer != event.id }
+  claim if not is_pressed and old @stroke is some(lost) and lost.pointer == event.id {
+    ended = old @pending + lost.withheld + [Touch.cancel]
+    @pending.size >= ended.size and identical(@pending[..ended.size], ended)
+  }
+
   if @pointers.move(event) is some(motion) and motion.pointer_count > 1 { return motion }
   if edit @stroke is some(stroke) {
     if stroke.pointer == event.id { stroke.withheld.push(:drag(place_of(event))) }

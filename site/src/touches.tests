@@ -9,10 +9,10 @@ fn along(eighths: Int) -> Vec2 { vec2(F32(eighths) / 8, 0) }
 
 test "the hand follows a mouse, and each touch is passed on once" {
   var touches = Touches()
-  expect touches.move(mouse(1)) is none
+  expect touches.move(mouse(1), false) is none
   touches.press(mouse(1))
   expect touches.step(frame) == [:drag(along(1)), :press(along(1))]
-  expect touches.move(mouse(3)) is none
+  expect touches.move(mouse(3), true) is none
   touches.lift(mouse(3))
   expect touches.step(frame) == [:drag(along(3)), :lift]
 }
@@ -40,7 +40,7 @@ test "a stroke follows the pointer that began it, until that lifts or another is
     match act {
       :press if down.has(pointer) => continue
       :press => touches.press(pointer.at(eighths))
-      :move => _ = touches.move(pointer.at(eighths))
+      :move => _ = touches.move(pointer.at(eighths), down.has(pointer))
       :lift => touches.lift(pointer.at(eighths))
       :wait => {}
     }
@@ -66,11 +66,64 @@ test "a stroke follows the pointer that began it, until that lifts or another is
   }
 }
 
+// With `slip`, the mouse's button is let go and the page isn't told.
+type Mishap = deed(Deed) | slip
+
+test "only a pointer that's pressed drags a stroke, and only its release completes one" (
+  mishaps: List<Mishap>,
+) {
+  var touches = Touches(), down = Set<Pointer>(), stroke: F32? = none
+  for mishap in mishaps {
+    :deed(Deed { pointer, act, eighths }) = mishap else {
+      _ = down.swap_remove(:mouse)
+      continue
+    }
+
+    was_down = down.has(pointer)
+    match act {
+      :press if down.add(pointer) => touches.press(pointer.at(eighths))
+      :move => _ = touches.move(pointer.at(eighths), was_down)
+      :lift if was_down => touches.lift(pointer.at(eighths))
+      else => {}
+    }
+
+    if act == :lift { _ = down.swap_remove(pointer) }
+    for touch in touches.step(1) + touches.step(1) {
+      match touch {
+        :press(place) => stroke = place.y
+        :drag(_) => expect stroke is none or (was_down and stroke == pointer.row())
+        :lift => expect replace(edit stroke, none) is none or act == :lift
+        :cancel => stroke = none
+      }
+    }
+
+    // Once it has moved, the page knows.
+    if act == :move and not was_down { expect stroke != pointer.row() }
+  }
+}
+
+test "the release of another button doesn't complete a stroke whose own release was lost" {
+  var touches = Touches()
+  touches.press(mouse(1))
+  touches.lift(PointerEvent { ..mouse(1), button: each(1..=4) })
+  expect touches.step(frame) == [:press(along(1)), :cancel]
+}
+
+test "a mouse that has lost its release and moved doesn't stop the next press from being a stroke" {
+  var touches = Touches()
+  touches.press(Pointer.mouse.at(1))
+  _ = touches.move(Pointer.mouse.at(2), false)
+  _ = touches.step(frame)
+  next = each(Pointer.all)
+  touches.press(next.at(4))
+  expect touches.step(1) + touches.step(1) == [Touch.press(vec2(0.5, next.row()))]
+}
+
 // Moves a pointer to each of these places, a frame apart, and returns what the hand did.
 fn Touches.slide(edit self, pointer: Pointer, path: [Eighths]) -> List<Touch> {
   var done = List<Touch>()
   for eighths in path {
-    _ = @move(pointer.at(eighths))
+    _ = @move(pointer.at(eighths), true)
     done += @step(frame)
   }
 
