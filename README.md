@@ -32,11 +32,17 @@ Only Tear cuts. It cuts any laid thread within about three cells of the pointer,
 
 A spoiled darn is unpicked at once. Its threads come away, its dashes of chalk go, and the bar says so for a second at 1×. It mends nothing and adds nothing to the tally, and its wool stays used. A touched ball is treated as when a darn is finished. The damage is then planned afresh. Once finished, a darn is cloth like any other: when it's torn, what's left of its threads stays.
 
+### Strokes and keys
+
+- A pointer that isn't pressed never wears, cuts or marks the cloth. The page may not hear a button being let go, so the mouse's or the ring's stroke ends as soon as the browser opens its menu or asks about leaving, or the window loses the focus. It ends where it last was, and a line of chalk is dropped.
+- If a release is lost in any other way, the page can't know until the mouse moves. The stroke ends then, and until then Rub or Tear goes on working where it's held.
+- An interrupted touch keeps the wear that it has done, even in its first fifth of a second.
+
 ### Marks
 
 Chalk wears nothing and cuts nothing. Lifting closes its line with a straight one, and the *mark* is every cell inside the hem whose middle can't be reached from outside without crossing that loop. So it has every lobe, whichever way and however often the chalk went round. A gap of about a quarter of a cell or less counts as closed.
 
-- A mark needs 16 cells, and there are five at most, counting one in hand. A loop that fails both is "Too small to darn". A pinch, an interrupted touch, the ring's losing the focus or the loss of the GPU drops the line.
+- A mark needs 16 cells, and there are five at most, counting one in hand. A loop that fails both is "Too small to darn". A pinch, an interrupted touch, a lost release, the ring's losing the focus or the loss of the GPU drops the line.
 - A mark keeps the weave, the direction and the wools that were chosen when it was closed. The mender's own repairs take only the weave. The three that are Chalk's own are grayed out with the other tools, and are kept for a new cloth.
 - Each mark gets one darn, whose threads end one step past it. Where that edge meets holes or thin cloth, the darn takes in all of that weak place. The dashes that show this are chalked when the darn is planned.
 - Marks are darned in the order drawn, before the mender's own repairs. The darn in hand is finished first, unless it's the mender's own and a new mark shares a cell with its planned weaving, which spoils it. Like a hole, a mark waits while a hand or a moth is at work within seven cells, and nothing else is begun meanwhile. Until it's begun, the bar says "Looking at your mark" or "Waiting for your hand".

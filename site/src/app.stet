@@ -109,7 +109,7 @@ view Page() {
         on.pointerdown={controls.press(event)}
         on.pointermove={controls.move(event)}
         on.pointerup={controls.lift(event)}
-        on.pointerleave={controls.lift(event)}
+        on.pointerleave={controls.lift(event, is_cut_short: true)}
         on.pointercancel={controls.lift(event, is_cut_short: true)}
         on.wheel={lens.turn_wheel(event)}
         tabindex="0"

@@ -1008,7 +1008,7 @@ test "a mouse whose release was lost tears no further, and its next drag tears a
   tab.pointer_up()
   hold_through(tab, large_square)
   wait(200ms)
-  expect tally_of(tab).ends_with("64% old cloth")
+  expect tally_of(tab).ends_with("65% old cloth")
 }
 
 test "a line of chalk whose release was lost is dropped, and makes no mark" {
@@ -1034,7 +1034,14 @@ test "a stroke ends at the first sign that its release may be lost, with any too
     hold_through(tab, [(x, 60), (x + 60.0, 60), (x + 60.0, 120)])
     wait(200ms)
     before = tally_of(tab)
-    tab.fire_event(picture, sign)
+    if sign == "blur" {
+      // That event doesn't bubble, so the window has to lose the focus itself.
+      tab.hide()
+      tab.show()
+    } else {
+      tab.fire_event(picture, sign)
+    }
+
     wait(1s)
     expect not tab.has_text(css(".activity"), "your hand")
     move_through(tab, [(x + 60.0, 500), (50, 500), (x, 60)])

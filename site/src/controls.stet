@@ -29,6 +29,15 @@ task put_hint_away {
   @shows_hint = false
 }
 
+// A button that's let go in another window, or behind the browser's menu or its question about
+// leaving, is never reported. A tool that's held still would go on working.
+task end_interrupted_strokes {
+  loop {
+    await Window.wait_for(["blur", "contextmenu", "beforeunload"])
+    @touching.interrupt()
+  }
+}
+
 action explain(why: Refusal) {
   restart if running
 

@@ -11,8 +11,8 @@ const pinch_seconds: F32 = 0.2
 pub type Touch = press(Vec2) | drag(Vec2) | lift | cancel
 
 // The press that's working on the cloth. A finger may be the first of a pinch, so what it does is
-// withheld for the seconds of `doubt`, or until it lifts.
-data Stroke { pointer: Int, doubt: F32, withheld: List<Touch> }
+// withheld for the seconds of `doubt`, or until it lifts. A finger or a pen `is_on_screen`.
+data Stroke { pointer: Int, is_on_screen: Bool, doubt: F32, withheld: List<Touch> }
 
 // `pending` is what the hand has done since the last frame, before the stroke.
 pub type Touches {
@@ -32,7 +32,12 @@ pub fn Touches.press(edit self, event: PointerEvent) {
   if @stroke.take() is not none { @pending.push(:cancel) }
   if @pointers.count() > 1 { return }
   doubt: F32 = if event.touch { pinch_seconds } else { 0 }
-  @stroke = Stroke { pointer: event.id, doubt, withheld: [:press(place_of(event))] }
+  @stroke = Stroke {
+    pointer: event.id,
+    is_on_screen: event.touch or event.pen,
+    doubt,
+    withheld: [:press(place_of(event))],
+  }
 }
 
 // Returns how the view should move, if this is part of a pinch. During a stroke, the hand takes no
@@ -45,6 +50,11 @@ pub fn Touches.move(edit self, event: PointerEvent, is_pressed: Bool) -> Motion?
     @pending.size >= ended.size and identical(@pending[..ended.size], ended)
   }
 
+  if not is_pressed {
+    @pointers.cancel(event)
+    if @stroke?.pointer == event.id { @lift(event, is_cut_short: true) }
+  }
+
   if @pointers.move(event) is some(motion) and motion.pointer_count > 1 { return motion }
   if edit @stroke is some(stroke) {
     if stroke.pointer == event.id { stroke.withheld.push(:drag(place_of(event))) }
@@ -55,6 +65,7 @@ pub fn Touches.move(edit self, event: PointerEvent, is_pressed: Bool) -> Motion?
   none
 }
 
+// Only the release of the main button completes a stroke.
 pub fn Touches.lift(edit self, event: PointerEvent, is_cut_short: Bool = false) {
   @pointers.lift(event)
   if @stroke is some(stroke) {
@@ -63,7 +74,15 @@ pub fn Touches.lift(edit self, event: PointerEvent, is_cut_short: Bool = false) 
   }
 
   @stroke = none
-  @pending.push(if is_cut_short { :cancel } else { :lift })
+  @pending.push(if is_cut_short or event.button != 0 { :cancel } else { :lift })
+}
+
+// Call this when a release might go unheard. A finger or a pen is left alone, since holding one
+// still asks for the browser's menu, and the browser says so when it takes one over.
+pub fn Touches.interrupt(edit self) {
+  if @stroke is some(stroke) and not stroke.is_on_screen {
+    @lift(PointerEvent { id: stroke.pointer }, is_cut_short: true)
+  }
 }
 
 // Returns what the hand has done since the last call, which was this many seconds ago.

@@ -109,6 +109,14 @@ test "the release of another button doesn't complete a stroke whose own release 
   expect touches.step(frame) == [:press(along(1)), :cancel]
 }
 
+test "an interruption ends a mouse's stroke, and not that of a finger or a pen" {
+  (touch, pen) = each((false, false), (true, false), (false, true))
+  var touches = Touches()
+  touches.press(PointerEvent { ..mouse(1), touch, pen })
+  touches.interrupt()
+  expect touches.step(frame).has(:cancel) == not (touch or pen)
+}
+
 test "a mouse that has lost its release and moved doesn't stop the next press from being a stroke" {
   var touches = Touches()
   touches.press(Pointer.mouse.at(1))
