@@ -1051,3 +1051,36 @@ test "a stroke ends at the first sign that its release may be lost, with any too
     if tool == "Chalk" { expect_no_mark(tab) }
   }
 }
+
+fn tool_of(tab: BrowserTab) -> Text { tab.texts(css("[aria-label=Tool] [aria-pressed=true]"))[0] }
+
+test "after a weave is chosen, C gives the chalk, and the mark is darned in that weave" {
+  set_time_limit(480s)
+  tab = open_darned("Tear")
+  tab.type("Weave", "twill")
+  expect tab.is_focused("Weave")
+  tab.press("c")
+  expect tool_of(tab) == "Chalk" and tab.value("Weave") == "twill"
+  wait(1s)
+  hold_through(tab, large_square)
+  tab.pointer_up()
+  tab.click("10×")
+  expect becomes_true(3s, () => tab.has_text(css(".activity"), "in twill"))
+  expect tally_of(tab).ends_with("86% old cloth")
+}
+
+test "after a wool is chosen R gives Rub, but in the open list it finds raspberry" {
+  set_time_limit(480s)
+  tab = open_sized(1100, 700, false)
+  tab.click("Chalk")
+  tab.click("Warp wool")
+  tab.click(role(:option, "poppy"))
+  tab.press("r")
+  expect tool_of(tab) == "Rub" and tab.count(css("[role=listbox]")) == 0
+  expect tab.texts(css(".wool"))[0] == "Warp poppy"
+
+  tab.press("c")
+  tab.click("Warp wool")
+  for key in ["r", "enter"] { tab.press(key) }
+  expect tool_of(tab) == "Chalk" and tab.texts(css(".wool"))[0] == "Warp raspberry"
+}
