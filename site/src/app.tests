@@ -1084,3 +1084,58 @@ test "after a wool is chosen R gives Rub, but in the open list it finds raspberr
   for key in ["r", "enter"] { tab.press(key) }
   expect tool_of(tab) == "Chalk" and tab.texts(css(".wool"))[0] == "Warp raspberry"
 }
+
+const lists = ["Weave", "Warp direction", "Warp wool", "Weft wool"]
+const any_list = css("select, [role=combobox]")
+
+// What each list shows, and how many are open.
+fn lists_of(tab: BrowserTab) -> (List<Text>, Int) {
+  shown = [tab.value("Weave")] + tab.texts(css("[role=combobox]"))
+  (shown, tab.count(css("select:open, [role=listbox]")))
+}
+
+test "each letter does its usual job in each closed list, and leaves the lists as they were" {
+  set_time_limit(480s)
+  list = each(lists)
+  tab = open_sized(1100, 700, false)
+  expect tab.count(any_list) == lists.size
+  before = lists_of(tab)
+  for letter in ["r", "t", "c", "u", "m", "n"] {
+    // Three of the lists can have the focus only with Chalk.
+    tab.click(if list == "Weave" and letter == "c" { "Rub" } else { "Chalk" })
+    tab.focus(list)
+    tab.key_down(letter)
+    if letter == "m" { tab.key_repeat(letter) }
+    tab.key_up(letter)
+    wait(100ms)
+    expect lists_of(tab) == before
+    expect match letter {
+      "r" => tool_of(tab) == "Rub"
+      "t" => tool_of(tab) == "Tear"
+      "c" => tool_of(tab) == "Chalk"
+      "u" => tally_of(tab).starts_with("0 darns")
+      "m" => tab.attribute("Moths", "aria-pressed") == "false"
+      else => tab.is_visible("Start again")
+    }
+  }
+}
+
+test "the keyboard alone makes every choice in every list" {
+  set_time_limit(480s)
+  tab = open_tab("/")
+  tab.press("c")
+  tab.focus("Weave")
+  for weave in Weave.all {
+    tab.press("down")
+    expect tab.value("Weave") == weave.name
+  }
+
+  for (list, count) in [("Warp direction", 10), ("Warp wool", 15), ("Weft wool", 15)] {
+    var seen = Set.of(tab.texts(list))
+    tab.press("tab")
+    for _ in 0..count {
+      for key in ["enter", "down", "enter"] { tab.press(key) }
+      expect seen.add(tab.texts(list)[0])
+    }
+  }
+}
