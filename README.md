@@ -37,6 +37,7 @@ A spoiled darn is unpicked at once. Its threads come away, its dashes of chalk g
 - A pointer that isn't pressed never wears, cuts or marks the cloth. The page may not hear a button being let go, so the mouse's or the ring's stroke ends as soon as the browser opens its menu or asks about leaving, or the window loses the focus. It ends where it last was, and a line of chalk is dropped.
 - If a release is lost in any other way, the page can't know until the mouse moves. The stroke ends then, and until then Rub or Tear goes on working where it's held.
 - An interrupted touch keeps the wear that it has done, even in its first fifth of a second.
+- While a list of weaves, directions or wools is closed, R, T, C, U, M and N do their usual jobs, even if it has the focus, and leave it as it is. While it's open, letters go to it. Space opens a list, the arrows or its letters find a choice, and Enter takes it.
 
 ### Marks
 
@@ -53,7 +54,7 @@ Chalk wears nothing and cuts nothing. Lifting closes its line with a straight on
 
 ### Taking out
 
-"Take out" works at once, with any tool, on the darn that was finished last. That may be a mark's, the mender's own or the one that the cloth opened with. The button is then disabled until another darn is finished. It's disabled while the GPU is away too, and a press that does nothing isn't kept for later. Like the other letters, U goes to a list of weaves, directions or wools while that has the focus.
+"Take out" works at once, with any tool, on the darn that was finished last. That may be a mark's, the mender's own or the one that the cloth opened with. The button is then disabled until another darn is finished. It's disabled while the GPU is away too, and a press that does nothing isn't kept for later.
 
 - Each cell under the darn goes back to the strength that it had just before the darn was finished, or keeps its present strength if that's less. Earlier darns show again, with any wear that they've had since.
 - Its threads come away whole, as a spoiled darn's do, even if it has been torn. The tally loses the darn and all of its wool, which stays used. Its mark doesn't come back.

@@ -1120,6 +1120,21 @@ test "each letter does its usual job in each closed list, and leaves the lists a
   }
 }
 
+test "no letter does its usual job in an open list" {
+  set_time_limit(480s)
+  tab = open_sized(1100, 700, false)
+  tab.click("Chalk")
+  for list in lists[1..] {
+    tab.click(list)
+    for letter in ["r", "t", "u", "m", "n"] { tab.press(letter) }
+    wait(100ms)
+    expect lists_of(tab).1 == 1 and not tab.is_visible("Start again")
+    tab.press("escape")
+    expect tool_of(tab) == "Chalk" and tally_of(tab).starts_with("1 darn ·")
+    expect tab.attribute("Moths", "aria-pressed") == "true"
+  }
+}
+
 test "the keyboard alone makes every choice in every list" {
   set_time_limit(480s)
   tab = open_tab("/")

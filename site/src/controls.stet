@@ -68,8 +68,40 @@ pub fn run(action: Action) {
   }
 }
 
-pub fn press_key(event: KeyEvent) {
-  if @listener.press(event, commands) is some(id) and not event.repeat { run(id) }
+// Returns whether the key is a shortcut.
+pub fn press_key(event: KeyEvent) -> ignorable Bool {
+  id = @listener.press(event, commands) else return false
+  if not event.repeat { run(id) }
+  true
+}
+
+// A list that has the focus would take any letter, even while it's closed. So the shortcuts are
+// caught on their way to it.
+pub fn keep_shortcuts_from_closed_lists(bar: HTMLElement) {
+  bar.on_keydown(event => {
+    if not is_closed_list(event.target) { return }
+    key = KeyEvent {
+      key: event.key,
+      code: event.code,
+      shift: event.shift_key,
+      ctrl: event.ctrl_key,
+      alt: event.alt_key,
+      meta: event.meta_key,
+      repeat: event.repeat,
+    }
+
+    if press_key(key) {
+      event.prevent_default()
+      event.stop_propagation()
+    }
+  }, capture: true)
+}
+
+// With `:is`, a browser that doesn't know `:open` takes any `<select>` for closed, and doesn't
+// throw.
+fn is_closed_list(target: EventTarget?) -> Bool {
+  element = target?.as<Element>() else return false
+  element.matches("select:not(:is(:open)), [role=combobox][aria-expanded=false]")
 }
 
 pub fn set_weave(weave: Weave?) { @settings.weave = weave }

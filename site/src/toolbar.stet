@@ -1,4 +1,5 @@
 // The bar under the cloth, with its report, its hints and its buttons.
+import browser
 import icons { Icon }
 import ./chalk_choices { ChalkChoices }
 import ./controls
@@ -17,7 +18,7 @@ pub view Toolbar(activity: Str, tally: Str, can_take_out: Bool, has_picture: Boo
       if has_picture { <Hint/> }
     </div>
     <ZoomButtons/>
-    <div class="row">
+    <div class="row" on.mount={controls.keep_shortcuts_from_closed_lists(element)}>
       <Tools/>
       <WeaveChoice/>
       <ChalkChoices/>
