@@ -1289,3 +1289,39 @@ test "taking out follows the ticket's rules, among any strokes, marks and taps" 
 
   expect world.mender.marks == [] and survey.find_damage(world.bench.cloth) == []
 }
+
+// A cloth of 125 by 72 cells, whose next darn is a large one: a mark's, or that of a zigzag tear.
+fn with_large_darn(is_marked: Bool, seed: Int) -> World {
+  var world = sound_world(width: 125, height: 72, seed: seed)
+  if is_marked {
+    world.mark(loop_round(22, 11, 80, 50))
+  } else {
+    world.stroke(:tear, [vec2(8, 8), vec2(116, 22), vec2(8, 36), vec2(116, 50), vec2(8, 64)])
+  }
+
+  while world.mender.job is none { world.step(0.1) }
+  expect world.bench.planned.size > 120
+  world
+}
+
+test "with the moths about, a large darn is finished within 30 seconds and is never unpicked" {
+  set_time_limit(120s)
+  var world = with_large_darn(each(true, false), each(1..=10))
+  darns = world.patchwork.darn_count
+  for _ in 0..300 {
+    world.step(0.1)
+    expect world.bench.unpicked == 0 and report.activity(world) != unpicking
+  }
+
+  expect world.patchwork.darn_count == darns + 1
+}
+
+test "with the moths about, a tear through a large darn's threads still unpicks it" {
+  set_time_limit(120s)
+  var world = with_large_darn(each(true, false), 1)
+  for _ in 0..100 { world.step(0.1) }
+  darn = world.bench.darn
+  whole = stitches.whole_thread(darn.grain, darn.threads[darn.threads.size / 2])
+  world.stroke(:tear, [whole.from.mix(whole.to, 0.5)])
+  world.expect_unpicked(darn)
+}
