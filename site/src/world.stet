@@ -202,7 +202,8 @@ pub fn World.step(
   cut = @bench.cut(harm.cuts)
   if harm.reaches(@bench.cloth) or not cut.is_empty() { @is_touched = true }
   @set_adrift(cut)
-  @wear(harm.scuffs + @step_moths(paced, settings))
+  @wear(harm.scuffs)
+  @step_moths(paced, settings)
   @work(paced, settings.weave, is_chalking: settings.tool == :chalk)
   @lint.step(seconds)
 }
@@ -246,7 +247,10 @@ fn World.work(edit self, seconds: F32, weave: Weave?, is_chalking: Bool = false)
 }
 
 // No more come while the mender is behind, or while the viewer has the chalk.
-fn World.step_moths(edit self, seconds: F32, settings: Settings) -> List<Scuff> {
+fn World.step_moths(edit self, seconds: F32, settings: Settings) {
+  // No moth spoils the darn in hand, now or when a later pass has its turn.
+  claim @bench.has_spared_darn(old @bench)
+
   var threats = List<Vec2>()
   if @hand.over is some(place) { threats.push(place) }
   if @mender.job is not none { threats.push(@needle.pose.eye) }
@@ -258,7 +262,7 @@ fn World.step_moths(edit self, seconds: F32, settings: Settings) -> List<Scuff> 
     @moths.lure(seconds, @bench.cloth, threats)
   }
 
-  @moths.step(seconds, threats)
+  @wear(@moths.step(seconds, threats))
 }
 
 fn World.mend(edit self, seconds: F32, weave: Weave?, is_chalking: Bool) {

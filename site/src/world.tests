@@ -1325,3 +1325,29 @@ test "with the moths about, a tear through a large darn's threads still unpicks 
   world.stroke(:tear, [whole.from.mix(whole.to, 0.5)])
   world.expect_unpicked(darn)
 }
+
+test "no darn that's begun after the viewer stops is spoiled, whatever the moths do" (
+  deeds: [Deed; 4],
+  seed: u16,
+) {
+  set_time_limit(240s)
+  var world = World(Stage { width: 40, height: 40 }, 0, seed)
+  for deed in deeds { world.perform(deed) }
+  while world.mender.job is not none or world.mender.is_unpicking() { world.step(0.5) }
+  for _ in 0..180 {
+    world.step(0.5)
+    expect report.activity(world) != unpicking
+  }
+}
+
+test "a new cloth that's only watched has no darn spoiled, and is under 10% old in twenty minutes" {
+  set_time_limit(240s)
+  pace = each(1, 3, 10)
+  var world = World(Stage { width: 125, height: 72 }, 0, pace)
+  for _ in 0..20 * 60 * 10 / pace {
+    world.step(0.1, Settings { pace })
+    expect report.activity(world) != unpicking
+  }
+
+  expect world.bench.cloth.original_percent() < 10
+}

@@ -84,6 +84,13 @@ pub spec fn Bench.has_unpicked(self, before: Bench) -> Bool {
   @is_bare() and @unpicked == before.unpicked + before.darn.wool()
 }
 
+// Whether the darn in hand is as it was, and each of its passes that had its anchors still has.
+pub spec fn Bench.has_spared_darn(self, before: Bench) -> Bool {
+  @darn == before.darn and @planned == before.planned and every pass in @planned {
+    if is_anchored(before.cloth, @darn.grain, pass) { is_anchored(@cloth, @darn.grain, pass) }
+  }
+}
+
 pub fn Bench.new(take cloth: Cloth, scraps: [Scrap]) -> Bench {
   claim identical(result.cloth, cloth) and result.basket.scraps == scraps
   claim result.darn.threads.is_empty() and result.sewn == 0 and result.unpicked == 0
