@@ -28,6 +28,8 @@ The cloth is a grid of cells, each one thread wide. A darn is finished only whol
 - the viewer's chalk takes it over or rubs it out (see Marks); or
 - a new hole opens under a tail, which is the part of a thread between the weaving and an anchor. That holds for a thread that's still to be laid, too.
 
+Only something that the viewer does can spoil a darn. A moth flies away hungry if its bite would touch an anchor of the darn in hand or the cloth under a tail, laid or not, or would cut loose a piece that has one. Anywhere else it feeds, even under the weaving.
+
 Only Tear cuts. It cuts any laid thread within about three cells of the pointer, even over a hole. A thread counts as laid from end to end as soon as the needle sets out on it.
 
 A spoiled darn is unpicked at once. Its threads come away, its dashes of chalk go, and the bar says so for a second at 1×. It mends nothing and adds nothing to the tally, and its wool stays used. A touched ball is treated as when a darn is finished. The damage is then planned afresh. Once finished, a darn is cloth like any other: when it's torn, what's left of its threads stays.

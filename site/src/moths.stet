@@ -68,6 +68,8 @@ pub fn Moths.shoo(edit self) {
   for edit moth in @all { moth.take_off() }
 }
 
+pub fn Moths.shoo_one(edit self, moth: Size) { @all[moth].take_off() }
+
 // Those that haven't landed yet go back the way that they came.
 pub fn Moths.turn_back(edit self) {
   for edit moth in @all {
@@ -76,16 +78,21 @@ pub fn Moths.turn_back(edit self) {
   }
 }
 
-// Returns what they've eaten.
-pub fn Moths.step(edit self, seconds: F32, threats: [Vec2]) -> List<Scuff> {
-  var eaten = List<Scuff>()
+// What one moth would eat in a step. `moth` is its position in `all`, until the next step.
+pub data Meal { moth: Size, scuffs: List<Scuff> }
+
+pub fn Moths.step(edit self, seconds: F32, threats: [Vec2]) -> List<Meal> {
+  @all.retain(moth => moth.errand != :leaving or not moth.has_arrived())
+
+  var meals = List<Meal>()
   steps = (seconds / longest_step).ceil().to_int_clamped(0, 100)
-  for edit moth in @all {
-    for _ in 0..steps { eaten += moth.step(seconds / F32(steps), threats) }
+  for k, edit moth in @all {
+    var scuffs = List<Scuff>()
+    for _ in 0..steps { scuffs += moth.step(seconds / F32(steps), threats) }
+    if not scuffs.is_empty() { meals.push(Meal { moth: k, scuffs }) }
   }
 
-  @all.retain(moth => moth.errand != :leaving or not moth.has_arrived())
-  eaten
+  meals
 }
 
 fn Moth.has_arrived(self) -> Bool { (@goal - @at).length() < 1 }

@@ -13,7 +13,9 @@ fn landed_on(cloth: Cloth, seed: Int) -> Moths {
 test "a moth lands, eats a hole and leaves" {
   var cloth = Cloth(60, 60), moths = landed_on(cloth, each(0..20))
   for _ in 0..60 {
-    for scuff in moths.step(0.5, []) { cloth.wear(scuff.spot, scuff.amount) }
+    for meal in moths.step(0.5, []) {
+      for scuff in meal.scuffs { cloth.wear(scuff.spot, scuff.amount) }
+    }
   }
 
   expect survey.find_damage(cloth).size == 1 and moths.all == []

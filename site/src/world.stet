@@ -262,7 +262,31 @@ fn World.step_moths(edit self, seconds: F32, settings: Settings) {
     @moths.lure(seconds, @bench.cloth, threats)
   }
 
-  @wear(@moths.step(seconds, threats))
+  for meal in @moths.step(seconds, threats) {
+    if not @feed_moth(meal.scuffs) { @moths.shoo_one(meal.moth) }
+  }
+}
+
+// Lets a moth eat, unless the darn in hand needs any of that, or of a piece that would fall out.
+fn World.feed_moth(edit self, scuffs: [Scuff]) -> Bool {
+  claim @bench.has_spared_darn(old @bench)
+  claim if not result { identical(self, old self) }
+
+  // It doesn't even thin an anchor or the cloth under a tail.
+  claim every spot: Spot {
+    if (old @bench).darn_needs(spot) { @bench.cloth.at(spot) == (old @bench.cloth).at(spot) }
+  }
+
+  // With no darn in hand, it's never refused.
+  claim result or not old @bench.planned.is_empty()
+
+  prove @bench.is_as_planned()
+  var eaten = copy @bench.cloth
+  for scuff in scuffs { eaten.wear(scuff.spot, scuff.amount) }
+  lost = scuffs + scuffs_of_islands(eaten)
+  if lost.any(scuff => @bench.darn_needs(scuff.spot)) { return false }
+  @wear_layers(lost)
+  true
 }
 
 fn World.mend(edit self, seconds: F32, weave: Weave?, is_chalking: Bool) {
@@ -330,10 +354,12 @@ fn World.wear(edit self, scuffs: [Scuff]) {
 
 // Whatever is cut off from the rest of the cloth falls away, so that nothing anchors in it.
 fn World.drop_islands(edit self) {
-  islands = survey.find_islands(@bench.cloth)
-  if not islands.is_empty() {
-    @wear_layers(islands.map(spot => Scuff { spot, amount: cloth.full_strength }))
-  }
+  islands = scuffs_of_islands(@bench.cloth)
+  if not islands.is_empty() { @wear_layers(islands) }
+}
+
+fn scuffs_of_islands(worn: Cloth) -> List<Scuff> {
+  survey.find_islands(worn).map(spot => Scuff { spot, amount: cloth.full_strength })
 }
 
 fn World.wear_layers(edit self, scuffs: [Scuff]) {

@@ -1351,3 +1351,73 @@ test "a new cloth that's only watched has no darn spoiled, and is under 10% old 
 
   expect world.bench.cloth.original_percent() < 10
 }
+
+fn bites_of(spots: [Spot], amount: Strength = 1000) -> List<Scuff> {
+  spots.map(spot => Scuff { spot, amount })
+}
+
+test "a moth is refused an anchor or a tail, laid or not, and a ring that would cut the darn loose" {
+  var world = chalked(side: 80)
+  passes = world.plan().passes
+  world.work_until_laid(each(0, 3, passes.size))
+  long = passes.max_by(pass => pass.length()) else panic("there are passes")
+  last = passes[passes.size - 1]
+  ring = block(10, 10, 60, 60).filter(spot => spot.x is 10 | 69 or spot.y is 10 | 69)
+  before = world.bench
+  for spot in [world.spot_on(passes[0], passes[0].from), world.spot_on(last, last.to)] {
+    expect not world.feed_moth(bites_of([spot], 1))
+  }
+
+  expect not world.feed_moth(bites_of([world.spot_on(long, long.low() + 1)]))
+  expect not world.feed_moth(bites_of(ring)) and world.bench == before
+
+  // A ring with a gap leaves the darn hanging by a cell, which is then kept.
+  expect world.feed_moth(bites_of(ring.filter(spot => spot != ring[30])))
+  expect not world.feed_moth(bites_of([ring[30]]))
+  world.finish_job()
+  expect world.bench.unpicked == 0 and world.bench.sewn > before.sewn
+}
+
+test "beside the darn in hand and under its weaving, a moth wears what any wear would" {
+  var world = with_large_darn(true, 1)
+  world.work_until_laid(20)
+  var worn = copy world
+  x = each(5, 50)
+  ring = block(x, 30, 9, 9).filter(spot => spot.x - x is 0 | 8 or spot.y is 30 | 38)
+  worn.wear(bites_of(ring))
+  expect world.feed_moth(bites_of(ring)) and world.bench == worn.bench
+  expect world.bench.cloth.is_hole(Spot { x: x + 4, y: 34 }) and world.bench.unpicked == 0
+}
+
+test "a moth that's refused flies away, and others feed while the same darn is in hand" {
+  set_time_limit(120s)
+  var fed = 0, refused = 0
+  for seed in 1..=6 {
+    var world = with_large_darn(true, seed)
+    while world.mender.job is not none {
+      // These moths go where the world's do, and aren't refused anything.
+      var free = copy world.moths
+      meals = free.step(0.1, [world.needle.pose.eye])
+      cloth = world.bench.cloth
+      world.step_moths(0.1, Settings {})
+      if meals is [meal] and free.all[meal.moth].errand == :feeding {
+        has_left = world.moths.all[meal.moth].errand == :leaving
+        if has_left {
+          expect world.bench.cloth == cloth
+          refused += 1
+        } else {
+          expect meal.scuffs.all(scuff => {
+            now = world.bench.cloth.at(scuff.spot).strength
+            now == 0 or now < cloth.at(scuff.spot).strength or not cloth.can_wear(scuff.spot)
+          })
+
+          fed += 1
+        }
+      }
+
+      world.work(0.1, none)
+    }
+  }
+
+  expect fed > 50 and refused > 1
+}

@@ -2,7 +2,7 @@
 // so whatever the planner, the moths or a hand may try, the world's rules hold.
 import ./basket { Basket, Scrap, Slot }
 import ./cloth { Cloth, Spot, Strength }
-import ./darn { Darn, Thread, is_anchored, is_under_tail }
+import ./darn { Darn, Thread, is_anchor, is_anchored, is_under_tail }
 import ./grain { Grain, Pass }
 import ./weave { Weave }
 
@@ -82,6 +82,10 @@ pub spec fn Bench.is_bare(self) -> Bool { @darn.threads.is_empty() and @planned.
 // Whether the darn that was in hand is gone, and all of its wool has been counted as unpicked.
 pub spec fn Bench.has_unpicked(self, before: Bench) -> Bool {
   @is_bare() and @unpicked == before.unpicked + before.darn.wool()
+}
+
+pub spec fn Bench.is_as_planned(self) -> Bool {
+  every thread in @darn.threads { @planned.has(thread.pass) }
 }
 
 // Whether the darn in hand is as it was, and each of its passes that had its anchors still has.
@@ -203,6 +207,14 @@ pub fn Bench.cut(edit self, spots: [Spot]) -> List<Thread> {
   if is_hit { @unpick() } else { [] }
 }
 
+// Whether there's cloth to lose at this spot, and the darn in hand has an anchor or a tail on it.
+// That counts the threads that are still to be laid.
+pub fn Bench.darn_needs(self, spot: Spot) -> Bool {
+  @cloth.can_wear(spot)
+    and not @cloth.is_hole(spot)
+    and (is_anchor(@darn.grain, @planned, spot) or is_under_tail(@darn.grain, @planned, spot))
+}
+
 // Whether wearing the cloth to this would take a thread's anchor, or open a new hole under a tail.
 spec fn Bench.is_spoiled_by(self, worn: Cloth) -> Bool {
   loses_anchor = any thread in @darn.threads { not is_anchored(worn, @darn.grain, thread.pass) }
@@ -229,6 +241,12 @@ pub fn Bench.wear(edit self, scuffs: [Scuff]) -> List<Thread> {
     @has_unpicked(old self) and result == old @darn.threads
   } else {
     identical(self, Bench { ..old self, cloth: @cloth }) and result.is_empty()
+  }
+
+  // Wear that keeps off the cells which the darn in hand needs can't spoil it, now or later.
+  claim if (old self).is_as_planned()
+      and not scuffs.any(scuff => (old self).darn_needs(scuff.spot)) {
+    @has_spared_darn(old self)
   }
 
   // A stroke scuffs each cell many times, and it's costly to look for the tails over one.

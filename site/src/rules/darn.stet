@@ -22,6 +22,13 @@ pub fn is_anchored(cloth: Cloth, grain: Grain, pass: Pass) -> Bool {
     and cloth.is_sound(grain.spot_of(pass.crossing(pass.to)))
 }
 
+// Whether any of these passes starts or ends in a cell.
+pub fn is_anchor(grain: Grain, passes: [Pass], spot: Spot) -> Bool {
+  passes.any(pass => {
+    spot == grain.spot_of(pass.crossing(pass.from)) or spot == grain.spot_of(pass.crossing(pass.to))
+  })
+}
+
 // Whether this is a pass of that role and line, and reaches that step.
 fn reaches(pass: Pass, role: Role, line: Int, step: Int) -> Bool {
   pass.role == role and pass.line == line and pass.low() <= step <= pass.high()
