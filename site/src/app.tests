@@ -1154,3 +1154,34 @@ test "the keyboard alone makes every choice in every list" {
     }
   }
 }
+
+fn middle_of(tab: BrowserTab, target: Str) -> (F64, F64) {
+  box = tab.bounding_box(target)
+  (box.x + box.width / 2.0, box.y + box.height / 2.0)
+}
+
+fn click_at(tab: BrowserTab, pixel: (F64, F64)) {
+  hold_through(tab, [pixel])
+  tab.pointer_up()
+}
+
+test "a double click on a wool leaves the mark under it, and a tap a second later rubs it out" {
+  set_time_limit(480s)
+  tab = open_darned("Chalk")
+  hold_through(tab, large_square)
+  tab.pointer_up()
+  expect becomes_true(3s, () => tab.has_text(css(".activity"), "across your mark"))
+  tab.click("Warp wool")
+  poppy = middle_of(tab, role(:option, "poppy"))
+  tab.click(role(:option, "poppy"))
+  wait(100ms)
+  click_at(tab, poppy)
+  wait(900ms)
+  expect tab.texts(css(".wool"))[0] == "Warp poppy"
+  expect tab.has_text(css(".activity"), "across your mark")
+
+  click_at(tab, poppy)
+  wait(200ms)
+  expect tab.texts(css(".activity")) == ["Unpicking a spoiled darn"]
+  expect becomes_true(2s, () => is_idle(tab))
+}
