@@ -1185,3 +1185,86 @@ test "a double click on a wool leaves the mark under it, and a tap a second late
   expect tab.texts(css(".activity")) == ["Unpicking a spoiled darn"]
   expect becomes_true(2s, () => is_idle(tab))
 }
+
+// Chooses a list's second option. Three of the lists work only with Chalk.
+fn choose_from(tab: BrowserTab, list: Str) {
+  tab.press("c")
+  if list == "Weave" { return tab.type(list, "plain weave") }
+  tab.click(list)
+  tab.click(role(:option, if list == "Warp direction" { "across" } else { "poppy" }))
+}
+
+// Presses at the first pixel, and a second later drags through the rest.
+fn hold_long(tab: BrowserTab, way: Way, pixels: [(F64, F64)]) {
+  (x, y) = pixels[0]
+  if way == :mouse { hold_through(tab, [(x, y)]) } else { tab.finger_down(picture, x, y) }
+  wait(1s)
+  for (to_x, to_y) in pixels[1..] {
+    if way == :mouse {
+      tab.point_at(picture, to_x, to_y)
+    } else {
+      tab.finger_move(picture, to_x, to_y)
+    }
+  }
+
+  if way == :mouse { tab.pointer_up() } else { tab.finger_up() }
+}
+
+test "no press within half a second of a choice touches the cloth or a ball, and a later one does" {
+  set_time_limit(480s)
+  way = each(Way.mouse, :finger)
+  tab = open_sized(1100, 700, false)
+  laid_out = stage_of(tab)
+  ball = pixel_of(tab, laid_out.home_of(3) / laid_out.size())
+  presses: [(Str, List<(F64, F64)>)] = [
+    ("t", large_square),
+    ("r", large_square),
+    ("c", large_square),
+    ("r", [ball]),
+  ]
+  for k, (tool, pixels) in presses {
+    choose_from(tab, lists[(k + Int(way)) % lists.size])
+    tab.press(tool)
+    wait(450ms)
+    hold_long(tab, way, pixels)
+  }
+
+  expect lists_of(tab).0 == ["plain", "across", "Warp poppy", "Weft poppy"]
+  expect not asks_to_reload(tab)
+
+  choose_from(tab, "Weft wool")
+  wait(550ms)
+  hold_long(tab, way, large_square)
+  expect asks_to_reload(tab)
+}
+
+test "a press on Take out just after a choice does nothing however long it's held, but keys work" {
+  set_time_limit(480s)
+  tab = open_darned("Chalk")
+  choose_from(tab, "Weave")
+  tab.hover("Take out")
+  tab.pointer_down()
+  wait(1s)
+  tab.pointer_up()
+  wait(100ms)
+  expect tally_of(tab).starts_with("4 darns")
+
+  choose_from(tab, "Weft wool")
+  tab.press_in("Take out", "enter")
+  tab.press("t")
+  ring_round(tab)
+  wait(100ms)
+  expect tally_of(tab).starts_with("3 darns") and tab.has_text(css(".activity"), "Taking out")
+  wait(1s)
+  expect tab.texts(css(".activity")) == ["Waiting for your hand"]
+}
+
+test "a pinch just after a choice still zooms" {
+  set_time_limit(480s)
+  tab = open_world()
+  choose_from(tab, "Weave")
+  tab.finger_down(picture, 300.0, 100.0)
+  tab.finger_down(picture, 340.0, 100.0, finger: 2)
+  tab.finger_move(picture, 600.0, 100.0, finger: 2)
+  expect not tab.is_disabled("Zoom out")
+}
