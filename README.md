@@ -40,6 +40,8 @@ A spoiled darn is unpicked at once. Its threads come away, its dashes of chalk g
 - If a release is lost in any other way, the page can't know until the mouse moves. The stroke ends then, and until then Rub or Tear goes on working where it's held.
 - An interrupted touch keeps the wear that it has done, even in its first fifth of a second.
 - While a list of weaves, directions or wools is closed, R, T, C, U, M and N do their usual jobs, even if it has the focus, and leave it as it is. While it's open, letters go to it. Space opens a list, the arrows or its letters find a choice, and Enter takes it.
+- A press of the mouse, a finger or a pen that begins within half a second after a choice from a list does nothing to the cloth, the marks or the balls, however long it's held. That goes for a press on "Take out" too. The choice stands, and keys and pinches work at once.
+- The page can't always tell that the weave which was already chosen has been picked again, since that list is the browser's own. Chromium on a desktop tells it. Where a browser doesn't, a press just after that works as usual.
 
 ### Marks
 

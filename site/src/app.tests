@@ -657,6 +657,9 @@ test "every control fits, nothing lies on the cloth, and it stays put as the too
   expect_laid_out(tab, width, height)
 }
 
+// A press that comes within half a second of a choice does nothing.
+const past_stray = 550ms
+
 fn choose(tab: BrowserTab, direction: Str, warp: Str, weft: Str) {
   for (list, option) in [("Warp direction", direction), ("Warp wool", warp), ("Weft wool", weft)] {
     tab.click(list)
@@ -725,6 +728,7 @@ test "a line that's cut short by a pinch, a call, the focus or the GPU makes no 
   set_time_limit(480s)
   tab = open_with_chalk()
   choose(tab, "upright", "poppy", "primrose")
+  wait(past_stray)
   finger_through(tab, square)
   wait(500ms)
   tab.finger_down(picture, 100.0, 100.0, finger: 2)
@@ -847,6 +851,7 @@ test "a mark is darned as the bar stood when it was closed, though that's change
   tab = open_with_chalk()
   tab.type("Weave", "twill")
   choose(tab, "upright", "poppy", "primrose")
+  wait(past_stray)
   draw_line(tab, square)
   tab.type("Weave", "basket weave")
   choose(tab, "across", "cobalt", "mint")
@@ -959,6 +964,7 @@ test "a U that's typed in a list takes nothing out, and a new cloth has a darn t
   wait(100ms)
   expect tab.texts(css(".direction")) == ["upright"] and tally_of(tab).starts_with("1 darn ·")
 
+  wait(past_stray)
   tab.click("Take out")
   start_again(tab)
   expect tally_of(tab).starts_with("1 darn ·") and tab.is_enabled("Take out")
@@ -1229,11 +1235,14 @@ test "no press within half a second of a choice touches the cloth or a ball, and
     hold_long(tab, way, pixels)
   }
 
+  // This is all that Chromium tells of a weave that's picked again.
+  tab.fire_event("Weave", "click")
+  hold_long(tab, way, large_square)
   expect lists_of(tab).0 == ["plain", "across", "Warp poppy", "Weft poppy"]
   expect not asks_to_reload(tab)
 
   choose_from(tab, "Weft wool")
-  wait(550ms)
+  wait(past_stray)
   hold_long(tab, way, large_square)
   expect asks_to_reload(tab)
 }
@@ -1250,13 +1259,13 @@ test "a press on Take out just after a choice does nothing however long it's hel
   expect tally_of(tab).starts_with("4 darns")
 
   choose_from(tab, "Weft wool")
-  tab.press_in("Take out", "enter")
   tab.press("t")
   ring_round(tab)
   wait(100ms)
-  expect tally_of(tab).starts_with("3 darns") and tab.has_text(css(".activity"), "Taking out")
-  wait(1s)
   expect tab.texts(css(".activity")) == ["Waiting for your hand"]
+  tab.press_in("Take out", "enter")
+  wait(100ms)
+  expect tally_of(tab).starts_with("3 darns")
 }
 
 test "a pinch just after a choice still zooms" {

@@ -12,7 +12,13 @@ import ./rules/weave { Weave }
 import ./touches { Touch, Touches }
 import ./world { Settings, World }
 
+// Choosing closes a list, so the second half of a double click lands on what lay under it. A press
+// that begins within this many milliseconds of a choice is stray.
+const stray_milliseconds = 500.0
+
 var touching = Touches()
+var chosen_at: F64? = none
+var is_take_out_stray = false
 var touches_due: List<(Touch, Settings)> = []
 var listener = Listener()
 var wants_darn_out = false
@@ -104,12 +110,38 @@ fn is_closed_list(target: EventTarget?) -> Bool {
   element.matches("select:not(:is(:open)), [role=combobox][aria-expanded=false]")
 }
 
-pub fn set_weave(weave: Weave?) { @settings.weave = weave }
+pub fn set_weave(weave: Weave?) {
+  @settings.weave = weave
+  note_choice()
+}
 
-pub fn set_grain(grain: Grain?) { @settings.grain = grain }
+// A `<select>` has no change when its own choice is picked again, but it may get a click as it
+// closes.
+pub fn hear_repeated_choices(list: HTMLSelectElement) {
+  list.on_click(_ => if is_closed_list(list) { note_choice() })
+}
+
+pub fn set_grain(grain: Grain?) {
+  @settings.grain = grain
+  note_choice()
+}
 
 pub fn set_wool(role: Role, dye: Dye?) {
   if role == :warp { @settings.warp = dye } else { @settings.weft = dye }
+  note_choice()
+}
+
+fn note_choice() { @chosen_at = window.performance.now() }
+
+fn is_stray(event: PointerEvent) -> Bool {
+  @chosen_at is some(time) and event.time_stamp - time <= stray_milliseconds
+}
+
+pub fn press_take_out(event: PointerEvent) { @is_take_out_stray = is_stray(event) }
+
+// A click that a key makes has no count, and no press came before it.
+pub fn click_take_out(event: PointerEvent) {
+  if event.click_count == 0 or not @is_take_out_stray { run(:take_out) }
 }
 
 pub fn set_pace(pace: Int) { @settings.pace = pace }
@@ -129,7 +161,7 @@ pub fn take_wish_for_darn_out() -> Bool { replace(edit @wants_darn_out, false) }
 pub fn press(event: PointerEvent) {
   if event.button != 0 { return }
   put_ring_away()
-  @touching.press(event)
+  @touching.press(event, is_stray: is_stray(event))
   @shows_hint = false
 }
 

@@ -35,7 +35,8 @@ pub view Toolbar(activity: Str, tally: Str, can_take_out: Bool, has_picture: Boo
         disabled={not (can_take_out and has_picture)}
         data-tip="Take out the last darn"
         data-tip-keys="U"
-        on.click={controls.run(:take_out)}
+        on.pointerdown={controls.press_take_out(event)}
+        on.click={controls.click_take_out(event)}
       >
         <Icon name={icons.undo_2}/>"Take out"
       </button>
@@ -99,6 +100,7 @@ view WeaveChoice() {
     aria-label="Weave"
     value={controls.settings.weave?.name else "any"}
     on.change={controls.set_weave(Weave.from_name(value))}
+    on.mount={controls.hear_repeated_choices(element)}
   >
     <option value="any">"any weave"</option>
     for choice in Weave.all {

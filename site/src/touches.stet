@@ -27,10 +27,13 @@ fn place_of(event: PointerEvent) -> Vec2 {
   vec2(F32(event.x / max(event.width, 1.0)), F32(event.y / max(event.height, 1.0)))
 }
 
-pub fn Touches.press(edit self, event: PointerEvent) {
+// A stray press begins no stroke, though it can be part of a pinch.
+pub fn Touches.press(edit self, event: PointerEvent, is_stray: Bool = false) {
+  claim if is_stray { @stroke is none }
+
   @pointers.press(event)
   if @stroke.take() is not none { @pending.push(:cancel) }
-  if @pointers.count() > 1 { return }
+  if is_stray or @pointers.count() > 1 { return }
   doubt: F32 = if event.touch { pinch_seconds } else { 0 }
   @stroke = Stroke {
     pointer: event.id,
