@@ -1277,3 +1277,17 @@ test "a pinch just after a choice still zooms" {
   tab.finger_move(picture, 600.0, 100.0, finger: 2)
   expect not tab.is_disabled("Zoom out")
 }
+
+test "on a narrow phone every control is on the screen, with the slant and both colors" {
+  set_time_limit(480s)
+  (width, height, tall) = each((375, 667, 425.0), (360, 740, 498.0), (320, 568, 222.0))
+  tab = open_sized(width, height, true)
+  tab.click("Chalk")
+  choose(tab, "falling 37°", "poppy", "rose")
+  for box in tab.bounding_boxes(css("button, select, .slant, .swatch")) {
+    expect 0.0 <= box.x and box.x + box.width <= F64(width)
+  }
+
+  expect tab.bounding_boxes(css(".slant, .swatch")).count(box => box.width > 12.0) == 3
+  expect tab.bounding_box(picture).height >= tall
+}
