@@ -1291,3 +1291,33 @@ test "on a narrow phone every control is on the screen, with the slant and both 
   expect tab.bounding_boxes(css(".slant, .swatch")).count(box => box.width > 12.0) == 3
   expect tab.bounding_box(picture).height >= tall
 }
+
+// How tall the bar may be at a width, in a window that's 700 tall.
+table tallest_bar(width: Int, is_touched: Bool) -> F64 {
+  ..=340 | true  => 346.0
+  ..=348 | true  => 294.0
+  _      | true  => 242.0
+  _      | false => 206.0
+}
+
+test "at each width from 320 up, each control and what it shows is on the screen" {
+  set_time_limit(480s)
+  is_touched = each(true, false)
+  tab = open_sized(320, 700, is_touched)
+  tab.click("Chalk")
+  phones = List.filled_by(17, k => 320 + 7 * k)
+  for is_chosen in [false, true] {
+    if is_chosen { choose(tab, "falling 74°", "tangerine", "raspberry") }
+    for width in phones + [500, 577, 640, 705, 900, 1057, 1185] {
+      tab.resize(width, 700)
+      for box in tab.bounding_boxes(css("button, select, .slant, .swatch")) {
+        expect 0.0 <= box.x and box.x + box.width <= F64(width) and box.y + box.height <= 700.0
+      }
+
+      expect not tab.overflows_horizontally(css("button"))
+      if phones.has(width) {
+        expect tab.bounding_box(css(".toolbar")).height <= tallest_bar(width, is_touched)
+      }
+    }
+  }
+}
