@@ -128,7 +128,7 @@ A plan weaves over every cell of its mark, a basket is given seven scraps, a pas
 - That a stroke follows just the pointer that began it, that a pinch wears nothing, that a line which is cut short makes no mark, that the keys do what a mouse does, and that the ball that's touched is the one that's used.
 - Taking out, among any strokes and marks, against a slow ledger of the finished darns. That the darn's threads are seen to come away, what the bar says, and that nothing is taken out while the GPU is away.
 - What the page says while the GPU is away or when a loop is dropped, and when leaving asks.
-- That every control fits at 390 by 780, 780 by 390 and 1100 by 700, that no button or hint lies on the cloth, and that it stays put as the tool changes or "Take out" is disabled.
+- That every control is on the screen at widths from 320 pixels up, with the chosen slant and wools, and that a phone's bar is no taller for it. At 390 by 780, 780 by 390 and 1100 by 700, that no button or hint lies on the cloth, and that it stays put as the tool changes or "Take out" is disabled.
 - The other controls, and the picture. Tests look on a software GPU for the cloth, its holes, the colors of a darn's crossings, bare warps, the mender's chalk and the viewer's, the needle, the balls, moths and lint. It hasn't been timed on a real GPU.
 
 ## The code

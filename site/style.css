@@ -38,7 +38,8 @@ canvas:focus-visible { outline: 1px solid #8a7354; outline-offset: -1px; }
 .toolbar .row { grid-area: row; justify-content: center; }
 .toolbar select { width: auto; }
 .choices { display: flex; gap: 0.5rem; min-width: 0; }
-.choices > button { min-width: 0; white-space: nowrap; }
+/* The three are 22.35em wide, and a phone's gaps and margins take 2rem. They shrink to fit it. */
+.choices > button { min-width: 0; white-space: nowrap; font-size: min(1em, (100vw - 2rem) / 22.35); }
 .choices .direction { width: 8.75em; }
 .choices .wool { width: 6.8em; }
 .slant, .swatch { display: inline-block; flex: none; width: 1.1em; height: 1.1em; vertical-align: -0.2em; }
