@@ -67,7 +67,7 @@ Chalk wears nothing and cuts nothing. Lifting closes its line with a straight on
 
 ### Proved
 
-The claims are in site/src: in rules/, mending/mender.stet, mending/colorway.stet, patchwork.stet, world.stet and app.stet. The rules below share three gaps:
+The claims are in site/src: in rules/, mending/mender.stet, mending/colorway.stet, patchwork.stet, touches.stet, world.stet and app.stet. The rules below share three gaps:
 
 - Each is proved of one act, such as laying a thread, wearing some cells or adding a mark. That a stroke, a key or a button leads to the right acts and no others is only tested. So is which cells a hand, a moth or a falling piece wears or cuts, and which cells a loop encloses.
 - The proofs stop short of the picture and the bar's words and figures.
@@ -92,6 +92,12 @@ Of wear:
 - **A tear cuts the darn in hand exactly when it's within three cells of a laid thread.** A tear also wears the cloth, so one that's farther off can still unpick it by the rule above. A cell that a thread runs through always counts as within reach, and the rest of that measuring is only tested.
 - **Unpicking removes every thread of the darn in hand,** and changes neither the cloth nor the balls.
 - **A finished darn keeps no strand on a hole, and wear leaves a strand alone unless its cell has worn.** A *strand* is up to four cells of a thread in the picture, and its cell is the one under its middle. Finding that cell is only tested.
+
+Of moths and pointers:
+
+- **What moths eat, with any piece that falls for it, never unpicks the darn in hand or takes an anchor from one of its passes,** laid or still to be laid. It doesn't thin an anchor or the cloth under a tail either, though telling a tail from the weaving is only tested. With no darn in hand, no moth is refused its bite.
+- **When a pointer moves and isn't pressed, it's left with no stroke.** If it had one, that's cut short where it last was. Telling whether it's pressed is only tested, as are the other ways in which a stroke ends.
+- **A press that's found to be too soon after a choice begins no stroke.** Timing it is only tested.
 
 Of marks:
 
@@ -123,9 +129,11 @@ A plan weaves over every cell of its mark, a basket is given seven scraps, a pas
 - Choosing a darn's direction and shape, that a plan covers its damage with passes that the bench will take, that its warps are laid before its wefts, and that every hole is mended in the end, even if the work is disturbed.
 - That a marked darn's weaving goes over two cells past its mark only to get beyond damage, on every grain, and takes in the whole of a hole at its edge. That once the viewer stops, every mark is darned, and then every hole when Chalk is put down.
 - That drawing with the chalk wears and cuts nothing, that no moth comes meanwhile, which ball a fresh color replaces, and that the mender's own darns still cross pale with deep.
-- That the moths bring a cloth below 10% of the original within twenty minutes.
+- That the moths bring a cloth below 10% of the original within twenty minutes, at each pace, with no darn spoiled. That a large darn is finished within 30 seconds while they're about, that they feed beside it and under its weaving, and that one which is refused flies away.
 - That strands reach their thread's anchors, that the right one is on top at a crossing, in the largest darn too, that a sound cell has cloth or wool to see, and that the cloth changes only where it's drawn again.
 - That a stroke follows just the pointer that began it, that a pinch wears nothing, that a line which is cut short makes no mark, that the keys do what a mouse does, and that the ball that's touched is the one that's used.
+- That a stroke whose release is lost does no more, with each tool. A test's mouse can't really lose one, so the tests send the events that follow. The browser's question was tried by hand in Chromium, and its menu hasn't been.
+- That the letters do their jobs in each closed list and not in Chalk's open ones, that the keyboard can make every choice, and that a press just after a choice does nothing. A test can't open the browser's own list of weaves, so that was tried by hand in Chromium.
 - Taking out, among any strokes and marks, against a slow ledger of the finished darns. That the darn's threads are seen to come away, what the bar says, and that nothing is taken out while the GPU is away.
 - What the page says while the GPU is away or when a loop is dropped, and when leaving asks.
 - That every control is on the screen at widths from 320 pixels up, with the chosen slant and wools, and that a phone's bar is no taller for it. At 390 by 780, 780 by 390 and 1100 by 700, that no button or hint lies on the cloth, and that it stays put as the tool changes or "Take out" is disabled.

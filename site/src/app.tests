@@ -1058,6 +1058,17 @@ test "a stroke ends at the first sign that its release may be lost, with any too
   }
 }
 
+test "the ring's stroke ends when the browser opens its menu or asks about leaving" {
+  set_time_limit(480s)
+  tab = open_with_chalk()
+  for sign in ["contextmenu", "beforeunload"] {
+    ring_round(tab)
+    tab.fire_event(picture, sign)
+    tab.key_up("space")
+    expect_no_mark(tab)
+  }
+}
+
 fn tool_of(tab: BrowserTab) -> Text { tab.texts(css("[aria-label=Tool] [aria-pressed=true]"))[0] }
 
 test "after a weave is chosen, C gives the chalk, and the mark is darned in that weave" {
