@@ -280,7 +280,9 @@ fn World.feed_moth(edit self, scuffs: [Scuff]) -> Bool {
   // With no darn in hand, it's never refused.
   claim result or not old @bench.planned.is_empty()
 
+  // The threads that are laid were planned, so the plan has all of the anchors and tails.
   prove @bench.is_as_planned()
+
   var eaten = copy @bench.cloth
   for scuff in scuffs { eaten.wear(scuff.spot, scuff.amount) }
   lost = scuffs + scuffs_of_islands(eaten)

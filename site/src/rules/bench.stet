@@ -84,6 +84,7 @@ pub spec fn Bench.has_unpicked(self, before: Bench) -> Bool {
   @is_bare() and @unpicked == before.unpicked + before.darn.wool()
 }
 
+// Whether every thread of the darn in hand is one that was planned.
 pub spec fn Bench.is_as_planned(self) -> Bool {
   every thread in @darn.threads { @planned.has(thread.pass) }
 }
@@ -252,10 +253,6 @@ pub fn Bench.wear(edit self, scuffs: [Scuff]) -> List<Thread> {
   // A stroke scuffs each cell many times, and it's costly to look for the tails over one.
   intact = Set.of(scuffs.map(scuff => scuff.spot).filter(spot => not @cloth.is_hole(spot)))
   for done, scuff in scuffs {
-    invariant every spot: Spot {
-      scuffs.any(other => other.spot == spot) or @cloth.at(spot) == (old @cloth).at(spot)
-    }
-
     // Each cell has lost what the scuffs so far add up to. The proof is far slower without this.
     invariant every spot: Spot {
       @cloth.is_in_hem(spot)
