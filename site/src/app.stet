@@ -16,7 +16,7 @@ import ./toolbar { Toolbar }
 import ./world { World }
 
 // Every visit opens on the same wools.
-const first_seed = 3
+pub const first_seed = 3
 
 var screen: HTMLCanvasElement? = none
 var has_gpu: Bool? = none

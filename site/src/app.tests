@@ -7,23 +7,23 @@ import ./rules/weave { Weave }
 import ./scene/chalk
 import ./scene/stitches
 import ./viewer {
-  chroma, color_of, difference, drag_through, draw_line, is_linen, is_lint, is_wood, is_wool, look,
-  open_world, picture, pixel_of, point_at, point_at_steps, press_arrows, rub, shows, shows_chalk,
-  stage_of, steps_to,
+  Pixel, Pointer, Way, activity_of, asks_to_reload, choose, chroma, color_of, difference,
+  draw_frame, expect_no_mark, gpu_notice, hold_cells, hold_pixels, is_idle, is_linen, is_lint,
+  is_wood, is_wool, let_go, lists, lists_of, look, move_through_pixels, old_hole, open_darned,
+  open_page, open_with_chalk, past_stray, picture, pixel_of_share, plain_linen, point_at_share,
+  point_at_steps, press_arrows, ring_round, rub, share_of_ball, shows, shows_chalk, square_cells,
+  square_pixels, stage_of, start_again, steps_to, stroke_cells, stroke_pixels, tally_of, tool_of,
+  twin_of,
 }
 
 with test_tabs
-
-// Places on the cloth, as shares of its size.
-const old_hole = vec2(0.2, 0.76)
-const plain_linen = vec2(0.5, 0.15)
 
 // How many steps the world takes while the page is opened and looked at.
 const frames_to_look = 2
 
 // Runs the page and a world just like it until that one is as it's wanted, and looks at the page.
 fn look_when(tab: BrowserTab, is_wanted: fn(World) -> Bool) -> World {
-  var twin = World(stage_of(tab), 0, first_seed), frames = 0
+  var twin = twin_of(tab), frames = 0
 
   // A test's tab runs its first frames before any time has passed.
   twin.step(0)
@@ -39,7 +39,7 @@ fn look_when(tab: BrowserTab, is_wanted: fn(World) -> Bool) -> World {
 
 test "a cloth lies on the table, which shows through its holes" {
   set_time_limit(480s)
-  tab = open_world()
+  tab = open_page()
   look(tab)
   expect shows(tab, plain_linen, is_linen)
   expect shows(tab, old_hole, is_wood)
@@ -48,7 +48,7 @@ test "a cloth lies on the table, which shows through its holes" {
 
 // The first darn that the page will finish, from a world that's just like the page's.
 fn next_darn(tab: BrowserTab) -> Darn {
-  var twin = World(stage_of(tab), 0, first_seed), last = twin.bench.darn
+  var twin = twin_of(tab), last = twin.bench.darn
   while twin.bench.darn.threads.size >= last.threads.size {
     last = twin.bench.darn
     twin.step(0.1)
@@ -59,7 +59,7 @@ fn next_darn(tab: BrowserTab) -> Darn {
 
 test "each crossing of a finished darn has the color of the thread that its weave puts on top" {
   set_time_limit(480s)
-  tab = open_world()
+  tab = open_page()
   woven = next_darn(tab)
   _ = look_when(tab, world => world.mender.job is none)
   var checked = 0
@@ -81,7 +81,7 @@ test "each crossing of a finished darn has the color of the thread that its weav
 
 test "the warps of the darn in hand show in their colors before they're woven" {
   set_time_limit(480s)
-  tab = open_world()
+  tab = open_page()
   in_hand = look_when(tab, _ => true).bench.darn
   warps = in_hand.threads.filter(thread => thread.pass.role == :warp)
   shown = warps.count(warp => {
@@ -95,12 +95,12 @@ test "the warps of the darn in hand show in their colors before they're woven" {
 
 test "the needle is put down when there's nothing left to mend" {
   set_time_limit(480s)
-  tab = open_world()
+  tab = open_page()
   tab.click("Moths")
   tab.click("10×")
   wait(6s)
   look(tab)
-  expect tab.texts(css(".tally"))[0].starts_with("4 darns")
+  expect tally_of(tab).starts_with("4 darns")
   eye = stage_of(tab).size() - vec2(5, 12)
   shaft = List.filled_by(6, k => color_of(tab, eye + vec2(-0.8, 0.6) * F32(k + 3)))
   expect shaft.all(seen => seen.b > seen.r and chroma(seen) < 30)
@@ -108,7 +108,7 @@ test "the needle is put down when there's nothing left to mend" {
 
 test "in time, wool covers the hole" {
   set_time_limit(480s)
-  tab = open_world()
+  tab = open_page()
   tab.click("Moths")
   tab.click("10×")
   wait(7s)
@@ -118,7 +118,7 @@ test "in time, wool covers the hole" {
 
 test "rubbing wears a hole under the pointer, which is then darned" {
   set_time_limit(480s)
-  tab = open_world()
+  tab = open_page()
   rub(tab, plain_linen, 5)
   wait(2500ms)  // The lint has to clear.
   look(tab)
@@ -132,18 +132,18 @@ test "rubbing wears a hole under the pointer, which is then darned" {
 
 test "each scrap lies beside the cloth as a ball of its color" {
   set_time_limit(480s)
-  tab = open_world()
-  twin = World(stage_of(tab), 0, first_seed)
+  tab = open_page()
+  twin = twin_of(tab)
   look(tab)
   for slot, scrap in twin.bench.basket.scraps {
-    home = twin.stage.home_of(slot) / twin.stage.size()
+    home = share_of_ball(tab, slot)
     expect shows(tab, home, color => is_wool(color) and difference(color, scrap.dye.color) < 0.1)
   }
 }
 
 test "a repair is marked out in blue chalk, with the steel needle poised over it" {
   set_time_limit(480s)
-  tab = open_world()
+  tab = open_page()
   twin = look_when(tab, world => world.mender.job is some(job) and 0.75 < job.age < 0.85)
   dashes = chalk.dashes(twin.mender.job else panic("it was waited for"))
   expect dashes.size > 20
@@ -158,7 +158,7 @@ test "a repair is marked out in blue chalk, with the steel needle poised over it
 
 test "wool runs from the ball that's in use to the needle" {
   set_time_limit(480s)
-  tab = open_world()
+  tab = open_page()
   twin = look_when(tab, world => world.mender.job?.stitching is not none)
   slot = twin.mender.job?.stitching?.slot else panic("it was waited for")
   wool = twin.needle.trailing_wool(twin.balls[slot])
@@ -171,18 +171,18 @@ test "wool runs from the ball that's in use to the needle" {
 
 test "the bar says what the mender is doing" {
   set_time_limit(480s)
-  tab = open_world()
-  expect tab.texts(css(".tally")) == [report.tally(World(stage_of(tab), 0, first_seed))]
+  tab = open_page()
+  expect tally_of(tab) == report.tally(twin_of(tab))
   tab.type("Weave", "goose eye")
   tab.click("10×")
   for words in ["Laying", "across 2 holes", "in goose eye", "Looking for holes"] {
-    expect becomes_true(20s, () => tab.has_text(css(".activity"), words))
+    expect becomes_true(20s, () => activity_of(tab).contains(words))
   }
 }
 
 test "a tear goes through in one stroke, and outlasts the loss of the GPU" {
   set_time_limit(480s)
-  tab = open_world()
+  tab = open_page()
   expect tab.has_text(css(".notice"), "Rub the cloth")
   tab.press("t")
   expect tab.attribute("Tear", "aria-pressed") == "true"
@@ -197,9 +197,9 @@ test "a tear goes through in one stroke, and outlasts the loss of the GPU" {
 
 test "a tear through the darn in hand takes its wool off the cloth, and the bar says so" {
   set_time_limit(480s)
-  tab = open_world()
-  before = tab.texts(css(".tally"))[0]
-  in_hand = World(stage_of(tab), 0, first_seed).bench.darn
+  tab = open_page()
+  before = tally_of(tab)
+  in_hand = twin_of(tab).bench.darn
   warps = in_hand.threads.filter(thread => thread.pass.role == :warp).map(thread => thread.pass)
   middles = warps.map(warp => {
     stitches.place_along(in_hand.grain, warp, F32(warp.from + warp.to) / 2)
@@ -207,21 +207,21 @@ test "a tear through the darn in hand takes its wool off the cloth, and the bar 
 
   // The hand stays down, so that the mender keeps away.
   tab.press("t")
-  point_at(tab, middles[middles.size / 2] / stage_of(tab).size())
+  point_at_share(tab, middles[middles.size / 2] / stage_of(tab).size())
   tab.pointer_down()
   wait(900ms)
-  expect tab.texts(css(".activity")) == ["Unpicking a spoiled darn"]
+  expect activity_of(tab) == "Unpicking a spoiled darn"
   wait(400ms)
-  expect tab.texts(css(".activity")) == ["Waiting for your hand"]
+  expect activity_of(tab) == "Waiting for your hand"
   wait(1500ms)
   look(tab)
   expect not middles.any(place => shows(tab, place / stage_of(tab).size(), is_wool))
-  expect tab.texts(css(".tally"))[0].cut_text("of wool").0 == before.cut_text("of wool").0
+  expect tally_of(tab).cut_text("of wool").0 == before.cut_text("of wool").0
 }
 
 test "a new cloth is of another fabric" {
   set_time_limit(480s)
-  tab = open_world()
+  tab = open_page()
   tab.click("New cloth")
   tab.click("Start again")
   look(tab)
@@ -230,17 +230,15 @@ test "a new cloth is of another fabric" {
 
 test "a new cloth is darned in the weave that's been chosen" {
   set_time_limit(480s)
-  tab = open_world()
+  tab = open_page()
   tab.type("Weave", "goose eye")
-  tab.click("New cloth")
-  tab.click("Start again")
-  wait(200ms)
-  expect tab.texts(css(".activity"))[0].ends_with("in goose eye")
+  start_again(tab)
+  expect activity_of(tab).ends_with("in goose eye")
 }
 
 test "a moth is drawn where it lands" {
   set_time_limit(480s)
-  tab = open_world()
+  tab = open_page()
   twin = look_when(tab, world => world.moths.all.any(moth => moth.errand == :feeding))
   moth = twin.moths.all[0]
   expect twin.bench.cloth.at(stage.spot_at(moth.at)).original == 1000
@@ -249,12 +247,12 @@ test "a moth is drawn where it lands" {
 
 test "a piece that's torn out dissolves into lint, which blows away" {
   set_time_limit(480s)
-  tab = open_world()
+  tab = open_page()
   tab.press("t")
-  point_at(tab, vec2(0.7, 0.5))
+  point_at_share(tab, vec2(0.7, 0.5))
   tab.pointer_down()
   for corner in [vec2(0.92, 0.5), vec2(0.92, 0.9), vec2(0.7, 0.9), vec2(0.7, 0.5)] {
-    point_at(tab, corner)
+    point_at_share(tab, corner)
   }
 
   // The hand stays down, so that the mender keeps away.
@@ -269,7 +267,7 @@ test "a piece that's torn out dissolves into lint, which blows away" {
 
 test "zooming in enlarges the cloth, and a tear still lands under the pointer" {
   set_time_limit(480s)
-  tab = open_world()
+  tab = open_page()
   tab.click("Zoom in")
   tab.click("Tear")
   rub(tab, plain_linen, 1)
@@ -281,8 +279,8 @@ test "zooming in enlarges the cloth, and a tear still lands under the pointer" {
 
 test "the wheel and a pinch both zoom, and a pinch makes no hole" {
   set_time_limit(480s)
-  tab = open_world()
-  before = tab.texts(css(".tally"))
+  tab = open_page()
+  before = tally_of(tab)
   tab.scroll_by(picture, 0.0, -200.0)
   expect not tab.is_disabled("Zoom out")
   tab.press_in(picture, "0")
@@ -291,13 +289,13 @@ test "the wheel and a pinch both zoom, and a pinch makes no hole" {
   tab.finger_down(picture, 340.0, 100.0, finger: 2)
   for x in [600.0, 340.0, 600.0, 340.0, 600.0] { tab.finger_move(picture, x, 100.0, finger: 2) }
   wait(2s)
-  expect not tab.is_disabled("Zoom out") and tab.texts(css(".tally")) == before
+  expect not tab.is_disabled("Zoom out") and tally_of(tab) == before
 }
 
 test "a pinch makes no hole when the tool is Tear" {
   set_time_limit(480s)
-  tab = open_world()
-  before = tab.texts(css(".tally"))
+  tab = open_page()
+  before = tally_of(tab)
   tab.click("Tear")
   for x in [280.0, 320.0, 360.0, 400.0, 440.0, 480.0] {
     tab.finger_down(picture, x, 70.0)
@@ -308,24 +306,24 @@ test "a pinch makes no hole when the tool is Tear" {
   }
 
   wait(500ms)
-  expect tab.texts(css(".tally")) == before
+  expect tally_of(tab) == before
 }
 
 test "a mouse that hovers doesn't drag a finger's tool across the cloth" {
   set_time_limit(480s)
-  tab = open_world()
-  before = tab.texts(css(".tally"))
+  tab = open_page()
+  before = tally_of(tab)
   tab.click("Tear")
   tab.finger_down(picture, 5.0, 60.0)  // It's on the table.
   tab.finger_move(picture, 5.0, 120.0)
   tab.point_at(picture, 600.0, 350.0)
   wait(1s)
-  expect tab.texts(css(".tally")) == before
+  expect tally_of(tab) == before
 }
 
 test "a picture that's drawn again in part is the same as one that's drawn afresh" {
   set_time_limit(480s)
-  tab = open_world()
+  tab = open_page()
   tab.click("Moths")
   tab.click("10×")
   wait(6s)
@@ -334,16 +332,14 @@ test "a picture that's drawn again in part is the same as one that's drawn afres
   // Only the frame in which the tear is made gets drawn. The hand stays down, to keep the mender
   // off.
   tab.click("Tear")
-  point_at(tab, vec2(0.2, 0.3))
+  point_at_share(tab, vec2(0.2, 0.3))
   tab.set_gpu_drawing(true)
   tab.pointer_down()
-  point_at(tab, vec2(0.38, 0.3))
+  point_at_share(tab, vec2(0.38, 0.3))
   wait(100ms)
   tab.set_gpu_drawing(false)
   wait(3s)
-  tab.set_gpu_drawing(true)
-  wait(100ms)
-  tab.set_gpu_drawing(false)
+  draw_frame(tab)
 
   line = List.filled_by(
     60,
@@ -357,24 +353,23 @@ test "a picture that's drawn again in part is the same as one that's drawn afres
 
 test "the arrows and Space tear the cloth" {
   set_time_limit(480s)
-  tab = open_world()
-  before = tab.texts(css(".tally"))
+  tab = open_page()
+  before = tally_of(tab)
   tab.press("t")
   tab.press("tab")
   tab.key_down("space")
   for _ in 0..20 { tab.press("right") }
   tab.key_up("space")
   wait(200ms)
-  expect tab.texts(css(".tally")) != before
+  expect tally_of(tab) != before
 }
 
 test "the keys do what a mouse does, with each ball and each tool" {
   set_time_limit(480s)
-  (mouse, keys) = (open_world(), open_world())
-  laid_out = stage_of(mouse)
+  (mouse, keys) = (open_page(), open_page())
   var strokes = List<(Text, Vec2, Vec2)>(), last = (0, 0)
   for slot in 0..basket.slot_count {
-    home = laid_out.home_of(slot) / laid_out.size()
+    home = share_of_ball(mouse, slot)
     strokes.push(("r", home, home))
   }
 
@@ -405,8 +400,8 @@ test "the keys do what a mouse does, with each ball and each tool" {
 
 test "the ring shows where Space will press, and lets go when the focus leaves" {
   set_time_limit(480s)
-  tab = open_world()
-  before = tab.texts(css(".tally"))
+  tab = open_page()
+  before = tally_of(tab)
   tab.press("tab")
   expect tab.has_text(css(".notice"), "The arrows move the ring")
   press_arrows(tab, (0, 0), (5, -15))
@@ -418,12 +413,12 @@ test "the ring shows where Space will press, and lets go when the focus leaves" 
   tab.press("tab")
   tab.key_up("space")
   wait(3s)
-  expect tab.count(css(".ring")) == 0 and tab.texts(css(".tally")) == before
+  expect tab.count(css(".ring")) == 0 and tally_of(tab) == before
 }
 
 test "with Shift, the arrows move the view" {
   set_time_limit(480s)
-  tab = open_world()
+  tab = open_page()
   tab.press_in(picture, "+")
   look(tab)
   expect not shows(tab, vec2(-0.04, 0.5), is_wood)
@@ -443,7 +438,7 @@ test "holding M down sends the moths away, and doesn't call them back" {
 
 test "the hint goes away by itself" {
   set_time_limit(480s)
-  tab = open_world()
+  tab = open_page()
   tab.set_frame_rate(1)
   wait(20s)
   expect tab.count(css(".notice")) == 1
@@ -456,66 +451,49 @@ test "a browser without WebGPU is told so" {
   expect tab.is_visible("This page needs WebGPU.")
 }
 
-const waiting = "Waiting for the graphics to come back. Your cloth is still here."
-
 test "while the GPU is away the page says that the cloth is safe, and the same darn then goes on" {
   set_time_limit(480s)
-  tab = open_world()
+  tab = open_page()
   tab.click("Moths")
   wait(200ms)
   before = tab.texts(css(".report p"))
   expect before[0].starts_with("Weaving")
   tab.lose_gpu(10s)
   wait(5s)
-  expect tab.is_visible(waiting) and not tab.is_visible("This page needs WebGPU.")
-  expect becomes_true(8s, () => not tab.is_visible(waiting))
+  expect tab.is_visible(gpu_notice) and not tab.is_visible("This page needs WebGPU.")
+  expect becomes_true(8s, () => not tab.is_visible(gpu_notice))
   expect tab.texts(css(".report p")) == before
-  expect becomes_true(10s, () => tab.has_text(css(".tally"), "2 darns"))
+  expect becomes_true(10s, () => tally_of(tab).starts_with("2 darns"))
 }
 
 test "all through each loss of the GPU the page is waiting, and strokes made blind do nothing" {
   set_time_limit(480s)
-  tab = open_world()
+  tab = open_page()
   tab.click("Moths")
   tab.click("Tear")
   wait(200ms)
   for away in [1s, 7s, 3s] {
-    before = tab.texts(css(".tally"))
+    before = tally_of(tab)
     tab.lose_gpu(away)
     for _ in 0..away.ms() / 500 {
       wait(500ms)
-      expect tab.texts(css(".notice")) == [waiting]
+      expect tab.texts(css(".notice")) == [gpu_notice]
     }
 
     tab.press_in(picture, "up")
     tab.key_down("space")
     press_arrows(tab, (0, 0), (10, 0))
     tab.key_up("space")
-    expect tab.texts(css(".notice")) == [waiting]
-    expect becomes_true(3s, () => not tab.is_visible(waiting))
+    expect tab.texts(css(".notice")) == [gpu_notice]
+    expect becomes_true(3s, () => not tab.is_visible(gpu_notice))
     wait(200ms)
-    expect tab.texts(css(".tally")) == before and tab.has_text(css(".activity"), "Weaving")
+    expect tally_of(tab) == before and activity_of(tab).contains("Weaving")
   }
-}
-
-// Reloads the page, and says whether the browser asked first.
-fn asks_to_reload(tab: BrowserTab) -> Bool {
-  wait(200ms)
-  earlier = tab.browser_messages().size
-  tab.reload()
-  tab.set_gpu_drawing(false)
-  tab.browser_messages()[earlier..] == ["Leave site?"]
-}
-
-fn start_again(tab: BrowserTab) {
-  tab.click("New cloth")
-  tab.click("Start again")
-  wait(200ms)
 }
 
 test "leaving asks only once this cloth has been touched" {
   set_time_limit(480s)
-  tab = open_world()
+  tab = open_page()
   tab.click("Zoom in")
   tab.click("3×")
   wait(3s)
@@ -524,9 +502,8 @@ test "leaving asks only once this cloth has been touched" {
   rub(tab, plain_linen, 1)
   expect asks_to_reload(tab)
 
-  laid_out = stage_of(tab)
   tab.press("tab")
-  press_arrows(tab, (0, 0), steps_to(tab, laid_out.home_of(3) / laid_out.size()))
+  press_arrows(tab, (0, 0), steps_to(tab, share_of_ball(tab, 3)))
   tab.press("space")
   expect asks_to_reload(tab)
 
@@ -539,34 +516,24 @@ test "leaving asks only once this cloth has been touched" {
   expect asks_to_reload(tab)
 }
 
-type Way = mouse | finger | keys
 type Target = cloth | ball | table
 
 test "a press on the cloth or a ball makes leaving ask, by any means and with either tool" {
   set_time_limit(480s)
   way = each(Way.all)
-  tab = open_world()
-  laid_out = stage_of(tab)
+  tab = open_page()
   for target in Target.all {
     share = match target {
       :cloth => plain_linen
-      :ball => laid_out.home_of(3) / laid_out.size()
+      :ball => share_of_ball(tab, 3)
       :table => vec2(-0.04, 0.5)
     }
 
     for tool in ["Rub", "Tear"] {
       tab.click(tool)
       match way {
-        :mouse => {
-          point_at(tab, share)
-          tab.pointer_down()
-          tab.pointer_up()
-        }
-        :finger => {
-          (x, y) = pixel_of(tab, share)
-          tab.finger_down(picture, x, y)
-          tab.finger_up()
-        }
+        :mouse => stroke_pixels(tab, [pixel_of_share(tab, share)])
+        :finger => stroke_pixels(tab, [pixel_of_share(tab, share)], :finger)
         :keys => {
           tab.focus(picture)
           press_arrows(tab, (0, 0), steps_to(tab, share))
@@ -581,9 +548,9 @@ test "a press on the cloth or a ball makes leaving ask, by any means and with ei
 
 test "hovering, zooming, the bar and the moths don't make leaving ask" {
   set_time_limit(480s)
-  tab = open_world()
-  point_at(tab, plain_linen)
-  point_at(tab, old_hole)
+  tab = open_page()
+  point_at_share(tab, plain_linen)
+  point_at_share(tab, old_hole)
   tab.scroll_by(picture, 0.0, -200.0)
   tab.finger_down(picture, 300.0, 100.0)
   tab.finger_down(picture, 340.0, 100.0, finger: 2)
@@ -600,7 +567,7 @@ test "hovering, zooming, the bar and the moths don't make leaving ask" {
 
 test "closing a touched cloth asks, even after New cloth is called off and the GPU is lost" {
   set_time_limit(480s)
-  tab = open_world()
+  tab = open_page()
   rub(tab, plain_linen, 1)
   tab.click("New cloth")
   tab.press("escape")
@@ -611,35 +578,34 @@ test "closing a touched cloth asks, even after New cloth is called off and the G
   expect open_blank_tab().browser_messages() == ["Leave site?"]
 }
 
-// Each control and hint is on the screen, and clear of the canvas and of the others.
+// The controls, the chosen slant and wools, the hint and the report are all on the screen, and no
+// button's words overflow it.
+fn expect_on_screen(tab: BrowserTab, width: Int, height: Int) {
+  for box in tab.bounding_boxes(css("button, select, .slant, .swatch, .notice, .report p")) {
+    expect 0.0 <= box.x and box.x + box.width <= F64(width) and box.y + box.height <= F64(height)
+  }
+
+  expect not tab.overflows_horizontally(css("button"))
+}
+
+// Besides that, each is clear of the canvas and of the others, and no words are cut off.
 fn expect_laid_out(tab: BrowserTab, width: Int, height: Int) {
+  expect_on_screen(tab, width, height)
   boxes = tab.bounding_boxes(css("button, select, .notice, .report p"))
   expect boxes.size == tab.count(css("button, select, .notice, .report p"))
   for k, box in boxes {
-    expect 0.0 <= box.x and box.x + box.width <= F64(width) and box.y + box.height <= F64(height)
     expect not box.overlaps(tab.bounding_box(picture))
     expect not boxes[..k].any(other => other.overlaps(box))
   }
 
-  expect not tab.overflows_horizontally(css("button, .notice, .report p"))
-}
-
-fn open_sized(width: Int, height: Int, is_touched: Bool) -> BrowserTab {
-  tab = open_blank_tab()
-  tab.add_gpu()
-  if is_touched { tab.add_touch_screen() }
-  tab.resize(width, height)
-  tab.set_frame_rate(10)
-  tab.visit("/")
-  tab.set_gpu_drawing(false)
-  tab
+  expect not tab.overflows_horizontally(css(".notice, .report p"))
 }
 
 test "every control fits, nothing lies on the cloth, and it stays put as the tool or the hint changes" {
   set_time_limit(480s)
-  (width, height, is_touched) =
+  (width, height, has_touch_screen) =
     each((390, 780, true), (390, 780, false), (1100, 700, false), (780, 390, true))
-  tab = open_sized(width, height, is_touched)
+  tab = open_page(width, height, has_touch_screen)
   canvas = tab.bounding_box(picture)
   expect tab.is_visible("Zoom in") and tab.count(css(".notice")) == 1
   for key in ["t", "c", "r", "u", "up", "space"] {
@@ -657,68 +623,22 @@ test "every control fits, nothing lies on the cloth, and it stays put as the too
   expect_laid_out(tab, width, height)
 }
 
-// A press that comes within half a second of a choice does nothing.
-const past_stray = 550ms
-
-fn choose(tab: BrowserTab, direction: Str, warp: Str, weft: Str) {
-  for (list, option) in [("Warp direction", direction), ("Warp wool", warp), ("Weft wool", weft)] {
-    tab.click(list)
-    tab.click(role(:option, option))
-  }
-}
-
-// Opens the page with Chalk as the tool, and lets the darn in hand be finished.
-fn open_with_chalk() -> BrowserTab {
-  tab = open_world()
-  expect tab.has_text(css(".notice"), "Chalk")
-  tab.press("c")
-  tab.click("10×")
-  expect becomes_true(5s, () => is_idle(tab))
-  tab
-}
-
-fn is_idle(tab: BrowserTab) -> Bool { tab.texts(css(".activity")) == ["Waiting for your chalk"] }
-
-fn expect_no_mark(tab: BrowserTab) {
-  wait(300ms)
-  expect is_idle(tab) and tab.count(css(".refusal")) == 0
-}
-
-fn finger_through(tab: BrowserTab, places: [Vec2]) {
-  for k, place in places {
-    (x, y) = pixel_of(tab, place / stage_of(tab).size())
-    if k == 0 { tab.finger_down(picture, x, y) } else { tab.finger_move(picture, x, y) }
-  }
-}
-
-// Holds Space while the ring goes round three sides of a box.
-fn ring_round(tab: BrowserTab) {
-  tab.press_in(picture, "up")
-  tab.key_down("space")
-  for step in [(5, 0), (0, -8), (-5, 0)] { press_arrows(tab, (0, 0), step) }
-}
-
-const square = loop_round(45, 5, 12, 12)
-
 test "a mouse, a finger and the ring each make a mark, which is darned, and then leaving asks" {
   set_time_limit(480s)
   tab = open_with_chalk()
   for k, way in Way.all {
     match way {
-      :mouse => draw_line(tab, square)
-      :finger => {
-        finger_through(tab, square)
-        tab.finger_up()
-      }
+      :mouse => stroke_cells(tab, square_cells)
+      :finger => stroke_cells(tab, square_cells, :finger)
       :keys => {
         ring_round(tab)
         tab.key_up("space")
       }
     }
 
-    expect becomes_true(1s, () => tab.has_text(css(".activity"), "across your mark"))
+    expect becomes_true(1s, () => activity_of(tab).contains("across your mark"))
     expect becomes_true(5s, () => is_idle(tab))
-    expect tab.texts(css(".tally"))[0].starts_with("{3 + k} darns")
+    expect tally_of(tab).starts_with("{3 + k} darns")
   }
 
   expect asks_to_reload(tab)
@@ -729,14 +649,14 @@ test "a line that's cut short by a pinch, a call, the focus or the GPU makes no 
   tab = open_with_chalk()
   choose(tab, "upright", "poppy", "primrose")
   wait(past_stray)
-  finger_through(tab, square)
+  hold_cells(tab, square_cells, :finger)
   wait(500ms)
   tab.finger_down(picture, 100.0, 100.0, finger: 2)
   tab.finger_up()
   tab.finger_up(finger: 2)
   expect_no_mark(tab)
 
-  finger_through(tab, square)
+  hold_cells(tab, square_cells, :finger)
   tab.cancel_touch()
   expect_no_mark(tab)
 
@@ -745,21 +665,21 @@ test "a line that's cut short by a pinch, a call, the focus or the GPU makes no 
   tab.key_up("space")
   expect_no_mark(tab)
 
-  drag_through(tab, square)
+  hold_cells(tab, square_cells)
   wait(200ms)
   tab.lose_gpu(1s)
   wait(3s)
-  point_at(tab, vec2(0.2, 0.1))
+  point_at_share(tab, vec2(0.2, 0.1))
   tab.pointer_up()
   expect_no_mark(tab)
-  expect not tab.is_visible(waiting) and not asks_to_reload(tab)
+  expect not tab.is_visible(gpu_notice) and not asks_to_reload(tab)
 }
 
 test "the page says why a loop was dropped, and a new cloth has no marks" {
   set_time_limit(480s)
   tab = open_with_chalk()
   tab.click("1×")
-  draw_line(tab, loop_round(45, 5, 3, 5))
+  stroke_cells(tab, loop_round(45, 5, 3, 5))
   wait(3s)
   expect tab.texts(css(".notice")) == ["Too small to darn"]
   wait(2s)
@@ -767,41 +687,41 @@ test "the page says why a loop was dropped, and a new cloth has no marks" {
 
   for k in 0..6 {
     expect tab.count(css(".refusal")) == 0
-    draw_line(tab, loop_round(5 + 15 * k, 5, 10, 10))
+    stroke_cells(tab, loop_round(5 + 15 * k, 5, 10, 10))
     wait(100ms)
   }
 
   expect tab.texts(css(".notice")) == ["Five marks are waiting"]
-  draw_line(tab, [vec2(70, 10)])
-  draw_line(tab, square)
+  stroke_cells(tab, [vec2(70, 10)])
+  stroke_cells(tab, square_cells)
   wait(100ms)
   expect tab.count(css(".refusal")) == 0
 
   start_again(tab)
   tab.click("10×")
   expect becomes_true(5s, () => is_idle(tab))
-  expect tab.texts(css(".tally"))[0].starts_with("2 darns") and not asks_to_reload(tab)
+  expect tally_of(tab).starts_with("2 darns") and not asks_to_reload(tab)
 }
 
 test "chalk shows as it's drawn, while its mark waits and while it's in hand, and then is gone" {
   set_time_limit(480s)
-  tab = open_world()
+  tab = open_page()
   (left, right, inside) = (vec2(44.5, 10), vec2(56.5, 10), vec2(50, 10))
   tab.click("Chalk")
-  drag_through(tab, square)
+  hold_cells(tab, square_cells)
   look(tab)
   expect shows_chalk(tab, right) and not shows_chalk(tab, left)
 
   tab.pointer_up()
   look(tab)
-  expect tab.has_text(css(".activity"), "Weaving")
+  expect activity_of(tab).contains("Weaving")
   expect shows_chalk(tab, right) and shows_chalk(tab, left) and not shows_chalk(tab, inside)
 
-  expect becomes_true(20s, () => tab.has_text(css(".activity"), "Chalking round your mark"))
+  expect becomes_true(20s, () => activity_of(tab).contains("Chalking round your mark"))
   look(tab)
   expect shows_chalk(tab, right) and shows_chalk(tab, left)
 
-  draw_line(tab, [inside])
+  stroke_cells(tab, [inside])
   look(tab)
   expect not shows_chalk(tab, right) and not shows_chalk(tab, left)
 }
@@ -813,10 +733,10 @@ test "a mark's chalk goes round the hole that its darn has grown over" {
   hole = old_hole * stage_of(tab).size()
   middle = stage.spot_at(hole)
   beyond = List.filled_by(20, k => hole + vec2(F32(-3 - k % 4), F32(k / 4 - 2)))
-  draw_line(tab, loop_round(middle.x, middle.y - 9, 20, 18))
+  stroke_cells(tab, loop_round(middle.x, middle.y - 9, 20, 18))
   look(tab)
   expect not beyond.any(place => shows_chalk(tab, place))
-  expect becomes_true(2s, () => tab.has_text(css(".activity"), "across your mark"))
+  expect becomes_true(2s, () => activity_of(tab).contains("across your mark"))
   look(tab)
   expect beyond.any(place => shows_chalk(tab, place))
 }
@@ -852,11 +772,11 @@ test "a mark is darned as the bar stood when it was closed, though that's change
   tab.type("Weave", "twill")
   choose(tab, "upright", "poppy", "primrose")
   wait(past_stray)
-  draw_line(tab, square)
+  stroke_cells(tab, square_cells)
   tab.type("Weave", "basket weave")
   choose(tab, "across", "cobalt", "mint")
   for words in ["Laying poppy across your mark", "Weaving primrose in twill"] {
-    expect becomes_true(2s, () => tab.texts(css(".activity")) == [words])
+    expect becomes_true(2s, () => activity_of(tab) == words)
   }
 
   expect becomes_true(2s, () => is_idle(tab))
@@ -873,19 +793,10 @@ test "a mark is darned as the bar stood when it was closed, though that's change
   expect not shows_chalk(tab, vec2(44.5, 10))
 }
 
-fn tally_of(tab: BrowserTab) -> Text { tab.texts(css(".tally"))[0] }
-
 fn darn_square(tab: BrowserTab) {
-  draw_line(tab, square)
+  stroke_cells(tab, square_cells)
   expect becomes_true(1s, () => not is_idle(tab))
   expect becomes_true(5s, () => is_idle(tab))
-}
-
-// Draws one frame, in which only what has changed is drawn again.
-fn draw_frame(tab: BrowserTab) {
-  tab.set_gpu_drawing(true)
-  wait(100ms)
-  tab.set_gpu_drawing(false)
 }
 
 test "Take out brings back the old cloth or an earlier darn, pixel for pixel, and the tally too" {
@@ -908,7 +819,7 @@ test "Take out brings back the old cloth or an earlier darn, pixel for pixel, an
   expect tally_of(tab) == before and tab.is_disabled("Take out")
   expect shows(tab, vec2(50, 10) / stage_of(tab).size(), is_wool)
   wait(800ms)
-  expect tab.texts(css(".activity")) == ["Taking out the last darn"]
+  expect activity_of(tab) == "Taking out the last darn"
   wait(400ms)
   expect is_idle(tab)
   wait(3s)
@@ -918,7 +829,7 @@ test "Take out brings back the old cloth or an earlier darn, pixel for pixel, an
 
 test "U takes out one darn with any tool, and a press that's too soon isn't kept for the next" {
   set_time_limit(480s)
-  tab = open_world()
+  tab = open_page()
   tab.click("Moths")
   tab.click("10×")
   for tool in ["r", "t", "c"] {
@@ -930,7 +841,7 @@ test "U takes out one darn with any tool, and a press that's too soon isn't kept
       expect tally_of(tab).starts_with("0 darns · 0.0 m") and tab.is_disabled("Take out")
     }
 
-    if tool == "c" { draw_line(tab, square) }
+    if tool == "c" { stroke_cells(tab, square_cells) }
     expect becomes_true(5s, () => tab.is_enabled("Take out"))
     wait(100ms)
   }
@@ -938,16 +849,16 @@ test "U takes out one darn with any tool, and a press that's too soon isn't kept
 
 test "while the GPU is away U does nothing, then or later, and once it's back U makes leaving ask" {
   set_time_limit(480s)
-  tab = open_sized(1100, 700, false)
+  tab = open_page(1100, 700)
   wait(200ms)
   tab.lose_gpu(1s)
   for _ in 0..3 {
     tab.press("u")
     wait(500ms)
-    expect tab.is_visible(waiting) and tab.is_disabled("Take out")
+    expect tab.is_visible(gpu_notice) and tab.is_disabled("Take out")
   }
 
-  expect becomes_true(3s, () => not tab.is_visible(waiting))
+  expect becomes_true(3s, () => not tab.is_visible(gpu_notice))
   wait(300ms)
   expect tally_of(tab).starts_with("1 darn ·") and tab.is_enabled("Take out")
   tab.press("u")
@@ -957,7 +868,7 @@ test "while the GPU is away U does nothing, then or later, and once it's back U 
 
 test "a U that's typed in a list takes nothing out, and a new cloth has a darn to take again" {
   set_time_limit(480s)
-  tab = open_world()
+  tab = open_page()
   tab.press("c")
   tab.click("Warp direction")
   for key in ["u", "enter"] { tab.press(key) }
@@ -971,48 +882,24 @@ test "a U that's typed in a list takes nothing out, and a new cloth has a darn t
   expect not asks_to_reload(tab)
 }
 
-// A window of 1100 by 700, with the moths away and the old holes darned.
-fn open_darned(tool: Str) -> BrowserTab {
-  tab = open_sized(1100, 700, false)
-  tab.click("Moths")
-  tab.click("10×")
-  expect becomes_true(10s, () => tally_of(tab).starts_with("4 darns"))
-  tab.click("1×")
-  tab.click(tool)
-  expect tally_of(tab).ends_with("86% old cloth")
-  tab
-}
-
-fn move_through(tab: BrowserTab, pixels: [(F64, F64)]) {
-  for (x, y) in pixels { tab.point_at(picture, x, y) }
-}
-
-fn hold_through(tab: BrowserTab, pixels: [(F64, F64)]) {
-  move_through(tab, pixels[..1])
-  tab.pointer_down()
-  move_through(tab, pixels[1..])
-}
-
-const large_square: List<(F64, F64)> = [(400, 60), (700, 60), (700, 360), (400, 360), (400, 60)]
-
 // A test's mouse can't lose its release, but an event that's fired has no button held.
 fn hover_unreleased(tab: BrowserTab) { tab.fire_event(picture, "pointermove") }
 
 test "a mouse whose release was lost tears no further, and its next drag tears as usual" {
   set_time_limit(480s)
   tab = open_darned("Tear")
-  hold_through(tab, [(100, 60), (130, 60)])
+  hold_pixels(tab, [(100, 60), (130, 60)])
   wait(200ms)
   torn = tally_of(tab)
   hover_unreleased(tab)
-  move_through(tab, [(400, 60), (400, 500), (100, 500), (100, 60)])
+  move_through_pixels(tab, [(400, 60), (400, 500), (100, 500), (100, 60)])
   wait(200ms)
   expect tally_of(tab) == torn and torn.ends_with("86% old cloth")
   tab.press_in("10×", "enter")
   expect becomes_true(3s, () => tally_of(tab).starts_with("5 darns"))
 
   tab.pointer_up()
-  hold_through(tab, large_square)
+  hold_pixels(tab, square_pixels)
   wait(200ms)
   expect tally_of(tab).ends_with("65% old cloth")
 }
@@ -1020,9 +907,9 @@ test "a mouse whose release was lost tears no further, and its next drag tears a
 test "a line of chalk whose release was lost is dropped, and makes no mark" {
   set_time_limit(480s)
   tab = open_darned("Chalk")
-  hold_through(tab, large_square[..4])
+  hold_pixels(tab, square_pixels[..4])
   hover_unreleased(tab)
-  move_through(tab, [(400, 60), (400, 690)])
+  move_through_pixels(tab, [(400, 60), (400, 690)])
   tab.fire_event(picture, "pointerleave")
   expect_no_mark(tab)
 }
@@ -1037,7 +924,7 @@ test "a stroke ends at the first sign that its release may be lost, with any too
   tab = open_darned(tool)
   for k, sign in signs_of_release {
     x = 150.0 + 150.0 * F64(k)
-    hold_through(tab, [(x, 60), (x + 60.0, 60), (x + 60.0, 120)])
+    hold_pixels(tab, [(x, 60), (x + 60.0, 60), (x + 60.0, 120)])
     wait(200ms)
     before = tally_of(tab)
     if sign == "blur" {
@@ -1049,8 +936,8 @@ test "a stroke ends at the first sign that its release may be lost, with any too
     }
 
     wait(1s)
-    expect not tab.has_text(css(".activity"), "your hand")
-    move_through(tab, [(x + 60.0, 500), (50, 500), (x, 60)])
+    expect not activity_of(tab).contains("your hand")
+    move_through_pixels(tab, [(x + 60.0, 500), (50, 500), (x, 60)])
     tab.pointer_up()
     wait(200ms)
     expect tally_of(tab) == before
@@ -1069,8 +956,6 @@ test "the ring's stroke ends when the browser opens its menu or asks about leavi
   }
 }
 
-fn tool_of(tab: BrowserTab) -> Text { tab.texts(css("[aria-label=Tool] [aria-pressed=true]"))[0] }
-
 test "after a weave is chosen, C gives the chalk, and the mark is darned in that weave" {
   set_time_limit(480s)
   tab = open_darned("Tear")
@@ -1079,16 +964,15 @@ test "after a weave is chosen, C gives the chalk, and the mark is darned in that
   tab.press("c")
   expect tool_of(tab) == "Chalk" and tab.value("Weave") == "twill"
   wait(1s)
-  hold_through(tab, large_square)
-  tab.pointer_up()
+  stroke_pixels(tab, square_pixels)
   tab.click("10×")
-  expect becomes_true(3s, () => tab.has_text(css(".activity"), "in twill"))
+  expect becomes_true(3s, () => activity_of(tab).contains("in twill"))
   expect tally_of(tab).ends_with("86% old cloth")
 }
 
 test "after a wool is chosen R gives Rub, but in the open list it finds raspberry" {
   set_time_limit(480s)
-  tab = open_sized(1100, 700, false)
+  tab = open_page(1100, 700)
   tab.click("Chalk")
   tab.click("Warp wool")
   tab.click(role(:option, "poppy"))
@@ -1102,19 +986,12 @@ test "after a wool is chosen R gives Rub, but in the open list it finds raspberr
   expect tool_of(tab) == "Chalk" and tab.texts(css(".wool"))[0] == "Warp raspberry"
 }
 
-const lists = ["Weave", "Warp direction", "Warp wool", "Weft wool"]
 const any_list = css("select, [role=combobox]")
-
-// What each list shows, and how many are open.
-fn lists_of(tab: BrowserTab) -> (List<Text>, Int) {
-  shown = [tab.value("Weave")] + tab.texts(css("[role=combobox]"))
-  (shown, tab.count(css("select:open, [role=listbox]")))
-}
 
 test "each letter does its usual job in each closed list, and leaves the lists as they were" {
   set_time_limit(480s)
   list = each(lists)
-  tab = open_sized(1100, 700, false)
+  tab = open_page(1100, 700)
   expect tab.count(any_list) == lists.size
   before = lists_of(tab)
   for letter in ["r", "t", "c", "u", "m", "n"] {
@@ -1139,7 +1016,7 @@ test "each letter does its usual job in each closed list, and leaves the lists a
 
 test "no letter does its usual job in an open list" {
   set_time_limit(480s)
-  tab = open_sized(1100, 700, false)
+  tab = open_page(1100, 700)
   tab.click("Chalk")
   for list in lists[1..] {
     tab.click(list)
@@ -1172,34 +1049,28 @@ test "the keyboard alone makes every choice in every list" {
   }
 }
 
-fn middle_of(tab: BrowserTab, target: Str) -> (F64, F64) {
+fn middle_of(tab: BrowserTab, target: Str) -> Pixel {
   box = tab.bounding_box(target)
   (box.x + box.width / 2.0, box.y + box.height / 2.0)
-}
-
-fn click_at(tab: BrowserTab, pixel: (F64, F64)) {
-  hold_through(tab, [pixel])
-  tab.pointer_up()
 }
 
 test "a double click on a wool leaves the mark under it, and a tap a second later rubs it out" {
   set_time_limit(480s)
   tab = open_darned("Chalk")
-  hold_through(tab, large_square)
-  tab.pointer_up()
-  expect becomes_true(3s, () => tab.has_text(css(".activity"), "across your mark"))
+  stroke_pixels(tab, square_pixels)
+  expect becomes_true(3s, () => activity_of(tab).contains("across your mark"))
   tab.click("Warp wool")
   poppy = middle_of(tab, role(:option, "poppy"))
   tab.click(role(:option, "poppy"))
   wait(100ms)
-  click_at(tab, poppy)
+  stroke_pixels(tab, [poppy])
   wait(900ms)
   expect tab.texts(css(".wool"))[0] == "Warp poppy"
-  expect tab.has_text(css(".activity"), "across your mark")
+  expect activity_of(tab).contains("across your mark")
 
-  click_at(tab, poppy)
+  stroke_pixels(tab, [poppy])
   wait(200ms)
-  expect tab.texts(css(".activity")) == ["Unpicking a spoiled darn"]
+  expect activity_of(tab) == "Unpicking a spoiled darn"
   expect becomes_true(2s, () => is_idle(tab))
 }
 
@@ -1211,50 +1082,41 @@ fn choose_from(tab: BrowserTab, list: Str) {
   tab.click(role(:option, if list == "Warp direction" { "across" } else { "poppy" }))
 }
 
-// Presses at the first pixel, and a second later drags through the rest.
-fn hold_long(tab: BrowserTab, way: Way, pixels: [(F64, F64)]) {
-  (x, y) = pixels[0]
-  if way == :mouse { hold_through(tab, [(x, y)]) } else { tab.finger_down(picture, x, y) }
+// A stroke that waits a second after its press, by when the half second is over.
+fn stroke_pixels_slowly(tab: BrowserTab, pixels: [Pixel], pointer: Pointer) {
+  hold_pixels(tab, pixels[..1], pointer)
   wait(1s)
-  for (to_x, to_y) in pixels[1..] {
-    if way == :mouse {
-      tab.point_at(picture, to_x, to_y)
-    } else {
-      tab.finger_move(picture, to_x, to_y)
-    }
-  }
-
-  if way == :mouse { tab.pointer_up() } else { tab.finger_up() }
+  move_through_pixels(tab, pixels[1..], pointer)
+  let_go(tab, pointer)
 }
 
 test "no press within half a second of a choice touches the cloth or a ball, and a later one does" {
   set_time_limit(480s)
-  way = each(Way.mouse, :finger)
-  tab = open_sized(1100, 700, false)
-  laid_out = stage_of(tab)
-  ball = pixel_of(tab, laid_out.home_of(3) / laid_out.size())
-  presses: [(Str, List<(F64, F64)>)] = [
-    ("t", large_square),
-    ("r", large_square),
-    ("c", large_square),
+  pointer = each(Pointer.all)
+  tab = open_page(1100, 700)
+  ball = pixel_of_share(tab, share_of_ball(tab, 3))
+  presses: [(Str, List<Pixel>)] = [
+    ("t", square_pixels),
+    ("r", square_pixels),
+    ("c", square_pixels),
     ("r", [ball]),
   ]
   for k, (tool, pixels) in presses {
-    choose_from(tab, lists[(k + Int(way)) % lists.size])
+    choose_from(tab, lists[(k + Int(pointer)) % lists.size])
     tab.press(tool)
     wait(450ms)
-    hold_long(tab, way, pixels)
+    stroke_pixels_slowly(tab, pixels, pointer)
   }
 
   // This is all that Chromium tells of a weave that's picked again.
   tab.fire_event("Weave", "click")
-  hold_long(tab, way, large_square)
+  stroke_pixels_slowly(tab, square_pixels, pointer)
   expect lists_of(tab).0 == ["plain", "across", "Warp poppy", "Weft poppy"]
   expect not asks_to_reload(tab)
 
   choose_from(tab, "Weft wool")
   wait(past_stray)
-  hold_long(tab, way, large_square)
+  stroke_pixels_slowly(tab, square_pixels, pointer)
   expect asks_to_reload(tab)
 }
 
@@ -1273,7 +1135,7 @@ test "a press on Take out just after a choice does nothing however long it's hel
   tab.press("t")
   ring_round(tab)
   wait(100ms)
-  expect tab.texts(css(".activity")) == ["Waiting for your hand"]
+  expect activity_of(tab) == "Waiting for your hand"
   tab.press_in("Take out", "enter")
   wait(100ms)
   expect tally_of(tab).starts_with("3 darns")
@@ -1281,7 +1143,7 @@ test "a press on Take out just after a choice does nothing however long it's hel
 
 test "a pinch just after a choice still zooms" {
   set_time_limit(480s)
-  tab = open_world()
+  tab = open_page()
   choose_from(tab, "Weave")
   tab.finger_down(picture, 300.0, 100.0)
   tab.finger_down(picture, 340.0, 100.0, finger: 2)
@@ -1292,19 +1154,16 @@ test "a pinch just after a choice still zooms" {
 test "on a narrow phone every control is on the screen, with the slant and both colors" {
   set_time_limit(480s)
   (width, height, tall) = each((375, 667, 425.0), (360, 740, 498.0), (320, 568, 222.0))
-  tab = open_sized(width, height, true)
+  tab = open_page(width, height, true)
   tab.click("Chalk")
   choose(tab, "falling 37°", "poppy", "rose")
-  for box in tab.bounding_boxes(css("button, select, .slant, .swatch")) {
-    expect 0.0 <= box.x and box.x + box.width <= F64(width)
-  }
-
+  expect_on_screen(tab, width, height)
   expect tab.bounding_boxes(css(".slant, .swatch")).count(box => box.width > 12.0) == 3
   expect tab.bounding_box(picture).height >= tall
 }
 
 // How tall the bar may be at a width, in a window that's 700 tall.
-table tallest_bar(width: Int, is_touched: Bool) -> F64 {
+table tallest_bar(width: Int, has_touch_screen: Bool) -> F64 {
   ..=340 | true  => 346.0
   ..=348 | true  => 294.0
   _      | true  => 242.0
@@ -1313,21 +1172,17 @@ table tallest_bar(width: Int, is_touched: Bool) -> F64 {
 
 test "at each width from 320 up, each control and what it shows is on the screen" {
   set_time_limit(480s)
-  is_touched = each(true, false)
-  tab = open_sized(320, 700, is_touched)
+  has_touch_screen = each(true, false)
+  tab = open_page(320, 700, has_touch_screen)
   tab.click("Chalk")
   phones = List.filled_by(17, k => 320 + 7 * k)
   for is_chosen in [false, true] {
     if is_chosen { choose(tab, "falling 74°", "tangerine", "raspberry") }
     for width in phones + [500, 577, 640, 705, 900, 1057, 1185] {
       tab.resize(width, 700)
-      for box in tab.bounding_boxes(css("button, select, .slant, .swatch")) {
-        expect 0.0 <= box.x and box.x + box.width <= F64(width) and box.y + box.height <= 700.0
-      }
-
-      expect not tab.overflows_horizontally(css("button"))
+      expect_on_screen(tab, width, 700)
       if phones.has(width) {
-        expect tab.bounding_box(css(".toolbar")).height <= tallest_bar(width, is_touched)
+        expect tab.bounding_box(css(".toolbar")).height <= tallest_bar(width, has_touch_screen)
       }
     }
   }
