@@ -75,16 +75,16 @@ fn window_of(tab: BrowserTab) -> Vec2 {
 
 pub fn stage_of(tab: BrowserTab) -> Stage { Stage.for_window(window_of(tab)) }
 
-pub fn pixel_of_share(tab: BrowserTab, share: Vec2) -> Pixel {
+// If the window has changed since the cloth was laid, `cut` is the stage that it had then.
+pub fn pixel_of_cell(tab: BrowserTab, cell: Vec2, cut: Stage? = none) -> Pixel {
   window = window_of(tab)
-  laid_out = Stage.for_window(window)
-  camera = laid_out.camera(window)
-  pixel = (share * laid_out.size() - camera.top_left) / camera.size * window
+  camera = (cut else Stage.for_window(window)).camera(window)
+  pixel = (cell - camera.top_left) / camera.size * window
   (F64(pixel.x), F64(pixel.y))
 }
 
-fn pixel_of_cell(tab: BrowserTab, cell: Vec2) -> Pixel {
-  pixel_of_share(tab, cell / stage_of(tab).size())
+pub fn pixel_of_share(tab: BrowserTab, share: Vec2) -> Pixel {
+  pixel_of_cell(tab, share * stage_of(tab).size())
 }
 
 pub fn share_of_ball(tab: BrowserTab, slot: Slot) -> Vec2 {
@@ -196,6 +196,13 @@ pub fn activity_of(tab: BrowserTab) -> Text { only_text(tab, ".activity") }
 
 pub fn tool_of(tab: BrowserTab) -> Text { only_text(tab, "[aria-label=Tool] [aria-pressed=true]") }
 
+// Lets time pass until the bar's words change, and returns the new ones.
+pub fn next_activity(tab: BrowserTab) -> Text {
+  before = activity_of(tab)
+  expect becomes_true(30s, () => activity_of(tab) != before)
+  activity_of(tab)
+}
+
 pub fn is_idle(tab: BrowserTab) -> Bool { activity_of(tab) == "Waiting for your chalk" }
 
 pub fn expect_no_mark(tab: BrowserTab) {
@@ -262,8 +269,8 @@ pub fn look(tab: BrowserTab) {
 }
 
 // The color at a place that's measured in cells.
-pub fn color_of(tab: BrowserTab, place: Vec2) -> TestColor {
-  (x, y) = pixel_of_cell(tab, place)
+pub fn color_of(tab: BrowserTab, place: Vec2, cut: Stage? = none) -> TestColor {
+  (x, y) = pixel_of_cell(tab, place, cut)
   tab.color_at(picture, x, y)
 }
 

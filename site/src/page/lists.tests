@@ -3,8 +3,8 @@ import test_tabs { BrowserTab, becomes_true, css, open_tab, role, wait }
 import ../rules/weave { Weave }
 import ../viewer {
   Pixel, Pointer, activity_of, asks_to_reload, choose, hold_pixels, is_idle, let_go, lists,
-  lists_of, move_through_pixels, open_darned, open_page, past_stray, picture, pixel_of_share,
-  ring_round, share_of_ball, square_pixels, stroke_pixels, tally_of,
+  lists_of, move_through_pixels, next_activity, open_darned, open_page, past_stray, picture,
+  pixel_of_share, ring_round, share_of_ball, square_pixels, stroke_pixels, tally_of,
 }
 
 with test_tabs
@@ -73,6 +73,29 @@ test "the keyboard alone makes every choice in every list" {
       expect seen.add(tab.texts(list)[0])
     }
   }
+}
+
+test "a click on the cloth that closes a list does nothing else, and the next rubs out a mark" {
+  set_time_limit(480s)
+  tab = open_darned("Chalk")
+  stroke_pixels(tab, square_pixels)
+  expect becomes_true(3s, () => activity_of(tab).ends_with("across your mark"))
+  tab.click("Warp wool")
+  wait(1s)
+  expect lists_of(tab).1 == 1
+
+  // An open list has a clear backdrop, which covers the window.
+  tab.point_at(css(".floating-backdrop"), 650.0, 100.0)
+  tab.pointer_down()
+  tab.pointer_up()
+  wait(500ms)
+  expect lists_of(tab) == (["any", "any direction", "Warp any", "Weft any"], 0)
+  expect activity_of(tab).ends_with("across your mark")
+
+  stroke_pixels(tab, [(650, 100)])
+  wait(100ms)
+  expect activity_of(tab) == "Unpicking a spoiled darn"
+  expect next_activity(tab) == "Waiting for your chalk"
 }
 
 test "a double click on a wool leaves the mark under it, and a tap a second later rubs it out" {

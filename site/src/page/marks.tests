@@ -9,9 +9,9 @@ import ../scene/stitches
 import ../stage
 import ../viewer {
   Way, activity_of, asks_to_reload, choose, color_of, difference, expect_no_mark, gpu_notice,
-  hold_cells, is_idle, is_wool, look, old_hole, open_page, open_with_chalk, past_stray, picture,
-  point_at_share, ring_round, shows_chalk, square_cells, stage_of, start_again, stroke_cells,
-  tally_of,
+  hold_cells, is_idle, is_wool, look, next_activity, old_hole, open_darned, open_page,
+  open_with_chalk, past_stray, picture, point_at_share, ring_round, shows_chalk, square_cells,
+  square_pixels, stage_of, start_again, stroke_cells, stroke_pixels, tally_of,
 }
 
 with test_tabs
@@ -159,4 +159,18 @@ test "a mark is darned as the bar stood when it was closed, though that's change
   }
 
   expect not shows_chalk(tab, vec2(44.5, 10))
+}
+
+test "a mark whose darn is torn is unpicked, looked at and chalked round again" {
+  set_time_limit(480s)
+  tab = open_darned("Chalk")
+  stroke_pixels(tab, square_pixels)
+  wait(4s)
+  tab.click("Tear")
+  stroke_pixels(tab, [(400, 60), (700, 360)])
+  stroke_pixels(tab, [(700, 60), (400, 360)])
+  wait(100ms)
+  expect activity_of(tab) == "Unpicking a spoiled darn"
+  expect next_activity(tab) == "Looking at your mark"
+  expect next_activity(tab) == "Chalking round your mark"
 }

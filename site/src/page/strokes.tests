@@ -4,7 +4,7 @@ import ../scene/stitches
 import ../viewer {
   activity_of, expect_no_mark, hold_pixels, is_wood, is_wool, look, move_through_pixels,
   open_darned, open_page, picture, plain_linen, point_at_share, rub, shows, square_pixels, stage_of,
-  tally_of, twin_of,
+  stroke_pixels, tally_of, twin_of,
 }
 
 with test_tabs
@@ -52,6 +52,30 @@ test "a tear through the darn in hand takes its wool off the cloth, and the bar 
   look(tab)
   expect not middles.any(place => shows(tab, place / stage_of(tab).size(), is_wool))
   expect tally_of(tab).cut_text("of wool").0 == before.cut_text("of wool").0
+}
+
+test "the right button tears nothing, and a click of the main one makes a hole" {
+  set_time_limit(480s)
+  tab = open_darned("Tear")
+  before = tally_of(tab)
+
+  // A test's right button can click only on the middle of an element.
+  tab.right_click(picture)
+  for _ in 0..30 {
+    wait(100ms)
+    expect activity_of(tab) == "Looking for holes" and tally_of(tab) == before
+  }
+
+  stroke_pixels(tab, [(400, 100)])
+  expect becomes_true(3s, () => activity_of(tab).ends_with("across 1 hole"))
+}
+
+test "a finger's tear stays and is darned, though the browser cancels the touch at once" {
+  set_time_limit(480s)
+  tab = open_darned("Tear")
+  hold_pixels(tab, [(400, 100), (460, 100)], :finger)
+  tab.cancel_touch()
+  expect becomes_true(30s, () => tally_of(tab).starts_with("5 darns"))
 }
 
 test "a mouse that hovers doesn't drag a finger's tool across the cloth" {

@@ -1,7 +1,9 @@
 // Looking closer, by the buttons, the wheel, a pinch or the keys.
 import shading { vec2 }
-import test_tabs { css, wait }
-import ../viewer { is_wood, look, open_page, picture, plain_linen, rub, shows, tally_of }
+import test_tabs { BrowserTab, css, wait }
+import ../viewer {
+  is_wood, look, open_darned, open_page, picture, plain_linen, rub, shows, tally_of,
+}
 
 with test_tabs
 
@@ -15,6 +17,24 @@ test "zooming in enlarges the cloth, and a tear still lands under the pointer" {
   look(tab)
   expect not shows(tab, vec2(-0.04, 0.5), is_wood)
   expect shows(tab, plain_linen, is_wood)
+}
+
+// Whether each of "Zoom in", "Zoom out" and "Show all" is disabled.
+fn disabled_buttons(tab: BrowserTab) -> List<Bool> {
+  ["Zoom in", "Zoom out", "Show all"].map(button => tab.is_disabled(button))
+}
+
+test "each button is disabled at its own end of the zoom, and none changes the tally" {
+  set_time_limit(480s)
+  tab = open_darned("Rub")
+  before = tally_of(tab)
+  expect disabled_buttons(tab) == [false, true, true]
+  for _ in 0..3 { tab.click("Zoom in") }
+  wait(200ms)
+  expect disabled_buttons(tab) == [true, false, false] and tally_of(tab) == before
+  tab.click("Show all")
+  wait(200ms)
+  expect disabled_buttons(tab) == [false, true, true] and tally_of(tab) == before
 }
 
 test "the wheel and a pinch both zoom, and a pinch makes no hole" {
