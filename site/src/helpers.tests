@@ -1,5 +1,11 @@
+// Helpers for the tests of several modules.
 import shading { Vec2, vec2 }
+import ./mending/plan { Plan }
+import ./rules/basket { Dye }
+import ./rules/bench { Scuff }
 import ./rules/cloth { Cloth, Spot, Strength }
+import ./rules/darn { Darn, Thread }
+import ./rules/grain { Role }
 import ./scene/strand { Strand }
 
 // Wears a rectangle of cells, whose top left is at x and y.
@@ -31,4 +37,24 @@ pub fn loop_round(x: Int, y: Int, width: Int, height: Int) -> List<Vec2> {
 // The cells of that rectangle, row by row.
 pub fn block(x: Int, y: Int, width: Int, height: Int) -> List<Spot> {
   List.filled_by(width * height, k => Spot { x: x + k % width, y: y + k / width })
+}
+
+pub fn scuffs_of(spots: [Spot], amount: Strength = 1000) -> List<Scuff> {
+  spots.map(spot => Scuff { spot, amount })
+}
+
+// The darn that a plan would make. Only its passes say what it covers, so any weave and dye will do.
+pub fn darn_of(plan: Plan) -> Darn {
+  threads = plan.passes.map(pass => Thread { pass, dye: :sky })
+  Darn { grain: plan.grain, weave: :plain, threads }
+}
+
+// The colors of a darn's warp or weft in the order that they're used, with each run given once.
+pub fn dyes_of(darn: Darn, role: Role) -> List<Dye> {
+  var runs = List<Dye>()
+  for thread in darn.threads {
+    if thread.pass.role == role and runs.last() != thread.dye { runs.push(thread.dye) }
+  }
+
+  runs
 }

@@ -1,11 +1,11 @@
 import ./hand { Tool }
-import ./helpers { block, lies_over, loop_round }
+import ./helpers { block, darn_of, dyes_of, lies_over, loop_round, scuffs_of }
 import ./mending/mark { Refusal }
 import ./moths { Moth }
 import ./report
 import ./rules/cloth { Cell, Side, Strength }
 import ./rules/darn { is_anchored }
-import ./rules/grain { Crossing, Pass, Role }
+import ./rules/grain { Crossing, Pass }
 
 // A place that the cloth's old wear leaves alone.
 const clear = vec2(50, 12)
@@ -15,17 +15,27 @@ const everywhere = Region { low: vec2(-9, -9), high: vec2(999, 999) }
 // The tools that wear the cloth.
 type Harsh = Tool where it != :chalk
 
-fn new_world() -> World { World(Stage { width: 100, height: 70 }, 0, 1) }
+const no_moths = Settings { has_moths: false }
 
-fn World.run(edit self, seconds: Int) {
-  for _ in 0..seconds * 5 { @step(0.2, Settings { has_moths: false }) }
+fn new_world(width: Side = 100, height: Side = 70, seed: Int = 1) -> World {
+  World(Stage { width, height }, 0, seed)
 }
 
-fn World.stroke(edit self, tool: Tool, path: [Vec2]) {
+fn World.run(edit self, seconds: Int) {
+  for _ in 0..seconds * 5 { @step(0.2, no_moths) }
+}
+
+// Presses the tool at the first place, even if a ball is there, and drags it through the rest.
+fn World.hold(edit self, tool: Tool, path: [Vec2]) {
   @hand.press(path[0], tool)
   for place in path[1..] { @hand.drag(place) }
+}
+
+// A whole stroke of Rub or Tear, and the step in which it's felt.
+fn World.stroke(edit self, tool: Tool, path: [Vec2], seconds: F32 = 0.02) {
+  @hold(tool, path)
   @hand.lift()
-  @step(0.02)
+  @step(seconds)
 }
 
 fn World.strength_at(self, place: Vec2) -> Int { @bench.cloth.at(stage.spot_at(place)).strength }
@@ -93,7 +103,7 @@ test "a press on a ball picks its wool, and a ball shrinks with its scrap" {
 }
 
 test "where two balls overlap, a press picks the one on top" {
-  var world = World(Stage { width: 100, height: 40 }, 0, 3)
+  var world = new_world(100, 40, seed: 3)
   between = world.balls[0].at.mix(world.balls[1].at, 0.5)
   expect world.balls[..2].all(ball => (ball.at - between).length() < ball.radius())
   world.press(between, :rub)
@@ -142,7 +152,7 @@ test "every thread of the largest darn is seen to come away, however much lint i
   wool = threads.map(thread => stitches.whole_thread(world.bench.darn.grain, thread))
   world.lint.step(10)
   world.pull_out(pass => pass == threads[0].pass)
-  world.wear(world.bench.cloth.spots().map(spot => Scuff { spot, amount: 1000 }))
+  world.wear_cells(world.bench.cloth.spots())
 
   // Fibers are far thinner than a thread.
   adrift = world.lint.strands().filter(piece => piece.radius > 0.3)
@@ -162,7 +172,7 @@ data Stroke { tool: Harsh, from: (i8, i8), to: (i8, i8), pause: Int where 0 <= i
 
 test "the cloth is whole again after any strokes" (strokes: [Stroke; 4]) {
   set_time_limit(120s)
-  var world = World(Stage { width: 40, height: 40 }, 0, 1)
+  var world = new_world(40, 40)
   for next in strokes {
     world.stroke(next.tool, [next.from, next.to].map(((x, y)) => vec2(F32(x), F32(y)) / 3 + 20))
     world.run(next.pause)
@@ -179,27 +189,30 @@ test "the cloth is whole again after any strokes" (strokes: [Stroke; 4]) {
 fn World.expect_settled(self) {
   expect survey.find_islands(@bench.cloth) == []
   var touched = copy self
-  touched.wear([Scuff { spot: Spot { x: 0, y: 0 }, amount: 1000 }])
+  touched.wear_cells([Spot { x: 0, y: 0 }])
   expect touched.patchwork.strands(everywhere) == @patchwork.strands(everywhere)
 }
 
 test "a cloth whose old wear cuts off a cell opens without it" {
   (width, height) = each((44, 92), (57, 90), (72, 45), (83, 152), (118, 99))
-  World(Stage { width, height }, 0, 1).expect_settled()
+  new_world(width, height).expect_settled()
 }
 
 // A world with one square hole, whose darn has just been planned.
-fn chalked(side: Side = 40, radius: Int = 6, weave: Weave? = none) -> World {
-  var world = World(Stage { width: side, height: side }, 0, 1)
-  world.run(90)
+fn newly_planned(side: Side = 40, radius: Int = 6, weave: Weave? = none) -> World {
+  var world = sound_world(side, side)
   square = world.bench.cloth.spots()
     .filter(spot => max((spot.x - side / 2).abs(), (spot.y - side / 2).abs()) <= radius)
-  world.wear(square.map(spot => Scuff { spot, amount: 1000 }))
-  while world.mender.job is none { world.work(0.01, weave) }
+  world.wear_cells(square)
+  world.work_until_planned(weave)
   world
 }
 
 fn World.plan(self) -> Plan { @mender.job?.plan else panic("there's no darn in hand") }
+
+fn World.work_until_planned(edit self, weave: Weave? = none) {
+  while @mender.job is none { @work(0.01, weave) }
+}
 
 fn World.work_until_laid(edit self, count: Int) {
   while @bench.darn.threads.size < count {
@@ -210,7 +223,7 @@ fn World.work_until_laid(edit self, count: Int) {
 
 // The same, once the darn has all of its threads but isn't yet finished.
 fn nearly_darned(side: Side = 40, radius: Int = 6, weave: Weave? = none) -> World {
-  var world = chalked(side: side, radius: radius, weave: weave)
+  var world = newly_planned(side: side, radius: radius, weave: weave)
   world.work_until_laid(world.plan().passes.size)
   world
 }
@@ -219,19 +232,23 @@ fn World.spot_on(self, pass: Pass, step: Int) -> Spot {
   @bench.darn.grain.spot_of(pass.crossing(step))
 }
 
+fn World.wear_cells(edit self, spots: [Spot], amount: Strength = 1000) {
+  @wear(scuffs_of(spots, amount))
+}
+
 fn World.wear_to(edit self, spot: Spot, strength: Strength) {
-  @wear([Scuff { spot, amount: @bench.cloth.at(spot).strength - strength }])
+  @wear_cells([spot], @bench.cloth.at(spot).strength - strength)
 }
 
 // Wears the first anchor of each of these threads too thin to hold it.
 fn World.pull_out(edit self, is_doomed: fn(Pass) -> Bool) {
   passes = @bench.darn.threads.map(thread => thread.pass).filter(is_doomed)
-  anchors = passes.map(pass => @bench.darn.grain.spot_of(pass.crossing(pass.from)))
-  @wear(anchors.map(spot => Scuff { spot, amount: 400 }))
+  anchors = passes.map(pass => @spot_on(pass, pass.from))
+  @wear_cells(anchors, 400)
 }
 
 fn World.finish_job(edit self) {
-  while @mender.job is not none { @step(0.05, Settings { has_moths: false }) }
+  while @mender.job is not none { @step(0.05, no_moths) }
 }
 
 const unpicking = "Unpicking a spoiled darn"
@@ -239,7 +256,7 @@ const unpicking = "Unpicking a spoiled darn"
 // Takes one short step, by the end of which the darn has to be gone, with nothing to show for it.
 fn World.expect_spoiled(edit self) {
   (cloth_before, tally) = (@bench.cloth, report.tally(self))
-  @step(0.01, Settings { has_moths: false })
+  @step(0.01, no_moths)
   expect @bench.darn.threads.size == 0 and @mender.job is none
   expect report.activity(self) == unpicking
   expect @bench.cloth == cloth_before and report.tally(self) == tally
@@ -263,7 +280,7 @@ test "a darn that loses every other warp is unpicked, and its hole is darned afr
   expect (world.patchwork.darn_count, world.bench.sewn) == (darns, sewn)
   expect world.bench.basket.drawn == sewn + laid
 
-  while world.mender.job is none { world.work(0.1, none) }
+  world.work_until_planned()
   world.expect_finished_whole()
   world.run(30)
   expect world.patchwork.darn_count == darns + 1
@@ -281,7 +298,7 @@ test "an anchor that's worn to 70% holds a darn, and one that's worn to 69.9% sp
 }
 
 test "a weft that has lost its anchor spoils the darn when its turn comes, and draws no wool" {
-  var world = chalked()
+  var world = newly_planned()
   passes = world.plan().passes
   (sewn, last) = (world.bench.sewn, passes[passes.size - 1])
   world.work_until_laid(3)
@@ -294,7 +311,7 @@ test "a weft that has lost its anchor spoils the darn when its turn comes, and d
 
 // A large darn over a hole whose middle is at (30, 30), with half of its weft woven.
 fn half_woven() -> World {
-  var world = chalked(side: 60, radius: 15)
+  var world = newly_planned(side: 60, radius: 15)
   passes = world.plan().passes
   world.work_until_laid(passes.size - passes.count(pass => pass.role == :weft) / 2)
   world
@@ -320,8 +337,8 @@ test "a tear across the middle of a darn spoils it at once, and a rub there does
   expect torn.bench.cloth == cloth_before
 }
 
-test "a short tear doesn't spoil a darn that's only chalked, whether inside it or well clear" {
-  var world = chalked(side: 60, radius: 2)
+test "a short tear doesn't spoil a darn that's only planned, whether inside it or well clear" {
+  var world = newly_planned(side: 60, radius: 2)
   darns = world.patchwork.darn_count
   world.stroke(:tear, [vec2(8, 8), vec2(11, 8)])
   world.stroke(:tear, [vec2(30, 30), vec2(32, 30)])
@@ -339,9 +356,9 @@ test "cutting a darn leaves the earlier one that it's anchored in as it was" {
   world.finish_job()
   middle = Spot { x: 35, y: 35 }
   inside = world.bench.cloth.spots().filter(spot => spot.distance_squared(middle) < 12 * 12)
-  world.wear(inside.map(spot => Scuff { spot, amount: 1000 }))
+  world.wear_cells(inside)
   (cloth_before, strands) = (world.bench.cloth, world.patchwork.strands(everywhere))
-  while world.mender.job is none { world.work(0.01, none) }
+  world.work_until_planned()
   world.work_until_laid(world.plan().passes.size - 3)
   expect world.plan().passes.all(pass => cloth_before.at(world.spot_on(pass, pass.from)).is_darned)
 
@@ -441,14 +458,14 @@ type Place = Int where 4 <= it < 36
 type Nudge = Int where -9 <= it <= 9
 data Jab { tool: Harsh, x: Place, y: Place, right: Nudge, down: Nudge }
 
-fn World.jab(edit self, jab: Jab) {
+fn World.jab(edit self, jab: Jab, seconds: F32 = 0.02) {
   from = vec2(F32(jab.x), F32(jab.y))
-  @stroke(jab.tool, [from, from + vec2(F32(jab.right), F32(jab.down))])
+  @stroke(jab.tool, [from, from + vec2(F32(jab.right), F32(jab.down))], seconds)
 }
 
 test "no darn leaves anything hanging, however it's disturbed" (jabs: [Jab; 6], seed: u8) {
   set_time_limit(120s)
-  var world = World(Stage { width: 40, height: 40 }, 0, seed)
+  var world = new_world(40, 40, seed: seed)
   world.expect_settled()
   for jab in jabs {
     world.jab(jab)
@@ -486,7 +503,7 @@ fn World.expect_whole_or_nothing(self, before: World) {
 
 test "only a whole darn mends anything, however it's disturbed" (jabs: [Jab; 6], seed: u8) {
   set_time_limit(120s)
-  var world = World(Stage { width: 40, height: 40 }, 0, seed)
+  var world = new_world(40, 40, seed: seed)
   for k, jab in jabs {
     for turn in 0..4 + 4 * k {
       before = world
@@ -498,7 +515,7 @@ test "only a whole darn mends anything, however it's disturbed" (jabs: [Jab; 6],
 
 test "a new hole under a tail spoils the darn at once, even before that thread is laid" {
   // Only a cloth that's mostly old fabric gets long tails.
-  var world = chalked(side: 80)
+  var world = newly_planned(side: 80)
   passes = world.plan().passes
   world.work_until_laid(each(0, 3, passes.size))
   long = passes.max_by(pass => pass.length()) else panic("there are passes")
@@ -523,16 +540,15 @@ data Slash { from: (Tenths, Tenths), to: (Tenths, Tenths)?, is_slow: Bool }
 
 // A darn on this grain or at right angles to it, with about half of its warps laid.
 fn half_warped(on: Grain) -> World {
-  var world = World(Stage { width: 70, height: 70 }, 0, 1)
-  world.run(90)
+  var world = sound_world(70, 70)
   middle = on.crossing_at(Spot { x: 35, y: 35 })
   hole = world.bench.cloth.spots().filter(spot => {
     at = on.crossing_at(spot)
     max((at.warp - middle.warp).abs(), (at.weft - middle.weft).abs()) <= 18
   })
 
-  world.wear(hole.map(spot => Scuff { spot, amount: 1000 }))
-  while world.mender.job is none { world.work(0.01, none) }
+  world.wear_cells(hole)
+  world.work_until_planned()
   world.work_until_laid(world.plan().passes.count(pass => pass.role == :warp) / 2)
   world
 }
@@ -569,7 +585,7 @@ test "a tear that's held still cuts a thread that's laid under it" {
   later = world.plan().passes[world.bench.darn.threads.size + 8]
   place = stitches.place_along(world.bench.darn.grain, later, F32(later.from + later.to) / 2)
   world.press(place, :tear)
-  world.step(0.02, Settings { has_moths: false })
+  world.step(0.02, no_moths)
   expect world.bench.unpicked == 0
   world.finish_job()
   expect report.activity(world) == unpicking
@@ -577,7 +593,7 @@ test "a tear that's held still cuts a thread that's laid under it" {
 
 test "wherever a thread could anchor, there's cloth or wool to see" (jabs: [Jab; 6], seed: u8) {
   set_time_limit(120s)
-  var world = World(Stage { width: 40, height: 40 }, 0, seed)
+  var world = new_world(40, 40, seed: seed)
   for jab in jabs {
     world.jab(jab)
     world.run(15)
@@ -612,7 +628,7 @@ fn World.expect_changes_noted(self, before: World) {
 
 test "the cloth and its darns change only where a step says so" (jabs: [Jab; 4], seed: u8) {
   set_time_limit(120s)
-  var world = World(Stage { width: 40, height: 40 }, 0, seed)
+  var world = new_world(40, 40, seed: seed)
   for jab in jabs {
     for turn in 0..12 {
       before = world
@@ -626,7 +642,7 @@ const chalk = Settings { tool: :chalk, has_moths: false }
 
 // Its old holes have been darned.
 fn sound_world(width: Side = 100, height: Side = 70, seed: Int = 1) -> World {
-  var world = World(Stage { width, height }, 0, seed)
+  var world = new_world(width, height, seed)
   world.run(90)
   expect survey.find_damage(world.bench.cloth) == []
   world
@@ -634,8 +650,7 @@ fn sound_world(width: Side = 100, height: Side = 70, seed: Int = 1) -> World {
 
 // Returns why no mark was made, if the page would say so.
 fn World.draw(edit self, line: [Vec2], settings: Settings = chalk) -> Refusal? {
-  @hand.press(line[0], :chalk)
-  for place in line[1..] { @hand.drag(place) }
+  @hold(:chalk, line)
   @lift(settings) catch why { return why }
   none
 }
@@ -659,10 +674,6 @@ fn World.watch(edit self, seconds: Int, settings: Settings = chalk) -> List<Darn
   }
 
   darns
-}
-
-fn dyes_of(darn: Darn, role: Role) -> Set<Dye> {
-  Set.of(darn.threads.filter(thread => thread.pass.role == role).map(thread => thread.dye))
 }
 
 fn expect_as_chosen(darn: Darn, chosen: Settings) {
@@ -745,7 +756,7 @@ test "a darn takes in the whole of a hole that its mark's side runs through" {
 }
 
 test "the chalk wears nothing and cuts nothing, however long it's held on the darn in hand" {
-  var world = World(Stage { width: 100, height: 70 }, 0, 1)
+  var world = new_world()
   var twin = copy world
   world.press(vec2(52, 38), :chalk)
   for k in 0..100 {
@@ -782,7 +793,7 @@ test "a moth that's on its way turns back from the chalk, and one that has lande
 fn begun_on_tear() -> World {
   var world = sound_world()
   world.stroke(:tear, [vec2(12, 12), vec2(20, 12)])
-  while world.bench.darn.threads.size < 4 { world.step(0.1, Settings { has_moths: false }) }
+  while world.bench.darn.threads.size < 4 { world.step(0.1, no_moths) }
   world
 }
 
@@ -940,9 +951,10 @@ test "a press is a tap until it strays over two cells, even if it comes back" {
 
 type Deed = jab(Jab) | draw(corners: [(Place, Place); 4], choices: Choices) | tap(Place, Place)
 
-fn World.perform(edit self, deed: Deed) {
+// Only a jab takes any time.
+fn World.perform(edit self, deed: Deed, seconds: F32 = 0.02) {
   match deed {
-    :jab(jab) => @jab(jab)
+    :jab(jab) => @jab(jab, seconds)
     :tap(x, y) => @tap(F32(x), F32(y))
     :draw(corners, Choices { weave, grain, warp, weft }) => {
       line = corners.map(((x, y)) => vec2(F32(x), F32(y)) * 1.3 - 6)
@@ -977,10 +989,10 @@ test "once the viewer stops, every mark is darned, and then every hole when Chal
   seed: u8,
 ) {
   set_time_limit(240s)
-  var world = World(Stage { width: 40, height: 40 }, 0, seed)
+  var world = new_world(40, 40, seed: seed)
   for (deed, pause) in deeds {
     world.perform(deed)
-    for _ in 0..pause % 8 { world.step_through_marks(Settings { has_moths: false }) }
+    for _ in 0..pause % 8 { world.step_through_marks(no_moths) }
   }
 
   // Six darns take under 30 seconds each, and one may yet be spoiled by a lost anchor.
@@ -1063,7 +1075,7 @@ test "a hole and a thin place come back as they were, and stay so until Rub is c
   world.press_take_out()
   expect world.watch(20) == [] and world.strength_at(vec2(55, 20)) == 600
   world.expect_same_cloth(before)
-  expect world.watch(30, Settings { has_moths: false }).size == 1
+  expect world.watch(30, no_moths).size == 1
   expect hole.all(spot => world.bench.cloth.is_sound(spot))
 }
 
@@ -1210,25 +1222,23 @@ test "a piece that hung only by the darn falls out with it" {
 test "a new cloth's darn can be taken out, which leaves the cloth as it was and counts as a touch" {
   // The old wear cuts off a cell of each of these but the first.
   (width, height) = each((100, 70), (44, 92), (57, 90), (72, 45), (83, 152), (118, 99))
-  var world = World(Stage { width, height }, 0, 1)
+  var world = new_world(width, height)
   beneath = world.bench.last?.beneath else panic("a cloth opens with a darn")
   world.press_take_out()
   expect world.bench.cloth == beneath and world.patchwork.strands(everywhere) == []
   expect report.tally(world).starts_with("0 darns · 0.0 m of wool") and world.is_touched
 }
 
-// The finished darns as the ticket tells of them. `wools` has the length of each that counts, and
-// `last` is the one that can be taken out, with the world as it was just before.
+// A slow model of the finished darns. `wools` has the length of each that counts, and `last` is the
+// one that can be taken out, with the world as it was just before.
 type Ledger { wools: List<Int>, last: (Darn, World)? = none }
 
-// Only a darn's passes say what it covers, so any dye will do.
 fn Ledger.step(edit self, edit world: World) {
   before = world
-  world.step(0.7, Settings { has_moths: false })
+  world.step(0.7, no_moths)
   if world.bench.sewn > before.bench.sewn {
-    threads = before.plan().passes.map(pass => Thread { pass, dye: :sky })
-    @wools.push(threads.sum(thread => thread.pass.length()))
-    @last = (Darn { ..before.bench.darn, threads }, before)
+    @wools.push(before.plan().passes.sum(pass => pass.length()))
+    @last = (darn_of(before.plan()), before)
   }
 }
 
@@ -1258,26 +1268,19 @@ fn Ledger.take_out(edit self, edit world: World) {
   world.expect_settled()
 }
 
-// No time passes, so no darn is finished behind the ledger's back.
-fn World.perform_at_once(edit self, deed: Deed) {
-  :jab(Jab { tool, x, y, right, down }) = deed else return @perform(deed)
-  @hand.press(vec2(F32(x), F32(y)), tool)
-  @hand.drag(vec2(F32(x + right), F32(y + down)))
-  @hand.lift()
-  @step(0, chalk)
-}
-
-test "taking out follows the ticket's rules, among any strokes, marks and taps" (
+test "taking out agrees with a slow ledger, among any strokes, marks and taps" (
   deeds: [(Deed, u8, Bool); 8],
   seed: u8,
 ) {
   set_time_limit(240s)
-  var world = World(Stage { width: 40, height: 40 }, 0, seed)
+  var world = new_world(40, 40, seed: seed)
   world.press_take_out()
   var ledger = Ledger { wools: [] }
   for (deed, pause, takes_out) in deeds {
     for _ in 0..pause % 32 + 8 { ledger.step(edit world) }
-    world.perform_at_once(deed)
+
+    // No time passes, so no darn is finished behind the ledger's back.
+    world.perform(deed, seconds: 0)
     if takes_out { ledger.take_out(edit world) }
     expect (world.patchwork.darn_count, world.bench.sewn) == (ledger.wools.size, ledger.wools.sum())
     expect world.patchwork.can_take_out() == (ledger.last is not none)
@@ -1331,7 +1334,7 @@ test "no darn that's begun after the viewer stops is spoiled, whatever the moths
   seed: u16,
 ) {
   set_time_limit(240s)
-  var world = World(Stage { width: 40, height: 40 }, 0, seed)
+  var world = new_world(40, 40, seed: seed)
   for deed in deeds { world.perform(deed) }
   while world.mender.job is not none or world.mender.is_unpicking() { world.step(0.5) }
   for _ in 0..180 {
@@ -1343,7 +1346,7 @@ test "no darn that's begun after the viewer stops is spoiled, whatever the moths
 test "a new cloth that's only watched has no darn spoiled, and is under 10% old in twenty minutes" {
   set_time_limit(240s)
   pace = each(1, 3, 10)
-  var world = World(Stage { width: 125, height: 72 }, 0, pace)
+  var world = new_world(125, 72, seed: pace)
   for _ in 0..20 * 60 * 10 / pace {
     world.step(0.1, Settings { pace })
     expect report.activity(world) != unpicking
@@ -1352,12 +1355,8 @@ test "a new cloth that's only watched has no darn spoiled, and is under 10% old 
   expect world.bench.cloth.original_percent() < 10
 }
 
-fn bites_of(spots: [Spot], amount: Strength = 1000) -> List<Scuff> {
-  spots.map(spot => Scuff { spot, amount })
-}
-
 test "a moth is refused an anchor or a tail, laid or not, and a ring that would cut the darn loose" {
-  var world = chalked(side: 80)
+  var world = newly_planned(side: 80)
   passes = world.plan().passes
   world.work_until_laid(each(0, 3, passes.size))
   long = passes.max_by(pass => pass.length()) else panic("there are passes")
@@ -1365,15 +1364,15 @@ test "a moth is refused an anchor or a tail, laid or not, and a ring that would 
   ring = block(10, 10, 60, 60).filter(spot => spot.x is 10 | 69 or spot.y is 10 | 69)
   before = world.bench
   for spot in [world.spot_on(passes[0], passes[0].from), world.spot_on(last, last.to)] {
-    expect not world.feed_moth(bites_of([spot], 1))
+    expect not world.feed_moth(scuffs_of([spot], 1))
   }
 
-  expect not world.feed_moth(bites_of([world.spot_on(long, long.low() + 1)]))
-  expect not world.feed_moth(bites_of(ring)) and world.bench == before
+  expect not world.feed_moth(scuffs_of([world.spot_on(long, long.low() + 1)]))
+  expect not world.feed_moth(scuffs_of(ring)) and world.bench == before
 
   // A ring with a gap leaves the darn hanging by a cell, which is then kept.
-  expect world.feed_moth(bites_of(ring.filter(spot => spot != ring[30])))
-  expect not world.feed_moth(bites_of([ring[30]]))
+  expect world.feed_moth(scuffs_of(ring.filter(spot => spot != ring[30])))
+  expect not world.feed_moth(scuffs_of([ring[30]]))
   world.finish_job()
   expect world.bench.unpicked == 0 and world.bench.sewn > before.sewn
 }
@@ -1384,8 +1383,8 @@ test "beside the darn in hand and under its weaving, a moth wears what any wear 
   var worn = copy world
   x = each(5, 50)
   ring = block(x, 30, 9, 9).filter(spot => spot.x - x is 0 | 8 or spot.y is 30 | 38)
-  worn.wear(bites_of(ring))
-  expect world.feed_moth(bites_of(ring)) and world.bench == worn.bench
+  worn.wear_cells(ring)
+  expect world.feed_moth(scuffs_of(ring)) and world.bench == worn.bench
   expect world.bench.cloth.is_hole(Spot { x: x + 4, y: 34 }) and world.bench.unpicked == 0
 }
 

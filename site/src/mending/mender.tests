@@ -1,4 +1,4 @@
-import ../helpers { block, wear_block }
+import ../helpers { block, darn_of, dyes_of, scuffs_of, wear_block }
 import ../rules/basket { Dye }
 import ../rules/bench { Scuff }
 import ../rules/cloth { Cloth, Strength }
@@ -18,7 +18,7 @@ fn two_holes() -> Bench {
 
 fn tear(edit bench: Bench, x: Int, y: Int, radius: Int) {
   spots = survey.disc(radius).map(((right, down)) => Spot { x: x + right, y: y + down })
-  _ = bench.wear(spots.map(spot => Scuff { spot, amount: 1000 }))
+  _ = bench.wear(scuffs_of(spots))
 }
 
 // Returns the darns that were finished in this time.
@@ -313,8 +313,7 @@ test "a mark spoils the mender's own darn if it shares one woven cell, and not i
   var bench = two_holes(), mender = Mender(each(0..4))
   mender.run_until_laid(edit bench, 2)
   plan = copy mender.job?.plan else panic("it was waited for")
-  threads = plan.passes.map(pass => Thread { pass, dye: :sky })
-  (whole, laid) = (Darn { grain: plan.grain, weave: :plain, threads }, bench.darn.wool())
+  (whole, laid) = (darn_of(plan), bench.darn.wool())
   for spot in block(3, 3, 20, 20) {
     var marked_bench = copy bench, marker = copy mender
     marker.chalk(edit marked_bench, block(40, 20, 4, 4) + [spot])
@@ -350,27 +349,13 @@ test "a spoiled mark stays first, and its new darn reaches past the damage" {
   expect second.covers(Spot { x: 37, y: 12 })
 }
 
-fn dyes_of(darn: Darn, role: Role) -> List<Dye> {
-  darn.threads.filter(thread => thread.pass.role == role).map(thread => thread.dye)
-}
-
-// The colors in the order that they're used, with each run of one color given once.
-fn runs_of(dyes: [Dye]) -> List<Dye> {
-  var runs = List<Dye>()
-  for dye in dyes {
-    if runs.last() != dye { runs.push(dye) }
-  }
-
-  runs
-}
-
 test "a mark has any two wools, and the mender's next darn still crosses pale with deep" {
   set_time_limit(120s)
   (warp, weft) = (each(Dye.all), each(Dye.all))
   var bench = two_holes(), mender = Mender(Int(warp) * 15 + Int(weft))
   mender.chalk(edit bench, block(20, 20, 5, 5), Choices { warp, weft })
   [marked, own, _] = mender.run(edit bench, 30) else panic("there's a mark and two holes")
-  expect runs_of(dyes_of(marked, :warp)) == [warp] and runs_of(dyes_of(marked, :weft)) == [weft]
+  expect dyes_of(marked, :warp) == [warp] and dyes_of(marked, :weft) == [weft]
   expect dyes_of(own, :warp).any(a => dyes_of(own, :weft).any(b => a.is_pale != b.is_pale))
   for slot, scrap in bench.basket.scraps { expect scrap.dye.is_pale == (slot % 2 == 0) }
 }
@@ -381,7 +366,7 @@ test "one chosen wool is crossed with the other shade" {
   choices = if role == :warp { Choices { warp: dye } } else { Choices { weft: dye } }
   mender.chalk(edit bench, block(5, 5, 14, 14), choices)
   marked = mender.run(edit bench, 30)[0]
-  expect runs_of(dyes_of(marked, role)) == [dye]
+  expect dyes_of(marked, role) == [dye]
   expect dyes_of(marked, role.other()).all(other => other.is_pale != dye.is_pale)
 }
 

@@ -1,5 +1,5 @@
-import ../helpers { block, wear_block }
-import ../rules/darn { Darn, Thread, is_anchored }
+import ../helpers { block, darn_of, wear_block }
+import ../rules/darn { is_anchored }
 
 fn plan_first_repair(cloth: Cloth, seed: Int) -> Plan {
   var rng = random.new(seed)
@@ -28,8 +28,7 @@ test "a darn follows a tear round a corner, and spares the cloth inside it" {
 // A good plan covers its damage with anchored threads, warps first. Each has some length, and no
 // two of them share a step of a line.
 fn expect_good_plan(cloth: Cloth, damage: Damage, plan: Plan) {
-  threads = plan.passes.map(pass => Thread { pass, dye: :sky })
-  woven = Darn { grain: plan.grain, weave: :plain, threads }
+  woven = darn_of(plan)
   expect plan.passes.all(pass => is_anchored(cloth, plan.grain, pass))
   expect damage.spots.all(spot => woven.covers(spot))
   expect plan.passes == plan.passes.sorted_by(pass => pass.role == :weft)
@@ -79,8 +78,7 @@ test "a row of one crossing, with no room for a tail, gets no thread" {
 }
 
 fn woven_cells(cloth: Cloth, plan: Plan) -> List<Spot> {
-  threads = plan.passes.map(pass => Thread { pass, dye: :sky })
-  woven = Darn { grain: plan.grain, weave: :plain, threads }
+  woven = darn_of(plan)
   cloth.spots().filter(spot => woven.covers(spot))
 }
 
