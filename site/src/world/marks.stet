@@ -1,0 +1,32 @@
+// What a line of chalk does once it's complete.
+part of world
+
+// Ends a stroke. A tap of the chalk rubs out a mark, and a longer line makes one or is refused.
+pub fn World.lift(edit self, settings: Settings) {
+  claim identical(@bench.cloth, old @bench.cloth)
+
+  // A new mark keeps the choices as they stand, lies inside the hem, and counts as a touch.
+  claim if @mender.marks.size > old @mender.marks.size {
+    made = @mender.marks[@mender.marks.size - 1]
+    made.choices.weave == settings.weave
+      and made.choices.grain == settings.grain
+      and made.choices.warp == settings.warp
+      and made.choices.weft == settings.weft
+      and @is_touched
+      and every spot in made.cells { not @bench.cloth.is_in_hem(spot) }
+  } else {
+    @is_touched == old @is_touched
+  }
+
+  (line, is_tap) = (@hand.line, @hand.is_tapping())
+  @hand.lift()
+  start = line.first() else return
+  if is_tap {
+    return @set_adrift(@mender.rub_out(edit @bench, stage.spot_at(start)))
+  }
+
+  Settings { weave, grain, warp, weft, .. } = settings
+  drawn = Mark(lasso.enclosed(@bench.cloth, line), Choices { weave, grain, warp, weft })
+  @set_adrift(@mender.add_mark(edit @bench, drawn))
+  @is_touched = true
+}
