@@ -1,7 +1,7 @@
 // The finished darns, as the strands that are left of them.
 import shading { mix, rgb }
 import ./rules/cloth { Cloth, Spot, Strength, full_strength }
-import ./rules/darn { Darn }
+import ./rules/darn { Darn, is_woven }
 import ./rules/grain { Crossing }
 import ./scene/stitches { Stitches }
 import ./scene/strand { Strand }
@@ -36,7 +36,8 @@ pub fn Patchwork.add(edit self, cloth: Cloth, darn: Darn, patch: Set<Crossing>) 
   claim @darn_count == old @darn_count + 1 and identical(@earlier, some(old @pieces))
   claim @rests_on(cloth)
 
-  covered = Set.of(cloth.spots().filter(spot => darn.covers(spot)))
+  passes = darn.passes()
+  covered = Set.of(cloth.spots().filter(spot => is_woven(darn.grain, passes, spot)))
   @earlier = @pieces
   for edit piece in @pieces {
     if covered.has(piece.spot) { piece.depth += 1 }

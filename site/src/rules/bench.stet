@@ -2,7 +2,7 @@
 // so whatever the planner, the moths or a hand may try, the world's rules hold.
 import ./basket { Basket, Scrap, Slot }
 import ./cloth { Cloth, Spot, Strength }
-import ./darn { Darn, Thread, is_anchor, is_anchored, is_under_tail }
+import ./darn { Darn, Thread, is_anchored, is_under_end, is_under_tail, is_woven }
 import ./grain { Grain, Pass }
 import ./weave { Weave }
 
@@ -173,7 +173,8 @@ pub fn Bench.finish(edit self) -> Darn {
 
   finished = @darn
   @last = Finished { darn: finished, beneath: @cloth }
-  @cloth.cover(spot => finished.covers(spot))
+  passes = finished.passes()
+  @cloth.cover(spot => is_woven(finished.grain, passes, spot))
   @sewn += finished.wool()
   @darn.threads.clear()
   @planned.clear()
@@ -213,7 +214,7 @@ pub fn Bench.cut(edit self, spots: [Spot]) -> List<Thread> {
 pub fn Bench.darn_needs(self, spot: Spot) -> Bool {
   @cloth.can_wear(spot)
     and not @cloth.is_hole(spot)
-    and (is_anchor(@darn.grain, @planned, spot) or is_under_tail(@darn.grain, @planned, spot))
+    and (is_under_end(@darn.grain, @planned, spot) or is_under_tail(@darn.grain, @planned, spot))
 }
 
 // Whether wearing the cloth to this would take a thread's anchor, or open a new hole under a tail.

@@ -14,19 +14,22 @@ pub type Lie = over | under | free
 
 pub fn Darn.wool(self) -> Int { @threads.sum(thread => thread.pass.length()) }
 
-pub spec fn Darn.passes(self) -> [Pass] { @threads.map(thread => thread.pass) }
+pub fn Darn.passes(self) -> List<Pass> { @threads.map(thread => thread.pass) }
 
 // Whether a pass would start and end in sound cloth.
 pub fn is_anchored(cloth: Cloth, grain: Grain, pass: Pass) -> Bool {
-  cloth.is_sound(grain.spot_of(pass.crossing(pass.from)))
-    and cloth.is_sound(grain.spot_of(pass.crossing(pass.to)))
+  (start, end) = grain.ends_of(pass)
+  cloth.is_sound(start) and cloth.is_sound(end)
+}
+
+fn has_end_in(grain: Grain, pass: Pass, spot: Spot) -> Bool {
+  (start, end) = grain.ends_of(pass)
+  spot == start or spot == end
 }
 
 // Whether any of these passes starts or ends in a cell.
-pub fn is_anchor(grain: Grain, passes: [Pass], spot: Spot) -> Bool {
-  passes.any(pass => {
-    spot == grain.spot_of(pass.crossing(pass.from)) or spot == grain.spot_of(pass.crossing(pass.to))
-  })
+pub fn is_under_end(grain: Grain, passes: [Pass], spot: Spot) -> Bool {
+  passes.any(pass => has_end_in(grain, pass, spot))
 }
 
 // Whether this is a pass of that role and line, and reaches that step.
@@ -50,11 +53,8 @@ pub fn is_woven(grain: Grain, passes: [Pass], spot: Spot) -> Bool {
 // Whether any of a cell would be under a tail of a darn of these passes. A tail is the part of a
 // thread between the weaving and an anchor.
 pub fn is_under_tail(grain: Grain, passes: [Pass], spot: Spot) -> Bool {
-  not is_woven(grain, passes, spot) and passes.any(pass => {
-    grain.is_near(pass, spot, 1)
-      and spot != grain.spot_of(pass.crossing(pass.from))
-      and spot != grain.spot_of(pass.crossing(pass.to))
-  })
+  not is_woven(grain, passes, spot)
+    and passes.any(pass => grain.is_near(pass, spot, 1) and not has_end_in(grain, pass, spot))
 }
 
 spec fn do_cross(warp: Pass, weft: Pass) -> Bool {
@@ -64,7 +64,8 @@ spec fn do_cross(warp: Pass, weft: Pass) -> Bool {
     and weft.runs_past(warp.line)
 }
 
-// Whether both a warp and a weft lie over a cell.
+// Whether both a warp and a weft lie over a cell. It lists the passes each time, so code that asks
+// about a whole cloth does that once and calls `is_woven`.
 pub fn Darn.covers(self, spot: Spot) -> Bool {
   claim result == any warp in @threads {
     any weft in @threads {
@@ -73,9 +74,7 @@ pub fn Darn.covers(self, spot: Spot) -> Bool {
     }
   }
 
-  Crossing { warp, weft } = @grain.crossing_at(spot)
-  @threads.any(thread => reaches(thread.pass, :warp, warp, weft))
-    and @threads.any(thread => reaches(thread.pass, :weft, weft, warp))
+  is_woven(@grain, @passes(), spot)
 }
 
 spec fn Darn.lie_at(self, pass: Pass, step: Int, others: [Thread]) -> Lie {

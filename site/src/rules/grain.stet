@@ -99,6 +99,11 @@ pub fn Pass.crossing(self, step: Int) -> Crossing {
   }
 }
 
+// The cells that a pass starts and ends in.
+pub fn Grain.ends_of(self, pass: Pass) -> (Spot, Spot) {
+  (@spot_of(pass.crossing(pass.from)), @spot_of(pass.crossing(pass.to)))
+}
+
 // Whether the middle of a cell is less than this many cells from a pass.
 pub fn Grain.is_near(self, pass: Pass, spot: Spot, cells: Int) -> Bool {
   (warp, weft) = (spot.x * @down - spot.y * @right, spot.x * @right + spot.y * @down)

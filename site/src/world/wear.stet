@@ -38,9 +38,9 @@ fn World.raise_lint(edit self, scuff: Scuff) {
 
 fn World.note_darn(edit self, darn: Darn) {
   for thread in darn.threads {
-    for end in [thread.pass.from, thread.pass.to] {
-      @note_change(darn.grain.spot_of(thread.pass.crossing(end)))
-    }
+    (start, end) = darn.grain.ends_of(thread.pass)
+    @note_change(start)
+    @note_change(end)
   }
 }
 
