@@ -34,7 +34,8 @@ pub data Wishes {
   is_taking_out: Bool = false,
 }
 
-pub type Event = restocked(Slot) | finished(darn: Darn, plan: Plan) | unpicked(List<Thread>)
+// A darn that's `spoiled` comes with those of its threads that hadn't already come away.
+pub type Event = restocked(Slot) | finished(darn: Darn, plan: Plan) | spoiled(List<Thread>)
 
 // Whether the darn that an event hands over, if any, is the one that began, with this much wool.
 spec fn Event.keeps_to(self, began: Darn, wool: Int) -> Bool {
@@ -172,7 +173,7 @@ pub fn Mender.add_mark(edit self, edit bench: Bench, take mark: Mark) -> List<Th
   is_in_the_way = not @has_mark_in_hand()
     and mark.cells.any(spot => is_woven(bench.darn.grain, bench.planned, spot))
   @marks.push(mark)
-  if is_in_the_way { @spoil(edit bench) } else { [] }
+  if is_in_the_way and @job.take() is some(job) { @give_up(job, edit bench) } else { [] }
 }
 
 // Rubs out the newest mark that has this cell. If it's in hand, its darn's threads are returned.
@@ -198,13 +199,16 @@ pub fn Mender.rub_out(edit self, edit bench: Bench, spot: Spot) -> List<Thread> 
   }
 
   newest = @marks.find_last_where(mark => mark.cells.has(spot)) else return []
-  loose = if newest == 0 and @has_mark_in_hand() { @spoil(edit bench) } else { [] }
+  is_in_hand = newest == 0 and @has_mark_in_hand()
+  loose = if is_in_hand and @job.take() is some(job) { @give_up(job, edit bench) } else { [] }
   _ = @marks.remove(newest)
   loose
 }
 
-fn Mender.spoil(edit self, edit bench: Bench) -> List<Thread> {
-  if @job.take() is some(job) { @give_up(job) }
+// Ends a job whose darn is spoiled, and returns any of its threads that are still on the bench.
+fn Mender.give_up(edit self, job: Job, edit bench: Bench) -> List<Thread> {
+  @end_pick(job)
+  @unpicking = unpicking_seconds
   bench.unpick()
 }
 
@@ -383,8 +387,10 @@ fn Mender.work(
     identical(@marks, old @marks)
   }
 
-  if bench.planned.is_empty() {
-    @give_up(job)
+  // When wear, a cut or taking out spoils a darn, the bench unpicks it at once, and its threads go
+  // to whoever did that. The mender only finds out here.
+  if not bench.has_darn_in_hand() {
+    events.push(:spoiled(@give_up(job, edit bench)))
     return none
   }
 
@@ -409,16 +415,10 @@ fn Mender.work(
     }
 
     job.stitching = @next_pass(edit job, edit bench, edit events) else {
-      @give_up(job)
-      events.push(:unpicked(bench.unpick()))
+      events.push(:spoiled(@give_up(job, edit bench)))
       return none
     }
   }
-}
-
-fn Mender.give_up(edit self, job: Job) {
-  @end_pick(job)
-  @unpicking = unpicking_seconds
 }
 
 // A pick ends with the warp or the weft that it was used for. One that hasn't been used is kept.

@@ -66,7 +66,7 @@ test "whichever pass has lost its anchor, those before it are laid in order and 
   }) else panic("it's an anchor")
 
   while mender.job is not none { events += mender.step(edit bench, 0.5, Wishes {}) }
-  [:unpicked(threads)] = events else panic("the darn wasn't unpicked")
+  [:spoiled(threads)] = events else panic("the darn wasn't unpicked")
   expect threads.map(thread => thread.pass) == planned.passes[..turn]
 }
 

@@ -103,6 +103,9 @@ pub fn Bench.new(take cloth: Cloth, scraps: [Scrap]) -> Bench {
   Bench { cloth, basket: Basket(scraps) }
 }
 
+// This is true from when a darn is begun until it's finished or spoiled.
+pub fn Bench.has_darn_in_hand(self) -> Bool { not @planned.is_empty() }
+
 // Puts a fresh scrap in a slot. What was left there becomes an offcut, and doesn't count as used.
 pub fn Bench.restock(edit self, slot: Slot, fresh: Scrap) {
   claim identical(self, Bench { ..old self, basket: @basket })
@@ -185,9 +188,7 @@ pub fn Bench.finish(edit self) -> Darn {
 pub fn Bench.unpick(edit self) -> List<Thread> {
   claim @has_unpicked(old self) and result == old @darn.threads
 
-  @unpicked += @darn.wool()
-  @planned.clear()
-  replace(edit @darn.threads, [])
+  pull_out(edit @darn, edit @planned, edit @unpicked)
 }
 
 // Tears at these spots. If that cuts a thread, the darn is unpicked, and its threads are returned.
@@ -271,15 +272,8 @@ pub fn Bench.wear(edit self, scuffs: [Scuff]) -> List<Thread> {
     if @cloth.is_hole(spot) and not (old @cloth).is_hole(spot) { intact.has(spot) }
   }
 
-  is_spoiled = @darn.threads.any(thread => not is_anchored(@cloth, @darn.grain, thread.pass))
-    or intact.any(spot => @cloth.is_hole(spot) and is_under_tail(@darn.grain, @planned, spot))
-
-  if not is_spoiled { return [] }
-
-  // The bench's claims don't hold until the threads are out, so `unpick` can't be called here.
-  @unpicked += @darn.wool()
-  @planned.clear()
-  replace(edit @darn.threads, [])
+  if not is_spoiled(@darn, @planned, @cloth, intact.keys()) { return [] }
+  pull_out(edit @darn, edit @planned, edit @unpicked)
 }
 
 // Takes out the darn that was finished last, and returns it. Its wool stays used. If that spoils
@@ -322,11 +316,23 @@ pub fn Bench.take_out(edit self) -> (Darn, List<Thread>) {
   reopened = @cloth.uncover(beneath)
   @sewn -= gone.wool()
   @unpicked += gone.wool()
-  is_spoiled = @darn.threads.any(thread => not is_anchored(@cloth, @darn.grain, thread.pass))
-    or reopened.any(spot => is_under_tail(@darn.grain, @planned, spot))
+  if not is_spoiled(@darn, @planned, @cloth, reopened) { return (gone, []) }
+  (gone, pull_out(edit @darn, edit @planned, edit @unpicked))
+}
 
-  if not is_spoiled { return (gone, []) }
-  @unpicked += @darn.wool()
-  @planned.clear()
-  (gone, replace(edit @darn.threads, []))
+// Once the cloth has weakened, the bench's claims may not hold until the darn in hand is out, and
+// until then none of its methods can be called. So these two take just the fields that they need.
+
+// Whether a laid thread has lost an anchor, or a new hole has opened under a tail. None of the
+// `weakened` cells was a hole before, and every new hole is among them.
+fn is_spoiled(darn: Darn, planned: [Pass], cloth: Cloth, weakened: [Spot]) -> Bool {
+  darn.threads.any(thread => not is_anchored(cloth, darn.grain, thread.pass))
+    or weakened.any(spot => cloth.is_hole(spot) and is_under_tail(darn.grain, planned, spot))
+}
+
+// Empties the darn and its plan, counts its wool as unpicked, and returns its threads.
+fn pull_out(edit darn: Darn, edit planned: List<Pass>, edit unpicked: Int) -> List<Thread> {
+  unpicked += darn.wool()
+  planned.clear()
+  replace(edit darn.threads, [])
 }

@@ -42,7 +42,7 @@ fn World.mend(edit self, seconds: F32, weave: Weave?, is_chalking: Bool) {
     match event {
       :restocked(slot) => @replace_ball(slot)
       :finished(darn, plan) => @keep_darn(darn, plan)
-      :unpicked(threads) => @set_adrift(threads)
+      :spoiled(threads) => @set_adrift(threads)
     }
   }
 }
