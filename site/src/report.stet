@@ -6,8 +6,7 @@ import ./world { World }
 const millimeters_per_cell = 4
 
 pub fn activity(world: World, tool: Tool = :rub) -> Text {
-  if world.is_taking_out() { return "Taking out the last darn" }
-  if world.mender.is_unpicking() { return "Unpicking a spoiled darn" }
+  if world.messages.shown() is some(message) { return message.words }
   job = world.mender.job else return between_darns(world, tool)
   place = match job.purpose {
     :holes(count) => count.with_noun("hole", "holes")

@@ -9,6 +9,7 @@ import ./mending/mark { Choices, Mark }
 import ./mending/mender { Mender, Wishes }
 import ./mending/plan { Plan }
 import ./mending/survey
+import ./messages { Messages }
 import ./moths { Moths }
 import ./patchwork { Patchwork }
 import ./rules/basket { Dye, Slot }
@@ -34,8 +35,6 @@ part world/spoiling
 part world/feeding
 part world/taking_out
 
-const taking_out_seconds: F32 = 1
-
 // What the viewer has chosen. `pace` multiplies the speed of all but the hand. `grain`, `warp` and
 // `weft` are only for marks.
 pub data Settings {
@@ -50,8 +49,7 @@ pub data Settings {
 
 // `number` counts the cloths that came before this one. `changed` holds each place where the last
 // step wore the cloth, finished a darn or took one out. `is_touched` is true once the viewer has
-// rubbed it, torn it, marked it, taken out a darn or touched a ball. `taking_out` is the seconds
-// that are left of telling of a darn that was taken out.
+// rubbed it, torn it, marked it, taken out a darn or touched a ball.
 pub type World {
   pub readonly number: Size,
   pub readonly stage: Stage,
@@ -65,7 +63,7 @@ pub type World {
   pub readonly patchwork: Patchwork = Patchwork(),
   pub readonly changed: Region? = none,
   pub readonly is_touched: Bool = false,
-  taking_out: F32 = 0,
+  pub readonly messages: Messages = Messages(),
 }
   // No finished darn shows wool over a hole, or looks sounder than it is.
   claim @patchwork.rests_on(@bench.cloth)
@@ -75,8 +73,6 @@ pub type World {
   claim if @patchwork.can_take_out() { @bench.last is not none }
 
 pub fn World.pattern(self) -> Pattern { patterns[@number % patterns.size] }
-
-pub fn World.is_taking_out(self) -> Bool { @taking_out > 0 }
 
 // With `takes_out`, the step begins by taking out the last darn, if there's one to take.
 pub fn World.step(
@@ -95,7 +91,7 @@ pub fn World.step(
 
   @changed = none
   paced = seconds * F32(settings.pace)
-  @taking_out -= paced
+  @messages.count_down(:taking_out, paced)
   if takes_out { @take_out() }
   harm = @hand.step(seconds)
   cut = @bench.cut(harm.cuts)

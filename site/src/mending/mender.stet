@@ -13,7 +13,6 @@ import ./plan { Plan }
 import ./survey { Damage }
 
 pub const chalking_seconds: F32 = 0.9
-const unpicking_seconds: F32 = 1
 const seconds_between_looks: F32 = 0.4
 
 // The needle speeds up on a large darn, so that none takes longer than this.
@@ -24,14 +23,12 @@ const elbow_room = 7
 
 // What the viewer would like. With no `weave`, the mender picks one for each darn of its own, and
 // while `is_chalking` it begins none of those. Damage near `attention` is mended first, and damage
-// or a mark near one of the `busy` spots is left for now. While `is_taking_out`, the bar is telling
-// of that, so a spoiled darn's second has to wait.
+// or a mark near one of the `busy` spots is left for now.
 pub data Wishes {
   weave: Weave? = none,
   attention: Spot = Spot { x: 0, y: 0 },
   busy: List<Spot> = [],
   is_chalking: Bool = false,
-  is_taking_out: Bool = false,
 }
 
 // A darn that's `spoiled` comes with those of its threads that hadn't already come away.
@@ -100,9 +97,8 @@ spec fn Job.is_on(self, bench: Bench) -> Bool {
 }
 
 // `picked` is a scrap that the viewer has chosen, for the rest of the warp or the weft. `backlog`
-// has a spot of each repair that's waiting, in the order that they were found. `unpicking` is the
-// seconds that are left of clearing away a spoiled darn. `marks` are in the order that they were
-// drawn, and each stays until its darn is finished.
+// has a spot of each repair that's waiting, in the order that they were found. `marks` are in the
+// order that they were drawn, and each stays until its darn is finished.
 pub type Mender {
   pub readonly job: Job? = none,
   pub readonly picked: Slot? = none,
@@ -110,7 +106,6 @@ pub type Mender {
   pub readonly marks: List<Mark> = [],
   rng: Rng,
   rest: F32 = 0,
-  unpicking: F32 = 0,
 }
   claim @marks.size <= 5 and every mark in @marks { mark.cells.size >= 16 }
   claim every method except [add_mark, rub_out, step, work] { identical(@marks, old @marks) }
@@ -145,12 +140,10 @@ pub fn Mender.new(seed: Int) -> Mender { Mender { rng: random.new(seed) } }
 
 pub fn Mender.pick(edit self, slot: Slot) { @picked = slot }
 
-pub fn Mender.is_unpicking(self) -> Bool { @unpicking > 0 }
-
 pub fn Mender.has_mark_in_hand(self) -> Bool { @job is some(job) and job.is_marked() }
 
 // Puts a mark last in turn. If that spoils the darn in hand, its threads are returned.
-pub fn Mender.add_mark(edit self, edit bench: Bench, take mark: Mark) -> List<Thread> {
+pub fn Mender.add_mark(edit self, edit bench: Bench, take mark: Mark) -> List<Thread>? {
   proved require @is_at(bench)
   claim @is_at(bench) and identical(bench.cloth, old bench.cloth)
   claim succeeds == (mark.cells.size >= 16 and old @marks.size < 5)
@@ -163,9 +156,9 @@ pub fn Mender.add_mark(edit self, edit bench: Bench, take mark: Mark) -> List<Th
   }
 
   claim if succeeds and is_shared and not (old self).has_mark_in_hand() {
-    @job is none and bench.has_unpicked(old bench) and result == old bench.darn.threads
+    @job is none and bench.has_unpicked(old bench) and result == some(old bench.darn.threads)
   } else {
-    identical(@job, old @job) and identical(bench, old bench)
+    identical(@job, old @job) and identical(bench, old bench) and (fails or result is none)
   }
 
   if mark.cells.size < fewest_cells { fail Refusal.too_small }
@@ -173,17 +166,17 @@ pub fn Mender.add_mark(edit self, edit bench: Bench, take mark: Mark) -> List<Th
   is_in_the_way = not @has_mark_in_hand()
     and mark.cells.any(spot => is_woven(bench.darn.grain, bench.planned, spot))
   @marks.push(mark)
-  if is_in_the_way and @job.take() is some(job) { @give_up(job, edit bench) } else { [] }
+  if is_in_the_way and @job.take() is some(job) { @give_up(job, edit bench) } else { none }
 }
 
 // Rubs out the newest mark that has this cell. If it's in hand, its darn's threads are returned.
-pub fn Mender.rub_out(edit self, edit bench: Bench, spot: Spot) -> List<Thread> {
+pub fn Mender.rub_out(edit self, edit bench: Bench, spot: Spot) -> List<Thread>? {
   proved require @is_at(bench)
   claim @is_at(bench) and identical(bench.cloth, old bench.cloth)
 
   spec drawn = old @marks
   claim if every mark in drawn { not mark.cells.has(spot) } {
-    identical(self, old self) and identical(bench, old bench)
+    identical(self, old self) and identical(bench, old bench) and result is none
   }
 
   claim every k in 0..drawn.size {
@@ -191,16 +184,16 @@ pub fn Mender.rub_out(edit self, edit bench: Bench, spot: Spot) -> List<Thread> 
         and every later in k + 1..drawn.size { not drawn[later].cells.has(spot) } {
       identical(@marks, drawn[..k] + drawn[k + 1..])
         and if k == 0 and (old self).has_mark_in_hand() {
-          @job is none and bench.has_unpicked(old bench)
+          @job is none and bench.has_unpicked(old bench) and result == some(old bench.darn.threads)
         } else {
-          identical(@job, old @job) and identical(bench, old bench)
+          identical(@job, old @job) and identical(bench, old bench) and result is none
         }
     }
   }
 
-  newest = @marks.find_last_where(mark => mark.cells.has(spot)) else return []
+  newest = @marks.find_last_where(mark => mark.cells.has(spot)) else return none
   is_in_hand = newest == 0 and @has_mark_in_hand()
-  loose = if is_in_hand and @job.take() is some(job) { @give_up(job, edit bench) } else { [] }
+  loose = if is_in_hand and @job.take() is some(job) { @give_up(job, edit bench) } else { none }
   _ = @marks.remove(newest)
   loose
 }
@@ -208,7 +201,6 @@ pub fn Mender.rub_out(edit self, edit bench: Bench, spot: Spot) -> List<Thread> 
 // Ends a job whose darn is spoiled, and returns any of its threads that are still on the bench.
 fn Mender.give_up(edit self, job: Job, edit bench: Bench) -> List<Thread> {
   @end_pick(job)
-  @unpicking = unpicking_seconds
   bench.unpick()
 }
 
@@ -284,8 +276,6 @@ pub fn Mender.step(edit self, edit bench: Bench, seconds: F32, wishes: Wishes) -
   var events = List<Event>()
   if @job.take() is some(job) {
     @job = @work(job, edit bench, seconds, edit events)
-  } else if @is_unpicking() {
-    if not wishes.is_taking_out { @unpicking -= seconds }
   } else if @rest > 0 {
     @rest -= seconds
   } else {

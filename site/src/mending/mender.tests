@@ -210,8 +210,9 @@ test "a spoiled darn ends a pick that it used, and keeps one that it didn't" {
 
   doomed = job.plan.passes[if is_laid { 0 } else { bench.darn.threads.size }]
   _ = bench.wear([Scuff { spot: cell_of(job.plan, doomed, doomed.from), amount: 400 }])
-  while mender.job is not none { _ = mender.step(edit bench, 0.01, Wishes {}) }
-  expect mender.is_unpicking()
+  var events = List<Event>()
+  while mender.job is not none { events = mender.step(edit bench, 0.01, Wishes {}) }
+  expect events.last() is some(:spoiled(_))
   expect mender.picked == if is_used { none } else { some(slot) }
 }
 
@@ -317,7 +318,7 @@ test "a mark spoils the mender's own darn if it shares one woven cell, and not i
   for spot in block(3, 3, 20, 20) {
     var marked_bench = copy bench, marker = copy mender
     marker.chalk(edit marked_bench, block(40, 20, 4, 4) + [spot])
-    expect marker.is_unpicking() == whole.covers(spot)
+    expect (marker.job is none) == whole.covers(spot)
     expect marked_bench.unpicked == if whole.covers(spot) { laid } else { 0 }
   }
 }
@@ -334,7 +335,7 @@ test "rubbing out the first mark leaves the mender's own darn alone" {
   var bench = two_holes(), mender = Mender(1)
   mender.run_until_laid(edit bench, 3)
   mender.chalk(edit bench, block(20, 22, 5, 5))
-  expect mender.rub_out(edit bench, Spot { x: 22, y: 24 }) == [] and mender.marks == []
+  expect mender.rub_out(edit bench, Spot { x: 22, y: 24 }) is none and mender.marks == []
   expect mender.run(edit bench, 40).size == 2 and bench.unpicked == 0
 }
 

@@ -29,10 +29,12 @@ fn World.mend(edit self, seconds: F32, weave: Weave?, is_chalking: Bool) {
     @bench.darn.weave == wanted
   }
 
+  if @messages.holds_up_mender() { return @messages.count_down(:unpicking, seconds) }
+
   attention = stage.spot_at(@hand.at)
   var busy = @moths.all.filter(moth => moth.errand == :feeding).map(moth => stage.spot_at(moth.at))
   if @hand.is_busy() { busy.push(attention) }
-  wishes = Wishes { weave, attention, busy, is_chalking, is_taking_out: @is_taking_out() }
+  wishes = Wishes { weave, attention, busy, is_chalking }
   events = @mender.step(edit @bench, seconds, wishes)
   for done, event in events {
     invariant @patchwork.darn_count
@@ -42,7 +44,7 @@ fn World.mend(edit self, seconds: F32, weave: Weave?, is_chalking: Bool) {
     match event {
       :restocked(slot) => @replace_ball(slot)
       :finished(darn, plan) => @keep_darn(darn, plan)
-      :spoiled(threads) => @set_adrift(threads)
+      :spoiled(threads) => @tell_of_spoiling(threads)
     }
   }
 }

@@ -164,7 +164,7 @@ test "no darn that's begun after the viewer stops is spoiled, whatever the moths
   set_time_limit(240s)
   var world = new_world(40, 40, seed: seed)
   for deed in deeds { world.perform(deed) }
-  while world.mender.job is not none or world.mender.is_unpicking() { world.step(0.5) }
+  while world.mender.job is not none or world.messages.holds_up_mender() { world.step(0.5) }
   for _ in 0..180 {
     world.step(0.5)
     expect report.activity(world) != unpicking

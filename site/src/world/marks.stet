@@ -22,11 +22,12 @@ pub fn World.lift(edit self, settings: Settings) {
   @hand.lift()
   start = line.first() else return
   if is_tap {
-    return @set_adrift(@mender.rub_out(edit @bench, stage.spot_at(start)))
+    loose = @mender.rub_out(edit @bench, stage.spot_at(start)) else return
+    return @tell_of_spoiling(loose)
   }
 
   Settings { weave, grain, warp, weft, .. } = settings
   drawn = Mark(lasso.enclosed(@bench.cloth, line), Choices { weave, grain, warp, weft })
-  @set_adrift(@mender.add_mark(edit @bench, drawn))
+  if @mender.add_mark(edit @bench, drawn) is some(loose) { @tell_of_spoiling(loose) }
   @is_touched = true
 }

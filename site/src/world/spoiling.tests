@@ -1,3 +1,4 @@
+import ../helpers { loop_round }
 import ../report
 import ../rules/grain { Crossing, Pass }
 
@@ -252,4 +253,14 @@ test "the bar tells of a spoiled darn for a second at 1×, and no other is begun
   }
 
   expect 100 / pace <= hundredths <= 100 / pace + 1
+}
+
+test "the bar tells of a darn that the chalk spoils, even before it has a thread" {
+  var world = newly_planned()
+  world.mark(loop_round(15, 15, 8, 8))
+  expect report.activity(world) == unpicking
+  world.work_until_planned()
+  expect report.activity(world) == "Chalking round your mark"
+  world.tap(18, 18)
+  expect report.activity(world) == unpicking
 }

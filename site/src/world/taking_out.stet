@@ -22,7 +22,8 @@ fn World.take_out(edit self) {
   if not @patchwork.can_take_out() { return }
   (gone, loose) = @bench.take_out()
   @patchwork.take_out(@bench.cloth)
-  (@is_touched, @taking_out) = (true, taking_out_seconds)
+  @is_touched = true
+  @messages.post(:taking_out)
   @note_darn(gone)
 
   // It may be on another grain than the darn in hand.
