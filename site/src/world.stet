@@ -2,7 +2,7 @@
 import random
 import shading { Vec2, vec2 }
 import ./abrasion
-import ./hand { Hand, Tool }
+import ./hand { Hand, Harm, Tool }
 import ./mending/colorway
 import ./mending/lasso
 import ./mending/mark { Choices, Mark }
@@ -93,12 +93,8 @@ pub fn World.step(
   paced = seconds * F32(settings.pace)
   @messages.count_down(:taking_out, paced)
   if takes_out { @take_out() }
-  harm = @hand.step(seconds)
-  cut = @bench.cut(harm.cuts)
-  if harm.reaches(@bench.cloth) or not cut.is_empty() { @is_touched = true }
-  @set_adrift(cut)
-  @wear(harm.scuffs)
+  @take_harm(@hand.step(seconds))
   @step_moths(paced, settings)
-  @work(paced, settings.weave, is_chalking: settings.tool == :chalk)
+  @step_darning(paced, settings.weave, is_chalking: settings.tool == :chalk)
   @lint.step(seconds)
 }

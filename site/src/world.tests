@@ -78,12 +78,12 @@ fn World.watch(edit self, seconds: Int, settings: Settings = chalk) -> List<Darn
 }
 
 fn World.work_until_planned(edit self, weave: Weave? = none) {
-  while @mender.job is none { @work(0.01, weave) }
+  while @mender.job is none { @step_darning(0.01, weave) }
 }
 
 fn World.work_until_laid(edit self, count: Int) {
   while @bench.darn.threads.size < count {
-    @work(0.01, none)
+    @step_darning(0.01, none)
     expect @mender.job is not none
   }
 }
@@ -101,7 +101,7 @@ fn World.finish_job(edit self) {
 // Wearing and chalking the cloth.
 
 fn World.wear_cells(edit self, spots: [Spot], amount: Strength = 1000) {
-  @wear(scuffs_of(spots, amount))
+  @take_harm(Harm { scuffs: scuffs_of(spots, amount) })
 }
 
 fn World.wear_to(edit self, spot: Spot, strength: Strength) {

@@ -108,7 +108,7 @@ pub type Mender {
   rest: F32 = 0,
 }
   claim @marks.size <= 5 and every mark in @marks { mark.cells.size >= 16 }
-  claim every method except [add_mark, rub_out, step, work] { identical(@marks, old @marks) }
+  claim every method except [add_mark, rub_out, step, advance_job] { identical(@marks, old @marks) }
 
 // Whether the darn in hand is the one that's planned. With no job, or one that has been spoiled
 // since the last step, the bench has no darn.
@@ -275,7 +275,7 @@ pub fn Mender.step(edit self, edit bench: Bench, seconds: F32, wishes: Wishes) -
 
   var events = List<Event>()
   if @job.take() is some(job) {
-    @job = @work(job, edit bench, seconds, edit events)
+    @job = @advance_job(job, edit bench, seconds, edit events)
   } else if @rest > 0 {
     @rest -= seconds
   } else {
@@ -347,7 +347,7 @@ fn Mender.begin(
 }
 
 // Returns the job as it is after these seconds, or none if it's finished or spoiled.
-fn Mender.work(
+fn Mender.advance_job(
   edit self,
   take job: Job,
   edit bench: Bench,

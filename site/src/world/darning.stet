@@ -1,15 +1,16 @@
 // The mender's turn, and what follows from it for the needle, the balls and the finished darns.
 part of world
 
-fn World.work(edit self, seconds: F32, weave: Weave?, is_chalking: Bool = false) {
-  @mend(seconds, weave, is_chalking)
+// The mender has its turn, and the needle and the balls then follow it.
+fn World.step_darning(edit self, seconds: F32, weave: Weave?, is_chalking: Bool = false) {
+  @step_mender(seconds, weave, is_chalking)
   @needle.step(seconds, @mender.job)
   for slot, edit ball in @balls {
     ball.step(seconds, @bench.basket.scraps[slot], @stage.home_of(slot), @mender.picked == slot)
   }
 }
 
-fn World.mend(edit self, seconds: F32, weave: Weave?, is_chalking: Bool) {
+fn World.step_mender(edit self, seconds: F32, weave: Weave?, is_chalking: Bool) {
   // The tally gains a darn only with its wool, and that's then the one that can be taken out.
   claim if @patchwork.darn_count == old @patchwork.darn_count {
     @bench.sewn == old @bench.sewn and identical(@bench.last, old @bench.last)

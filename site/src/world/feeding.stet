@@ -38,10 +38,12 @@ fn World.feed_moth(edit self, scuffs: [Scuff]) -> Bool {
   // The threads that are laid were planned, so the plan has all of the anchors and tails.
   prove @bench.is_as_planned()
 
+  // The bite is tried on a copy, to find what would fall out. That's then lost with the bite, so no
+  // island is left to drop.
   var eaten = copy @bench.cloth
   for scuff in scuffs { eaten.wear(scuff.spot, scuff.amount) }
-  lost = scuffs + scuffs_of_islands(eaten)
+  lost = scuffs + abrasion.falling_out(eaten)
   if lost.any(scuff => @bench.darn_needs(scuff.spot)) { return false }
-  @wear_layers(lost)
+  @wear(lost)
   true
 }

@@ -128,7 +128,7 @@ test "a moth that's refused flies away, and others feed while the same darn is i
         }
       }
 
-      world.work(0.1, none)
+      world.step_darning(0.1, none)
     }
   }
 

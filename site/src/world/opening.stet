@@ -13,7 +13,7 @@ const old_wear: List<(Vec2, F32, F32)> = [
 
 pub fn World.new(stage: Stage, number: Size, seed: Int, weave: Weave? = none) -> World {
   // The darns that a cloth opens with are in the viewer's weave too.
-  claim before World.work(_, _, asked, _) { asked == weave }
+  claim before World.step_darning(_, _, asked, _) { asked == weave }
   claim if weave is some(wanted) { result.bench.darn.weave == wanted }
   claim result.mender.marks.is_empty()
 
@@ -54,9 +54,11 @@ fn World.catch_up(edit self, weave: Weave?) {
       @bench.darn.weave == wanted
     }
 
-    @work(0.2, weave)
+    @step_darning(0.2, weave)
   }
 
-  while @mender.job is none and not @mender.backlog.is_empty() { @work(0.2, weave) }
-  while @mender.job is some(job) and 3 * job.next < 2 * job.plan.passes.size { @work(0.2, weave) }
+  while @mender.job is none and not @mender.backlog.is_empty() { @step_darning(0.2, weave) }
+  while @mender.job is some(job) and 3 * job.next < 2 * job.plan.passes.size {
+    @step_darning(0.2, weave)
+  }
 }

@@ -20,3 +20,13 @@ fn World.ball_at(self, at: Vec2) -> Int? {
 
   @balls.find_where(ball => (ball.at - at).length() < 3)
 }
+
+// Does to the cloth and the darn in hand what the hand has done since the last step.
+fn World.take_harm(edit self, harm: Harm) {
+  cut = @bench.cut(harm.cuts)
+  if harm.reaches(@bench.cloth) or not cut.is_empty() { @is_touched = true }
+  @set_adrift(cut)
+  if harm.scuffs.is_empty() { return }
+  @wear(harm.scuffs)
+  @drop_islands()
+}

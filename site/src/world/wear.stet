@@ -1,23 +1,9 @@
 // Wearing the cloth, and noting where it has changed.
 part of world
 
+// All wear comes through here, whether it's a hand's, a moth's or that of a piece that falls out.
 fn World.wear(edit self, scuffs: [Scuff]) {
   if scuffs.is_empty() { return }
-  @wear_layers(scuffs)
-  @drop_islands()
-}
-
-// Whatever is cut off from the rest of the cloth falls away, so that nothing anchors in it.
-fn World.drop_islands(edit self) {
-  islands = scuffs_of_islands(@bench.cloth)
-  if not islands.is_empty() { @wear_layers(islands) }
-}
-
-fn scuffs_of_islands(worn: Cloth) -> List<Scuff> {
-  survey.find_islands(worn).map(spot => Scuff { spot, amount: cloth.full_strength })
-}
-
-fn World.wear_layers(edit self, scuffs: [Scuff]) {
   for scuff in scuffs {
     @note_change(scuff.spot)
     @raise_lint(scuff)
@@ -27,6 +13,9 @@ fn World.wear_layers(edit self, scuffs: [Scuff]) {
   for strand in @patchwork.wear(@bench.cloth) { @lint.shed(strand.from, strand.color, 0.6) }
   @set_adrift(loose)
 }
+
+// Call this after a change that may have cut a piece off, so that nothing anchors in it.
+fn World.drop_islands(edit self) { @wear(abrasion.falling_out(@bench.cloth)) }
 
 // The more of the old fabric that a scuff takes, the likelier it is to shed a fiber.
 fn World.raise_lint(edit self, scuff: Scuff) {
