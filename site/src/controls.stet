@@ -220,9 +220,9 @@ pub fn pass_touches(edit world: World, camera: Camera2d, seconds: F32) {
         @refusal = none
         world.press(camera.top_left + share * camera.size, chosen.tool)
       }
-      :drag(share) => world.hand.drag(camera.top_left + share * camera.size)
-      :lift => world.lift(chosen) catch why { explain(why) }
-      :cancel => world.hand.lift()
+      :drag(share) => world.drag(camera.top_left + share * camera.size)
+      :lift => world.complete_stroke(chosen) catch why { explain(why) }
+      :cancel => world.cancel_stroke()
     }
   }
 }
@@ -232,5 +232,5 @@ pub fn drop_touches(edit world: World, seconds: F32) {
   _ = @touching.step(seconds)
   @touches_due.clear()
   @wants_darn_out = false
-  world.hand.lift()
+  world.cancel_stroke()
 }

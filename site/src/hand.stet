@@ -65,8 +65,8 @@ pub fn Hand.drag(edit self, to: Vec2) {
   @at = to
 }
 
-// Any line of chalk is dropped.
-pub fn Hand.lift(edit self) { (@held, @over, @line) = (none, none, []) }
+// The hand forgets its tool and its line of chalk. Whether that line counts is up to the world.
+pub fn Hand.let_go(edit self) { (@held, @over, @line) = (none, none, []) }
 
 // Returns the harm that's been done. A thumb that's held still works its way through as well, and a
 // tear that's held still cuts whatever is laid under it.

@@ -55,7 +55,7 @@ pub type World {
   pub readonly stage: Stage,
   pub readonly bench: Bench,
   pub readonly mender: Mender,
-  pub hand: Hand,
+  pub readonly hand: Hand,
   pub readonly balls: List<Ball>,
   pub readonly needle: Needle,
   pub readonly moths: Moths,

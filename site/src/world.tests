@@ -111,20 +111,20 @@ fn World.wear_to(edit self, spot: Spot, strength: Strength) {
 // Presses the tool at the first place, even if a ball is there, and drags it through the rest.
 fn World.hold(edit self, tool: Tool, path: [Vec2]) {
   @hand.press(path[0], tool)
-  for place in path[1..] { @hand.drag(place) }
+  for place in path[1..] { @drag(place) }
 }
 
 // A whole stroke of Rub or Tear, and the step in which it's felt.
 fn World.stroke(edit self, tool: Tool, path: [Vec2], seconds: F32 = 0.02) {
   @hold(tool, path)
-  @hand.lift()
+  @complete_stroke(no_moths)
   @step(seconds)
 }
 
 // Returns why no mark was made, if the page would say so.
 fn World.draw(edit self, line: [Vec2], settings: Settings = chalk) -> Refusal? {
   @hold(:chalk, line)
-  @lift(settings) catch why { return why }
+  @complete_stroke(settings) catch why { return why }
   none
 }
 

@@ -1,8 +1,9 @@
-// What a line of chalk does once it's complete.
+// Completing a stroke, which is when a line of chalk makes a mark or rubs one out.
 part of world
 
-// Ends a stroke. A tap of the chalk rubs out a mark, and a longer line makes one or is refused.
-pub fn World.lift(edit self, settings: Settings) {
+// Ends a stroke as the viewer meant to. A tap of the chalk rubs out a mark, and a longer line makes
+// one or is refused.
+pub fn World.complete_stroke(edit self, settings: Settings) {
   claim identical(@bench.cloth, old @bench.cloth)
 
   // A new mark keeps the choices as they stand, lies inside the hem, and counts as a touch.
@@ -19,7 +20,7 @@ pub fn World.lift(edit self, settings: Settings) {
   }
 
   (line, is_tap) = (@hand.line, @hand.is_tapping())
-  @hand.lift()
+  @hand.let_go()
   start = line.first() else return
   if is_tap {
     loose = @mender.rub_out(edit @bench, stage.spot_at(start)) else return

@@ -101,7 +101,7 @@ test "the chalk wears nothing and cuts nothing, however long it's held on the da
   var twin = copy world
   world.press(vec2(52, 38), :chalk)
   for k in 0..100 {
-    world.hand.drag(vec2(45 + F32(k % 15), 38))
+    world.drag(vec2(45 + F32(k % 15), 38))
     world.step(0.1, chalk)
     twin.step(0.1, chalk)
     expect world.bench == twin.bench and not world.hand.is_busy()

@@ -1,4 +1,5 @@
-// What a press on the table does, whether it's on a ball or on the cloth.
+// What a stroke does. It begins with `press`, and ends with `cancel_stroke` or with
+// `complete_stroke`, which is in marks.stet.
 part of world
 
 // A press on a ball of wool picks it for the needle. Anywhere else, it sets the tool to work.
@@ -11,6 +12,12 @@ pub fn World.press(edit self, at: Vec2, tool: Tool) {
     none => @hand.press(at, tool)
   }
 }
+
+pub fn World.drag(edit self, to: Vec2) { @hand.drag(to) }
+
+// Ends a stroke that was cut short. The wear that it has done stays, and a line of chalk is
+// dropped.
+pub fn World.cancel_stroke(edit self) { @hand.let_go() }
 
 // Later balls lie on top. A small one can be missed by a little, unless that hits another.
 fn World.ball_at(self, at: Vec2) -> Int? {

@@ -11,7 +11,7 @@ test "one rub thins the cloth, and a few more make a hole" {
 test "a hand that isn't pressed wears nothing" {
   var world = new_world()
   before = world.bench.cloth
-  world.hand.drag(clear)
+  world.drag(clear)
   world.step(0.02)
   expect world.bench.cloth == before
 }
