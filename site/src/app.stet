@@ -52,9 +52,10 @@ fn size_of(canvas: HTMLCanvasElement) -> Vec2 {
 }
 
 fn lay_cloth(canvas: HTMLCanvasElement, number: Size, seed: Int) -> World {
-  claim if controls.settings.weave is some(wanted) { result.bench.darn.weave == wanted }
+  claim if controls.settings.choices.weave is some(wanted) { result.bench.darn.weave == wanted }
 
-  world = World(Stage.for_window(size_of(canvas)), number, seed, weave: controls.settings.weave)
+  world =
+    World(Stage.for_window(size_of(canvas)), number, seed, weave: controls.settings.choices.weave)
   @tally = report.tally(world)
   world
 }

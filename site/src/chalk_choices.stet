@@ -9,9 +9,9 @@ pub view ChalkChoices() {
   is_off = controls.settings.tool != :chalk
 
   <div class="choices" role="group" aria-label="Chalk's choices">
-    <Direction chosen={controls.settings.grain} is_off={is_off}/>
-    <Wool role={:warp} title="Warp" chosen={controls.settings.warp} is_off={is_off}/>
-    <Wool role={:weft} title="Weft" chosen={controls.settings.weft} is_off={is_off}/>
+    <Direction chosen={controls.settings.choices.grain} is_off={is_off}/>
+    <Wool role={:warp} title="Warp" chosen={controls.settings.choices.warp} is_off={is_off}/>
+    <Wool role={:weft} title="Weft" chosen={controls.settings.choices.weft} is_off={is_off}/>
   </div>
 }
 

@@ -111,7 +111,7 @@ fn is_closed_list(target: EventTarget?) -> Bool {
 }
 
 pub fn set_weave(weave: Weave?) {
-  @settings.weave = weave
+  @settings.choices.weave = weave
   note_choice()
 }
 
@@ -122,12 +122,12 @@ pub fn hear_repeated_choices(list: HTMLSelectElement) {
 }
 
 pub fn set_grain(grain: Grain?) {
-  @settings.grain = grain
+  @settings.choices.grain = grain
   note_choice()
 }
 
 pub fn set_wool(role: Role, dye: Dye?) {
-  if role == :warp { @settings.warp = dye } else { @settings.weft = dye }
+  if role == :warp { @settings.choices.warp = dye } else { @settings.choices.weft = dye }
   note_choice()
 }
 
@@ -221,7 +221,7 @@ pub fn pass_touches(edit world: World, camera: Camera2d, seconds: F32) {
         world.press(camera.top_left + share * camera.size, chosen.tool)
       }
       :drag(share) => world.drag(camera.top_left + share * camera.size)
-      :lift => world.complete_stroke(chosen) catch why { explain(why) }
+      :lift => world.complete_stroke(chosen.choices) catch why { explain(why) }
       :cancel => world.cancel_stroke()
     }
   }

@@ -43,7 +43,8 @@ pub fn scuffs_of(spots: [Spot], amount: Strength = 1000) -> List<Scuff> {
   spots.map(spot => Scuff { spot, amount })
 }
 
-// The darn that a plan would make. Only its passes say what it covers, so any weave and dye will do.
+// The darn that a plan would make. Only its passes say what it covers, so any weave and dye will
+// do.
 pub fn darn_of(plan: Plan) -> Darn {
   threads = plan.passes.map(pass => Thread { pass, dye: :sky })
   Darn { grain: plan.grain, weave: :plain, threads }

@@ -98,7 +98,7 @@ view Tools() {
 view WeaveChoice() {
   <select
     aria-label="Weave"
-    value={controls.settings.weave?.name else "any"}
+    value={controls.settings.choices.weave?.name else "any"}
     on.change={controls.set_weave(Weave.from_name(value))}
     on.mount={controls.hear_repeated_choices(element)}
   >

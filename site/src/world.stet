@@ -12,11 +12,10 @@ import ./mending/survey
 import ./messages { Messages }
 import ./moths { Moths }
 import ./patchwork { Patchwork }
-import ./rules/basket { Dye, Slot }
+import ./rules/basket { Slot }
 import ./rules/bench { Bench, Scuff }
 import ./rules/cloth { Cloth, Spot }
 import ./rules/darn { Darn, Thread }
-import ./rules/grain { Grain }
 import ./rules/weave { Weave }
 import ./scene/balls { Ball }
 import ./scene/lint { Lint }
@@ -35,14 +34,11 @@ part world/spoiling
 part world/feeding
 part world/taking_out
 
-// What the viewer has chosen. `pace` multiplies the speed of all but the hand. `grain`, `warp` and
-// `weft` are only for marks.
+// What the viewer has chosen. A mark keeps all of the `choices`, and the mender's own darns take
+// only their weave. `pace` multiplies the speed of all but the hand.
 pub data Settings {
   tool: Tool = :rub,
-  weave: Weave? = none,
-  grain: Grain? = none,
-  warp: Dye? = none,
-  weft: Dye? = none,
+  choices: Choices = Choices {},
   pace: Int = 1,
   has_moths: Bool = true,
 }
@@ -84,7 +80,7 @@ pub fn World.step(
   // The viewer's weave is taken up by the next darn, and never by the one in hand. A mark has its
   // own.
   claim if old @mender.job is not none { @bench.darn.weave == old @bench.darn.weave }
-  spec asked = (old @mender).next_weave(settings.weave)
+  spec asked = (old @mender).next_weave(settings.choices.weave)
   claim if old @mender.job is none and @mender.job is not none and asked is some(wanted) {
     @bench.darn.weave == wanted
   }
@@ -95,6 +91,6 @@ pub fn World.step(
   if takes_out { @take_out() }
   @take_harm(@hand.step(seconds))
   @step_moths(paced, settings)
-  @step_darning(paced, settings.weave, is_chalking: settings.tool == :chalk)
+  @step_darning(paced, settings.choices.weave, is_chalking: settings.tool == :chalk)
   @lint.step(seconds)
 }

@@ -16,13 +16,7 @@ const no_moths = Settings { has_moths: false }
 
 const chalk = Settings { tool: :chalk, has_moths: false }
 
-const poppy_twill = Settings {
-  ..chalk,
-  weave: :twill,
-  grain: :upright,
-  warp: :poppy,
-  weft: :primrose,
-}
+const poppy_twill = Choices { weave: :twill, grain: :upright, warp: :poppy, weft: :primrose }
 
 const unpicking = "Unpicking a spoiled darn"
 
@@ -117,20 +111,20 @@ fn World.hold(edit self, tool: Tool, path: [Vec2]) {
 // A whole stroke of Rub or Tear, and the step in which it's felt.
 fn World.stroke(edit self, tool: Tool, path: [Vec2], seconds: F32 = 0.02) {
   @hold(tool, path)
-  @complete_stroke(no_moths)
+  @complete_stroke(Choices {})
   @step(seconds)
 }
 
 // Returns why no mark was made, if the page would say so.
-fn World.draw(edit self, line: [Vec2], settings: Settings = chalk) -> Refusal? {
+fn World.draw(edit self, line: [Vec2], choices: Choices = Choices {}) -> Refusal? {
   @hold(:chalk, line)
-  @complete_stroke(settings) catch why { return why }
+  @complete_stroke(choices) catch why { return why }
   none
 }
 
-fn World.mark(edit self, line: [Vec2], settings: Settings = chalk) {
+fn World.mark(edit self, line: [Vec2], choices: Choices = Choices {}) {
   count = @mender.marks.size
-  expect @draw(line, settings) is none and @mender.marks.size == count + 1
+  expect @draw(line, choices) is none and @mender.marks.size == count + 1
 }
 
 fn World.tap(edit self, x: F32, y: F32) { expect @draw([vec2(x, y)]) is none }
@@ -157,9 +151,9 @@ fn World.perform(edit self, deed: Deed, seconds: F32 = 0.02) {
   match deed {
     :jab(jab) => @jab(jab, seconds)
     :tap(x, y) => @tap(F32(x), F32(y))
-    :draw(corners, Choices { weave, grain, warp, weft }) => {
+    :draw(corners, choices) => {
       line = corners.map(((x, y)) => vec2(F32(x), F32(y)) * 1.3 - 6)
-      _ = @draw(line, Settings { ..chalk, weave, grain, warp, weft })
+      _ = @draw(line, choices)
     }
   }
 }

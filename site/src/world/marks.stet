@@ -3,16 +3,13 @@ part of world
 
 // Ends a stroke as the viewer meant to. A tap of the chalk rubs out a mark, and a longer line makes
 // one or is refused.
-pub fn World.complete_stroke(edit self, settings: Settings) {
+pub fn World.complete_stroke(edit self, choices: Choices) {
   claim identical(@bench.cloth, old @bench.cloth)
 
   // A new mark keeps the choices as they stand, lies inside the hem, and counts as a touch.
   claim if @mender.marks.size > old @mender.marks.size {
     made = @mender.marks[@mender.marks.size - 1]
-    made.choices.weave == settings.weave
-      and made.choices.grain == settings.grain
-      and made.choices.warp == settings.warp
-      and made.choices.weft == settings.weft
+    made.choices == choices
       and @is_touched
       and every spot in made.cells { not @bench.cloth.is_in_hem(spot) }
   } else {
@@ -27,8 +24,7 @@ pub fn World.complete_stroke(edit self, settings: Settings) {
     return @tell_of_spoiling(loose)
   }
 
-  Settings { weave, grain, warp, weft, .. } = settings
-  drawn = Mark(lasso.enclosed(@bench.cloth, line), Choices { weave, grain, warp, weft })
+  drawn = Mark(lasso.enclosed(@bench.cloth, line), choices)
   if @mender.add_mark(edit @bench, drawn) is some(loose) { @tell_of_spoiling(loose) }
   @is_touched = true
 }

@@ -1,8 +1,10 @@
 import ../helpers { block, dyes_of, loop_round }
 import ../mending/mark { Refusal }
 import ../report
+import ../rules/basket { Dye }
+import ../rules/grain { Grain }
 
-fn expect_as_chosen(darn: Darn, chosen: Settings) {
+fn expect_as_chosen(darn: Darn, chosen: Choices) {
   expect darn.weave == chosen.weave and darn.grain == chosen.grain
   expect dyes_of(darn, :warp).map(dye => some(dye)) == [chosen.warp]
   expect dyes_of(darn, :weft).map(dye => some(dye)) == [chosen.weft]
@@ -60,7 +62,7 @@ test "a heart's darn is a heart, on any bias" {
   set_time_limit(120s)
   var world = sound_world()
   grain = each(Grain.all.filter(on => not on.is_straight()))
-  world.mark(heart, Settings { ..chalk, grain })
+  world.mark(heart, Choices { grain })
   cells = world.mender.marks[0].cells
   expect cells.has(Spot { x: 40, y: 12 }) and cells.has(Spot { x: 60, y: 12 })
   expect not cells.has(Spot { x: 50, y: 21 }) and cells.has(Spot { x: 50, y: 23 })
@@ -81,7 +83,7 @@ test "a figure of eight gets one darn, over both lobes" {
 test "a loop on the table, right round the cloth, gets one darn over all but the hem" {
   set_time_limit(120s)
   var world = sound_world(width: 50, height: 40)
-  world.mark(loop_round(-3, -3, 56, 46), Settings { ..chalk, grain: each(Grain.all) })
+  world.mark(loop_round(-3, -3, 56, 46), Choices { grain: each(Grain.all) })
   [darn] = world.watch(30) else panic("there's one mark")
   world.expect_shaped(darn, block(3, 3, 44, 34))
 }
@@ -91,7 +93,7 @@ test "a darn takes in the whole of a hole that its mark's side runs through" {
   var world = sound_world()
   hole = block(26, 20, 8, 8)
   for spot in hole { world.wear_to(spot, 0) }
-  world.mark(loop_round(30, 10, 30, 30), Settings { ..chalk, grain: each(Grain.all) })
+  world.mark(loop_round(30, 10, 30, 30), Choices { grain: each(Grain.all) })
   [darn] = world.watch(30) else panic("there's one mark")
   world.expect_shaped(darn, block(30, 10, 30, 30) + hole)
 }
@@ -160,16 +162,20 @@ test "marks follow the darn in hand with their own choices, and holes wait until
   world.stroke(:tear, [vec2(12, 55), vec2(20, 55)])
   chosen = [
     poppy_twill,
-    Settings { ..chalk, weave: :basket, grain: :rising_37, warp: :mint, weft: :sky },
-    Settings { ..chalk, weave: :goose_eye, grain: :across, warp: :indigo, weft: :indigo },
+    Choices { weave: :basket, grain: :rising_37, warp: :mint, weft: :sky },
+    Choices { weave: :goose_eye, grain: :across, warp: :indigo, weft: :indigo },
   ]
 
-  for k, settings in chosen { world.mark(loop_round(80 - 15 * k, 30, 8, 8), settings) }
-  later = Settings { ..chalk, weave: :chevron, grain: :falling_16, warp: :fern, weft: :lilac }
+  for k, choices in chosen { world.mark(loop_round(80 - 15 * k, 30, 8, 8), choices) }
+  later = Settings {
+    ..chalk,
+    choices: Choices { weave: :chevron, grain: :falling_16, warp: :fern, weft: :lilac },
+  }
+
   darns = world.watch(70, later)
   expect darns.size == 4 and darns[0].covers(Spot { x: 16, y: 12 }) and world.bench.unpicked == 0
-  for k, settings in chosen {
-    expect_as_chosen(darns[k + 1], settings)
+  for k, choices in chosen {
+    expect_as_chosen(darns[k + 1], choices)
     world.expect_shaped(darns[k + 1], block(80 - 15 * k, 30, 8, 8))
   }
 
@@ -197,7 +203,7 @@ test "a large mark takes several balls of its wool, which resumes when a touched
   }
 
   supplied = world.bench.basket.supplied
-  world.mark(loop_round(5, 5, 100, 60), Settings { ..poppy_twill, warp: :cobalt, weft: :rose })
+  world.mark(loop_round(5, 5, 100, 60), Choices { ..poppy_twill, warp: :cobalt, weft: :rose })
   while world.bench.darn.threads.size < 100 + 30 { world.step(0.02, chalk) }
   expect world.bench.basket.supplied - supplied > 3 * 1500
 

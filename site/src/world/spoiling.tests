@@ -1,6 +1,6 @@
 import ../helpers { loop_round }
 import ../report
-import ../rules/grain { Crossing, Pass }
+import ../rules/grain { Crossing, Grain, Pass }
 
 // Wears the first anchor of each of these threads too thin to hold it.
 fn World.pull_out(edit self, is_doomed: fn(Pass) -> Bool) {

@@ -1,13 +1,14 @@
 import ../helpers { block, darn_of, loop_round }
 import ../report
+import ../rules/basket { Dye }
 import ../rules/cloth { Cell }
 
 // A step that takes no time, as when "Take out" is pressed.
 fn World.press_take_out(edit self) { @step(0, chalk, takes_out: true) }
 
 // Marks a loop, and waits until it's darned and the air is clear.
-fn World.darn_loop(edit self, line: [Vec2], settings: Settings = chalk) {
-  @mark(line, settings)
+fn World.darn_loop(edit self, line: [Vec2], choices: Choices = Choices {}) {
+  @mark(line, choices)
   while @mender.marks != [] { @step(0.2, chalk) }
   @lint.step(3)
 }
@@ -102,7 +103,7 @@ test "a square that's taken out leaves the cloth and the tally as they were, and
 
 test "each thread of a darn that's taken out comes away from where it lay, on its own grain" {
   var world = sound_world()
-  world.darn_loop(square_loop, Settings { ..poppy_twill, grain: :falling_37 })
+  world.darn_loop(square_loop, Choices { ..poppy_twill, grain: :falling_37 })
   gone = world.bench.last?.darn else panic("it was waited for")
   world.mark(loop_round(10, 40, 8, 8), poppy_twill)
   world.weave_half()
@@ -138,12 +139,12 @@ test "a hole and a thin place come back as they were, and stay so until Rub is c
 test "of three darns on one square only the last comes out, and then a fourth can" {
   var world = sound_world()
   for dye in [Dye.poppy, :cobalt] {
-    world.darn_loop(square_loop, Settings { ..chalk, warp: dye, weft: dye })
+    world.darn_loop(square_loop, Choices { warp: dye, weft: dye })
   }
 
   cobalt = world
   for dye in [Dye.lime, :rose] {
-    world.darn_loop(square_loop, Settings { ..chalk, warp: dye, weft: dye })
+    world.darn_loop(square_loop, Choices { warp: dye, weft: dye })
     expect world.patchwork.can_take_out()
     expect world.patchwork.darn_count == cobalt.patchwork.darn_count + 1
     world.press_take_out()

@@ -13,7 +13,7 @@ test "a darn can be worn through, and is darned in its turn" {
     world.hand.press(clear, :rub)
     world.run(4)
     expect world.strength_at(clear) == 0 and world.strands_near(clear) == 0
-    world.complete_stroke(no_moths)
+    world.complete_stroke(Choices {})
     world.run(60)
     expect world.strength_at(clear) == 1000 and world.strands_near(clear) > 0
   }
