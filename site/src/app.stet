@@ -21,7 +21,7 @@ pub const first_seed = 3
 var screen: HTMLCanvasElement? = none
 var has_gpu: Bool? = none
 var is_scene_lost = false
-var is_cloth_touched = false
+var is_cloth_worked_on = false
 var can_take_out = false
 var activity = ""
 var tally = ""
@@ -42,7 +42,7 @@ task find_gpu {
 
 // Nothing is saved, so the browser asks before a cloth that the viewer has worked on is lost.
 task guard_cloth {
-  run while @is_cloth_touched and not controls.wants_new_cloth
+  run while @is_cloth_worked_on and not controls.wants_new_cloth
 
   await router.ask_before_leaving("Leave this cloth? It won't be kept.")
 }
@@ -93,7 +93,7 @@ task play {
     graphics.resize_to_display(canvas)
     scene.draw(canvas, world, camera)
 
-    @is_cloth_touched = world.is_touched
+    @is_cloth_worked_on = world.is_worked_on
     @can_take_out = world.patchwork.can_take_out()
     @activity = report.activity(world, tool: controls.settings.tool)
     if world.changed is not none { @tally = report.tally(world) }

@@ -115,7 +115,7 @@ pub fn set_weave(weave: Weave?) {
   note_choice()
 }
 
-// A `<select>` has no change when its own choice is picked again, but it may get a click as it
+// A `<select>` has no change when its own choice is chosen again, but it may get a click as it
 // closes.
 pub fn hear_repeated_choices(list: HTMLSelectElement) {
   list.on_click(_ => if is_closed_list(list) { note_choice() })

@@ -44,8 +44,8 @@ pub data Settings {
 }
 
 // `number` counts the cloths that came before this one. `changed` holds each place where the last
-// step wore the cloth, finished a darn or took one out. `is_touched` is true once the viewer has
-// rubbed it, torn it, marked it, taken out a darn or touched a ball.
+// step wore the cloth, finished a darn or took one out. `is_worked_on` is true once the viewer has
+// rubbed it, torn it, marked it, taken out a darn or picked a ball.
 pub type World {
   pub readonly number: Size,
   pub readonly stage: Stage,
@@ -58,7 +58,7 @@ pub type World {
   pub readonly lint: Lint,
   pub readonly patchwork: Patchwork = Patchwork(),
   pub readonly changed: Region? = none,
-  pub readonly is_touched: Bool = false,
+  pub readonly is_worked_on: Bool = false,
   pub readonly messages: Messages = Messages(),
 }
   // No finished darn shows wool over a hole, or looks sounder than it is.

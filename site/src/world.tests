@@ -181,12 +181,12 @@ fn distance_to(piece: Strand, place: Vec2) -> F32 {
 
 // Checks.
 
-// Nothing is left hanging, so a touch on the hem's corner has nothing to bring down.
+// Nothing is left hanging, so a scuff on the hem's corner has nothing to bring down.
 fn World.expect_settled(self) {
   expect survey.find_islands(@bench.cloth) == []
-  var touched = copy self
-  touched.wear_cells([Spot { x: 0, y: 0 }])
-  expect touched.patchwork.strands(everywhere) == @patchwork.strands(everywhere)
+  var scuffed = copy self
+  scuffed.wear_cells([Spot { x: 0, y: 0 }])
+  expect scuffed.patchwork.strands(everywhere) == @patchwork.strands(everywhere)
 }
 
 // The page draws again only round `changed`, so a change anywhere else would leave a stale picture.

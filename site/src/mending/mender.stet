@@ -1,4 +1,4 @@
-// The mender picks the next repair, and works through its plan a pass at a time.
+// The mender chooses the next repair, and works through its plan a pass at a time.
 import random { Rng }
 import shading
 import ../rules/basket { Slot }
@@ -21,7 +21,7 @@ const longest_darn_seconds: F32 = 26
 // The mender keeps this many cells away from a hand or a moth that's still at work.
 const elbow_room = 7
 
-// What the viewer would like. With no `weave`, the mender picks one for each darn of its own, and
+// What the viewer would like. With no `weave`, the mender chooses one for each darn of its own, and
 // while `is_chalking` it begins none of those. Damage near `attention` is mended first, and damage
 // or a mark near one of the `busy` spots is left for now.
 pub data Wishes {
@@ -96,7 +96,7 @@ spec fn Job.is_on(self, bench: Bench) -> Bool {
     and bench.darn.passes() == @plan.passes[..@next]
 }
 
-// `picked` is a scrap that the viewer has chosen, for the rest of the warp or the weft. `backlog`
+// `picked` is the ball that the viewer has picked for the rest of the warp or the weft. `backlog`
 // has a spot of each repair that's waiting, in the order that they were found. `marks` are in the
 // order that they were drawn, and each stays until its darn is finished.
 pub type Mender {
@@ -436,11 +436,11 @@ fn Mender.next_pass(
     bench.darn.threads == old bench.darn.threads
   }
 
-  // That's the touched ball while there is one, and otherwise one of the mark's color.
+  // That's the picked ball while there is one, and otherwise one of the mark's color.
   claim @picked is none or @picked == old @picked
   claim if result is some(begun) {
-    if @picked is some(touched) {
-      begun.slot == touched
+    if @picked is some(slot) {
+      begun.slot == slot
     } else if job.purpose.choices().wool_for(begun.pass.role) is some(chosen) {
       bench.basket.scraps[begun.slot].dye == chosen
     }
@@ -487,7 +487,7 @@ fn Mender.find_wool(
   edit bench: Bench,
   edit events: List<Event>,
 ) -> Slot {
-  // A ball that the viewer has touched is never the one that's replaced.
+  // A ball that the viewer has picked is never the one that's replaced.
   proved require @picked is none
 
   choices = job.purpose.choices()

@@ -135,7 +135,7 @@ test "the needle goes from the start of its pass to the end, either way" (pass: 
   expect Stitching { pass, slot: 0, progress: 1 }.step() == F32(pass.to)
 }
 
-test "the hole that the viewer last touched comes first" {
+test "the hole that the viewer last wore comes first" {
   var bench = two_holes(), mender = Mender(1)
   darns = mender.run(edit bench, 30, Wishes { attention: Spot { x: 41, y: 8 } })
   expect darns[0].covers(Spot { x: 37, y: 11 })
@@ -372,7 +372,7 @@ test "one chosen wool is crossed with the other shade" {
 }
 
 test "a fresh wool replaces neither the darn's other wool nor the ball that took over its warp" {
-  (kept, touched): (Slot, Slot) = each((1, 3), (1, 5), (3, 1), (3, 5), (5, 1), (5, 3))
+  (kept, picked): (Slot, Slot) = each((1, 3), (1, 5), (3, 1), (3, 5), (5, 1), (5, 3))
   var bench = bench_with(Cloth(30, 30)), mender = Mender(1)
   before = bench.basket.scraps.map(scrap => scrap.dye)
   weft = Dye.all.first_where(dye => not dye.is_pale and not before.has(dye))
@@ -383,17 +383,17 @@ test "a fresh wool replaces neither the darn's other wool nor the ball that took
   })
 
   mender.run_until_laid(edit bench, 10)
-  mender.pick(touched)
+  mender.pick(picked)
   mender.run_until_laid(edit bench, 21)
   after = bench.basket.scraps.map(scrap => scrap.dye)
-  expect (after[kept], after[touched]) == (before[kept], before[touched])
-  expect after[9 - kept - touched] == weft and bench.basket.offcuts > 0
+  expect (after[kept], after[picked]) == (before[kept], before[picked])
+  expect after[9 - kept - picked] == weft and bench.basket.offcuts > 0
 }
 
-// A ball that's touched after so many steps.
+// A ball that's picked after so many steps.
 data Reach { wait: Small, slot: Slot }
 
-test "every thread is of the mark's wool or the touched ball's, whichever balls are touched" (
+test "every thread is of the mark's wool or the picked ball's, whichever balls are picked" (
   choices: Choices,
   reaches: [Reach; 12],
   seed: u8,

@@ -8,8 +8,10 @@ import ./survey { Damage, WeakPlaces }
 // The weaving reaches this many threads past the damage.
 const margin = 3
 
-// `patch` is the crossings to be woven. `rows` are its unbroken stretches, and `passes` has a
-// thread for each that has room for one, with the warps before the wefts.
+// `patch` is the crossings that the darn lies on, apart from any tails that run on into the cloth.
+// `Plan.new` weaves all of it, and `Plan.over` keeps its outermost crossings for anchors. `rows`
+// are its unbroken stretches, which `Plan.over` trims to one step past their weaving. `passes` has
+// one for each row that has room for a thread, with the warps before the wefts.
 pub data Plan { grain: Grain, patch: Set<Crossing>, rows: List<Pass> = [], passes: List<Pass> = [] }
 
 pub fn Plan.new(cloth: Cloth, damage: Damage, last_grain: Grain, edit rng: Rng) -> Plan {
@@ -22,7 +24,7 @@ pub fn Plan.new(cloth: Cloth, damage: Damage, last_grain: Grain, edit rng: Rng) 
   // Long tails would only clutter a cloth that's mostly darns.
   tail = if rng.chance(0.7) and cloth.original_percent() > 50 { 4 } else { 1 }
   plan.rows = plan.rows_of(:warp) + plan.rows_of(:weft)
-  plan.passes = plan.threads(cloth, tail)
+  plan.passes = plan.passes_along_rows(cloth, tail)
   plan
 }
 
@@ -40,7 +42,7 @@ pub fn Plan.over(cloth: Cloth, cells: [Spot], on: Grain) -> Plan {
     Pass { ..row, from: (try steps.first()) - 1, to: (try steps.last()) + 1 }
   })
 
-  plan.passes = plan.threads(cloth, 0)
+  plan.passes = plan.passes_along_rows(cloth, 0)
   plan
 }
 
@@ -136,9 +138,9 @@ fn Plan.reach_sound_cloth(edit self, cloth: Cloth) {
   }
 }
 
-// The passes go back and forth. Every other one runs on for `tail` cells into
-// the cloth, so that their ends don't all pull on one of its threads.
-fn Plan.threads(self, cloth: Cloth, tail: Int) -> List<Pass> {
+// The passes go back and forth. Every other one runs on for `tail` cells into the cloth, so that
+// their ends don't all pull on one of its threads.
+fn Plan.passes_along_rows(self, cloth: Cloth, tail: Int) -> List<Pass> {
   @rows.filter_map(row => {
     is_outward = row.line % 2 == 0
     length = if is_outward { tail } else { min(tail, 1) }

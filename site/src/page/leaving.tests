@@ -10,7 +10,7 @@ with test_tabs
 
 type Target = cloth | ball | table
 
-test "leaving asks only once this cloth has been touched" {
+test "leaving asks only once this cloth has been worked on" {
   set_time_limit(480s)
   tab = open_page()
   tab.click("Zoom in")
@@ -82,7 +82,7 @@ test "hovering, zooming, the bar and the moths don't make leaving ask" {
   expect not asks_to_reload(tab)
 }
 
-test "closing a touched cloth asks, even after New cloth is called off and the GPU is lost" {
+test "closing a worked cloth asks, even after New cloth is called off and the GPU is lost" {
   set_time_limit(480s)
   tab = open_page()
   rub(tab, plain_linen, 1)

@@ -136,7 +136,7 @@ test "no press within half a second of a choice touches the cloth or a ball, and
     stroke_pixels_slowly(tab, pixels, pointer)
   }
 
-  // This is all that Chromium tells of a weave that's picked again.
+  // This is all that Chromium tells of a weave that's chosen again.
   tab.fire_event("Weave", "click")
   stroke_pixels_slowly(tab, square_pixels, pointer)
   expect lists_of(tab).0 == ["plain", "across", "Warp poppy", "Weft poppy"]

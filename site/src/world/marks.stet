@@ -6,14 +6,14 @@ part of world
 pub fn World.complete_stroke(edit self, choices: Choices) {
   claim identical(@bench.cloth, old @bench.cloth)
 
-  // A new mark keeps the choices as they stand, lies inside the hem, and counts as a touch.
+  // A new mark keeps these choices, lies inside the hem, and counts as work on the cloth.
   claim if @mender.marks.size > old @mender.marks.size {
     made = @mender.marks[@mender.marks.size - 1]
     made.choices == choices
-      and @is_touched
+      and @is_worked_on
       and every spot in made.cells { not @bench.cloth.is_in_hem(spot) }
   } else {
-    @is_touched == old @is_touched
+    @is_worked_on == old @is_worked_on
   }
 
   (line, is_tap) = (@hand.line, @hand.is_tapping())
@@ -26,5 +26,5 @@ pub fn World.complete_stroke(edit self, choices: Choices) {
 
   drawn = Mark(lasso.enclosed(@bench.cloth, line), choices)
   if @mender.add_mark(edit @bench, drawn) is some(loose) { @tell_of_spoiling(loose) }
-  @is_touched = true
+  @is_worked_on = true
 }

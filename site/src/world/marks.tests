@@ -109,7 +109,7 @@ test "the chalk wears nothing and cuts nothing, however long it's held on the da
     expect world.bench == twin.bench and not world.hand.is_busy()
   }
 
-  expect not world.is_touched
+  expect not world.is_worked_on
 }
 
 test "a loop round 15 cells or round bare table is too small, and one round 16 is darned" {
@@ -118,9 +118,9 @@ test "a loop round 15 cells or round bare table is too small, and one round 16 i
     expect world.draw(line) == Refusal.too_small
   }
 
-  expect world.mender.marks == [] and not world.is_touched
+  expect world.mender.marks == [] and not world.is_worked_on
   world.mark(loop_round(10, 10, 4, 4))
-  expect world.is_touched
+  expect world.is_worked_on
   [darn] = world.watch(20) else panic("there's one mark")
   world.expect_shaped(darn, block(10, 10, 4, 4))
 }
@@ -194,7 +194,7 @@ test "marks follow the darn in hand with their own choices, and holes wait until
   expect not dyes_of(own, :warp).has(:fern) and not dyes_of(own, :weft).has(:lilac)
 }
 
-test "a large mark takes several balls of its wool, which resumes when a touched ball runs out" {
+test "a large mark takes several balls of its wool, which resumes when a picked ball runs out" {
   set_time_limit(120s)
   var world = sound_world(width: 110), seed = 1
   while world.has_ball_of(:cobalt) {
@@ -214,12 +214,12 @@ test "a large mark takes several balls of its wool, which resumes when a touched
   [darn] = world.watch(20) else panic("there's one mark")
 
   // Each weft is 101 cells long.
-  touched = scraps[slot].length / 101
+  taken_over = scraps[slot].length / 101
   expect darn.threads.map(thread => thread.dye)
     == List.filled(100, Dye.cobalt)
       + List.filled(30, Dye.rose)
-      + List.filled(touched, scraps[slot].dye)
-      + List.filled(30 - touched, Dye.rose)
+      + List.filled(taken_over, scraps[slot].dye)
+      + List.filled(30 - taken_over, Dye.rose)
 
   basket = world.bench.basket
   expect basket.supplied

@@ -7,7 +7,7 @@ pub fn World.press(edit self, at: Vec2, tool: Tool) {
   match @ball_at(at) {
     some(slot) => {
       @mender.pick(slot)
-      @is_touched = true
+      @is_worked_on = true
     }
     none => @hand.press(at, tool)
   }
@@ -31,7 +31,7 @@ fn World.ball_at(self, at: Vec2) -> Int? {
 // Does to the cloth and the darn in hand what the hand has done since the last step.
 fn World.take_harm(edit self, harm: Harm) {
   cut = @bench.cut(harm.cuts)
-  if harm.reaches(@bench.cloth) or not cut.is_empty() { @is_touched = true }
+  if harm.reaches(@bench.cloth) or not cut.is_empty() { @is_worked_on = true }
   @set_adrift(cut)
   if harm.scuffs.is_empty() { return }
   @wear(harm.scuffs)

@@ -16,13 +16,13 @@ test "a hand that isn't pressed wears nothing" {
   expect world.bench.cloth == before
 }
 
-test "a press counts as a touch anywhere on the cloth, even on its hem or in a hole" {
+test "a press counts as work anywhere on the cloth, even on its hem or in a hole" {
   var world = new_world()
-  expect not world.is_touched
+  expect not world.is_worked_on
   world.stroke(each(Tool.rub, :tear), [each(vec2(0, 0), vec2(99, 69), vec2(0, 30), vec2(20, 53))])
-  expect world.is_touched
+  expect world.is_worked_on
   world.run(30)
-  expect world.is_touched
+  expect world.is_worked_on
 }
 
 test "a press on a ball picks its wool, and a ball shrinks with its scrap" {

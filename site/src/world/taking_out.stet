@@ -14,7 +14,7 @@ fn World.take_out(edit self) {
   claim if (old @patchwork).can_take_out() and old @bench.last is some(last) {
     @patchwork.darn_count == old @patchwork.darn_count - 1
       and @bench.sewn == old @bench.sewn - last.darn.wool()
-      and @is_touched
+      and @is_worked_on
   } else {
     identical(self, old self)
   }
@@ -22,7 +22,7 @@ fn World.take_out(edit self) {
   if not @patchwork.can_take_out() { return }
   (gone, loose) = @bench.take_out()
   @patchwork.take_out(@bench.cloth)
-  @is_touched = true
+  @is_worked_on = true
   @messages.post(:taking_out)
   @note_darn(gone)
 

@@ -231,14 +231,14 @@ test "a piece that hung only by the darn falls out with it" {
   world.expect_changes_noted(before)
 }
 
-test "a new cloth's darn can be taken out, which leaves the cloth as it was and counts as a touch" {
+test "a new cloth's darn can be taken out, which leaves the cloth as it was and counts as work" {
   // The old wear cuts off a cell of each of these but the first.
   (width, height) = each((100, 70), (44, 92), (57, 90), (72, 45), (83, 152), (118, 99))
   var world = new_world(width, height)
   beneath = world.bench.last?.beneath else panic("a cloth opens with a darn")
   world.press_take_out()
   expect world.bench.cloth == beneath and world.patchwork.strands(everywhere) == []
-  expect report.tally(world).starts_with("0 darns · 0.0 m of wool") and world.is_touched
+  expect report.tally(world).starts_with("0 darns · 0.0 m of wool") and world.is_worked_on
 }
 
 test "the bar tells of taking out for a second at 1×, and not at all if there's nothing to take" {
