@@ -6,10 +6,12 @@ import router
 import shading { Vec2, vec2 }
 import widgets/dialog { ConfirmDialog }
 import widgets/tooltips { Tooltips }
-import ./controls
-import ./lens
+import ./controls/actions
+import ./controls/pointers
+import ./controls/settings
+import ./controls/lens
 import ./report
-import ./ring { Ring }
+import ./controls/ring { Ring }
 import ./scene/scene { Scene }
 import ./stage { Stage }
 import ./toolbar { Toolbar }
@@ -42,7 +44,7 @@ task find_gpu {
 
 // Nothing is saved, so the browser asks before a cloth that the viewer has worked on is lost.
 task guard_cloth {
-  run while @is_cloth_worked_on and not controls.wants_new_cloth
+  run while @is_cloth_worked_on and not actions.wants_new_cloth
 
   await router.ask_before_leaving("Leave this cloth? It won't be kept.")
 }
@@ -52,12 +54,18 @@ fn size_of(canvas: HTMLCanvasElement) -> Vec2 {
 }
 
 fn lay_cloth(canvas: HTMLCanvasElement, number: Size, seed: Int) -> World {
-  claim if controls.settings.choices.weave is some(wanted) { result.bench.darn.weave == wanted }
+  claim if settings.current.choices.weave is some(wanted) { result.bench.darn.weave == wanted }
 
   world =
-    World(Stage.for_window(size_of(canvas)), number, seed, weave: controls.settings.choices.weave)
+    World(Stage.for_window(size_of(canvas)), number, seed, weave: settings.current.choices.weave)
   @tally = report.tally(world)
   world
+}
+
+// While the cloth can't be seen, nothing wears it, marks it or takes a darn out of it.
+fn ignore_viewer(edit world: World, seconds: F32) {
+  pointers.drop_touches(edit world, seconds)
+  _ = actions.collect_take_out()
 }
 
 // The world keeps nothing on the GPU, so it's still there after that has been lost and found.
@@ -72,51 +80,51 @@ task play {
     now = await Window.next_frame()
     seconds = F32(min(now - replace(edit last_frame, now), 100.0) / 1000.0)
     if @has_gpu != true {
-      controls.drop_touches(edit world, seconds)
+      ignore_viewer(edit world, seconds)
       continue
     }
 
     if replace(edit @is_scene_lost, false) {
       // A hidden tab may have had no frame while the GPU was away.
-      controls.drop_touches(edit world, 0)
+      ignore_viewer(edit world, 0)
       scene = Scene()
     }
 
-    if controls.take_wish_for_new_cloth() {
+    if actions.collect_new_cloth() {
       world = lay_cloth(canvas, world.number + 1, Random.below(1_000_000))
       scene = Scene()
     }
 
     camera = lens.camera(world.stage.camera(size_of(canvas)))
-    controls.pass_touches(edit world, camera, seconds)
-    world.step(seconds, controls.settings, takes_out: controls.take_wish_for_darn_out())
+    pointers.pass_touches(edit world, camera, seconds)
+    world.step(seconds, settings.current, takes_out: actions.collect_take_out())
     graphics.resize_to_display(canvas)
     scene.draw(canvas, world, camera)
 
     @is_cloth_worked_on = world.is_worked_on
     @can_take_out = world.patchwork.can_take_out()
-    @activity = report.activity(world, tool: controls.settings.tool)
+    @activity = report.activity(world, tool: settings.current.tool)
     if world.changed is not none { @tally = report.tally(world) }
   }
 }
 
 view Page() {
-  <main class="dark" on.keydown={controls.press_key(event)}>
+  <main class="dark" on.keydown={actions.press_key(event)}>
     <div class="worktable" class.bare={@has_gpu == false}>
       <canvas
         role="img"
         aria-label="An old cloth on a table. Drag across it to wear holes or to chalk shapes, which are darned in bright wool."
         on.mount={@screen = element}
-        on.pointerdown={controls.press(event)}
-        on.pointermove={controls.move(event)}
-        on.pointerup={controls.lift(event)}
-        on.pointerleave={controls.lift(event, is_cut_short: true)}
-        on.pointercancel={controls.lift(event, is_cut_short: true)}
+        on.pointerdown={pointers.press(event)}
+        on.pointermove={pointers.move(event)}
+        on.pointerup={pointers.lift(event)}
+        on.pointerleave={pointers.lift(event, is_cut_short: true)}
+        on.pointercancel={pointers.lift(event, is_cut_short: true)}
         on.wheel={lens.turn_wheel(event)}
         tabindex="0"
-        on.keydown={controls.press_canvas_key(event)}
-        on.keyup={controls.lift_canvas_key(event)}
-        on.blur={controls.put_ring_away()}
+        on.keydown={ring.press_key(event)}
+        on.keyup={ring.lift_key(event)}
+        on.blur={ring.put_away()}
       ></canvas>
       <Ring/>
       if @is_scene_lost {

@@ -1,28 +1,28 @@
 // The bar's choices for the next mark: which way its warp runs, and its two wools.
 import widgets/menus
-import ./controls
+import ./controls/settings
 import ./rules/basket { Dye }
 import ./rules/grain { Grain, Role }
 
 // They're there with any tool, so that choosing Chalk doesn't resize the bar.
 pub view ChalkChoices() {
-  is_off = controls.settings.tool != :chalk
+  is_off = settings.current.tool != :chalk
 
   <div class="choices" role="group" aria-label="Chalk's choices">
-    <Direction chosen={controls.settings.choices.grain} is_off={is_off}/>
-    <Wool role={:warp} title="Warp" chosen={controls.settings.choices.warp} is_off={is_off}/>
-    <Wool role={:weft} title="Weft" chosen={controls.settings.choices.weft} is_off={is_off}/>
+    <Direction chosen={settings.current.choices.grain} is_off={is_off}/>
+    <Wool role={:warp} title="Warp" chosen={settings.current.choices.warp} is_off={is_off}/>
+    <Wool role={:weft} title="Weft" chosen={settings.current.choices.weft} is_off={is_off}/>
   </div>
 }
 
 view Direction(chosen: Grain?, is_off: Bool) {
   <menus.Select class="direction" aria-label="Warp direction" disabled={is_off}>
     view label() { <Slant grain={chosen}/> }
-    <menus.Option selected={chosen is none} on.click={controls.set_grain(none)}>
+    <menus.Option selected={chosen is none} on.click={settings.choose_grain(none)}>
       <Slant grain={none}/>
     </menus.Option>
     for choice in Grain.all {
-      <menus.Option selected={chosen == choice} on.click={controls.set_grain(choice)}>
+      <menus.Option selected={chosen == choice} on.click={settings.choose_grain(choice)}>
         <Slant grain={choice}/>
       </menus.Option>
     }
@@ -51,11 +51,11 @@ view Wool(role: Role, title: Str, chosen: Dye?, is_off: Bool) {
         "any"
       }
     }
-    <menus.Option selected={chosen is none} on.click={controls.set_wool(role, none)}>
+    <menus.Option selected={chosen is none} on.click={settings.choose_wool(role, none)}>
       "any"
     </menus.Option>
     for dye in Dye.all {
-      <menus.Option selected={chosen == dye} on.click={controls.set_wool(role, dye)}>
+      <menus.Option selected={chosen == dye} on.click={settings.choose_wool(role, dye)}>
         <Swatch dye={dye}/>{dye.name}
       </menus.Option>
     }

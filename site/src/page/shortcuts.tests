@@ -9,6 +9,13 @@ with test_tabs
 
 const any_list = css("select, [role=combobox]")
 
+test "each button's tip gives its shortcut" {
+  tab = open_tab("/")
+  buttons = ["Rub", "Tear", "Chalk", "Moths", "Take out", "New cloth"]
+  letters = buttons.filter_map(button => tab.attribute(button, "data-tip-keys"))
+  expect letters == ["R", "T", "C", "M", "U", "N"]
+}
+
 test "holding M down sends the moths away, and doesn't call them back" {
   tab = open_tab("/")
   tab.key_down("m")
