@@ -37,11 +37,14 @@ canvas:focus-visible { outline: 1px solid #8a7354; outline-offset: -1px; }
 .zooming > * { position: static; }
 .toolbar .row { grid-area: row; justify-content: center; }
 .toolbar select { width: auto; }
-.choices { display: flex; gap: 0.5rem; min-width: 0; }
-/* The three are 22.35em wide, and a phone's gaps and margins take 2rem. They shrink to fit it. */
-.choices > button { min-width: 0; white-space: nowrap; font-size: min(1em, (100vw - 2rem) / 22.35); }
-.choices .direction { width: 8.75em; }
-.choices .wool { width: 6.8em; }
+.choices { --direction-ems: 8.75; --wool-ems: 6.8; display: flex; gap: 0.5rem; min-width: 0; }
+.choices .direction { width: calc(var(--direction-ems) * 1em); }
+.choices .wool { width: calc(var(--wool-ems) * 1em); }
+/* The three shrink to fit a phone, whose two gaps and two margins take 2rem. */
+.choices > button {
+  min-width: 0; white-space: nowrap;
+  font-size: min(1em, (100vw - 2rem) / (var(--direction-ems) + 2 * var(--wool-ems)));
+}
 .slant, .swatch { display: inline-block; flex: none; width: 1.1em; height: 1.1em; vertical-align: -0.2em; }
 .slant { stroke: currentColor; stroke-width: 8; stroke-linecap: round; }
 .swatch { border-radius: 50%; box-shadow: 0 0 0 1px #f6ead466; }
@@ -68,7 +71,9 @@ canvas:focus-visible { outline: 1px solid #8a7354; outline-offset: -1px; }
   .toolbar .row svg:not(.slant) { display: none; }
 }
 
-/* A phone's last row has the pace and three buttons, and another row would shrink the cloth. */
+/* A phone's last row has the pace and three buttons, and another row would shrink the cloth. So
+   their padding narrows with the window. Taking off 0.78rem is what lets the six share a row on a
+   touch screen of 341 pixels or more, and it still leaves each side 3.5 pixels at 320. */
 @media (max-width: 28rem) {
   .toolbar .row > button, .toolbar [aria-label="Pace"] > button { padding-inline: calc(5vw - 0.78rem); }
 }
