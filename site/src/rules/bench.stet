@@ -253,7 +253,7 @@ pub fn Bench.wear(edit self, scuffs: [Scuff]) -> List<Thread> {
   }
 
   // A stroke scuffs each cell many times, and it's costly to look for the tails over one.
-  intact = Set.of(scuffs.map(scuff => scuff.spot).filter(spot => not @cloth.is_hole(spot)))
+  intact = Set.of(scuffs.map(scuff => scuff.spot).filter(spot => not @cloth.is_hole(spot))).keys()
   for done, scuff in scuffs {
     // Each cell has lost what the scuffs so far add up to. The proof is far slower without this.
     invariant every spot: Spot {
@@ -272,7 +272,7 @@ pub fn Bench.wear(edit self, scuffs: [Scuff]) -> List<Thread> {
     if @cloth.is_hole(spot) and not (old @cloth).is_hole(spot) { intact.has(spot) }
   }
 
-  if not is_spoiled(@darn, @planned, @cloth, intact.keys()) { return [] }
+  if not is_spoiled(@darn, @planned, @cloth, intact) { return [] }
   pull_out(edit @darn, edit @planned, edit @unpicked)
 }
 
