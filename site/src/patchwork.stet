@@ -36,7 +36,7 @@ pub fn Patchwork.add(edit self, cloth: Cloth, darn: Darn, patch: Set<Crossing>) 
   claim @darn_count == old @darn_count + 1 and identical(@earlier, some(old @pieces))
   claim @rests_on(cloth)
 
-  passes = darn.passes()
+  passes = darn.threads.map(thread => thread.pass)
   covered = Set.of(cloth.spots().filter(spot => is_woven(darn.grain, passes, spot)))
   @earlier = @pieces
   for edit piece in @pieces {

@@ -176,8 +176,7 @@ pub fn Bench.finish(edit self) -> Darn {
 
   finished = @darn
   @last = Finished { darn: finished, beneath: @cloth }
-  passes = finished.passes()
-  @cloth.cover(spot => is_woven(finished.grain, passes, spot))
+  @cloth.cover(spot => is_woven(finished.grain, @planned, spot))
   @sewn += finished.wool()
   @darn.threads.clear()
   @planned.clear()

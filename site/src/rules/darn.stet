@@ -14,7 +14,7 @@ pub type Lie = over | under | free
 
 pub fn Darn.wool(self) -> Int { @threads.sum(thread => thread.pass.length()) }
 
-pub fn Darn.passes(self) -> List<Pass> { @threads.map(thread => thread.pass) }
+pub spec fn Darn.passes(self) -> [Pass] { @threads.map(thread => thread.pass) }
 
 // Whether a pass would start and end in sound cloth.
 pub fn is_anchored(cloth: Cloth, grain: Grain, pass: Pass) -> Bool {
@@ -74,7 +74,7 @@ pub fn Darn.covers(self, spot: Spot) -> Bool {
     }
   }
 
-  is_woven(@grain, @passes(), spot)
+  is_woven(@grain, @threads.map(thread => thread.pass), spot)
 }
 
 spec fn Darn.lie_at(self, pass: Pass, step: Int, others: [Thread]) -> Lie {
