@@ -16,6 +16,24 @@ import ../viewer {
 
 with test_tabs
 
+test "README.md's first darn goes as it says" {
+  set_time_limit(480s)
+  tab = open_page(1100, 700)
+  tab.click("Chalk")
+  expect becomes_true(30s, () => activity_of(tab) == "Waiting for your chalk")
+  before = tally_of(tab)
+  tab.type("Weave", "twill")
+  choose(tab, "any direction", "poppy", "rose")
+  wait(past_stray)
+  stroke_cells(tab, loop_round(45, 5, 20, 20))
+  expect becomes_true(3s, () => activity_of(tab) == "Laying poppy across your mark")
+  expect next_activity(tab) == "Weaving rose in twill"
+  expect next_activity(tab) == "Waiting for your chalk" and tally_of(tab) != before
+  tab.click("Take out")
+  wait(100ms)
+  expect tally_of(tab) == before
+}
+
 test "a mouse, a finger and the ring each make a mark, which is darned, and then leaving asks" {
   set_time_limit(480s)
   tab = open_with_chalk()
